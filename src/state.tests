@@ -1,0 +1,30 @@
+// These tests break each rule in `State.rules` on purpose. The routes never do, so nothing else
+// would notice if a rule were weakened or removed.
+
+fn add_case(edit state: State, id: Str, opened_by: Str) {
+  state.cases.put(id, Private(id, Case {
+    title: "State v. Doe",
+    opened_by,
+    opened_at: Moment.epoch(),
+  }))
+}
+
+// Returns whether the rules let `user_id` make this edit, starting from Ann's case "doe".
+fn is_allowed(user_id: Str, make_edit: fn(edit State)) -> Bool {
+  var before = State {}
+  add_case(edit before, "doe", "ann")
+  var after = copy before, tx = saved_state.fake_tx(user_id, Moment.epoch())
+  make_edit(edit after)
+  saved_state.run_rules(before, after, edit tx)
+  tx.broken_rule is none
+}
+
+test "a case is never changed or removed" {
+  expect not is_allowed("ann", state => state.cases.remove("doe"))
+  expect not is_allowed("ann", state => add_case(edit state, "doe", "bo"))
+}
+
+test "a member opens at most 10,000 cases" {
+  expect is_allowed("ann", state => for i in 1..10_000 { add_case(edit state, "{i}", "ann") })
+  expect not is_allowed("ann", state => for i in 0..10_000 { add_case(edit state, "{i}", "ann") })
+}
