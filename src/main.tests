@@ -4,43 +4,86 @@ import tasks
 import server/access_test { Customer }
 import server/request_search
 import server/scenarios { Reply, TestClient, anonymous, as_user, day, kill, start, wait }
+import server/two_worlds
 
-// Pass any settings that the server needs here.
+import ./scenes { open_case, sign_up }
+
 fn with_server(scenario: fn()) { scenarios.run(main, scenario) }
-
-fn sign_up(name: Str) -> TestClient {
-  as_user(name).with_login(anonymous().post("/join", "name={name}&password={name}+password", :form))
-}
-
-fn log_in(name: Str) -> TestClient {
-  as_user(name)
-    .with_login(anonymous().post("/login", "name={name}&password={name}+password", :form))
-}
 
 test "a case needs a title" with scenarios {
   with_server(() => {
-    ann = sign_up("ann")
+    (ann, _) = sign_up("ann")
     expect ann.post("/cases", `{"title":"State v. Doe"}`).text_at("title") == "State v. Doe"
     expect ann.post("/cases", `{"title":" "}`).status() == 400
   })
 }
 
-// Creates one customer, which here is a single member. Add a person for each role. The next three
-// tests find each route by themselves, including any that you add. If one of them can't make a
-// request work, send that route one here.
+test "an attorney seats and removes colleagues, and a case always keeps one" with scenarios {
+  with_server(() => {
+    team = open_case()
+    ann_id = team.attorney.get("{team.case}/team").text_at("team.0.id")
+    (bo, bo_id) = sign_up("bo")
+    expect bo.get("{team.case}/team").status() == 404
+    expect team.paralegal.put("{team.case}/team/{bo_id}", `{"role":"attorney"}`).status() == 403
+    expect team.attorney.put("{team.case}/team/{ann_id}", `{"role":"paralegal"}`).status() == 409
+    expect team.attorney.delete("{team.case}/team/{ann_id}").status() == 409
+    expect team.attorney.delete("{team.case}/team/{bo_id}").status() == 404
+
+    team.seat(bo_id, "attorney")
+    expect bo.get("/cases").text_at("cases.0.role") == "attorney"
+    expect bo.get("{team.case}/team").int_at("team.size") == 3
+
+    // The two attorneys remove each other at the same time.
+    statuses = simulate(only: [], () => tasks.map_index(2, i => {
+      if i == 0 {
+        bo.delete("{team.case}/team/{ann_id}").status()
+      } else {
+        team.attorney.delete("{team.case}/team/{bo_id}").status()
+      }
+    }))
+
+    expect statuses.sorted() == [204, 404]
+  })
+}
+
+// A customer is one case's team. The next three tests find each route by themselves. If one of them
+// can't make a request work, send that route one here.
 fn set_up_customer(name: Str) -> Customer {
-  (owner, spare) = (sign_up(name), log_in(name))
-  Customer { people: [owner], leavers: [(spare, spare.new_request("POST", "/logout", ""))] }
+  team = open_case(name)
+  (spare, spare_id) = sign_up("{name}-spare")
+  team.seat(spare_id, "attorney")
+  Customer {
+    people: [team.attorney, team.paralegal],
+    refused: [(team.paralegal, "PUT DELETE /cases/:case/team/*")],
+    leavers: [(spare, team.attorney.new_request("DELETE", "{team.case}/team/{spare_id}", ""))],
+  }
 }
 
 // This fails if one customer can see or change another's data (`stet doc ACCESS-TEST`).
 test "each route keeps customers apart" with scenarios {
   set_time_limit(5m)
-  access_test.run(with_server, set_up_customer)
+
+  // Whoever has been given a member's id may seat them.
+  access_test.run(with_server, set_up_customer, [
+    :shared_input("PUT /cases/:case/team/:member", "member"),
+  ])
 }
 
 // This sends thousands of generated requests, and fails if one breaks a rule in state.stet, causes
 // a panic or gets a 500 (`stet doc ACCESS-TEST.searching`).
 test "no sequence of requests breaks a rule" (seed: request_search.Seed) with scenarios {
   request_search.run(with_server, seed, set_up_customer)
+}
+
+// This runs in two worlds, and Ann opens her case in only one. Then Bo and a guest try every
+// route, and the test fails if they're sent anything different (`stet doc HIDDEN-DATA.testing`).
+test "nobody else can tell that Ann has a case" with scenarios {
+  two_worlds.run(with_server, worlds => {
+    (ann, bo) = (set_up_customer("ann").people[0], set_up_customer("bo").people[0])
+    _ = worlds.secretly(
+      owner: ann,
+      outsiders: [bo, anonymous()],
+      () => ann.post("/cases", `{"title":"State v. Doe"}`),
+    )
+  })
 }

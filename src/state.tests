@@ -9,10 +9,13 @@ fn add_case(edit state: State, id: Str, opened_by: Str) {
   }))
 }
 
-// Returns whether the rules let `user_id` make this edit, starting from Ann's case "doe".
+// Returns whether the rules let `user_id` make this edit, starting from the case "doe", where Ann
+// is the attorney and Pat the paralegal.
 fn is_allowed(user_id: Str, make_edit: fn(edit State)) -> Bool {
   var before = State {}
   add_case(edit before, "doe", "ann")
+  before.seats.put(("doe", "ann"), :attorney)
+  before.seats.put(("doe", "pat"), :paralegal)
   var after = copy before, tx = saved_state.fake_tx(user_id, Moment.epoch())
   make_edit(edit after)
   saved_state.run_rules(before, after, edit tx)
@@ -27,4 +30,17 @@ test "a case is never changed or removed" {
 test "a member opens at most 10,000 cases" {
   expect is_allowed("ann", state => for i in 1..10_000 { add_case(edit state, "{i}", "ann") })
   expect not is_allowed("ann", state => for i in 0..10_000 { add_case(edit state, "{i}", "ann") })
+}
+
+test "only an attorney changes the team" {
+  user = each("ann", "pat", "bo")
+  expect is_allowed(user, state => state.seats.put(("doe", "pat"), :attorney)) == (user == "ann")
+}
+
+test "a team has at most 100 members" {
+  size = each(100, 101)
+  expect is_allowed(
+    "ann",
+    state => for i in 2..size { state.seats.put(("doe", "{i}"), :paralegal) },
+  ) == (size == 100)
 }
