@@ -1,0 +1,43 @@
+// Accounts for every promised page.
+import ./page_sets { is_in, PageSet }
+import ./stamps { Range, Stamp }
+
+// What one delivery, or several together, said and brought. Ranges may overlap, in any order.
+pub data Coverage {
+  promised: List<Range> = [],
+  withheld: List<Range> = [],
+  indexed: List<Range> = [],
+  delivered: List<Range> = [],
+}
+
+pub data Ledger { received: PageSet, withheld: PageSet, missing: PageSet }
+
+spec fn Ledger.times_counted(self, stamp: Stamp) -> Int {
+  one_if(@received.has(stamp)) + one_if(@withheld.has(stamp)) + one_if(@missing.has(stamp))
+}
+
+spec fn one_if(holds: Bool) -> Int {
+  if holds { 1 } else { 0 }
+}
+
+pub fn Coverage.ledger(self) -> Ledger {
+  // Every promised page is counted exactly once, and no other page is counted.
+  claim every stamp: Stamp {
+    result.times_counted(stamp) == one_if(is_in(@promised, stamp))
+  }
+
+  // A page is received if it came, even if the letter says that it's withheld.
+  claim every stamp: Stamp {
+    result.received.has(stamp) == (is_in(@promised, stamp) and is_in(@delivered, stamp))
+  }
+
+  // A page that's absent with no excuse is never passed off as anything but missing.
+  claim every stamp: Stamp {
+    result.missing.has(stamp)
+      == (is_in(@promised, stamp) and not is_in(@delivered, stamp) and not is_in(@withheld, stamp))
+  }
+
+  (received, absent) = PageSet.of(@promised).split(PageSet.of(@delivered))
+  (withheld, missing) = absent.split(PageSet.of(@withheld))
+  Ledger { received, withheld, missing }
+}
