@@ -6,7 +6,8 @@ import server/private_rows { Private }
 import server/saved_state { Tx }
 import server/verbs { Verbs }
 import ./access
-import ./state { Case, database, Role, Title }
+import ./manifests { Label }
+import ./state { Case, database, Role }
 
 pub fn add_routes(edit router: http.Router<Text>) {
   router.write("POST /cases", open)
@@ -16,7 +17,7 @@ pub fn add_routes(edit router: http.Router<Text>) {
   router.write("DELETE /cases/:case/team/:member", unseat)
 }
 
-data NewCase is Json { title: Title }
+data NewCase is Json { title: Label }
 data CaseView is Json { id: Text, title: Text, role: Role }
 
 fn open(caller: SignedIn<Text>, request: Request, new: NewCase) -> Response {

@@ -6,9 +6,7 @@ import server/request_search
 import server/scenarios { Reply, TestClient, anonymous, as_user, day, kill, start, wait }
 import server/two_worlds
 
-import ./scenes { open_case, sign_up }
-
-fn with_server(scenario: fn()) { scenarios.run(main, scenario) }
+import ./scenes { open_case, parcel, sign_up, with_server }
 
 test "a case needs a title" with scenarios {
   with_server(() => {
@@ -52,6 +50,9 @@ fn set_up_customer(name: Str) -> Customer {
   team = open_case(name)
   (spare, spare_id) = sign_up("{name}-spare")
   team.seat(spare_id, "attorney")
+  _ = team.upload(parcel(1, ["{name} saw a blue car"]))
+  _ = team.get("pages/DA-1")
+  _ = team.get("pages/DA-1/versions/1")
   Customer {
     people: [team.attorney, team.paralegal],
     refused: [(team.paralegal, "PUT DELETE /cases/:case/team/*")],
@@ -78,6 +79,7 @@ test "no sequence of requests breaks a rule" (seed: request_search.Seed) with sc
 // This runs in two worlds, and Ann opens her case in only one. Then Bo and a guest try every
 // route, and the test fails if they're sent anything different (`stet doc HIDDEN-DATA.testing`).
 test "nobody else can tell that Ann has a case" with scenarios {
+  set_time_limit(5m)
   two_worlds.run(with_server, worlds => {
     (ann, bo) = (set_up_customer("ann").people[0], set_up_customer("bo").people[0])
     _ = worlds.secretly(

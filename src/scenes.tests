@@ -1,6 +1,13 @@
 // Steps that the scenario tests share. They run the real server on a simulated network, disk and
 // clock.
-import server/scenarios { TestClient, anonymous, as_user }
+import json { Json }
+import server/scenarios { Reply, TestClient, anonymous, as_user }
+import ./main
+import ./manifests { IndexEntry, Withholding }
+import ./samples { range, stamp }
+import ./stamps { Range, Stamp }
+
+pub fn with_server(scene: fn()) { scenarios.run(main.main, scene) }
 
 // Returns the new member's client and id.
 pub fn sign_up(name: Str) -> (TestClient, Text) {
@@ -22,4 +29,36 @@ pub fn open_case(name: Str = "ann") -> Team {
 
 pub fn Team.seat(self, member: Str, role: Str) {
   expect @attorney.put("{@case}/team/{member}", "\{\"role\":\"{role}\"}").status() == 204
+}
+
+pub fn Team.get(self, path: Str) -> Reply { @attorney.get("{@case}/{path}") }
+
+pub data Sheet { stamp: Stamp, text: Text }
+
+// A delivery as it's uploaded.
+pub data Parcel is Json {
+  title: Text = "Production",
+  promised: List<Range> = [],
+  withheld: List<Withholding> = [],
+  index: List<IndexEntry> = [],
+  pages: List<Sheet> = [],
+}
+
+pub fn numbered(first: Int, texts: [Str]) -> List<Sheet> {
+  List.filled_by(texts.size, i => Sheet { stamp: stamp(first + i), text: texts[i] })
+}
+
+// A faultless delivery of one document.
+pub fn parcel(first: Int, texts: [Str]) -> Parcel {
+  whole = range(first, first + texts.size - 1)
+  Parcel {
+    promised: [whole],
+    index: [IndexEntry { range: whole, title: "Report" }],
+    pages: numbered(first, texts),
+  }
+}
+
+// Returns the delivery's id.
+pub fn Team.upload(self, sent: Parcel) -> Text {
+  @paralegal.post("{@case}/deliveries", json.encode(sent)).text_at("id")
 }

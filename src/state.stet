@@ -2,10 +2,10 @@
 import server/private_rows { Private }
 import server/saved_state { Tx }
 import server/store
+import ./manifests { Label, Manifest, Version }
+import ./stamps { Stamp }
 
-pub type Title = Text where not it.is_blank() and it.size <= 500, "must be 1 to 500 bytes"
-
-pub data Case { title: Title, opened_by: Text, opened_at: Moment }
+pub data Case { title: Label, opened_by: Text, opened_at: Moment }
 
 pub data CaseIndexes { opened_by: store.Index<Text> }
 
@@ -23,12 +23,30 @@ pub SeatIndexes is store.Indexes<(Text, Text), Role> {
   fn add_keys(edit self, key: (Text, Text), _role: Role) { @member.add(key.1) }
 }
 
+pub data Delivery { title: Label, uploaded_by: Text, uploaded_at: Moment, entry_count: Int }
+
+// It's empty for a page with no words, such as a photograph.
+pub type PageText = Text where it.size <= 1_000_000
+
+pub type Digest = [u8; 32]
+
+// The version that a text was given, and the first delivery that had it.
+pub data Origin { version: Version, delivery: Text }
+
 // Every key begins with a case's id, which is also the owner of each `Private` row.
 pub type State {
   pub cases: store.Table<Text, Private<Case>, store.InMemory, CaseIndexes> = store.Table(),
 
   // Each case's team, by member.
   pub seats: store.Table<(Text, Text), Role, store.InMemory, SeatIndexes> = store.Table(),
+
+  // By the delivery's id.
+  pub deliveries: store.Table<(Text, Text), Private<Delivery>> = store.Table(),
+  pub manifests: store.Table<(Text, Text), Private<Manifest>, store.OnDisk> = store.Table(),
+
+  // Every text that was ever uploaded has a row in both. The digest is the text's SHA-256.
+  pub origins: store.Table<(Text, Stamp, Digest), Private<Origin>> = store.Table(),
+  pub texts: store.Table<(Text, Stamp, Int), Private<PageText>, store.OnDisk> = store.Table(),
 }
 
 pub State is store.Tables
@@ -42,7 +60,20 @@ pub State is saved_state.Stored {
 
   fn rules(before: State, after: State, edit tx: Tx) {
     // A new table won't compile until it's listed here.
-    State { cases, seats } = after
+    State { cases, seats, deliveries, manifests, origins, texts } = after
+
+    texts_are_kept = tx.keeps_rule(
+      "a page's text is never changed or removed",
+      texts.all_old_rows(before.texts, _ => false),
+    )
+    proved require texts_are_kept
+
+    only_grows = cases.all_old_rows(before.cases, _ => false)
+      and deliveries.all_old_rows(before.deliveries, _ => false)
+      and manifests.all_old_rows(before.manifests, _ => false)
+      and origins.all_old_rows(before.origins, _ => false)
+    record_is_kept = tx.keeps_rule("the record is only added to", only_grows)
+    proved require record_is_kept
 
     seated_by_attorney = seats.all_changes(before.seats, ((case, _), _, _) => {
       before.role(case, tx.user_id) == Role.attorney or not before.cases.has(case)
@@ -55,10 +86,6 @@ pub State is saved_state.Stored {
       message: "The team is full.",
     )
 
-    tx.guard_rule(
-      "a case is never changed or removed",
-      cases.all_old_rows(before.cases, _ => false),
-    )
     tx.guard_rule(
       "a member opens at most 10,000 cases",
       cases.count_by(it => it.opened_by, tx.user_id) <= 10_000,

@@ -1,5 +1,6 @@
 // These tests break each rule in `State.rules` on purpose. The routes never do, so nothing else
 // would notice if a rule were weakened or removed.
+import ./samples { stamp }
 
 fn add_case(edit state: State, id: Str, opened_by: Str) {
   state.cases.put(id, Private(id, Case {
@@ -16,6 +17,7 @@ fn is_allowed(user_id: Str, make_edit: fn(edit State)) -> Bool {
   add_case(edit before, "doe", "ann")
   before.seats.put(("doe", "ann"), :attorney)
   before.seats.put(("doe", "pat"), :paralegal)
+  before.texts.put(("doe", stamp(1), 1), Private("doe", "blue car"))
   var after = copy before, tx = saved_state.fake_tx(user_id, Moment.epoch())
   make_edit(edit after)
   saved_state.run_rules(before, after, edit tx)
@@ -43,4 +45,13 @@ test "a team has at most 100 members" {
     "ann",
     state => for i in 2..size { state.seats.put(("doe", "{i}"), :paralegal) },
   ) == (size == 100)
+}
+
+test "a page's text is never changed or removed" {
+  expect is_allowed("pat", state => state.texts.put(("doe", stamp(1), 2), Private("doe", "red")))
+  expect not is_allowed(
+    "ann",
+    state => state.texts.put(("doe", stamp(1), 1), Private("doe", "red")),
+  )
+  expect not is_allowed("ann", state => state.texts.remove(("doe", stamp(1), 1)))
 }

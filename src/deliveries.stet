@@ -1,0 +1,100 @@
+// The routes that take a delivery in, and list those that have come.
+import error
+import json { Json }
+import sha256
+import server/http { Created, Reply, Request, Response, SignedIn }
+import server/private_rows { Private }
+import server/verbs { Verbs }
+import ./access { Viewer }
+import ./manifests { IndexEntry, Label, Manifest, Page, Withholding }
+import ./pages { HashedPage }
+import ./stamps { Range, Stamp }
+import ./state { database, Delivery, PageText, State }
+
+const max_list_size = 10_000
+const max_case_deliveries = 1_000
+const max_case_entries = 250_000
+
+pub fn add_routes(edit router: http.Router<Text>) {
+  router.read("GET /cases/:case/deliveries", list)
+  router.with(http.Options { max_body: 32 << 20, memory: 512 << 20, cpu: 5s }, group => {
+    group.write("POST /cases/:case/deliveries", upload)
+  })
+}
+
+data UploadedPage { stamp: Stamp, text: PageText }
+
+data Upload is Json {
+  title: Label,
+  promised: List<Range> where it.size <= max_list_size,
+  withheld: List<Withholding> where it.size <= max_list_size = [],
+  index: List<IndexEntry> where it.size <= max_list_size,
+  pages: List<UploadedPage> where it.size <= max_list_size,
+}
+
+pub data Summary is Json { id: Text, title: Text, uploaded_by: Text, uploaded_at: Moment }
+
+pub fn summary(state: State, viewer: Viewer, id: Str) -> Summary {
+  stored = error.found(state.deliveries.get((viewer.case(), id)))
+  Delivery { title, uploaded_by, uploaded_at, .. } = viewer.open(stored)
+  Summary { id, title, uploaded_by, uploaded_at }
+}
+
+fn upload(caller: SignedIn<Text>, request: Request, case: Str, sent: Upload) -> Response {
+  hashed = request.compute(() => sent.pages.map(page => {
+    HashedPage { stamp: page.stamp, text: page.text, digest: sha256.sha256(page.text) }
+  }))
+
+  database.write(request, caller, (state, tx) => {
+    viewer = access.writer_for(state, tx, case)
+    id = tx.new_id()
+    var kept = List<Page>()
+    for page in hashed {
+      kept.push(Page { stamp: page.stamp, version: pages.keep(edit state, viewer, id, page) })
+    }
+
+    kept.sort_by(page => (page.stamp, page.version))
+    manifest = Manifest {
+      promised: sent.promised,
+      withheld: sent.withheld,
+      index: sent.index,
+      pages: kept,
+    }
+
+    entry_count = manifest.entry_count()
+    check_room(state, viewer, entry_count)
+
+    delivery = Delivery {
+      title: sent.title,
+      uploaded_by: tx.user_id,
+      uploaded_at: tx.now,
+      entry_count,
+    }
+
+    state.deliveries.insert((case, id), Private(case, delivery))
+    state.manifests.insert((case, id), Private(case, manifest))
+    Created(summary(state, viewer, id)).respond()
+  })
+}
+
+// An audit reads all of a case's manifests, so this bounds its time and memory.
+fn check_room(state: State, viewer: Viewer, entry_count: Int) {
+  earlier = state.deliveries.all().under(viewer.case()).values()
+  used = earlier.sum(stored => viewer.open(stored).entry_count)
+  if earlier.size >= max_case_deliveries or used + entry_count > max_case_entries {
+    fail error.conflict(
+      "a case holds {max_case_deliveries} deliveries, and {max_case_entries} pages and ranges",
+      code: "case_full",
+    )
+  }
+}
+
+data DeliveryList is Json { deliveries: List<Summary> }
+
+fn list(caller: SignedIn<Text>, request: Request, case: Str) -> DeliveryList {
+  database.read(request, state => {
+    viewer = access.viewer_for(state, caller, case)
+    keys = state.deliveries.all().under(case).keys()
+    DeliveryList { deliveries: keys.map(((_, id)) => summary(state, viewer, id)) }
+  })
+}

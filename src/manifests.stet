@@ -1,0 +1,25 @@
+// All that a delivery said and brought, apart from its pages' text.
+import json { Json }
+import ./stamps { Range, Stamp }
+
+pub type Label = Text where not it.is_blank() and it.size <= 500, "must be 1 to 500 bytes"
+
+// The different texts that come under one stamp are numbered in the order they were uploaded. So
+// two pages with that stamp have the same text just when they have the same version.
+pub type Version = Int where it >= 1
+
+pub data Page { stamp: Stamp, version: Version }
+pub data Withholding is Json { range: Range, reason: Label }
+pub data IndexEntry is Json { range: Range, title: Label }
+
+pub data Manifest {
+  promised: List<Range>,
+  withheld: List<Withholding>,
+  index: List<IndexEntry>,
+  pages: List<Page>,  // in order of stamp and version
+}
+
+// How much this counts toward its case's quota.
+pub fn Manifest.entry_count(self) -> Int {
+  @promised.size + @withheld.size + @index.size + @pages.size
+}

@@ -1,0 +1,70 @@
+// Keeps every text that has come under each stamp, and has the routes that open them.
+import error
+import json { Json }
+import server/http { Request, SignedIn }
+import server/private_rows { Private }
+import server/verbs { Verbs }
+import ./access { Viewer }
+import ./manifests { Version }
+import ./stamps { Stamp }
+import ./state { database, Digest, Origin, PageText, State }
+
+pub fn add_routes(edit router: http.Router<Text>) {
+  router.read("GET /cases/:case/pages/:stamp", show_history)
+  router.read("GET /cases/:case/pages/:stamp/versions/:version", show_version)
+}
+
+pub data HashedPage { stamp: Stamp, text: PageText, digest: Digest }
+
+// Returns the page's version, which is a new one unless this text has come under its stamp before.
+pub fn keep(edit state: State, viewer: Viewer, delivery: Str, page: HashedPage) -> Version {
+  case = viewer.case()
+  if state.origins.get((case, page.stamp, page.digest)) is some(known) {
+    return viewer.open(known).version
+  }
+
+  version = state.origins.count_under((case, page.stamp)) + 1
+  state.origins.insert((case, page.stamp, page.digest), Private(case, Origin { version, delivery }))
+  state.texts.insert((case, page.stamp, version), Private(case, page.text))
+  version
+}
+
+// `delivery` is the first one that had this text.
+pub data VersionView is Json { version: Version, delivery: Text }
+
+pub fn versions(state: State, viewer: Viewer, stamp: Stamp) -> List<VersionView> {
+  origins = state.origins.all().under((viewer.case(), stamp)).values()
+  views = origins.map(stored => {
+    Origin { version, delivery } = viewer.open(stored)
+    VersionView { version, delivery }
+  })
+
+  views.sorted_by(view => view.version)
+}
+
+data History is Json { stamp: Stamp, versions: List<VersionView> }
+
+fn show_history(caller: SignedIn<Text>, request: Request, case: Str, stamp: Stamp) -> History {
+  database.read(request, state => {
+    viewer = access.viewer_for(state, caller, case)
+    history = History { stamp, versions: versions(state, viewer, stamp) }
+    if history.versions.is_empty() { fail error.not_found() }
+    history
+  })
+}
+
+data PageView is Json { stamp: Stamp, version: Version, text: Text }
+
+fn show_version(
+  caller: SignedIn<Text>,
+  request: Request,
+  case: Str,
+  stamp: Stamp,
+  version: Version,
+) -> PageView {
+  database.read(request, state => {
+    viewer = access.viewer_for(state, caller, case)
+    stored = error.found(state.texts.get((case, stamp, version)))
+    PageView { stamp, version, text: viewer.open(stored) }
+  })
+}
