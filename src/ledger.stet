@@ -1,4 +1,5 @@
 // Accounts for every promised page.
+import ./numbers { Span }
 import ./page_sets { is_in, PageSet }
 import ./stamps { Range, Stamp }
 
@@ -8,6 +9,13 @@ pub data Coverage {
   withheld: List<Range> = [],
   indexed: List<Range> = [],
   delivered: List<Range> = [],
+}
+
+pub fn Coverage.add(edit self, other: Coverage) {
+  @promised.extend(other.promised)
+  @withheld.extend(other.withheld)
+  @indexed.extend(other.indexed)
+  @delivered.extend(other.delivered)
 }
 
 pub data Ledger { received: PageSet, withheld: PageSet, missing: PageSet }
@@ -40,4 +48,18 @@ pub fn Coverage.ledger(self) -> Ledger {
   (received, absent) = PageSet.of(@promised).split(PageSet.of(@delivered))
   (withheld, missing) = absent.split(PageSet.of(@withheld))
   Ledger { received, withheld, missing }
+}
+
+// The numbers that were skipped: nothing mentions them, though something mentions a higher one in
+// their series. A series is taken to start at 1.
+pub fn Coverage.gaps(self) -> PageSet {
+  mentioned = PageSet.of(@promised + @withheld + @indexed + @delivered).ranges()
+  from_start = mentioned.map(range => {
+    Range.of(range.first.series, Span {
+      first: min(1, range.first.number),
+      last: range.last.number,
+    })
+  })
+
+  PageSet.of(from_start).without(mentioned)
 }

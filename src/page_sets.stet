@@ -80,6 +80,14 @@ pub fn PageSet.split(self, other: PageSet) -> (PageSet, PageSet) {
   (inside, outside)
 }
 
+pub fn PageSet.without(self, ranges: [Range]) -> PageSet {
+  claim every stamp: Stamp {
+    result.has(stamp) == (@has(stamp) and not is_in(ranges, stamp))
+  }
+
+  @split(PageSet.of(ranges)).1
+}
+
 // The unbroken runs of stamps, in order.
 pub fn PageSet.ranges(self) -> List<Range> {
   claim every stamp: Stamp { is_in(result, stamp) == @has(stamp) }

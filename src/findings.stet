@@ -1,0 +1,65 @@
+// Compares a delivery's letter, index and pages with each other, and with what came before.
+import json { Json }
+import ./ledger { Coverage }
+import ./page_sets { PageSet }
+import ./stamps { Range }
+
+// A set of pages as it's reported.
+pub data Tally is Json { count: Int, ranges: List<Range> }
+
+pub fn Tally.of(set: PageSet) -> Tally {
+  ranges = set.ranges()
+  Tally { count: ranges.sum(range => range.span().size()), ranges }
+}
+
+pub data LedgerView is Json { promised: Tally, received: Tally, withheld: Tally, missing: Tally }
+
+pub fn LedgerView.of(coverage: Coverage) -> LedgerView {
+  ledger = coverage.ledger()
+  LedgerView {
+    promised: Tally.of(PageSet.of(coverage.promised)),
+    received: Tally.of(ledger.received),
+    withheld: Tally.of(ledger.withheld),
+    missing: Tally.of(ledger.missing),
+  }
+}
+
+pub data Findings is Json {
+  gaps: Tally,
+  promised_twice: Tally,
+  indexed_twice: Tally,
+  delivered_twice: Tally,
+  promised_before: Tally,
+  delivered_before: Tally,
+  delivered_not_promised: Tally,
+  delivered_not_indexed: Tally,
+  indexed_not_delivered: Tally,
+  withheld_but_delivered: Tally,
+  withheld_not_promised: Tally,
+}
+
+pub fn Findings.of(new: Coverage, earlier: Coverage) -> Findings {
+  var together = copy earlier
+  together.add(new)
+  Findings {
+    gaps: Tally.of(together.gaps()),
+    promised_twice: Tally.of(PageSet.repeated_in(new.promised)),
+    indexed_twice: Tally.of(PageSet.repeated_in(new.indexed)),
+    delivered_twice: Tally.of(PageSet.repeated_in(new.delivered)),
+    promised_before: in_both(new.promised, earlier.promised),
+    delivered_before: in_both(new.delivered, earlier.delivered),
+    delivered_not_promised: only_in_first(new.delivered, new.promised),
+    delivered_not_indexed: only_in_first(new.delivered, new.indexed),
+    indexed_not_delivered: only_in_first(new.indexed, new.delivered),
+    withheld_but_delivered: in_both(new.withheld, together.delivered),
+    withheld_not_promised: only_in_first(new.withheld, new.promised),
+  }
+}
+
+fn in_both(first: [Range], second: [Range]) -> Tally {
+  Tally.of(PageSet.of(first).split(PageSet.of(second)).0)
+}
+
+fn only_in_first(first: [Range], second: [Range]) -> Tally {
+  Tally.of(PageSet.of(first).without(second))
+}
