@@ -30,6 +30,7 @@ pub fn writer_for(state: State, tx: Tx, case: Str) -> Viewer {
 // For a change that only an attorney may make.
 pub fn attorney_for(state: State, tx: Tx, case: Str) -> Viewer {
   claim succeeds == (state.role(case, tx.user_id) == Role.attorney)
+  claim if succeeds { result.reader.owner == case }
 
   viewer = writer_for(state, tx, case)
   if state.role(case, tx.user_id) != Role.attorney {

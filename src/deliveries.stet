@@ -8,6 +8,7 @@ import server/verbs { Verbs }
 import ./access { Viewer }
 import ./manifests { IndexEntry, Label, Manifest, Page, Withholding }
 import ./pages { HashedPage }
+import ./record
 import ./stamps { Range, Stamp }
 import ./state { database, Delivery, PageText, State }
 
@@ -32,12 +33,29 @@ data Upload is Json {
   pages: List<UploadedPage> where it.size <= max_list_size,
 }
 
-pub data Summary is Json { id: Text, title: Text, uploaded_by: Text, uploaded_at: Moment }
+pub type Status = pending | accepted | rejected
+
+pub data Summary is Json {
+  id: Text,
+  title: Text,
+  uploaded_by: Text,
+  uploaded_at: Moment,
+  status: Status = :pending,
+  decided_by: Text? = none,
+  decided_at: Moment? = none,
+  rejected_because: Text? = none,
+}
 
 pub fn summary(state: State, viewer: Viewer, id: Str) -> Summary {
   stored = error.found(state.deliveries.get((viewer.case(), id)))
   Delivery { title, uploaded_by, uploaded_at, .. } = viewer.open(stored)
-  Summary { id, title, uploaded_by, uploaded_at }
+  pending = Summary { id, title, uploaded_by, uploaded_at }
+  decision = record.decision(state, viewer, id) else return pending
+  decided = Summary { ..pending, decided_by: decision.attorney, decided_at: decision.at }
+  match decision.verdict {
+    :accepted(_) => Summary { ..decided, status: :accepted }
+    :rejected(reason) => Summary { ..decided, status: :rejected, rejected_because: reason }
+  }
 }
 
 fn upload(caller: SignedIn<Text>, request: Request, case: Str, sent: Upload) -> Response {

@@ -13,6 +13,7 @@ import server/saved_state_disk
 import ./access
 import ./accounts
 import ./cases
+import ./decisions
 import ./deliveries
 import ./pages
 import ./state { database }
@@ -24,6 +25,7 @@ fn add_routes(edit router: http.Router<Text>) {
   accounts.add_routes(edit router)
   cases.add_routes(edit router)
   deliveries.add_routes(edit router)
+  decisions.add_routes(edit router)
   pages.add_routes(edit router)
   router.health("/healthz", () => true)
 }

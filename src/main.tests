@@ -50,12 +50,17 @@ fn set_up_customer(name: Str) -> Customer {
   team = open_case(name)
   (spare, spare_id) = sign_up("{name}-spare")
   team.seat(spare_id, "attorney")
-  _ = team.upload(parcel(1, ["{name} saw a blue car"]))
+  ids = ["blue car", "bus", "red car"].map(seen => team.upload(parcel(1, ["{name} saw a {seen}"])))
+  expect team.accept(ids[0], 0).status() == 200
+  expect team.reject(ids[1]).status() == 200
   _ = team.get("pages/DA-1")
   _ = team.get("pages/DA-1/versions/1")
   Customer {
     people: [team.attorney, team.paralegal],
-    refused: [(team.paralegal, "PUT DELETE /cases/:case/team/*")],
+    refused: [
+      (team.paralegal, "PUT DELETE /cases/:case/team/*"),
+      (team.paralegal, "POST /cases/:case/deliveries/:id/*"),
+    ],
     leavers: [(spare, team.attorney.new_request("DELETE", "{team.case}/team/{spare_id}", ""))],
   }
 }
@@ -81,7 +86,8 @@ test "no sequence of requests breaks a rule" (seed: request_search.Seed) with sc
 test "nobody else can tell that Ann has a case" with scenarios {
   set_time_limit(5m)
   two_worlds.run(with_server, worlds => {
-    (ann, bo) = (set_up_customer("ann").people[0], set_up_customer("bo").people[0])
+    // Every id in the scene is tried in every input of every route, so the scene has to be small.
+    (ann, bo) = (sign_up("ann").0, sign_up("bo").0)
     _ = worlds.secretly(
       owner: ann,
       outsiders: [bo, anonymous()],

@@ -6,6 +6,7 @@ import server/private_rows { Private }
 import server/verbs { Verbs }
 import ./access { Viewer }
 import ./manifests { Version }
+import ./record
 import ./stamps { Stamp }
 import ./state { database, Digest, Origin, PageText, State }
 
@@ -42,12 +43,13 @@ pub fn versions(state: State, viewer: Viewer, stamp: Stamp) -> List<VersionView>
   views.sorted_by(view => view.version)
 }
 
-data History is Json { stamp: Stamp, versions: List<VersionView> }
+data History is Json { stamp: Stamp, in_force: Version?, versions: List<VersionView> }
 
 fn show_history(caller: SignedIn<Text>, request: Request, case: Str, stamp: Stamp) -> History {
   database.read(request, state => {
     viewer = access.viewer_for(state, caller, case)
-    history = History { stamp, versions: versions(state, viewer, stamp) }
+    in_force = record.version_in_force(state, viewer, stamp, record.latest_revision(state, viewer))
+    history = History { stamp, in_force, versions: versions(state, viewer, stamp) }
     if history.versions.is_empty() { fail error.not_found() }
     history
   })

@@ -62,3 +62,21 @@ pub fn parcel(first: Int, texts: [Str]) -> Parcel {
 pub fn Team.upload(self, sent: Parcel) -> Text {
   @paralegal.post("{@case}/deliveries", json.encode(sent)).text_at("id")
 }
+
+pub fn Team.accept(self, id: Str, revision: Int, rulings: Str = `{}`) -> Reply {
+  @attorney.post(
+    "{@case}/deliveries/{id}/accept",
+    "\{\"revision\":{revision},\"rulings\":{rulings}}",
+  )
+}
+
+pub fn Team.reject(self, id: Str) -> Reply {
+  @attorney.post("{@case}/deliveries/{id}/reject", `{"reason":"Uploaded by mistake"}`)
+}
+
+// Uploads and accepts a delivery, and returns the attorney's report.
+pub fn Team.admit(self, sent: Parcel, revision: Int, rulings: Str = `{}`) -> Reply {
+  report = @accept(@upload(sent), revision, rulings)
+  expect report.status() == 200
+  report
+}

@@ -2,6 +2,7 @@
 import server/private_rows { Private }
 import server/saved_state { Tx }
 import server/store
+import ./conflicts { Versions }
 import ./manifests { Label, Manifest, Version }
 import ./stamps { Stamp }
 
@@ -33,6 +34,11 @@ pub type Digest = [u8; 32]
 // The version that a text was given, and the first delivery that had it.
 pub data Origin { version: Version, delivery: Text }
 
+pub type Verdict = accepted(rulings: Versions) | rejected(reason: Label)
+
+// `revision` is the record's, just before the decision.
+pub data Decision { verdict: Verdict, revision: Int, attorney: Text, at: Moment }
+
 // Every key begins with a case's id, which is also the owner of each `Private` row.
 pub type State {
   pub cases: store.Table<Text, Private<Case>, store.InMemory, CaseIndexes> = store.Table(),
@@ -43,6 +49,13 @@ pub type State {
   // By the delivery's id.
   pub deliveries: store.Table<(Text, Text), Private<Delivery>> = store.Table(),
   pub manifests: store.Table<(Text, Text), Private<Manifest>, store.OnDisk> = store.Table(),
+  pub decisions: store.Table<(Text, Text), Private<Decision>> = store.Table(),
+
+  // The id of the delivery whose acceptance made each revision.
+  pub revisions: store.Table<(Text, Int), Private<Text>> = store.Table(),
+
+  // The version that a revision put in force under a stamp. A stamp's last row is in force now.
+  pub adoptions: store.Table<(Text, Stamp, Int), Private<Version>> = store.Table(),
 
   // Every text that was ever uploaded has a row in both. The digest is the text's SHA-256.
   pub origins: store.Table<(Text, Stamp, Digest), Private<Origin>> = store.Table(),
@@ -55,12 +68,15 @@ pub const database = saved_state.Database<State>.new()
 
 pub fn State.role(self, case: Str, member: Str) -> Role? { @seats.get((case, member)) }
 
+fn State.is_attorney(self, case: Str, member: Str) -> Bool { @role(case, member) == Role.attorney }
+
 pub State is saved_state.Stored {
   keeps_members = true
 
   fn rules(before: State, after: State, edit tx: Tx) {
     // A new table won't compile until it's listed here.
-    State { cases, seats, deliveries, manifests, origins, texts } = after
+    State { cases, seats, deliveries, manifests, decisions, revisions, adoptions, origins, texts } =
+      after
 
     texts_are_kept = tx.keeps_rule(
       "a page's text is never changed or removed",
@@ -71,12 +87,31 @@ pub State is saved_state.Stored {
     only_grows = cases.all_old_rows(before.cases, _ => false)
       and deliveries.all_old_rows(before.deliveries, _ => false)
       and manifests.all_old_rows(before.manifests, _ => false)
+      and decisions.all_old_rows(before.decisions, _ => false)
+      and revisions.all_old_rows(before.revisions, _ => false)
+      and adoptions.all_old_rows(before.adoptions, _ => false)
       and origins.all_old_rows(before.origins, _ => false)
     record_is_kept = tx.keeps_rule("the record is only added to", only_grows)
     proved require record_is_kept
 
+    decided_by_attorney = decisions.all_changes(
+      before.decisions,
+      (key, _, _) => before.is_attorney(key.0, tx.user_id),
+    )
+      and revisions.all_changes(
+        before.revisions,
+        (key, _, _) => before.is_attorney(key.0, tx.user_id),
+      )
+      and adoptions.all_changes(
+        before.adoptions,
+        (key, _, _) => before.is_attorney(key.0, tx.user_id),
+      )
+    attorney_decides =
+      tx.keeps_rule("only an attorney decides what's in force", decided_by_attorney)
+    proved require attorney_decides
+
     seated_by_attorney = seats.all_changes(before.seats, ((case, _), _, _) => {
-      before.role(case, tx.user_id) == Role.attorney or not before.cases.has(case)
+      before.is_attorney(case, tx.user_id) or not before.cases.has(case)
     })
 
     tx.guard_rule("only an attorney changes the team", seated_by_attorney)

@@ -18,6 +18,7 @@ fn is_allowed(user_id: Str, make_edit: fn(edit State)) -> Bool {
   before.seats.put(("doe", "ann"), :attorney)
   before.seats.put(("doe", "pat"), :paralegal)
   before.texts.put(("doe", stamp(1), 1), Private("doe", "blue car"))
+  before.adoptions.put(("doe", stamp(1), 1), Private("doe", 1))
   var after = copy before, tx = saved_state.fake_tx(user_id, Moment.epoch())
   make_edit(edit after)
   saved_state.run_rules(before, after, edit tx)
@@ -54,4 +55,11 @@ test "a page's text is never changed or removed" {
     state => state.texts.put(("doe", stamp(1), 1), Private("doe", "red")),
   )
   expect not is_allowed("ann", state => state.texts.remove(("doe", stamp(1), 1)))
+}
+
+test "only an attorney puts a version in force, and nobody rewrites what was in force" {
+  user = each("ann", "pat", "bo", "")
+  expect is_allowed(user, state => state.adoptions.put(("doe", stamp(1), 2), Private("doe", 2)))
+    == (user == "ann")
+  expect not is_allowed(user, state => state.adoptions.put(("doe", stamp(1), 1), Private("doe", 2)))
 }

@@ -1,0 +1,97 @@
+// The routes by which an attorney accepts or rejects a delivery.
+import error
+import json { Json }
+import server/http { Request, Response, SignedIn }
+import server/private_rows { Private }
+import server/saved_state { Tx }
+import server/verbs { Verbs }
+import ./access { Viewer }
+import ./conflicts { BadRuling, Versions }
+import ./deliveries { Summary }
+import ./manifests { Label }
+import ./record
+import ./state { database, Decision, State, Verdict }
+
+pub fn add_routes(edit router: http.Router<Text>) {
+  router.write("POST /cases/:case/deliveries/:id/reject", reject)
+  router.with(http.Options { max_body: 2 << 20, memory: 512 << 20, cpu: 5s }, group => {
+    group.write("POST /cases/:case/deliveries/:id/accept", accept)
+  })
+}
+
+// `revision` is the one that the attorney's audit was made against.
+data Acceptance is Json { revision: Size, rulings: Versions = Map() }
+
+data Report is Json { delivery: Summary }
+
+fn accept(
+  caller: SignedIn<Text>,
+  request: Request,
+  case: Str,
+  id: Str,
+  sent: Acceptance,
+) -> Response {
+  database.write(request, caller, (state, tx) => {
+    viewer = access.attorney_for(state, tx, case)
+    decide(edit state, tx, viewer, id, :accepted(sent.rulings))
+
+    // Otherwise a ruling could displace a text that the attorney never saw.
+    revision = record.latest_revision(state, viewer)
+    if sent.revision != revision {
+      fail error.conflict("the record has changed, so read the audit again", code: "stale_audit")
+    }
+
+    pages = record.manifest(state, viewer, id).pages
+    standing = record.standing(state, viewer, pages, revision)
+    settled = conflicts.settle(pages, standing, sent.rulings) catch bad { fail refusal(bad) }
+    state.revisions.insert((case, revision + 1), Private(case, id))
+    for stamp, version in settled {
+      if standing.get(stamp) != version {
+        state.adoptions.insert((case, stamp, revision + 1), Private(case, version))
+      }
+    }
+
+    http.json_of(200, Report { delivery: deliveries.summary(state, viewer, id) })
+  })
+}
+
+fn refusal(bad: BadRuling) -> error.Error {
+  failure = match bad.fault {
+    :unruled =>
+      error.conflict("this stamp has different texts, and needs a ruling", code: "ruling_needed")
+    :not_disputed => error.conflict("this stamp isn't in conflict", code: "bad_ruling")
+    :not_offered =>
+      error.conflict("that version is neither in force nor in this delivery", code: "bad_ruling")
+  }
+
+  error.with_field(failure, "rulings.{bad.stamp}")
+}
+
+data Rejection is Json { reason: Label }
+
+// This is for a mistaken upload. Its text is kept, but stays out of the record.
+fn reject(
+  caller: SignedIn<Text>,
+  request: Request,
+  case: Str,
+  id: Str,
+  sent: Rejection,
+) -> Response {
+  database.write(request, caller, (state, tx) => {
+    viewer = access.attorney_for(state, tx, case)
+    decide(edit state, tx, viewer, id, :rejected(sent.reason))
+    http.json_of(200, deliveries.summary(state, viewer, id))
+  })
+}
+
+fn decide(edit state: State, tx: Tx, viewer: Viewer, id: Str, take verdict: Verdict) {
+  case = viewer.case()
+  if not state.deliveries.has((case, id)) { fail error.not_found() }
+  if state.decisions.has((case, id)) {
+    fail error.conflict("the delivery was already accepted or rejected", code: "already_decided")
+  }
+
+  revision = record.latest_revision(state, viewer)
+  decision = Decision { verdict, revision, attorney: tx.user_id, at: tx.now }
+  state.decisions.insert((case, id), Private(case, decision))
+}
