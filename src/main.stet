@@ -12,6 +12,7 @@ import server/saved_state
 import server/saved_state_disk
 import ./access
 import ./accounts
+import ./audits
 import ./cases
 import ./decisions
 import ./deliveries
@@ -25,6 +26,7 @@ fn add_routes(edit router: http.Router<Text>) {
   accounts.add_routes(edit router)
   cases.add_routes(edit router)
   deliveries.add_routes(edit router)
+  audits.add_routes(edit router)
   decisions.add_routes(edit router)
   pages.add_routes(edit router)
   router.health("/healthz", () => true)

@@ -1,5 +1,7 @@
 // All that a delivery said and brought, apart from its pages' text.
 import json { Json }
+import ./ledger { Coverage }
+import ./page_sets { PageSet }
 import ./stamps { Range, Stamp }
 
 pub type Label = Text where not it.is_blank() and it.size <= 500, "must be 1 to 500 bytes"
@@ -22,4 +24,19 @@ pub data Manifest {
 // How much this counts toward its case's quota.
 pub fn Manifest.entry_count(self) -> Int {
   @promised.size + @withheld.size + @index.size + @pages.size
+}
+
+pub fn Manifest.coverage(self) -> Coverage {
+  Coverage {
+    promised: @promised,
+    withheld: @withheld.map(withholding => withholding.range),
+    indexed: @index.map(entry => entry.range),
+    delivered: PageSet.of(@pages.map(page => Range.only(page.stamp))).ranges(),
+  }
+}
+
+pub fn joint_coverage(manifests: [Manifest]) -> Coverage {
+  var joint = Coverage {}
+  for manifest in manifests { joint.add(manifest.coverage()) }
+  joint
 }

@@ -16,6 +16,13 @@ pub fn manifest(state: State, viewer: Viewer, delivery: Str) -> Manifest {
   viewer.open(stored)
 }
 
+// The deliveries that make up this revision, in the order they were accepted.
+pub fn accepted(state: State, viewer: Viewer, revision: Int) -> List<Manifest> {
+  case = viewer.case()
+  ids = state.revisions.all().under(case).through((case, revision)).values()
+  ids.map(id => manifest(state, viewer, viewer.open(id)))
+}
+
 // Returns none while the delivery waits for an attorney.
 pub fn decision(state: State, viewer: Viewer, delivery: Str) -> Decision? {
   stored = try state.decisions.get((viewer.case(), delivery))

@@ -1,0 +1,86 @@
+// The routes that report on one delivery, and on a whole case.
+import json { Json }
+import server/http { Request, SignedIn }
+import server/verbs { Verbs }
+import ./access { Viewer }
+import ./conflicts { Versions }
+import ./deliveries { Summary }
+import ./findings { Findings, LedgerView }
+import ./manifests { Page, Version, Withholding }
+import ./pages
+import ./record
+import ./stamps { Stamp }
+import ./state { database, State }
+
+pub fn add_routes(edit router: http.Router<Text>) {
+  router.with(http.Options { memory: 512 << 20, cpu: 5s }, group => {
+    group.read("GET /cases/:case/deliveries/:id", audit)
+  })
+}
+
+data Conflict { stamp: Stamp, in_force: Version?, offered: List<Version> }
+data OtherVersions { stamp: Stamp, versions: List<Version> }
+
+data Audit is Json {
+  delivery: Summary,
+  revision: Int,
+  ledger: LedgerView,
+  withholdings: List<Withholding>,
+  findings: Findings,
+  conflicts: List<Conflict>,
+  other_versions: List<OtherVersions>,
+}
+
+// Once a delivery is decided, it's compared with the record as the attorney had it then.
+fn audit(caller: SignedIn<Text>, request: Request, case: Str, id: Str) -> Audit {
+  database.read(request, state => {
+    viewer = access.viewer_for(state, caller, case)
+    manifest = record.manifest(state, viewer, id)
+    revision =
+      record.decision(state, viewer, id)?.revision else record.latest_revision(state, viewer)
+    earlier = record.accepted(state, viewer, revision)
+    standing = record.standing(state, viewer, manifest.pages, revision)
+    coverage = manifest.coverage()
+    Audit {
+      delivery: deliveries.summary(state, viewer, id),
+      revision,
+      ledger: LedgerView.of(coverage),
+      withholdings: manifest.withheld,
+      findings: Findings.of(coverage, manifests.joint_coverage(earlier)),
+      conflicts: list_conflicts(manifest.pages, standing),
+      other_versions: other_versions(state, viewer, manifest.pages, standing),
+    }
+  })
+}
+
+fn offers(delivered: [Page]) -> Map<Stamp, Set<Version>> {
+  var offered = Map<Stamp, Set<Version>>()
+  for page in delivered { offered.get_or_insert(page.stamp, Set()).add(page.version) }
+  offered
+}
+
+fn list_conflicts(delivered: [Page], standing: Versions) -> List<Conflict> {
+  disputed = conflicts.disputed(delivered, standing)
+  offers(delivered).filter_map((stamp, offered) => {
+    if not disputed.has(stamp) { return none }
+    Conflict { stamp, in_force: standing.get(stamp), offered: offered.keys() }
+  })
+}
+
+// The texts under this delivery's stamps that are neither in it nor in force. They need no ruling
+// here, but the attorney should know of one that's waiting in another delivery, or was set aside.
+fn other_versions(
+  state: State,
+  viewer: Viewer,
+  delivered: [Page],
+  standing: Versions,
+) -> List<OtherVersions> {
+  var found = List<OtherVersions>()
+  for stamp, offered in offers(delivered) {
+    known = pages.versions(state, viewer, stamp).map(view => view.version)
+    versions = known.filter(version => not offered.has(version) and standing.get(stamp) != version)
+    if not versions.is_empty() { found.push(OtherVersions { stamp, versions }) }
+  }
+
+  found
+}
