@@ -9,12 +9,14 @@ import ./findings { Findings, LedgerView }
 import ./manifests { Page, Version, Withholding }
 import ./pages
 import ./record
+import ./requests { Wanted }
 import ./stamps { Stamp }
 import ./state { database, State }
 
 pub fn add_routes(edit router: http.Router<Text>) {
   router.with(http.Options { memory: 512 << 20, cpu: 5s }, group => {
     group.read("GET /cases/:case/deliveries/:id", audit)
+    group.read("GET /cases/:case/ledger", case_ledger)
   })
 }
 
@@ -83,4 +85,26 @@ fn other_versions(
   }
 
   found
+}
+
+data CaseLedger is Json {
+  revision: Int,
+  ledger: LedgerView,
+  withholdings: List<Withholding>,
+  to_request: List<Wanted>,
+}
+
+fn case_ledger(caller: SignedIn<Text>, request: Request, case: Str) -> CaseLedger {
+  database.read(request, state => {
+    viewer = access.viewer_for(state, caller, case)
+    revision = record.latest_revision(state, viewer)
+    accepted = record.accepted(state, viewer, revision)
+    coverage = manifests.joint_coverage(accepted)
+    CaseLedger {
+      revision,
+      ledger: LedgerView.of(coverage),
+      withholdings: accepted.flat_map(manifest => manifest.withheld),
+      to_request: requests.to_request(coverage),
+    }
+  })
 }

@@ -44,3 +44,22 @@ test "a pending audit follows the record, and a decided one stays with its revis
     expect team.get("deliveries/{first}").int_at("findings.delivered_before.count") == 0
   })
 }
+
+test "pages stay on the list to request until an accepted delivery brings them" {
+  with_server(() => {
+    team = open_case()
+    at_first = json.encode([
+      Wanted { range: range(3, 3), count: 1, reason: :withheld },
+      Wanted { range: range(4, 6), count: 3, reason: :missing },
+    ])
+
+    expect team.admit(short_parcel(), 0).json_at("to_request") == at_first
+    id = team.upload(parcel(3, ["memo", "lab report"]))
+    expect team.get("ledger").json_at("to_request") == at_first
+
+    at_last = json.encode([Wanted { range: range(5, 6), count: 2, reason: :missing }])
+    expect team.accept(id, 1).json_at("to_request") == at_last
+    expect team.get("ledger").json_at("to_request") == at_last
+    expect team.get("ledger").int_at("ledger.promised.count") == 6
+  })
+}

@@ -10,6 +10,7 @@ import ./conflicts { BadRuling, Versions }
 import ./deliveries { Summary }
 import ./manifests { Label }
 import ./record
+import ./requests { Wanted }
 import ./state { database, Decision, State, Verdict }
 
 pub fn add_routes(edit router: http.Router<Text>) {
@@ -22,7 +23,20 @@ pub fn add_routes(edit router: http.Router<Text>) {
 // `revision` is the one that the attorney's audit was made against.
 data Acceptance is Json { revision: Size, rulings: Versions = Map() }
 
-data Report is Json { delivery: Summary }
+data Report is Json { delivery: Summary, to_request: List<Wanted> }
+
+// What accepting a delivery at this revision would lead to. It takes reading the whole record, so
+// it's worked out before the change, which would hold up other writers.
+data Outlook { revision: Int, to_request: List<Wanted> }
+
+fn look_ahead(state: State, viewer: Viewer, id: Str) -> Outlook {
+  manifest = record.manifest(state, viewer, id)
+  revision = record.latest_revision(state, viewer)
+  earlier = record.accepted(state, viewer, revision)
+  var coverage = manifests.joint_coverage(earlier)
+  coverage.add(manifest.coverage())
+  Outlook { revision, to_request: requests.to_request(coverage) }
+}
 
 fn accept(
   caller: SignedIn<Text>,
@@ -31,13 +45,16 @@ fn accept(
   id: Str,
   sent: Acceptance,
 ) -> Response {
+  outlook =
+    database.read(request, state => look_ahead(state, access.viewer_for(state, caller, case), id))
+
   database.write(request, caller, (state, tx) => {
     viewer = access.attorney_for(state, tx, case)
     decide(edit state, tx, viewer, id, :accepted(sent.rulings))
 
     // Otherwise a ruling could displace a text that the attorney never saw.
     revision = record.latest_revision(state, viewer)
-    if sent.revision != revision {
+    if sent.revision != revision or outlook.revision != revision {
       fail error.conflict("the record has changed, so read the audit again", code: "stale_audit")
     }
 
@@ -51,7 +68,12 @@ fn accept(
       }
     }
 
-    http.json_of(200, Report { delivery: deliveries.summary(state, viewer, id) })
+    report = Report {
+      delivery: deliveries.summary(state, viewer, id),
+      to_request: outlook.to_request,
+    }
+
+    http.json_of(200, report)
   })
 }
 

@@ -50,9 +50,20 @@ pub fn Coverage.ledger(self) -> Ledger {
   Ledger { received, withheld, missing }
 }
 
+pub spec fn Coverage.mentions(self, stamp: Stamp) -> Bool {
+  is_in(@promised, stamp)
+    or is_in(@withheld, stamp)
+    or is_in(@indexed, stamp)
+    or is_in(@delivered, stamp)
+}
+
 // The numbers that were skipped: nothing mentions them, though something mentions a higher one in
 // their series. A series is taken to start at 1.
 pub fn Coverage.gaps(self) -> PageSet {
+  claim every stamp: Stamp {
+    if @mentions(stamp) { not result.has(stamp) }
+  }
+
   mentioned = PageSet.of(@promised + @withheld + @indexed + @delivered).ranges()
   from_start = mentioned.map(range => {
     Range.of(range.first.series, Span {

@@ -1,0 +1,21 @@
+import ./samples { range }
+
+test "each absent page is asked for once, with its reason" {
+  coverage = Coverage {
+    promised: [range(3, 8)],
+    withheld: [range(4, 5), range(12, 12)],
+    indexed: [range(3, 10)],
+    delivered: [range(3, 4)],
+  }
+
+  expect to_request(coverage) == [
+    Wanted { range: range(1, 2), count: 2, reason: :gap },
+    Wanted { range: range(5, 5), count: 1, reason: :withheld },
+    Wanted { range: range(6, 8), count: 3, reason: :missing },
+    Wanted { range: range(9, 10), count: 2, reason: :indexed },
+    Wanted { range: range(11, 11), count: 1, reason: :gap },
+    Wanted { range: range(12, 12), count: 1, reason: :withheld },
+  ]
+}
+
+expect to_request(Coverage {}).is_empty()
