@@ -79,7 +79,7 @@ fn other_versions(
 ) -> List<OtherVersions> {
   var found = List<OtherVersions>()
   for stamp, offered in offers(delivered) {
-    known = pages.versions(state, viewer, stamp).map(view => view.version)
+    known = List.filled_by(pages.version_count(state, viewer, stamp), i => Version(i + 1))
     versions = known.filter(version => not offered.has(version) and standing.get(stamp) != version)
     if not versions.is_empty() { found.push(OtherVersions { stamp, versions }) }
   }

@@ -9,6 +9,7 @@ import ./access { Viewer }
 import ./conflicts { BadRuling, Versions }
 import ./deliveries { Summary }
 import ./manifests { Label }
+import ./notes { NoteView }
 import ./record
 import ./requests { Wanted }
 import ./state { database, Decision, State, Verdict }
@@ -23,7 +24,7 @@ pub fn add_routes(edit router: http.Router<Text>) {
 // `revision` is the one that the attorney's audit was made against.
 data Acceptance is Json { revision: Size, rulings: Versions = Map() }
 
-data Report is Json { delivery: Summary, to_request: List<Wanted> }
+data Report is Json { delivery: Summary, to_request: List<Wanted>, affected_notes: List<NoteView> }
 
 // What accepting a delivery at this revision would lead to. It takes reading the whole record, so
 // it's worked out before the change, which would hold up other writers.
@@ -58,23 +59,38 @@ fn accept(
       fail error.conflict("the record has changed, so read the audit again", code: "stale_audit")
     }
 
-    pages = record.manifest(state, viewer, id).pages
-    standing = record.standing(state, viewer, pages, revision)
-    settled = conflicts.settle(pages, standing, sent.rulings) catch bad { fail refusal(bad) }
+    chosen = adopt_pages(edit state, viewer, id, revision, sent.rulings)
     state.revisions.insert((case, revision + 1), Private(case, id))
-    for stamp, version in settled {
-      if standing.get(stamp) != version {
-        state.adoptions.insert((case, stamp, revision + 1), Private(case, version))
-      }
-    }
-
     report = Report {
       delivery: deliveries.summary(state, viewer, id),
       to_request: outlook.to_request,
+      affected_notes: notes.affected_by(state, viewer, chosen),
     }
 
     http.json_of(200, report)
   })
+}
+
+// Puts the delivery's pages in force, and returns the versions that are new or were ruled on.
+fn adopt_pages(
+  edit state: State,
+  viewer: Viewer,
+  id: Str,
+  revision: Int,
+  rulings: Versions,
+) -> Versions {
+  case = viewer.case()
+  pages = record.manifest(state, viewer, id).pages
+  standing = record.standing(state, viewer, pages, revision)
+  settled = conflicts.settle(pages, standing, rulings) catch bad { fail refusal(bad) }
+  var chosen = copy rulings
+  for stamp, version in settled {
+    if standing.get(stamp) == version { continue }
+    state.adoptions.insert((case, stamp, revision + 1), Private(case, version))
+    chosen[stamp] = version
+  }
+
+  chosen
 }
 
 fn refusal(bad: BadRuling) -> error.Error {

@@ -16,6 +16,7 @@ import ./audits
 import ./cases
 import ./decisions
 import ./deliveries
+import ./notes
 import ./pages
 import ./state { database }
 
@@ -29,6 +30,7 @@ fn add_routes(edit router: http.Router<Text>) {
   audits.add_routes(edit router)
   decisions.add_routes(edit router)
   pages.add_routes(edit router)
+  notes.add_routes(edit router)
   router.health("/healthz", () => true)
 }
 

@@ -53,6 +53,7 @@ fn set_up_customer(name: Str) -> Customer {
   ids = ["blue car", "bus", "red car"].map(seen => team.upload(parcel(1, ["{name} saw a {seen}"])))
   expect team.accept(ids[0], 0).status() == 200
   expect team.reject(ids[1]).status() == 200
+  expect team.note(`[{"stamp":"DA-1","version":1}]`, "Ask {name}").status() == 201
   _ = team.get("pages/DA-1")
   _ = team.get("pages/DA-1/versions/1")
   Customer {

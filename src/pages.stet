@@ -5,7 +5,7 @@ import server/http { Request, SignedIn }
 import server/private_rows { Private }
 import server/verbs { Verbs }
 import ./access { Viewer }
-import ./manifests { Version }
+import ./manifests { Page, Version }
 import ./record
 import ./stamps { Stamp }
 import ./state { database, Digest, Origin, PageText, State }
@@ -24,16 +24,20 @@ pub fn keep(edit state: State, viewer: Viewer, delivery: Str, page: HashedPage) 
     return viewer.open(known).version
   }
 
-  version = state.origins.count_under((case, page.stamp)) + 1
+  version = version_count(state, viewer, page.stamp) + 1
   state.origins.insert((case, page.stamp, page.digest), Private(case, Origin { version, delivery }))
   state.texts.insert((case, page.stamp, version), Private(case, page.text))
   version
 }
 
-// `delivery` is the first one that had this text.
-pub data VersionView is Json { version: Version, delivery: Text }
+pub fn version_count(state: State, viewer: Viewer, stamp: Stamp) -> Int {
+  state.origins.count_under((viewer.case(), stamp))
+}
 
-pub fn versions(state: State, viewer: Viewer, stamp: Stamp) -> List<VersionView> {
+// `delivery` is the first one that had this text.
+data VersionView is Json { version: Version, delivery: Text }
+
+fn versions(state: State, viewer: Viewer, stamp: Stamp) -> List<VersionView> {
   origins = state.origins.all().under((viewer.case(), stamp)).values()
   views = origins.map(stored => {
     Origin { version, delivery } = viewer.open(stored)
@@ -55,7 +59,12 @@ fn show_history(caller: SignedIn<Text>, request: Request, case: Str, stamp: Stam
   })
 }
 
-data PageView is Json { stamp: Stamp, version: Version, text: Text }
+pub data PageView is Json { stamp: Stamp, version: Version, text: Text }
+
+pub fn open(state: State, viewer: Viewer, page: Page) -> PageView? {
+  stored = try state.texts.get((viewer.case(), page.stamp, page.version))
+  PageView { stamp: page.stamp, version: page.version, text: viewer.open(stored) }
+}
 
 fn show_version(
   caller: SignedIn<Text>,
@@ -66,7 +75,6 @@ fn show_version(
 ) -> PageView {
   database.read(request, state => {
     viewer = access.viewer_for(state, caller, case)
-    stored = error.found(state.texts.get((case, stamp, version)))
-    PageView { stamp, version, text: viewer.open(stored) }
+    error.found(open(state, viewer, Page { stamp, version }))
   })
 }

@@ -80,3 +80,7 @@ pub fn Team.admit(self, sent: Parcel, revision: Int, rulings: Str = `{}`) -> Rep
   expect report.status() == 200
   report
 }
+
+pub fn Team.note(self, cites: Str, text: Str = "Check this") -> Reply {
+  @paralegal.post("{@case}/notes", "\{\"text\":{json.quote(text)},\"cites\":{cites}}")
+}

@@ -3,7 +3,7 @@ import server/private_rows { Private }
 import server/saved_state { Tx }
 import server/store
 import ./conflicts { Versions }
-import ./manifests { Label, Manifest, Version }
+import ./manifests { Label, Manifest, Page, Version }
 import ./stamps { Stamp }
 
 pub data Case { title: Label, opened_by: Text, opened_at: Moment }
@@ -27,7 +27,7 @@ pub SeatIndexes is store.Indexes<(Text, Text), Role> {
 pub data Delivery { title: Label, uploaded_by: Text, uploaded_at: Moment, entry_count: Int }
 
 // It's empty for a page with no words, such as a photograph.
-pub type PageText = Text where it.size <= 1_000_000
+pub type PageText = Text where it.size <= 250_000
 
 pub type Digest = [u8; 32]
 
@@ -38,6 +38,10 @@ pub type Verdict = accepted(rulings: Versions) | rejected(reason: Label)
 
 // `revision` is the record's, just before the decision.
 pub data Decision { verdict: Verdict, revision: Int, attorney: Text, at: Moment }
+
+pub type NoteText = Text where not it.is_blank() and it.size <= 10_000, "must be 1 to 10,000 bytes"
+
+pub data Note { text: NoteText, cites: List<Page>, author: Text, written_at: Moment }
 
 // Every key begins with a case's id, which is also the owner of each `Private` row.
 pub type State {
@@ -60,6 +64,8 @@ pub type State {
   // Every text that was ever uploaded has a row in both. The digest is the text's SHA-256.
   pub origins: store.Table<(Text, Stamp, Digest), Private<Origin>> = store.Table(),
   pub texts: store.Table<(Text, Stamp, Int), Private<PageText>, store.OnDisk> = store.Table(),
+
+  pub notes: store.Table<(Text, Text), Private<Note>> = store.Table(),
 }
 
 pub State is store.Tables
@@ -75,8 +81,18 @@ pub State is saved_state.Stored {
 
   fn rules(before: State, after: State, edit tx: Tx) {
     // A new table won't compile until it's listed here.
-    State { cases, seats, deliveries, manifests, decisions, revisions, adoptions, origins, texts } =
-      after
+    State {
+      cases,
+      seats,
+      deliveries,
+      manifests,
+      decisions,
+      revisions,
+      adoptions,
+      origins,
+      texts,
+      notes,
+    } = after
 
     texts_are_kept = tx.keeps_rule(
       "a page's text is never changed or removed",
@@ -90,6 +106,7 @@ pub State is saved_state.Stored {
       and decisions.all_old_rows(before.decisions, _ => false)
       and revisions.all_old_rows(before.revisions, _ => false)
       and adoptions.all_old_rows(before.adoptions, _ => false)
+      and notes.all_old_rows(before.notes, _ => false)
       and origins.all_old_rows(before.origins, _ => false)
     record_is_kept = tx.keeps_rule("the record is only added to", only_grows)
     proved require record_is_kept
@@ -119,6 +136,12 @@ pub State is saved_state.Stored {
       "a team has at most 100 members",
       seats.all_changes(before.seats, ((case, _), _, _) => seats.count_under(case) <= 100),
       message: "The team is full.",
+    )
+
+    tx.guard_rule(
+      "a case has at most 5,000 notes",
+      notes.all_changes(before.notes, ((case, _), _, _) => notes.count_under(case) <= 5_000),
+      message: "The case has too many notes.",
     )
 
     tx.guard_rule(

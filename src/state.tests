@@ -10,6 +10,17 @@ fn add_case(edit state: State, id: Str, opened_by: Str) {
   }))
 }
 
+fn add_note(edit state: State, id: Int, version: Version = 1) {
+  note = Note {
+    text: "Check",
+    cites: [Page { stamp: stamp(1), version }],
+    author: "ann",
+    written_at: Moment.epoch(),
+  }
+
+  state.notes.put(("doe", "{id}"), Private("doe", note))
+}
+
 // Returns whether the rules let `user_id` make this edit, starting from the case "doe", where Ann
 // is the attorney and Pat the paralegal.
 fn is_allowed(user_id: Str, make_edit: fn(edit State)) -> Bool {
@@ -19,6 +30,7 @@ fn is_allowed(user_id: Str, make_edit: fn(edit State)) -> Bool {
   before.seats.put(("doe", "pat"), :paralegal)
   before.texts.put(("doe", stamp(1), 1), Private("doe", "blue car"))
   before.adoptions.put(("doe", stamp(1), 1), Private("doe", 1))
+  add_note(edit before, 0, version: 1)
   var after = copy before, tx = saved_state.fake_tx(user_id, Moment.epoch())
   make_edit(edit after)
   saved_state.run_rules(before, after, edit tx)
@@ -62,4 +74,13 @@ test "only an attorney puts a version in force, and nobody rewrites what was in 
   expect is_allowed(user, state => state.adoptions.put(("doe", stamp(1), 2), Private("doe", 2)))
     == (user == "ann")
   expect not is_allowed(user, state => state.adoptions.put(("doe", stamp(1), 1), Private("doe", 2)))
+}
+
+test "a note can't be pointed at another version" {
+  expect not is_allowed("ann", state => add_note(edit state, 0, version: 2))
+}
+
+test "a case has at most 5,000 notes" {
+  size = each(5_000, 5_001)
+  expect is_allowed("ann", state => for i in 1..size { add_note(edit state, i) }) == (size == 5_000)
 }

@@ -1,0 +1,116 @@
+// The routes for the defense's notes, each of which cites exact versions of pages.
+import error
+import json { Json }
+import server/http { Created, Reply, Request, Response, SignedIn }
+import server/private_rows { Private }
+import server/verbs { Verbs }
+import ./access { Viewer }
+import ./citations { Citation }
+import ./conflicts { Versions }
+import ./manifests { Page, Version }
+import ./pages { PageView }
+import ./record
+import ./stamps { Stamp }
+import ./state { database, Note, NoteText, State }
+
+pub fn add_routes(edit router: http.Router<Text>) {
+  router.write("POST /cases/:case/notes", create)
+  router.read("GET /cases/:case/notes", list)
+  router.read("GET /cases/:case/notes/:id", open)
+}
+
+pub data NoteView is Json {
+  id: Text,
+  text: Text,
+  author: Text,
+  written_at: Moment,
+  changed: Bool,
+  cites: List<Citation>,
+}
+
+fn view(id: Str, note: Note, in_force: Versions) -> NoteView {
+  cites = citations.review(note.cites, in_force)
+  changed = cites.any(citation => citation.is_changed())
+  NoteView { id, text: note.text, author: note.author, written_at: note.written_at, changed, cites }
+}
+
+fn view_now(state: State, viewer: Viewer, id: Str, note: Note) -> NoteView {
+  view(id, note, record.standing(state, viewer, note.cites, record.latest_revision(state, viewer)))
+}
+
+// The notes that cite a page which these versions displace.
+pub fn affected_by(state: State, viewer: Viewer, chosen: Versions) -> List<NoteView> {
+  var affected = List<NoteView>()
+  for row in state.notes.all().under(viewer.case()) {
+    note = view(row.key().1, viewer.open(row.value()), chosen)
+    if note.changed { affected.push(note) }
+  }
+
+  affected
+}
+
+data NewCitation { stamp: Stamp, version: Version? }
+data NewNote is Json { text: NoteText, cites: List<NewCitation> where it.size <= 50 }
+
+fn create(caller: SignedIn<Text>, request: Request, case: Str, new: NewNote) -> Response {
+  database.write(request, caller, (state, tx) => {
+    viewer = access.writer_for(state, tx, case)
+    var cites = List<Page>()
+    for at, citation in new.cites {
+      page = pin(state, viewer, citation) catch e { fail error.with_field(e, "cites[{at}]") }
+      cites.push_unique(page)
+    }
+
+    id = tx.new_id()
+    note = Note { text: new.text, cites, author: tx.user_id, written_at: tx.now }
+    state.notes.insert((case, id), Private(case, note))
+    Created(view_now(state, viewer, id, note)).respond()
+  })
+}
+
+// The version may be left out only if there's just one. The one in force would be a guess, since it
+// may have changed after the author read the page.
+fn pin(state: State, viewer: Viewer, citation: NewCitation) -> Page {
+  count = pages.version_count(state, viewer, citation.stamp)
+  if citation.version is none and count > 1 {
+    fail error.conflict("the page has {count} versions, so name one", code: "version_needed")
+  }
+
+  version = citation.version else 1
+  if version > count {
+    fail error.conflict("no such page was delivered", code: "unknown_page")
+  }
+
+  Page { stamp: citation.stamp, version }
+}
+
+data Filter is http.Query { changed: Bool = false, from: Text = "" }
+data NoteList is Json { notes: List<NoteView>, next: Text? }
+
+fn list(caller: SignedIn<Text>, request: Request, case: Str, filter: Filter) -> NoteList {
+  database.read(request, state => {
+    viewer = access.viewer_for(state, caller, case)
+    page = state.notes.all().under(case).page<NoteView>(filter.from, 100, ((_, id), stored) => {
+      note = view_now(state, viewer, id, viewer.open(stored))
+      if note.changed or not filter.changed { note } else { none }
+    })
+
+    NoteList { notes: page.items, next: page.next }
+  })
+}
+
+data OpenNote is Json { note: NoteView, pages: List<PageView> }
+
+fn open(caller: SignedIn<Text>, request: Request, case: Str, id: Str) -> OpenNote {
+  database.read(request, state => {
+    viewer = access.viewer_for(state, caller, case)
+    stored = error.found(state.notes.get((case, id)))
+    note = viewer.open(stored)
+    OpenNote {
+      note: view_now(state, viewer, id, note),
+      pages: note.cites.map(
+        page => pages.open(state, viewer, page) else panic("a cited page is kept")
+      ),
+    }
+  })
+}
