@@ -41,7 +41,8 @@ fn audit(caller: SignedIn<Text>, request: Request, case: Str, id: Str) -> Audit 
     revision =
       record.decision(state, viewer, id)?.revision else record.latest_revision(state, viewer)
     earlier = record.accepted(state, viewer, revision)
-    standing = record.standing(state, viewer, manifest.pages, revision)
+    delivered = manifest.pages()
+    standing = record.standing(state, viewer, delivered, revision)
     coverage = manifest.coverage()
     Audit {
       delivery: deliveries.summary(state, viewer, id),
@@ -49,8 +50,8 @@ fn audit(caller: SignedIn<Text>, request: Request, case: Str, id: Str) -> Audit 
       ledger: LedgerView.of(coverage),
       withholdings: manifest.withheld,
       findings: Findings.of(coverage, manifests.joint_coverage(earlier)),
-      conflicts: list_conflicts(manifest.pages, standing),
-      other_versions: other_versions(state, viewer, manifest.pages, standing),
+      conflicts: list_conflicts(delivered, standing),
+      other_versions: other_versions(state, viewer, delivered, standing),
     }
   })
 }

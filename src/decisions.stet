@@ -80,7 +80,7 @@ fn adopt_pages(
   rulings: Versions,
 ) -> Versions {
   case = viewer.case()
-  pages = record.manifest(state, viewer, id).pages
+  pages = record.manifest(state, viewer, id).pages()
   standing = record.standing(state, viewer, pages, revision)
   settled = conflicts.settle(pages, standing, rulings) catch bad { fail refusal(bad) }
   var chosen = copy rulings

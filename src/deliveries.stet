@@ -1,12 +1,11 @@
 // The routes that take a delivery in, and list those that have come.
 import error
 import json { Json }
-import sha256
 import server/http { Created, Reply, Request, Response, SignedIn }
 import server/private_rows { Private }
 import server/verbs { Verbs }
 import ./access { Viewer }
-import ./manifests { IndexEntry, Label, Manifest, Page, Withholding }
+import ./manifests { IndexEntry, Label, Manifest, Page, Scan, Withholding }
 import ./pages { HashedPage }
 import ./record
 import ./stamps { Range, Stamp }
@@ -59,24 +58,22 @@ pub fn summary(state: State, viewer: Viewer, id: Str) -> Summary {
 }
 
 fn upload(caller: SignedIn<Text>, request: Request, case: Str, sent: Upload) -> Response {
-  hashed = request.compute(() => sent.pages.map(page => {
-    HashedPage { stamp: page.stamp, text: page.text, digest: sha256.sha256(page.text) }
-  }))
-
+  hashed = request.compute(() => sent.pages.map(page => HashedPage(page.stamp, page.text)))
   database.write(request, caller, (state, tx) => {
     viewer = access.writer_for(state, tx, case)
     id = tx.new_id()
-    var kept = List<Page>()
+    var scans = List<Scan>()
     for page in hashed {
-      kept.push(Page { stamp: page.stamp, version: pages.keep(edit state, viewer, id, page) })
+      version = pages.keep(edit state, viewer, id, page)
+      scans.push(Scan { page: Page { stamp: page.stamp, version }, fingerprint: page.fingerprint })
     }
 
-    kept.sort_by(page => (page.stamp, page.version))
+    scans.sort_by(scan => scan.page)
     manifest = Manifest {
       promised: sent.promised,
       withheld: sent.withheld,
       index: sent.index,
-      pages: kept,
+      scans,
     }
 
     entry_count = manifest.entry_count()

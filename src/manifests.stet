@@ -1,5 +1,6 @@
 // All that a delivery said and brought, apart from its pages' text.
 import json { Json }
+import ./fingerprints { Fingerprint }
 import ./ledger { Coverage }
 import ./page_sets { PageSet }
 import ./stamps { Range, Stamp }
@@ -11,6 +12,9 @@ pub type Label = Text where not it.is_blank() and it.size <= 500, "must be 1 to 
 pub type Version = Int where it >= 1
 
 pub data Page { stamp: Stamp, version: Version }
+pub Page is Ordered
+
+pub data Scan { page: Page, fingerprint: Fingerprint }
 pub data Withholding is Json { range: Range, reason: Label }
 pub data IndexEntry is Json { range: Range, title: Label }
 
@@ -18,12 +22,14 @@ pub data Manifest {
   promised: List<Range>,
   withheld: List<Withholding>,
   index: List<IndexEntry>,
-  pages: List<Page>,  // in order of stamp and version
+  scans: List<Scan>,  // in order of stamp and version
 }
+
+pub fn Manifest.pages(self) -> List<Page> { @scans.map(scan => scan.page) }
 
 // How much this counts toward its case's quota.
 pub fn Manifest.entry_count(self) -> Int {
-  @promised.size + @withheld.size + @index.size + @pages.size
+  @promised.size + @withheld.size + @index.size + @scans.size
 }
 
 pub fn Manifest.coverage(self) -> Coverage {
@@ -31,7 +37,7 @@ pub fn Manifest.coverage(self) -> Coverage {
     promised: @promised,
     withheld: @withheld.map(withholding => withholding.range),
     indexed: @index.map(entry => entry.range),
-    delivered: PageSet.of(@pages.map(page => Range.only(page.stamp))).ranges(),
+    delivered: PageSet.of(@scans.map(scan => Range.only(scan.page.stamp))).ranges(),
   }
 }
 

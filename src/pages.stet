@@ -1,10 +1,12 @@
 // Keeps every text that has come under each stamp, and has the routes that open them.
 import error
 import json { Json }
+import sha256
 import server/http { Request, SignedIn }
 import server/private_rows { Private }
 import server/verbs { Verbs }
 import ./access { Viewer }
+import ./fingerprints { Fingerprint }
 import ./manifests { Page, Version }
 import ./record
 import ./stamps { Stamp }
@@ -15,7 +17,16 @@ pub fn add_routes(edit router: http.Router<Text>) {
   router.read("GET /cases/:case/pages/:stamp/versions/:version", show_version)
 }
 
-pub data HashedPage { stamp: Stamp, text: PageText, digest: Digest }
+pub data HashedPage { stamp: Stamp, text: PageText, digest: Digest, fingerprint: Fingerprint }
+
+pub fn HashedPage.new(stamp: Stamp, text: PageText) -> HashedPage {
+  HashedPage {
+    stamp,
+    text,
+    digest: sha256.sha256(text),
+    fingerprint: fingerprints.of_page(stamp, text),
+  }
+}
 
 // Returns the page's version, which is a new one unless this text has come under its stamp before.
 pub fn keep(edit state: State, viewer: Viewer, delivery: Str, page: HashedPage) -> Version {

@@ -1,0 +1,19 @@
+import ./samples { stamp }
+
+test "case, spacing and the page's own stamp make no difference" {
+  text = each("A  BLUE\ncar", "a blue car DA-000021", "DA - 21 a blue car", "a blue [DA 0021] car")
+  expect of_page(stamp(21), text) == of_page(stamp(1), "a blue car\nDA-000001")
+}
+
+test "any other word makes one" {
+  text = each("a red car", "a blue car 21", "a blue car DA-000022", "a blue car PD-21", "ablue car")
+  expect of_page(stamp(21), text) != of_page(stamp(1), "a blue car")
+}
+
+test "a stamp with no series isn't confused with a small number" {
+  (one, nine) = (Stamp { series: "", number: 1 }, Stamp { series: "", number: 9 })
+  expect of_page(one, "page 1 of 3 000001") == of_page(nine, "page 1 of 3 000009")
+  expect of_page(one, "1 gram") != of_page(nine, "9 gram")
+}
+
+expect of_page(stamp(1), " DA-000001\n") == :blank
