@@ -1,0 +1,36 @@
+// Sorts pages into the documents that the indexes list.
+import ./manifests { IndexEntry, Manifest, Scan }
+import ./stamps { Range }
+
+// A page that no index lists is a document by itself, with no title. `scans` is in order, and has
+// each version of each page that came.
+pub data Document { range: Range, title: Text?, scans: List<Scan> = [] }
+
+// A document's pages may have come in any of the deliveries. Where entries overlap, a page belongs
+// to the one that starts last, or else ends first, as an attachment does inside a message.
+pub fn assemble(deliveries: [Manifest]) -> List<Document> {
+  var scans = deliveries.flat_map(delivery => delivery.scans)
+  scans.sort_by(scan => scan.page)
+  scans.dedup()
+  var index = deliveries.flat_map(delivery => delivery.index)
+  index.sort_by(entry => (entry.range.first, -entry.range.last.number))
+
+  var documents = Map<Range, Document>(), begun = List<IndexEntry>(), next = 0
+  for scan in scans {
+    stamp = scan.page.stamp
+    while next < index.size and index[next].range.first <= stamp {
+      begun.push(index[next])
+      next += 1
+    }
+
+    while begun.last() is some(entry) and entry.range.last < stamp { _ = begun.pop() }
+    owner = match begun.last() {
+      some(entry) => Document { range: entry.range, title: entry.title }
+      none => Document { range: Range.only(stamp), title: none }
+    }
+
+    documents.get_or_insert(owner.range, owner).scans.push(scan)
+  }
+
+  documents.values()
+}

@@ -1,0 +1,69 @@
+import ./manifests { IndexEntry }
+import ./samples { range, stamp }
+
+// A delivery of one document.
+fn delivery(first: Int, texts: [Str], version: Int = 1) -> Manifest {
+  scans = List.filled_by(texts.size, i => {
+    page = Page { stamp: stamp(first + i), version }
+    Scan { page, fingerprint: fingerprints.of_page(page.stamp, texts[i]) }
+  })
+
+  entry = IndexEntry { range: range(first, first + texts.size - 1), title: "Report" }
+  Manifest { promised: [], withheld: [], index: [entry], scans }
+}
+
+// Each reissue, as its pages' old and new numbers.
+fn moves(new: Manifest, earlier: [Manifest]) -> List<Text> {
+  find(new, earlier).map(reissue => {
+    reissue.pages
+      .map(move => "{move.from.stamp.number}>{move.to.map(to => "{to.number}") else "?"}")
+      .join(" ")
+  })
+}
+
+test "a document is found under new numbers, even inside a bundle" {
+  (first, bundle) = (delivery(1, ["", "a", "b"]), delivery(20, ["", "x", "y", "", "a", "b", "z"]))
+  expect moves(bundle, [first]) == ["1>23 2>24 3>25"]
+  expect find(bundle, [first])[0].complete
+}
+
+test "a page that was changed or dropped on the way is pointed out" {
+  (first, again) = (delivery(1, ["a", "b", "c", "d"]), delivery(20, ["a", "x", "d"]))
+  expect moves(again, [first]) == ["1>20 2>? 3>? 4>22"]
+  expect not find(again, [first])[0].complete
+}
+
+test "a page that's slipped in shifts the rest" {
+  expect moves(delivery(1, ["a", "x", "b", "c"]), [delivery(1, ["a", "b", "c"])]) == ["1>1 2>3 3>4"]
+}
+
+test "a shared cover, blank pages and slip sheets aren't a reissue" {
+  expect moves(delivery(20, ["cover", "x", "y"]), [delivery(1, ["cover", "a", "b"])]).is_empty()
+  expect moves(delivery(20, ["", ""]), [delivery(1, ["", ""])]).is_empty()
+
+  copies = each(5, 6)
+  sheets = List.filled_by(copies, i => delivery(i + 1, ["see disc"]))
+  expect moves(delivery(20, ["see disc"]), sheets).size == if copies == 5 { 5 } else { 0 }
+}
+
+test "each earlier copy is reissued, but not by sending one again under its own stamps" {
+  earlier = [delivery(20, ["a", "b"]), delivery(1, ["a", "b"])]
+  expect moves(delivery(40, ["a", "b"]), earlier) == ["1>40 2>41", "20>40 21>41"]
+  expect moves(delivery(1, ["a", "b"]), earlier).is_empty()
+}
+
+test "each version of a replaced page is followed by itself" {
+  earlier = [delivery(1, ["blue"]), delivery(1, ["red"], version: 2)]
+  expect moves(delivery(9, ["red"]), earlier) == ["1>? 1>9"]
+}
+
+test "an attachment, and a page that no index lists, are documents of their own" {
+  index: List<IndexEntry> = [
+    IndexEntry { range: range(2, 2), title: "Attachment" },
+    IndexEntry { range: range(1, 4), title: "Message" },
+  ]
+
+  first = Manifest { ..delivery(1, ["a", "b", "c", "d", "e"]), index }
+  expect moves(delivery(20, ["e", "b"]), [first]) == ["2>21", "5>20"]
+  expect moves(delivery(20, ["a", "c", "d"]), [first]) == ["1>20 3>21 4>22"]
+}
