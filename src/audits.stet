@@ -9,6 +9,7 @@ import ./findings { Findings, LedgerView }
 import ./manifests { Page, Version, Withholding }
 import ./pages
 import ./record
+import ./reissues { Reissue }
 import ./requests { Wanted }
 import ./stamps { Stamp }
 import ./state { database, State }
@@ -31,6 +32,7 @@ data Audit is Json {
   findings: Findings,
   conflicts: List<Conflict>,
   other_versions: List<OtherVersions>,
+  reissues: List<Reissue>,
 }
 
 // Once a delivery is decided, it's compared with the record as the attorney had it then.
@@ -52,6 +54,7 @@ fn audit(caller: SignedIn<Text>, request: Request, case: Str, id: Str) -> Audit 
       findings: Findings.of(coverage, manifests.joint_coverage(earlier)),
       conflicts: list_conflicts(delivered, standing),
       other_versions: other_versions(state, viewer, delivered, standing),
+      reissues: reissues.find(manifest, earlier),
     }
   })
 }

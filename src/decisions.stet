@@ -6,11 +6,13 @@ import server/private_rows { Private }
 import server/saved_state { Tx }
 import server/verbs { Verbs }
 import ./access { Viewer }
+import ./citations
 import ./conflicts { BadRuling, Versions }
 import ./deliveries { Summary }
 import ./manifests { Label }
 import ./notes { NoteView }
 import ./record
+import ./reissues { Move }
 import ./requests { Wanted }
 import ./state { database, Decision, State, Verdict }
 
@@ -28,7 +30,7 @@ data Report is Json { delivery: Summary, to_request: List<Wanted>, affected_note
 
 // What accepting a delivery at this revision would lead to. It takes reading the whole record, so
 // it's worked out before the change, which would hold up other writers.
-data Outlook { revision: Int, to_request: List<Wanted> }
+data Outlook { revision: Int, to_request: List<Wanted>, moves: List<Move> }
 
 fn look_ahead(state: State, viewer: Viewer, id: Str) -> Outlook {
   manifest = record.manifest(state, viewer, id)
@@ -36,7 +38,8 @@ fn look_ahead(state: State, viewer: Viewer, id: Str) -> Outlook {
   earlier = record.accepted(state, viewer, revision)
   var coverage = manifests.joint_coverage(earlier)
   coverage.add(manifest.coverage())
-  Outlook { revision, to_request: requests.to_request(coverage) }
+  moves = reissues.find(manifest, earlier).flat_map(reissue => reissue.pages)
+  Outlook { revision, to_request: requests.to_request(coverage), moves }
 }
 
 fn accept(
@@ -61,10 +64,14 @@ fn accept(
 
     chosen = adopt_pages(edit state, viewer, id, revision, sent.rulings)
     state.revisions.insert((case, revision + 1), Private(case, id))
+    if not outlook.moves.is_empty() {
+      state.moves.insert((case, revision + 1), Private(case, outlook.moves))
+    }
+
     report = Report {
       delivery: deliveries.summary(state, viewer, id),
       to_request: outlook.to_request,
-      affected_notes: notes.affected_by(state, viewer, chosen),
+      affected_notes: notes.affected_by(state, viewer, chosen, citations.by_page(outlook.moves)),
     }
 
     http.json_of(200, report)

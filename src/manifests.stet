@@ -12,7 +12,7 @@ pub type Label = Text where not it.is_blank() and it.size <= 500, "must be 1 to 
 pub type Version = Int where it >= 1
 
 pub data Page { stamp: Stamp, version: Version }
-pub Page is Ordered
+pub Page is Ordered, Json
 
 pub data Scan { page: Page, fingerprint: Fingerprint }
 pub data Withholding is Json { range: Range, reason: Label }

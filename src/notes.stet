@@ -5,7 +5,7 @@ import server/http { Created, Reply, Request, Response, SignedIn }
 import server/private_rows { Private }
 import server/verbs { Verbs }
 import ./access { Viewer }
-import ./citations { Citation }
+import ./citations { Citation, Moves }
 import ./conflicts { Versions }
 import ./manifests { Page, Version }
 import ./pages { PageView }
@@ -28,21 +28,23 @@ pub data NoteView is Json {
   cites: List<Citation>,
 }
 
-fn view(id: Str, note: Note, in_force: Versions) -> NoteView {
-  cites = citations.review(note.cites, in_force)
+fn view(id: Str, note: Note, in_force: Versions, moves: Moves) -> NoteView {
+  cites = citations.review(note.cites, in_force, moves)
   changed = cites.any(citation => citation.is_changed())
   NoteView { id, text: note.text, author: note.author, written_at: note.written_at, changed, cites }
 }
 
-fn view_now(state: State, viewer: Viewer, id: Str, note: Note) -> NoteView {
-  view(id, note, record.standing(state, viewer, note.cites, record.latest_revision(state, viewer)))
+fn view_now(state: State, viewer: Viewer, id: Str, note: Note, moves: Moves) -> NoteView {
+  in_force = record.standing(state, viewer, note.cites, record.latest_revision(state, viewer))
+  view(id, note, in_force, moves)
 }
 
-// The notes that cite a page which these versions displace.
-pub fn affected_by(state: State, viewer: Viewer, chosen: Versions) -> List<NoteView> {
+// The notes that cite a page which is displaced by one of these versions, or has one of these
+// moves.
+pub fn affected_by(state: State, viewer: Viewer, chosen: Versions, moves: Moves) -> List<NoteView> {
   var affected = List<NoteView>()
   for row in state.notes.all().under(viewer.case()) {
-    note = view(row.key().1, viewer.open(row.value()), chosen)
+    note = view(row.key().1, viewer.open(row.value()), chosen, moves)
     if note.changed { affected.push(note) }
   }
 
@@ -64,7 +66,7 @@ fn create(caller: SignedIn<Text>, request: Request, case: Str, new: NewNote) -> 
     id = tx.new_id()
     note = Note { text: new.text, cites, author: tx.user_id, written_at: tx.now }
     state.notes.insert((case, id), Private(case, note))
-    Created(view_now(state, viewer, id, note)).respond()
+    Created(view_now(state, viewer, id, note, record.moves(state, viewer))).respond()
   })
 }
 
@@ -90,8 +92,9 @@ data NoteList is Json { notes: List<NoteView>, next: Text? }
 fn list(caller: SignedIn<Text>, request: Request, case: Str, filter: Filter) -> NoteList {
   database.read(request, state => {
     viewer = access.viewer_for(state, caller, case)
+    moves = record.moves(state, viewer)
     page = state.notes.all().under(case).page<NoteView>(filter.from, 100, ((_, id), stored) => {
-      note = view_now(state, viewer, id, viewer.open(stored))
+      note = view_now(state, viewer, id, viewer.open(stored), moves)
       if note.changed or not filter.changed { note } else { none }
     })
 
@@ -107,7 +110,7 @@ fn open(caller: SignedIn<Text>, request: Request, case: Str, id: Str) -> OpenNot
     stored = error.found(state.notes.get((case, id)))
     note = viewer.open(stored)
     OpenNote {
-      note: view_now(state, viewer, id, note),
+      note: view_now(state, viewer, id, note, record.moves(state, viewer)),
       pages: note.cites.map(
         page => pages.open(state, viewer, page) else panic("a cited page is kept")
       ),

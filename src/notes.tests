@@ -62,3 +62,26 @@ test "a note that's written during a replacement is flagged to its author or to 
       != (replies[1].json_at("changed") == "true")
   })
 }
+
+test "notes on a reissued document learn where its pages went, once that's accepted" {
+  with_server(() => {
+    team = open_case()
+    _ = team.admit(parcel(1, ["Statement DA-000001", "blue car", "signed"]), 0)
+    note = team.note(`[{"stamp":"DA-1"},{"stamp":"DA-2"}]`).text_at("id")
+    id = team.upload(parcel(4, ["Statement DA-000004", "red car", "signed"]))
+    expect team.get("deliveries/{id}").json_at("reissues.0.range")
+      == `{"first":"DA-000001","last":"DA-000003"}`
+    expect team.get("notes?changed=true").int_at("notes.size") == 0
+
+    report = team.accept(id, 1)
+    expect report.json_at("affected_notes.0.cites.0")
+      == `{"stamp":"DA-000001","version":1,"reissued":"renumbered","new_stamp":"DA-000004"}`
+    expect report.json_at("affected_notes.0.cites.1")
+      == `{"stamp":"DA-000002","version":1,"reissued":"changed_or_dropped"}`
+    expect team.get("notes?changed=true").json_at("notes") == report.json_at("affected_notes")
+    expect team.get("notes/{note}").text_at("pages.1.text") == "blue car"
+
+    // A later delivery reports only the notes that it affects.
+    expect team.admit(parcel(7, ["map"]), 2).int_at("affected_notes.size") == 0
+  })
+}

@@ -2,6 +2,7 @@
 // new revision, and revision 0 is the empty record.
 import error
 import ./access { Viewer }
+import ./citations { Moves }
 import ./conflicts { Versions }
 import ./manifests { Manifest, Page, Version }
 import ./stamps { Stamp }
@@ -46,4 +47,9 @@ pub fn standing(state: State, viewer: Viewer, pages: [Page], revision: Int) -> V
   }
 
   versions
+}
+
+pub fn moves(state: State, viewer: Viewer) -> Moves {
+  rows = state.moves.all().under(viewer.case()).values()
+  citations.by_page(rows.flat_map(stored => viewer.open(stored)))
 }

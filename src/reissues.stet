@@ -9,6 +9,7 @@ import ./stamps { Range, Stamp }
 
 // `to` is none if the page was changed or left out.
 pub data Move { from: Page, to: Stamp? }
+pub Move is Json
 
 // `range` and `title` are the old document's. It's `complete` if each of its pages was found again.
 pub data Reissue is Json { range: Range, title: Text?, complete: Bool, pages: List<Move> }

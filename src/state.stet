@@ -4,6 +4,7 @@ import server/saved_state { Tx }
 import server/store
 import ./conflicts { Versions }
 import ./manifests { Label, Manifest, Page, Version }
+import ./reissues { Move }
 import ./stamps { Stamp }
 
 pub data Case { title: Label, opened_by: Text, opened_at: Moment }
@@ -61,6 +62,9 @@ pub type State {
   // The version that a revision put in force under a stamp. A stamp's last row is in force now.
   pub adoptions: store.Table<(Text, Stamp, Int), Private<Version>> = store.Table(),
 
+  // What became of the pages of the documents that a revision reissued, if there were any.
+  pub moves: store.Table<(Text, Int), Private<List<Move>>, store.OnDisk> = store.Table(),
+
   // Every text that was ever uploaded has a row in both. The digest is the text's SHA-256.
   pub origins: store.Table<(Text, Stamp, Digest), Private<Origin>> = store.Table(),
   pub texts: store.Table<(Text, Stamp, Int), Private<PageText>, store.OnDisk> = store.Table(),
@@ -89,6 +93,7 @@ pub State is saved_state.Stored {
       decisions,
       revisions,
       adoptions,
+      moves,
       origins,
       texts,
       notes,
@@ -107,6 +112,7 @@ pub State is saved_state.Stored {
       and revisions.all_old_rows(before.revisions, _ => false)
       and adoptions.all_old_rows(before.adoptions, _ => false)
       and notes.all_old_rows(before.notes, _ => false)
+      and moves.all_old_rows(before.moves, _ => false)
       and origins.all_old_rows(before.origins, _ => false)
     record_is_kept = tx.keeps_rule("the record is only added to", only_grows)
     proved require record_is_kept
