@@ -1,12 +1,18 @@
 // These tests run the real server on a simulated network, disk and clock. For more steps, see
 // `stet doc SCENARIO-TESTS.restarts SCENARIO-TESTS.did SCENARIO-TESTS.services`.
+import json
 import tasks
 import server/access_test { Customer }
 import server/request_search
-import server/scenarios { Reply, TestClient, anonymous, as_user, day, kill, start, wait }
+import server/scenarios {
+  Reply, TestClient, anonymous, as_user, day, kill, power_loss, start, wait,
+}
 import server/two_worlds
 
-import ./scenes { open_case, parcel, sign_up, with_server }
+import ./manifests { Withholding }
+import ./model { Step }
+import ./samples { range }
+import ./scenes { Parcel, Team, open_case, parcel, sign_up, with_server }
 
 test "a case needs a title" with scenarios {
   with_server(() => {
@@ -44,18 +50,65 @@ test "an attorney seats and removes colleagues, and a case always keeps one" wit
   })
 }
 
+type Steps = List<Step> where it.size <= 8
+
+test "the service agrees with a plain model" (steps: Steps) with scenarios {
+  set_time_limit(5m)
+  with_server(() => model.compare(open_case(), steps))
+}
+
+// Uploads and accepts a replacement, under idempotency keys. Returns whether both were
+// acknowledged.
+fn replace_page(team: Team) -> Bool {
+  body = json.encode(parcel(1, ["red car"]))
+  uploaded =
+    team.paralegal.with_header("idempotency-key", "upload").post("{team.case}/deliveries", body)
+  if uploaded.end is not :status(201) { return false }
+
+  path = "{team.case}/deliveries/{uploaded.text_at("id")}/accept"
+  attorney = team.attorney.with_header("idempotency-key", "accept")
+  attorney.post(path, `{"revision":1,"rulings":{"DA-1":2}}`).end is :status(200)
+}
+
+test "whatever fails, a replacement is saved whole and once, and the earlier text stays"
+    with scenarios {
+  set_time_limit(5m)
+  with_server(() => {
+    team = open_case()
+    _ = team.admit(parcel(1, ["blue car"]), 0)
+    note = team.note(`[{"stamp":"DA-1"}]`).text_at("id")
+    was_acknowledged = simulate(() => replace_page(team))
+
+    revision = team.get("ledger").int_at("revision")
+    expect team.get("pages/DA-1").int_at("in_force") == revision
+    if was_acknowledged { expect revision == 2 }
+
+    expect replace_page(team)
+    power_loss()
+    start([])
+    expect team.get("deliveries").int_at("deliveries.size") == 2
+    expect team.get("pages/DA-1/versions/2").text_at("text") == "red car"
+    expect team.get("notes/{note}").text_at("pages.0.text") == "blue car"
+    expect team.get("notes/{note}").int_at("note.cites.0.replaced_by") == 2
+  })
+}
+
 // A customer is one case's team. The next three tests find each route by themselves. If one of them
 // can't make a request work, send that route one here.
 fn set_up_customer(name: Str) -> Customer {
   team = open_case(name)
   (spare, spare_id) = sign_up("{name}-spare")
   team.seat(spare_id, "attorney")
-  ids = ["blue car", "bus", "red car"].map(seen => team.upload(parcel(1, ["{name} saw a {seen}"])))
-  expect team.accept(ids[0], 0).status() == 200
-  expect team.reject(ids[1]).status() == 200
+  ids = ["blue car", "bus", "red car"].map(seen => {
+    withholding = Withholding { range: range(2, 2), reason: "It names {name}" }
+    team.upload(Parcel { ..parcel(1, ["{name} saw a {seen}"]), withheld: [withholding] })
+  })
+
   expect team.note(`[{"stamp":"DA-1","version":1}]`, "Ask {name}").status() == 201
   _ = team.get("pages/DA-1")
   _ = team.get("pages/DA-1/versions/1")
+  expect team.accept(ids[0], 0).status() == 200
+  expect team.reject(ids[1]).status() == 200
   Customer {
     people: [team.attorney, team.paralegal],
     refused: [
@@ -89,10 +142,12 @@ test "nobody else can tell that Ann has a case" with scenarios {
   two_worlds.run(with_server, worlds => {
     // Every id in the scene is tried in every input of every route, so the scene has to be small.
     (ann, bo) = (sign_up("ann").0, sign_up("bo").0)
-    _ = worlds.secretly(
+    opened = worlds.secretly(
       owner: ann,
       outsiders: [bo, anonymous()],
       () => ann.post("/cases", `{"title":"State v. Doe"}`),
     )
+
+    _ = bo.post("/cases/{opened.text_at("id")}/deliveries/1/accept", `{"revision":0}`)
   })
 }
