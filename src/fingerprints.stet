@@ -17,24 +17,38 @@ pub fn of_page(stamp: Stamp, text: Str) -> Fingerprint {
   if words.is_empty() { :blank } else { :words(sha256.sha256(words.join(" "))) }
 }
 
-const brackets = ascii_set("[]()")
+const punctuation = ascii_set("[]()-_./")
 
-// How many of the last words spell the stamp, or 0 if they don't.
+// How many of the last words spell the stamp, as three do in "DA - 000123", or 0 if they don't.
+// This runs for every word, so it compares in place, and doesn't join and parse them.
 fn stamp_words_at_end(words: [Str], stamp: Stamp) -> Int {
-  last = (words.last() else return 0).trim_chars(brackets)
-  if not (last.bytes.last() is some('0'..='9')) { return 0 }
+  last = (words.last() else return 0).trim_chars(punctuation)
+  (prefix, digits) = stamps.cut_number(last)
+  if digits.to_int() != stamp.number { return 0 }
 
   // A short, bare number is likelier to be part of the text, as in "page 1 of 3".
-  if stamp.series.is_empty() and last.size < 4 { return 0 }
-  if stamps.parse(last)?.number != stamp.number { return 0 }
+  if stamp.series.is_empty() and digits.size < 4 { return 0 }
 
-  // Each part and each separator may be a word of its own, as in "DA - 000123".
-  most = 2 * stamp.series.count("-") + 3
-  for count in 1..=min(most, words.size) {
-    if stamps.parse(words.last_items(count).join(" ").trim_chars(brackets)) == stamp {
-      return count
-    }
+  var unmatched = size_before(stamp.series, prefix) else return 0
+  var count = 1
+  while unmatched > 0 {
+    count += 1
+    word = words.get(words.size - count) else return 0
+    unmatched = size_before(stamp.series.bytes[..unmatched], word) else return 0
   }
 
-  0
+  count
+}
+
+// If the series ends with this word, apart from case and punctuation, returns the size of the rest.
+fn size_before(series: [u8], word: [u8]) -> Int? {
+  var size = series.size
+  for byte in reverse word {
+    if punctuation.has(byte) { continue }
+    if series.get(size - 1) == '-' { size -= 1 }
+    if (try series.get(size - 1)).lower_ascii() != byte { return none }
+    size -= 1
+  }
+
+  size
 }

@@ -17,3 +17,16 @@ test "a stamp with no series isn't confused with a small number" {
 }
 
 expect of_page(stamp(1), " DA-000001\n") == :blank
+
+test "a series of several parts is recognized however it's spaced" {
+  long = Stamp { series: "24CR12-BWC", number: 7 }
+  expect of_page(long, each("car 24CR12_BWC-0007", "car 24cr12 - bwc 7"))
+    == of_page(stamp(1), "car")
+  expect of_page(long, "car bwc 7") != of_page(stamp(1), "car")
+}
+
+test "a page that's full of its own number keeps it" {
+  text = "1 ".repeat(125_000)
+  expect of_page(Stamp { series: "A-".repeat(31) + "A", number: 1 }, text)
+    == of_page(stamp(2), text)
+}

@@ -26,14 +26,19 @@ const separators = ascii_set(" -_./")
 pub fn parse(text: Str) -> Stamp? {
   if not text.bytes.all(c => c.is_letter() or c.is_digit() or separators.has(c)) { return none }
 
-  stamp = text.trim()
-  digits_at = stamp.bytes.find_last_where(c => not c.is_digit()).map(at => at + 1) else 0
-  number = try Number.of(try stamp[digits_at..].to_int())
-  words = stamp[..digits_at].split_in(separators).filter(word => not word.is_empty())
+  (prefix, digits) = cut_number(text.trim())
+  number = try Number.of(try digits.to_int())
+  words = prefix.split_in(separators).filter(word => not word.is_empty())
   series = words.join("-").upper_ascii()
   if series.size > max_series_size { return none }
 
   Stamp { series, number }
+}
+
+// Cuts the text just before the digits that it ends with.
+pub fn cut_number(text: Str) -> (Str, Str) {
+  at = text.bytes.find_last_where(c => not c.is_digit()).map(last => last + 1) else 0
+  (text[..at], text[at..])
 }
 
 // Both ends are included.
