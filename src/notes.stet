@@ -55,6 +55,15 @@ data NewCitation { stamp: Stamp, version: Version? }
 data NewNote is Json { text: NoteText, cites: List<NewCitation> where it.size <= 50 }
 
 fn create(caller: SignedIn<Text>, request: Request, case: Str, new: NewNote) -> Response {
+  // A case may have many moves, so the change reads only those that come after this.
+  (revision, earlier_moves) = database.read(request, state => {
+    viewer = access.viewer_for(state, caller, case)
+    cited = Set.of(new.cites.map(citation => citation.stamp))
+    var moves = record.moves(state, viewer)
+    moves.retain((page, _) => cited.has(page.stamp))
+    (record.latest_revision(state, viewer), moves)
+  })
+
   database.write(request, caller, (state, tx) => {
     viewer = access.writer_for(state, tx, case)
     var cites = List<Page>()
@@ -66,7 +75,10 @@ fn create(caller: SignedIn<Text>, request: Request, case: Str, new: NewNote) -> 
     id = tx.new_id()
     note = Note { text: new.text, cites, author: tx.user_id, written_at: tx.now }
     state.notes.insert((case, id), Private(case, note))
-    Created(view_now(state, viewer, id, note, record.moves(state, viewer))).respond()
+
+    var moves = copy earlier_moves
+    for page, to in record.moves(state, viewer, since: revision) { moves[page] = to }
+    Created(view_now(state, viewer, id, note, moves)).respond()
   })
 }
 

@@ -80,6 +80,7 @@ test "notes on a reissued document learn where its pages went, once that's accep
       == `{"stamp":"DA-000002","version":1,"reissued":"changed_or_dropped"}`
     expect team.get("notes?changed=true").json_at("notes") == report.json_at("affected_notes")
     expect team.get("notes/{note}").text_at("pages.1.text") == "blue car"
+    expect team.note(`[{"stamp":"DA-3"}]`).text_at("cites.0.new_stamp") == "DA-000006"
 
     // A later delivery reports only the notes that it affects.
     expect team.admit(parcel(7, ["map"]), 2).int_at("affected_notes.size") == 0

@@ -49,7 +49,9 @@ pub fn standing(state: State, viewer: Viewer, pages: [Page], revision: Int) -> V
   versions
 }
 
-pub fn moves(state: State, viewer: Viewer) -> Moves {
-  rows = state.moves.all().under(viewer.case()).values()
+// The moves of the revisions after `since`.
+pub fn moves(state: State, viewer: Viewer, since: Int = 0) -> Moves {
+  case = viewer.case()
+  rows = state.moves.all().under(case).after((case, since)).values()
   citations.by_page(rows.flat_map(stored => viewer.open(stored)))
 }
