@@ -1,9 +1,5 @@
-// A short check of the built server, for what a simulation can't show: real sockets and files,
-// speed and memory. Add your spec's largest sizes and loads here. Tests of behavior, races and
-// failures go in src/main.tests.
-//
-// stet runs this in an empty folder, with the program's path in PROGRAM, a free port in PORT, and
-// its address in URL. For more ports, use the next few.
+// Runs the built server on the largest deliveries and the fullest case that it allows, with real
+// sockets and files. The program's path is in PROGRAM, and its address in URL.
 import exec
 import json { Json }
 import settings
@@ -12,7 +8,46 @@ import web
 
 data Login is Json { name: Text, password: Text }
 data Joined is Json { token: Text }
-data Case is Json { title: Text }
+data Saved is Json { id: Text }
+data Range { first: Text, last: Text }
+data Entry { range: Range, title: Text }
+data Page is Json { stamp: Text, text: Text }
+data Upload is Json { title: Text, promised: List<Range>, index: List<Entry>, pages: List<Page> }
+data Acceptance is Json { revision: Int, rulings: Map<Text, Int> = Map() }
+data Wanted { count: Int }
+data Report is Json { to_request: List<Wanted>, affected_notes: List<Saved> }
+data OpenNote is Json { pages: List<Page> }
+
+const most_pages = 10_000
+const highest_number = 999_999_999_999
+const words_per_page = 400  // which brings a delivery close to 32 MiB
+
+fn page_text(edition: Str, i: Int, words: Int) -> Text {
+  "{edition}-{i}x" + " witness".repeat(words)
+}
+
+// One document, under a letter that promises every number there is.
+fn delivery(first: Int, edition: Str, words: Int = words_per_page) -> Upload {
+  Upload {
+    title: "Production",
+    promised: [Range { first: "DA-1", last: "DA-{highest_number}" }],
+    index: [
+      Entry {
+        range: Range { first: "DA-{first}", last: "DA-{first + most_pages - 1}" },
+        title: "Records",
+      },
+    ],
+    pages: List.filled_by(most_pages, i => Page {
+      stamp: "DA-{first + i}",
+      text: page_text(edition, i, words),
+    }),
+  }
+}
+
+fn admit(api: web.Client, case: Str, upload: Upload, acceptance: Acceptance) -> Report {
+  id = api.post_json<Saved>("/cases/{case}/deliveries", json.encode(upload)).id
+  api.post_json<Report>("/cases/{case}/deliveries/{id}/accept", json.encode(acceptance))
+}
 
 // Starts the server, and waits until it says that it's ready.
 fn start() -> exec.Child {
@@ -29,7 +64,37 @@ fn main() {
   login = Login { name: "ann", password: "a long password" }
   token = api.post_json<Joined>("/join", json.encode(login)).token
   api.auth = web.bearer_from_secret(copy token, url)
-  _ = api.post_json<Case>("/cases", json.encode(Case { title: "State v. Doe" }))
+  case = api.post_json<Saved>("/cases", `{"title":"State v. Doe"}`).id
+
+  first = admit(api, case, delivery(1, "old"), Acceptance { revision: 0 })
+  if first.to_request != [Wanted { count: highest_number - most_pages }] {
+    panic("the wrong pages are requested")
+  }
+
+  note = api.post_json<Saved>("/cases/{case}/notes", `{"text":"Check","cites":[{"stamp":"DA-1"}]}`)
+  rulings = Map.of_pairs(List.filled_by(most_pages, i => ("DA-{i + 1}", 2)))
+  replaced = admit(api, case, delivery(1, "new"), Acceptance { revision: 1, rulings })
+  if replaced.affected_notes != [note] { panic("the replacement missed the note") }
+
+  reissued = admit(api, case, delivery(most_pages + 1, "old"), Acceptance { revision: 2 })
+  if reissued.affected_notes != [note] { panic("the reissue missed the note") }
+
+  // With their ranges, 24 such deliveries fit in a case, and 25 don't.
+  for revision in 3..24 {
+    _ = admit(api, case, delivery(revision * most_pages, "part{revision}", words: 1), Acceptance {
+      revision,
+    })
+  }
+
+  extra = json.encode(delivery(1, "extra", words: 1))
+  refused = api.send("/cases/{case}/deliveries", web.Request { method: "POST", body: :json(extra) })
+  if refused.status() != 409 { panic("the case went over its quota") }
+
+  // The replaced text is really on the disk.
+  _ = exec.stop(server, :kill, 0s)
+  server = start()
+  opened = api.get_json<OpenNote>("/cases/{case}/notes/{note.id}")
+  if opened.pages[0].text != page_text("old", 0, words_per_page) { panic("the cited text is lost") }
 
   // On Windows, :term is a kill.
   stopped = exec.stop(server, :term, 10s)
