@@ -1,3 +1,89 @@
 # Discovery Page Range Audit
 
-An HTTP service that checks deliveries of numbered evidence pages for gaps, overlaps and replacements.
+An HTTP service for a defense team that gets its evidence in installments of stamped pages. It checks each delivery for gaps, overlaps, conflicting stamps, withheld ranges and old documents under new numbers. The attorney accepts the delivery, and gets the pages to request and the notes that cite changed pages.
+
+## Running it
+
+    stet build
+    tmp/main
+
+It listens on 127.0.0.1:8080 and saves to data/. `HOST`, `PORT` and `DATA` change those, and `HOSTS` lists the names that it answers to. Use invented cases: anyone who can reach it may sign up, and its files aren't encrypted.
+
+## An example
+
+This needs curl and jq. Ann opens a case, which makes her its attorney, and seats Pat as paralegal.
+
+```sh
+url=http://127.0.0.1:8080
+ann=$(curl -s $url/join --json '{"name": "ann", "password": "a long password"}')
+pat=$(curl -s $url/join --json '{"name": "pat", "password": "another long one"}')
+as() { token=$(echo "$1" | jq -r .token); to=$2; shift 2; curl -s -H "Authorization: Bearer $token" "$url$to" "$@"; }
+
+doe=/cases/$(as "$ann" /cases --json '{"title": "State v. Doe"}' | jq -r .id)
+as "$ann" $doe/team/$(echo "$pat" | jq -r .id) -X PUT --json '{"role": "paralegal"}'
+
+# Five pages are promised: two come, one is withheld and two are missing.
+first=$(as "$pat" $doe/deliveries --json '{
+  "title": "First production",
+  "promised": [{"first": "DA-1", "last": "DA-5"}],
+  "withheld": [{"range": {"first": "DA-3", "last": "DA-3"}, "reason": "Work product"}],
+  "index": [{"range": {"first": "DA-1", "last": "DA-2"}, "title": "Witness statement"}],
+  "pages": [{"stamp": "DA-1", "text": "The car was blue."}, {"stamp": "DA-2", "text": "Signed, R. Roe"}]
+}' | jq -r .id)
+as "$ann" $doe/deliveries/$first | jq -c .ledger
+as "$ann" $doe/deliveries/$first/accept --json '{"revision": 0}' | jq -c .to_request
+note=$(as "$ann" $doe/notes --json '{"text": "Our client drives a red car.", "cites": [{"stamp": "DA-1"}]}' | jq -r .id)
+
+# DA-1 comes again with other text. Ann rules for the new one, and her note still opens the old.
+second=$(as "$pat" $doe/deliveries --json '{
+  "title": "Correction", "promised": [{"first": "DA-1", "last": "DA-1"}], "index": [],
+  "pages": [{"stamp": "DA-1", "text": "The car was red."}]
+}' | jq -r .id)
+as "$ann" $doe/deliveries/$second | jq -c '{revision, conflicts}'
+as "$ann" $doe/deliveries/$second/accept --json '{"revision": 1, "rulings": {"DA-1": 2}}' | jq -c .affected_notes
+as "$ann" $doe/notes/$note | jq -c .pages
+```
+
+## Routes
+
+`POST /join`, `/login` and `/logout` are for accounts, `POST` and `GET /cases` open and list cases, and `GET /healthz` says that it's up. The rest are under `/cases/:case`.
+
+| Route | What it does |
+|-|-|
+| `GET /team` | Lists the team |
+| `PUT`, `DELETE /team/:member` | Seats or removes a colleague, by the id that they got from `/join`. Attorneys only |
+| `POST`, `GET /deliveries` | Uploads a delivery, or lists them |
+| `GET /deliveries/:id` | Its audit |
+| `POST /deliveries/:id/accept` | Takes the audit's `revision`, and `rulings` with a version for each conflict. Returns `to_request` and `affected_notes`. Attorneys only |
+| `POST /deliveries/:id/reject` | Sets a mistaken upload aside, with a `reason`. Attorneys only |
+| `GET /ledger` | The count of all accepted deliveries' pages, and what's still `to_request` |
+| `GET /pages/:stamp` | A page's versions, and which is `in_force` |
+| `GET /pages/:stamp/versions/:version` | One version's text |
+| `POST`, `GET /notes` | Writes a note, or lists them. `?changed=true` keeps those on changed pages |
+| `GET /notes/:id` | A note, with the text that it cited |
+
+A list of cases or notes that goes on has a `next`, to pass as `?from=`. An error has a code in `error`, a `message` and often a `field`. Send an `Idempotency-Key` header to make a write to a case safe to retry.
+
+An audit compares a delivery with the *record*, which is the deliveries that were accepted. `revision` counts those.
+
+| Part | What it has |
+|-|-|
+| `ledger` | The letter's pages as `received`, `withheld` or `missing`. The reasons given are in `withholdings` |
+| `findings` | `gaps` in the case's numbering, overlaps within the delivery (`…_twice`) and with the record (`…_before`), and each way in which the letter, the index and the pages disagree |
+| `conflicts` | The stamps that need a ruling, with the version `in_force` and those `offered` |
+| `other_versions` | Any further texts under its stamps, as in a delivery that's still pending |
+| `reissues` | Old documents that are under new numbers, and where each page went. A page with no `to` was changed or dropped |
+
+A range to request is `withheld`, `missing` (promised), `indexed` (only an index lists it) or a `gap` (skipped without a word).
+
+## What's proved, and what's tested
+
+Proved, for every input:
+- Given the ranges that were promised, withheld and delivered, each promised page is in exactly one of received, withheld and missing, and in the right one. Gathering those ranges from the deliveries, and adding up the counts, are only tested.
+- Given the same, every page that was promised, withheld or indexed and didn't come is on the list to request, and no page that came is. The reasons, and that gaps are listed, are only tested.
+- No route changes or removes a saved text, note, delivery or decision, and only one of the case's attorneys can decide a delivery or put a version in force. Both are also checked on every write.
+- A delivery's pages can't be settled unless each stamp with two versions, in the delivery or against the one in force, has a ruling, and the outcome is that ruling. Giving different texts different versions (by SHA-256), finding the one in force, saving the outcome and letting good rulings through are only tested.
+- Given the versions in force and the reissued pages, a note is flagged just when it cites a displaced or reissued page, and its citations keep their versions. Looking those up, and opening the cited text, are only tested.
+- A case's title, deliveries, pages and notes are only opened for a member of its team. That trusts sign-in. That outsiders can't write to a case or list its team is only tested.
+
+Also only tested: reading stamps, the other findings, finding reissues, and surviving races, crashes and disk faults. One test compares the service with a plain model, on generated deliveries. The limits in NOTES.md are checked at run time.

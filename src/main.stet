@@ -1,4 +1,13 @@
-// A service that audits deliveries of stamped evidence pages. NOTES.md has its rules.
+// A service that audits deliveries of stamped evidence pages. state.stet has the data, and
+// access.stet says who may do what.
+//
+// What must never happen (NOTES.md), and what stops it:
+// - A promised page is counted twice, or not at all: the claims in ledger.stet.
+// - A page that's owed isn't requested: the claims in requests.stet.
+// - A replacement destroys the earlier text: `State.rules`.
+// - A note moves to another version, or isn't flagged: `State.rules` and citations.stet's claims.
+// - A conflict is settled without the attorney: the claims in conflicts.stet, and `State.rules`.
+// - Someone outside the team sees a case: the claims in access.stet, and the one below.
 
 import cores
 import settings
