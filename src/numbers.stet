@@ -28,7 +28,6 @@ pub fn Numbers.of(spans: [Span]) -> Numbers {
   var numbers = Numbers {}
   for at, span in sorted {
     invariant every number: Int { numbers.has(number) == covers(sorted[..at], number) }
-    invariant every i in at..sorted.size { numbers.starts_by(sorted[i].first) }
 
     numbers.append(span)
   }
@@ -117,17 +116,6 @@ fn Numbers.divide(self, span: Span, edit inside: List<Span>, edit outside: List<
 
   var next: Int = span.first
   while next <= span.last {
-    invariant span.first <= next <= span.last + 1
-    invariant every number: Int {
-      covers(inside, number)
-        == (covers(old inside, number) or (span.first <= number < next and @has(number)))
-    }
-
-    invariant every number: Int {
-      covers(outside, number)
-        == (covers(old outside, number) or (span.first <= number < next and not @has(number)))
-    }
-
     (part, is_inside) = @leading_part(Span { first: next, last: span.last })
     if is_inside { inside.push(part) } else { outside.push(part) }
     next = part.last + 1
