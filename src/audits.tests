@@ -1,7 +1,7 @@
-import server/scenarios
+import server/scenarios { Reply, kill, start }
 import ./findings { Tally }
 import ./samples { range }
-import ./scenes { Parcel, numbered, open_case, parcel, with_server }
+import ./scenes { Parcel, Sheet, Team, numbered, open_case, parcel, with_server }
 
 with scenarios
 
@@ -61,5 +61,102 @@ test "pages stay on the list to request until an accepted delivery brings them" 
     expect team.accept(id, 1).json_at("to_request") == at_last
     expect team.get("ledger").json_at("to_request") == at_last
     expect team.get("ledger").int_at("ledger.promised.count") == 6
+  })
+}
+
+fn tally_at(reply: Reply, path: Str) -> Tally { json.decode<Tally>(reply.json_at(path)) }
+
+fn delivered_twice(team: Team, id: Str) -> Tally {
+  tally_at(team.get("deliveries/{id}"), "findings.delivered_twice")
+}
+
+fn one_page(number: Int) -> Tally { Tally { count: 1, ranges: [range(number, number)] } }
+
+// It promises and brings pages 1 and 2, and then brings one of them again.
+fn parcel_with_copy(number: Int, text: Str) -> Parcel {
+  Parcel { promised: [range(1, 2)], pages: numbered(1, ["A", "B"]) + numbered(number, [text]) }
+}
+
+test "a page that comes twice with the same text is reported, and received once" {
+  with_server(() => {
+    team = open_case()
+    id = team.upload(parcel_with_copy(1, "A"))
+    expect delivered_twice(team, id) == one_page(1)
+    reply = team.get("deliveries/{id}")
+    expect reply.int_at("ledger.received.count") == 2
+    expect reply.json_at("conflicts") == "[]"
+
+    expect team.accept(id, 0).json_at("to_request") == "[]"
+    expect team.get("pages/DA-1").int_at("versions.size") == 1
+  })
+}
+
+test "a page that comes twice with different texts is reported, and is a conflict too" {
+  with_server(() => {
+    team = open_case()
+    id = team.upload(parcel_with_copy(1, "C"))
+    expect delivered_twice(team, id) == one_page(1)
+    expect team.get("deliveries/{id}").json_at("conflicts")
+      == `[{"stamp":"DA-000001","offered":[1,2]}]`
+
+    refused = team.accept(id, 0)
+    expect refused.status() == 409 and refused.text_at("error") == "ruling_needed"
+  })
+}
+
+test "a repeated stamp counts once however it's spelled, and neighbors join in order" {
+  with_server(() => {
+    team = open_case()
+    spellings = ["DA-5", "DA-2", "DA-3", "da 2", "DA-1", "DA_0003", "DA-4", "DA.002", "DA-5"]
+    sheets = spellings.map(stamp => json.object().put("stamp", stamp).put("text", "A").finish())
+    without_pages = json.encode(Parcel { promised: [range(1, 6)] })
+    body = without_pages.replace(`"pages":[]`, "\"pages\":[{sheets.join(",")}]")
+    id = team.paralegal.post("{team.case}/deliveries", body).text_at("id")
+
+    expect delivered_twice(team, id) == Tally { count: 3, ranges: [range(2, 3), range(5, 5)] }
+    reply = team.get("deliveries/{id}")
+    expect reply.int_at("ledger.received.count") == 5
+    expect tally_at(reply, "ledger.missing") == one_page(6)
+  })
+}
+
+test "the same number and text in two series isn't a repeat" {
+  with_server(() => {
+    team = open_case()
+    promised = [range(1, 1), range(1, 1, "PD")]
+    sheets = promised.map(only => Sheet { stamp: only.first, text: "A" })
+    id = team.upload(Parcel { promised, pages: sheets })
+    expect delivered_twice(team, id) == Tally { count: 0, ranges: [] }
+  })
+}
+
+test "a repeat within a delivery is told apart from a repeat of the record" {
+  with_server(() => {
+    team = open_case()
+    first = team.upload(parcel_with_copy(1, "A"))
+    expect team.accept(first, 0).status() == 200
+    second = team.upload(parcel_with_copy(2, "B"))
+
+    expect delivered_twice(team, second) == one_page(2)
+    expect tally_at(team.get("deliveries/{second}"), "findings.delivered_before")
+      == Tally { count: 2, ranges: [range(1, 2)] }
+    expect delivered_twice(team, first) == one_page(1)
+  })
+}
+
+test "a repeat that wasn't promised is reported, even after a rejection and a restart" {
+  with_server(() => {
+    team = open_case()
+    id = team.upload(Parcel { pages: numbered(9, [""]) + numbered(9, [""]) })
+    pending = team.get("deliveries/{id}")
+    expect team.reject(id).status() == 200
+    kill()
+    start([])
+
+    for reply in [pending, team.get("deliveries/{id}")] {
+      expect tally_at(reply, "findings.delivered_twice") == one_page(9)
+      expect tally_at(reply, "findings.delivered_not_promised") == one_page(9)
+      expect reply.int_at("ledger.received.count") == 0
+    }
   })
 }
