@@ -2,7 +2,7 @@
 // spec, and takes nothing from the service but the types of its JSON.
 import json { Json }
 import server/scenarios { Reply }
-import ./manifests { Withholding }
+import ./manifests { IndexEntry, Withholding }
 import ./scenes { Parcel, Sheet, Team }
 import ./stamps { Range, Stamp }
 
@@ -14,7 +14,13 @@ pub data Run { series: Series, one_end: Small, other_end: Small }
 pub data Leaf { series: Series, number: Small, wording: Wording }
 
 // A delivery, and whether the attorney rules for its texts or for those in force.
-pub data Step { promised: List<Run>, withheld: List<Run>, leaves: List<Leaf>, takes_new: Bool }
+pub data Step {
+  promised: List<Run>,
+  withheld: List<Run>,
+  indexed: List<Run>,
+  leaves: List<Leaf>,
+  takes_new: Bool,
+}
 
 fn stamp_of(series: Series, number: Small) -> Stamp {
   Stamp { series: series.name.upper_ascii(), number }
@@ -59,6 +65,72 @@ fn check_ledger(reply: Reply, sent: [Parcel]) {
 
   expect reply.int_at("ledger.promised.count")
     == all_stamps().count(stamp => status(sent, stamp) != "unpromised")
+}
+
+// How many times some deliveries' letters, indexes and pages have one stamp.
+data Mentions { promised: Int, withheld: Int, indexed: Int, delivered: Int }
+
+fn mentions(sent: [Parcel], stamp: Stamp) -> Mentions {
+  Mentions {
+    promised: sent.sum(parcel => times_in(parcel.promised, stamp)),
+    withheld: sent.sum(parcel => times_in(parcel.withheld.map(item => item.range), stamp)),
+    indexed: sent.sum(parcel => times_in(parcel.index.map(entry => entry.range), stamp)),
+    delivered: sent.sum(parcel => parcel.pages.count(sheet => sheet.stamp == stamp)),
+  }
+}
+
+fn is_mentioned(sent: [Parcel], stamp: Stamp) -> Bool {
+  Mentions { promised, withheld, indexed, delivered } = mentions(sent, stamp)
+  promised + withheld + indexed + delivered > 0
+}
+
+fn is_gap(sent: [Parcel], stamp: Stamp) -> Bool {
+  higher = all_stamps().filter(other => other.series == stamp.series and other > stamp)
+  not is_mentioned(sent, stamp) and higher.any(other => is_mentioned(sent, other))
+}
+
+fn is_found(finding: Str, parcel: Parcel, earlier: List<Parcel>, stamp: Stamp) -> Bool {
+  (now, before) = (mentions([parcel], stamp), mentions(earlier, stamp))
+  match finding {
+    "gaps" => is_gap(earlier + [parcel], stamp)
+    "promised_twice" => now.promised > 1
+    "indexed_twice" => now.indexed > 1
+    "delivered_twice" => now.delivered > 1
+    "promised_before" => now.promised > 0 and before.promised > 0
+    "delivered_before" => now.delivered > 0 and before.delivered > 0
+    "delivered_not_promised" => now.delivered > 0 and now.promised == 0
+    "delivered_not_indexed" => now.delivered > 0 and now.indexed == 0
+    "indexed_not_delivered" => now.indexed > 0 and now.delivered == 0
+    "withheld_but_delivered" => now.withheld > 0 and now.delivered + before.delivered > 0
+    "withheld_not_promised" => now.withheld > 0 and now.promised == 0
+    else => panic("the model needs a rule for each finding")
+  }
+}
+
+// The stamps have to be in order.
+fn join_neighbors(stamps: [Stamp]) -> List<Range> {
+  var ranges = List<Range>()
+  for stamp in stamps {
+    var first = stamp
+    if ranges.last() is some(run) and run.last == Stamp { ..stamp, number: stamp.number - 1 } {
+      first = run.first
+      _ = ranges.pop()
+    }
+
+    ranges.push(Range { first, last: stamp })
+  }
+
+  ranges
+}
+
+data Counted is Json { count: Int, ranges: List<Range> }
+
+fn check_findings(audit: Reply, parcel: Parcel, earlier: List<Parcel>) {
+  for finding, reported in json.decode<Map<Text, Counted>>(audit.json_at("findings")) {
+    found = all_stamps().filter(stamp => is_found(finding, parcel, earlier, stamp))
+    expected = Counted { count: found.size, ranges: join_neighbors(found) }
+    expect (finding, reported) == (finding, expected)
+  }
 }
 
 data Asked is Json { range: Range, reason: Text }
@@ -112,12 +184,14 @@ fn Model.play(edit self, team: Team, step: Step) {
   parcel = Parcel {
     promised: step.promised.map(run => run.range()),
     withheld: step.withheld.map(run => Withholding { range: run.range(), reason: "Privileged" }),
+    index: step.indexed.map(run => IndexEntry { range: run.range(), title: "Report" }),
     pages: step.leaves.map(leaf => leaf.sheet()),
   }
 
   id = team.upload(parcel)
   audit = team.get("deliveries/{id}")
   check_ledger(audit, [parcel])
+  check_findings(audit, parcel, @sent)
 
   var rulings = Map<Stamp, Int>()
   for stamp in all_stamps() {
@@ -137,6 +211,7 @@ fn Model.play(edit self, team: Team, step: Step) {
   }
 
   report = team.accept(id, @sent.size, json.encode(rulings))
+  check_findings(team.get("deliveries/{id}"), parcel, @sent)
   @sent.push(parcel)
   check_requests(report, @sent)
   check_ledger(team.get("ledger"), @sent)
