@@ -45,13 +45,12 @@ fn audit(caller: SignedIn<Text>, request: Request, case: Str, id: Str) -> Audit 
     earlier = record.accepted(state, viewer, revision)
     delivered = manifest.pages()
     standing = record.standing(state, viewer, delivered, revision)
-    coverage = manifest.coverage()
     Audit {
       delivery: deliveries.summary(state, viewer, id),
       revision,
-      ledger: LedgerView.of(coverage),
+      ledger: LedgerView.of(manifest.coverage()),
       withholdings: manifest.withheld,
-      findings: Findings.of(coverage, manifests.joint_coverage(earlier)),
+      findings: Findings.of(manifest, manifests.joint_coverage(earlier)),
       conflicts: list_conflicts(delivered, standing),
       other_versions: other_versions(state, viewer, delivered, standing),
       reissues: reissues.find(manifest, earlier),

@@ -1,8 +1,9 @@
 // Compares a delivery's letter, index and pages with each other, and with what came before.
 import json { Json }
 import ./ledger { Coverage }
-import ./page_sets { PageSet }
-import ./stamps { Range }
+import ./manifests { Manifest }
+import ./page_sets { is_in, PageSet }
+import ./stamps { Range, Stamp }
 
 // A set of pages as it's reported.
 pub data Tally is Json { count: Int, ranges: List<Range> }
@@ -38,7 +39,24 @@ pub data Findings is Json {
   withheld_not_promised: Tally,
 }
 
-pub fn Findings.of(new: Coverage, earlier: Coverage) -> Findings {
+pub fn Findings.of(delivery: Manifest, earlier: Coverage) -> Findings {
+  // A stamp is listed as an overlap just when the letter, the index or the pages repeat it.
+  claim every stamp: Stamp {
+    is_in(result.promised_twice.ranges, stamp)
+      == (delivery.promised.count(range => range.has(stamp)) > 1)
+  }
+
+  claim every stamp: Stamp {
+    is_in(result.indexed_twice.ranges, stamp)
+      == (delivery.index.count(entry => entry.range.has(stamp)) > 1)
+  }
+
+  claim every stamp: Stamp {
+    is_in(result.delivered_twice.ranges, stamp)
+      == (delivery.scans.count(scan => scan.page.stamp == stamp) > 1)
+  }
+
+  new = delivery.coverage()
   var together = copy earlier
   together.add(new)
   Findings {

@@ -1,12 +1,19 @@
+import ./manifests { IndexEntry, Page, Scan, Withholding }
 import ./samples { range }
+
+fn scans_of(numbers: [Int], series: Str = "DA") -> List<Scan> {
+  numbers.map(number => {
+    Scan { page: Page { stamp: Stamp { series, number }, version: 1 }, fingerprint: :blank }
+  })
+}
 
 test "each disagreement is found" {
   earlier = Coverage { promised: [range(3, 11)], delivered: [range(3, 10)] }
-  new = Coverage {
+  new = Manifest {
     promised: [range(10, 15), range(15, 20)],
-    withheld: [range(4, 4), range(19, 21)],
-    indexed: [range(10, 13), range(12, 17)],
-    delivered: [range(10, 16), range(16, 16), range(19, 19), range(25, 25)],
+    withheld: [range(4, 4), range(19, 21)].map(kept => Withholding { range: kept, reason: "Memo" }),
+    index: [range(10, 13), range(12, 17)].map(part => IndexEntry { range: part, title: "Report" }),
+    scans: scans_of([10, 11, 12, 13, 14, 15, 16, 16, 19, 25]),
   }
 
   found = Findings.of(new, earlier)
@@ -24,6 +31,7 @@ test "each disagreement is found" {
 }
 
 test "each series has its own gaps, and page 0 is never one" {
-  new = Coverage { delivered: [range(0, 0, "A"), range(3, 3, "B"), range(1, 9)] }
+  scans = scans_of([0], "A") + scans_of([3], "B") + scans_of([1, 2, 3, 4, 5, 6, 7, 8, 9])
+  new = Manifest { promised: [], withheld: [], index: [], scans }
   expect Findings.of(new, Coverage {}).gaps.ranges == [range(1, 2, "B")]
 }

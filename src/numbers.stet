@@ -12,6 +12,10 @@ pub spec fn covers(spans: [Span], number: Int) -> Bool {
   any span in spans { span.first <= number <= span.last }
 }
 
+pub spec fn times_covered(spans: [Span], number: Int) -> Int {
+  spans.count(span => span.first <= number <= span.last)
+}
+
 pub type Numbers { pub readonly spans: List<Span> = [] }
   // The spans are in order, and no number is in two of them.
   claim every j in 0..@spans.size {
@@ -37,8 +41,20 @@ pub fn Numbers.of(spans: [Span]) -> Numbers {
 
 // The numbers that are in more than one of the spans.
 pub fn Numbers.repeated_in(spans: [Span]) -> Numbers {
+  claim every number: Int { result.has(number) == (times_covered(spans, number) > 1) }
+
+  sorted = spans.sorted_by(span => span.first)
   var repeats = List<Span>(), highest: Number? = none
-  for span in spans.sorted_by(span => span.first) {
+  for at, span in sorted {
+    invariant every seen in sorted[..at] { highest is some(last) and seen.last <= last }
+    invariant if highest is some(last) {
+      any seen in sorted[..at] { seen.last == last }
+    }
+
+    invariant every number: Int {
+      covers(repeats, number) == (times_covered(sorted[..at], number) > 1)
+    }
+
     if highest is some(last) and span.first <= last {
       repeats.push(Span { first: span.first, last: min(span.last, last) })
     }

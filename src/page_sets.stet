@@ -1,5 +1,5 @@
 // Sets of stamps, across any number of series.
-import ./numbers { covers, Numbers, Span }
+import ./numbers { covers, times_covered, Numbers, Span }
 import ./stamps { Range, Stamp }
 
 pub type PageSet { series: Map<Text, Numbers> = Map() }
@@ -12,10 +12,18 @@ pub spec fn is_in(ranges: [Range], stamp: Stamp) -> Bool {
   any range in ranges { range.has(stamp) }
 }
 
+pub spec fn times_in(ranges: [Range], stamp: Stamp) -> Int {
+  ranges.count(range => range.has(stamp))
+}
+
 fn spans_by_series(ranges: [Range]) -> Map<Text, List<Span>> {
   claim every stamp: Stamp {
     (result.get(stamp.series) is some(spans) and covers(spans, stamp.number))
       == is_in(ranges, stamp)
+  }
+
+  claim every stamp: Stamp {
+    times_covered(result.get(stamp.series) else [], stamp.number) == times_in(ranges, stamp)
   }
 
   var grouped = Map<Text, List<Span>>()
@@ -23,6 +31,11 @@ fn spans_by_series(ranges: [Range]) -> Map<Text, List<Span>> {
     invariant every stamp: Stamp {
       (grouped.get(stamp.series) is some(spans) and covers(spans, stamp.number))
         == is_in(ranges[..at], stamp)
+    }
+
+    invariant every stamp: Stamp {
+      times_covered(grouped.get(stamp.series) else [], stamp.number)
+        == times_in(ranges[..at], stamp)
     }
 
     grouped.get_or_insert(range.first.series, []).push(range.span())
@@ -50,8 +63,18 @@ pub fn PageSet.of(ranges: [Range]) -> PageSet {
 
 // The stamps that are in more than one of the ranges.
 pub fn PageSet.repeated_in(ranges: [Range]) -> PageSet {
+  claim every stamp: Stamp { result.has(stamp) == (times_in(ranges, stamp) > 1) }
+
+  grouped = spans_by_series(ranges)
   var set = PageSet {}
-  for name, spans in spans_by_series(ranges) { set.series[name] = Numbers.repeated_in(spans) }
+  for name, spans in grouped {
+    invariant every stamp: Stamp {
+      set.has(stamp) == (not _rest.has(stamp.series) and times_in(ranges, stamp) > 1)
+    }
+
+    set.series[name] = Numbers.repeated_in(spans)
+  }
+
   set
 }
 
