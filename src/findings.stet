@@ -63,7 +63,7 @@ pub fn Findings.of(delivery: Manifest, earlier: Coverage) -> Findings {
     gaps: Tally.of(together.gaps()),
     promised_twice: Tally.of(PageSet.repeated_in(new.promised)),
     indexed_twice: Tally.of(PageSet.repeated_in(new.indexed)),
-    delivered_twice: Tally.of(PageSet.repeated_in(new.delivered)),
+    delivered_twice: Tally.of(PageSet.repeated_in(delivery.page_ranges())),
     promised_before: in_both(new.promised, earlier.promised),
     delivered_before: in_both(new.delivered, earlier.delivered),
     delivered_not_promised: only_in_first(new.delivered, new.promised),

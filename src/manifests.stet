@@ -2,7 +2,7 @@
 import json { Json }
 import ./fingerprints { Fingerprint }
 import ./ledger { Coverage }
-import ./page_sets { PageSet }
+import ./page_sets { times_in, PageSet }
 import ./stamps { Range, Stamp }
 
 pub type Label = Text where not it.is_blank() and it.size <= 500, "must be 1 to 500 bytes"
@@ -27,17 +27,27 @@ pub data Manifest {
 
 pub fn Manifest.pages(self) -> List<Page> { @scans.map(scan => scan.page) }
 
+// One range for each page that came, so a stamp that came twice is in two of them.
+pub fn Manifest.page_ranges(self) -> List<Range> {
+  claim every stamp: Stamp {
+    times_in(result, stamp) == @scans.count(scan => scan.page.stamp == stamp)
+  }
+
+  @scans.map(scan => Range.only(scan.page.stamp))
+}
+
 // How much this counts toward its case's quota.
 pub fn Manifest.entry_count(self) -> Int {
   @promised.size + @withheld.size + @index.size + @scans.size
 }
 
+// The pages are merged into runs, which keeps a whole case's coverage small but hides any copies.
 pub fn Manifest.coverage(self) -> Coverage {
   Coverage {
     promised: @promised,
     withheld: @withheld.map(withholding => withholding.range),
     indexed: @index.map(entry => entry.range),
-    delivered: PageSet.of(@scans.map(scan => Range.only(scan.page.stamp))).ranges(),
+    delivered: PageSet.of(@page_ranges()).ranges(),
   }
 }
 
