@@ -17,6 +17,9 @@ data Acceptance is Json { revision: Int, rulings: Map<Text, Int> = Map() }
 data Wanted { count: Int }
 data Report is Json { to_request: List<Wanted>, affected_notes: List<Saved> }
 data OpenNote is Json { pages: List<Page> }
+data Tally { count: Int, ranges: List<Range> }
+data Findings { delivered_twice: Tally }
+data Audit is Json { findings: Findings }
 
 const most_pages = 10_000
 const highest_number = 999_999_999_999
@@ -47,6 +50,17 @@ fn delivery(first: Int, edition: Str, words: Int = words_per_page) -> Upload {
 fn admit(api: web.Client, case: Str, upload: Upload, acceptance: Acceptance) -> Report {
   id = api.post_json<Saved>("/cases/{case}/deliveries", json.encode(upload)).id
   api.post_json<Report>("/cases/{case}/deliveries/{id}/accept", json.encode(acceptance))
+}
+
+// Each stamp comes twice, and none is beside another, so each is a range of its own.
+fn audit_doubled_pages(api: web.Client, case: Str, stamp_count: Int) {
+  once = List.filled_by(stamp_count, i => Page { stamp: "DA-{2 * i + 1}", text: "copy" })
+  upload = Upload { title: "Doubled", promised: [], index: [], pages: once + once }
+  id = api.post_json<Saved>("/cases/{case}/deliveries", json.encode(upload)).id
+  twice = api.get_json<Audit>("/cases/{case}/deliveries/{id}").findings.delivered_twice
+  if twice.count != stamp_count or twice.ranges.size != stamp_count {
+    panic("the wrong pages are reported as delivered twice")
+  }
 }
 
 // Starts the server, and waits until it says that it's ready.
@@ -89,6 +103,8 @@ fn main() {
   extra = json.encode(delivery(1, "extra", words: 1))
   refused = api.send("/cases/{case}/deliveries", web.Request { method: "POST", body: :json(extra) })
   if refused.status() != 409 { panic("the case went over its quota") }
+
+  audit_doubled_pages(api, case, stamp_count: 4_976)  // which takes all the room that's left
 
   // The replaced text is really on the disk.
   _ = exec.stop(server, :kill, 0s)
