@@ -8,12 +8,13 @@
 - **Should withheld pages be requested?** For now they're listed, marked as withheld, for the attorney to challenge or not.
 
 ## Rules that must always hold
-1. Every page that a cover letter promises is counted exactly once: as received, declared withheld or missing.
+1. Every page that a cover letter promises is counted exactly once: as received, declared withheld or missing. That holds however many copies came.
 2. A promised page that no accepted delivery brought is always on the list to request, and a page that one brought never is.
 3. A replacement never destroys the earlier text.
 4. A note always opens the version that it cited, and is flagged once that page is replaced.
 5. Two pages with the same stamp and different text always go to the attorney. Nobody and nothing else picks between them.
 6. Nobody outside a case's team sees or changes anything in it.
+7. An audit lists a stamp as delivered twice just when that delivery had more than one page with it.
 
 ## Other rules
 - Case, leading zeros and separators (space, `-`, `_`, `.`, `/`) don't tell stamps apart: `da 12` is shown as `DA-000012`.

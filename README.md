@@ -74,6 +74,8 @@ An audit compares a delivery with the *record*, which is the deliveries that wer
 | `other_versions` | Any further texts under its stamps, as in a delivery that's still pending |
 | `reissues` | Old documents that are under new numbers, and where each page went. A page with no `to` was changed or dropped |
 
+`delivered_twice` has each stamp that's on two or more of the delivery's pages, whatever their texts are and whether or not it was promised. It counts a stamp once, however many copies came.
+
 A range to request is `withheld`, `missing` (promised), `indexed` (only an index lists it) or a `gap` (skipped without a word).
 
 ## What's proved, and what's tested
@@ -81,9 +83,10 @@ A range to request is `withheld`, `missing` (promised), `indexed` (only an index
 Proved, for every input:
 - Given the ranges that were promised, withheld and delivered, each promised page is in exactly one of received, withheld and missing, and in the right one. Gathering those ranges from the deliveries, and adding up the counts, are only tested.
 - Given the same, every page that was promised, withheld or indexed and didn't come is on the list to request, and no page that came is. The reasons, and that gaps are listed, are only tested.
+- Given a delivery as it was saved, a stamp is in the ranges of `delivered_twice` just when more than one of its pages has it. The same goes for `promised_twice` and its letter's ranges, and for `indexed_twice` and its index entries. Saving every copy, joining and ordering the ranges, and the counts are only tested.
 - No route changes or removes a saved text, note, delivery or decision, and only one of the case's attorneys can decide a delivery or put a version in force. Both are also checked on every write.
 - A delivery's pages can't be settled unless each stamp with two versions, in the delivery or against the one in force, has a ruling, and the outcome is that ruling. Giving different texts different versions (by SHA-256), finding the one in force, saving the outcome and letting good rulings through are only tested.
 - Given the versions in force and the reissued pages, a note is flagged just when it cites a displaced or reissued page, and its citations keep their versions. Looking those up, and opening the cited text, are only tested.
 - A case's title, deliveries, pages and notes are only opened for a member of its team. That trusts sign-in. That outsiders can't write to a case or list its team is only tested.
 
-Also only tested: reading stamps, the other findings, finding reissues, and surviving races, crashes and disk faults. One test compares the service with a plain model, on generated deliveries. The limits in NOTES.md are checked at run time.
+Also only tested: reading stamps, the other findings, finding reissues, and surviving races, crashes and disk faults. One test compares the service with a plain model, on generated deliveries, and checks every finding. The limits in NOTES.md are checked at run time.

@@ -8,6 +8,7 @@
 // - A note moves to another version, or isn't flagged: `State.rules` and citations.stet's claims.
 // - A conflict is settled without the attorney: the claims in conflicts.stet, and `State.rules`.
 // - Someone outside the team sees a case: the claims in access.stet, and the one below.
+// - A page that came twice isn't reported, or one that didn't is: the claims in findings.stet.
 
 import cores
 import settings
