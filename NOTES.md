@@ -1,11 +1,7 @@
 # Notes
 
 ## Open questions
-- **What makes a document "reissued"?** For now, at least half of its pages that have words come under new stamps with the same wording, apart from case, spacing and the page's own stamp. Wording that's under more than five stamps, in the record or in the delivery, is taken for boilerplate. So a fresh scan with other OCR errors is missed, as are photographs and a one-page document that was also edited, and two-page documents that share a cover are flagged.
-- **Should a page be requested if a letter promises it again and it doesn't come, though an earlier delivery had it?** For now it's missing in that delivery's audit, but received in the case's ledger, and isn't requested. That suits a letter that recites everything so far, but not one that promises a corrected page.
-- **Does every series start at 1?** For now it does, so if the lowest stamp is DA-101, then DA-1 to DA-100 are a gap to request.
-- **Do stamps ever end in a letter, as in DA-12A?** For now those are refused. DA-12.1 is read as page 1 of the series DA-12.
-- **Should withheld pages be requested?** For now they're listed, marked as withheld, for the attorney to challenge or not.
+None.
 
 ## Rules that must always hold
 1. Every page that a cover letter promises is counted exactly once: as received, declared withheld or missing. That holds however many copies came.
@@ -18,14 +14,19 @@
 
 ## Other rules
 - Case, leading zeros and separators (space, `-`, `_`, `.`, `/`) don't tell stamps apart: `da 12` is shown as `DA-000012`.
+- A stamp that ends in a letter, such as DA-12A, is refused. DA-12.1 is read as page 1 of the series DA-12.
+- Every series starts at 1, so if the lowest stamp is DA-101, then DA-1 to DA-100 are a gap to request.
 - For a conflict, any difference in text counts, even a space. The same text again isn't one.
 - A page that came is received, even if a letter says that it's withheld.
+- Withheld pages are on the list to request, marked as withheld.
+- A page that an accepted delivery brought isn't requested, even if a later letter promises it and it doesn't come. It's missing in that later audit, and received in the case's ledger.
 - A ruling picks the version in force or one in the delivery. An old text that's sent again after it was replaced needs a new ruling.
 - An acceptance is refused if another delivery was accepted since the audit that it names.
 - A decision is final. Its audit goes on comparing the delivery with the record as it was then, apart from `other_versions`.
 - Pending and rejected deliveries count for nothing in the case's ledger, but their pages can be opened and cited.
 - A citation has to name its version once a page has more than one.
 - An acceptance lists the notes on pages that it replaced, ruled against or reissued, and marks only those citations. A reissue needs no ruling, and the old stamps stay in force.
+- A document is reissued if at least half of its pages that have words come under new stamps with the same wording, apart from case, spacing and the page's own stamp. Wording that's under more than five stamps, in the record or in the delivery, is taken for boilerplate. So photographs and a one-page document that was also edited are missed, and two-page documents that share a cover are flagged.
 - Where index entries overlap, a page belongs to the one that starts last. A page in no index is a document by itself.
 - Notes can't be edited. No note, delivery, case or account can be deleted.
 - An attorney can't change or remove their own seat, so a case always has one.

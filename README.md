@@ -76,6 +76,8 @@ An audit compares a delivery with the *record*, which is the deliveries that wer
 
 `delivered_twice` has each stamp that's on two or more of the delivery's pages, whatever their texts are and whether or not it was promised. It counts a stamp once, however many copies came.
 
+A document is *reissued* if at least half of its pages that have words come under new stamps with the same wording, apart from case, spacing and the page's own stamp. A page isn't matched if a fresh scan, an added legend or a leftover old stamp changes its words, so an empty `reissues` doesn't show that nothing was reissued.
+
 A range to request is `withheld`, `missing` (promised), `indexed` (only an index lists it) or a `gap` (skipped without a word).
 
 ## What's proved, and what's tested

@@ -72,6 +72,17 @@ fn delivered_twice(team: Team, id: Str) -> Tally {
 
 fn one_page(number: Int) -> Tally { Tally { count: 1, ranges: [range(number, number)] } }
 
+test "a page that's in the record isn't requested, though it's missing from a later delivery" {
+  with_server(() => {
+    team = open_case()
+    _ = team.admit(parcel(1, ["blue car"]), 0)
+    id = team.upload(Parcel { promised: [range(1, 1)] })
+    expect team.accept(id, 1).json_at("to_request") == "[]"
+    expect tally_at(team.get("deliveries/{id}"), "ledger.missing") == one_page(1)
+    expect tally_at(team.get("ledger"), "ledger.received") == one_page(1)
+  })
+}
+
 // It promises and brings pages 1 and 2, and then brings one of them again.
 fn parcel_with_copy(number: Int, text: Str) -> Parcel {
   Parcel { promised: [range(1, 2)], pages: numbered(1, ["A", "B"]) + numbered(number, [text]) }

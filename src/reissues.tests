@@ -33,6 +33,14 @@ test "a page that was changed or dropped on the way is pointed out" {
   expect not find(again, [first])[0].complete
 }
 
+test "a page isn't matched if a fresh scan, a legend or its old stamp changes its words" {
+  first = delivery(1, ["blue car DA-1"])
+  expect moves(delivery(20, ["blue car DA-20"]), [first]) == ["1>20"]
+
+  text = each("b1ue car DA-20", "blue car CONFIDENTIAL DA-20", "blue car DA-1 DA-20")
+  expect moves(delivery(20, [text]), [first]).is_empty()
+}
+
 test "a page that's slipped in shifts the rest" {
   expect moves(delivery(1, ["a", "x", "b", "c"]), [delivery(1, ["a", "b", "c"])]) == ["1>1 2>3 3>4"]
 }
