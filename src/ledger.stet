@@ -1,6 +1,6 @@
 // Accounts for every promised page.
 import ./numbers { Span }
-import ./page_sets { is_in, PageSet }
+import ./page_sets { is_in, one_if, PageSet }
 import ./stamps { Range, Stamp }
 
 // What one delivery, or several together, said and brought. Ranges may overlap, in any order.
@@ -22,10 +22,6 @@ pub data Ledger { received: PageSet, withheld: PageSet, missing: PageSet }
 
 spec fn Ledger.times_counted(self, stamp: Stamp) -> Int {
   one_if(@received.has(stamp)) + one_if(@withheld.has(stamp)) + one_if(@missing.has(stamp))
-}
-
-spec fn one_if(holds: Bool) -> Int {
-  if holds { 1 } else { 0 }
 }
 
 pub fn Coverage.ledger(self) -> Ledger {
@@ -57,12 +53,16 @@ pub spec fn Coverage.mentions(self, stamp: Stamp) -> Bool {
     or is_in(@delivered, stamp)
 }
 
-// The numbers that were skipped: nothing mentions them, though something mentions a higher one in
-// their series. A series is taken to start at 1.
-pub fn Coverage.gaps(self) -> PageSet {
-  claim every stamp: Stamp {
-    if @mentions(stamp) { not result.has(stamp) }
+// Nothing mentions the stamp, though something mentions a higher one in its series. A series is
+// taken to start at 1.
+pub spec fn Coverage.skips(self, stamp: Stamp) -> Bool {
+  stamp.number >= 1 and not @mentions(stamp) and any higher: Stamp {
+    higher.series == stamp.series and higher.number > stamp.number and @mentions(higher)
   }
+}
+
+pub fn Coverage.gaps(self) -> PageSet {
+  claim every stamp: Stamp { result.has(stamp) == @skips(stamp) }
 
   mentioned = PageSet.of(@promised + @withheld + @indexed + @delivered).ranges()
   from_start = mentioned.map(range => {

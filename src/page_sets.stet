@@ -16,6 +16,10 @@ pub spec fn times_in(ranges: [Range], stamp: Stamp) -> Int {
   ranges.count(range => range.has(stamp))
 }
 
+pub spec fn one_if(holds: Bool) -> Int {
+  if holds { 1 } else { 0 }
+}
+
 fn spans_by_series(ranges: [Range]) -> Map<Text, List<Span>> {
   claim every stamp: Stamp {
     (result.get(stamp.series) is some(spans) and covers(spans, stamp.number))
@@ -114,11 +118,16 @@ pub fn PageSet.without(self, ranges: [Range]) -> PageSet {
 // The unbroken runs of stamps, in order.
 pub fn PageSet.ranges(self) -> List<Range> {
   claim every stamp: Stamp { is_in(result, stamp) == @has(stamp) }
+  claim every stamp: Stamp { times_in(result, stamp) == one_if(@has(stamp)) }
 
   var ranges = List<Range>()
   for name, numbers in @series {
     invariant every stamp: Stamp {
       is_in(ranges, stamp) == (not _rest.has(stamp.series) and @has(stamp))
+    }
+
+    invariant every stamp: Stamp {
+      times_in(ranges, stamp) == one_if(not _rest.has(stamp.series) and @has(stamp))
     }
 
     ranges += ranges_of(name, numbers)
@@ -131,6 +140,10 @@ pub fn PageSet.ranges(self) -> List<Range> {
 fn ranges_of(series: Str, numbers: Numbers) -> List<Range> {
   claim every stamp: Stamp {
     is_in(result, stamp) == (stamp.series == series and numbers.has(stamp.number))
+  }
+
+  claim every stamp: Stamp {
+    times_in(result, stamp) == one_if(stamp.series == series and numbers.has(stamp.number))
   }
 
   numbers.spans.map(span => Range.of(series, span))

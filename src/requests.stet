@@ -1,7 +1,7 @@
 // Works out which pages the defense should ask for.
 import json { Json }
 import ./ledger { Coverage }
-import ./page_sets { is_in, PageSet }
+import ./page_sets { is_in, one_if, PageSet }
 import ./stamps { Range, Stamp }
 
 // A page is listed under the first of these that fits.
@@ -13,8 +13,34 @@ spec fn asks_for(wanted: [Wanted], stamp: Stamp) -> Bool {
   any item in wanted { item.range.has(stamp) }
 }
 
-// The list is in order of stamp.
+spec fn times_asked(wanted: [Wanted], stamp: Stamp) -> Int {
+  wanted.count(item => item.range.has(stamp))
+}
+
+// Why a page has to be asked for, or none if it doesn't.
+spec fn reason_for(coverage: Coverage, stamp: Stamp) -> Reason? {
+  if is_in(coverage.delivered, stamp) { return none }
+  if is_in(coverage.withheld, stamp) { return :withheld }
+  if is_in(coverage.promised, stamp) { return :missing }
+  if is_in(coverage.indexed, stamp) { return :indexed }
+  if coverage.skips(stamp) { :gap } else { none }
+}
+
 pub fn to_request(coverage: Coverage) -> List<Wanted> {
+  // A page is asked for once if there's a reason to, and otherwise not at all.
+  claim every stamp: Stamp {
+    times_asked(result, stamp) == one_if(reason_for(coverage, stamp) is not none)
+  }
+
+  claim every item in result {
+    every stamp: Stamp {
+      if item.range.has(stamp) { reason_for(coverage, stamp) == item.reason }
+    }
+  }
+
+  claim every item in result { item.count == item.range.size() }
+  claim every i in 1..result.size { result[i - 1].range.first <= result[i].range.first }
+
   // Every page that we've been told of and don't have is asked for.
   claim every stamp: Stamp {
     if coverage.mentions(stamp) and not is_in(coverage.delivered, stamp) { asks_for(result, stamp) }
@@ -38,10 +64,23 @@ pub fn to_request(coverage: Coverage) -> List<Wanted> {
   wanted
 }
 
+spec fn Wanted.is_part_of(self, set: PageSet, reason: Reason) -> Bool {
+  @reason == reason and @count == @range.size() and every stamp: Stamp {
+    if @range.has(stamp) { set.has(stamp) }
+  }
+}
+
 fn add(edit wanted: List<Wanted>, set: PageSet, reason: Reason) {
   claim every stamp: Stamp {
     asks_for(wanted, stamp) == (asks_for(old wanted, stamp) or set.has(stamp))
   }
+
+  claim every stamp: Stamp {
+    times_asked(wanted, stamp) == times_asked(old wanted, stamp) + one_if(set.has(stamp))
+  }
+
+  claim every item in wanted { (old wanted).has(item) or item.is_part_of(set, reason) }
+  claim every i in 1..wanted.size { wanted[i - 1].range.first <= wanted[i].range.first }
 
   wanted += set.ranges().map(range => Wanted { range, count: range.span().size(), reason })
   wanted.sort_by(item => item.range.first)

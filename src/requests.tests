@@ -19,3 +19,17 @@ test "each absent page is asked for once, with its reason" {
 }
 
 expect to_request(Coverage {}).is_empty()
+
+test "a series may start at 0 or at the last number, and another series doesn't fill its gap" {
+  last = 999_999_999_999
+  coverage = Coverage {
+    indexed: [range(0, 0, "PD")],
+    delivered: [range(last, last), range(2, 2, "PD")],
+  }
+
+  expect to_request(coverage) == [
+    Wanted { range: range(1, last - 1), count: last - 1, reason: :gap },
+    Wanted { range: range(0, 0, "PD"), count: 1, reason: :indexed },
+    Wanted { range: range(1, 1, "PD"), count: 1, reason: :gap },
+  ]
+}

@@ -59,3 +59,5 @@ pub fn Range.span(self) -> Span { Span { first: @first.number, last: @last.numbe
 pub spec fn Range.has(self, stamp: Stamp) -> Bool {
   stamp.series == @first.series and @first.number <= stamp.number <= @last.number
 }
+
+pub spec fn Range.size(self) -> Int { @last.number - @first.number + 1 }
