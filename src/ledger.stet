@@ -12,6 +12,11 @@ pub data Coverage {
 }
 
 pub fn Coverage.add(edit self, other: Coverage) {
+  claim @promised == old @promised + other.promised
+  claim @withheld == old @withheld + other.withheld
+  claim @indexed == old @indexed + other.indexed
+  claim @delivered == old @delivered + other.delivered
+
   @promised.extend(other.promised)
   @withheld.extend(other.withheld)
   @indexed.extend(other.indexed)

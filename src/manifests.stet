@@ -2,7 +2,7 @@
 import json { Json }
 import ./fingerprints { Fingerprint }
 import ./ledger { Coverage }
-import ./page_sets { times_in, PageSet }
+import ./page_sets { is_in, times_in, PageSet }
 import ./stamps { Range, Stamp }
 
 pub type Label = Text where not it.is_blank() and it.size <= 500, "must be 1 to 500 bytes"
@@ -41,8 +41,37 @@ pub fn Manifest.entry_count(self) -> Int {
   @promised.size + @withheld.size + @index.size + @scans.size
 }
 
+pub spec fn Manifest.promises(self, stamp: Stamp) -> Bool { is_in(@promised, stamp) }
+
+pub spec fn Manifest.withholds(self, stamp: Stamp) -> Bool {
+  any withholding in @withheld { withholding.range.has(stamp) }
+}
+
+pub spec fn Manifest.indexes(self, stamp: Stamp) -> Bool {
+  any entry in @index { entry.range.has(stamp) }
+}
+
+pub spec fn Manifest.brings(self, stamp: Stamp) -> Bool {
+  any scan in @scans { scan.page.stamp == stamp }
+}
+
+// The coverage has just the stamps that these deliveries have, each in the right list.
+pub spec fn is_gathered(coverage: Coverage, manifests: [Manifest]) -> Bool {
+  every stamp: Stamp {
+    is_in(coverage.promised, stamp) == manifests.any(manifest => manifest.promises(stamp))
+      and is_in(coverage.withheld, stamp) == manifests.any(manifest => manifest.withholds(stamp))
+      and is_in(coverage.indexed, stamp) == manifests.any(manifest => manifest.indexes(stamp))
+      and is_in(coverage.delivered, stamp) == manifests.any(manifest => manifest.brings(stamp))
+  }
+}
+
 // The pages are merged into runs, which keeps a whole case's coverage small but hides any copies.
 pub fn Manifest.coverage(self) -> Coverage {
+  claim every stamp: Stamp { is_in(result.promised, stamp) == @promises(stamp) }
+  claim every stamp: Stamp { is_in(result.withheld, stamp) == @withholds(stamp) }
+  claim every stamp: Stamp { is_in(result.indexed, stamp) == @indexes(stamp) }
+  claim every stamp: Stamp { is_in(result.delivered, stamp) == @brings(stamp) }
+
   Coverage {
     promised: @promised,
     withheld: @withheld.map(withholding => withholding.range),
@@ -52,7 +81,14 @@ pub fn Manifest.coverage(self) -> Coverage {
 }
 
 pub fn joint_coverage(manifests: [Manifest]) -> Coverage {
+  claim is_gathered(result, manifests)
+
   var joint = Coverage {}
-  for manifest in manifests { joint.add(manifest.coverage()) }
+  for at, manifest in manifests {
+    invariant is_gathered(joint, manifests[..at])
+
+    joint.add(manifest.coverage())
+  }
+
   joint
 }
