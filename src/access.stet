@@ -42,6 +42,9 @@ pub fn attorney_for(state: State, tx: Tx, case: Str) -> Viewer {
 
 pub fn Viewer.case(self) -> Str { @reader.owner }
 
+// What a claim sees in a row that may not exist.
+pub spec fn Viewer.sees<T: Copy>(self, row: Private<T>?) -> T? { (try row).read(@reader) }
+
 // Looks inside a row that was found under the viewer's case.
 pub fn Viewer.open<T>(self, stored: Private<T>) -> read T {
   claim stored.owner == @reader.owner

@@ -12,16 +12,60 @@ pub fn latest_revision(state: State, viewer: Viewer) -> Int {
   state.revisions.count_under(viewer.case())
 }
 
+pub spec fn saved_manifest(state: State, viewer: Viewer, delivery: Str) -> Manifest? {
+  viewer.sees(state.manifests.row((viewer.case(), delivery)))
+}
+
+// The delivery whose acceptance made this revision.
+pub spec fn accepted_at(state: State, viewer: Viewer, revision: Int) -> Manifest? {
+  saved_manifest(state, viewer, try viewer.sees(state.revisions.row((viewer.case(), revision))))
+}
+
+// The list has each delivery that was accepted up to this revision, and no other.
+pub spec fn is_record(state: State, viewer: Viewer, revision: Int, deliveries: [Manifest]) -> Bool {
+  (every at: Int {
+    if at <= revision and accepted_at(state, viewer, at) is some(delivery) {
+      deliveries.has(delivery)
+    }
+  })
+    and every delivery in deliveries {
+      any at: Int {
+        at <= revision and accepted_at(state, viewer, at) == delivery
+      }
+    }
+}
+
 pub fn manifest(state: State, viewer: Viewer, delivery: Str) -> Manifest {
+  claim succeeds == (state.manifests.row((viewer.case(), delivery)) is not none)
+  claim if succeeds { saved_manifest(state, viewer, delivery) == result }
+
   stored = error.found(state.manifests.get((viewer.case(), delivery)))
   viewer.open(stored)
 }
 
 // The deliveries that make up this revision, in the order they were accepted.
 pub fn accepted(state: State, viewer: Viewer, revision: Int) -> List<Manifest> {
+  claim if succeeds { is_record(state, viewer, revision, result) }
+
   case = viewer.case()
-  ids = state.revisions.all().under(case).through((case, revision)).values()
-  ids.map(id => manifest(state, viewer, viewer.open(id)))
+  rows = state.revisions.all().under(case).through((case, revision)).to_list()
+  prove every row in rows { row.0.0 == case and row.0.1 <= revision }
+  prove every row in rows { identical(state.revisions.row((case, row.0.1)), some(row.1)) }
+  prove every at: Int {
+    if at <= revision and state.revisions.row((case, at)) is not none {
+      any row in rows { row.0.1 == at }
+    }
+  }
+
+  var deliveries = List<Manifest>()
+  for done, (_, id) in rows {
+    invariant deliveries.size == done
+    invariant every i in 0..done { accepted_at(state, viewer, rows[i].0.1) == deliveries[i] }
+
+    deliveries.push(manifest(state, viewer, viewer.open(id)))
+  }
+
+  deliveries
 }
 
 // Returns none while the delivery waits for an attorney.
@@ -30,15 +74,63 @@ pub fn decision(state: State, viewer: Viewer, delivery: Str) -> Decision? {
   viewer.open(stored)
 }
 
+pub spec fn adopted_at(state: State, viewer: Viewer, stamp: Stamp, revision: Int) -> Version? {
+  viewer.sees(state.adoptions.row((viewer.case(), stamp, revision)))
+}
+
+// It's the last version that was adopted under the stamp up to this revision, or none if none was.
+pub spec fn is_in_force(
+  state: State,
+  viewer: Viewer,
+  stamp: Stamp,
+  revision: Int,
+  version: Version?,
+) -> Bool {
+  if version is none {
+    return every at: Int {
+      at > revision or state.adoptions.row((viewer.case(), stamp, at)) is none
+    }
+  }
+
+  any last: Int {
+    last <= revision and adopted_at(state, viewer, stamp, last) == version and every at: Int {
+      if last < at <= revision { state.adoptions.row((viewer.case(), stamp, at)) is none }
+    }
+  }
+}
+
 pub fn version_in_force(state: State, viewer: Viewer, stamp: Stamp, revision: Int) -> Version? {
-  case = viewer.case()
-  adoptions = state.adoptions.all().under((case, stamp)).through((case, stamp, revision))
-  latest = adoptions.reversed().limit(1).values()
-  viewer.open(try latest.first())
+  claim is_in_force(state, viewer, stamp, revision, result)
+
+  // A proof can't follow `through` on a key of three parts, so this skips later revisions itself.
+  for row in state.adoptions.all().under((viewer.case(), stamp)).reversed() {
+    invariant every at: Int {
+      if at <= revision and state.adoptions.row((viewer.case(), stamp, at)) is not none {
+        _rest.rows_left().get((viewer.case(), stamp, at)) is not none
+      }
+    }
+
+    last = row.key().2
+    if last > revision { continue }
+    version = viewer.open(row.value())
+    prove row.key() == (viewer.case(), stamp, last)
+    prove adopted_at(state, viewer, stamp, last) == version
+    prove every at: Int {
+      if last < at <= revision { state.adoptions.row((viewer.case(), stamp, at)) is none }
+    }
+
+    return version
+  }
+
+  none
 }
 
 // The versions that were in force under these pages' stamps.
 pub fn standing(state: State, viewer: Viewer, pages: [Page], revision: Int) -> Versions {
+  claim every page in pages {
+    is_in_force(state, viewer, page.stamp, revision, result.get(page.stamp))
+  }
+
   var versions = Map<Stamp, Version>()
   for page in pages {
     if version_in_force(state, viewer, page.stamp, revision) is some(version) {
