@@ -6,7 +6,8 @@ import ./access { Viewer }
 import ./conflicts { Versions }
 import ./deliveries { Summary }
 import ./findings { Findings, LedgerView }
-import ./manifests { Page, Version, Withholding }
+import ./ledger { Coverage }
+import ./manifests { Manifest, Page, Version, Withholding }
 import ./pages
 import ./record
 import ./reissues { Reissue }
@@ -35,27 +36,34 @@ data Audit is Json {
   reissues: List<Reissue>,
 }
 
-// Once a delivery is decided, it's compared with the record as the attorney had it then.
 fn audit(caller: SignedIn<Text>, request: Request, case: Str, id: Str) -> Audit {
-  database.read(request, state => {
-    viewer = access.viewer_for(state, caller, case)
-    manifest = record.manifest(state, viewer, id)
-    revision =
-      record.decision(state, viewer, id)?.revision else record.latest_revision(state, viewer)
-    earlier = record.accepted(state, viewer, revision)
-    delivered = manifest.pages()
-    standing = record.standing(state, viewer, delivered, revision)
-    Audit {
-      delivery: deliveries.summary(state, viewer, id),
-      revision,
-      ledger: LedgerView.of(manifest.coverage()),
-      withholdings: manifest.withheld,
-      findings: Findings.of(manifest, manifests.joint_coverage(earlier)),
-      conflicts: list_conflicts(delivered, standing),
-      other_versions: other_versions(state, viewer, delivered, standing),
-      reissues: reissues.find(manifest, earlier),
+  database.read(request, state => Audit.of(state, access.viewer_for(state, caller, case), id))
+}
+
+// Once a delivery is decided, it's compared with the record as the attorney had it then.
+fn Audit.of(state: State, viewer: Viewer, id: Str) -> Audit {
+  // The ledger is that of this delivery alone.
+  claim if succeeds {
+    record.saved_manifest(state, viewer, id) is some(saved) and any coverage: Coverage {
+      manifests.is_gathered(coverage, [saved]) and result.ledger.accounts_for(coverage)
     }
-  })
+  }
+
+  manifest = record.manifest(state, viewer, id)
+  revision = record.decision(state, viewer, id)?.revision else record.latest_revision(state, viewer)
+  earlier = record.accepted(state, viewer, revision)
+  delivered = manifest.pages()
+  standing = record.standing(state, viewer, delivered, revision)
+  Audit {
+    delivery: deliveries.summary(state, viewer, id),
+    revision,
+    ledger: LedgerView.of(manifest.coverage()),
+    withholdings: manifest.withheld,
+    findings: Findings.of(manifest, manifests.joint_coverage(earlier)),
+    conflicts: list_conflicts(delivered, standing),
+    other_versions: other_versions(state, viewer, delivered, standing),
+    reissues: reissues.find(manifest, earlier),
+  }
 }
 
 fn offers(delivered: [Page]) -> Map<Stamp, Set<Version>> {
@@ -98,16 +106,29 @@ data CaseLedger is Json {
 }
 
 fn case_ledger(caller: SignedIn<Text>, request: Request, case: Str) -> CaseLedger {
-  database.read(request, state => {
-    viewer = access.viewer_for(state, caller, case)
-    revision = record.latest_revision(state, viewer)
-    accepted = record.accepted(state, viewer, revision)
-    coverage = manifests.joint_coverage(accepted)
-    CaseLedger {
-      revision,
-      ledger: LedgerView.of(coverage),
-      withholdings: accepted.flat_map(manifest => manifest.withheld),
-      to_request: requests.to_request(coverage),
+  database.read(request, state => CaseLedger.of(state, access.viewer_for(state, caller, case)))
+}
+
+fn CaseLedger.of(state: State, viewer: Viewer) -> CaseLedger {
+  // The ledger and the list to request are those of all the accepted deliveries, and of no others.
+  claim if succeeds { result.revision == record.latest_revision(state, viewer) }
+  claim if succeeds {
+    any accepted: List<Manifest> {
+      record.is_record(state, viewer, result.revision, accepted) and any coverage: Coverage {
+        manifests.is_gathered(coverage, accepted)
+          and result.ledger.accounts_for(coverage)
+          and requests.is_list_for(result.to_request, coverage)
+      }
     }
-  })
+  }
+
+  revision = record.latest_revision(state, viewer)
+  accepted = record.accepted(state, viewer, revision)
+  coverage = manifests.joint_coverage(accepted)
+  CaseLedger {
+    revision,
+    ledger: LedgerView.of(coverage),
+    withholdings: accepted.flat_map(manifest => manifest.withheld),
+    to_request: requests.to_request(coverage),
+  }
 }

@@ -9,7 +9,8 @@ import ./access { Viewer }
 import ./citations
 import ./conflicts { BadRuling, Versions }
 import ./deliveries { Summary }
-import ./manifests { Label }
+import ./ledger { Coverage }
+import ./manifests { Label, Manifest }
 import ./notes { NoteView }
 import ./record
 import ./reissues { Move }
@@ -33,6 +34,17 @@ data Report is Json { delivery: Summary, to_request: List<Wanted>, affected_note
 data Outlook { revision: Int, to_request: List<Wanted>, moves: List<Move> }
 
 fn look_ahead(state: State, viewer: Viewer, id: Str) -> Outlook {
+  // The list to request is that of the accepted deliveries, together with this one.
+  claim if succeeds { result.revision == record.latest_revision(state, viewer) }
+  claim if succeeds {
+    record.saved_manifest(state, viewer, id) is some(saved) and any earlier: List<Manifest> {
+      record.is_record(state, viewer, result.revision, earlier) and any coverage: Coverage {
+        manifests.is_gathered(coverage, earlier + [saved])
+          and requests.is_list_for(result.to_request, coverage)
+      }
+    }
+  }
+
   manifest = record.manifest(state, viewer, id)
   revision = record.latest_revision(state, viewer)
   earlier = record.accepted(state, viewer, revision)

@@ -26,20 +26,22 @@ spec fn reason_for(coverage: Coverage, stamp: Stamp) -> Reason? {
   if coverage.skips(stamp) { :gap } else { none }
 }
 
+// A page is asked for once, with its reason, if there is one, and otherwise not at all. The list is
+// in order of stamp.
+pub spec fn is_list_for(wanted: [Wanted], coverage: Coverage) -> Bool {
+  (every stamp: Stamp {
+    times_asked(wanted, stamp) == one_if(reason_for(coverage, stamp) is not none)
+  })
+    and (every item in wanted {
+      item.count == item.range.size() and every stamp: Stamp {
+        if item.range.has(stamp) { reason_for(coverage, stamp) == item.reason }
+      }
+    })
+    and every i in 1..wanted.size { wanted[i - 1].range.first <= wanted[i].range.first }
+}
+
 pub fn to_request(coverage: Coverage) -> List<Wanted> {
-  // A page is asked for once if there's a reason to, and otherwise not at all.
-  claim every stamp: Stamp {
-    times_asked(result, stamp) == one_if(reason_for(coverage, stamp) is not none)
-  }
-
-  claim every item in result {
-    every stamp: Stamp {
-      if item.range.has(stamp) { reason_for(coverage, stamp) == item.reason }
-    }
-  }
-
-  claim every item in result { item.count == item.range.size() }
-  claim every i in 1..result.size { result[i - 1].range.first <= result[i].range.first }
+  claim is_list_for(result, coverage)
 
   // Every page that we've been told of and don't have is asked for.
   claim every stamp: Stamp {
