@@ -49,6 +49,13 @@ fn Audit.of(state: State, viewer: Viewer, id: Str) -> Audit {
     }
   }
 
+  claim if succeeds {
+    record.saved_manifest(state, viewer, id) is some(saved) and any standing: Versions {
+      record.is_standing(state, viewer, saved.pages(), result.revision, standing)
+        and shows_conflicts(result.conflicts, saved.pages(), standing)
+    }
+  }
+
   manifest = record.manifest(state, viewer, id)
   revision = record.decision(state, viewer, id)?.revision else record.latest_revision(state, viewer)
   earlier = record.accepted(state, viewer, revision)
@@ -67,16 +74,40 @@ fn Audit.of(state: State, viewer: Viewer, id: Str) -> Audit {
 }
 
 fn offers(delivered: [Page]) -> Map<Stamp, Set<Version>> {
+  claim every page in delivered { result.has(page.stamp) }
+  claim every stamp, versions in result {
+    every version: Version {
+      versions.has(version) == delivered.has(Page { stamp, version })
+    }
+  }
+
   var offered = Map<Stamp, Set<Version>>()
   for page in delivered { offered.get_or_insert(page.stamp, Set()).add(page.version) }
   offered
 }
 
+// The list has just the stamps that need a ruling, each with every version to choose from.
+spec fn shows_conflicts(listed: [Conflict], delivered: [Page], standing: Versions) -> Bool {
+  (every stamp: Stamp {
+    listed.any(conflict => conflict.stamp == stamp)
+      == conflicts.is_disputed(delivered, standing, stamp)
+  })
+    and every conflict in listed {
+      conflict.in_force == standing.get(conflict.stamp) and every version: Version {
+        conflict.offered.has(version) == delivered.has(Page { stamp: conflict.stamp, version })
+      }
+    }
+}
+
 fn list_conflicts(delivered: [Page], standing: Versions) -> List<Conflict> {
+  claim shows_conflicts(result, delivered, standing)
+
   disputed = conflicts.disputed(delivered, standing)
   offers(delivered).filter_map((stamp, offered) => {
     if not disputed.has(stamp) { return none }
-    Conflict { stamp, in_force: standing.get(stamp), offered: offered.keys() }
+    versions = offered.keys()
+    prove every version: Version { versions.has(version) == offered.has(version) }
+    Conflict { stamp, in_force: standing.get(stamp), offered: versions }
   })
 }
 

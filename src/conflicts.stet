@@ -6,7 +6,7 @@ import ./stamps { Stamp }
 pub type Versions = Map<Stamp, Version>
 
 // `standing` has the version that's in force for each stamp that has one.
-spec fn is_disputed(pages: [Page], standing: Versions, stamp: Stamp) -> Bool {
+pub spec fn is_disputed(pages: [Page], standing: Versions, stamp: Stamp) -> Bool {
   any page in pages {
     page.stamp == stamp and is_contradicted(pages, standing, page)
   }
@@ -42,8 +42,24 @@ fn one_version_each(pages: [Page]) -> Versions {
 pub type Fault = unruled | not_disputed | not_offered
 pub data BadRuling { stamp: Stamp, fault: Fault }
 
+// There's a ruling for each conflict and no other, and each is for the version in force or for one
+// that's in the delivery.
+pub spec fn are_good(pages: [Page], standing: Versions, rulings: Versions) -> Bool {
+  (every stamp: Stamp { rulings.has(stamp) == is_disputed(pages, standing, stamp) })
+    and every stamp, version in rulings {
+      standing.get(stamp) == version or pages.has(Page { stamp, version })
+    }
+}
+
 // Returns the version that will be in force for each of the delivery's stamps.
 pub fn settle(pages: [Page], standing: Versions, rulings: Versions) -> Versions {
+  claim succeeds == are_good(pages, standing, rulings)
+
+  // Each of the delivery's stamps is settled, and no other.
+  claim if succeeds {
+    every stamp: Stamp { result.has(stamp) == pages.any(page => page.stamp == stamp) }
+  }
+
   // Every conflict goes to the attorney, and ends as they ruled.
   claim if succeeds {
     every stamp: Stamp {
@@ -70,9 +86,7 @@ pub fn settle(pages: [Page], standing: Versions, rulings: Versions) -> Versions 
 }
 
 fn check_rulings(pages: [Page], standing: Versions, rulings: Versions) {
-  claim if succeeds {
-    every stamp: Stamp { rulings.has(stamp) == is_disputed(pages, standing, stamp) }
-  }
+  claim succeeds == are_good(pages, standing, rulings)
 
   in_dispute = disputed(pages, standing)
   for stamp in in_dispute {

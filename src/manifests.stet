@@ -25,7 +25,11 @@ pub data Manifest {
   scans: List<Scan>,  // in order of stamp and version
 }
 
-pub fn Manifest.pages(self) -> List<Page> { @scans.map(scan => scan.page) }
+pub fn Manifest.pages(self) -> List<Page> {
+  claim every page: Page { result.has(page) == @scans.any(scan => scan.page == page) }
+
+  @scans.map(scan => scan.page)
+}
 
 // One range for each page that came, so a stamp that came twice is in two of them.
 pub fn Manifest.page_ranges(self) -> List<Range> {

@@ -125,11 +125,21 @@ pub fn version_in_force(state: State, viewer: Viewer, stamp: Stamp, revision: In
   none
 }
 
-// The versions that were in force under these pages' stamps.
-pub fn standing(state: State, viewer: Viewer, pages: [Page], revision: Int) -> Versions {
-  claim every page in pages {
-    is_in_force(state, viewer, page.stamp, revision, result.get(page.stamp))
+// `versions` has what was in force under each of these pages' stamps.
+pub spec fn is_standing(
+  state: State,
+  viewer: Viewer,
+  pages: [Page],
+  revision: Int,
+  versions: Versions,
+) -> Bool {
+  every page in pages {
+    is_in_force(state, viewer, page.stamp, revision, versions.get(page.stamp))
   }
+}
+
+pub fn standing(state: State, viewer: Viewer, pages: [Page], revision: Int) -> Versions {
+  claim is_standing(state, viewer, pages, revision, result)
 
   var versions = Map<Stamp, Version>()
   for page in pages {
