@@ -78,6 +78,8 @@ pub const database = saved_state.Database<State>.new()
 
 pub fn State.role(self, case: Str, member: Str) -> Role? { @seats.get((case, member)) }
 
+fn State.is_member(self, case: Str, member: Str) -> Bool { @role(case, member) is not none }
+
 fn State.is_attorney(self, case: Str, member: Str) -> Bool { @role(case, member) == Role.attorney }
 
 pub State is saved_state.Stored {
@@ -129,15 +131,41 @@ pub State is saved_state.Stored {
         before.adoptions,
         (key, _, _) => before.is_attorney(key.0, tx.user_id),
       )
+      and moves.all_changes(before.moves, (key, _, _) => before.is_attorney(key.0, tx.user_id))
     attorney_decides =
       tx.keeps_rule("only an attorney decides what's in force", decided_by_attorney)
     proved require attorney_decides
 
-    seated_by_attorney = seats.all_changes(before.seats, ((case, _), _, _) => {
-      before.is_attorney(case, tx.user_id) or not before.cases.has(case)
+    // Whoever opens a case seats only themselves.
+    seated_by_attorney = seats.all_changes(before.seats, ((case, member), _, _) => {
+      is_opening = cases.has(case) and not before.cases.has(case)
+      before.is_attorney(case, tx.user_id) or (is_opening and member == tx.user_id)
     })
 
-    tx.guard_rule("only an attorney changes the team", seated_by_attorney)
+    attorney_seats = tx.keeps_rule("only an attorney changes the team", seated_by_attorney)
+    proved require attorney_seats
+
+    attorney_stays = tx.keeps_rule(
+      "whoever changes a team is still its attorney, so it always has one",
+      seats.all_changes(before.seats, (key, _, _) => after.is_attorney(key.0, tx.user_id)),
+    )
+    proved require attorney_stays
+
+    // The rules above cover the other tables.
+    added_by_team = deliveries.all_changes(
+      before.deliveries,
+      (key, _, _) => before.is_member(key.0, tx.user_id),
+    )
+      and manifests.all_changes(
+        before.manifests,
+        (key, _, _) => before.is_member(key.0, tx.user_id),
+      )
+      and notes.all_changes(before.notes, (key, _, _) => before.is_member(key.0, tx.user_id))
+      and origins.all_changes(before.origins, (key, _, _) => before.is_member(key.0, tx.user_id))
+      and texts.all_changes(before.texts, (key, _, _) => before.is_member(key.0, tx.user_id))
+    team_adds = tx.keeps_rule("only its team adds to a case", added_by_team)
+    proved require team_adds
+
     tx.guard_rule(
       "a team has at most 100 members",
       seats.all_changes(before.seats, ((case, _), _, _) => seats.count_under(case) <= 100),

@@ -52,6 +52,65 @@ test "only an attorney changes the team" {
   expect is_allowed(user, state => state.seats.put(("doe", "pat"), :attorney)) == (user == "ann")
 }
 
+test "an attorney can't leave a case or step down, and whoever opens one seats only themselves" {
+  expect not is_allowed("ann", state => state.seats.remove(("doe", "ann")))
+  expect not is_allowed("ann", state => state.seats.put(("doe", "ann"), :paralegal))
+  expect not is_allowed("bo", state => state.seats.put(("roe", "bo"), :attorney))
+
+  seated = each("bo", "bo pat")
+  expect is_allowed("bo", state => {
+    add_case(edit state, "roe", "bo")
+    for member in seated.words() { state.seats.put(("roe", member), :attorney) }
+  }) == (seated == "bo")
+}
+
+type Addition = delivery | manifest | origin | text | note
+
+fn add(edit state: State, addition: Addition) {
+  match addition {
+    :delivery => {
+      delivery = Delivery {
+        title: "Production",
+        uploaded_by: "pat",
+        uploaded_at: Moment.epoch(),
+        entry_count: 0,
+      }
+
+      state.deliveries.put(("doe", "new"), Private("doe", delivery))
+    }
+    :manifest => {
+      manifest = Manifest { promised: [], withheld: [], index: [], scans: [] }
+      state.manifests.put(("doe", "new"), Private("doe", manifest))
+    }
+    :origin => {
+      origin = Origin { version: 1, delivery: "new" }
+      state.origins.put(("doe", stamp(2), [0; 32]), Private("doe", origin))
+    }
+    :text => state.texts.put(("doe", stamp(2), 1), Private("doe", "signed"))
+    :note => add_note(edit state, 1)
+  }
+}
+
+test "only its team adds to a case" {
+  (user, addition) = (each("ann", "pat", "bo", ""), each(Addition.all))
+  expect is_allowed(user, state => add(edit state, addition)) == (user == "ann" or user == "pat")
+}
+
+test "only an attorney decides a delivery, or records what it reissued" {
+  user = each("ann", "pat", "bo", "")
+  decision = Decision {
+    verdict: :rejected("Mistake"),
+    revision: 0,
+    attorney: user,
+    at: Moment.epoch(),
+  }
+
+  expect is_allowed(user, state => state.decisions.put(("doe", "new"), Private("doe", decision)))
+    == (user == "ann")
+  expect is_allowed(user, state => state.moves.put(("doe", 1), Private("doe", List<Move>())))
+    == (user == "ann")
+}
+
 test "a team has at most 100 members" {
   size = each(100, 101)
   expect is_allowed(
