@@ -25,7 +25,7 @@ fn open(caller: SignedIn<Text>, request: Request, new: NewCase) -> Response {
     id = tx.new_id()
     case = Case { title: new.title, opened_by: tx.user_id, opened_at: tx.now }
     state.cases.insert(id, Private(id, case))
-    state.seats.put((id, tx.user_id), :attorney)
+    state.set_role(id, tx.user_id, :attorney)
     Created(CaseView { id, title: new.title, role: :attorney }).respond()
   })
 }
@@ -35,14 +35,14 @@ data CaseList is Json { cases: List<CaseView>, next: Text? }
 
 fn list(caller: SignedIn<Text>, request: Request, cursor: Cursor) -> CaseList {
   database.read(request, state => {
-    seats = state.seats.all_with_key(it => it.member, caller.id)
-    page = seats.page(cursor.from, 100, ((id, _), role) => {
+    page = state.cases_of(caller, cursor.from)
+    cases = page.items.map(((id, role)) => {
       viewer = access.viewer_for(state, caller, id)
       stored = state.cases.get(id) else panic("a seat's case exists")
       CaseView { id, title: viewer.open(stored).title, role }
     })
 
-    CaseList { cases: page.items, next: page.next }
+    CaseList { cases, next: page.next }
   })
 }
 
@@ -50,13 +50,10 @@ data SeatView is Json { id: Text, name: Text, role: Role }
 data TeamView is Json { team: List<SeatView> }
 
 fn list_team(caller: SignedIn<Text>, request: Request, case: Str) -> TeamView {
-  seats = database.read(request, state => {
-    viewer = access.viewer_for(state, caller, case)
-    state.seats.all().under(viewer.case()).to_list()
-  })
+  seats = database.read(request, state => state.team(access.viewer_for(state, caller, case)))
 
   accounts = database.members()
-  team = seats.map((((_, id), role)) => {
+  team = seats.map(((id, role)) => {
     member = accounts.get(id) else panic("accounts are never deleted")
     SeatView { id, name: member.name, role }
   })
@@ -78,17 +75,17 @@ fn seat(
   database.write(request, caller, (state, tx) => {
     _ = access.attorney_for(state, tx, case)
     check_colleague(tx, member)
-    state.seats.put((case, member), new.role)
+    state.set_role(case, member, new.role)
     http.empty(204)
   })
 }
 
 fn unseat(caller: SignedIn<Text>, request: Request, case: Str, member: Str) -> Response {
   database.write(request, caller, (state, tx) => {
-    _ = access.attorney_for(state, tx, case)
+    viewer = access.attorney_for(state, tx, case)
     check_colleague(tx, member)
-    _ = error.found(state.role(case, member))
-    state.seats.remove((case, member))
+    if not state.team(viewer).any(((id, _)) => id == member) { fail error.not_found() }
+    state.set_role(case, member, none)
     tx.withhold_stored_responses(member)
     http.empty(204)
   })

@@ -151,3 +151,21 @@ test "nobody else can tell that Ann has a case" with scenarios {
     _ = bo.post("/cases/{opened.text_at("id")}/deliveries/1/accept", `{"revision":0}`)
   })
 }
+
+// Bo has a case with the same stamp, so a version's number, a conflict, a revision or a reissue
+// that looked beyond his own case would give hers away.
+test "nobody else can tell what's in Ann's case, or who is on its team" with scenarios {
+  set_time_limit(5m)
+  two_worlds.run(with_server, worlds => {
+    (ann, (bo, _), (_, cy_id)) = (sign_up("ann").0, sign_up("bo"), sign_up("cy"))
+    (hers, his) = (scenes.open_alone(ann), scenes.open_alone(bo))
+    _ = worlds.secretly(owner: ann, outsiders: [bo], () => {
+      hers.seat(cy_id, "paralegal")
+      _ = hers.admit(parcel(1, ["blue car", "signed"]), 0)
+      hers.note(`[{"stamp":"DA-1"}]`)
+    })
+
+    _ = his.admit(parcel(1, ["signed"]), 0)
+    _ = his.get("pages/DA-1/versions/1")
+  })
+}

@@ -27,6 +27,12 @@ pub fn open_case(name: Str = "ann") -> Team {
   team
 }
 
+// A case whose attorney does a paralegal's work too.
+pub fn open_alone(attorney: TestClient) -> Team {
+  id = attorney.post("/cases", `{"title":"State v. Roe"}`).text_at("id")
+  Team { case: "/cases/{id}", attorney, paralegal: attorney }
+}
+
 pub fn Team.seat(self, member: Str, role: Str) {
   expect @attorney.put("{@case}/team/{member}", "\{\"role\":\"{role}\"}").status() == 204
 }

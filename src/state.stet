@@ -1,7 +1,9 @@
 // The stored data, and the rules that every change to it has to pass.
+import server/http { SignedIn }
 import server/private_rows { Private }
 import server/saved_state { Tx }
 import server/store
+import ./access { Viewer }
 import ./conflicts { Versions }
 import ./manifests { Label, Manifest, Page, Version }
 import ./reissues { Move }
@@ -48,8 +50,9 @@ pub data Note { text: NoteText, cites: List<Page>, author: Text, written_at: Mom
 pub type State {
   pub cases: store.Table<Text, Private<Case>, store.InMemory, CaseIndexes> = store.Table(),
 
-  // Each case's team, by member.
-  pub seats: store.Table<(Text, Text), Role, store.InMemory, SeatIndexes> = store.Table(),
+  // Each case's team, by member. It's private, so that other modules can't list a team for a
+  // stranger.
+  seats: store.Table<(Text, Text), Role, store.InMemory, SeatIndexes> = store.Table(),
 
   // By the delivery's id.
   pub deliveries: store.Table<(Text, Text), Private<Delivery>> = store.Table(),
@@ -77,6 +80,31 @@ pub State is store.Tables
 pub const database = saved_state.Database<State>.new()
 
 pub fn State.role(self, case: Str, member: Str) -> Role? { @seats.get((case, member)) }
+
+pub fn State.team(self, viewer: Viewer) -> List<(Text, Role)> {
+  claim every (member, role) in result { @role(viewer.case(), member) == role }
+
+  @seats.all().under(viewer.case()).to_list().map((((_, member), role)) => (member, role))
+}
+
+// One page of the cases in which the caller has a seat.
+pub fn State.cases_of(self, caller: SignedIn<Text>, from: Str) -> store.Page<(Text, Role)> {
+  claim if succeeds {
+    every (case, role) in result.items { @role(case, caller.id) == role }
+  }
+
+  seats = @seats.all_with_key(it => it.member, caller.id)
+  seats.page(from, 100, ((case, _), role) => (case, role))
+}
+
+// With no role, the member leaves the team.
+pub fn State.set_role(edit self, case: Str, member: Str, role: Role?) {
+  if role is some(given) {
+    @seats.put((case, member), given)
+  } else {
+    @seats.remove((case, member))
+  }
+}
 
 fn State.is_member(self, case: Str, member: Str) -> Bool { @role(case, member) is not none }
 
