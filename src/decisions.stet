@@ -10,11 +10,12 @@ import ./citations
 import ./conflicts { BadRuling, Versions }
 import ./deliveries { Summary }
 import ./ledger { Coverage }
-import ./manifests { Label, Manifest }
+import ./manifests { Label, Manifest, Page }
 import ./notes { NoteView }
 import ./record
 import ./reissues { Move }
 import ./requests { Wanted }
+import ./stamps { Stamp }
 import ./state { database, Decision, State, Verdict }
 
 pub fn add_routes(edit router: http.Router<Text>) {
@@ -66,20 +67,7 @@ fn accept(
 
   database.write(request, caller, (state, tx) => {
     viewer = access.attorney_for(state, tx, case)
-    decide(edit state, tx, viewer, id, :accepted(sent.rulings))
-
-    // Otherwise a ruling could displace a text that the attorney never saw.
-    revision = record.latest_revision(state, viewer)
-    if sent.revision != revision or outlook.revision != revision {
-      fail error.conflict("the record has changed, so read the audit again", code: "stale_audit")
-    }
-
-    chosen = adopt_pages(edit state, viewer, id, revision, sent.rulings)
-    state.revisions.insert((case, revision + 1), Private(case, id))
-    if not outlook.moves.is_empty() {
-      state.moves.insert((case, revision + 1), Private(case, outlook.moves))
-    }
-
+    chosen = save_acceptance(edit state, tx, viewer, id, sent, outlook)
     report = Report {
       delivery: deliveries.summary(state, viewer, id),
       to_request: outlook.to_request,
@@ -90,22 +78,136 @@ fn accept(
   })
 }
 
+// Makes the record's next revision, and returns the versions that are new or were ruled on.
+fn save_acceptance(
+  edit state: State,
+  tx: Tx,
+  viewer: Viewer,
+  id: Str,
+  sent: Acceptance,
+  outlook: Outlook,
+) -> Versions {
+  // It follows the revision that the attorney saw, and is made by this delivery.
+  claim if succeeds {
+    record.latest_revision(old state, viewer) == sent.revision
+      and outlook.revision == sent.revision
+      and record.latest_revision(state, viewer) == sent.revision + 1
+      and viewer.sees(state.revisions.row((viewer.case(), sent.revision + 1))) == id
+  }
+
+  // Each conflict had a ruling, and what's in force is as the attorney ruled.
+  claim if succeeds and (old state).is_in_order() {
+    record.saved_manifest(state, viewer, id) is some(saved)
+      and are_rulings_good(old state, viewer, sent.revision, saved.pages(), sent.rulings)
+      and is_adopted(state, viewer, sent.revision + 1, saved.pages(), sent.rulings)
+  }
+
+  claim if succeeds {
+    every stamp, version in sent.rulings { result.get(stamp) == version }
+  }
+
+  case = viewer.case()
+  decide(edit state, tx, viewer, id, :accepted(sent.rulings))
+
+  // Otherwise a ruling could displace a text that the attorney never saw.
+  revision = record.latest_revision(state, viewer)
+  if sent.revision != revision or outlook.revision != revision {
+    fail error.conflict("the record has changed, so read the audit again", code: "stale_audit")
+  }
+
+  pages = record.manifest(state, viewer, id).pages()
+  chosen = adopt_pages(edit state, viewer, revision, pages, sent.rulings)
+  state.revisions.insert((case, revision + 1), Private(case, id))
+  if not outlook.moves.is_empty() {
+    state.moves.insert((case, revision + 1), Private(case, outlook.moves))
+  }
+
+  chosen
+}
+
+// The rulings were good, given what was in force at `revision`.
+spec fn are_rulings_good(
+  state: State,
+  viewer: Viewer,
+  revision: Size,
+  pages: [Page],
+  rulings: Versions,
+) -> Bool {
+  any standing: Versions {
+    record.is_standing(state, viewer, pages, revision, standing)
+      and conflicts.are_good(pages, standing, rulings)
+  }
+}
+
+// At this revision each page's stamp has the version that was ruled for, or else the page's own. No
+// other stamp is given a version.
+spec fn is_adopted(
+  state: State,
+  viewer: Viewer,
+  revision: Int,
+  pages: [Page],
+  rulings: Versions,
+) -> Bool {
+  (every page in pages {
+    record.is_in_force(
+      state,
+      viewer,
+      page.stamp,
+      revision,
+      rulings.get(page.stamp) else page.version,
+    )
+  })
+    and every stamp: Stamp {
+      if record.adopted_at(state, viewer, stamp, revision) is not none {
+        pages.any(page => page.stamp == stamp)
+      }
+    }
+}
+
+spec fn adopts_only_at(before: State, after: State, case: Str, revision: Int) -> Bool {
+  every key: (Text, Stamp, Int) {
+    (key.0 == case and key.2 == revision)
+      or identical(after.adoptions.row(key), before.adoptions.row(key))
+  }
+}
+
 // Puts the delivery's pages in force, and returns the versions that are new or were ruled on.
 fn adopt_pages(
   edit state: State,
   viewer: Viewer,
-  id: Str,
-  revision: Int,
+  revision: Size,
+  pages: [Page],
   rulings: Versions,
 ) -> Versions {
+  claim succeeds == are_rulings_good(old state, viewer, revision, pages, rulings)
+  claim if succeeds and every stamp: Stamp {
+    (old state).adoptions.row((viewer.case(), stamp, revision + 1)) is none
+  } {
+    is_adopted(state, viewer, revision + 1, pages, rulings)
+  }
+
+  claim adopts_only_at(old state, state, viewer.case(), revision + 1)
+  claim if succeeds {
+    every stamp, version in rulings { result.get(stamp) == version }
+  }
+
   case = viewer.case()
-  pages = record.manifest(state, viewer, id).pages()
   standing = record.standing(state, viewer, pages, revision)
   settled = conflicts.settle(pages, standing, rulings) catch bad { fail refusal(bad) }
   var chosen = copy rulings
   for stamp, version in settled {
+    invariant adopts_only_at(old state, state, case, revision + 1)
+    invariant every done: Stamp {
+      key = (case, done, revision + 1)
+      if not _rest.has(done) and settled.get(done) is some(new) and standing.get(done) != new {
+        viewer.sees(state.adoptions.row(key)) == new
+      } else {
+        identical(state.adoptions.row(key), (old state).adoptions.row(key))
+      }
+    }
+
     if standing.get(stamp) == version { continue }
-    state.adoptions.insert((case, stamp, revision + 1), Private(case, version))
+    state.adopt(case, stamp, revision + 1, version)
     chosen[stamp] = version
   }
 

@@ -33,6 +33,9 @@ import ./state { database }
 // With the claims in access.stet, this says that a case's rows are only read for its team.
 claim never uses private_rows.read_as except [access.viewer_for, access.writer_for]
 
+// With the claims in decisions.stet, this says that no route picks between two texts by itself.
+claim never uses state.State.adopt except [decisions.save_acceptance]
+
 fn add_routes(edit router: http.Router<Text>) {
   accounts.add_routes(edit router)
   cases.add_routes(edit router)

@@ -63,7 +63,7 @@ pub type State {
   pub revisions: store.Table<(Text, Int), Private<Text>> = store.Table(),
 
   // The version that a revision put in force under a stamp. A stamp's last row is in force now.
-  pub adoptions: store.Table<(Text, Stamp, Int), Private<Version>> = store.Table(),
+  pub readonly adoptions: store.Table<(Text, Stamp, Int), Private<Version>> = store.Table(),
 
   // What became of the pages of the documents that a revision reissued, if there were any.
   pub moves: store.Table<(Text, Int), Private<List<Move>>, store.OnDisk> = store.Table(),
@@ -106,9 +106,28 @@ pub fn State.set_role(edit self, case: Str, member: Str, role: Role?) {
   }
 }
 
+// main.stet lets only an acceptance call this, once it has settled the delivery's conflicts.
+pub fn State.adopt(edit self, case: Str, stamp: Stamp, revision: Int, version: Version) {
+  @adoptions.insert((case, stamp, revision), Private(case, version))
+}
+
 fn State.is_member(self, case: Str, member: Str) -> Bool { @role(case, member) is not none }
 
 fn State.is_attorney(self, case: Str, member: Str) -> Bool { @role(case, member) == Role.attorney }
+
+// No row is of a later revision than its case's latest, so reading the latest misses nothing.
+pub spec fn State.is_in_order(self) -> Bool {
+  (every case: Text, number: Int {
+    if @revisions.row((case, number)) is not none { number <= @revisions.count_in(:under(case)) }
+  })
+    and every case: Text, stamp: Stamp, number: Int {
+      if @adoptions.row((case, stamp, number)) is not none {
+        @revisions.row((case, number)) is not none
+      }
+    }
+}
+
+pub proof fn new_state_is_in_order() { claim State {}.is_in_order() }
 
 pub State is saved_state.Stored {
   keeps_members = true
@@ -163,6 +182,21 @@ pub State is saved_state.Stored {
     attorney_decides =
       tx.keeps_rule("only an attorney decides what's in force", decided_by_attorney)
     proved require attorney_decides
+
+    // Otherwise a row could be slipped into a past revision, or be left out of the latest.
+    numbered_in_turn = revisions.all_changes(before.revisions, ((case, number), _, _) => {
+      number == before.revisions.count_under(case) + 1
+    })
+      and adoptions.all_changes(before.adoptions, ((case, _, number), _, _) => {
+        revisions.has((case, number)) and not before.revisions.has((case, number))
+      })
+
+    revised_in_turn =
+      tx.keeps_rule("the record changes only by its next revision", numbered_in_turn)
+    proved require revised_in_turn
+    if not tx.skips_proof {
+      proved require if before.is_in_order() { after.is_in_order() }
+    }
 
     // Whoever opens a case seats only themselves.
     seated_by_attorney = seats.all_changes(before.seats, ((case, member), _, _) => {

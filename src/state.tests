@@ -29,6 +29,7 @@ fn is_allowed(user_id: Str, make_edit: fn(edit State)) -> Bool {
   before.seats.put(("doe", "ann"), :attorney)
   before.seats.put(("doe", "pat"), :paralegal)
   before.texts.put(("doe", stamp(1), 1), Private("doe", "blue car"))
+  before.revisions.put(("doe", 1), Private("doe", "first"))
   before.adoptions.put(("doe", stamp(1), 1), Private("doe", 1))
   add_note(edit before, 0, version: 1)
   var after = copy before, tx = saved_state.fake_tx(user_id, Moment.epoch())
@@ -128,10 +129,25 @@ test "a page's text is never changed or removed" {
   expect not is_allowed("ann", state => state.texts.remove(("doe", stamp(1), 1)))
 }
 
+fn revise(edit state: State, revision: Int, adopted_at: Int) {
+  state.revisions.put(("doe", revision), Private("doe", "new"))
+  state.adopt("doe", stamp(2), adopted_at, 1)
+}
+
+test "the record changes only by its next revision" {
+  (revision, adopted_at) = (each(0..=3), each(0..=3))
+  expect is_allowed("ann", state => revise(edit state, revision, adopted_at))
+    == (revision == 2 and adopted_at == 2)
+  expect not is_allowed("ann", state => state.adopt("doe", stamp(2), adopted_at, 1))
+}
+
 test "only an attorney puts a version in force, and nobody rewrites what was in force" {
   user = each("ann", "pat", "bo", "")
-  expect is_allowed(user, state => state.adoptions.put(("doe", stamp(1), 2), Private("doe", 2)))
-    == (user == "ann")
+  expect is_allowed(user, state => {
+    state.revisions.put(("doe", 2), Private("doe", "new"))
+    state.adopt("doe", stamp(1), 2, 2)
+  }) == (user == "ann")
+
   expect not is_allowed(user, state => state.adoptions.put(("doe", stamp(1), 1), Private("doe", 2)))
 }
 
