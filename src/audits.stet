@@ -142,7 +142,7 @@ fn case_ledger(caller: SignedIn<Text>, request: Request, case: Str) -> CaseLedge
 
 fn CaseLedger.of(state: State, viewer: Viewer) -> CaseLedger {
   // The ledger and the list to request are those of all the accepted deliveries, and of no others.
-  claim if succeeds { result.revision == record.latest_revision(state, viewer) }
+  claim if succeeds { result.revision == record.revision_count(state, viewer) }
   claim if succeeds {
     any accepted: List<Manifest> {
       record.is_record(state, viewer, result.revision, accepted) and any coverage: Coverage {

@@ -20,7 +20,37 @@ pub data Citation is Json {
 
 pub fn Citation.is_changed(self) -> Bool { @replaced_by is not none or @reissued is not none }
 
+// The citation is of this page, and says just what has become of it.
+spec fn Citation.describes(self, page: Page, in_force: Versions, moves: Moves) -> Bool {
+  is_displaced = in_force.get(page.stamp) is some(version) and version != page.version
+  @stamp == page.stamp
+    and @version == page.version
+    and @replaced_by == (if is_displaced { in_force.get(page.stamp) } else { none })
+    and match moves.get(page) {
+      none => @reissued is none and @new_stamp is none
+      some(none) => @reissued == Reissued.changed_or_dropped and @new_stamp is none
+      some(some(stamp)) => @reissued == Reissued.renumbered and @new_stamp == stamp
+    }
+}
+
+pub spec fn is_review(
+  citations: [Citation],
+  cited: [Page],
+  in_force: Versions,
+  moves: Moves,
+) -> Bool {
+  citations.size == cited.size
+    and every i in 0..cited.size { citations[i].describes(cited[i], in_force, moves) }
+}
+
+// Another text is in force under the page's stamp, or the page was reissued.
+pub spec fn has_changed(page: Page, in_force: Versions, moves: Moves) -> Bool {
+  (in_force.get(page.stamp) is some(version) and version != page.version) or moves.has(page)
+}
+
 pub fn review(cited: [Page], in_force: Versions, moves: Moves) -> List<Citation> {
+  claim is_review(result, cited, in_force, moves)
+
   // A citation is never moved to another version.
   claim result.size == cited.size
   claim every i in 0..cited.size {
@@ -28,9 +58,8 @@ pub fn review(cited: [Page], in_force: Versions, moves: Moves) -> List<Citation>
   }
 
   // A note is flagged just when a page that it cites has another text in force, or was reissued.
-  claim result.any(citation => citation.is_changed()) == any page in cited {
-    (in_force.get(page.stamp) is some(version) and version != page.version) or moves.has(page)
-  }
+  claim result.any(citation => citation.is_changed())
+    == any page in cited { has_changed(page, in_force, moves) }
 
   cited.map(page => review_page(page, in_force, moves))
 }
@@ -48,5 +77,28 @@ fn review_page(page: Page, in_force: Versions, moves: Moves) -> Citation {
 
 // A page that kept both its stamp and its text hasn't changed. Of two moves, the later one counts.
 pub fn by_page(moves: [Move]) -> Moves {
-  Map.of(moves.filter(move => move.to != move.from.stamp), move => (move.from, move.to))
+  claim every page: Page {
+    result.has(page) == moves.any(move => move.from == page and move.to != page.stamp)
+  }
+
+  claim every page, to in result {
+    moves.last_where(move => move.from == page and move.to != page.stamp) is some(last)
+      and last.to == to
+  }
+
+  var latest = Map<Page, Stamp?>()
+  for at, move in moves {
+    invariant every page: Page {
+      latest.has(page) == moves[..at].any(done => done.from == page and done.to != page.stamp)
+    }
+
+    invariant every page, to in latest {
+      moves[..at].last_where(done => done.from == page and done.to != page.stamp) is some(last)
+        and last.to == to
+    }
+
+    if move.to != move.from.stamp { latest[move.from] = move.to }
+  }
+
+  latest
 }

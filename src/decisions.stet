@@ -36,7 +36,7 @@ data Outlook { revision: Int, to_request: List<Wanted>, moves: List<Move> }
 
 fn look_ahead(state: State, viewer: Viewer, id: Str) -> Outlook {
   // The list to request is that of the accepted deliveries, together with this one.
-  claim if succeeds { result.revision == record.latest_revision(state, viewer) }
+  claim if succeeds { result.revision == record.revision_count(state, viewer) }
   claim if succeeds {
     record.saved_manifest(state, viewer, id) is some(saved) and any earlier: List<Manifest> {
       record.is_record(state, viewer, result.revision, earlier) and any coverage: Coverage {
@@ -89,9 +89,9 @@ fn save_acceptance(
 ) -> Versions {
   // It follows the revision that the attorney saw, and is made by this delivery.
   claim if succeeds {
-    record.latest_revision(old state, viewer) == sent.revision
+    record.revision_count(old state, viewer) == sent.revision
       and outlook.revision == sent.revision
-      and record.latest_revision(state, viewer) == sent.revision + 1
+      and record.revision_count(state, viewer) == sent.revision + 1
       and viewer.sees(state.revisions.row((viewer.case(), sent.revision + 1))) == id
   }
 

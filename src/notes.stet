@@ -28,22 +28,73 @@ pub data NoteView is Json {
   cites: List<Citation>,
 }
 
+spec fn NoteView.shows(self, note: Note, in_force: Versions, moves: Moves) -> Bool {
+  @text == note.text
+    and citations.is_review(@cites, note.cites, in_force, moves)
+    and @changed == is_changed(note, in_force, moves)
+}
+
+spec fn is_changed(note: Note, in_force: Versions, moves: Moves) -> Bool {
+  any page in note.cites { citations.has_changed(page, in_force, moves) }
+}
+
 fn view(id: Str, note: Note, in_force: Versions, moves: Moves) -> NoteView {
+  claim result.id == id and result.shows(note, in_force, moves)
+
   cites = citations.review(note.cites, in_force, moves)
   changed = cites.any(citation => citation.is_changed())
   NoteView { id, text: note.text, author: note.author, written_at: note.written_at, changed, cites }
 }
 
+spec fn NoteView.shows_now(self, state: State, viewer: Viewer, note: Note, moves: Moves) -> Bool {
+  any in_force: Versions {
+    record.is_standing(state, viewer, note.cites, record.revision_count(state, viewer), in_force)
+      and @shows(note, in_force, moves)
+  }
+}
+
 fn view_now(state: State, viewer: Viewer, id: Str, note: Note, moves: Moves) -> NoteView {
+  claim result.shows_now(state, viewer, note, moves)
+
   in_force = record.standing(state, viewer, note.cites, record.latest_revision(state, viewer))
   view(id, note, in_force, moves)
+}
+
+spec fn saved_note(state: State, viewer: Viewer, id: Str) -> Note? {
+  viewer.sees(state.notes.row((viewer.case(), id)))
 }
 
 // The notes that cite a page which is displaced by one of these versions, or has one of these
 // moves.
 pub fn affected_by(state: State, viewer: Viewer, chosen: Versions, moves: Moves) -> List<NoteView> {
+  claim every id: Text {
+    if saved_note(state, viewer, id) is some(note) and is_changed(note, chosen, moves) {
+      any listed in result { listed.id == id }
+    }
+  }
+
+  claim every listed in result {
+    listed.changed
+      and saved_note(state, viewer, listed.id) is some(note)
+      and listed.shows(note, chosen, moves)
+  }
+
   var affected = List<NoteView>()
   for row in state.notes.all().under(viewer.case()) {
+    invariant every id: Text {
+      if saved_note(state, viewer, id) is some(saved) and is_changed(saved, chosen, moves) {
+        _rest.rows_left().get((viewer.case(), id)) is not none
+          or any listed in affected { listed.id == id }
+      }
+    }
+
+    invariant every listed in affected {
+      listed.changed
+        and saved_note(state, viewer, listed.id) is some(saved)
+        and listed.shows(saved, chosen, moves)
+    }
+
+    prove row.key() == (viewer.case(), row.key().1)
     note = view(row.key().1, viewer.open(row.value()), chosen, moves)
     if note.changed { affected.push(note) }
   }
@@ -117,15 +168,32 @@ fn list(caller: SignedIn<Text>, request: Request, case: Str, filter: Filter) -> 
 data OpenNote is Json { note: NoteView, pages: List<PageView> }
 
 fn open(caller: SignedIn<Text>, request: Request, case: Str, id: Str) -> OpenNote {
-  database.read(request, state => {
-    viewer = access.viewer_for(state, caller, case)
-    stored = error.found(state.notes.get((case, id)))
-    note = viewer.open(stored)
-    OpenNote {
-      note: view_now(state, viewer, id, note, record.moves(state, viewer)),
-      pages: note.cites.map(
-        page => pages.open(state, viewer, page) else panic("a cited page is kept")
-      ),
+  database.read(request, state => OpenNote.of(state, access.viewer_for(state, caller, case), id))
+}
+
+fn OpenNote.of(state: State, viewer: Viewer, id: Str) -> OpenNote {
+  // Each page has the text that was saved for the version that the note cited.
+  claim succeeds == (state.notes.row((viewer.case(), id)) is not none)
+  claim if succeeds {
+    saved_note(state, viewer, id) is some(note)
+      and result.pages.size == note.cites.size
+      and every i, page in note.cites { result.pages[i].shows(state, viewer, page) }
+  }
+
+  // Its citations are marked by what's in force now, and by all the saved moves.
+  claim if succeeds {
+    saved_note(state, viewer, id) is some(note) and any moves: Moves {
+      record.has_moves(state, viewer, 0, moves)
+        and result.note.shows_now(state, viewer, note, moves)
     }
-  })
+  }
+
+  stored = error.found(state.notes.get((viewer.case(), id)))
+  note = viewer.open(stored)
+  OpenNote {
+    note: view_now(state, viewer, id, note, record.moves(state, viewer)),
+    pages: note.cites.map(
+      page => pages.open(state, viewer, page) else panic("a cited page is kept")
+    ),
+  }
 }

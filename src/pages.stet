@@ -72,7 +72,24 @@ fn show_history(caller: SignedIn<Text>, request: Request, case: Str, stamp: Stam
 
 pub data PageView is Json { stamp: Stamp, version: Version, text: Text }
 
+pub spec fn saved_text(state: State, viewer: Viewer, page: Page) -> PageText? {
+  viewer.sees(state.texts.row((viewer.case(), page.stamp, page.version)))
+}
+
+pub spec fn PageView.shows(self, state: State, viewer: Viewer, page: Page) -> Bool {
+  @stamp == page.stamp
+    and @version == page.version
+    and saved_text(state, viewer, page) is some(text)
+    and @text == text
+}
+
 pub fn open(state: State, viewer: Viewer, page: Page) -> PageView? {
+  claim if result is some(view) {
+    view.shows(state, viewer, page)
+  } else {
+    saved_text(state, viewer, page) is none
+  }
+
   stored = try state.texts.get((viewer.case(), page.stamp, page.version))
   PageView { stamp: page.stamp, version: page.version, text: viewer.open(stored) }
 }

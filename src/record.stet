@@ -5,10 +5,17 @@ import ./access { Viewer }
 import ./citations { Moves }
 import ./conflicts { Versions }
 import ./manifests { Manifest, Page, Version }
+import ./reissues { Move }
 import ./stamps { Stamp }
 import ./state { Decision, State }
 
+pub spec fn revision_count(state: State, viewer: Viewer) -> Int {
+  state.revisions.count_in(:under(viewer.case()))
+}
+
 pub fn latest_revision(state: State, viewer: Viewer) -> Int {
+  claim result == revision_count(state, viewer)
+
   state.revisions.count_under(viewer.case())
 }
 
@@ -151,9 +158,44 @@ pub fn standing(state: State, viewer: Viewer, pages: [Page], revision: Int) -> V
   versions
 }
 
-// The moves of the revisions after `since`.
+pub spec fn was_moved(state: State, viewer: Viewer, move: Move, since: Int) -> Bool {
+  move.to != move.from.stamp and any at: Int {
+    at > since
+      and viewer.sees(state.moves.row((viewer.case(), at))) is some(saved)
+      and saved.has(move)
+  }
+}
+
+// It has each page that a revision after `since` moved, with a stamp that it was moved to.
+pub spec fn has_moves(state: State, viewer: Viewer, since: Int, found: Moves) -> Bool {
+  (every move: Move {
+    if was_moved(state, viewer, move, since) { found.has(move.from) }
+  }) and every from, to in found { was_moved(state, viewer, Move { from, to }, since) }
+}
+
 pub fn moves(state: State, viewer: Viewer, since: Int = 0) -> Moves {
+  claim has_moves(state, viewer, since, result)
+
   case = viewer.case()
-  rows = state.moves.all().under(case).after((case, since)).values()
-  citations.by_page(rows.flat_map(stored => viewer.open(stored)))
+  rows = state.moves.all().under(case).after((case, since)).to_list()
+  prove every row in rows { row.0.0 == case and row.0.1 > since }
+  prove every row in rows { identical(state.moves.row((case, row.0.1)), some(row.1)) }
+  prove every at: Int {
+    if at > since and state.moves.row((case, at)) is not none {
+      any row in rows { row.0.1 == at }
+    }
+  }
+
+  var all = List<Move>()
+  for done, (_, stored) in rows {
+    invariant every move: Move {
+      all.has(move) == any i in 0..done {
+        viewer.sees(state.moves.row((case, rows[i].0.1))) is some(saved) and saved.has(move)
+      }
+    }
+
+    all.extend(viewer.open(stored))
+  }
+
+  citations.by_page(all)
 }

@@ -1,0 +1,27 @@
+import ./samples { stamp }
+
+fn page(number: Int, version: Version = 1) -> Page { Page { stamp: stamp(number), version } }
+
+test "each citation is marked by its own page and version" {
+  in_force = Map.of([page(1), page(2, 3)], current => (current.stamp, current.version))
+  moves = by_page([Move { from: page(2), to: stamp(9) }, Move { from: page(3), to: none }])
+  expect review([page(3), page(1), page(2, 3), page(2), page(3, 2)], in_force, moves) == [
+    Citation { stamp: stamp(3), version: 1, reissued: :changed_or_dropped },
+    Citation { stamp: stamp(1), version: 1 },
+    Citation { stamp: stamp(2), version: 3 },
+    Citation {
+      stamp: stamp(2),
+      version: 1,
+      replaced_by: 3,
+      reissued: :renumbered,
+      new_stamp: stamp(9),
+    },
+    Citation { stamp: stamp(3), version: 2 },
+  ]
+}
+
+test "the later of two moves counts, and a page that stays put hasn't moved" {
+  moves = [stamp(5), stamp(7), stamp(1)].map(to => Move { from: page(1), to })
+  expect by_page(moves) == Map.of_pairs([(page(1), some(stamp(7)))])
+  expect by_page(moves[2..]).is_empty()
+}
