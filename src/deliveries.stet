@@ -58,24 +58,11 @@ pub fn summary(state: State, viewer: Viewer, id: Str) -> Summary {
 }
 
 fn upload(caller: SignedIn<Text>, request: Request, case: Str, sent: Upload) -> Response {
-  hashed = request.compute(() => sent.pages.map(page => HashedPage(page.stamp, page.text)))
+  hashed = request.compute(() => hash(sent.pages))
   database.write(request, caller, (state, tx) => {
     viewer = access.writer_for(state, tx, case)
     id = tx.new_id()
-    var scans = List<Scan>()
-    for page in hashed {
-      version = pages.keep(edit state, viewer, id, page)
-      scans.push(Scan { page: Page { stamp: page.stamp, version }, fingerprint: page.fingerprint })
-    }
-
-    scans.sort_by(scan => scan.page)
-    manifest = Manifest {
-      promised: sent.promised,
-      withheld: sent.withheld,
-      index: sent.index,
-      scans,
-    }
-
+    manifest = save_manifest(edit state, viewer, id, sent, hashed)
     entry_count = manifest.entry_count()
     check_room(state, viewer, entry_count)
 
@@ -87,9 +74,53 @@ fn upload(caller: SignedIn<Text>, request: Request, case: Str, sent: Upload) -> 
     }
 
     state.deliveries.insert((case, id), Private(case, delivery))
-    state.manifests.insert((case, id), Private(case, manifest))
     Created(summary(state, viewer, id)).respond()
   })
+}
+
+fn hash(uploaded: [UploadedPage]) -> List<HashedPage> {
+  claim result.size == uploaded.size
+  claim every i, page in uploaded {
+    result[i].stamp == page.stamp and result[i].text == page.text
+  }
+
+  uploaded.map(page => HashedPage(page.stamp, page.text))
+}
+
+// Saves the letter, the index and the pages, and returns what was saved.
+fn save_manifest(
+  edit state: State,
+  viewer: Viewer,
+  id: Str,
+  sent: Upload,
+  hashed: [HashedPage],
+) -> Manifest {
+  claim record.saved_manifest(state, viewer, id) == result
+  claim result.promised == sent.promised
+    and result.withheld == sent.withheld
+    and result.index == sent.index
+
+  // No copy of a page is lost or added.
+  claim every stamp: Stamp {
+    result.scans.count(scan => scan.page.stamp == stamp)
+      == hashed.count(page => page.stamp == stamp)
+  }
+
+  var scans = List<Scan>()
+  for at, page in hashed {
+    invariant every stamp: Stamp {
+      scans.count(scan => scan.page.stamp == stamp)
+        == hashed[..at].count(done => done.stamp == stamp)
+    }
+
+    version = pages.keep(edit state, viewer, id, page)
+    scans.push(Scan { page: Page { stamp: page.stamp, version }, fingerprint: page.fingerprint })
+  }
+
+  scans.sort_by(scan => scan.page)
+  manifest = Manifest { promised: sent.promised, withheld: sent.withheld, index: sent.index, scans }
+  state.manifests.insert((viewer.case(), id), Private(viewer.case(), manifest))
+  manifest
 }
 
 // An audit reads all of a case's manifests, so this bounds its time and memory.
