@@ -106,8 +106,34 @@ fn save_manifest(
       == hashed.count(page => page.stamp == stamp)
   }
 
+  // Each page is saved as a version that has its text, so pages with different texts have different
+  // versions. That goes by SHA-256.
+  claim if pages.are_origins_right(old state, viewer) {
+    every page in hashed {
+      any scan in result.scans {
+        scan.page.stamp == page.stamp and pages.has_digest(state, viewer, scan.page, page.digest)
+      }
+    }
+  }
+
+  claim every other: Viewer {
+    if pages.are_origins_right(old state, other) { pages.are_origins_right(state, other) }
+  }
+
   var scans = List<Scan>()
   for at, page in hashed {
+    invariant every other: Viewer {
+      if pages.are_origins_right(old state, other) { pages.are_origins_right(state, other) }
+    }
+
+    invariant scans.size == at
+    invariant if pages.are_origins_right(old state, viewer) {
+      every i in 0..at {
+        scans[i].page.stamp == hashed[i].stamp
+          and pages.has_digest(state, viewer, scans[i].page, hashed[i].digest)
+      }
+    }
+
     invariant every stamp: Stamp {
       scans.count(scan => scan.page.stamp == stamp)
         == hashed[..at].count(done => done.stamp == stamp)

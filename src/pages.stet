@@ -17,7 +17,13 @@ pub fn add_routes(edit router: http.Router<Text>) {
   router.read("GET /cases/:case/pages/:stamp/versions/:version", show_version)
 }
 
-pub data HashedPage { stamp: Stamp, text: PageText, digest: Digest, fingerprint: Fingerprint }
+pub type HashedPage {
+  pub readonly stamp: Stamp,
+  pub readonly text: PageText,
+  pub readonly digest: Digest,
+  pub readonly fingerprint: Fingerprint,
+}
+  claim @digest == sha256.sha256(@text)
 
 pub fn HashedPage.new(stamp: Stamp, text: PageText) -> HashedPage {
   HashedPage {
@@ -28,8 +34,35 @@ pub fn HashedPage.new(stamp: Stamp, text: PageText) -> HashedPage {
   }
 }
 
+// The text that's saved for this page has this digest.
+pub spec fn has_digest(state: State, viewer: Viewer, page: Page, digest: Digest) -> Bool {
+  saved_text(state, viewer, page) is some(text) and sha256.sha256(text) == digest
+}
+
+// Each digest leads to a version whose text has it.
+pub spec fn are_origins_right(state: State, viewer: Viewer) -> Bool {
+  every stamp: Stamp, digest: Digest {
+    if viewer.sees(state.origins.row((viewer.case(), stamp, digest))) is some(origin) {
+      has_digest(state, viewer, Page { stamp, version: origin.version }, digest)
+    }
+  }
+}
+
 // Returns the page's version, which is a new one unless this text has come under its stamp before.
 pub fn keep(edit state: State, viewer: Viewer, delivery: Str, page: HashedPage) -> Version {
+  claim if are_origins_right(old state, viewer) {
+    has_digest(state, viewer, Page { stamp: page.stamp, version: result }, page.digest)
+  }
+
+  claim every other: Viewer {
+    if are_origins_right(old state, other) { are_origins_right(state, other) }
+  }
+
+  claim every key: (Text, Stamp, Int) {
+    (old state).texts.row(key) is none
+      or identical(state.texts.row(key), (old state).texts.row(key))
+  }
+
   case = viewer.case()
   if state.origins.get((case, page.stamp, page.digest)) is some(known) {
     return viewer.open(known).version

@@ -6,6 +6,7 @@ import server/store
 import ./access { Viewer }
 import ./conflicts { Versions }
 import ./manifests { Label, Manifest, Page, Version }
+import ./pages
 import ./reissues { Move }
 import ./stamps { Stamp }
 
@@ -127,7 +128,10 @@ pub spec fn State.is_in_order(self) -> Bool {
     }
 }
 
-pub proof fn new_state_is_in_order() { claim State {}.is_in_order() }
+pub proof fn new_state_is_valid() {
+  claim State {}.is_in_order()
+  claim every viewer: Viewer { pages.are_origins_right(State {}, viewer) }
+}
 
 pub State is saved_state.Stored {
   keeps_members = true
@@ -196,6 +200,9 @@ pub State is saved_state.Stored {
     proved require revised_in_turn
     if not tx.skips_proof {
       proved require if before.is_in_order() { after.is_in_order() }
+      proved require every viewer: Viewer {
+        if pages.are_origins_right(before, viewer) { pages.are_origins_right(after, viewer) }
+      }
     }
 
     // Whoever opens a case seats only themselves.
