@@ -133,18 +133,29 @@ fn check_findings(audit: Reply, parcel: Parcel, earlier: List<Parcel>) {
   }
 }
 
-data Asked is Json { range: Range, reason: Text }
+data Asked is Json { range: Range, count: Int, reason: Text }
 
-fn check_requests(report: Reply, sent: [Parcel]) {
-  asked = json.decode<List<Asked>>(report.json_at("to_request"))
-  for stamp in all_stamps() {
-    reasons = asked.filter(item => times_in([item.range], stamp) > 0).map(item => item.reason)
-    match status(sent, stamp) {
-      "unpromised" => expect reasons.size <= 1 and not reasons.has("missing")
-      "received" => expect reasons.is_empty()
-      absence => expect reasons.join(" ") == absence
+fn reason_to_ask(sent: [Parcel], stamp: Stamp) -> Str? {
+  Mentions { promised, withheld, indexed, delivered } = mentions(sent, stamp)
+  if delivered > 0 { return none }
+  if withheld > 0 { return "withheld" }
+  if promised > 0 { return "missing" }
+  if indexed > 0 { return "indexed" }
+  if is_gap(sent, stamp) { "gap" } else { none }
+}
+
+fn check_requests(reply: Reply, sent: [Parcel]) {
+  var expected = List<Asked>()
+  for reason in ["withheld", "missing", "indexed", "gap"] {
+    for range in join_neighbors(
+      all_stamps().filter(stamp => reason_to_ask(sent, stamp) == reason)
+    ) {
+      expected.push(Asked { range, count: range.last.number - range.first.number + 1, reason })
     }
   }
+
+  expected.sort_by(item => item.range.first)
+  expect json.decode<List<Asked>>(reply.json_at("to_request")) == expected
 }
 
 data Numbered is Json { version: Int }
@@ -214,7 +225,9 @@ fn Model.play(edit self, team: Team, step: Step) {
   check_findings(team.get("deliveries/{id}"), parcel, @sent)
   @sent.push(parcel)
   check_requests(report, @sent)
-  check_ledger(team.get("ledger"), @sent)
+  ledger = team.get("ledger")
+  check_ledger(ledger, @sent)
+  check_requests(ledger, @sent)
 
   if parcel.pages.first() is some(sheet) {
     citation =
