@@ -39,7 +39,7 @@ pub fn Team.seat(self, member: Str, role: Str) {
 
 pub fn Team.get(self, path: Str) -> Reply { @attorney.get("{@case}/{path}") }
 
-pub data Sheet { stamp: Stamp, text: Text }
+pub data Sheet is Json { stamp: Stamp, text: Text }
 
 // A delivery as it's uploaded.
 pub data Parcel is Json {
