@@ -6,10 +6,14 @@ import ./manifests { IndexEntry, Withholding }
 import ./model_counts {
   Series, Small, all_stamps, check_findings, check_ledger, check_requests, stamp_of,
 }
+import ./model_reissues
 import ./scenes { Parcel, Sheet, Team }
 import ./stamps { Range, Stamp }
 
-pub type Wording = blue | red | green
+// A page has one of its own three texts, or none. Or it copies one of another page's, as it is or
+// in capitals.
+pub type Wording = blue | red | green | blank | copied(from: Small, is_loud: Bool)
+
 pub data Run { series: Series, one_end: Small, other_end: Small }
 pub data Leaf { series: Series, number: Small, wording: Wording }
 
@@ -37,9 +41,14 @@ fn Run.range(self) -> Range {
   }
 }
 
-// No text is under two stamps, so nothing is reissued.
 fn Leaf.sheet(self) -> Sheet {
-  Sheet { stamp: stamp_of(@series, @number), text: "{@wording.name}:{@number}:{@series.name}" }
+  text = match @wording {
+    :blue | :red | :green => "{@wording}:{@number}:{@series.name}"
+    :blank => ""
+    :copied(from, is_loud) => if is_loud { "BLUE:{from}:DA" } else { "blue:{from}:da" }
+  }
+
+  Sheet { stamp: stamp_of(@series, @number), text }
 }
 
 fn Step.parcel(self) -> Parcel {
@@ -57,6 +66,9 @@ data Record { sent: List<Parcel> = [], in_force: Map<Stamp, Int> = Map() }
 // `seen` is the record as it was when the delivery was decided.
 data Upload { id: Text, parcel: Parcel, status: Text = "pending", seen: Record? = none }
 
+// `to` is none if the page was changed or dropped.
+data Moved { sheet: Sheet, to: Stamp? }
+
 data Written { id: Text, cites: List<Sheet> }
 
 data Model {
@@ -64,6 +76,7 @@ data Model {
   uploads: List<Upload> = [],
   sheets: List<Sheet> = [],  // each different one, in the order they first came
   notes: List<Written> = [],
+  moves: List<Moved> = [],  // those of the accepted deliveries, oldest first
 }
 
 fn Model.sheets_under(self, stamp: Stamp) -> List<Sheet> {
@@ -107,6 +120,36 @@ fn Model.other_versions(self, parcel: Parcel, record: Record) -> List<OtherVersi
   })
 }
 
+data Move { from: Cited, to: Stamp? }
+data Reissue is Json { range: Range, complete: Bool, pages: List<Move> }
+
+// Returns what became of each page of the reissued documents.
+fn Model.check_reissues(self, audit: Reply, parcel: Parcel, record: Record) -> List<Moved> {
+  reported = json.decode<List<Reissue>>(audit.json_at("reissues"))
+  expected = model_reissues.reissued(parcel, record.sent)
+  expect reported.map(reissue => reissue.range) == expected.map(document => document.range)
+
+  var moves = List<Moved>()
+  for at, reissue in reported {
+    listed = reissue.pages.map(move => Moved {
+      sheet: @sheets_under(move.from.stamp)[move.from.version - 1],
+      to: move.to,
+    })
+
+    sheets = @sheets.filter(sheet => expected[at].sheets.has(sheet)).sorted_by(sheet => sheet.stamp)
+    expect listed.map(move => move.sheet) == sheets
+    for move in listed {
+      expect model_reissues.may_go_to(move.to, move.sheet, parcel, record.sent)
+    }
+
+    found_again = listed.filter(move => move.to is not none).map(move => move.sheet.stamp)
+    expect reissue.complete == sheets.all(sheet => found_again.has(sheet.stamp))
+    moves += listed
+  }
+
+  moves
+}
+
 fn Model.check_audit(self, team: Team, upload: Upload) {
   audit = team.get("deliveries/{upload.id}")
   record = upload.seen else @record
@@ -116,6 +159,7 @@ fn Model.check_audit(self, team: Team, upload: Upload) {
   check_findings(audit, upload.parcel, record.sent)
   expect audit.json_at("conflicts") == json.encode(@conflicts(upload.parcel, record))
   expect audit.json_at("other_versions") == json.encode(@other_versions(upload.parcel, record))
+  _ = @check_reissues(audit, upload.parcel, record)
 }
 
 data History is Json { in_force: Int? }
@@ -136,20 +180,33 @@ fn Model.check_page(self, team: Team, stamp: Stamp) {
   }
 }
 
-data Cited is Json { stamp: Stamp, version: Int, replaced_by: Int? = none }
+data Cited is Json {
+  stamp: Stamp,
+  version: Int,
+  replaced_by: Int? = none,
+  reissued: Text? = none,
+  new_stamp: Stamp? = none,
+}
+
 data Marked is Json { id: Text, changed: Bool, cites: List<Cited> }
 
-fn Model.mark(self, note: Written, in_force: Map<Stamp, Int>) -> Marked {
+fn Model.mark(self, note: Written, in_force: Map<Stamp, Int>, moves: [Moved]) -> Marked {
   cites = note.cites.map(sheet => {
     var cited = Cited { stamp: sheet.stamp, version: @version(sheet) }
     if in_force.get(sheet.stamp) != cited.version { cited.replaced_by = in_force.get(sheet.stamp) }
+    if moves.last_where(move => move.sheet == sheet and move.to != sheet.stamp) is some(latest) {
+      cited.reissued = if latest.to is none { "changed_or_dropped" } else { "renumbered" }
+      cited.new_stamp = latest.to
+    }
+
     cited
   })
 
-  Marked { id: note.id, changed: cites.any(cited => cited.replaced_by is not none), cites }
+  changed = cites.any(cited => cited.replaced_by is not none or cited.reissued is not none)
+  Marked { id: note.id, changed, cites }
 }
 
-fn Model.mark_now(self, note: Written) -> Marked { @mark(note, @record.in_force) }
+fn Model.mark_now(self, note: Written) -> Marked { @mark(note, @record.in_force, @moves) }
 
 fn notes_at(reply: Reply, path: Str) -> List<Marked> {
   json.decode<List<Marked>>(reply.json_at(path))
@@ -218,6 +275,7 @@ fn Model.accept(edit self, team: Team, at: Int, pick: Pick) {
     (conflict.stamp, choices[(pick + conflict.stamp.number) % choices.size])
   })
 
+  moves = @check_reissues(team.get("deliveries/{upload.id}"), upload.parcel, @record)
   @try_bad_rulings(team, upload, rulings)
   report = team.accept(upload.id, @record.sent.size, json.encode(rulings))
   @uploads[at] = Upload { ..upload, status: "accepted", seen: @record }
@@ -232,9 +290,10 @@ fn Model.accept(edit self, team: Team, at: Int, pick: Pick) {
 
   for stamp, version in chosen { @record.in_force[stamp] = version }
   @record.sent.push(upload.parcel)
+  @moves += moves
   check_requests(report, @record.sent)
   expect notes_at(report, "affected_notes")
-    == @notes.map(note => @mark(note, chosen)).filter(note => note.changed)
+    == @notes.map(note => @mark(note, chosen, moves)).filter(note => note.changed)
 }
 
 fn Model.reject(edit self, team: Team, at: Int) {

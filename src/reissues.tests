@@ -54,6 +54,10 @@ test "a shared cover, blank pages and slip sheets aren't a reissue" {
   expect moves(delivery(20, ["see disc"]), sheets).size == if copies == 5 { 5 } else { 0 }
 }
 
+test "blank pages don't count toward the half that has to be found again" {
+  expect moves(delivery(20, ["a"]), [delivery(1, ["a", "b", "", ""])]) == ["1>20 2>? 3>? 4>?"]
+}
+
 test "each earlier copy is reissued, but not by sending one again under its own stamps" {
   earlier = [delivery(20, ["a", "b"]), delivery(1, ["a", "b"])]
   expect moves(delivery(40, ["a", "b"]), earlier) == ["1>40 2>41", "20>40 21>41"]
