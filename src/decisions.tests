@@ -1,5 +1,6 @@
 import tasks
 import server/scenarios
+import ./samples { range }
 import ./scenes { Parcel, numbered, open_case, parcel, with_server }
 
 with scenarios
@@ -66,5 +67,21 @@ test "two deliveries that are uploaded and accepted at the same time can't hide 
     expect outcomes.map(((status, _)) => status) == [200, 409]
     expect team.accept(outcomes[1].1, 0, `{"DA-1":1}`).text_at("error") == "stale_audit"
     expect team.accept(outcomes[1].1, 1).text_at("error") == "ruling_needed"
+  })
+}
+
+test "an acceptance that's overtaken by another is refused, or asks for what the ledger does" {
+  with_server(() => {
+    team = open_case()
+    ids = [team.upload(Parcel { promised: [range(1, 2)] }), team.upload(parcel(1, ["blue car"]))]
+
+    // The second guesses its revision, so it may look ahead before the first is saved.
+    replies = simulate(only: [], () => tasks.map_index(2, i => team.accept(ids[i], i)))
+    expect replies[0].status() == 200
+    if replies[1].status() == 200 {
+      expect replies[1].json_at("to_request") == team.get("ledger").json_at("to_request")
+    } else {
+      expect replies[1].text_at("error") == "stale_audit"
+    }
   })
 }

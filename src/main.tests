@@ -50,6 +50,17 @@ test "an attorney seats and removes colleagues, and a case always keeps one" wit
   })
 }
 
+test "a member's list of cases goes on to a second page" with scenarios {
+  with_server(() => {
+    (ann, _) = sign_up("ann")
+    ids = List.filled_by(101, _ => ann.post("/cases", `{"title":"State v. Doe"}`).text_at("id"))
+    first = ann.get("/cases")
+    expect first.int_at("cases.size") == 100
+    second = ann.get("/cases?from={first.text_at("next")}")
+    expect second.int_at("cases.size") == 1 and second.text_at("cases.0.id") == ids[100]
+  })
+}
+
 type Steps = List<Step> where it.size <= 8
 
 test "the service agrees with a plain model" (steps: Steps) with scenarios {

@@ -86,3 +86,44 @@ test "notes on a reissued document learn where its pages went, once that's accep
     expect team.admit(parcel(7, ["map"]), 2).int_at("affected_notes.size") == 0
   })
 }
+
+test "a note that's written during a reissue is flagged to its author or to the attorney" {
+  with_server(() => {
+    team = open_case()
+    _ = team.admit(parcel(1, ["blue car"]), 0)
+    id = team.upload(parcel(5, ["blue car"]))
+    replies = simulate(only: [], () => tasks.map_index(2, i => {
+      if i == 0 { team.accept(id, 1) } else { team.note(`[{"stamp":"DA-1"}]`) }
+    }))
+
+    expect (replies[0].int_at("affected_notes.size") == 1)
+      != (replies[1].json_at("changed") == "true")
+  })
+}
+
+data Listed { id: Text }
+data Listing is Json { notes: List<Listed>, next: Text? }
+
+test "every flagged note is listed once, however many pages the list takes" {
+  with_server(() => {
+    team = open_case()
+    _ = team.admit(parcel(1, ["blue car", "signed"]), 0)
+    var flagged = List<Listed>()
+    for _ in 0..101 {
+      expect team.note(`[{"stamp":"DA-2"}]`).status() == 201
+      flagged.push(Listed { id: team.note(`[{"stamp":"DA-1"}]`).text_at("id") })
+    }
+
+    report = team.admit(parcel(1, ["red car"]), 1, `{"DA-1":2}`)
+    expect report.int_at("affected_notes.size") == flagged.size
+
+    var listed = List<Listed>(), from: Text? = ""
+    while from is some(cursor) {
+      page = json.decode<Listing>(team.get("notes?changed=true&from={cursor}").body)
+      listed += page.notes
+      from = page.next
+    }
+
+    expect listed == flagged
+  })
+}
