@@ -76,6 +76,12 @@ pub fn Manifest.coverage(self) -> Coverage {
   claim every stamp: Stamp { is_in(result.indexed, stamp) == @indexes(stamp) }
   claim every stamp: Stamp { is_in(result.delivered, stamp) == @brings(stamp) }
 
+  // The letter's and the index's ranges keep their repeats.
+  claim result.promised == @promised
+  claim every stamp: Stamp {
+    times_in(result.indexed, stamp) == @index.count(entry => entry.range.has(stamp))
+  }
+
   Coverage {
     promised: @promised,
     withheld: @withheld.map(withholding => withholding.range),
