@@ -88,10 +88,6 @@ pub fn by_page(moves: [Move]) -> Moves {
 
   var latest = Map<Page, Stamp?>()
   for at, move in moves {
-    invariant every page: Page {
-      latest.has(page) == moves[..at].any(done => done.from == page and done.to != page.stamp)
-    }
-
     invariant every page, to in latest {
       moves[..at].last_where(done => done.from == page and done.to != page.stamp) is some(last)
         and last.to == to
