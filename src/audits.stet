@@ -49,6 +49,12 @@ fn Audit.of(state: State, viewer: Viewer, id: Str) -> Audit {
     }
   }
 
+  // The conflicts are with what was in force then, or is now if the delivery is still waiting.
+  claim if succeeds {
+    decided = viewer.sees(state.decisions.row((viewer.case(), id)))
+    result.revision == (decided?.revision else record.revision_count(state, viewer))
+  }
+
   claim if succeeds {
     record.saved_manifest(state, viewer, id) is some(saved) and any standing: Versions {
       record.is_standing(state, viewer, saved.pages(), result.revision, standing)

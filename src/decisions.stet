@@ -102,8 +102,13 @@ fn save_acceptance(
       and is_adopted(state, viewer, sent.revision + 1, saved.pages(), sent.rulings)
   }
 
+  // Notes can be flagged by each ruling and each move.
   claim if succeeds {
     every stamp, version in sent.rulings { result.get(stamp) == version }
+  }
+
+  claim if succeeds and not outlook.moves.is_empty() {
+    viewer.sees(state.moves.row((viewer.case(), sent.revision + 1))) == outlook.moves
   }
 
   case = viewer.case()

@@ -116,7 +116,12 @@ fn State.is_member(self, case: Str, member: Str) -> Bool { @role(case, member) i
 
 fn State.is_attorney(self, case: Str, member: Str) -> Bool { @role(case, member) == Role.attorney }
 
-// No row is of a later revision than its case's latest, so reading the latest misses nothing.
+fn State.adds_revision(self, before: State, case: Str, number: Int) -> Bool {
+  @revisions.has((case, number)) and not before.revisions.has((case, number))
+}
+
+// No revision or adoption is numbered above its case's latest revision, so reading that misses
+// nothing.
 pub spec fn State.is_in_order(self) -> Bool {
   (every case: Text, number: Int {
     if @revisions.row((case, number)) is not none { number <= @revisions.count_in(:under(case)) }
@@ -191,13 +196,16 @@ pub State is saved_state.Stored {
     numbered_in_turn = revisions.all_changes(before.revisions, ((case, number), _, _) => {
       number == before.revisions.count_under(case) + 1
     })
-      and adoptions.all_changes(before.adoptions, ((case, _, number), _, _) => {
-        revisions.has((case, number)) and not before.revisions.has((case, number))
-      })
-
+      and adoptions.all_changes(
+        before.adoptions,
+        (key, _, _) => after.adds_revision(before, key.0, key.2),
+      )
+      and moves.all_changes(before.moves, (key, _, _) => after.adds_revision(before, key.0, key.1))
     revised_in_turn =
       tx.keeps_rule("the record changes only by its next revision", numbered_in_turn)
     proved require revised_in_turn
+
+    // The claims on uploads and acceptances rest on these, which are proved and never run.
     if not tx.skips_proof {
       proved require if before.is_in_order() { after.is_in_order() }
       proved require every viewer: Viewer {

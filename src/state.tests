@@ -108,8 +108,10 @@ test "only an attorney decides a delivery, or records what it reissued" {
 
   expect is_allowed(user, state => state.decisions.put(("doe", "new"), Private("doe", decision)))
     == (user == "ann")
-  expect is_allowed(user, state => state.moves.put(("doe", 1), Private("doe", List<Move>())))
-    == (user == "ann")
+  expect is_allowed(user, state => {
+    revise(edit state, 2, adopted_at: 2)
+    add_moves(edit state, 2)
+  }) == (user == "ann")
 }
 
 test "a team has at most 100 members" {
@@ -134,11 +136,16 @@ fn revise(edit state: State, revision: Int, adopted_at: Int) {
   state.adopt("doe", stamp(2), adopted_at, 1)
 }
 
+fn add_moves(edit state: State, revision: Int) {
+  state.moves.put(("doe", revision), Private("doe", List<Move>()))
+}
+
 test "the record changes only by its next revision" {
   (revision, adopted_at) = (each(0..=3), each(0..=3))
   expect is_allowed("ann", state => revise(edit state, revision, adopted_at))
     == (revision == 2 and adopted_at == 2)
   expect not is_allowed("ann", state => state.adopt("doe", stamp(2), adopted_at, 1))
+  expect not is_allowed("ann", state => add_moves(edit state, revision))
 }
 
 test "only an attorney puts a version in force, and nobody rewrites what was in force" {
