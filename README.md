@@ -82,13 +82,30 @@ A range to request is `withheld`, `missing` (promised), `indexed` (only an index
 
 ## What's proved, and what's tested
 
-Proved, for every input:
-- Given the ranges that were promised, withheld and delivered, each promised page is in exactly one of received, withheld and missing, and in the right one. Gathering those ranges from the deliveries, and adding up the counts, are only tested.
-- Given the same, every page that was promised, withheld or indexed and didn't come is on the list to request, and no page that came is. The reasons, and that gaps are listed, are only tested.
-- Given a delivery as it was saved, a stamp is in the ranges of `delivered_twice` just when more than one of its pages has it. The same goes for `promised_twice` and its letter's ranges, and for `indexed_twice` and its index entries. Saving every copy, joining and ordering the ranges, and the counts are only tested.
-- No route changes or removes a saved text, note, delivery or decision, and only one of the case's attorneys can decide a delivery or put a version in force. Both are also checked on every write.
-- A delivery's pages can't be settled unless each stamp with two versions, in the delivery or against the one in force, has a ruling, and the outcome is that ruling. Giving different texts different versions (by SHA-256), finding the one in force, saving the outcome and letting good rulings through are only tested.
-- Given the versions in force and the reissued pages, a note is flagged just when it cites a displaced or reissued page, and its citations keep their versions. Looking those up, and opening the cited text, are only tested.
-- A case's title, deliveries, pages and notes are only opened for a member of its team. That trusts sign-in. That outsiders can't write to a case or list its team is only tested.
+### Proved for every route
+These are also checked on every write.
+- No route changes or removes a saved text, note, delivery or decision.
+- Only a case's team adds anything to it. Only one of its attorneys decides a delivery, puts a version in force or changes the team, and a change to the team always leaves it an attorney.
+- Each new revision takes the next number, and nothing is put in force or marked as reissued under an earlier one.
 
-Also only tested: reading stamps, the other findings, finding reissues, and surviving races, crashes and disk faults. One test compares the service with a plain model, on generated deliveries, and checks every finding. The limits in NOTES.md are checked at run time.
+### Proved for every input
+- **Uploads.** A delivery is saved with its letter and index as they were sent, and with as many copies of each stamp as came. Each page is saved as a version whose text has its SHA-256, so different texts under a stamp get different versions. That the same text gets the same version again is only tested.
+- **Ledgers.** An audit's ledger counts each page that the saved delivery promised exactly once, as received, withheld or missing, whichever is right, and counts no other. Each `count` is the number of pages in its ranges. The case's ledger does the same for all the accepted deliveries, and no others.
+- **The list to request.** It has each page that the accepted deliveries promised, withheld, indexed or skipped and didn't bring, once, in order, and with the right reason. It has no other page. An acceptance's list includes the delivery that's being accepted. It's worked out just before the write, which is refused if the revision has moved.
+- **Overlaps.** A stamp is in `delivered_twice` just when more than one of the delivery's pages has it. The same goes for `promised_twice` and its letter's ranges, and for `indexed_twice` and its index entries.
+- **Conflicts.** An audit lists a stamp just when it has two versions, in the delivery or against the one in force, and shows each of them. A delivery's rulings pass just when there's one for each such stamp and no other, each for a version that's in force or in the delivery. The acceptance then leaves the ruling in force under each of those stamps, and the delivery's version under its others, and changes no other stamp. No other code can put a version in force.
+- **Notes.** A note opens with the saved text of each version that it cites. A citation has `replaced_by` just when another version is in force, and it names that one. It has `reissued` just when an accepted reissue moved or dropped that version, with the `new_stamp` that such a reissue gave. A note is `changed` just when one of its citations is marked. Saving the citations that were sent, showing the latest of several reissues, and the list of notes are only tested.
+- **Affected notes.** Given the versions that an acceptance chose, which include every ruling, and the pages that it reissued, its report has just the notes that cite a displaced or reissued page. That it chooses no other versions but those of new stamps is only tested.
+- **Outsiders.** A case's title, team, deliveries, pages and notes are only opened for a member of its team. That an outsider learns nothing from an id, a count or a refusal is only tested.
+
+### Where the proofs stop
+- They trust sign-in, the store and SHA-256.
+- Those for every input are about the functions that the routes call, and about calls that return. Reading a request, passing it to those functions and writing the reply are only tested, and so is that a valid request is served.
+- Some rest on two facts about the saved data: that no row is ahead of its case's latest revision, and that each digest leads to its own text. It's proved that a new store has both and that every route keeps them. Nothing checks them in files that were saved before these proofs were.
+
+### Only tested
+Reading stamps, an audit's other findings and `other_versions`, finding reissues, joining neighboring ranges, and surviving races, crashes and disk faults.
+
+One test compares the service with a plain model, on generated deliveries that are accepted, rejected or left waiting, and on notes that cite several pages. After each step it checks every audit, the ledger, the list to request, every page and every note. Where several new pages have an old one's wording, it lets a reissue name any of them.
+
+The limits in NOTES.md are checked at run time.

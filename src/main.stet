@@ -2,13 +2,20 @@
 // access.stet says who may do what.
 //
 // What must never happen (NOTES.md), and what stops it:
-// - A promised page is counted twice, or not at all: the claims in ledger.stet.
-// - A page that's owed isn't requested: the claims in requests.stet.
+// - A promised page is counted twice, or not at all: the claims in ledger.stet, which those in
+//   audits.stet tie to the saved deliveries.
+// - A page that's owed isn't requested: the claims in requests.stet, audits.stet and
+//   decisions.stet.
 // - A replacement destroys the earlier text: `State.rules`.
-// - A note moves to another version, or isn't flagged: `State.rules` and citations.stet's claims.
-// - A conflict is settled without the attorney: the claims in conflicts.stet, and `State.rules`.
-// - Someone outside the team sees a case: the claims in access.stet, and the one below.
-// - A page that came twice isn't reported, or one that didn't is: the claims in findings.stet.
+// - A note moves to another version, or isn't flagged: `State.rules`, and the claims in
+//   citations.stet and notes.stet.
+// - A conflict is settled without the attorney: `State.rules`, the claims in deliveries.stet,
+//   conflicts.stet and decisions.stet, and the second one below.
+// - Someone outside the team sees a case: the claims in access.stet, the first one below, and the
+//   privacy of `State.seats`.
+// - Someone outside the team changes a case: `State.rules`.
+// - A page that came twice isn't reported, or one that didn't is: the claims in deliveries.stet
+//   and findings.stet.
 
 import cores
 import settings
