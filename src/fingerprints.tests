@@ -1,3 +1,4 @@
+import tasks
 import ./samples { stamp }
 
 test "case, spacing and the page's own stamp make no difference" {
@@ -29,4 +30,15 @@ test "a page that's full of its own number keeps it" {
   text = "1 ".repeat(125_000)
   expect of_page(Stamp { series: "A-".repeat(31) + "A", number: 1 }, text)
     == of_page(stamp(2), text)
+}
+
+// The largest page takes about 10 ms.
+fn of_page_in_time(stamp: Stamp, text: Str) -> Fingerprint {
+  tasks.isolated(limits: tasks.Limits { cpu: :total(1s) }, () => of_page(stamp, text))
+}
+
+test "a page of dashes and then copies of its stamp is read in time" {
+  dashes = "- ".repeat(62_500)
+  expect of_page_in_time(Stamp { series: "1", number: 1 }, dashes + "1 ".repeat(62_500))
+    == of_page(stamp(2), dashes)
 }
