@@ -42,3 +42,53 @@ test "a page of dashes and then copies of its stamp is read in time" {
   expect of_page_in_time(Stamp { series: "1", number: 1 }, dashes + "1 ".repeat(62_500))
     == of_page(stamp(2), dashes)
 }
+
+// Each run is a third of the largest page.
+test "a page takes little time, whatever runs of its stamp's parts it has" {
+  parts = ["1", "a", "-", "a-1"]
+  own = Stamp { series: each("", "1", "A-1", "A" + "1".repeat(63)), number: 1 }
+  runs = [parts[each(0..4)], parts[each(0..4)] + " ", parts[each(0..4)] + " "]
+  expect of_page_in_time(own, runs.map(run => run.repeat(83_000 / run.size)).join("")) succeeds
+}
+
+table Piece | text: Str {
+  one       | "1"
+  zero      | "0"
+  letter    | "a"
+  dash      | "-"
+  gap       | " "
+  number    | " 1 "
+}
+
+// The words, run together, are the series and then the number 1, apart from dashes.
+fn spell(words: [Str], series: Str) -> Bool {
+  last = words[words.size - 1].trim_chars("-")
+  digits = last.split_in(ascii_set("a-")).last() else ""
+  digits.to_int() == 1
+    and (digits.size >= 4 or not series.is_empty())
+    and words.join("").replace("-", "") == series.replace("-", "").lower_ascii() + digits
+}
+
+// Fingerprints are saved, so a faster way to make them has to give the same ones.
+test "the fewest words that spell the stamp are left out" (pieces: List<Piece>) {
+  series = each("", "1", "A", "A-1", "1A", "1-1")
+  text = pieces.map(piece => piece.text).join("")
+  var kept = List<Str>()
+  for word in text.words() {
+    kept.push(word)
+    for first in reverse 0..kept.size {
+      if spell(kept[first..], series) {
+        kept.truncate(first)
+        break
+      }
+    }
+  }
+
+  expected: Fingerprint = if kept.is_empty() {
+    :blank
+  } else {
+    :words(sha256.sha256(kept.join(" ")))
+  }
+
+  expect of_page(Stamp { series, number: 1 }, text) == expected
+}
