@@ -2,21 +2,10 @@
 // sockets and files. The program's path is in PROGRAM, and its address in URL.
 import exec
 import json { Json }
-import settings
 import unix
 import web
+import ./support/built { Acceptance, Entry, OpenNote, Page, Range, Saved, Upload, Wanted, admit }
 
-data Login is Json { name: Text, password: Text }
-data Joined is Json { token: Text }
-data Saved is Json { id: Text }
-data Range { first: Text, last: Text }
-data Entry { range: Range, title: Text }
-data Page is Json { stamp: Text, text: Text }
-data Upload is Json { title: Text, promised: List<Range>, index: List<Entry>, pages: List<Page> }
-data Acceptance is Json { revision: Int, rulings: Map<Text, Int> = Map() }
-data Wanted { count: Int }
-data Report is Json { to_request: List<Wanted>, affected_notes: List<Saved> }
-data OpenNote is Json { pages: List<Page> }
 data Tally { count: Int, ranges: List<Range> }
 data Findings { delivered_twice: Tally }
 data Audit is Json { findings: Findings }
@@ -47,11 +36,6 @@ fn delivery(first: Int, edition: Str, words: Int = words_per_page) -> Upload {
   }
 }
 
-fn admit(api: web.Client, case: Str, upload: Upload, acceptance: Acceptance) -> Report {
-  id = api.post_json<Saved>("/cases/{case}/deliveries", json.encode(upload)).id
-  api.post_json<Report>("/cases/{case}/deliveries/{id}/accept", json.encode(acceptance))
-}
-
 // Each stamp comes twice, and none is beside another, so each is a range of its own.
 fn audit_doubled_pages(api: web.Client, case: Str, stamp_count: Int) {
   once = List.filled_by(stamp_count, i => Page { stamp: "DA-{2 * i + 1}", text: "copy" })
@@ -63,22 +47,10 @@ fn audit_doubled_pages(api: web.Client, case: Str, stamp_count: Int) {
   }
 }
 
-// Starts the server, and waits until it says that it's ready.
-fn start() -> exec.Child {
-  program = settings.program("PROGRAM") else panic("PROGRAM isn't set")
-  options = exec.Start { output: :pipe, error: :inherit, overrides: exec.any_environment() }
-  :started(server) = exec.start(program, options) else panic("the server didn't start")
-  if Exec.stream(server, :output)?.next() is none { panic("the server didn't start") }
-  server
-}
-
 fn main() {
-  url = settings.url("URL") else panic("URL isn't set")
-  var api = web.Client { site: web.site(url) }, server = start()
-  login = Login { name: "ann", password: "a long password" }
-  token = api.post_json<Joined>("/join", json.encode(login)).token
-  api.auth = web.bearer_from_secret(copy token, url)
-  case = api.post_json<Saved>("/cases", `{"title":"State v. Doe"}`).id
+  var server = built.start()
+  api = built.join()
+  case = built.open_case(api)
 
   first = admit(api, case, delivery(1, "old"), Acceptance { revision: 0 })
   if first.to_request != [Wanted { count: highest_number - most_pages }] {
@@ -108,7 +80,7 @@ fn main() {
 
   // The replaced text is really on the disk.
   _ = exec.stop(server, :kill, 0s)
-  server = start()
+  server = built.start()
   opened = api.get_json<OpenNote>("/cases/{case}/notes/{note.id}")
   if opened.pages[0].text != page_text("old", 0, words_per_page) { panic("the cited text is lost") }
 

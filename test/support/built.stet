@@ -1,0 +1,52 @@
+// Steps that the scripts share. The built server's path is in PROGRAM, and its address in URL.
+import exec
+import json { Json }
+import settings
+import web
+
+data Login is Json { name: Text, password: Text }
+data Joined is Json { token: Text }
+pub data Saved is Json { id: Text }
+pub data Range { first: Text, last: Text }
+pub data Entry { range: Range, title: Text }
+pub data Page is Json { stamp: Text, text: Text }
+
+pub data Upload is Json {
+  title: Text,
+  promised: List<Range>,
+  index: List<Entry>,
+  pages: List<Page>,
+}
+
+pub data Acceptance is Json { revision: Int, rulings: Map<Text, Int> = Map() }
+pub data Wanted { count: Int }
+pub data Report is Json { to_request: List<Wanted>, affected_notes: List<Saved> }
+pub data OpenNote is Json { pages: List<Page> }
+
+// Starts the server, and waits until it says that it's ready.
+pub fn start() -> exec.Child {
+  program = settings.program("PROGRAM") else panic("PROGRAM isn't set")
+  options = exec.Start { output: :pipe, error: :inherit, overrides: exec.any_environment() }
+  :started(server) = exec.start(program, options) else panic("the server didn't start")
+  if Exec.stream(server, :output)?.next() is none { panic("the server didn't start") }
+  server
+}
+
+// Returns a client for a new member.
+pub fn join() -> web.Client {
+  url = settings.url("URL") else panic("URL isn't set")
+  var api = web.Client { site: web.site(url) }
+  login = Login { name: "ann", password: "a long password" }
+  token = api.post_json<Joined>("/join", json.encode(login)).token
+  api.auth = web.bearer_from_secret(copy token, url)
+  api
+}
+
+pub fn open_case(api: web.Client) -> Text {
+  api.post_json<Saved>("/cases", `{"title":"State v. Doe"}`).id
+}
+
+pub fn admit(api: web.Client, case: Str, upload: Upload, acceptance: Acceptance) -> Report {
+  id = api.post_json<Saved>("/cases/{case}/deliveries", json.encode(upload)).id
+  api.post_json<Report>("/cases/{case}/deliveries/{id}/accept", json.encode(acceptance))
+}
