@@ -8,6 +8,7 @@ import ./support/built { Acceptance, Entry, OpenNote, Page, Range, Saved, Upload
 const part_count = 10
 const part_size = 10_000
 const album_size = part_count * part_size
+const most_moves = 2_500_000
 
 fn album_part(part: Int) -> Upload {
   pages = List.filled_by(part_size, i => {
@@ -20,8 +21,8 @@ fn album_part(part: Int) -> Upload {
 }
 
 // The cover comes under a new stamp. It's also reworded under its own, so that it's never taken for
-// boilerplate.
-fn reissue(api: web.Client, case: Str, round: Int) -> web.SendResult {
+// boilerplate. Returns false if the case has no room to accept it.
+fn reissue(api: web.Client, case: Str, round: Int) -> Bool {
   pages: List<Page> = [
     Page { stamp: "DA-{album_size + round + 1}", text: "cover {round}" },
     Page { stamp: "DA-1", text: "cover {round + 1}" },
@@ -31,10 +32,7 @@ fn reissue(api: web.Client, case: Str, round: Int) -> web.SendResult {
   id = api.post_json<Saved>("/cases/{case}/deliveries", json.encode(upload)).id
   rulings: Map<Text, Int> = Map.of_pairs([("DA-1", round + 2)])
   body = json.encode(Acceptance { revision: part_count + round, rulings })
-  api.send("/cases/{case}/deliveries/{id}/accept", web.Request {
-    method: "POST",
-    body: :json(body),
-  })
+  built.post_if_room(api, "/cases/{case}/deliveries/{id}/accept", body) is not none
 }
 
 fn main() {
@@ -47,9 +45,24 @@ fn main() {
 
   note = api.post_json<Saved>("/cases/{case}/notes", `{"text":"Check","cites":[{"stamp":"DA-1"}]}`)
 
-  for round in 0..15 {
-    if reissue(api, case, round).status() != 200 { panic("a reissue was refused") }
+  var rounds = 0
+  while reissue(api, case, rounds) {
+    rounds += 1
+    if rounds % 5 == 0 { built.check_usable(api, case) }
+    if rounds * album_size > most_moves { panic("the case went over its quota") }
   }
+
+  if rounds * album_size < most_moves { panic("a reissue that fits was refused") }
+
+  // A delivery that reissues nothing is still accepted.
+  other = Upload {
+    title: "Map",
+    promised: [],
+    index: [],
+    pages: [Page { stamp: "PD-1", text: "map" }],
+  }
+
+  _ = admit(api, case, other, Acceptance { revision: part_count + rounds })
 
   opened = api.get_json<OpenNote>("/cases/{case}/notes/{note.id}")
   if opened.pages[0].text != "cover 0" { panic("the cited text is lost") }

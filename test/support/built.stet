@@ -2,6 +2,7 @@
 import exec
 import json { Json }
 import settings
+import system
 import web
 
 data Login is Json { name: Text, password: Text }
@@ -49,4 +50,37 @@ pub fn open_case(api: web.Client) -> Text {
 pub fn admit(api: web.Client, case: Str, upload: Upload, acceptance: Acceptance) -> Report {
   id = api.post_json<Saved>("/cases/{case}/deliveries", json.encode(upload)).id
   api.post_json<Report>("/cases/{case}/deliveries/{id}/accept", json.encode(acceptance))
+}
+
+data Refusal is Json { error: Text }
+
+// Returns the reply, or none if the case has no room for this. Any other refusal is a fault.
+pub fn post_if_room(api: web.Client, path: Url, body: json.Whole) -> web.Response? {
+  request = web.Request { method: "POST", body: :json(body), max_body: system.no_limit }
+  :response(reply) = api.send(path, request) else panic("no reply came")
+  if reply.ok() { return reply }
+
+  if json.decode<Refusal>(reply.body).error != "case_full" { panic("a valid write failed") }
+  none
+}
+
+data Deliveries is Json { deliveries: List<Saved> }
+
+// However much a case has been allowed to hold, its team can still write a note and read it all.
+pub fn check_usable(api: web.Client, case: Str) {
+  body = `{"text":"Check","cites":[{"stamp":"DA-1","version":1}]}`
+  note = api.post_json<Saved>("/cases/{case}/notes", body)
+  deliveries = api.get_json<Deliveries>("/cases/{case}/deliveries").deliveries
+  paths: List<Url> = [
+    "/cases/{case}/deliveries/{deliveries[deliveries.size - 1].id}",
+    "/cases/{case}/ledger",
+    "/cases/{case}/pages/DA-1",
+    "/cases/{case}/notes",
+    "/cases/{case}/notes?changed=true",
+    "/cases/{case}/notes/{note.id}",
+  ]
+
+  for path in paths {
+    _ = api.request(path, web.Request { max_body: system.no_limit })
+  }
 }
