@@ -98,3 +98,11 @@ pub fn by_page(moves: [Move]) -> Moves {
 
   latest
 }
+
+pub fn add_later(edit moves: Moves, later: Moves) {
+  claim every page: Page {
+    moves.get(page) == if later.has(page) { later.get(page) } else { (old moves).get(page) }
+  }
+
+  for page, to in later { moves[page] = to }
+}

@@ -106,13 +106,12 @@ data NewCitation { stamp: Stamp, version: Version? }
 data NewNote is Json { text: NoteText, cites: List<NewCitation> where it.size <= 50 }
 
 fn create(caller: SignedIn<Text>, request: Request, case: Str, new: NewNote) -> Response {
+  cited = new.cites.map(citation => citation.stamp)
+
   // A case may have many moves, so the change reads only those that come after this.
   (revision, earlier_moves) = database.read(request, state => {
     viewer = access.viewer_for(state, caller, case)
-    cited = Set.of(new.cites.map(citation => citation.stamp))
-    var moves = record.moves(state, viewer)
-    moves.retain((page, _) => cited.has(page.stamp))
-    (record.latest_revision(state, viewer), moves)
+    (record.latest_revision(state, viewer), record.moves(state, viewer, cited))
   })
 
   database.write(request, caller, (state, tx) => {
@@ -128,7 +127,7 @@ fn create(caller: SignedIn<Text>, request: Request, case: Str, new: NewNote) -> 
     state.notes.insert((case, id), Private(case, note))
 
     var moves = copy earlier_moves
-    for page, to in record.moves(state, viewer, since: revision) { moves[page] = to }
+    citations.add_later(edit moves, record.moves(state, viewer, cited, since: revision))
     Created(view_now(state, viewer, id, note, moves)).respond()
   })
 }
@@ -155,7 +154,7 @@ data NoteList is Json { notes: List<NoteView>, next: Text? }
 fn list(caller: SignedIn<Text>, request: Request, case: Str, filter: Filter) -> NoteList {
   database.read(request, state => {
     viewer = access.viewer_for(state, caller, case)
-    moves = record.moves(state, viewer)
+    moves = record.moves(state, viewer, all_cited(state, viewer))
     page = state.notes.all().under(case).page<NoteView>(filter.from, 100, ((_, id), stored) => {
       note = view_now(state, viewer, id, viewer.open(stored), moves)
       if note.changed or not filter.changed { note } else { none }
@@ -163,6 +162,18 @@ fn list(caller: SignedIn<Text>, request: Request, case: Str, filter: Filter) -> 
 
     NoteList { notes: page.items, next: page.next }
   })
+}
+
+fn all_cited(state: State, viewer: Viewer) -> List<Stamp> {
+  var cited = List<Stamp>()
+  for row in state.notes.all().under(viewer.case()) { cited += cited_by(viewer.open(row.value())) }
+  cited
+}
+
+fn cited_by(note: Note) -> List<Stamp> {
+  claim every page in note.cites { result.has(page.stamp) }
+
+  note.cites.map(page => page.stamp)
 }
 
 data OpenNote is Json { note: NoteView, pages: List<PageView> }
@@ -180,10 +191,10 @@ fn OpenNote.of(state: State, viewer: Viewer, id: Str) -> OpenNote {
       and every i, page in note.cites { result.pages[i].shows(state, viewer, page) }
   }
 
-  // Its citations are marked by what's in force now, and by all the saved moves.
+  // Its citations are marked by what's in force now, and by all the saved moves of its pages.
   claim if succeeds {
     saved_note(state, viewer, id) is some(note) and any moves: Moves {
-      record.has_moves(state, viewer, 0, moves)
+      record.has_moves(state, viewer, cited_by(note), 0, moves)
         and result.note.shows_now(state, viewer, note, moves)
     }
   }
@@ -191,7 +202,7 @@ fn OpenNote.of(state: State, viewer: Viewer, id: Str) -> OpenNote {
   stored = error.found(state.notes.get((viewer.case(), id)))
   note = viewer.open(stored)
   OpenNote {
-    note: view_now(state, viewer, id, note, record.moves(state, viewer)),
+    note: view_now(state, viewer, id, note, record.moves(state, viewer, cited_by(note))),
     pages: note.cites.map(
       page => pages.open(state, viewer, page) else panic("a cited page is kept")
     ),

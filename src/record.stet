@@ -158,44 +158,53 @@ pub fn standing(state: State, viewer: Viewer, pages: [Page], revision: Int) -> V
   versions
 }
 
-pub spec fn was_moved(state: State, viewer: Viewer, move: Move, since: Int) -> Bool {
-  move.to != move.from.stamp and any at: Int {
-    at > since
-      and viewer.sees(state.moves.row((viewer.case(), at))) is some(saved)
-      and saved.has(move)
-  }
+spec fn was_moved_at(state: State, viewer: Viewer, move: Move, revision: Int) -> Bool {
+  move.to != move.from.stamp
+    and viewer.sees(state.moves.row((viewer.case(), revision))) is some(saved)
+    and saved.has(move)
 }
 
-// It has each page that a revision after `since` moved, with a stamp that it was moved to.
-pub spec fn has_moves(state: State, viewer: Viewer, since: Int, found: Moves) -> Bool {
+pub spec fn was_moved(state: State, viewer: Viewer, move: Move, since: Int) -> Bool {
+  any at: Int { at > since and was_moved_at(state, viewer, move, at) }
+}
+
+// It has each page under these stamps that a revision after `since` moved, with a stamp that it was
+// moved to.
+pub spec fn has_moves(
+  state: State,
+  viewer: Viewer,
+  cited: [Stamp],
+  since: Int,
+  found: Moves,
+) -> Bool {
   (every move: Move {
-    if was_moved(state, viewer, move, since) { found.has(move.from) }
+    if cited.has(move.from.stamp) and was_moved(state, viewer, move, since) { found.has(move.from) }
   }) and every from, to in found { was_moved(state, viewer, Move { from, to }, since) }
 }
 
-pub fn moves(state: State, viewer: Viewer, since: Int = 0) -> Moves {
-  claim has_moves(state, viewer, since, result)
+// A case's moves may not all fit in a request's memory, so this reads one revision's at a time.
+pub fn moves(state: State, viewer: Viewer, cited: [Stamp], since: Int = 0) -> Moves {
+  claim has_moves(state, viewer, cited, since, result)
 
   case = viewer.case()
-  rows = state.moves.all().under(case).after((case, since)).to_list()
-  prove every row in rows { row.0.0 == case and row.0.1 > since }
-  prove every row in rows { identical(state.moves.row((case, row.0.1)), some(row.1)) }
-  prove every at: Int {
-    if at > since and state.moves.row((case, at)) is not none {
-      any row in rows { row.0.1 == at }
-    }
-  }
-
-  var all = List<Move>()
-  for done, (_, stored) in rows {
-    invariant every move: Move {
-      all.has(move) == any i in 0..done {
-        viewer.sees(state.moves.row((case, rows[i].0.1))) is some(saved) and saved.has(move)
+  wanted = Set.of(cited)
+  var found = Map<Page, Stamp?>()
+  for row in state.moves.all().under(case).after((case, since)) {
+    invariant every at: Int, move: Move {
+      if at > since and cited.has(move.from.stamp) and was_moved_at(state, viewer, move, at) {
+        found.has(move.from) or _rest.rows_left().get((case, at)) is not none
       }
     }
 
-    all.extend(viewer.open(stored))
+    invariant every from, to in found { was_moved(state, viewer, Move { from, to }, since) }
+
+    saved = viewer.open(row.value())
+    prove row.key() == (case, row.key().1) and row.key().1 > since
+    prove viewer.sees(state.moves.row((case, row.key().1))) == saved
+    later = citations.by_page(saved.filter(move => wanted.has(move.from.stamp)))
+    prove every from, to in later { was_moved_at(state, viewer, Move { from, to }, row.key().1) }
+    citations.add_later(edit found, later)
   }
 
-  citations.by_page(all)
+  found
 }
