@@ -18,6 +18,10 @@ import ./requests { Wanted }
 import ./stamps { Stamp }
 import ./state { database, Decision, State, Verdict }
 
+// A short delivery can reissue a long document, so the quota on uploads doesn't bound the moves
+// that are saved, or the time that a note takes to look through them.
+const max_case_moves = 2_500_000
+
 pub fn add_routes(edit router: http.Router<Text>) {
   router.write("POST /cases/:case/deliveries/:id/reject", reject)
   router.with(http.Options { max_body: 2 << 20, memory: 512 << 20, cpu: 5s }, group => {
@@ -32,7 +36,7 @@ data Report is Json { delivery: Summary, to_request: List<Wanted>, affected_note
 
 // What accepting a delivery at this revision would lead to. It takes reading the whole record, so
 // it's worked out before the change, which would hold up other writers.
-data Outlook { revision: Int, to_request: List<Wanted>, moves: List<Move> }
+data Outlook { revision: Int, to_request: List<Wanted>, moves: List<Move>, has_room: Bool }
 
 fn look_ahead(state: State, viewer: Viewer, id: Str) -> Outlook {
   // The list to request is that of the accepted deliveries, together with this one.
@@ -52,7 +56,8 @@ fn look_ahead(state: State, viewer: Viewer, id: Str) -> Outlook {
   var coverage = manifests.joint_coverage(earlier)
   coverage.add(manifest.coverage())
   moves = reissues.find(manifest, earlier).flat_map(reissue => reissue.pages)
-  Outlook { revision, to_request: requests.to_request(coverage), moves }
+  has_room = moves.is_empty() or record.move_count(state, viewer) + moves.size <= max_case_moves
+  Outlook { revision, to_request: requests.to_request(coverage), moves, has_room }
 }
 
 fn accept(
@@ -118,6 +123,10 @@ fn save_acceptance(
   revision = record.latest_revision(state, viewer)
   if sent.revision != revision or outlook.revision != revision {
     fail error.conflict("the record has changed, so read the audit again", code: "stale_audit")
+  }
+
+  if not outlook.has_room {
+    fail error.conflict("a case's reissues move at most {max_case_moves} pages", code: "case_full")
   }
 
   pages = record.manifest(state, viewer, id).pages()

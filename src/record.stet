@@ -208,3 +208,9 @@ pub fn moves(state: State, viewer: Viewer, cited: [Stamp], since: Int = 0) -> Mo
 
   found
 }
+
+pub fn move_count(state: State, viewer: Viewer) -> Int {
+  var count = 0
+  for row in state.moves.all().under(viewer.case()) { count += viewer.open(row.value()).size }
+  count
+}

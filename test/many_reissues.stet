@@ -45,14 +45,16 @@ fn main() {
 
   note = api.post_json<Saved>("/cases/{case}/notes", `{"text":"Check","cites":[{"stamp":"DA-1"}]}`)
 
-  var rounds = 0
+  // Each version of the cover counts as a page.
+  var rounds = 0, moved = 0
   while reissue(api, case, rounds) {
+    moved += album_size + rounds
     rounds += 1
     if rounds % 5 == 0 { built.check_usable(api, case) }
-    if rounds * album_size > most_moves { panic("the case went over its quota") }
+    if moved > most_moves { panic("the case went over its quota") }
   }
 
-  if rounds * album_size < most_moves { panic("a reissue that fits was refused") }
+  if moved + album_size + rounds <= most_moves { panic("a reissue that fits was refused") }
 
   // A delivery that reissues nothing is still accepted.
   other = Upload {
