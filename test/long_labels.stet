@@ -1,32 +1,15 @@
 // Fills a case on the built server with index entries that have the longest titles and stamps.
+// slow/full_cases.stet tries the other shapes.
 import exec
-import json
-import ./support/built { Acceptance, Entry, Page, Range, Saved, Upload }
-
-fn delivery(revision: Int) -> Upload {
-  index = List.filled_by(9_999, i => {
-    stamp = "{"A".repeat(64)}-{revision * 9_999 + i + 1}"
-    Entry { range: Range { first: stamp, last: stamp }, title: "t".repeat(500) }
-  })
-
-  // Every other one is a reissue.
-  page = Page { stamp: "DA-{revision + 1}", text: "memo {revision / 2}" }
-  Upload { title: "Production", promised: [], index, pages: [page] }
-}
+import ./support/built
+import ./support/filling { Shape }
 
 fn main() {
   server = built.start()
-  api = built.join()
-  case = built.open_case(api)
-  for revision in 0..25 {
-    body = json.encode(delivery(revision))
-    reply = built.post_if_room(api, "/cases/{case}/deliveries", body) else break
-    id = reply.parse_json<Saved>().id
-    _ = built.post_if_room(api, "/cases/{case}/deliveries/{id}/accept", json.encode(Acceptance {
-      revision,
-    }))
-  }
+  shape = Shape { kind: :indexed, series_size: 64, label_size: 500 }
 
-  built.check_usable(api, case)
+  // Each delivery has 5.7 MB of series and titles.
+  if filling.fill_case(built.join(), shape) != 5 { panic("the case doesn't hold 32 MB of them") }
+
   _ = exec.stop(server, :kill, 0s)
 }

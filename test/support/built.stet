@@ -10,11 +10,13 @@ data Joined is Json { token: Text }
 pub data Saved is Json { id: Text }
 pub data Range { first: Text, last: Text }
 pub data Entry { range: Range, title: Text }
+pub data Withholding { range: Range, reason: Text }
 pub data Page is Json { stamp: Text, text: Text }
 
 pub data Upload is Json {
   title: Text,
   promised: List<Range>,
+  withheld: List<Withholding> = [],
   index: List<Entry>,
   pages: List<Page>,
 }

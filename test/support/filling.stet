@@ -1,0 +1,48 @@
+// Fills a case with the entries that cost the most to audit. Each has a series of its own, with a
+// gap before it, and a label that's six times as long in JSON.
+import json
+import web
+import ./built { Acceptance, Entry, Page, Range, Saved, Upload, Withholding }
+
+pub type Kind = promised | withheld | indexed | page
+pub data Shape { kind: Kind, series_size: Int, label_size: Int = 0 }
+
+const entry_count = 9_000  // which keeps a delivery under 32 MiB
+
+fn Shape.delivery(self, revision: Int) -> Upload {
+  // Every other one is a reissue.
+  memo = Page { stamp: "DA-{revision + 1}", text: "memo {revision / 2}" }
+  var upload = Upload { title: "Production", promised: [], index: [], pages: [memo] }
+  label = "\u{1}".repeat(@label_size)
+  for i in 0..entry_count {
+    stamp = "{revision * entry_count + i}".pad_start(@series_size, 'A') + "-2"
+    range = Range { first: stamp, last: stamp }
+    match @kind {
+      :promised => upload.promised.push(range)
+      :withheld => upload.withheld.push(Withholding { range, reason: label })
+      :indexed => upload.index.push(Entry { range, title: label })
+      :page => upload.pages.push(Page { stamp, text: "page {i} of part {revision % 5}" })
+    }
+  }
+
+  upload
+}
+
+// Accepts deliveries until a new case is full, checks that it's usable, and returns how many fit.
+pub fn fill_case(api: web.Client, shape: Shape) -> Int {
+  case = built.open_case(api)
+  var revision = 0
+  loop {
+    upload = json.encode(shape.delivery(revision))
+    reply = built.post_if_room(api, "/cases/{case}/deliveries", upload) else break
+    path: Url = "/cases/{case}/deliveries/{reply.parse_json<Saved>().id}/accept"
+    if built.post_if_room(api, path, json.encode(Acceptance { revision })) is none {
+      panic("a delivery that fits was refused")
+    }
+
+    revision += 1
+  }
+
+  built.check_usable(api, case)
+  revision
+}
