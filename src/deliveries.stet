@@ -14,6 +14,7 @@ import ./state { database, Delivery, PageText, State }
 const max_list_size = 10_000
 const max_case_deliveries = 1_000
 const max_case_entries = 250_000
+const max_case_name_bytes = 32_000_000
 
 pub fn add_routes(edit router: http.Router<Text>) {
   router.read("GET /cases/:case/deliveries", list)
@@ -63,16 +64,15 @@ fn upload(caller: SignedIn<Text>, request: Request, case: Str, sent: Upload) -> 
     viewer = access.writer_for(state, tx, case)
     id = tx.new_id()
     manifest = save_manifest(edit state, viewer, id, sent, hashed)
-    entry_count = manifest.entry_count()
-    check_room(state, viewer, entry_count)
-
     delivery = Delivery {
       title: sent.title,
       uploaded_by: tx.user_id,
       uploaded_at: tx.now,
-      entry_count,
+      entry_count: manifest.entry_count(),
+      name_bytes: manifest.name_bytes(),
     }
 
+    check_room(state, viewer, delivery)
     state.deliveries.insert((case, id), Private(case, delivery))
     Created(summary(state, viewer, id)).respond()
   })
@@ -150,12 +150,20 @@ fn save_manifest(
 }
 
 // An audit reads all of a case's manifests, so this bounds its time and memory.
-fn check_room(state: State, viewer: Viewer, entry_count: Int) {
+fn check_room(state: State, viewer: Viewer, new: Delivery) {
   earlier = state.deliveries.all().under(viewer.case()).values()
   used = earlier.sum(stored => viewer.open(stored).entry_count)
-  if earlier.size >= max_case_deliveries or used + entry_count > max_case_entries {
+  if earlier.size >= max_case_deliveries or used + new.entry_count > max_case_entries {
     fail error.conflict(
       "a case holds {max_case_deliveries} deliveries, and {max_case_entries} pages and ranges",
+      code: "case_full",
+    )
+  }
+
+  used_bytes = earlier.sum(stored => viewer.open(stored).name_bytes)
+  if used_bytes + new.name_bytes > max_case_name_bytes {
+    fail error.conflict(
+      "a case holds {max_case_name_bytes} bytes of index titles, reasons and stamps' series",
       code: "case_full",
     )
   }

@@ -40,10 +40,20 @@ pub fn Manifest.page_ranges(self) -> List<Range> {
   @scans.map(scan => Range.only(scan.page.stamp))
 }
 
-// How much this counts toward its case's quota.
+// This and `name_bytes` count toward the case's quotas.
 pub fn Manifest.entry_count(self) -> Int {
   @promised.size + @withheld.size + @index.size + @scans.size
 }
+
+// The size of its titles and reasons, and of the series in each of its stamps.
+pub fn Manifest.name_bytes(self) -> Int {
+  @promised.sum(series_bytes)
+    + @withheld.sum(withholding => series_bytes(withholding.range) + withholding.reason.size)
+    + @index.sum(entry => series_bytes(entry.range) + entry.title.size)
+    + @scans.sum(scan => scan.page.stamp.series.size)
+}
+
+fn series_bytes(range: Range) -> Int { range.first.series.size + range.last.series.size }
 
 pub spec fn Manifest.promises(self, stamp: Stamp) -> Bool { is_in(@promised, stamp) }
 

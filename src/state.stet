@@ -28,7 +28,13 @@ pub SeatIndexes is store.Indexes<(Text, Text), Role> {
   fn add_keys(edit self, key: (Text, Text), _role: Role) { @member.add(key.1) }
 }
 
-pub data Delivery { title: Label, uploaded_by: Text, uploaded_at: Moment, entry_count: Int }
+pub data Delivery {
+  title: Label,
+  uploaded_by: Text,
+  uploaded_at: Moment,
+  entry_count: Int,
+  name_bytes: Int = 0,  // It's 0 for a delivery that was saved before this was counted.
+}
 
 // It's empty for a page with no words, such as a photograph.
 pub type PageText = Text where it.size <= 250_000
