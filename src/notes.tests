@@ -127,3 +127,15 @@ test "every flagged note is listed once, however many pages the list takes" {
     expect listed == flagged
   })
 }
+
+test "the second half of a reissue doesn't say that the first half was dropped" {
+  with_server(() => {
+    team = open_case()
+    _ = team.admit(parcel(1, ["a", "b", "c", "d"]), 0)
+    note = team.note(`[{"stamp":"DA-1"}]`).text_at("id")
+    _ = team.admit(parcel(20, ["a", "b"]), 1)
+    _ = team.admit(parcel(22, ["c", "d"]), 2)
+    expect team.get("notes/{note}").json_at("note.cites.0")
+      == `{"stamp":"DA-000001","version":1,"reissued":"renumbered","new_stamp":"DA-000020"}`
+  })
+}
