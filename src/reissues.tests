@@ -79,3 +79,26 @@ test "an attachment, and a page that no index lists, are documents of their own"
   expect moves(delivery(20, ["e", "b"]), [first]) == ["2>21", "5>20"]
   expect moves(delivery(20, ["a", "c", "d"]), [first]) == ["1>20 3>21 4>22"]
 }
+
+type Fate = kept | changed | photograph
+type Fates = List<Fate> where 2 <= it.size <= 8
+
+test "a reissue's pages go to the same stamps, wherever it's cut in two" (fates: Fates) {
+  var before = List<Text>(), after = List<Text>()
+  for i, fate in fates {
+    before.push(if fate is :photograph { "" } else { "page {i}" })
+    after.push(if fate is :changed { "new page {i}" } else { before[i] })
+  }
+
+  first = delivery(1, before.map(text => text[..]))
+  texts = after.map(text => text[..])
+  whole = find(delivery(20, texts), [first])
+  for cut in 1..texts.size {
+    parts = [delivery(20, texts[..cut]), delivery(20 + cut, texts[cut..])]
+    for last in 0..2 {
+      // The part that comes last is a reissue only if it has half of the document by itself.
+      found = find(parts[last], [first, parts[1 - last]])
+      if not found.is_empty() { expect found == whole }
+    }
+  }
+}
