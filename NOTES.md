@@ -27,6 +27,7 @@ None.
 - A citation has to name its version once a page has more than one.
 - An acceptance lists the notes on pages that it replaced, ruled against or reissued, and marks only those citations. A reissue needs no ruling, and the old stamps stay in force.
 - A document is reissued if at least half of its pages that have words come under new stamps with the same wording, apart from case, spacing and the page's own stamp. Wording that's under more than five stamps, in the record or in the delivery, is taken for boilerplate. So photographs and a one-page document that was also edited are missed, and two-page documents that share a cover are flagged.
+- That half has to come in one delivery. A page that isn't in it is still found if an accepted delivery put it in its place in the new numbering.
 - Where index entries overlap, a page belongs to the one that starts last. A page in no index is a document by itself.
 - Notes can't be edited. No note, delivery, case or account can be deleted.
 - An attorney can't change or remove their own seat, so a case always has one.

@@ -139,7 +139,7 @@ fn Model.check_reissues(self, audit: Reply, parcel: Parcel, record: Record) -> L
     sheets = @sheets.filter(sheet => expected[at].sheets.has(sheet)).sorted_by(sheet => sheet.stamp)
     expect listed.map(move => move.sheet) == sheets
     for move in listed {
-      expect model_reissues.may_go_to(move.to, move.sheet, parcel, record.sent)
+      expect expected[at].may_go_to(move.to, move.sheet, parcel, record.sent)
     }
 
     found_again = listed.filter(move => move.to is not none).map(move => move.sheet.stamp)

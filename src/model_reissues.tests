@@ -44,12 +44,29 @@ pub fn reissued(parcel: Parcel, earlier: [Parcel]) -> List<Document> {
   documents
 }
 
-// Where several new pages have an old one's wording, the rules let it go to any of them. It may be
-// reported as lost only if it has no new stamp that tells, and didn't stay under its own.
-pub fn may_go_to(to: Stamp?, sheet: Sheet, parcel: Parcel, earlier: [Parcel]) -> Bool {
+// Where several new pages have an old one's wording, the rules let it go to any of them. If it has
+// no new stamp that tells, and didn't stay under its own, it's lost, or came in an earlier part.
+pub fn Document.may_go_to(
+  self,
+  to: Stamp?,
+  sheet: Sheet,
+  parcel: Parcel,
+  earlier: [Parcel],
+) -> Bool {
   found = stamps_like(parcel.pages, sheet)
-  if to is some(stamp) { return found.has(stamp) }
+  if to is some(stamp) and found.has(stamp) { return true }
 
   known = earlier.flat_map(sent => sent.pages)
-  not is_restamped(sheet, parcel.pages, known) and not found.has(sheet.stamp)
+  if is_restamped(sheet, parcel.pages, known) or found.has(sheet.stamp) { return false }
+
+  place = to else return true
+  stamps_like(known, sheet).has(place)
+    and times_in([@range], place) == 0
+    and not parcel.pages.any(new => new.stamp == place)
+    and @sheets.any(other => {
+      number = place.number + other.stamp.number - sheet.stamp.number
+      is_restamped(other, parcel.pages, known)
+        and stamps_like(parcel.pages, other)
+          .any(new => new.series == place.series and new.number == number)
+    })
 }

@@ -33,10 +33,16 @@ fn places(deliveries: [Manifest]) -> Places {
 
 pub fn find(new: Manifest, earlier: [Manifest]) -> List<Reissue> {
   delivered = places([new])
-  restamped = new_places(delivered, places(earlier))
+  var known = places(earlier)
+  restamped = new_places(delivered, known)
   if restamped.is_empty() { return [] }
 
-  documents.assemble(earlier).filter_map(document => as_reissue(document, delivered, restamped))
+  // Part of a reissue may have come earlier, but not under a stamp that this delivery brings.
+  brought = Set.of(new.scans.map(scan => scan.page.stamp))
+  for _, edit stamps in known { stamps.retain(stamp => not brought.has(stamp)) }
+
+  documents.assemble(earlier)
+    .filter_map(document => as_reissue(document, delivered, restamped, known))
 }
 
 // The new stamps of each old wording that's distinctive.
@@ -53,14 +59,14 @@ fn new_places(delivered: Places, known: Places) -> Places {
 }
 
 // A document is reissued if at least half of its pages that have words are under new stamps.
-fn as_reissue(document: Document, delivered: Places, restamped: Places) -> Reissue? {
+fn as_reissue(document: Document, delivered: Places, restamped: Places, known: Places) -> Reissue? {
   moved = document.scans.filter(scan => restamped.has(scan.fingerprint))
   rarest = try moved.min_by(scan => restamped[scan.fingerprint].size)
   worded = document.scans.filter(scan => scan.fingerprint is not :blank)
   if 2 * stamp_count(moved) < stamp_count(worded) { return none }
 
   anchor = Anchor { from: rarest.page.stamp, to: restamped[rarest.fingerprint].keys()[0] }
-  pages = follow(document.scans, anchor, delivered, restamped)
+  pages = follow(document, anchor, delivered, restamped, known)
   found_again = Set.of(pages.filter(move => move.to is not none).map(move => move.from.stamp))
   complete = found_again.size == stamp_count(document.scans)
   Reissue { range: document.range, title: document.title, complete, pages }
@@ -77,10 +83,16 @@ fn Anchor.predict(self, stamp: Stamp) -> Stamp? {
 }
 
 // Looks for each page beside the last one that was found, which places even a blank or common one,
-// and then anywhere.
-fn follow(scans: [Scan], take anchor: Anchor, delivered: Places, restamped: Places) -> List<Move> {
+// and then anywhere. If the delivery doesn't have it, an earlier one may have put it in its place.
+fn follow(
+  document: Document,
+  take anchor: Anchor,
+  delivered: Places,
+  restamped: Places,
+  known: Places,
+) -> List<Move> {
   var moves = List<Move>()
-  for Scan { page, fingerprint } in scans {
+  for Scan { page, fingerprint } in document.scans {
     var to: Stamp? = none
     if anchor.predict(page.stamp) is some(beside) and is_at(delivered, fingerprint, beside) {
       to = beside
@@ -89,6 +101,9 @@ fn follow(scans: [Scan], take anchor: Anchor, delivered: Places, restamped: Plac
       to = anchor.to
     } else if is_at(delivered, fingerprint, page.stamp) {
       to = page.stamp
+    } else if anchor.predict(page.stamp) is some(place) and is_at(known, fingerprint, place) {
+      is_old_page = document.range.first <= place <= document.range.last
+      if not is_old_page { to = place }
     }
 
     moves.push(Move { from: page, to })

@@ -102,3 +102,10 @@ test "a reissue's pages go to the same stamps, wherever it's cut in two" (fates:
     }
   }
 }
+
+test "another copy, a page that's being replaced and an old page aren't an earlier part" {
+  first = delivery(1, ["a", "b"])
+  expect moves(delivery(41, ["b"]), [first, delivery(20, ["a", "b"])]) == ["1>? 2>41", "20>? 21>41"]
+  expect moves(delivery(20, ["x", "b"]), [first, delivery(20, ["a"])]) == ["1>? 2>21"]
+  expect moves(delivery(2, ["a"]), [delivery(1, ["a", "", ""])]) == ["1>2 2>? 3>?"]
+}
