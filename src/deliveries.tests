@@ -39,3 +39,16 @@ test "a bad upload is refused whole, and the reply names the field" {
     expect team.get("deliveries").int_at("deliveries.size") == 0
   })
 }
+
+test "a page opens by its stamp, with any separator that it can be uploaded with" {
+  with_server(() => {
+    team = open_case()
+    _ = team.upload(parcel(7, ["blue car"]))
+    for separator in ["", "%20", "-", "_", ".", "%2F"] {
+      expect team.get("pages/DA{separator}7").status() == 200
+      expect team.get("pages/DA{separator}7/versions/1").text_at("text") == "blue car"
+    }
+
+    expect team.get("pages/DA-7A").status() == 404
+  })
+}
