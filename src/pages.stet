@@ -2,7 +2,7 @@
 import error
 import json { Json }
 import sha256
-import server/http { Request, SignedIn }
+import server/http { Request, SignedIn, WithSlashes }
 import server/private_rows { Private }
 import server/verbs { Verbs }
 import ./access { Viewer }
@@ -13,8 +13,8 @@ import ./stamps { Stamp }
 import ./state { database, Digest, Origin, PageText, State }
 
 pub fn add_routes(edit router: http.Router<Text>) {
-  router.read("GET /cases/:case/pages/:stamp", show_history)
-  router.read("GET /cases/:case/pages/:stamp/versions/:version", show_version)
+  router.read("GET /cases/:case/pages/:stamp*", show_history)
+  router.read("GET /cases/:case/pages/:stamp*/versions/:version", show_version)
 }
 
 pub type HashedPage {
@@ -91,13 +91,24 @@ fn versions(state: State, viewer: Viewer, stamp: Stamp) -> List<VersionView> {
   views.sorted_by(view => view.version)
 }
 
+// A slash is one of a stamp's separators, and is sent as %2F.
+fn read_stamp(sent: WithSlashes) -> Stamp {
+  stamps.parse(sent.text) else fail error.with_field(error.not_found(), "stamp")
+}
+
 data History is Json { stamp: Stamp, in_force: Version?, versions: List<VersionView> }
 
-fn show_history(caller: SignedIn<Text>, request: Request, case: Str, stamp: Stamp) -> History {
+fn show_history(
+  caller: SignedIn<Text>,
+  request: Request,
+  case: Str,
+  stamp: WithSlashes,
+) -> History {
+  wanted = read_stamp(stamp)
   database.read(request, state => {
     viewer = access.viewer_for(state, caller, case)
-    in_force = record.version_in_force(state, viewer, stamp, record.latest_revision(state, viewer))
-    history = History { stamp, in_force, versions: versions(state, viewer, stamp) }
+    in_force = record.version_in_force(state, viewer, wanted, record.latest_revision(state, viewer))
+    history = History { stamp: wanted, in_force, versions: versions(state, viewer, wanted) }
     if history.versions.is_empty() { fail error.not_found() }
     history
   })
@@ -131,11 +142,12 @@ fn show_version(
   caller: SignedIn<Text>,
   request: Request,
   case: Str,
-  stamp: Stamp,
+  stamp: WithSlashes,
   version: Version,
 ) -> PageView {
+  page = Page { stamp: read_stamp(stamp), version }
   database.read(request, state => {
     viewer = access.viewer_for(state, caller, case)
-    error.found(open(state, viewer, Page { stamp, version }))
+    error.found(open(state, viewer, page))
   })
 }
