@@ -258,6 +258,12 @@ fn reject(
 }
 
 fn decide(edit state: State, tx: Tx, viewer: Viewer, id: Str, take verdict: Verdict) {
+  // The delivery's audit goes by this revision from now on.
+  claim if succeeds {
+    viewer.sees(state.decisions.row((viewer.case(), id))) is some(saved)
+      and saved.revision == record.revision_count(old state, viewer)
+  }
+
   case = viewer.case()
   if not state.deliveries.has((case, id)) { fail error.not_found() }
   if state.decisions.has((case, id)) {

@@ -135,6 +135,15 @@ fn create(caller: SignedIn<Text>, request: Request, case: Str, new: NewNote) -> 
 // The version may be left out only if there's just one. The one in force would be a guess, since it
 // may have changed after the author read the page.
 fn pin(state: State, viewer: Viewer, citation: NewCitation) -> Page {
+  claim if succeeds {
+    result == Page { stamp: citation.stamp, version: citation.version else 1 }
+  }
+
+  claim succeeds == match citation.version {
+    some(named) => named <= pages.saved_version_count(state, viewer, citation.stamp)
+    none => pages.saved_version_count(state, viewer, citation.stamp) == 1
+  }
+
   count = pages.version_count(state, viewer, citation.stamp)
   if citation.version is none and count > 1 {
     fail error.conflict("the page has {count} versions, so name one", code: "version_needed")

@@ -48,11 +48,19 @@ pub spec fn are_origins_right(state: State, viewer: Viewer) -> Bool {
   }
 }
 
+pub spec fn version_of(state: State, viewer: Viewer, page: HashedPage) -> Version? {
+  viewer.sees(state.origins.row((viewer.case(), page.stamp, page.digest)))?.version
+}
+
 // Returns the page's version, which is a new one unless this text has come under its stamp before.
 pub fn keep(edit state: State, viewer: Viewer, delivery: Str, page: HashedPage) -> Version {
   claim if are_origins_right(old state, viewer) {
     has_digest(state, viewer, Page { stamp: page.stamp, version: result }, page.digest)
   }
+
+  // The same text again gets the same version, or it would be taken for a conflict.
+  claim version_of(state, viewer, page) == result
+  claim if version_of(old state, viewer, page) is some(earlier) { result == earlier }
 
   claim every other: Viewer {
     if are_origins_right(old state, other) { are_origins_right(state, other) }
@@ -74,7 +82,13 @@ pub fn keep(edit state: State, viewer: Viewer, delivery: Str, page: HashedPage) 
   version
 }
 
+pub spec fn saved_version_count(state: State, viewer: Viewer, stamp: Stamp) -> Int {
+  state.origins.count_in(:under((viewer.case(), stamp)))
+}
+
 pub fn version_count(state: State, viewer: Viewer, stamp: Stamp) -> Int {
+  claim result == saved_version_count(state, viewer, stamp)
+
   state.origins.count_under((viewer.case(), stamp))
 }
 

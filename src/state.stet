@@ -90,6 +90,9 @@ pub fn State.role(self, case: Str, member: Str) -> Role? { @seats.get((case, mem
 
 pub fn State.team(self, viewer: Viewer) -> List<(Text, Role)> {
   claim every (member, role) in result { @role(viewer.case(), member) == role }
+  claim every member: Text {
+    if @role(viewer.case(), member) is some(role) { result.has((member, role)) }
+  }
 
   @seats.all().under(viewer.case()).to_list().map((((_, member), role)) => (member, role))
 }
