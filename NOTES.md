@@ -1,7 +1,11 @@
 # Notes
 
 ## Open questions
-None.
+- **Are `D.A. 12` and `DA-12` the same stamp?** For now they're in two series, as are `DOE_BWC_1` and `DOEBWC1`, so different texts under them aren't a conflict. Joining them would mean renumbering saved versions, and could merge series that really differ.
+- **Should a reissue's parts be added up?** For now one delivery has to bring half of the document. So one that comes in thirds is missed, and a short last part leaves its pages marked as changed or dropped. Adding them up would widen the settled meaning of "reissued".
+- **Should a note follow its page to the new stamp?** For now `new_stamp` says where the wording came, even if the attorney ruled against that page, and the note isn't reported when that page is later replaced. It could name the version, and be flagged again.
+- **Should a note be flagged if its page came only in a rejected delivery?** For now it isn't, until another text is in force under that stamp.
+- **Should sign-up be closed, or an account's storage be limited?** For now anyone who can reach the service can fill its memory or disk, by opening cases. One account filled 512 MB in a minute.
 
 ## Rules that must always hold
 1. Every page that a cover letter promises is counted exactly once: as received, declared withheld or missing. That holds however many copies came.
@@ -11,9 +15,10 @@ None.
 5. Two pages with the same stamp and different text always go to the attorney. Nobody and nothing else picks between them.
 6. Nobody outside a case's team sees or changes anything in it.
 7. An audit lists a stamp as delivered twice just when that delivery had more than one page with it.
+8. A case that's within its limits can be audited, and its notes can be opened.
 
 ## Other rules
-- Case, leading zeros and separators (space, `-`, `_`, `.`, `/`) don't tell stamps apart: `da 12` is shown as `DA-000012`.
+- Case, the number's leading zeros and the choice of separator (space, `-`, `_`, `.`, `/`) don't tell stamps apart: `da 12` and `DA12` are shown as `DA-000012`. Where a series is broken by a separator does, and so do its own zeros.
 - A stamp that ends in a letter, such as DA-12A, is refused. DA-12.1 is read as page 1 of the series DA-12.
 - Every series starts at 1, so if the lowest stamp is DA-101, then DA-1 to DA-100 are a gap to request.
 - For a conflict, any difference in text counts, even a space. The same text again isn't one.
@@ -25,7 +30,7 @@ None.
 - A decision is final. Its audit goes on comparing the delivery with the record as it was then, apart from `other_versions`.
 - Pending and rejected deliveries count for nothing in the case's ledger, but their pages can be opened and cited.
 - A citation has to name its version once a page has more than one.
-- An acceptance lists the notes on pages that it replaced, ruled against or reissued, and marks only those citations. A reissue needs no ruling, and the old stamps stay in force.
+- An acceptance lists the notes that cite a page which it reissued, or any version but the one that it chose for a new or disputed stamp, even one that was replaced earlier. It marks only those citations. A reissue needs no ruling, and the old stamps stay in force.
 - A document is reissued if at least half of its pages that have words come under new stamps with the same wording, apart from case, spacing and the page's own stamp. Wording that's under more than five stamps, in the record or in the delivery, is taken for boilerplate. So photographs and a one-page document that was also edited are missed, and two-page documents that share a cover are flagged.
 - That half has to come in one delivery. A page that isn't in it is still found if an accepted delivery put it in its place in the new numbering.
 - Where index entries overlap, a page belongs to the one that starts last. A page in no index is a document by itself.

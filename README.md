@@ -62,7 +62,7 @@ as "$ann" $doe/notes/$note | jq -c .pages
 | `POST`, `GET /notes` | Writes a note, or lists them. `?changed=true` keeps those on changed pages |
 | `GET /notes/:id` | A note, with the text that it cited |
 
-A list of cases or notes that goes on has a `next`, to pass as `?from=`. An error has a code in `error`, a `message` and often a `field`. Send an `Idempotency-Key` header to make a write to a case safe to retry.
+A list of cases or notes that goes on has a `next`, to pass as `?from=`. In a path, send a stamp's slash as `%2F`. An error has a code in `error`, a `message` and often a `field`. Send an `Idempotency-Key` header to make a write to a case safe to retry.
 
 An audit compares a delivery with the *record*, which is the deliveries that were accepted. `revision` counts those.
 
@@ -76,7 +76,7 @@ An audit compares a delivery with the *record*, which is the deliveries that wer
 
 `delivered_twice` has each stamp that's on two or more of the delivery's pages, whatever their texts are and whether or not it was promised. It counts a stamp once, however many copies came.
 
-A document is *reissued* if at least half of its pages that have words come under new stamps with the same wording, apart from case, spacing and the page's own stamp. A page isn't matched if a fresh scan, an added legend or a leftover old stamp changes its words, so an empty `reissues` doesn't show that nothing was reissued.
+A document is *reissued* if at least half of its pages that have words come under new stamps with the same wording, apart from case, spacing and the page's own stamp. A page isn't matched if a fresh scan, an added legend or a leftover old stamp changes its words, and the half has to come in one delivery, so an empty `reissues` doesn't show that nothing was reissued.
 
 A range to request is `withheld`, `missing` (promised), `indexed` (only an index lists it) or a `gap` (skipped without a word).
 
@@ -89,12 +89,12 @@ These are also checked on every write.
 - Each new revision takes the next number, and nothing is put in force or marked as reissued under an earlier one.
 
 ### Proved for every input
-- **Uploads.** A delivery is saved with its letter and index as they were sent, and with as many copies of each stamp as came. Each page is saved as a version whose text has its SHA-256, so different texts under a stamp get different versions. That the same text gets the same version again is only tested.
+- **Uploads.** A delivery is saved with its letter and index as they were sent, and with as many copies of each stamp as came. Each page is saved as a version whose text has its SHA-256, so different texts under a stamp get different versions. A text that's already saved under its stamp gets the version that it had.
 - **Ledgers.** An audit's ledger counts each page that the saved delivery promised exactly once, as received, withheld or missing, whichever is right, and counts no other. Each `count` is the number of pages in its ranges. The case's ledger does the same for all the accepted deliveries, and no others.
 - **The list to request.** It has each page that the accepted deliveries promised, withheld, indexed or skipped and didn't bring, once, in order, and with the right reason. It has no other page. An acceptance's list includes the delivery that's being accepted. It's worked out just before the write, which is refused if the revision has moved.
 - **Overlaps.** A stamp is in `delivered_twice` just when more than one of the delivery's pages has it. The same goes for `promised_twice` and its letter's ranges, and for `indexed_twice` and its index entries.
 - **Conflicts.** An audit lists a stamp just when it has two versions, in the delivery or against the one in force, and shows each of them. A delivery's rulings pass just when there's one for each such stamp and no other, each for a version that's in force or in the delivery. The acceptance then leaves the ruling in force under each of those stamps, and the delivery's version under its others, and changes no other stamp. No other code can put a version in force.
-- **Notes.** A note opens with the saved text of each version that it cites. A citation has `replaced_by` just when another version is in force, and it names that one. It has `reissued` just when an accepted reissue moved or dropped that version, with the `new_stamp` that such a reissue gave. A note is `changed` just when one of its citations is marked. Saving the citations that were sent, showing the latest of several reissues, and the list of notes are only tested.
+- **Notes.** A note opens with the saved text of each version that it cites. A citation has `replaced_by` just when another version is in force, and it names that one. It has `reissued` just when an accepted reissue moved or dropped that version, with the `new_stamp` that such a reissue gave. A note is `changed` just when one of its citations is marked. A citation is taken just when it names a version that the stamp has reached, or names none and there's only one, and it's given that version. Putting every citation in the saved note, showing the latest of several reissues, and the list of notes are only tested.
 - **Affected notes.** Given the versions that an acceptance chose, which include every ruling, and the pages that it reissued, its report has just the notes that cite a displaced or reissued page. That it chooses no other versions but those of new stamps is only tested.
 - **Outsiders.** A case's title, team, deliveries, pages and notes are only opened for a member of its team. That an outsider learns nothing from an id, a count or a refusal is only tested.
 
@@ -108,4 +108,4 @@ Reading stamps, an audit's other findings and `other_versions`, finding reissues
 
 One test compares the service with a plain model, on generated deliveries that are accepted, rejected or left waiting, and on notes that cite several pages. After each step it checks every audit, the ledger, the list to request, every page and every note. Where several new pages have an old one's wording, it lets a reissue name any of them.
 
-The limits in NOTES.md are checked at run time.
+The limits in NOTES.md are checked at run time. The scripts in test/ and slow/ fill cases up to the limits on deliveries and reissues, and check that they can still be used. A note looks through all of its case's reissues, so at that limit it takes a second or two.

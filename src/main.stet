@@ -16,6 +16,8 @@
 // - Someone outside the team changes a case: `State.rules`.
 // - A page that came twice isn't reported, or one that didn't is: the claims in deliveries.stet
 //   and findings.stet.
+// - A case grows until it can't be audited, or its notes can't be opened: the quotas in
+//   deliveries.stet and decisions.stet, which the scripts in test/ and slow/ try.
 
 import cores
 import settings
