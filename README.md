@@ -108,4 +108,4 @@ Reading stamps, an audit's other findings and `other_versions`, finding reissues
 
 One test compares the service with a plain model, on generated deliveries that are accepted, rejected or left waiting, and on notes that cite several pages. After each step it checks every audit, the ledger, the list to request, every page and every note. Where several new pages have an old one's wording, it lets a reissue name any of them.
 
-The limits in NOTES.md are checked at run time. The scripts in test/ and slow/ fill cases up to the limits on deliveries and reissues, and check that they can still be used. A note looks through all of its case's reissues, so at that limit it takes a second or two.
+The limits in NOTES.md are checked at run time. The scripts in test/ and slow/ fill cases up to the limits on entries, titles and reissues, and check that they can still be used. A note looks through all of its case's reissues, so at that limit it takes a second or two.
