@@ -1,11 +1,8 @@
 # Notes
 
 ## Open questions
-- **Are `D.A. 12` and `DA-12` the same stamp?** For now they're in two series, as are `DOE_BWC_1` and `DOEBWC1`, so different texts under them aren't a conflict. Joining them would mean renumbering saved versions, and could merge series that really differ.
 - **Should a reissue's parts be added up?** For now one delivery has to bring half of the document. So one that comes in thirds is missed, and a short last part leaves its pages marked as changed or dropped. Adding them up would widen the settled meaning of "reissued".
 - **Should a note follow its page to the new stamp?** For now `new_stamp` says where the wording came, even if the attorney ruled against that page, and the note isn't reported when that page is later replaced. It could name the version, and be flagged again.
-- **Should a note be flagged if its page came only in a rejected delivery?** For now it isn't, until another text is in force under that stamp.
-- **Should sign-up be closed, or an account's storage be limited?** For now anyone who can reach the service can fill its memory or disk, by opening cases. One account filled 512 MB in a minute.
 
 ## Rules that must always hold
 1. Every page that a cover letter promises is counted exactly once: as received, declared withheld or missing. That holds however many copies came.
@@ -28,7 +25,7 @@
 - A ruling picks the version in force or one in the delivery. An old text that's sent again after it was replaced needs a new ruling.
 - An acceptance is refused if another delivery was accepted since the audit that it names.
 - A decision is final. Its audit goes on comparing the delivery with the record as it was then, apart from `other_versions`.
-- Pending and rejected deliveries count for nothing in the case's ledger, but their pages can be opened and cited.
+- Pending and rejected deliveries count for nothing in the case's ledger, but their pages can be opened and cited. Rejecting a delivery flags no note.
 - A citation has to name its version once a page has more than one.
 - An acceptance lists the notes that cite a page which it reissued, or any version but the one that it chose for a new or disputed stamp, even one that was replaced earlier. It marks only those citations. A reissue needs no ruling, and the old stamps stay in force.
 - A document is reissued if at least half of its pages that have words come under new stamps with the same wording, apart from case, spacing and the page's own stamp. Wording that's under more than five stamps, in the record or in the delivery, is taken for boilerplate. So photographs and a one-page document that was also edited are missed, and two-page documents that share a cover are flagged.

@@ -171,3 +171,18 @@ test "a repeat that wasn't promised is reported, even after a rejection and a re
     }
   })
 }
+
+test "a stamp whose series is broken differently isn't a conflict, and shows as a stray page" {
+  with_server(() => {
+    team = open_case()
+    _ = team.admit(parcel(12, ["blue car"]), 0)
+    body = json.encode(parcel(12, ["red car"])).replace(`"stamp":"DA-000012"`, `"stamp":"D.A. 12"`)
+    id = team.paralegal.post("{team.case}/deliveries", body).text_at("id")
+
+    reply = team.get("deliveries/{id}")
+    expect reply.int_at("conflicts.size") == 0
+    expect tally_at(reply, "ledger.missing") == one_page(12)
+    expect tally_at(reply, "findings.delivered_not_promised").ranges == [range(12, 12, "D-A")]
+    expect tally_at(reply, "findings.gaps").ranges.has(range(1, 11, "D-A"))
+  })
+}

@@ -139,3 +139,13 @@ test "the second half of a reissue doesn't say that the first half was dropped" 
       == `{"stamp":"DA-000001","version":1,"reissued":"renumbered","new_stamp":"DA-000020"}`
   })
 }
+
+test "rejecting a delivery flags no note" {
+  with_server(() => {
+    team = open_case()
+    id = team.upload(parcel(1, ["blue car"]))
+    note = team.note(`[{"stamp":"DA-1"}]`).text_at("id")
+    expect team.reject(id).status() == 200
+    expect team.get("notes/{note}").json_at("note.changed") == "false"
+  })
+}
