@@ -1,0 +1,128 @@
+// What notes say once their pages are renumbered.
+import json
+import tasks
+import server/scenarios { Reply, kill, start }
+import ./scenes { Team, open_case, parcel, with_server }
+
+with scenarios
+
+// DA-1 has come as "The car was blue.", and one note cites it. Returns the note's id too.
+fn case_with_note() -> (Team, Text) {
+  team = open_case()
+  _ = team.admit(parcel(1, ["The car was blue."]), 0)
+  note = team.note(`[{"stamp":"DA-1"}]`).text_at("id")
+  (team, note)
+}
+
+// The JSON of a citation of version 1 of a page that was renumbered.
+fn renumbered(from: Int, to: Int, replaced_by: Int? = none) -> Text {
+  var cited = json.object().put("stamp", "DA-{from.zero_pad(6)}").put("version", 1)
+  cited = cited.put("reissued", "renumbered").put("new_stamp", "DA-{to.zero_pad(6)}")
+  if replaced_by is some(version) { cited = cited.put("new_stamp_replaced_by", version) }
+  cited.finish()
+}
+
+fn expect_listed(report: Reply, citation: Str) {
+  expect report.int_at("affected_notes.size") == 1
+  expect report.json_at("affected_notes.0.cites") == "[{citation}]"
+}
+
+fn expect_shown(team: Team, note: Str, citation: Str) {
+  expect team.get("notes/{note}").json_at("note.cites") == "[{citation}]"
+  expect team.get("notes?changed=true").json_at("notes.0.cites") == "[{citation}]"
+}
+
+test "a note says that its new stamp has other wording, for as long as that's in force" {
+  with_server(() => {
+    (team, note) = case_with_note()
+    expect_listed(team.admit(parcel(11, ["The car was blue."]), 1), renumbered(1, 11))
+
+    replaced = renumbered(1, 11, replaced_by: 2)
+    expect_listed(team.admit(parcel(11, ["The car was red."]), 2, `{"DA-11":2}`), replaced)
+    expect_shown(team, note, replaced)
+    kill()
+    start([])
+    expect_shown(team, note, replaced)
+    expect team.get("notes/{note}").text_at("pages.0.text") == "The car was blue."
+
+    report = team.admit(parcel(11, ["THE CAR WAS BLUE."]), 3, `{"DA-11":3}`)
+    expect report.int_at("affected_notes.size") == 0
+    expect_shown(team, note, renumbered(1, 11))
+  })
+}
+
+test "a ruling that keeps the cited wording under the new stamp lists no note" {
+  with_server(() => {
+    (team, note) = case_with_note()
+    _ = team.admit(parcel(11, ["The car was blue."]), 1)
+    report = team.admit(parcel(11, ["The car was red."]), 2, `{"DA-11":1}`)
+    expect report.int_at("affected_notes.size") == 0
+    expect_shown(team, note, renumbered(1, 11))
+  })
+}
+
+test "a note says so if the attorney rules against its reissued page" {
+  with_server(() => {
+    (team, note) = case_with_note()
+    _ = team.admit(parcel(11, ["Lab report"]), 1)
+    ruling = each(1, 2)
+    cited = renumbered(1, 11, replaced_by: if ruling == 1 { 1 } else { none })
+    expect_listed(team.admit(parcel(11, ["The car was blue."]), 2, "\{\"DA-11\":{ruling}}"), cited)
+    expect_shown(team, note, cited)
+  })
+}
+
+test "a ruling that keeps other wording under the new stamp lists the note again" {
+  with_server(() => {
+    (team, _) = case_with_note()
+    _ = team.admit(parcel(11, ["The car was blue."]), 1)
+    _ = team.admit(parcel(11, ["The car was red."]), 2, `{"DA-11":2}`)
+    replaced = renumbered(1, 11, replaced_by: 2)
+    expect_listed(team.admit(parcel(11, ["The car was green."]), 3, `{"DA-11":2}`), replaced)
+
+    // The same text again needs no ruling.
+    expect team.admit(parcel(11, ["The car was red."]), 4).int_at("affected_notes.size") == 0
+    expect team.note(`[{"stamp":"DA-1"}]`).json_at("cites.0") == replaced
+  })
+}
+
+test "after several reissues, only a ruling on the latest new stamp lists a note" {
+  with_server(() => {
+    (team, note) = case_with_note()
+    _ = team.admit(parcel(11, ["The car was blue."]), 1)
+    _ = team.admit(parcel(21, ["The car was blue."]), 2)
+    report = team.admit(parcel(11, ["The car was red."]), 3, `{"DA-11":2}`)
+    expect report.int_at("affected_notes.size") == 0
+    expect_shown(team, note, renumbered(1, 21))
+
+    last = team.admit(parcel(21, ["The car was green."]), 4, `{"DA-21":2}`)
+    expect_listed(last, renumbered(1, 21, replaced_by: 2))
+  })
+}
+
+test "spacing and each page's own stamp aren't other wording" {
+  with_server(() => {
+    team = open_case()
+    _ = team.admit(parcel(1, ["blue car DA-000001"]), 0)
+    note = team.note(`[{"stamp":"DA-1"}]`).text_at("id")
+    _ = team.admit(parcel(11, ["blue car"]), 1)
+    report = team.admit(parcel(11, ["DA-000011\nblue   car"]), 2, `{"DA-11":2}`)
+    expect report.int_at("affected_notes.size") == 0
+    expect_shown(team, note, renumbered(1, 11))
+  })
+}
+
+test "a note that's written during a ruling on its new stamp is flagged to one of the two" {
+  with_server(() => {
+    team = open_case()
+    _ = team.admit(parcel(1, ["blue car"]), 0)
+    _ = team.admit(parcel(11, ["blue car"]), 1)
+    id = team.upload(parcel(11, ["red car"]))
+    replies = simulate(only: [], () => tasks.map_index(2, i => {
+      if i == 0 { team.accept(id, 2, `{"DA-11":2}`) } else { team.note(`[{"stamp":"DA-1"}]`) }
+    }))
+
+    expect (replies[0].int_at("affected_notes.size") == 1)
+      != (replies[1].json_at("cites.0") == renumbered(1, 11, replaced_by: 2))
+  })
+}
