@@ -10,7 +10,8 @@ import server/scenarios {
 import server/two_worlds
 
 import ./manifests { Withholding }
-import ./model { Step }
+import ./model { Choice, Leaf, Pick, Run, Step, Wording }
+import ./model_counts { Small }
 import ./samples { range }
 import ./scenes { Parcel, Team, open_case, parcel, sign_up, with_server }
 
@@ -66,6 +67,35 @@ type Steps = List<Step> where it.size <= 8
 test "the service agrees with a plain model" (steps: Steps) with scenarios {
   set_time_limit(5m)
   with_server(() => model.compare(open_case(), steps))
+}
+
+// Some of a reissue's pages. One with no wording of its own copies the old page with its number.
+data Part { pages: List<(Small, Wording?)> where 1 <= it.size <= 2, choice: Choice, ruling: Pick }
+type Parts = List<Part> where it.size <= 8
+
+// The steps above seldom reissue a page and then rule on it. Here DA is reissued as PD.
+test "the service agrees with the model on a document that's reissued" (parts: Parts)
+    with scenarios {
+  set_time_limit(5m)
+  original = Step {
+    promised: [],
+    withheld: [],
+    indexed: [Run { series: :da, one_end: 1, other_end: 4 }],
+    leaves: List.filled_by(4, i => Leaf { series: :da, number: i + 1, wording: :blue }),
+    cites: [0, 1, 2, 3],
+    choice: :accept_newest,
+    ruling: 0,
+  }
+
+  steps = parts.map(part => {
+    leaves = part.pages.map(((number, wording)) => {
+      Leaf { series: :pd, number, wording: wording else Wording.copied(number, false) }
+    })
+
+    Step { ..original, indexed: [], leaves, cites: [], choice: part.choice, ruling: part.ruling }
+  })
+
+  with_server(() => model.compare(open_case(), [original] + steps))
 }
 
 // Uploads and accepts a replacement, under idempotency keys. Returns whether both were

@@ -186,17 +186,30 @@ data Cited is Json {
   replaced_by: Int? = none,
   reissued: Text? = none,
   new_stamp: Stamp? = none,
+  new_stamp_replaced_by: Int? = none,
 }
 
 data Marked is Json { id: Text, changed: Bool, cites: List<Cited> }
+
+// The version that's in force under the stamp, if it isn't worded like this sheet.
+fn Model.other_wording(self, sheet: Sheet, stamp: Stamp) -> Int? {
+  version = try @record.in_force.get(stamp)
+  text = @sheets_under(stamp)[version - 1].text
+  if text.lower_ascii() == sheet.text.lower_ascii() { none } else { version }
+}
+
+fn latest_move(moves: [Moved], sheet: Sheet) -> Moved? {
+  moves.last_where(move => move.sheet == sheet and move.to != sheet.stamp)
+}
 
 fn Model.mark(self, note: Written, in_force: Map<Stamp, Int>, moves: [Moved]) -> Marked {
   cites = note.cites.map(sheet => {
     var cited = Cited { stamp: sheet.stamp, version: @version(sheet) }
     if in_force.get(sheet.stamp) != cited.version { cited.replaced_by = in_force.get(sheet.stamp) }
-    if moves.last_where(move => move.sheet == sheet and move.to != sheet.stamp) is some(latest) {
+    if latest_move(moves, sheet) is some(latest) {
       cited.reissued = if latest.to is none { "changed_or_dropped" } else { "renumbered" }
       cited.new_stamp = latest.to
+      if latest.to is some(stamp) { cited.new_stamp_replaced_by = @other_wording(sheet, stamp) }
     }
 
     cited
@@ -292,8 +305,14 @@ fn Model.accept(edit self, team: Team, at: Int, pick: Pick) {
   @record.sent.push(upload.parcel)
   @moves += moves
   check_requests(report, @record.sent)
+
+  // It's also about each page whose new stamp was ruled on, and is left with other wording.
+  overruled = @sheets.filter_map(sheet => latest_move(@moves, sheet)).filter(move => {
+    move.to is some(stamp) and rulings.has(stamp) and @other_wording(move.sheet, stamp) is not none
+  })
+
   expect notes_at(report, "affected_notes")
-    == @notes.map(note => @mark(note, chosen, moves)).filter(note => note.changed)
+    == @notes.map(note => @mark(note, chosen, moves + overruled)).filter(note => note.changed)
 }
 
 fn Model.reject(edit self, team: Team, at: Int) {

@@ -1,8 +1,10 @@
 // What notes say once their pages are renumbered.
-import json
+import json { Json }
 import tasks
 import server/scenarios { Reply, kill, start }
-import ./scenes { Team, open_case, parcel, with_server }
+import ./samples { stamp }
+import ./scenes { Parcel, Sheet, Team, open_case, parcel, with_server }
+import ./stamps { Stamp }
 
 with scenarios
 
@@ -124,5 +126,64 @@ test "a note that's written during a ruling on its new stamp is flagged to one o
 
     expect (replies[0].int_at("affected_notes.size") == 1)
       != (replies[1].json_at("cites.0") == renumbered(1, 11, replaced_by: 2))
+  })
+}
+
+// With so few stamps and texts, most deliveries are a reissue, a conflict or both.
+table Saying | text: Str {
+  blue       | "blue car"
+  loud_blue  | "BLUE CAR"
+  red        | "red car"
+}
+
+type Slot = Int where 1 <= it <= 3
+data Round { pages: List<(Slot, Saying)> where 1 <= it.size <= 2, keeps_old: Bool }
+type Rounds = List<Round> where it.size <= 8
+
+data Conflict is Json { stamp: Stamp, in_force: Int?, offered: List<Int> }
+data Cited { new_stamp: Stamp?, new_stamp_replaced_by: Int? }
+data Marked is Json { id: Text, cites: List<Cited> }
+
+// Follows each note to its new stamp, as a reader would, and returns those that lead to other
+// wording. Just those have to say so.
+fn misleading_notes(team: Team) -> List<Marked> {
+  json.decode<List<Marked>>(team.get("notes").json_at("notes")).filter(note => {
+    new_stamp = note.cites[0].new_stamp else return false
+    version = team.get("pages/{new_stamp}").int_at("in_force")
+    found = team.get("pages/{new_stamp}/versions/{version}").text_at("text")
+    differs =
+      found.lower_ascii() != team.get("notes/{note.id}").text_at("pages.0.text").lower_ascii()
+    expect note.cites[0].new_stamp_replaced_by == if differs { version } else { none }
+    differs
+  })
+}
+
+test "no note leads to other wording without saying so, or without being listed" (rounds: Rounds) {
+  set_time_limit(5m)
+  with_server(() => {
+    team = open_case()
+    var cited = List<Sheet>(), misleading = List<Marked>()
+    for revision, round in rounds {
+      pages = round.pages.map(((slot, saying)) => Sheet { stamp: stamp(slot), text: saying.text })
+      id = team.upload(Parcel { pages })
+      for sheet in pages {
+        if cited.has(sheet) { continue }
+        cited.push(sheet)
+        version = cited.count(other => other.stamp == sheet.stamp)
+        expect team.note("[\{\"stamp\":\"{sheet.stamp}\",\"version\":{version}}]").status() == 201
+      }
+
+      conflicts = json.decode<List<Conflict>>(team.get("deliveries/{id}").json_at("conflicts"))
+      rulings = Map.of(conflicts, conflict => match conflict.in_force {
+        some(version) if round.keeps_old => (conflict.stamp, version)
+        else => (conflict.stamp, conflict.offered[0])
+      })
+
+      report = team.accept(id, revision, json.encode(rulings))
+      listed = json.decode<List<Marked>>(report.json_at("affected_notes"))
+      now = misleading_notes(team)
+      for note in now { expect misleading.has(note) or listed.has(note) }
+      misleading = now
+    }
   })
 }
