@@ -2,7 +2,6 @@
 
 ## Open questions
 - **Should a reissue's parts be added up?** For now one delivery has to bring half of the document. So one that comes in thirds is missed, and a short last part leaves its pages marked as changed or dropped. Adding them up would widen the settled meaning of "reissued".
-- **Should a note follow its page to the new stamp?** For now `new_stamp` says where the wording came, even if the attorney ruled against that page, and the note isn't reported when that page is later replaced. It could name the version, and be flagged again.
 
 ## Rules that must always hold
 1. Every page that a cover letter promises is counted exactly once: as received, declared withheld or missing. That holds however many copies came.
@@ -13,6 +12,7 @@
 6. Nobody outside a case's team sees or changes anything in it.
 7. An audit lists a stamp as delivered twice just when that delivery had more than one page with it.
 8. A case that's within its limits can be audited, and its notes can be opened.
+9. A note never names a new stamp whose text in force has other wording without saying so, and the acceptance that brings this about lists the note.
 
 ## Other rules
 - Case, the number's leading zeros and the choice of separator (space, `-`, `_`, `.`, `/`) don't tell stamps apart: `da 12` and `DA12` are shown as `DA-000012`. Where a series is broken by a separator does, and so do its own zeros.
@@ -27,7 +27,7 @@
 - A decision is final. Its audit goes on comparing the delivery with the record as it was then, apart from `other_versions`.
 - Pending and rejected deliveries count for nothing in the case's ledger, but their pages can be opened and cited. Rejecting a delivery flags no note.
 - A citation has to name its version once a page has more than one.
-- An acceptance lists the notes that cite a page which it reissued, or any version but the one that it chose for a new or disputed stamp, even one that was replaced earlier. It marks only those citations. A reissue needs no ruling, and the old stamps stay in force.
+- An acceptance lists the notes that cite a page which it reissued, or any version but the one that it chose for a new or disputed stamp, even one that was replaced earlier. It also lists a note if it rules on a citation's `new_stamp` and leaves other wording in force there, even wording that was in force before. It marks only those citations. A reissue needs no ruling, and the old stamps stay in force.
 - A document is reissued if at least half of its pages that have words come under new stamps with the same wording, apart from case, spacing and the page's own stamp. Wording that's under more than five stamps, in the record or in the delivery, is taken for boilerplate. So photographs and a one-page document that was also edited are missed, and two-page documents that share a cover are flagged.
 - That half has to come in one delivery. A page that isn't in it is still found if an accepted delivery put it in its place in the new numbering.
 - Where index entries overlap, a page belongs to the one that starts last. A page in no index is a document by itself.

@@ -80,6 +80,8 @@ An audit compares a delivery with the *record*, which is the deliveries that wer
 
 A document is *reissued* if at least half of its pages that have words come under new stamps with the same wording, apart from case, spacing and the page's own stamp. A page isn't matched if a fresh scan, an added legend or a leftover old stamp changes its words, and the half has to come in one delivery, so an empty `reissues` doesn't show that nothing was reissued.
 
+A note's citation has `replaced_by` if another version is in force under its stamp. If its document was reissued, it has `reissued`, which is `renumbered` or `changed_or_dropped`. A renumbered page has the `new_stamp` from its latest reissue, and `new_stamp_replaced_by` if the version in force there has other wording, compared as for a reissue. That's the version to open.
+
 A range to request is `withheld`, `missing` (promised), `indexed` (only an index lists it) or a `gap` (skipped without a word).
 
 ## What's proved, and what's tested
@@ -96,18 +98,19 @@ These are also checked on every write.
 - **The list to request.** It has each page that the accepted deliveries promised, withheld, indexed or skipped and didn't bring, once, in order, and with the right reason. It has no other page. An acceptance's list includes the delivery that's being accepted. It's worked out just before the write, which is refused if the revision has moved.
 - **Overlaps.** A stamp is in `delivered_twice` just when more than one of the delivery's pages has it. The same goes for `promised_twice` and its letter's ranges, and for `indexed_twice` and its index entries.
 - **Conflicts.** An audit lists a stamp just when it has two versions, in the delivery or against the one in force, and shows each of them. A delivery's rulings pass just when there's one for each such stamp and no other, each for a version that's in force or in the delivery. The acceptance then leaves the ruling in force under each of those stamps, and the delivery's version under its others, and changes no other stamp. No other code can put a version in force.
-- **Notes.** A note opens with the saved text of each version that it cites. A citation has `replaced_by` just when another version is in force, and it names that one. It has `reissued` just when an accepted reissue moved or dropped that version, with the `new_stamp` that such a reissue gave. A note is `changed` just when one of its citations is marked. A citation is taken just when it names a version that the stamp has reached, or names none and there's only one, and it's given that version. Putting every citation in the saved note, showing the latest of several reissues, and the list of notes are only tested.
-- **Affected notes.** Given the versions that an acceptance chose, which include every ruling, and the pages that it reissued, its report has just the notes that cite a displaced or reissued page. That it chooses no other versions but those of new stamps is only tested.
+- **Notes.** A note opens with the saved text of each version that it cites. A citation has `replaced_by` just when another version is in force, and it names that one. It has `reissued` just when an accepted reissue moved or dropped that version, with the `new_stamp` that such a reissue gave. It has `new_stamp_replaced_by` just when the version in force under that stamp has other wording, and it names that one. A note is `changed` just when one of its citations is marked. A citation is taken just when it names a version that the stamp has reached, or names none and there's only one, and it's given that version. Putting every citation in the saved note, showing the latest of several reissues, and the list of notes are only tested.
+- **Affected notes.** Given the versions that an acceptance chose, which include every ruling, and the pages that it reissued, its report has just the notes that cite a displaced or reissued page. Given the versions that it leaves in force, it also has those that cite a page whose latest new stamp is ruled on and left with other wording, and each `new_stamp` in it is marked by the wording in force. That it chooses no other versions but those of new stamps, and reports no other earlier move, is only tested.
 - **Outsiders.** A case's title, team, deliveries, pages and notes are only opened for a member of its team. That an outsider learns nothing from an id, a count or a refusal is only tested.
 
 ### Where the proofs stop
 - They trust sign-in, the store and SHA-256.
+- Wording is compared by the fingerprint that was saved with each page. Working that out from the text is only tested.
 - Those for every input are about the functions that the routes call, and about calls that return. Reading a request, passing it to those functions and writing the reply are only tested, and so is that a valid request is served.
 - Some rest on two facts about the saved data: that no row is ahead of its case's latest revision, and that each digest leads to its own text. It's proved that a new store has both and that every route keeps them. Nothing checks them in files that were saved before these proofs were.
 
 ### Only tested
 Reading stamps, an audit's other findings and `other_versions`, finding reissues, joining neighboring ranges, and surviving races, crashes and disk faults.
 
-One test compares the service with a plain model, on generated deliveries that are accepted, rejected or left waiting, and on notes that cite several pages. After each step it checks every audit, the ledger, the list to request, every page and every note. Where several new pages have an old one's wording, it lets a reissue name any of them.
+Two tests compare the service with a plain model, on generated deliveries that are accepted, rejected or left waiting, and on notes that cite several pages. After each step they check every audit, the ledger, the list to request, every page and every note. Where several new pages have an old one's wording, they let a reissue name any of them.
 
-The limits in NOTES.md are checked at run time. The scripts in test/ and slow/ fill cases up to the limits on entries, titles and reissues, and check that they can still be used. A note looks through all of its case's reissues, so at that limit it takes a second or two.
+The limits in NOTES.md are checked at run time. The scripts in test/ and slow/ fill cases up to the limits on entries, titles, reissues, notes and a page's size, and check that they can still be used. A note looks through all of its case's reissues, and so does an acceptance with a ruling, so at that limit they take a few seconds.

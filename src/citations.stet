@@ -8,6 +8,9 @@ import ./stamps { Stamp }
 // The new stamp of each page of a reissued document, or none if it was changed or left out.
 pub type Moves = Map<Page, Stamp?>
 
+// The version that's in force under each page's new stamp, if it has other wording than the page.
+pub type Rewordings = Map<Page, Version>
+
 pub type Reissued = renumbered | changed_or_dropped
 
 pub data Citation is Json {
@@ -16,12 +19,19 @@ pub data Citation is Json {
   replaced_by: Version? = none,  // another version that's in force under the stamp
   reissued: Reissued? = none,
   new_stamp: Stamp? = none,
+  new_stamp_replaced_by: Version? = none,
 }
 
 pub fn Citation.is_changed(self) -> Bool { @replaced_by is not none or @reissued is not none }
 
 // The citation is of this page, and says just what has become of it.
-spec fn Citation.describes(self, page: Page, in_force: Versions, moves: Moves) -> Bool {
+spec fn Citation.describes(
+  self,
+  page: Page,
+  in_force: Versions,
+  moves: Moves,
+  rewordings: Rewordings,
+) -> Bool {
   is_displaced = in_force.get(page.stamp) is some(version) and version != page.version
   @stamp == page.stamp
     and @version == page.version
@@ -31,6 +41,7 @@ spec fn Citation.describes(self, page: Page, in_force: Versions, moves: Moves) -
       some(none) => @reissued == Reissued.changed_or_dropped and @new_stamp is none
       some(some(stamp)) => @reissued == Reissued.renumbered and @new_stamp == stamp
     }
+    and @new_stamp_replaced_by == (if @new_stamp is none { none } else { rewordings.get(page) })
 }
 
 pub spec fn is_review(
@@ -38,9 +49,11 @@ pub spec fn is_review(
   cited: [Page],
   in_force: Versions,
   moves: Moves,
+  rewordings: Rewordings,
 ) -> Bool {
-  citations.size == cited.size
-    and every i in 0..cited.size { citations[i].describes(cited[i], in_force, moves) }
+  citations.size == cited.size and every i in 0..cited.size {
+    citations[i].describes(cited[i], in_force, moves, rewordings)
+  }
 }
 
 // Another text is in force under the page's stamp, or the page was reissued.
@@ -48,8 +61,13 @@ pub spec fn has_changed(page: Page, in_force: Versions, moves: Moves) -> Bool {
   (in_force.get(page.stamp) is some(version) and version != page.version) or moves.has(page)
 }
 
-pub fn review(cited: [Page], in_force: Versions, moves: Moves) -> List<Citation> {
-  claim is_review(result, cited, in_force, moves)
+pub fn review(
+  cited: [Page],
+  in_force: Versions,
+  moves: Moves,
+  rewordings: Rewordings,
+) -> List<Citation> {
+  claim is_review(result, cited, in_force, moves, rewordings)
 
   // A citation is never moved to another version.
   claim result.size == cited.size
@@ -61,15 +79,16 @@ pub fn review(cited: [Page], in_force: Versions, moves: Moves) -> List<Citation>
   claim result.any(citation => citation.is_changed())
     == any page in cited { has_changed(page, in_force, moves) }
 
-  cited.map(page => review_page(page, in_force, moves))
+  cited.map(page => review_page(page, in_force, moves, rewordings))
 }
 
-fn review_page(page: Page, in_force: Versions, moves: Moves) -> Citation {
+fn review_page(page: Page, in_force: Versions, moves: Moves, rewordings: Rewordings) -> Citation {
   var citation = Citation { stamp: page.stamp, version: page.version }
   if in_force.get(page.stamp) != page.version { citation.replaced_by = in_force.get(page.stamp) }
   if moves.get(page) is some(new_stamp) {
     citation.reissued = if new_stamp is none { :changed_or_dropped } else { :renumbered }
     citation.new_stamp = new_stamp
+    if new_stamp is not none { citation.new_stamp_replaced_by = rewordings.get(page) }
   }
 
   citation

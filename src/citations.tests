@@ -5,7 +5,9 @@ fn page(number: Int, version: Version = 1) -> Page { Page { stamp: stamp(number)
 test "each citation is marked by its own page and version" {
   in_force = Map.of([page(1), page(2, 3)], current => (current.stamp, current.version))
   moves = by_page([Move { from: page(2), to: stamp(9) }, Move { from: page(3), to: none }])
-  expect review([page(3), page(1), page(2, 3), page(2), page(3, 2)], in_force, moves) == [
+  rewordings = Map.of([page(2)], moved => (moved, Version(4)))
+  cited = [page(3), page(1), page(2, 3), page(2), page(3, 2)]
+  expect review(cited, in_force, moves, rewordings) == [
     Citation { stamp: stamp(3), version: 1, reissued: :changed_or_dropped },
     Citation { stamp: stamp(1), version: 1 },
     Citation { stamp: stamp(2), version: 3 },
@@ -15,6 +17,7 @@ test "each citation is marked by its own page and version" {
       replaced_by: 3,
       reissued: :renumbered,
       new_stamp: stamp(9),
+      new_stamp_replaced_by: 4,
     },
     Citation { stamp: stamp(3), version: 2 },
   ]

@@ -14,6 +14,7 @@ import ./manifests { Label, Manifest, Page }
 import ./notes { NoteView }
 import ./record
 import ./reissues { Move }
+import ./renumbering { Marks }
 import ./requests { Wanted }
 import ./stamps { Stamp }
 import ./state { database, Decision, State, Verdict }
@@ -60,6 +61,15 @@ fn look_ahead(state: State, viewer: Viewer, id: Str) -> Outlook {
   Outlook { revision, to_request: requests.to_request(coverage), moves, has_room }
 }
 
+fn foresee_marks(state: State, viewer: Viewer, id: Str, rulings: Versions, own: [Move]) -> Marks {
+  pages = record.manifest(state, viewer, id).pages()
+  standing = record.standing(state, viewer, pages, record.latest_revision(state, viewer))
+
+  // The change refuses bad rulings, after its other checks.
+  settled = conflicts.settle(pages, standing, rulings) catch _ { return Marks {} }
+  renumbering.marks(state, viewer, citations.by_page(own), Set.of(rulings.keys()), settled)
+}
+
 fn accept(
   caller: SignedIn<Text>,
   request: Request,
@@ -67,8 +77,12 @@ fn accept(
   id: Str,
   sent: Acceptance,
 ) -> Response {
-  outlook =
-    database.read(request, state => look_ahead(state, access.viewer_for(state, caller, case), id))
+  (outlook, marks) = database.read(request, state => {
+    viewer = access.viewer_for(state, caller, case)
+    ahead = look_ahead(state, viewer, id)
+    marked = foresee_marks(state, viewer, id, sent.rulings, ahead.moves)
+    (ahead, marked)
+  })
 
   database.write(request, caller, (state, tx) => {
     viewer = access.attorney_for(state, tx, case)
@@ -76,7 +90,7 @@ fn accept(
     report = Report {
       delivery: deliveries.summary(state, viewer, id),
       to_request: outlook.to_request,
-      affected_notes: notes.affected_by(state, viewer, chosen, citations.by_page(outlook.moves)),
+      affected_notes: notes.affected_by(state, viewer, chosen, marks.moves, marks.rewordings),
     }
 
     http.json_of(200, report)

@@ -9,6 +9,8 @@
 // - A replacement destroys the earlier text: `State.rules`.
 // - A note moves to another version, or isn't flagged: `State.rules`, and the claims in
 //   citations.stet and notes.stet.
+// - A note leads to a new stamp that has other wording, without saying so or being listed: the
+//   claims in renumbering.stet.
 // - A conflict is settled without the attorney: `State.rules`, the claims in deliveries.stet,
 //   conflicts.stet and decisions.stet, and the second one below.
 // - Someone outside the team sees a case: the claims in access.stet, the first one below, and the

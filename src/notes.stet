@@ -5,11 +5,12 @@ import server/http { Created, Reply, Request, Response, SignedIn }
 import server/private_rows { Private }
 import server/verbs { Verbs }
 import ./access { Viewer }
-import ./citations { Citation, Moves }
+import ./citations { Citation, Moves, Rewordings }
 import ./conflicts { Versions }
 import ./manifests { Page, Version }
 import ./pages { PageView }
 import ./record
+import ./renumbering
 import ./stamps { Stamp }
 import ./state { database, Note, NoteText, State }
 
@@ -28,9 +29,15 @@ pub data NoteView is Json {
   cites: List<Citation>,
 }
 
-spec fn NoteView.shows(self, note: Note, in_force: Versions, moves: Moves) -> Bool {
+spec fn NoteView.shows(
+  self,
+  note: Note,
+  in_force: Versions,
+  moves: Moves,
+  rewordings: Rewordings,
+) -> Bool {
   @text == note.text
-    and citations.is_review(@cites, note.cites, in_force, moves)
+    and citations.is_review(@cites, note.cites, in_force, moves, rewordings)
     and @changed == is_changed(note, in_force, moves)
 }
 
@@ -38,26 +45,40 @@ spec fn is_changed(note: Note, in_force: Versions, moves: Moves) -> Bool {
   any page in note.cites { citations.has_changed(page, in_force, moves) }
 }
 
-fn view(id: Str, note: Note, in_force: Versions, moves: Moves) -> NoteView {
-  claim result.id == id and result.shows(note, in_force, moves)
+fn view(id: Str, note: Note, in_force: Versions, moves: Moves, rewordings: Rewordings) -> NoteView {
+  claim result.id == id and result.shows(note, in_force, moves, rewordings)
 
-  cites = citations.review(note.cites, in_force, moves)
+  cites = citations.review(note.cites, in_force, moves, rewordings)
   changed = cites.any(citation => citation.is_changed())
   NoteView { id, text: note.text, author: note.author, written_at: note.written_at, changed, cites }
 }
 
-spec fn NoteView.shows_now(self, state: State, viewer: Viewer, note: Note, moves: Moves) -> Bool {
+spec fn NoteView.shows_now(
+  self,
+  state: State,
+  viewer: Viewer,
+  note: Note,
+  moves: Moves,
+  rewordings: Rewordings,
+) -> Bool {
   any in_force: Versions {
     record.is_standing(state, viewer, note.cites, record.revision_count(state, viewer), in_force)
-      and @shows(note, in_force, moves)
+      and @shows(note, in_force, moves, rewordings)
   }
 }
 
-fn view_now(state: State, viewer: Viewer, id: Str, note: Note, moves: Moves) -> NoteView {
-  claim result.shows_now(state, viewer, note, moves)
+fn view_now(
+  state: State,
+  viewer: Viewer,
+  id: Str,
+  note: Note,
+  moves: Moves,
+  rewordings: Rewordings,
+) -> NoteView {
+  claim result.shows_now(state, viewer, note, moves, rewordings)
 
   in_force = record.standing(state, viewer, note.cites, record.latest_revision(state, viewer))
-  view(id, note, in_force, moves)
+  view(id, note, in_force, moves, rewordings)
 }
 
 spec fn saved_note(state: State, viewer: Viewer, id: Str) -> Note? {
@@ -66,7 +87,13 @@ spec fn saved_note(state: State, viewer: Viewer, id: Str) -> Note? {
 
 // The notes that cite a page which is displaced by one of these versions, or has one of these
 // moves.
-pub fn affected_by(state: State, viewer: Viewer, chosen: Versions, moves: Moves) -> List<NoteView> {
+pub fn affected_by(
+  state: State,
+  viewer: Viewer,
+  chosen: Versions,
+  moves: Moves,
+  rewordings: Rewordings,
+) -> List<NoteView> {
   claim every id: Text {
     if saved_note(state, viewer, id) is some(note) and is_changed(note, chosen, moves) {
       any listed in result { listed.id == id }
@@ -76,7 +103,7 @@ pub fn affected_by(state: State, viewer: Viewer, chosen: Versions, moves: Moves)
   claim every listed in result {
     listed.changed
       and saved_note(state, viewer, listed.id) is some(note)
-      and listed.shows(note, chosen, moves)
+      and listed.shows(note, chosen, moves, rewordings)
   }
 
   var affected = List<NoteView>()
@@ -91,11 +118,11 @@ pub fn affected_by(state: State, viewer: Viewer, chosen: Versions, moves: Moves)
     invariant every listed in affected {
       listed.changed
         and saved_note(state, viewer, listed.id) is some(saved)
-        and listed.shows(saved, chosen, moves)
+        and listed.shows(saved, chosen, moves, rewordings)
     }
 
     prove row.key() == (viewer.case(), row.key().1)
-    note = view(row.key().1, viewer.open(row.value()), chosen, moves)
+    note = view(row.key().1, viewer.open(row.value()), chosen, moves, rewordings)
     if note.changed { affected.push(note) }
   }
 
@@ -128,7 +155,8 @@ fn create(caller: SignedIn<Text>, request: Request, case: Str, new: NewNote) -> 
 
     var moves = copy earlier_moves
     citations.add_later(edit moves, record.moves(state, viewer, cited, since: revision))
-    Created(view_now(state, viewer, id, note, moves)).respond()
+    rewordings = renumbering.rewordings(state, viewer, cites, moves)
+    Created(view_now(state, viewer, id, note, moves, rewordings)).respond()
   })
 }
 
@@ -164,12 +192,18 @@ fn list(caller: SignedIn<Text>, request: Request, case: Str, filter: Filter) -> 
   database.read(request, state => {
     viewer = access.viewer_for(state, caller, case)
     moves = record.moves(state, viewer, all_cited(state, viewer))
-    page = state.notes.all().under(case).page<NoteView>(filter.from, 100, ((_, id), stored) => {
-      note = view_now(state, viewer, id, viewer.open(stored), moves)
-      if note.changed or not filter.changed { note } else { none }
+    rows = state.notes.all().under(case)
+    page = rows.page<(Text, Note)>(filter.from, 100, ((_, id), stored) => {
+      note = viewer.open(stored)
+      is_wanted = not filter.changed or view_now(state, viewer, id, note, moves, Map()).changed
+      if is_wanted { (id, note) } else { none }
     })
 
-    NoteList { notes: page.items, next: page.next }
+    // This reads deliveries from the disk, so it's done once, for just the notes that are shown.
+    cited = page.items.flat_map(((_, note)) => note.cites)
+    rewordings = renumbering.rewordings(state, viewer, cited, moves)
+    notes = page.items.map(((id, note)) => view_now(state, viewer, id, note, moves, rewordings))
+    NoteList { notes, next: page.next }
   })
 }
 
@@ -200,18 +234,23 @@ fn OpenNote.of(state: State, viewer: Viewer, id: Str) -> OpenNote {
       and every i, page in note.cites { result.pages[i].shows(state, viewer, page) }
   }
 
-  // Its citations are marked by what's in force now, and by all the saved moves of its pages.
+  // Its citations are marked by what's in force now, by all the saved moves of its pages, and by
+  // the wording that's in force under their new stamps.
   claim if succeeds {
     saved_note(state, viewer, id) is some(note) and any moves: Moves {
-      record.has_moves(state, viewer, cited_by(note), 0, moves)
-        and result.note.shows_now(state, viewer, note, moves)
+      record.has_moves(state, viewer, cited_by(note), 0, moves) and any rewordings: Rewordings {
+        renumbering.are_right(state, viewer, note.cites, moves, Map(), rewordings)
+          and result.note.shows_now(state, viewer, note, moves, rewordings)
+      }
     }
   }
 
   stored = error.found(state.notes.get((viewer.case(), id)))
   note = viewer.open(stored)
+  moves = record.moves(state, viewer, cited_by(note))
+  rewordings = renumbering.rewordings(state, viewer, note.cites, moves)
   OpenNote {
-    note: view_now(state, viewer, id, note, record.moves(state, viewer, cited_by(note))),
+    note: view_now(state, viewer, id, note, moves, rewordings),
     pages: note.cites.map(
       page => pages.open(state, viewer, page) else panic("a cited page is kept")
     ),

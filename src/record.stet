@@ -209,6 +209,61 @@ pub fn moves(state: State, viewer: Viewer, cited: [Stamp], since: Int = 0) -> Mo
   found
 }
 
+// This revision moved the page to the stamp, and nothing has moved it elsewhere since.
+pub spec fn was_last_moved_at(
+  state: State,
+  viewer: Viewer,
+  from: Page,
+  to: Stamp,
+  at: Int,
+) -> Bool {
+  was_moved_at(state, viewer, Move { from, to }, at) and every later: Int, other: Stamp? {
+    if later >= at and was_moved_at(state, viewer, Move { from, to: other }, later) { other == to }
+  }
+}
+
+// The pages whose latest move is to one of these stamps.
+pub fn moves_to(state: State, viewer: Viewer, stamps: Set<Stamp>) -> Moves {
+  claim every from: Page, to: Stamp, at: Int {
+    if stamps.has(to) and was_last_moved_at(state, viewer, from, to, at) {
+      result.get(from) == some(some(to))
+    }
+  }
+
+  var found = Map<Page, Stamp?>()
+  if stamps.is_empty() { return found }
+
+  case = viewer.case()
+  for row in state.moves.all().under(case) {
+    invariant every done: Int, left: Int {
+      if state.moves.row((case, done)) is not none
+          and _rest.rows_left().get((case, done)) is none
+          and _rest.rows_left().get((case, left)) is not none {
+        done < left
+      }
+    }
+
+    invariant every from: Page, to: Stamp, at: Int {
+      if stamps.has(to) and was_last_moved_at(state, viewer, from, to, at) {
+        found.get(from) == some(some(to)) or _rest.rows_left().get((case, at)) is not none
+      }
+    }
+
+    saved = viewer.open(row.value())
+    prove row.key() == (case, row.key().1)
+    prove viewer.sees(state.moves.row((case, row.key().1))) == saved
+    wanted = saved.filter(move => is_among(move.to, stamps) or found.has(move.from))
+    later = citations.by_page(wanted)
+    prove every from, to in later { was_moved_at(state, viewer, Move { from, to }, row.key().1) }
+    citations.add_later(edit found, later)
+  }
+
+  found.retain((_, to) => is_among(to, stamps))
+  found
+}
+
+fn is_among(to: Stamp?, stamps: Set<Stamp>) -> Bool { to is some(stamp) and stamps.has(stamp) }
+
 pub fn move_count(state: State, viewer: Viewer) -> Int {
   var count = 0
   for row in state.moves.all().under(viewer.case()) { count += viewer.open(row.value()).size }

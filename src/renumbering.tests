@@ -4,7 +4,6 @@ import tasks
 import server/scenarios { Reply, kill, start }
 import ./samples { stamp }
 import ./scenes { Parcel, Sheet, Team, open_case, parcel, with_server }
-import ./stamps { Stamp }
 
 with scenarios
 
