@@ -2,8 +2,9 @@
 import json { Json }
 import tasks
 import server/scenarios { Reply, kill, start }
-import ./samples { stamp }
-import ./scenes { Parcel, Sheet, Team, open_case, parcel, with_server }
+import ./reissues { Reissue }
+import ./samples { range, stamp }
+import ./scenes { Parcel, Sheet, Team, numbered, open_case, parcel, with_server }
 
 with scenarios
 
@@ -125,6 +126,68 @@ test "a note that's written during a ruling on its new stamp is flagged to one o
 
     expect (replies[0].int_at("affected_notes.size") == 1)
       != (replies[1].json_at("cites.0") == renumbered(1, 11, replaced_by: 2))
+  })
+}
+
+const six_texts: List<Str> = ["alpha", "bravo", "charlie", "delta", "echo", "foxtrot"]
+const sixth_dropped = `{"stamp":"DA-000006","version":1,"reissued":"changed_or_dropped"}`
+
+// DA-1 to DA-6 have come as one document, and one note cites DA-6. Returns the note's id too.
+fn case_with_document() -> (Team, Text) {
+  team = open_case()
+  _ = team.admit(parcel(1, six_texts), 0)
+  note = team.note(`[{"stamp":"DA-6"}]`).text_at("id")
+  (team, note)
+}
+
+// Uploads and accepts some pages with no index. Returns the audit's reissues, and the report.
+fn admit_part(team: Team, first: Int, texts: [Str]) -> (List<Reissue>, Reply) {
+  whole = range(first, first + texts.size - 1)
+  id = team.upload(Parcel { promised: [whole], pages: numbered(first, texts) })
+  audit = team.get("deliveries/{id}")
+  report = team.accept(id, audit.int_at("revision"))
+  (json.decode<List<Reissue>>(audit.json_at("reissues")), report)
+}
+
+// The document is the only reissue, and just its first `count` pages go to DA-21 and on.
+fn expect_reissued(found: [Reissue], count: Int) {
+  expect found.size == 1 and found[0].range == range(1, 6) and found[0].complete == (count == 6)
+  expect found[0].pages.map(move => move.to)
+    == List.filled_by(6, i => if i < count { some(stamp(21 + i)) } else { none })
+}
+
+test "a reissue's short last part gives its pages their new stamps" {
+  with_server(() => {
+    (team, note) = case_with_document()
+    expect_listed(admit_part(team, 21, six_texts[..4]).1, sixth_dropped)
+
+    (found, report) = admit_part(team, 25, six_texts[4..])
+    expect_reissued(found, 6)
+    expect_listed(report, renumbered(6, 26))
+    expect_shown(team, note, renumbered(6, 26))
+  })
+}
+
+test "a document that comes in thirds is reissued from the second on" {
+  with_server(() => {
+    (team, note) = case_with_document()
+    expect admit_part(team, 21, six_texts[..2]).0.is_empty()
+    expect_reissued(admit_part(team, 23, six_texts[2..4]).0, 4)
+    expect_shown(team, note, sixth_dropped)
+
+    (found, report) = admit_part(team, 25, six_texts[4..])
+    expect_reissued(found, 6)
+    expect_listed(report, renumbered(6, 26))
+    expect_shown(team, note, renumbered(6, 26))
+  })
+}
+
+test "parts that aren't in one numbering don't add up" {
+  with_server(() => {
+    (team, note) = case_with_document()
+    expect admit_part(team, 21, six_texts[..2]).0.is_empty()
+    expect admit_part(team, 43, six_texts[2..4]).0.is_empty()
+    expect team.get("notes/{note}").json_at("note.changed") == "false"
   })
 }
 
