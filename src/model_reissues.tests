@@ -13,10 +13,13 @@ fn stamps_like(sheets: [Sheet], like: Sheet) -> List<Stamp> {
   })
 }
 
+fn is_blank_or_boilerplate(sheet: Sheet, new: [Sheet], known: [Sheet]) -> Bool {
+  sheet.text.is_empty() or stamps_like(new, sheet).size > 5 or stamps_like(known, sheet).size > 5
+}
+
 fn is_restamped(sheet: Sheet, new: [Sheet], known: [Sheet]) -> Bool {
-  (now, before) = (stamps_like(new, sheet), stamps_like(known, sheet))
-  is_boilerplate = now.size > 5 or before.size > 5
-  not sheet.text.is_empty() and not is_boilerplate and now.any(stamp => not before.has(stamp))
+  not is_blank_or_boilerplate(sheet, new, known)
+    and stamps_like(new, sheet).any(stamp => not stamps_like(known, sheet).has(stamp))
 }
 
 fn document_of(stamp: Stamp, earlier: [Parcel]) -> Range {
@@ -32,20 +35,52 @@ fn stamp_count(sheets: [Sheet]) -> Int {
 // `sheets` has each version of its pages that an accepted delivery brought.
 pub data Document { range: Range, sheets: List<Sheet> }
 
+// How many of the document's stamps come before this sheet's.
+fn Document.rank(self, sheet: Sheet) -> Int {
+  stamp_count(@sheets.filter(other => other.stamp < sheet.stamp))
+}
+
+// An accepted delivery put the sheet under this stamp, and that's in one numbering with another of
+// the document's pages, which the parcel brings under a new stamp.
+fn Document.was_put_at(self, place: Stamp, sheet: Sheet, new: [Sheet], known: [Sheet]) -> Bool {
+  is_being_replaced =
+    new.any(other => other.stamp == place) and not stamps_like(new, sheet).has(place)
+  stamps_like(known, sheet).has(place)
+    and times_in([@range], place) == 0
+    and not is_being_replaced
+    and @sheets.any(other => {
+      distances = [other.stamp.number - sheet.stamp.number, @rank(other) - @rank(sheet)]
+      is_restamped(other, new, known) and stamps_like(new, other).any(stamp => {
+        not stamps_like(known, other).has(stamp)
+          and stamp.series == place.series
+          and distances.has(stamp.number - place.number)
+      })
+    })
+}
+
+fn Document.has_part_with(self, sheet: Sheet, new: [Sheet], known: [Sheet]) -> Bool {
+  not is_blank_or_boilerplate(sheet, new, known)
+    and all_stamps().any(place => @was_put_at(place, sheet, new, known))
+}
+
 pub fn reissued(parcel: Parcel, earlier: [Parcel]) -> List<Document> {
   known = earlier.flat_map(sent => sent.pages).sorted_by(sheet => sheet.stamp)
   var documents = List<Document>()
   for range, sheets in known.group_by(sheet => document_of(sheet.stamp, earlier)) {
-    moved = stamp_count(sheets.filter(sheet => is_restamped(sheet, parcel.pages, known)))
+    document = Document { range, sheets }
+    moved = sheets.filter(sheet => is_restamped(sheet, parcel.pages, known))
+    added = sheets.filter(sheet => document.has_part_with(sheet, parcel.pages, known))
     worded = stamp_count(sheets.filter(sheet => not sheet.text.is_empty()))
-    if moved > 0 and 2 * moved >= worded { documents.push(Document { range, sheets }) }
+    if not moved.is_empty() and 2 * stamp_count(moved + added) >= worded {
+      documents.push(document)
+    }
   }
 
   documents
 }
 
 // Where several new pages have an old one's wording, the rules let it go to any of them. If it has
-// no new stamp that tells, and didn't stay under its own, it's lost, or came in an earlier part.
+// no new stamp that tells, and didn't stay under its own, it came in an earlier part, or is lost.
 pub fn Document.may_go_to(
   self,
   to: Stamp?,
@@ -57,16 +92,11 @@ pub fn Document.may_go_to(
   if to is some(stamp) and found.has(stamp) { return true }
 
   known = earlier.flat_map(sent => sent.pages)
-  if is_restamped(sheet, parcel.pages, known) or found.has(sheet.stamp) { return false }
+  if is_restamped(sheet, parcel.pages, known) { return false }
 
-  place = to else return true
-  stamps_like(known, sheet).has(place)
-    and times_in([@range], place) == 0
-    and not parcel.pages.any(new => new.stamp == place)
-    and @sheets.any(other => {
-      number = place.number + other.stamp.number - sheet.stamp.number
-      is_restamped(other, parcel.pages, known)
-        and stamps_like(parcel.pages, other)
-          .any(new => new.series == place.series and new.number == number)
-    })
+  is_in_part = @has_part_with(sheet, parcel.pages, known)
+  if found.has(sheet.stamp) and not is_in_part { return false }
+
+  place = to else return not is_in_part
+  @was_put_at(place, sheet, parcel.pages, known)
 }

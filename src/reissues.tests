@@ -1,3 +1,4 @@
+import ./citations
 import ./manifests { IndexEntry }
 import ./samples { range, stamp }
 
@@ -96,11 +97,58 @@ test "a reissue's pages go to the same stamps, wherever it's cut in two" (fates:
   for cut in 1..texts.size {
     parts = [delivery(20, texts[..cut]), delivery(20 + cut, texts[cut..])]
     for last in 0..2 {
-      // The part that comes last is a reissue only if it has half of the document by itself.
+      // The part that comes last has to bring a page that counts.
+      brought = if last == 0 { fates[..cut] } else { fates[cut..] }
       found = find(parts[last], [first, parts[1 - last]])
-      if not found.is_empty() { expect found == whole }
+      if brought.has(:kept) { expect found == whole } else { expect found.is_empty() }
     }
   }
+}
+
+type Turn = Int where 0 <= it < 5
+
+// A page of a document, and the parts of its reissue that bring it. The number before it may have
+// been withheld, or be an attachment's.
+data Leaf { follows_gap: Bool, part: Turn, again_in: Turn? }
+type Leaves = List<Leaf> where it.size <= 12
+
+fn scan_of(under: Stamp, text: Str) -> Scan {
+  Scan { page: Page { stamp: under, version: 1 }, fingerprint: fingerprints.of_page(under, text) }
+}
+
+fn unindexed(scans: [Scan]) -> Manifest {
+  Manifest { promised: [], withheld: [], index: [], scans }
+}
+
+test "each page ends with its new stamp, however its document is cut" (
+  leaves: Leaves,
+  closes_gaps: Bool,
+) {
+  start = each(stamp(1), stamp(200), Stamp { series: "PD", number: 100 })
+  var before = List<Scan>(), after = List<Scan>(), gap_count = 0
+  for i, leaf in leaves {
+    if leaf.follows_gap { gap_count += 1 }
+    before.push(scan_of(stamp(100 + i + gap_count), "page {i}"))
+    number = start.number + i + (if closes_gaps { 0 } else { gap_count })
+    after.push(scan_of(Stamp { ..start, number }, "page {i}"))
+  }
+
+  entry = IndexEntry { range: range(100, 130), title: "Report" }
+  var accepted: List<Manifest> = [Manifest { ..unindexed(before), index: [entry] }]
+  var saved = List<Move>()
+  for turn in 0..5 {
+    var scans = List<Scan>()
+    for i, leaf in leaves {
+      if leaf.part == turn or leaf.again_in == turn { scans.push(after[i]) }
+    }
+
+    saved += find(unindexed(scans), accepted).flat_map(reissue => reissue.pages)
+    accepted.push(unindexed(scans))
+  }
+
+  latest = citations.by_page(saved)
+  expect latest.size == leaves.size
+  for i, scan in before { expect latest[scan.page] == after[i].page.stamp }
 }
 
 test "another copy, a page that's being replaced and an old page aren't an earlier part" {
