@@ -1,7 +1,7 @@
 # Notes
 
 ## Open questions
-- **Should a reissue's parts be added up?** For now one delivery has to bring half of the document. So one that comes in thirds is missed, and a short last part leaves its pages marked as changed or dropped. Adding them up would widen the settled meaning of "reissued".
+None.
 
 ## Rules that must always hold
 1. Every page that a cover letter promises is counted exactly once: as received, declared withheld or missing. That holds however many copies came.
@@ -13,6 +13,7 @@
 7. An audit lists a stamp as delivered twice just when that delivery had more than one page with it.
 8. A case that's within its limits can be audited, and its notes can be opened.
 9. A note never names a new stamp whose text in force has other wording without saying so, and the acceptance that brings this about lists the note.
+10. If a document's pages all differ, none is blank or boilerplate, and it's renumbered in order under unused stamps, then each page ends with its new stamp, however the document is cut and in whichever order the parts are accepted.
 
 ## Other rules
 - Case, the number's leading zeros and the choice of separator (space, `-`, `_`, `.`, `/`) don't tell stamps apart: `da 12` and `DA12` are shown as `DA-000012`. Where a series is broken by a separator does, and so do its own zeros.
@@ -29,11 +30,11 @@
 - A citation has to name its version once a page has more than one.
 - An acceptance lists the notes that cite a page which it reissued, or any version but the one that it chose for a new or disputed stamp, even one that was replaced earlier. It also lists a note if it rules on a citation's `new_stamp` and leaves other wording in force there, even wording that was in force before. It marks only those citations. A reissue needs no ruling, and the old stamps stay in force.
 - A document is reissued if at least half of its pages that have words come under new stamps with the same wording, apart from case, spacing and the page's own stamp. Wording that's under more than five stamps, in the record or in the delivery, is taken for boilerplate. So photographs and a one-page document that was also edited are missed, and two-page documents that share a cover are flagged.
-- That half has to come in one delivery. A page that isn't in it is still found if an accepted delivery put it in its place in the new numbering.
+- A page is in its place in the new numbering if it kept its distance from a page that the audited delivery brings under a new stamp, or is where it would be with all the gaps in the document's numbers closed up. A blank page or boilerplate is found there too, though it may be missed where gaps were closed up. A page isn't found, and doesn't count, if the audited delivery brings only other wording under its new stamp.
 - Where index entries overlap, a page belongs to the one that starts last. A page in no index is a document by itself.
 - Notes can't be edited. No note, delivery, case or account can be deleted.
 - An attorney can't change or remove their own seat, so a case always has one.
 - A delivery takes 32 MiB, and 10,000 each of pages, promised ranges, withheld ranges and index entries. Upload a larger one in parts. A page takes 250 kB, a title or a reason 500 bytes, a stamp 64 characters and 12 digits, and a note 10 kB and 50 citations.
 - A case takes 32 MB in all of index titles, reasons for withholding and stamps' series. Deliveries that were saved before this limit count as none.
-- A case's accepted reissues list at most 2,500,000 pages in all. An acceptance that would pass that is refused.
+- A case's accepted reissues list at most 2,500,000 pages in all. An acceptance that would pass that is refused. Each part that's reported as a reissue lists its whole document.
 - A case takes 1,000 deliveries, with 250,000 pages, ranges and index entries in all, 5,000 notes and 100 members. A member opens at most 10,000 cases.

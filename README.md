@@ -78,7 +78,11 @@ An audit compares a delivery with the *record*, which is the deliveries that wer
 
 **`D.A. 12` and `DA-12` are in different series, so their texts aren't compared,** and a difference between them isn't a conflict. If a letter promises DA-12 and the page is stamped `D.A. 12`, the audit has DA-000012 as `missing`, D-A-000012 in `delivered_not_promised`, and the lower numbers of D-A in `gaps`. If the letter has the same slip, that gap in a series that you don't know is the only sign, and page 1 leaves none.
 
-A document is *reissued* if at least half of its pages that have words come under new stamps with the same wording, apart from case, spacing and the page's own stamp. A page isn't matched if a fresh scan, an added legend or a leftover old stamp changes its words, and the half has to come in one delivery, so an empty `reissues` doesn't show that nothing was reissued.
+A document is *reissued* if at least half of its pages that have words come under new stamps with the same wording, apart from case, spacing and the page's own stamp. A page isn't matched if a fresh scan, an added legend or a leftover old stamp changes its words, so an empty `reissues` doesn't show that nothing was reissued.
+
+A reissue's parts add up. A page that an accepted delivery put in its place in the new numbering counts toward the half, unless it's blank or boilerplate. There are two limits:
+- The audited delivery must itself bring, under a new stamp, at least one of the document's pages that counts. So a last part that has only blank pages or boilerplate isn't a reissue, and its pages stay marked as changed or dropped.
+- A page that's slipped in or left out shifts the numbering. The pages of an earlier part that lie beyond that shift are out of their places, so a later part's reissue marks them as changed or dropped, even if they had new stamps.
 
 A note's citation has `replaced_by` if another version is in force under its stamp. If its document was reissued, it has `reissued`, which is `renumbered` or `changed_or_dropped`. A renumbered page has the `new_stamp` from its latest reissue, and `new_stamp_replaced_by` if the version in force there has other wording, compared as for a reissue. That's the version to open.
 
@@ -109,8 +113,8 @@ These are also checked on every write.
 - Some rest on two facts about the saved data: that no row is ahead of its case's latest revision, and that each digest leads to its own text. It's proved that a new store has both and that every route keeps them. Nothing checks them in files that were saved before these proofs were.
 
 ### Only tested
-Reading stamps, an audit's other findings and `other_versions`, finding reissues, joining neighboring ranges, and surviving races, crashes and disk faults.
+Reading stamps, an audit's other findings and `other_versions`, finding reissues and adding up their parts, joining neighboring ranges, and surviving races, crashes and disk faults.
 
-Two tests compare the service with a plain model, on generated deliveries that are accepted, rejected or left waiting, and on notes that cite several pages. After each step they check every audit, the ledger, the list to request, every page and every note. Where several new pages have an old one's wording, they let a reissue name any of them.
+Two tests compare the service with a plain model, on generated deliveries that are accepted, rejected or left waiting, and on notes that cite several pages. After each step they check every audit, the ledger, the list to request, every page and every note. Where several new pages have an old one's wording, they let a reissue name any of them. Another test deals a document's pages to several parts, and checks that each page ends with its new stamp.
 
 The limits in NOTES.md are checked at run time. The scripts in test/ and slow/ fill cases up to the limits on entries, titles, reissues, notes and a page's size, and check that they can still be used. A note looks through all of its case's reissues, and so does an acceptance with a ruling, so at that limit they take a few seconds.

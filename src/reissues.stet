@@ -31,48 +31,104 @@ fn places(deliveries: [Manifest]) -> Places {
   found
 }
 
-pub fn find(new: Manifest, earlier: [Manifest]) -> List<Reissue> {
-  delivered = places([new])
-  var known = places(earlier)
-  restamped = new_places(delivered, known)
-  if restamped.is_empty() { return [] }
-
-  // Part of a reissue may have come earlier, but not under a stamp that this delivery brings.
-  brought = Set.of(new.scans.map(scan => scan.page.stamp))
-  for _, edit stamps in known { stamps.retain(stamp => not brought.has(stamp)) }
-
-  documents.assemble(earlier)
-    .filter_map(document => as_reissue(document, delivered, restamped, known))
+// Where each wording is in the delivery, and in the record.
+data Search {
+  delivered: Places,
+  known: Places,
+  brought: Set<Stamp>,  // all of the delivery's stamps
+  restamped: Places,    // the new stamps of each old wording that's distinctive
 }
 
-// The new stamps of each old wording that's distinctive.
-fn new_places(delivered: Places, known: Places) -> Places {
-  var found = Map<Fingerprint, Set<Stamp>>()
+fn Search.new(new: Manifest, earlier: [Manifest]) -> Search {
+  delivered = places([new])
+  known = places(earlier)
+  var restamped = Map<Fingerprint, Set<Stamp>>()
   for fingerprint, now in delivered {
     before = known.get(fingerprint) else continue
-    if fingerprint is :blank or max(before.size, now.size) > max_copies { continue }
+    if not is_distinctive(fingerprint, delivered, known) { continue }
     added = now.difference(before)
-    if not added.is_empty() { found[fingerprint] = added }
+    if not added.is_empty() { restamped[fingerprint] = added }
   }
 
-  found
+  Search { delivered, known, brought: Set.of(new.scans.map(scan => scan.page.stamp)), restamped }
 }
 
-// A document is reissued if at least half of its pages that have words are under new stamps.
-fn as_reissue(document: Document, delivered: Places, restamped: Places, known: Places) -> Reissue? {
+// It's neither blank nor boilerplate.
+fn is_distinctive(fingerprint: Fingerprint, delivered: Places, known: Places) -> Bool {
+  copies = max(known.get(fingerprint)?.size else 0, delivered.get(fingerprint)?.size else 0)
+  fingerprint is not :blank and copies <= max_copies
+}
+
+// The record has the wording under this stamp, which isn't one of the old document's, and the
+// delivery doesn't replace it.
+fn Search.came_earlier(self, document: Document, fingerprint: Fingerprint, stamp: Stamp) -> Bool {
+  is_old_page = document.range.first <= stamp <= document.range.last
+  is_replaced = @brought.has(stamp) and not is_at(@delivered, fingerprint, stamp)
+  is_at(@known, fingerprint, stamp) and not is_old_page and not is_replaced
+}
+
+pub fn find(new: Manifest, earlier: [Manifest]) -> List<Reissue> {
+  search = Search(new, earlier)
+  if search.restamped.is_empty() { return [] }
+
+  documents.assemble(earlier).filter_map(document => as_reissue(document, search))
+}
+
+// A document is reissued if at least half of its pages that have words are under new stamps. The
+// delivery has to bring one of those, and the rest may have come in earlier parts.
+fn as_reissue(document: Document, search: Search) -> Reissue? {
+  restamped = search.restamped
   moved = document.scans.filter(scan => restamped.has(scan.fingerprint))
   rarest = try moved.min_by(scan => restamped[scan.fingerprint].size)
+  placed = earlier_parts(document, search)
+  counted = moved + document.scans.filter(scan => placed.has(scan.page))
   worded = document.scans.filter(scan => scan.fingerprint is not :blank)
-  if 2 * stamp_count(moved) < stamp_count(worded) { return none }
+  if 2 * stamp_count(counted) < stamp_count(worded) { return none }
 
   anchor = Anchor { from: rarest.page.stamp, to: restamped[rarest.fingerprint].keys()[0] }
-  pages = follow(document, anchor, delivered, restamped, known)
+  pages = follow(document, anchor, search, placed)
   found_again = Set.of(pages.filter(move => move.to is not none).map(move => move.from.stamp))
   complete = found_again.size == stamp_count(document.scans)
   Reissue { range: document.range, title: document.title, complete, pages }
 }
 
 fn stamp_count(scans: [Scan]) -> Int { Set.of(scans.map(scan => scan.page.stamp)).size }
+
+// A way to renumber a document. It adds `shift` to each page's number, or if it closes up the
+// document's gaps, to the page's rank among those that came.
+data Numbering { series: Text, shift: Int, closes_gaps: Bool }
+
+// The two that would take a page to this stamp.
+fn numberings(from: Stamp, rank: Int, to: Stamp) -> [Numbering; 2] {
+  [
+    Numbering { series: to.series, shift: to.number - from.number, closes_gaps: false },
+    Numbering { series: to.series, shift: to.number - rank, closes_gaps: true },
+  ]
+}
+
+// The distinctive pages that accepted deliveries put in their places, in a numbering that this
+// delivery gives the document.
+fn earlier_parts(document: Document, search: Search) -> Map<Page, Stamp> {
+  var ranks = Map<Stamp, Int>(), in_use = Set<Numbering>()
+  for Scan { page, fingerprint } in document.scans {
+    if not ranks.has(page.stamp) { ranks[page.stamp] = ranks.size }
+    new_stamps = search.restamped.get(fingerprint) else continue
+    for to in new_stamps { in_use.extend(numberings(page.stamp, ranks[page.stamp], to)) }
+  }
+
+  var placed = Map<Page, Stamp>()
+  for Scan { page, fingerprint } in document.scans {
+    if not is_distinctive(fingerprint, search.delivered, search.known) { continue }
+    for to in search.known[fingerprint] {
+      if search.came_earlier(document, fingerprint, to)
+          and numberings(page.stamp, ranks[page.stamp], to).any(one => in_use.has(one)) {
+        placed[page] = to
+      }
+    }
+  }
+
+  placed
+}
 
 // A page whose new stamp is known.
 data Anchor { from: Stamp, to: Stamp }
@@ -87,23 +143,24 @@ fn Anchor.predict(self, stamp: Stamp) -> Stamp? {
 fn follow(
   document: Document,
   take anchor: Anchor,
-  delivered: Places,
-  restamped: Places,
-  known: Places,
+  search: Search,
+  placed: Map<Page, Stamp>,
 ) -> List<Move> {
   var moves = List<Move>()
   for Scan { page, fingerprint } in document.scans {
     var to: Stamp? = none
-    if anchor.predict(page.stamp) is some(beside) and is_at(delivered, fingerprint, beside) {
+    if anchor.predict(page.stamp) is some(beside) and is_at(search.delivered, fingerprint, beside) {
       to = beside
-    } else if restamped.get(fingerprint) is some(elsewhere) {
+    } else if search.restamped.get(fingerprint) is some(elsewhere) {
       anchor = Anchor { from: page.stamp, to: elsewhere.keys()[0] }
       to = anchor.to
-    } else if is_at(delivered, fingerprint, page.stamp) {
+    } else if placed.get(page) is some(place) {
+      anchor = Anchor { from: page.stamp, to: place }
+      to = place
+    } else if is_at(search.delivered, fingerprint, page.stamp) {
       to = page.stamp
-    } else if anchor.predict(page.stamp) is some(place) and is_at(known, fingerprint, place) {
-      is_old_page = document.range.first <= place <= document.range.last
-      if not is_old_page { to = place }
+    } else if anchor.predict(page.stamp) is some(place) {
+      if search.came_earlier(document, fingerprint, place) { to = place }
     }
 
     moves.push(Move { from: page, to })

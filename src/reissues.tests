@@ -157,3 +157,44 @@ test "another copy, a page that's being replaced and an old page aren't an earli
   expect moves(delivery(20, ["x", "b"]), [first, delivery(20, ["a"])]) == ["1>? 2>21"]
   expect moves(delivery(2, ["a"]), [delivery(1, ["a", "", ""])]) == ["1>2 2>? 3>?"]
 }
+
+test "a blank page or boilerplate in an earlier part is found, but doesn't count toward the half" {
+  filler = each("", "see disc")
+  slips = delivery(50, ["see disc"; 4])
+  earlier = [delivery(1, [filler, "a", "b", "c"]), slips, delivery(21, [filler])]
+  expect moves(delivery(22, ["a"]), earlier).is_empty()
+  expect moves(delivery(22, ["a", "b"]), earlier) == ["1>21 2>22 3>23 4>?"]
+}
+
+test "a part has to bring a page that counts, under a new stamp" {
+  texts: List<Str> = ["a", "b", "", "see disc"]
+  earlier = [delivery(1, texts), delivery(50, ["see disc"; 5]), delivery(21, texts[..2])]
+  expect moves(delivery(23, texts[2..]), earlier).is_empty()
+  expect moves(delivery(21, texts[..2]), earlier).is_empty()
+}
+
+test "a page that's being replaced, or is out of its place, doesn't count toward the half" {
+  first = delivery(1, ["a", "b", "c", "d"])
+  expect moves(delivery(21, ["a", "b"]), [first, delivery(21, ["a"])]) == ["1>21 2>22 3>? 4>?"]
+  expect moves(delivery(21, ["x", "b"]), [first, delivery(21, ["a"])]).is_empty()
+  expect moves(delivery(23, ["b"]), [first, delivery(21, ["a"])]).is_empty()
+}
+
+test "a stray copy of a page in the last part doesn't hide the earlier parts" {
+  earlier = [delivery(1, ["a", "b", "c", "d"]), delivery(21, ["a", "b", "c"])]
+  stray = each(stamp(10), stamp(30))
+  last = unindexed([scan_of(stamp(24), "d"), scan_of(stray, "d")].sorted_by(scan => scan.page))
+  expect moves(last, earlier) == ["1>21 2>22 3>23 4>24"]
+}
+
+test "a page that's sent again under its old stamp still goes where an earlier part put it" {
+  earlier = [delivery(1, ["a", "b", "c"]), delivery(21, ["a"])]
+  last = unindexed(delivery(1, ["a"]).scans + delivery(22, ["b", "c"]).scans)
+  expect moves(last, earlier) == ["1>21 2>22 3>23"]
+}
+
+// README.md warns of this.
+test "a page that was left out of an earlier part shifts those before it out of their places" {
+  earlier = [delivery(1, ["a", "b", "c", "d", "e"]), delivery(21, ["a", "c", "d"])]
+  expect moves(delivery(24, ["e"]), earlier) == ["1>? 2>? 3>22 4>23 5>24"]
+}
