@@ -76,7 +76,7 @@ An audit compares a delivery with the *record*, which is the deliveries that wer
 
 `delivered_twice` has each stamp that's on two or more of the delivery's pages, whatever their texts are and whether or not it was promised. It counts a stamp once, however many copies came.
 
-**`D.A. 12` and `DA-12` are in different series, so their texts aren't compared,** and a difference between them isn't a conflict. If a letter promises DA-12 and the page is stamped `D.A. 12`, the audit has DA-000012 as `missing`, D-A-000012 in `delivered_not_promised`, and the lower numbers of D-A in `gaps`. If the letter has the same slip, that gap in a series that you don't know is the only sign, and page 1 leaves none.
+**`D.A. 12` and `DA-12` are in different series, so their texts aren't compared,** and a difference between them isn't a conflict. If a letter promises DA-12 and the page is stamped `D.A. 12`, the audit has DA-000012 as `missing`, D-A-000012 in `delivered_not_promised`, and the lower numbers of D-A in `gaps`. If the letter has the same slip, that gap in a series that you don't know may be the only sign, and page 1 leaves none.
 
 A document is *reissued* if at least half of its pages that have words come under new stamps with the same wording, apart from case, spacing and the page's own stamp. A page isn't matched if a fresh scan, an added legend or a leftover old stamp changes its words, so an empty `reissues` doesn't show that nothing was reissued.
 
