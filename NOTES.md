@@ -11,9 +11,12 @@ None.
 5. Two pages with the same stamp and different text always go to the attorney. Nobody and nothing else picks between them.
 6. Nobody outside a case's team sees or changes anything in it.
 7. An audit lists a stamp as delivered twice just when that delivery had more than one page with it.
-8. A case that's within its limits can be audited, and its notes can be opened.
+8. A case that's within its limits can be audited, and its notes, its requests and what it's owed can be read.
 9. A note never names a new stamp whose text in force has other wording without saying so, and the acceptance that brings this about lists the note.
-10. If a document's pages all differ, none is blank or boilerplate, and it's renumbered in order under unused stamps, then each page ends with its new stamp, however the document is cut and in whichever order the parts are accepted.
+10. If a document's pages all differ, none is blank or boilerplate, and it's renumbered in order under unused stamps, then each page ends with its new stamp, however the document is cut and in whichever order the parts are accepted. This holds only within a case's limits.
+11. Each page of a request is counted exactly once, and only a delivery that's accepted after it was recorded can answer or refuse it.
+12. A page on the list to request is always in `owed`, once, whatever was asked or withdrawn.
+13. A request is never lost, and its ranges and dates never change.
 
 ## Other rules
 - Case, the number's leading zeros and the choice of separator (space, `-`, `_`, `.`, `/`) don't tell stamps apart: `da 12` and `DA12` are shown as `DA-000012`. Where a series is broken by a separator does, and so do its own zeros.
@@ -31,7 +34,13 @@ None.
 - An acceptance lists the notes that cite a page which it reissued, or any version but the one that it chose for a new or disputed stamp, even one that was replaced earlier. It also lists a note if it rules on a citation's `new_stamp` and leaves other wording in force there, even wording that was in force before. It marks only those citations. A reissue needs no ruling, and the old stamps stay in force.
 - A document is reissued if at least half of its pages that have words come under new stamps with the same wording, apart from case, spacing and the page's own stamp. Wording that's under more than five stamps, in the record or in the delivery, is taken for boilerplate. So photographs and a one-page document that was also edited are missed, and two-page documents that share a cover are flagged.
 - A page is in its place in the new numbering if it kept its distance from a page that the audited delivery brings under a new stamp, or is where it would be with all the gaps in the document's numbers closed up. A blank page or boilerplate is found there too, though it may be missed where gaps were closed up. A page isn't found, and doesn't count, if the audited delivery brings only other wording under its new stamp.
-- Where index entries overlap, a page belongs to the one that starts last. A page in no index is a document by itself.
+- Where index entries overlap, a page belongs to the one that starts last, or else ends first. Of equal ranges, the last accepted counts, and its last entry. A page in no index is a document by itself.
+- What came of a request goes by when it was recorded, and not by `sent_on`, which may be any date. So if a page was accepted before its request was recorded, the request is for a better copy.
+- A page that comes under a new stamp doesn't answer a request for its old one.
+- An answered page is unanswered again if a ruling brings back the version that was in force when the request was recorded.
+- A withdrawal is final. The withdrawn request's ledger goes on following the deliveries.
+- A case that has 200 requests answers `case_full`, even if the pages aren't owed.
+- In `owed`, `next` is the stamp at which the list goes on. An item that has since grown back past that stamp is shown from there, so no page comes twice. A `from` that isn't a stamp gets the start of the list.
 - Notes can't be edited. No note, delivery, case or account can be deleted.
 - An attorney can't change or remove their own seat, so a case always has one.
 - A delivery takes 32 MiB, and 10,000 each of pages, promised ranges, withheld ranges and index entries. Upload a larger one in parts. A page takes 250 kB, a title or a reason 500 bytes, a stamp 64 characters and 12 digits, and a note 10 kB and 50 citations.
