@@ -2,6 +2,7 @@
 // pages costs no more than a promise of one.
 
 pub type Number = Int where 0 <= it <= 999_999_999_999
+pub const max_number: Number = 999_999_999_999
 
 // Both ends are included.
 pub data Span { first: Number, last: Number } where first <= last

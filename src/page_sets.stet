@@ -2,7 +2,7 @@
 import ./numbers { covers, times_covered, Numbers, Span }
 import ./stamps { Range, Stamp }
 
-pub type PageSet { series: Map<Text, Numbers> = Map() }
+pub data PageSet { series: Map<Text, Numbers> = Map() }
 
 pub spec fn PageSet.has(self, stamp: Stamp) -> Bool {
   @series.get(stamp.series) is some(numbers) and numbers.has(stamp.number)
