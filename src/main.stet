@@ -21,6 +21,7 @@
 //   and findings.stet.
 // - A case grows until it can't be audited, or its notes can't be opened: the quotas in
 //   deliveries.stet and decisions.stet, which the scripts in test/ and slow/ try.
+// - A request is lost, or its ranges or dates change: `State.rules`.
 
 import cores
 import settings
@@ -40,6 +41,7 @@ import ./decisions
 import ./deliveries
 import ./notes
 import ./pages
+import ./sent_requests
 import ./state { database }
 
 // With the claims in access.stet, this says that a case's rows are only read for its team.
@@ -56,6 +58,7 @@ fn add_routes(edit router: http.Router<Text>) {
   decisions.add_routes(edit router)
   pages.add_routes(edit router)
   notes.add_routes(edit router)
+  sent_requests.add_routes(edit router)
   router.health("/healthz", () => true)
 }
 

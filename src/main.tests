@@ -150,11 +150,13 @@ fn set_up_customer(name: Str) -> Customer {
   _ = team.get("pages/DA-1/versions/1")
   expect team.accept(ids[0], 0).status() == 200
   expect team.reject(ids[1]).status() == 200
+  expect team.ask([range(1, 2)]).status() == 201
   Customer {
     people: [team.attorney, team.paralegal],
     refused: [
       (team.paralegal, "PUT DELETE /cases/:case/team/*"),
       (team.paralegal, "POST /cases/:case/deliveries/:id/*"),
+      (team.paralegal, "POST /cases/:case/requests/*"),
     ],
     leavers: [(spare, team.attorney.new_request("DELETE", "{team.case}/team/{spare_id}", ""))],
   }

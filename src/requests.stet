@@ -4,8 +4,8 @@ import ./ledger { Coverage }
 import ./page_sets { is_in, one_if, PageSet }
 import ./stamps { Range, Stamp }
 
-// A page is listed under the first of these that fits.
-pub type Reason = withheld | missing | indexed | gap
+// A page is listed under the first of these that fits. `better_copy` is for one that we hold.
+pub type Reason = better_copy | withheld | missing | indexed | gap
 
 pub data Wanted is Json { range: Range, count: Int, reason: Reason }
 
@@ -63,6 +63,13 @@ pub fn to_request(coverage: Coverage) -> List<Wanted> {
     :indexed,
   )
   add(edit wanted, coverage.gaps(), :gap)
+  wanted
+}
+
+// All that a request may ask for, in order of stamp: the list to request, and the pages we hold.
+pub fn may_request(coverage: Coverage) -> List<Wanted> {
+  var wanted = to_request(coverage)
+  add(edit wanted, PageSet.of(coverage.delivered), :better_copy)
   wanted
 }
 

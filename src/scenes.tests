@@ -90,3 +90,34 @@ pub fn Team.admit(self, sent: Parcel, revision: Int, rulings: Str = `{}`) -> Rep
 pub fn Team.note(self, cites: Str, text: Str = "Check this") -> Reply {
   @paralegal.post("{@case}/notes", "\{\"text\":{json.quote(text)},\"cites\":{cites}}")
 }
+
+pub fn request_body(
+  ranges: List<Range>,
+  sent_on: Str = "2020-01-06",
+  due_on: Str = "2020-01-20",
+) -> Text {
+  json.object().put("ranges", ranges).put("sent_on", sent_on).put("due_on", due_on).finish()
+}
+
+pub fn Team.ask(
+  self,
+  ranges: List<Range>,
+  sent_on: Str = "2020-01-06",
+  due_on: Str = "2020-01-20",
+) -> Reply {
+  @attorney.post("{@case}/requests", request_body(ranges, sent_on, due_on))
+}
+
+// It leaves pages to request for every reason, and DA-2 is a slip sheet.
+pub fn short_parcel() -> Parcel {
+  Parcel {
+    promised: [range(1, 6)],
+    withheld: [Withholding { range: range(2, 3), reason: "Informant" }],
+    index: [
+      IndexEntry { range: range(1, 4), title: "Police report" },
+      IndexEntry { range: range(5, 6), title: "Lab report" },
+      IndexEntry { range: range(9, 9), title: "Photo log" },
+    ],
+    pages: numbered(1, ["The car was blue.", "PAGE WITHHELD"]),
+  }
+}

@@ -1,4 +1,5 @@
 // The stored data, and the rules that every change to it has to pass.
+import time { Date }
 import server/http { SignedIn }
 import server/private_rows { Private }
 import server/saved_state { Tx }
@@ -8,7 +9,7 @@ import ./conflicts { Versions }
 import ./manifests { Label, Manifest, Page, Version }
 import ./pages
 import ./reissues { Move }
-import ./stamps { Stamp }
+import ./stamps { Range, Stamp }
 
 pub data Case { title: Label, opened_by: Text, opened_at: Moment }
 
@@ -53,6 +54,9 @@ pub type NoteText = Text where not it.is_blank() and it.size <= 10_000, "must be
 
 pub data Note { text: NoteText, cites: List<Page>, author: Text, written_at: Moment }
 
+// A request for pages that the defense has sent. `revision` is the record's when it was recorded.
+pub data SentRequest { ranges: List<Range>, sent_on: Date, due_on: Date, revision: Int }
+
 // Every key begins with a case's id, which is also the owner of each `Private` row.
 pub type State {
   pub cases: store.Table<Text, Private<Case>, store.InMemory, CaseIndexes> = store.Table(),
@@ -80,6 +84,9 @@ pub type State {
   pub texts: store.Table<(Text, Stamp, Int), Private<PageText>, store.OnDisk> = store.Table(),
 
   pub notes: store.Table<(Text, Text), Private<Note>> = store.Table(),
+
+  // By the request's id. Ids sort in the order that they were made.
+  pub requests: store.Table<(Text, Text), Private<SentRequest>, store.OnDisk> = store.Table(),
 }
 
 pub State is store.Tables
@@ -164,6 +171,7 @@ pub State is saved_state.Stored {
       origins,
       texts,
       notes,
+      requests,
     } = after
 
     texts_are_kept = tx.keeps_rule(
@@ -236,6 +244,17 @@ pub State is saved_state.Stored {
       seats.all_changes(before.seats, (key, _, _) => after.is_attorney(key.0, tx.user_id)),
     )
     proved require attorney_stays
+
+    requests_are_kept = tx.keeps_rule(
+      "a request is never changed or removed",
+      requests.all_old_rows(before.requests, _ => false),
+    )
+    proved require requests_are_kept
+
+    requested_by_attorney =
+      requests.all_changes(before.requests, (key, _, _) => before.is_attorney(key.0, tx.user_id))
+    attorney_requests = tx.keeps_rule("only an attorney records a request", requested_by_attorney)
+    proved require attorney_requests
 
     // The rules above cover the other tables.
     added_by_team = deliveries.all_changes(

@@ -1,6 +1,6 @@
 // These tests break each rule in `State.rules` on purpose. The routes never do, so nothing else
 // would notice if a rule were weakened or removed.
-import ./samples { stamp }
+import ./samples { range, stamp }
 
 fn add_case(edit state: State, id: Str, opened_by: Str) {
   state.cases.put(id, Private(id, Case {
@@ -21,6 +21,12 @@ fn add_note(edit state: State, id: Int, version: Version = 1) {
   state.notes.put(("doe", "{id}"), Private("doe", note))
 }
 
+fn add_request(edit state: State, id: Str, asked: Range) {
+  day = time.date(Moment.epoch())
+  sent = SentRequest { ranges: [asked], sent_on: day, due_on: day, revision: 1 }
+  state.requests.put(("doe", id), Private("doe", sent))
+}
+
 // Returns whether the rules let `user_id` make this edit, starting from the case "doe", where Ann
 // is the attorney and Pat the paralegal.
 fn is_allowed(user_id: Str, make_edit: fn(edit State)) -> Bool {
@@ -32,6 +38,7 @@ fn is_allowed(user_id: Str, make_edit: fn(edit State)) -> Bool {
   before.revisions.put(("doe", 1), Private("doe", "first"))
   before.adoptions.put(("doe", stamp(1), 1), Private("doe", 1))
   add_note(edit before, 0, version: 1)
+  add_request(edit before, "sent", range(1, 1))
   var after = copy before, tx = saved_state.fake_tx(user_id, Moment.epoch())
   make_edit(edit after)
   saved_state.run_rules(before, after, edit tx)
@@ -165,4 +172,11 @@ test "a note can't be pointed at another version" {
 test "a case has at most 5,000 notes" {
   size = each(5_000, 5_001)
   expect is_allowed("ann", state => for i in 1..size { add_note(edit state, i) }) == (size == 5_000)
+}
+
+test "only an attorney records a request, and nobody changes or removes one" {
+  user = each("ann", "pat", "bo", "")
+  expect is_allowed(user, state => add_request(edit state, "new", range(1, 2))) == (user == "ann")
+  expect not is_allowed(user, state => add_request(edit state, "sent", range(1, 2)))
+  expect not is_allowed(user, state => state.requests.remove(("doe", "sent")))
 }
