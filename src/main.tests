@@ -192,6 +192,7 @@ test "nobody else can tell that Ann has a case" with scenarios {
     )
 
     _ = bo.post("/cases/{opened.text_at("id")}/deliveries/1/accept", `{"revision":0}`)
+    _ = bo.post("/cases/{opened.text_at("id")}/requests", scenes.request_body([range(1, 1)]))
   })
 }
 
@@ -205,10 +206,12 @@ test "nobody else can tell what's in Ann's case, or who is on its team" with sce
     _ = worlds.secretly(owner: ann, outsiders: [bo], () => {
       hers.seat(cy_id, "paralegal")
       _ = hers.admit(parcel(1, ["blue car", "signed"]), 0)
+      expect hers.ask([range(1, 2)]).status() == 201
       hers.note(`[{"stamp":"DA-1"}]`)
     })
 
     _ = his.admit(parcel(1, ["signed"]), 0)
     _ = his.get("pages/DA-1/versions/1")
+    _ = his.ask([range(1, 2)])
   })
 }

@@ -115,6 +115,14 @@ pub fn PageSet.without(self, ranges: [Range]) -> PageSet {
   @split(PageSet.of(ranges)).1
 }
 
+pub fn PageSet.size(self) -> Int {
+  var size = 0
+  for _, numbers in @series { size += numbers.spans.sum(span => span.size()) }
+  size
+}
+
+pub fn PageSet.is_empty(self) -> Bool { @series.all((_, numbers) => numbers.spans.is_empty()) }
+
 // The unbroken runs of stamps, in order.
 pub fn PageSet.ranges(self) -> List<Range> {
   claim every stamp: Stamp { is_in(result, stamp) == @has(stamp) }

@@ -121,3 +121,16 @@ pub fn short_parcel() -> Parcel {
     pages: numbered(1, ["The car was blue.", "PAGE WITHHELD"]),
   }
 }
+
+// It follows `short_parcel`. It repeats the slip sheet, brings DA-4 and withholds DA-5.
+pub fn answering_parcel() -> Parcel {
+  Parcel {
+    promised: [range(2, 5)],
+    withheld: [Withholding { range: range(5, 5), reason: "Work product" }],
+    pages: numbered(2, ["PAGE WITHHELD"]) + numbered(4, ["Page four"]),
+  }
+}
+
+pub fn loose_page(number: Int, text: Str) -> Parcel {
+  Parcel { ..parcel(number, [text]), index: [] }
+}

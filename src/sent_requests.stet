@@ -8,6 +8,7 @@ import server/verbs { Verbs }
 import ./access { Viewer }
 import ./findings { Tally }
 import ./manifests
+import ./outcomes { History, Outcome }
 import ./page_sets { PageSet }
 import ./record
 import ./requests
@@ -20,16 +21,43 @@ const max_case_requests = 200
 pub fn add_routes(edit router: http.Router<Text>) {
   router.with(http.Options { max_body: 2 << 20, memory: 512 << 20, cpu: 5s }, group => {
     group.write("POST /cases/:case/requests", create)
+    group.read("GET /cases/:case/requests", list)
     group.read("GET /cases/:case/requests/:id", show)
   })
 }
 
-data RequestLedger { asked: Tally }
-data RequestView is Json { id: Text, sent_on: Date, due_on: Date, ledger: RequestLedger }
+data RequestLedger<T> { asked: T, answered: T, refused: T, outstanding: T }
 
-fn view(id: Str, sent: SentRequest) -> RequestView {
-  ledger = RequestLedger { asked: Tally.of(PageSet.of(sent.ranges)) }
-  RequestView { id, sent_on: sent.sent_on, due_on: sent.due_on, ledger }
+// `T` is how a set of pages is shown.
+data RequestView<T> {
+  id: Text,
+  sent_on: Date,
+  due_on: Date,
+  overdue: Bool,
+  ledger: RequestLedger<T>,
+}
+
+RequestView<T: Json> is Json
+
+fn view<T: Owned>(
+  id: Str,
+  sent: SentRequest,
+  outcome: Outcome,
+  now: Moment,
+  tally: fn(PageSet) -> T,
+) -> RequestView<T> {
+  RequestView {
+    id,
+    sent_on: sent.sent_on,
+    due_on: sent.due_on,
+    overdue: not outcome.outstanding.is_empty() and outcomes.is_past(sent.due_on, now),
+    ledger: RequestLedger {
+      asked: tally(PageSet.of(sent.ranges)),
+      answered: tally(outcome.answered),
+      refused: tally(outcome.refused),
+      outstanding: tally(outcome.outstanding),
+    },
+  }
 }
 
 data NewRequest {
@@ -43,8 +71,8 @@ NewRequest is Json
 fn create(caller: SignedIn<Text>, request: Request, case: Str, new: NewRequest) -> Response {
   // This reads the whole record, so it's done before the change. A page that may be requested stays
   // so, whatever is accepted in between.
-  not_owed = database.read(request, state => {
-    find_not_owed(state, access.viewer_for(state, caller, case), new.ranges)
+  is_owed = database.read(request, state => {
+    are_owed(state, access.viewer_for(state, caller, case), new.ranges)
   })
 
   database.write(request, caller, (state, tx) => {
@@ -53,19 +81,21 @@ fn create(caller: SignedIn<Text>, request: Request, case: Str, new: NewRequest) 
       fail error.conflict("a case holds {max_case_requests} requests", code: "case_full")
     }
 
-    if not not_owed.is_empty() {
+    if not is_owed {
       fail error.conflict("a page is neither on the list to request nor in force", code: "not_owed")
     }
 
     id = tx.new_id()
-    Created(view(id, save(edit state, viewer, id, new))).respond()
+    sent = save(edit state, viewer, id, new)
+    outcome = Outcome { outstanding: PageSet.of(sent.ranges) }
+    Created(view(id, sent, outcome, tx.now, Tally.of)).respond()
   })
 }
 
-fn find_not_owed(state: State, viewer: Viewer, ranges: [Range]) -> List<Range> {
+fn are_owed(state: State, viewer: Viewer, ranges: [Range]) -> Bool {
   accepted = record.accepted(state, viewer, record.latest_revision(state, viewer))
   allowed = requests.may_request(manifests.joint_coverage(accepted))
-  PageSet.of(ranges).without(allowed.map(wanted => wanted.range)).ranges()
+  PageSet.of(ranges).without(allowed.map(wanted => wanted.range)).is_empty()
 }
 
 fn save(edit state: State, viewer: Viewer, id: Str, new: NewRequest) -> SentRequest {
@@ -75,10 +105,33 @@ fn save(edit state: State, viewer: Viewer, id: Str, new: NewRequest) -> SentRequ
   sent
 }
 
-fn show(caller: SignedIn<Text>, request: Request, case: Str, id: Str) -> RequestView {
+fn show(caller: SignedIn<Text>, request: Request, case: Str, id: Str) -> RequestView<Tally> {
+  now = Clock.now()
+  database.read(request, state => open(state, access.viewer_for(state, caller, case), id, now))
+}
+
+fn open(state: State, viewer: Viewer, id: Str, now: Moment) -> RequestView<Tally> {
+  stored = error.found(state.requests.get((viewer.case(), id)))
+  sent = viewer.open(stored)
+  outcome = History.read(state, viewer).outcome(PageSet.of(sent.ranges), sent.revision)
+  view(id, sent, outcome, now, Tally.of)
+}
+
+data Count is Json { count: Int }
+data RequestList is Json { requests: List<RequestView<Count>> }
+
+fn list(caller: SignedIn<Text>, request: Request, case: Str) -> RequestList {
+  now = Clock.now()
   database.read(request, state => {
     viewer = access.viewer_for(state, caller, case)
-    stored = error.found(state.requests.get((case, id)))
-    view(id, viewer.open(stored))
+    history = History.read(state, viewer)
+    var views = List<RequestView<Count>>()
+    for row in state.requests.all().under(case) {
+      sent = viewer.open(row.value())
+      outcome = history.outcome(PageSet.of(sent.ranges), sent.revision)
+      views.push(view(row.key().1, sent, outcome, now, set => Count { count: set.size() }))
+    }
+
+    RequestList { requests: views }
   })
 }

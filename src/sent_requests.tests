@@ -36,6 +36,7 @@ test "a request is only for pages that are on the list to request or in force" {
       expect team.ask([range(1, 9), stray]).text_at("error") == "not_owed"
     }
 
+    expect team.get("requests").int_at("requests.size") == 0
     expect team.ask([range(1, 9)]).status() == 201
   })
 }
@@ -57,6 +58,8 @@ test "a request needs real dates that are in order, and an attorney" {
       expect outsider.post("{team.case}/requests", body).status() == 404
     }
 
+    expect outsider.get("{team.case}/requests").status() == 404
+    expect team.get("requests").int_at("requests.size") == 0
     expect team.ask([range(3, 3)], "2028-02-29", "2028-02-29").status() == 201
   })
 }
@@ -81,5 +84,6 @@ test "a case takes 200 requests, even if the last ones come at the same time" {
     statuses = simulate(only: [], () => tasks.map_index(2, _ => team.ask([range(3, 3)]).status()))
     expect statuses.sorted() == [201, 409]
     expect team.ask([range(3, 3)]).text_at("error") == "case_full"
+    expect team.get("requests").int_at("requests.size") == 200
   })
 }
