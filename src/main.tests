@@ -150,7 +150,9 @@ fn set_up_customer(name: Str) -> Customer {
   _ = team.get("pages/DA-1/versions/1")
   expect team.accept(ids[0], 0).status() == 200
   expect team.reject(ids[1]).status() == 200
-  expect team.ask([range(1, 2)]).status() == 201
+  requests = List.filled_by(2, _ => team.ask([range(1, 2)]).text_at("id"))
+  expect team.withdraw(requests[0], "{name} sent it twice").status() == 200
+  _ = team.get("requests/{requests[0]}")
   Customer {
     people: [team.attorney, team.paralegal],
     refused: [

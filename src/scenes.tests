@@ -108,6 +108,10 @@ pub fn Team.ask(
   @attorney.post("{@case}/requests", request_body(ranges, sent_on, due_on))
 }
 
+pub fn Team.withdraw(self, id: Str, reason: Str = "Sent by mistake") -> Reply {
+  @attorney.post("{@case}/requests/{id}/withdraw", json.object().put("reason", reason).finish())
+}
+
 // It leaves pages to request for every reason, and DA-2 is a slip sheet.
 pub fn short_parcel() -> Parcel {
   Parcel {

@@ -7,7 +7,7 @@ import server/private_rows { Private }
 import server/verbs { Verbs }
 import ./access { Viewer }
 import ./findings { Tally }
-import ./manifests
+import ./manifests { Label }
 import ./outcomes { History, Outcome }
 import ./page_sets { PageSet }
 import ./record
@@ -23,6 +23,7 @@ pub fn add_routes(edit router: http.Router<Text>) {
     group.write("POST /cases/:case/requests", create)
     group.read("GET /cases/:case/requests", list)
     group.read("GET /cases/:case/requests/:id", show)
+    group.write("POST /cases/:case/requests/:id/withdraw", withdraw)
   })
 }
 
@@ -34,6 +35,7 @@ data RequestView<T> {
   sent_on: Date,
   due_on: Date,
   overdue: Bool,
+  withdrawn_because: Text? = none,
   ledger: RequestLedger<T>,
 }
 
@@ -58,6 +60,13 @@ fn view<T: Owned>(
       outstanding: tally(outcome.outstanding),
     },
   }
+}
+
+// Shows the request as withdrawn, if it has been.
+fn RequestView.mark_withdrawal(edit self, state: State, viewer: Viewer) {
+  stored = state.withdrawals.get((viewer.case(), @id)) else return
+  @withdrawn_because = viewer.open(stored)
+  @overdue = false
 }
 
 data NewRequest {
@@ -114,7 +123,33 @@ fn open(state: State, viewer: Viewer, id: Str, now: Moment) -> RequestView<Tally
   stored = error.found(state.requests.get((viewer.case(), id)))
   sent = viewer.open(stored)
   outcome = History.read(state, viewer).outcome(PageSet.of(sent.ranges), sent.revision)
-  view(id, sent, outcome, now, Tally.of)
+  var shown = view(id, sent, outcome, now, Tally.of)
+  shown.mark_withdrawal(state, viewer)
+  shown
+}
+
+data Withdrawal is Json { reason: Label }
+
+fn withdraw(
+  caller: SignedIn<Text>,
+  request: Request,
+  case: Str,
+  id: Str,
+  withdrawal: Withdrawal,
+) -> Response {
+  // The ledger takes reading the whole record, which would hold up other writers in the change.
+  before = show(caller, request, case, id)
+  database.write(request, caller, (state, tx) => {
+    viewer = access.attorney_for(state, tx, case)
+    if state.withdrawals.has((case, id)) {
+      fail error.conflict("the request was already withdrawn", code: "already_withdrawn")
+    }
+
+    state.withdrawals.insert((case, id), Private(case, withdrawal.reason))
+    var shown = copy before
+    shown.mark_withdrawal(state, viewer)
+    http.json_of(200, shown)
+  })
 }
 
 data Count is Json { count: Int }
@@ -129,7 +164,9 @@ fn list(caller: SignedIn<Text>, request: Request, case: Str) -> RequestList {
     for row in state.requests.all().under(case) {
       sent = viewer.open(row.value())
       outcome = history.outcome(PageSet.of(sent.ranges), sent.revision)
-      views.push(view(row.key().1, sent, outcome, now, set => Count { count: set.size() }))
+      var shown = view(row.key().1, sent, outcome, now, set => Count { count: set.size() })
+      shown.mark_withdrawal(state, viewer)
+      views.push(shown)
     }
 
     RequestList { requests: views }

@@ -74,16 +74,59 @@ test "a request has 1 to 1,000 ranges, even with the longest stamps" {
   })
 }
 
-test "a case takes 200 requests, even if the last ones come at the same time" {
+test "a case takes 200 requests, withdrawn or not, even if the last ones come at the same time" {
   set_time_limit(2m)
   with_server(() => {
     team = open_case()
     _ = team.admit(short_parcel(), 0)
-    for _ in 0..199 { expect team.ask([range(3, 3)]).status() == 201 }
+    expect team.withdraw(team.ask([range(3, 3)]).text_at("id")).status() == 200
+    for _ in 1..199 { expect team.ask([range(3, 3)]).status() == 201 }
 
     statuses = simulate(only: [], () => tasks.map_index(2, _ => team.ask([range(3, 3)]).status()))
     expect statuses.sorted() == [201, 409]
     expect team.ask([range(3, 3)]).text_at("error") == "case_full"
     expect team.get("requests").int_at("requests.size") == 200
+  })
+}
+
+test "a withdrawn request is still shown, and is never overdue" {
+  with_server(() => {
+    team = open_case()
+    _ = team.admit(short_parcel(), 0)
+    (kept, sent) = (team.ask([range(2, 7)]), team.ask([range(5, 6)]))
+    id = sent.text_at("id")
+    expect team.paralegal.post("{team.case}/requests/{id}/withdraw", `{"reason":"No"}`).status()
+      == 403
+    expect team.withdraw(id, " ").status() == 400
+    expect team.withdraw("unknown").status() == 404
+
+    withdrawn = team.withdraw(id, "Sent twice")
+    expect withdrawn.text_at("withdrawn_because") == "Sent twice"
+    expect sent.json_at("overdue") == "true" and withdrawn.json_at("overdue") == "false"
+    expect withdrawn.json_at("ledger") == sent.json_at("ledger")
+
+    power_loss()
+    start([])
+    again = team.withdraw(id)
+    expect again.status() == 409 and again.text_at("error") == "already_withdrawn"
+    expect team.get("requests/{id}").body == withdrawn.body
+    expect team.get("requests/{kept.text_at("id")}").body == kept.body
+    expect team.get("ledger").int_at("revision") == 1
+
+    listed = team.get("requests")
+    expect listed.text_at("requests.0.id") == kept.text_at("id")
+    expect listed.text_at("requests.1.withdrawn_because") == "Sent twice"
+    expect listed.json_at("requests.1.overdue") == "false"
+  })
+}
+
+test "of two withdrawals at the same time, one is saved" {
+  with_server(() => {
+    team = open_case()
+    _ = team.admit(short_parcel(), 0)
+    id = team.ask([range(3, 3)]).text_at("id")
+    statuses = simulate(only: [], () => tasks.map_index(2, i => team.withdraw(id, "{i}").status()))
+    expect statuses.sorted() == [200, 409]
+    expect team.get("requests/{id}").text_at("withdrawn_because").to_int() == statuses.find(200)
   })
 }

@@ -87,6 +87,9 @@ pub type State {
 
   // By the request's id. Ids sort in the order that they were made.
   pub requests: store.Table<(Text, Text), Private<SentRequest>, store.OnDisk> = store.Table(),
+
+  // Why a request was withdrawn, by its id.
+  pub withdrawals: store.Table<(Text, Text), Private<Label>> = store.Table(),
 }
 
 pub State is store.Tables
@@ -172,6 +175,7 @@ pub State is saved_state.Stored {
       texts,
       notes,
       requests,
+      withdrawals,
     } = after
 
     texts_are_kept = tx.keeps_rule(
@@ -246,14 +250,22 @@ pub State is saved_state.Stored {
     proved require attorney_stays
 
     requests_are_kept = tx.keeps_rule(
-      "a request is never changed or removed",
-      requests.all_old_rows(before.requests, _ => false),
+      "a request or its withdrawal is never changed or removed",
+      requests.all_old_rows(before.requests, _ => false)
+        and withdrawals.all_old_rows(before.withdrawals, _ => false),
     )
     proved require requests_are_kept
 
-    requested_by_attorney =
-      requests.all_changes(before.requests, (key, _, _) => before.is_attorney(key.0, tx.user_id))
-    attorney_requests = tx.keeps_rule("only an attorney records a request", requested_by_attorney)
+    requested_by_attorney = requests.all_changes(
+      before.requests,
+      (key, _, _) => before.is_attorney(key.0, tx.user_id),
+    )
+      and withdrawals.all_changes(
+        before.withdrawals,
+        (key, _, _) => before.is_attorney(key.0, tx.user_id),
+      )
+    attorney_requests =
+      tx.keeps_rule("only an attorney records or withdraws a request", requested_by_attorney)
     proved require attorney_requests
 
     // The rules above cover the other tables.

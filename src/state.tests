@@ -39,6 +39,7 @@ fn is_allowed(user_id: Str, make_edit: fn(edit State)) -> Bool {
   before.adoptions.put(("doe", stamp(1), 1), Private("doe", 1))
   add_note(edit before, 0, version: 1)
   add_request(edit before, "sent", range(1, 1))
+  before.withdrawals.put(("doe", "mistaken"), Private("doe", "Wrong pages"))
   var after = copy before, tx = saved_state.fake_tx(user_id, Moment.epoch())
   make_edit(edit after)
   saved_state.run_rules(before, after, edit tx)
@@ -179,4 +180,13 @@ test "only an attorney records a request, and nobody changes or removes one" {
   expect is_allowed(user, state => add_request(edit state, "new", range(1, 2))) == (user == "ann")
   expect not is_allowed(user, state => add_request(edit state, "sent", range(1, 2)))
   expect not is_allowed(user, state => state.requests.remove(("doe", "sent")))
+}
+
+test "only an attorney withdraws a request, and that's final" {
+  user = each("ann", "pat", "bo", "")
+  reason = Private("doe", Label("Sent twice"))
+  expect is_allowed(user, state => state.withdrawals.put(("doe", "sent"), reason))
+    == (user == "ann")
+  expect not is_allowed(user, state => state.withdrawals.put(("doe", "mistaken"), reason))
+  expect not is_allowed(user, state => state.withdrawals.remove(("doe", "mistaken")))
 }
