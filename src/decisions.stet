@@ -9,6 +9,7 @@ import ./access { Viewer }
 import ./citations
 import ./conflicts { BadRuling, Versions }
 import ./deliveries { Summary }
+import ./forecasts { Forecast }
 import ./ledger { Coverage }
 import ./manifests { Label, Manifest, Page }
 import ./notes { NoteView }
@@ -33,7 +34,12 @@ pub fn add_routes(edit router: http.Router<Text>) {
 // `revision` is the one that the attorney's audit was made against.
 data Acceptance is Json { revision: Size, rulings: Versions = Map() }
 
-data Report is Json { delivery: Summary, to_request: List<Wanted>, affected_notes: List<NoteView> }
+data Report is Json {
+  delivery: Summary,
+  to_request: List<Wanted>,
+  affected_notes: List<NoteView>,
+  affected_requests: List<Text>,
+}
 
 // What accepting a delivery at this revision would lead to. It takes reading the whole record, so
 // it's worked out before the change, which would hold up other writers.
@@ -61,13 +67,28 @@ fn look_ahead(state: State, viewer: Viewer, id: Str) -> Outlook {
   Outlook { revision, to_request: requests.to_request(coverage), moves, has_room }
 }
 
-fn foresee_marks(state: State, viewer: Viewer, id: Str, rulings: Versions, own: [Move]) -> Marks {
-  pages = record.manifest(state, viewer, id).pages()
+// What the acceptance would mean for the case's notes, and for its requests.
+fn foresee(
+  state: State,
+  viewer: Viewer,
+  id: Str,
+  rulings: Versions,
+  own: [Move],
+) -> (Marks, Forecast) {
+  manifest = record.manifest(state, viewer, id)
+  pages = manifest.pages()
   standing = record.standing(state, viewer, pages, record.latest_revision(state, viewer))
 
   // The change refuses bad rulings, after its other checks.
-  settled = conflicts.settle(pages, standing, rulings) catch _ { return Marks {} }
-  renumbering.marks(state, viewer, citations.by_page(own), Set.of(rulings.keys()), settled)
+  var settled = conflicts.settle(pages, standing, rulings) catch _ {
+    return (Marks {}, Forecast {})
+  }
+
+  marks = renumbering.marks(state, viewer, citations.by_page(own), Set.of(rulings.keys()), settled)
+
+  settled.retain((stamp, version) => standing.get(stamp) != version)
+  withheld = manifest.withheld.map(withholding => withholding.range)
+  (marks, Forecast.of(state, viewer, settled, withheld))
 }
 
 fn accept(
@@ -77,11 +98,11 @@ fn accept(
   id: Str,
   sent: Acceptance,
 ) -> Response {
-  (outlook, marks) = database.read(request, state => {
+  (outlook, (marks, forecast)) = database.read(request, state => {
     viewer = access.viewer_for(state, caller, case)
     ahead = look_ahead(state, viewer, id)
-    marked = foresee_marks(state, viewer, id, sent.rulings, ahead.moves)
-    (ahead, marked)
+    effects = foresee(state, viewer, id, sent.rulings, ahead.moves)
+    (ahead, effects)
   })
 
   database.write(request, caller, (state, tx) => {
@@ -91,6 +112,7 @@ fn accept(
       delivery: deliveries.summary(state, viewer, id),
       to_request: outlook.to_request,
       affected_notes: notes.affected_by(state, viewer, chosen, marks.moves, marks.rewordings),
+      affected_requests: forecast.affected_requests(state, viewer),
     }
 
     http.json_of(200, report)

@@ -2,6 +2,7 @@
 // acceptance may change it.
 import time { Date }
 import ./access { Viewer }
+import ./conflicts { Versions }
 import ./manifests { Version }
 import ./page_maps { PageMap }
 import ./page_sets { PageSet }
@@ -68,6 +69,35 @@ pub fn History.outcome(self, asked: PageSet, since: Int) -> Outcome {
   (answered, unanswered) = @successions.split(asked, succession => succession.has_changed(since))
   (refused, outstanding) = @last_withheld.split(unanswered, revision => revision > since)
   Outcome { answered, refused, outstanding }
+}
+
+// A version that's about to be put in force, after these others.
+data Replacement { earlier: Succession, version: Version }
+
+// It answers a page that was unanswered, or brings back the version that a request started with.
+fn Replacement.changes_answer(self, since: Int) -> Bool {
+  not @earlier.has_changed(since) or @earlier.version_at(since) == @version
+}
+
+// A history, and what the next acceptance will add to it.
+pub type Prospect { history: History, replacements: PageMap<Replacement>, withheld: PageSet }
+
+pub fn History.followed_by(take self, adopted: Versions, withheld: [Range]) -> Prospect {
+  replacements = adopted.map((stamp, version) => {
+    earlier = @successions.get(stamp) else Succession {}
+    (Range.only(stamp), Replacement { earlier, version })
+  })
+
+  Prospect { history: self, replacements: PageMap.of(replacements), withheld: PageSet.of(withheld) }
+}
+
+// Whether the acceptance changes what came of any of these pages.
+pub fn Prospect.changes(self, asked: PageSet, since: Int) -> Bool {
+  (changed, _) = @replacements.split(asked, replacement => replacement.changes_answer(since))
+  if not changed.is_empty() { return true }
+
+  (withheld, _) = asked.split(@withheld)
+  not @history.outcome(withheld, since).outstanding.is_empty()
 }
 
 pub fn is_past(due_on: Date, now: Moment) -> Bool { time.date(now) > due_on }

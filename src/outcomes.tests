@@ -3,7 +3,10 @@ import server/scenarios { day, wait }
 import ./manifests { Withholding }
 import ./numbers { max_number }
 import ./samples { range }
-import ./scenes { Parcel, Team, answering_parcel, loose_page, open_case, short_parcel, with_server }
+import ./scenes {
+  Parcel, Team, affected_requests, answering_parcel, loose_page, open_case, short_parcel,
+  with_server,
+}
 
 with scenarios
 
@@ -28,7 +31,7 @@ test "a delivery answers or refuses a request only once it's accepted" {
     delivery = team.upload(answering_parcel())
     expect team.get("requests/{id}").body == sent.body
 
-    expect team.accept(delivery, 1).status() == 200
+    expect affected_requests(team.accept(delivery, 1)) == [id]
     expect pages_in(team, id, "answered") == [range(4, 4)]
     expect pages_in(team, id, "refused") == [range(5, 5)]
     expect pages_in(team, id, "outstanding") == [range(2, 3), range(6, 7)]
@@ -46,14 +49,26 @@ test "a better copy is an answer only while it's in force" {
     _ = team.admit(answering_parcel(), 1)
 
     better = loose_page(2, "The informant is R. Roe.")
-    _ = team.admit(better, 2, `{"DA-2":1}`)
+    expect affected_requests(team.admit(better, 2, `{"DA-2":1}`)).is_empty()
     expect pages_in(team, id, "outstanding") == [range(2, 3), range(6, 7)]
 
-    _ = team.admit(better, 3, `{"DA-2":2}`)
+    expect affected_requests(team.admit(better, 3, `{"DA-2":2}`)) == [id]
     expect pages_in(team, id, "answered") == [range(2, 2), range(4, 4)]
 
-    _ = team.admit(loose_page(2, "PAGE WITHHELD"), 4, `{"DA-2":1}`)
+    expect affected_requests(team.admit(loose_page(2, "PAGE WITHHELD"), 4, `{"DA-2":1}`)) == [id]
     expect pages_in(team, id, "outstanding") == [range(2, 3), range(6, 7)]
+  })
+}
+
+test "a third version affects only the request that the second hadn't answered" {
+  with_server(() => {
+    team = open_case()
+    _ = team.admit(short_parcel(), 0)
+    first = team.ask([range(2, 2)]).text_at("id")
+    expect affected_requests(team.admit(loose_page(2, "R. ███"), 1, `{"DA-2":2}`)) == [first]
+
+    second = team.ask([range(2, 2)]).text_at("id")
+    expect affected_requests(team.admit(loose_page(2, "R. Roe"), 2, `{"DA-2":3}`)) == [second]
   })
 }
 
@@ -62,9 +77,9 @@ test "an answer outweighs a refusal, whichever comes first" {
     team = open_case()
     _ = team.admit(short_parcel(), 0)
     id = team.ask([range(3, 4)]).text_at("id")
-    _ = team.admit(withholding(range(3, 4)), 1)
-    _ = team.admit(loose_page(3, "Page three"), 2)
-    _ = team.admit(withholding(range(3, 4)), 3)
+    expect affected_requests(team.admit(withholding(range(3, 4)), 1)) == [id]
+    expect affected_requests(team.admit(loose_page(3, "Page three"), 2)) == [id]
+    expect affected_requests(team.admit(withholding(range(3, 4)), 3)).is_empty()
     expect pages_in(team, id, "answered") == [range(3, 3)]
     expect pages_in(team, id, "refused") == [range(4, 4)]
     expect team.get("requests/{id}").json_at("overdue") == "false"

@@ -2,7 +2,7 @@
 import ./numbers { Number, Span }
 import ./page_sets { PageSet }
 import ./skylines { Block, Skyline }
-import ./stamps { Range }
+import ./stamps { Range, Stamp }
 
 // A stamp's height is the position of its value, counting from 1.
 pub type PageMap<V> { series: Map<Text, Skyline>, values: List<V> }
@@ -24,6 +24,11 @@ pub fn PageMap.narrow<V: Copy + Owned>(self, series: Str, edit span: Span) -> V?
   part = (try @series.get(series)).leading_part(span)
   span = part.span
   if part.height == 0 { none } else { @values[part.height - 1] }
+}
+
+pub fn PageMap.get<V: Copy + Owned>(self, stamp: Stamp) -> V? {
+  var span = Range.only(stamp).span()
+  @narrow(stamp.series, edit span)
 }
 
 // Returns those of the stamps that have a value which passes the test, and the rest.

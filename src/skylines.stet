@@ -8,6 +8,8 @@ pub type Skyline { steps: List<Block> }
 
 // The blocks may overlap, and be in any order.
 pub fn Skyline.of(blocks: [Block]) -> Skyline {
+  claim terminates
+
   if blocks.size <= 1 {
     return Skyline.only(blocks.first()
       else Block { span: Span { first: 0, last: max_number }, height: 0 })

@@ -1,5 +1,6 @@
 // These tests break each rule in `State.rules` on purpose. The routes never do, so nothing else
 // would notice if a rule were weakened or removed.
+import ./forecasts { Forecast }
 import ./samples { range, stamp }
 
 fn add_case(edit state: State, id: Str, opened_by: Str) {
@@ -23,7 +24,7 @@ fn add_note(edit state: State, id: Int, version: Version = 1) {
 
 fn add_request(edit state: State, id: Str, asked: Range) {
   day = time.date(Moment.epoch())
-  sent = SentRequest { ranges: [asked], sent_on: day, due_on: day, revision: 1 }
+  sent = SentRequest { ranges: [asked], sent_on: day, due_on: day, revision: 0 }
   state.requests.put(("doe", id), Private("doe", sent))
 }
 
@@ -189,4 +190,20 @@ test "only an attorney withdraws a request, and that's final" {
     == (user == "ann")
   expect not is_allowed(user, state => state.withdrawals.put(("doe", "mistaken"), reason))
   expect not is_allowed(user, state => state.withdrawals.remove(("doe", "mistaken")))
+}
+
+// This tests forecasts.stet. It's here because only this module can make a State.
+test "a request may be recorded or withdrawn between the forecast and the acceptance" {
+  var state = State {}
+  state.set_role("doe", "ann", :attorney)
+  viewer = access.writer_for(state, saved_state.fake_tx("ann", Moment.epoch()), "doe")
+  add_request(edit state, "a", range(1, 1))
+  add_request(edit state, "b", range(1, 1))
+  forecast = Forecast.of(state, viewer, Map.of_pairs([(stamp(1), 1)]), [range(2, 2)])
+
+  state.withdrawals.insert(("doe", "a"), Private("doe", "Sent twice"))
+  add_request(edit state, "c", range(1, 1))
+  add_request(edit state, "d", range(2, 3))
+  add_request(edit state, "e", range(3, 3))
+  expect forecast.affected_requests(state, viewer) == ["b", "c", "d"]
 }
