@@ -6,14 +6,20 @@ import ./stamps { Range }
 // each version of each page that came.
 pub data Document { range: Range, title: Text?, scans: List<Scan> = [] }
 
-// A document's pages may have come in any of the deliveries. Where entries overlap, a page belongs
-// to the one that starts last, or else ends first, as an attachment does inside a message.
+// A page belongs to the last of these entries that has it. That's the one that starts last, or else
+// ends first, as an attachment does inside a message. Equal ranges stay in the order they came.
+pub fn joint_index(deliveries: [Manifest]) -> List<IndexEntry> {
+  var index = deliveries.flat_map(delivery => delivery.index)
+  index.sort_by(entry => (entry.range.first, -entry.range.last.number))
+  index
+}
+
+// A document's pages may have come in any of the deliveries.
 pub fn assemble(deliveries: [Manifest]) -> List<Document> {
   var scans = deliveries.flat_map(delivery => delivery.scans)
   scans.sort_by(scan => scan.page)
   scans.dedup()
-  var index = deliveries.flat_map(delivery => delivery.index)
-  index.sort_by(entry => (entry.range.first, -entry.range.last.number))
+  index = joint_index(deliveries)
 
   var documents = Map<Range, Document>(), begun = List<IndexEntry>(), next = 0
   for scan in scans {

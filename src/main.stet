@@ -40,6 +40,7 @@ import ./cases
 import ./decisions
 import ./deliveries
 import ./notes
+import ./owed
 import ./pages
 import ./sent_requests
 import ./state { database }
@@ -59,6 +60,7 @@ fn add_routes(edit router: http.Router<Text>) {
   pages.add_routes(edit router)
   notes.add_routes(edit router)
   sent_requests.add_routes(edit router)
+  owed.add_routes(edit router)
   router.health("/healthz", () => true)
 }
 

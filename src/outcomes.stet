@@ -9,6 +9,7 @@ import ./page_sets { PageSet }
 import ./record
 import ./stamps { Range, Stamp }
 import ./state { State }
+import ./numbers
 
 data Adoption { revision: Int, version: Version }
 
@@ -69,6 +70,18 @@ pub fn History.outcome(self, asked: PageSet, since: Int) -> Outcome {
   (answered, unanswered) = @successions.split(asked, succession => succession.has_changed(since))
   (refused, outstanding) = @last_withheld.split(unanswered, revision => revision > since)
   Outcome { answered, refused, outstanding }
+}
+
+pub type Fate = answered | refused | outstanding
+
+// Returns what came of the first page of `span`, and shortens the span to pages that share that.
+pub fn History.narrow(self, series: Str, edit span: numbers.Span, since: Int) -> Fate {
+  if @successions.narrow(series, edit span) is some(succession) and succession.has_changed(since) {
+    return :answered
+  }
+
+  withheld_at = @last_withheld.narrow(series, edit span)
+  if withheld_at is some(revision) and revision > since { :refused } else { :outstanding }
 }
 
 // A version that's about to be put in force, after these others.

@@ -75,6 +75,11 @@ pub fn accepted(state: State, viewer: Viewer, revision: Int) -> List<Manifest> {
   deliveries
 }
 
+// The ids of all the accepted deliveries, in the same order.
+pub fn accepted_ids(state: State, viewer: Viewer) -> List<Text> {
+  state.revisions.all().under(viewer.case()).values().map(stored => copy viewer.open(stored))
+}
+
 // Returns none while the delivery waits for an attorney.
 pub fn decision(state: State, viewer: Viewer, delivery: Str) -> Decision? {
   stored = try state.decisions.get((viewer.case(), delivery))
