@@ -10,7 +10,7 @@ import server/scenarios {
 import server/two_worlds
 
 import ./manifests { Withholding }
-import ./model { Choice, Leaf, Pick, Run, Step, Wording }
+import ./model { Choice, Errand, Leaf, Pick, Run, Step, Wording }
 import ./model_counts { Small }
 import ./samples { range }
 import ./scenes { Parcel, Team, open_case, parcel, sign_up, with_server }
@@ -98,6 +98,49 @@ test "the service agrees with the model on a document that's reissued" (parts: P
   with_server(() => model.compare(open_case(), [original] + steps))
 }
 
+// A short delivery under DA. Each of its pages has one of three texts.
+data Answer {
+  pages: List<(Small, Pick)> where it.size <= 2,
+  withheld: Run?,
+  errand: Errand?,
+  ruling: Pick,
+}
+
+type Answers = List<Answer> where it.size <= 8
+
+// The steps above seldom change one requested page several times, and nothing else.
+test "the service agrees with the model on pages that are chased" (answers: Answers)
+    with scenarios {
+  set_time_limit(5m)
+  whole = Run { series: :da, one_end: 1, other_end: 4 }
+  original = Step {
+    promised: [whole],
+    withheld: [],
+    indexed: [],
+    leaves: List.filled_by(3, i => Leaf { series: :da, number: i + 1, wording: :blue }),
+    cites: [],
+    choice: :accept_newest,
+    ruling: 0,
+  }
+
+  asking = Step { ..original, errands: [:ask([whole], true)] }
+  wordings: [Wording] = [:blue, :red, :green]
+  steps = answers.map(answer => {
+    leaves = answer.pages.map(((number, pick)) => Leaf {
+      series: :da,
+      number,
+      wording: wordings[pick % 3],
+    })
+
+    var step = Step { ..original, leaves, ruling: answer.ruling }
+    if answer.withheld is some(run) { step.withheld = [run] }
+    if answer.errand is some(errand) { step.errands = [errand] }
+    step
+  })
+
+  with_server(() => model.compare(open_case(), [original, asking] + steps))
+}
+
 // Uploads and accepts a replacement, under idempotency keys. Returns whether both were
 // acknowledged.
 fn replace_page(team: Team) -> Bool {
@@ -131,6 +174,27 @@ test "whatever fails, a replacement is saved whole and once, and the earlier tex
     expect team.get("pages/DA-1/versions/2").text_at("text") == "red car"
     expect team.get("notes/{note}").text_at("pages.0.text") == "blue car"
     expect team.get("notes/{note}").int_at("note.cites.0.replaced_by") == 2
+  })
+}
+
+test "whatever fails, a request is saved whole and once" with scenarios {
+  set_time_limit(5m)
+  with_server(() => {
+    team = open_case()
+    _ = team.admit(scenes.short_parcel(), 0)
+    attorney = team.attorney.with_header("idempotency-key", "ask")
+    body = scenes.request_body([range(2, 7)])
+    first = simulate(() => attorney.post("{team.case}/requests", body))
+
+    power_loss()
+    start([])
+    if first.end is :status(201) {
+      expect team.get("requests/{first.text_at("id")}").body == first.body
+    }
+
+    expect attorney.post("{team.case}/requests", body).status() == 201
+    expect team.get("requests").int_at("requests.size") == 1
+    expect team.get("requests").int_at("requests.0.ledger.outstanding.count") == 6
   })
 }
 

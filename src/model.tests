@@ -7,6 +7,7 @@ import ./model_counts {
   Series, Small, all_stamps, check_findings, check_ledger, check_requests, stamp_of,
 }
 import ./model_reissues
+import ./model_requests { Letter, Record }
 import ./scenes { Parcel, Sheet, Team }
 import ./stamps { Range, Stamp }
 
@@ -14,7 +15,10 @@ import ./stamps { Range, Stamp }
 // in capitals.
 pub type Wording = blue | red | green | blank | copied(from: Small, is_loud: Bool)
 
-pub data Run { series: Series, one_end: Small, other_end: Small }
+// It's an index entry's title, or the reason for a withholding.
+pub type Topic = report | photo | informant
+
+pub data Run { series: Series, one_end: Small, other_end: Small, topic: Topic = :report }
 pub data Leaf { series: Series, number: Small, wording: Wording }
 
 // Chooses among whatever there is at the time, such as the versions to rule for.
@@ -23,13 +27,17 @@ pub type Pick = Int where 0 <= it <= 23
 // What the attorney does with the deliveries that are waiting.
 pub type Choice = accept_newest | accept_oldest | accept_all | reject_newest | wait
 
-// A delivery is uploaded, a note is written, and then the attorney acts.
+pub type Runs = List<Run> where 1 <= it.size <= 3
+pub type Errand = ask(runs: Runs, is_late: Bool) | withdraw(Pick)
+
+// A delivery is uploaded and a note is written. The attorney sees to requests, and then acts.
 pub data Step {
   promised: List<Run>,
   withheld: List<Run>,
   indexed: List<Run>,
   leaves: List<Leaf>,
   cites: List<Pick> where it.size <= 50,
+  errands: List<Errand> where it.size <= 2 = [],
   choice: Choice,
   ruling: Pick,
 }
@@ -54,14 +62,11 @@ fn Leaf.sheet(self) -> Sheet {
 fn Step.parcel(self) -> Parcel {
   Parcel {
     promised: @promised.map(run => run.range()),
-    withheld: @withheld.map(run => Withholding { range: run.range(), reason: "Privileged" }),
-    index: @indexed.map(run => IndexEntry { range: run.range(), title: "Report" }),
+    withheld: @withheld.map(run => Withholding { range: run.range(), reason: run.topic.name }),
+    index: @indexed.map(run => IndexEntry { range: run.range(), title: run.topic.name }),
     pages: @leaves.map(leaf => leaf.sheet()),
   }
 }
-
-// The accepted deliveries, and the version that's in force under each stamp.
-data Record { sent: List<Parcel> = [], in_force: Map<Stamp, Int> = Map() }
 
 // `seen` is the record as it was when the delivery was decided.
 data Upload { id: Text, parcel: Parcel, status: Text = "pending", seen: Record? = none }
@@ -76,6 +81,7 @@ data Model {
   uploads: List<Upload> = [],
   sheets: List<Sheet> = [],  // each different one, in the order they first came
   notes: List<Written> = [],
+  letters: List<Letter> = [],
   moves: List<Moved> = [],  // those of the accepted deliveries, oldest first
 }
 
@@ -244,6 +250,7 @@ fn Model.check_case(self, team: Team) {
   for upload in @uploads { @check_audit(team, upload) }
   for stamp in all_stamps() { @check_page(team, stamp) }
   @check_notes(team)
+  model_requests.check_case(team, @letters, @record)
 }
 
 fn Model.upload(edit self, team: Team, parcel: Parcel) {
@@ -261,6 +268,29 @@ fn Model.write_note(edit self, team: Team, sheets: [Sheet]) {
   for sheet in sheets { note.cites.push_unique(sheet) }
   expect json.decode<Marked>(reply.body) == @mark_now(note)
   @notes.push(note)
+}
+
+fn Model.ask(edit self, team: Team, ranges: List<Range>, is_late: Bool) {
+  reply = team.ask(ranges, due_on: if is_late { "2020-01-20" } else { "2999-01-01" })
+  if not model_requests.may_ask(ranges, @record) {
+    expect reply.text_at("error") == "not_owed"
+    return
+  }
+
+  letter = Letter { id: reply.text_at("id"), ranges, is_late, seen: @record }
+  model_requests.check_reply(reply, letter, @record)
+  @letters.push(letter)
+}
+
+fn Model.withdraw(edit self, team: Team, at: Int) {
+  reply = team.withdraw(@letters[at].id)
+  if @letters[at].is_withdrawn {
+    expect reply.text_at("error") == "already_withdrawn"
+    return
+  }
+
+  @letters[at].is_withdrawn = true
+  model_requests.check_reply(reply, @letters[at], @record)
 }
 
 // Each of these is refused, and `check_case` would see if it had changed anything.
@@ -301,10 +331,13 @@ fn Model.accept(edit self, team: Team, at: Int, pick: Pick) {
     }
   }
 
+  before = copy @record
   for stamp, version in chosen { @record.in_force[stamp] = version }
   @record.sent.push(upload.parcel)
+  @record.ids.push(upload.id)
   @moves += moves
   check_requests(report, @record.sent)
+  expect scenes.affected_requests(report) == model_requests.affected(@letters, before, @record)
 
   // It's also about each page whose new stamp was ruled on, and is left with other wording.
   overruled = @sheets.filter_map(sheet => latest_move(@moves, sheet)).filter(move => {
@@ -328,6 +361,13 @@ fn Model.play(edit self, team: Team, step: Step) {
   @upload(team, parcel)
   if not @sheets.is_empty() {
     @write_note(team, step.cites.map(pick => @sheets[pick % @sheets.size]))
+  }
+
+  for errand in step.errands {
+    match errand {
+      :ask(runs, is_late) => @ask(team, runs.map(run => run.range()), is_late)
+      :withdraw(pick) => if not @letters.is_empty() { @withdraw(team, pick % @letters.size) }
+    }
   }
 
   newest = @uploads.size - 1

@@ -82,7 +82,7 @@ fn is_found(finding: Str, parcel: Parcel, earlier: List<Parcel>, stamp: Stamp) -
 }
 
 // The stamps have to be in order.
-fn join_neighbors(stamps: [Stamp]) -> List<Range> {
+pub fn join_neighbors(stamps: [Stamp]) -> List<Range> {
   var ranges = List<Range>()
   for stamp in stamps {
     var first = stamp
@@ -109,7 +109,7 @@ pub fn check_findings(audit: Reply, parcel: Parcel, earlier: List<Parcel>) {
 
 data Asked is Json { range: Range, count: Int, reason: Text }
 
-fn reason_to_ask(sent: [Parcel], stamp: Stamp) -> Str? {
+pub fn reason_to_ask(sent: [Parcel], stamp: Stamp) -> Str? {
   Mentions { promised, withheld, indexed, delivered } = mentions(sent, stamp)
   if delivered > 0 { return none }
   if withheld > 0 { return "withheld" }

@@ -9,7 +9,7 @@ import ./page_sets { PageSet }
 import ./record
 import ./stamps { Range, Stamp }
 import ./state { State }
-import ./numbers
+import ./numbers { Span }
 
 data Adoption { revision: Int, version: Version }
 
@@ -75,7 +75,7 @@ pub fn History.outcome(self, asked: PageSet, since: Int) -> Outcome {
 pub type Fate = answered | refused | outstanding
 
 // Returns what came of the first page of `span`, and shortens the span to pages that share that.
-pub fn History.narrow(self, series: Str, edit span: numbers.Span, since: Int) -> Fate {
+pub fn History.narrow(self, series: Str, edit span: Span, since: Int) -> Fate {
   if @successions.narrow(series, edit span) is some(succession) and succession.has_changed(since) {
     return :answered
   }
