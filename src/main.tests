@@ -114,7 +114,7 @@ test "the service agrees with the model on pages that are chased" (answers: Answ
   set_time_limit(5m)
   whole = Run { series: :da, one_end: 1, other_end: 4 }
   original = Step {
-    promised: [whole],
+    promised: [whole, Run { ..whole, series: :pd }],
     withheld: [],
     indexed: [],
     leaves: List.filled_by(3, i => Leaf { series: :da, number: i + 1, wording: :blue }),
@@ -123,7 +123,7 @@ test "the service agrees with the model on pages that are chased" (answers: Answ
     ruling: 0,
   }
 
-  asking = Step { ..original, errands: [:ask([whole], true)] }
+  asking = Step { ..original, errands: [:ask(whole, whole, true)] }
   wordings: [Wording] = [:blue, :red, :green]
   steps = answers.map(answer => {
     leaves = answer.pages.map(((number, pick)) => Leaf {

@@ -27,8 +27,7 @@ pub type Pick = Int where 0 <= it <= 23
 // What the attorney does with the deliveries that are waiting.
 pub type Choice = accept_newest | accept_oldest | accept_all | reject_newest | wait
 
-pub type Runs = List<Run> where 1 <= it.size <= 3
-pub type Errand = ask(runs: Runs, is_late: Bool) | withdraw(Pick)
+pub type Errand = ask(run: Run, other: Run, is_late: Bool) | withdraw(Pick)
 
 // A delivery is uploaded and a note is written. The attorney sees to requests, and then acts.
 pub data Step {
@@ -365,7 +364,7 @@ fn Model.play(edit self, team: Team, step: Step) {
 
   for errand in step.errands {
     match errand {
-      :ask(runs, is_late) => @ask(team, runs.map(run => run.range()), is_late)
+      :ask(run, other, is_late) => @ask(team, [run.range(), other.range()], is_late)
       :withdraw(pick) => if not @letters.is_empty() { @withdraw(team, pick % @letters.size) }
     }
   }
