@@ -26,7 +26,9 @@ const max_case_moves = 2_500_000
 
 pub fn add_routes(edit router: http.Router<Text>) {
   router.write("POST /cases/:case/deliveries/:id/reject", reject)
-  router.with(http.Options { max_body: 2 << 20, memory: 512 << 20, cpu: 5s }, group => {
+
+  // Finding the affected requests alone can take 3 s, as in test/many_requests.stet.
+  router.with(http.Options { max_body: 2 << 20, memory: 512 << 20, cpu: 15s }, group => {
     group.write("POST /cases/:case/deliveries/:id/accept", accept)
   })
 }

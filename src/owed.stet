@@ -17,7 +17,9 @@ import ./state { database, State }
 const page_size = 100
 
 pub fn add_routes(edit router: http.Router<Text>) {
-  router.with(http.Options { memory: 512 << 20, cpu: 5s }, group => {
+  // A full case takes over 400 MiB, if each entry and each requested range has a long series of
+  // its own.
+  router.with(http.Options { memory: 768 << 20, cpu: 15s }, group => {
     group.read("GET /cases/:case/owed", list)
   })
 }

@@ -19,7 +19,8 @@ const max_ranges = 1_000
 const max_case_requests = 200
 
 pub fn add_routes(edit router: http.Router<Text>) {
-  router.with(http.Options { max_body: 2 << 20, memory: 512 << 20, cpu: 5s }, group => {
+  // The list can take nearly 4 s, as in test/many_requests.stet.
+  router.with(http.Options { max_body: 2 << 20, memory: 512 << 20, cpu: 15s }, group => {
     group.write("POST /cases/:case/requests", create)
     group.read("GET /cases/:case/requests", list)
     group.read("GET /cases/:case/requests/:id", show)

@@ -16,6 +16,8 @@ pub fn Skyline.of(blocks: [Block]) -> Skyline {
   }
 
   half = blocks.size / 2
+
+  // allow(deep-input): each call has half of the blocks.
   Skyline.of(blocks[..half]).merged(Skyline.of(blocks[half..]))
 }
 

@@ -54,6 +54,14 @@ pub fn admit(api: web.Client, case: Str, upload: Upload, acceptance: Acceptance)
   api.post_json<Report>("/cases/{case}/deliveries/{id}/accept", json.encode(acceptance))
 }
 
+data NewRequest is Json { ranges: List<Range>, sent_on: Text, due_on: Text }
+
+// Records a request that's long past due, and returns its id.
+pub fn ask(api: web.Client, case: Str, ranges: List<Range>) -> Text {
+  body = json.encode(NewRequest { ranges, sent_on: "2020-01-06", due_on: "2020-01-20" })
+  api.post_json<Saved>("/cases/{case}/requests", body).id
+}
+
 data Refusal is Json { error: Text }
 
 // Returns the reply, or none if the case has no room for this. Any other refusal is a fault.
@@ -68,10 +76,12 @@ pub fn post_if_room(api: web.Client, path: Url, body: json.Whole) -> web.Respons
 
 data Deliveries is Json { deliveries: List<Saved> }
 
-// However much a case has been allowed to hold, its team can still write a note and read it all.
+// However much a case has been allowed to hold, its team can still write a note, record a request
+// and read it all.
 pub fn check_usable(api: web.Client, case: Str) {
   body = `{"text":"Check","cites":[{"stamp":"DA-1","version":1}]}`
   note = api.post_json<Saved>("/cases/{case}/notes", body)
+  request = ask(api, case, [Range { first: "DA-1", last: "DA-1" }])
   deliveries = api.get_json<Deliveries>("/cases/{case}/deliveries").deliveries
   paths: List<Url> = [
     "/cases/{case}/deliveries/{deliveries[deliveries.size - 1].id}",
@@ -80,6 +90,10 @@ pub fn check_usable(api: web.Client, case: Str) {
     "/cases/{case}/notes",
     "/cases/{case}/notes?changed=true",
     "/cases/{case}/notes/{note.id}",
+    "/cases/{case}/requests",
+    "/cases/{case}/requests/{request}",
+    "/cases/{case}/owed",
+    "/cases/{case}/owed?status=outstanding",
   ]
 
   for path in paths {

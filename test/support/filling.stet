@@ -9,13 +9,17 @@ pub data Shape { kind: Kind, series_size: Int, label_size: Int = 0 }
 
 const entry_count = 9_000  // which keeps a delivery under 32 MiB
 
+fn Shape.stamp(self, revision: Int, i: Int) -> Text {
+  "{revision * entry_count + i}".pad_start(@series_size, 'A') + "-2"
+}
+
 fn Shape.delivery(self, revision: Int) -> Upload {
   // Every other one is a reissue.
   memo = Page { stamp: "DA-{revision + 1}", text: "memo {revision / 2}" }
   var upload = Upload { title: "Production", promised: [], index: [], pages: [memo] }
   label = "\u{1}".repeat(@label_size)
   for i in 0..entry_count {
-    stamp = "{revision * entry_count + i}".pad_start(@series_size, 'A') + "-2"
+    stamp = @stamp(revision, i)
     range = Range { first: stamp, last: stamp }
     match @kind {
       :promised => upload.promised.push(range)
@@ -40,6 +44,8 @@ pub fn fill_case(api: web.Client, shape: Shape) -> Int {
       panic("a delivery that fits was refused")
     }
 
+    asked = List.filled_by(1_000, i => shape.stamp(revision, i))
+    _ = built.ask(api, case, asked.map(stamp => Range { first: stamp, last: stamp }))
     revision += 1
   }
 
