@@ -9,6 +9,12 @@ pub data Span { first: Number, last: Number } where first <= last
 
 pub fn Span.size(self) -> Int { @last - @first + 1 }
 
+pub spec fn Span.has(self, number: Int) -> Bool { @first <= number <= @last }
+
+pub spec fn Span.is_start_of(self, other: Span) -> Bool {
+  @first == other.first and @last <= other.last
+}
+
 pub spec fn covers(spans: [Span], number: Int) -> Bool {
   any span in spans { span.first <= number <= span.last }
 }

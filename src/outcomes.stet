@@ -11,16 +11,65 @@ import ./stamps { Range, Stamp }
 import ./state { State }
 import ./numbers { Span }
 
+pub type Fate = answered | refused | outstanding
+
+// No revision is later, so what's in force at this one is in force now.
+const last_revision = Int.max_value()
+
+spec fn was_answered(state: State, viewer: Viewer, stamp: Stamp, since: Int) -> Bool {
+  any version: Version {
+    record.is_in_force(state, viewer, stamp, last_revision, version)
+      and not record.is_in_force(state, viewer, stamp, since, version)
+  }
+}
+
+spec fn was_withheld_at(state: State, viewer: Viewer, stamp: Stamp, revision: Int) -> Bool {
+  record.accepted_at(state, viewer, revision) is some(delivery) and delivery.withholds(stamp)
+}
+
+spec fn was_withheld(state: State, viewer: Viewer, stamp: Stamp, since: Int) -> Bool {
+  any at: Int { at > since and was_withheld_at(state, viewer, stamp, at) }
+}
+
+spec fn first_fit(is_answered: Bool, is_withheld: Bool) -> Fate {
+  if is_answered { :answered } else if is_withheld { :refused } else { :outstanding }
+}
+
+// What came of a page that was asked for when the record was at revision `since`.
+pub spec fn fate(state: State, viewer: Viewer, stamp: Stamp, since: Int) -> Fate {
+  first_fit(was_answered(state, viewer, stamp, since), was_withheld(state, viewer, stamp, since))
+}
+
+// Nothing that the prosecutor did before a request can pass for a reply to it.
+pub proof fn only_later_deliveries_reply(state: State, viewer: Viewer, stamp: Stamp, since: Int) {
+  require every at: Int {
+    at <= since
+      or (state.adoptions.row((viewer.case(), stamp, at)) is none
+        and not was_withheld_at(state, viewer, stamp, at))
+  }
+
+  claim fate(state, viewer, stamp, since) is :outstanding
+}
+
 data Adoption { revision: Int, version: Version }
 
 // The versions that have been in force under one stamp, oldest first.
 data Succession { adoptions: List<Adoption> = [] }
 
+spec fn Succession.in_force(self, revision: Int) -> Version? {
+  @adoptions.last_where(adoption => adoption.revision <= revision)?.version
+}
+
 fn Succession.version_at(self, revision: Int) -> Version? {
+  claim result == @in_force(revision)
+
   @adoptions.last_where(adoption => adoption.revision <= revision)?.version
 }
 
 fn Succession.has_changed(self, since: Int) -> Bool {
+  claim result
+    == (@in_force(last_revision) is not none and @in_force(last_revision) != @in_force(since))
+
   @adoptions.last()?.version != @version_at(since)
 }
 
@@ -30,33 +79,200 @@ pub type History {
   last_withheld: PageMap<Int>,  // by revision
 }
 
+spec fn in_force(successions: PageMap<Succession>, stamp: Stamp, revision: Int) -> Version? {
+  (try successions.at(stamp)).in_force(revision)
+}
+
+spec fn has_versions(state: State, viewer: Viewer, successions: PageMap<Succession>) -> Bool {
+  every stamp: Stamp, revision: Int, version: Version {
+    record.is_in_force(state, viewer, stamp, revision, version)
+      == (in_force(successions, stamp, revision) == version)
+  }
+}
+
+spec fn History.is_answered(self, stamp: Stamp, since: Int) -> Bool {
+  in_force(@successions, stamp, last_revision) is some(version)
+    and in_force(@successions, stamp, since) != version
+}
+
+spec fn History.is_withheld(self, stamp: Stamp, since: Int) -> Bool {
+  @last_withheld.at(stamp) is some(revision) and revision > since
+}
+
+pub spec fn History.fate(self, stamp: Stamp, since: Int) -> Fate {
+  first_fit(@is_answered(stamp, since), @is_withheld(stamp, since))
+}
+
 pub fn History.read(state: State, viewer: Viewer) -> History {
+  claim if succeeds { has_versions(state, viewer, result.successions) }
+  claim if succeeds {
+    every stamp: Stamp, since: Int {
+      result.is_answered(stamp, since) == was_answered(state, viewer, stamp, since)
+        and result.is_withheld(stamp, since) == was_withheld(state, viewer, stamp, since)
+    }
+  }
+
   History {
     successions: read_successions(state, viewer),
     last_withheld: read_withheld(state, viewer),
   }
 }
 
+// Each of its adoptions is a saved one of this stamp, and they're in order.
+spec fn Succession.is_saved(self, state: State, viewer: Viewer, stamp: Stamp) -> Bool {
+  (every adoption in @adoptions {
+    record.adopted_at(state, viewer, stamp, adoption.revision) == adoption.version
+  })
+    and every j in 0..@adoptions.size {
+      every i in 0..j { @adoptions[i].revision < @adoptions[j].revision }
+    }
+}
+
+spec fn Succession.has(self, revision: Int) -> Bool {
+  @adoptions.any(adoption => adoption.revision == revision)
+}
+
+proof fn whole_succession_is_right(
+  state: State,
+  viewer: Viewer,
+  stamp: Stamp,
+  whole: Succession,
+  revision: Int,
+  version: Version,
+) {
+  require whole.is_saved(state, viewer, stamp)
+  require every at: Int {
+    state.adoptions.row((viewer.case(), stamp, at)) is none or whole.has(at)
+  }
+
+  claim record.is_in_force(state, viewer, stamp, revision, version)
+    == (whole.in_force(revision) == version)
+
+  prove record.is_in_force(state, viewer, stamp, revision, whole.in_force(revision))
+}
+
 fn read_successions(state: State, viewer: Viewer) -> PageMap<Succession> {
+  claim has_versions(state, viewer, result)
+
+  found = read_adoptions(state, viewer)
+  successions = PageMap.of_pages(found)
+  prove every stamp: Stamp, revision: Int, version: Version {
+    record.is_in_force(state, viewer, stamp, revision, version)
+      == (in_force(successions, stamp, revision) == version)
+  } by {
+    whole_succession_is_right(
+      state,
+      viewer,
+      stamp,
+      found.get(stamp) else Succession {},
+      revision,
+      version,
+    )
+  }
+
+  successions
+}
+
+fn read_adoptions(state: State, viewer: Viewer) -> Map<Stamp, Succession> {
+  claim every stamp, succession in result { succession.is_saved(state, viewer, stamp) }
+  claim every stamp: Stamp, at: Int {
+    state.adoptions.row((viewer.case(), stamp, at)) is none or result.get(stamp)?.has(at) == true
+  }
+
+  case = viewer.case()
   var found = Map<Stamp, Succession>()
-  for row in state.adoptions.all().under(viewer.case()) {
+  for row in state.adoptions.all().under(case) {
+    invariant every done, succession in found { succession.is_saved(state, viewer, done) }
+    invariant every done: Stamp, at: Int {
+      state.adoptions.row((case, done, at)) is none
+        or _rest.rows_left().get((case, done, at)) is not none
+        or found.get(done)?.has(at) == true
+    }
+
+    invariant every done, succession in found {
+      every adoption in succession.adoptions {
+        every left: Int {
+          _rest.rows_left().get((case, done, left)) is none or adoption.revision < left
+        }
+      }
+    }
+
     (_, stamp, revision) = row.key()
+    prove row.key() == (case, stamp, revision)
+    prove record.adopted_at(state, viewer, stamp, revision) == viewer.sees(some(row.value()))
     adoption = Adoption { revision, version: viewer.open(row.value()) }
     found.get_or_insert(stamp, Succession {}).adoptions.push(adoption)
   }
 
-  PageMap.of(found.map((stamp, succession) => (Range.only(stamp), succession)))
+  found
 }
 
 fn read_withheld(state: State, viewer: Viewer) -> PageMap<Int> {
-  var entries = List<(Range, Int)>()
-  for row in state.revisions.all().under(viewer.case()) {
-    (_, revision) = row.key()
-    manifest = record.manifest(state, viewer, viewer.open(row.value()))
-    entries += manifest.withheld.map(withholding => (withholding.range, revision))
+  claim if succeeds {
+    every stamp: Stamp, since: Int {
+      (result.at(stamp) is some(revision) and revision > since)
+        == was_withheld(state, viewer, stamp, since)
+    }
   }
 
-  PageMap.of(entries)
+  entries = read_withholdings(state, viewer)
+  last_withheld = PageMap.of(entries)
+  prove every stamp: Stamp {
+    if last_withheld.at(stamp) is some(at) {
+      lists(entries, stamp, at) and was_withheld_at(state, viewer, stamp, at)
+    }
+  }
+
+  last_withheld
+}
+
+// Each withheld range and the revision that declared it, oldest first.
+fn read_withholdings(state: State, viewer: Viewer) -> List<(Range, Int)> {
+  claim if succeeds { are_in_order(result) }
+  claim if succeeds {
+    every stamp: Stamp, at: Int {
+      lists(result, stamp, at) == was_withheld_at(state, viewer, stamp, at)
+    }
+  }
+
+  case = viewer.case()
+  var entries = List<(Range, Int)>()
+  for row in state.revisions.all().under(case) {
+    invariant are_in_order(entries)
+    invariant every entry in entries {
+      every left: Int {
+        _rest.rows_left().get((case, left)) is none or entry.1 < left
+      }
+    }
+
+    invariant every stamp: Stamp, at: Int {
+      lists(entries, stamp, at)
+        == (_rest.rows_left().get((case, at)) is none and was_withheld_at(state, viewer, stamp, at))
+    }
+
+    (_, revision) = row.key()
+    manifest = record.manifest(state, viewer, viewer.open(row.value()))
+    prove row.key() == (case, revision)
+    prove record.accepted_at(state, viewer, revision) == manifest
+    declared = manifest.withheld.map(withholding => (withholding.range, revision))
+    prove every stamp: Stamp, at: Int {
+      lists(declared, stamp, at) == (at == revision and manifest.withholds(stamp))
+    }
+
+    entries += declared
+  }
+
+  entries
+}
+
+spec fn lists(entries: [(Range, Int)], stamp: Stamp, revision: Int) -> Bool {
+  any entry in entries { entry.0.has(stamp) and entry.1 == revision }
+}
+
+spec fn are_in_order(entries: [(Range, Int)]) -> Bool {
+  every j in 0..entries.size {
+    every i in 0..j { entries[i].1 <= entries[j].1 }
+  }
 }
 
 pub data Outcome {
@@ -65,17 +281,29 @@ pub data Outcome {
   outstanding: PageSet,
 }
 
+// Each page that was asked for is in just one of the sets, and no other page is in any.
+pub spec fn Outcome.puts(self, stamp: Stamp, is_asked: Bool, its_fate: Fate) -> Bool {
+  @answered.has(stamp) == (is_asked and its_fate is :answered)
+    and @refused.has(stamp) == (is_asked and its_fate is :refused)
+    and @outstanding.has(stamp) == (is_asked and its_fate is :outstanding)
+}
+
 // `since` is the revision at which the pages were asked for.
 pub fn History.outcome(self, asked: PageSet, since: Int) -> Outcome {
+  claim every stamp: Stamp { result.puts(stamp, asked.has(stamp), @fate(stamp, since)) }
+
   (answered, unanswered) = @successions.split(asked, succession => succession.has_changed(since))
   (refused, outstanding) = @last_withheld.split(unanswered, revision => revision > since)
   Outcome { answered, refused, outstanding }
 }
 
-pub type Fate = answered | refused | outstanding
-
 // Returns what came of the first page of `span`, and shortens the span to pages that share that.
 pub fn History.narrow(self, series: Str, edit span: Span, since: Int) -> Fate {
+  claim span.is_start_of(old span)
+  claim every stamp: Stamp {
+    if stamp.series == series and span.has(stamp.number) { @fate(stamp, since) == result }
+  }
+
   if @successions.narrow(series, edit span) is some(succession) and succession.has_changed(since) {
     return :answered
   }

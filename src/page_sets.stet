@@ -121,7 +121,15 @@ pub fn PageSet.size(self) -> Int {
   size
 }
 
-pub fn PageSet.is_empty(self) -> Bool { @series.all((_, numbers) => numbers.spans.is_empty()) }
+pub fn PageSet.is_empty(self) -> Bool {
+  claim result == every stamp: Stamp { not @has(stamp) }
+
+  prove every series, numbers in @series {
+    if numbers.spans.first() is some(span) { @has(Stamp { series, number: span.first }) }
+  }
+
+  @series.all((_, numbers) => numbers.spans.is_empty())
+}
 
 // The unbroken runs of stamps, in order.
 pub fn PageSet.ranges(self) -> List<Range> {
