@@ -103,7 +103,12 @@ pub spec fn History.fate(self, stamp: Stamp, since: Int) -> Fate {
   first_fit(@is_answered(stamp, since), @is_withheld(stamp, since))
 }
 
+pub spec fn History.tells(self, state: State, viewer: Viewer) -> Bool {
+  every stamp: Stamp, since: Int { @fate(stamp, since) == fate(state, viewer, stamp, since) }
+}
+
 pub fn History.read(state: State, viewer: Viewer) -> History {
+  claim if succeeds { result.tells(state, viewer) }
   claim if succeeds { has_versions(state, viewer, result.successions) }
   claim if succeeds {
     every stamp: Stamp, since: Int {
@@ -323,17 +328,82 @@ fn Replacement.changes_answer(self, since: Int) -> Bool {
 // A history, and what the next acceptance will add to it.
 pub type Prospect { history: History, replacements: PageMap<Replacement>, withheld: PageSet }
 
-pub fn History.followed_by(take self, adopted: Versions, withheld: [Range]) -> Prospect {
-  replacements = adopted.map((stamp, version) => {
-    earlier = @successions.get(stamp) else Succession {}
-    (Range.only(stamp), Replacement { earlier, version })
-  })
+// None of these versions is in force yet.
+pub spec fn are_new(state: State, viewer: Viewer, adopted: Versions) -> Bool {
+  every stamp, version in adopted {
+    not record.is_in_force(state, viewer, stamp, last_revision, version)
+  }
+}
 
-  Prospect { history: self, replacements: PageMap.of(replacements), withheld: PageSet.of(withheld) }
+// Whether the page has another fate once these versions are in force and these ranges withheld.
+pub spec fn will_change(
+  state: State,
+  viewer: Viewer,
+  adopted: Versions,
+  withheld: [Range],
+  stamp: Stamp,
+  since: Int,
+) -> Bool {
+  is_answered = match adopted.get(stamp) {
+    some(version) => not record.is_in_force(state, viewer, stamp, since, version)
+    none => was_answered(state, viewer, stamp, since)
+  }
+
+  is_withheld = was_withheld(state, viewer, stamp, since) or page_sets.is_in(withheld, stamp)
+  first_fit(is_answered, is_withheld) != fate(state, viewer, stamp, since)
+}
+
+pub spec fn Prospect.changes_page(self, stamp: Stamp, since: Int) -> Bool {
+  (@replacements.at(stamp) is some(replacement) and replacement.changes_answer(since))
+    or (@withheld.has(stamp) and @history.fate(stamp, since) is :outstanding)
+}
+
+pub fn Prospect.read(
+  state: State,
+  viewer: Viewer,
+  adopted: Versions,
+  withheld: [Range],
+) -> Prospect {
+  claim if succeeds and are_new(state, viewer, adopted) {
+    every stamp: Stamp, since: Int {
+      result.changes_page(stamp, since)
+        == will_change(state, viewer, adopted, withheld, stamp, since)
+    }
+  }
+
+  history = History.read(state, viewer)
+  replacements = history.replacements(adopted)
+  Prospect { history, replacements, withheld: PageSet.of(withheld) }
+}
+
+fn History.replacements(self, adopted: Versions) -> PageMap<Replacement> {
+  claim every stamp: Stamp { result.at(stamp)?.version == adopted.get(stamp) }
+  claim every stamp: Stamp, revision: Int {
+    if result.at(stamp) is some(replacement) {
+      replacement.earlier.in_force(revision) == in_force(@successions, stamp, revision)
+    }
+  }
+
+  var found = Map<Stamp, Replacement>()
+  for stamp, version in adopted {
+    invariant every done: Stamp {
+      found.get(done)?.version == if _rest.has(done) { none } else { adopted.get(done) }
+    }
+
+    invariant every done, replacement in found {
+      identical(replacement.earlier, @successions.at(done) else Succession {})
+    }
+
+    found[stamp] = Replacement { earlier: @successions.get(stamp) else Succession {}, version }
+  }
+
+  PageMap.of_pages(found)
 }
 
 // Whether the acceptance changes what came of any of these pages.
 pub fn Prospect.changes(self, asked: PageSet, since: Int) -> Bool {
+  claim result == any stamp: Stamp { asked.has(stamp) and @changes_page(stamp, since) }
+
   (changed, _) = @replacements.split(asked, replacement => replacement.changes_answer(since))
   if not changed.is_empty() { return true }
 

@@ -66,8 +66,28 @@ pub fn to_request(coverage: Coverage) -> List<Wanted> {
   wanted
 }
 
+// Why a page may be asked for, or none if it may not.
+pub spec fn ground_for(coverage: Coverage, stamp: Stamp) -> Reason? {
+  if is_in(coverage.delivered, stamp) { :better_copy } else { reason_for(coverage, stamp) }
+}
+
+// Each page that may be asked for is listed once, with its reason, and in order of stamp.
+pub spec fn lists_grounds(wanted: [Wanted], coverage: Coverage) -> Bool {
+  (every stamp: Stamp {
+    times_asked(wanted, stamp) == one_if(ground_for(coverage, stamp) is not none)
+  })
+    and (every item in wanted {
+      every stamp: Stamp {
+        if item.range.has(stamp) { ground_for(coverage, stamp) == item.reason }
+      }
+    })
+    and every i in 1..wanted.size { wanted[i - 1].range.first <= wanted[i].range.first }
+}
+
 // All that a request may ask for, in order of stamp: the list to request, and the pages we hold.
 pub fn may_request(coverage: Coverage) -> List<Wanted> {
+  claim lists_grounds(result, coverage)
+
   var wanted = to_request(coverage)
   add(edit wanted, PageSet.of(coverage.delivered), :better_copy)
   wanted

@@ -7,12 +7,13 @@ import server/private_rows { Private }
 import server/verbs { Verbs }
 import ./access { Viewer }
 import ./findings { Tally }
-import ./manifests { Label }
+import ./ledger { Coverage }
+import ./manifests { Label, Manifest }
 import ./outcomes { History, Outcome }
-import ./page_sets { PageSet }
+import ./page_sets { is_in, PageSet }
 import ./record
 import ./requests
-import ./stamps { Range }
+import ./stamps { Range, Stamp }
 import ./state { database, SentRequest, State }
 
 const max_ranges = 1_000
@@ -26,6 +27,10 @@ pub fn add_routes(edit router: http.Router<Text>) {
     group.read("GET /cases/:case/requests/:id", show)
     group.write("POST /cases/:case/requests/:id/withdraw", withdraw)
   })
+}
+
+pub spec fn saved_request(state: State, viewer: Viewer, id: Str) -> SentRequest? {
+  viewer.sees(state.requests.row((viewer.case(), id)))
 }
 
 data RequestLedger<T> { asked: T, answered: T, refused: T, outstanding: T }
@@ -103,12 +108,44 @@ fn create(caller: SignedIn<Text>, request: Request, case: Str, new: NewRequest) 
 }
 
 fn are_owed(state: State, viewer: Viewer, ranges: [Range]) -> Bool {
+  claim if succeeds {
+    any deliveries: List<Manifest> {
+      record.is_record(state, viewer, record.revision_count(state, viewer), deliveries)
+        and any coverage: Coverage {
+          manifests.is_gathered(coverage, deliveries) and result == have_grounds(ranges, coverage)
+        }
+    }
+  }
+
   accepted = record.accepted(state, viewer, record.latest_revision(state, viewer))
-  allowed = requests.may_request(manifests.joint_coverage(accepted))
-  PageSet.of(ranges).without(allowed.map(wanted => wanted.range)).is_empty()
+  may_ask(ranges, manifests.joint_coverage(accepted))
+}
+
+spec fn have_grounds(ranges: [Range], coverage: Coverage) -> Bool {
+  every stamp: Stamp {
+    if is_in(ranges, stamp) { requests.ground_for(coverage, stamp) is not none }
+  }
+}
+
+fn may_ask(ranges: [Range], coverage: Coverage) -> Bool {
+  claim result == have_grounds(ranges, coverage)
+
+  allowed = requests.may_request(coverage).map(wanted => wanted.range)
+  prove every stamp: Stamp {
+    is_in(allowed, stamp) == (requests.ground_for(coverage, stamp) is not none)
+  }
+
+  PageSet.of(ranges).without(allowed).is_empty()
 }
 
 fn save(edit state: State, viewer: Viewer, id: Str, new: NewRequest) -> SentRequest {
+  // It's saved as it was sent, and starts from all that has been accepted so far.
+  claim saved_request(state, viewer, id) == result
+  claim result.ranges == new.ranges
+    and result.sent_on == new.sent_on
+    and result.due_on == new.due_on
+  claim result.revision == record.revision_count(state, viewer)
+
   NewRequest { ranges, sent_on, due_on } = new
   sent = SentRequest { ranges, sent_on, due_on, revision: record.latest_revision(state, viewer) }
   state.requests.insert((viewer.case(), id), Private(viewer.case(), sent))
@@ -121,6 +158,20 @@ fn show(caller: SignedIn<Text>, request: Request, case: Str, id: Str) -> Request
 }
 
 fn open(state: State, viewer: Viewer, id: Str, now: Moment) -> RequestView<Tally> {
+  // Each page that was asked for is counted once, in the right tally, and no other page is counted.
+  claim if succeeds {
+    RequestLedger { asked, answered, refused, outstanding } = result.ledger
+    [asked, answered, refused, outstanding].all(tally => tally.counts_each_once())
+      and saved_request(state, viewer, id) is some(saved)
+      and every stamp: Stamp {
+        fate = outcomes.fate(state, viewer, stamp, saved.revision)
+        asked.has(stamp) == is_in(saved.ranges, stamp)
+          and answered.has(stamp) == (asked.has(stamp) and fate is :answered)
+          and refused.has(stamp) == (asked.has(stamp) and fate is :refused)
+          and outstanding.has(stamp) == (asked.has(stamp) and fate is :outstanding)
+      }
+  }
+
   stored = error.found(state.requests.get((viewer.case(), id)))
   sent = viewer.open(stored)
   outcome = History.read(state, viewer).outcome(PageSet.of(sent.ranges), sent.revision)
