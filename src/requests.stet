@@ -18,7 +18,7 @@ spec fn times_asked(wanted: [Wanted], stamp: Stamp) -> Int {
 }
 
 // Why a page has to be asked for, or none if it doesn't.
-spec fn reason_for(coverage: Coverage, stamp: Stamp) -> Reason? {
+pub spec fn reason_for(coverage: Coverage, stamp: Stamp) -> Reason? {
   if is_in(coverage.delivered, stamp) { return none }
   if is_in(coverage.withheld, stamp) { return :withheld }
   if is_in(coverage.promised, stamp) { return :missing }
@@ -82,6 +82,26 @@ pub spec fn lists_grounds(wanted: [Wanted], coverage: Coverage) -> Bool {
       }
     })
     and every i in 1..wanted.size { wanted[i - 1].range.first <= wanted[i].range.first }
+}
+
+// Each range ends before any later one starts.
+pub spec fn are_apart(wanted: [Wanted]) -> Bool {
+  every j in 0..wanted.size {
+    every i in 0..j { wanted[i].range.last < wanted[j].range.first }
+  }
+}
+
+pub proof fn grounds_are_apart(wanted: [Wanted], coverage: Coverage) {
+  require lists_grounds(wanted, coverage)
+  claim are_apart(wanted)
+
+  prove every j in 0..wanted.size {
+    every i in 0..j { wanted[i].range.first <= wanted[j].range.first }
+  }
+
+  prove every j in 0..wanted.size {
+    every i in 0..j { not wanted[i].range.has(wanted[j].range.first) }
+  }
 }
 
 // All that a request may ask for, in order of stamp: the list to request, and the pages we hold.
