@@ -152,8 +152,6 @@ proof fn whole_succession_is_right(
 
   claim record.is_in_force(state, viewer, stamp, revision, version)
     == (whole.in_force(revision) == version)
-
-  prove record.is_in_force(state, viewer, stamp, revision, whole.in_force(revision))
 }
 
 fn read_successions(state: State, viewer: Viewer) -> PageMap<Succession> {

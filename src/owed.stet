@@ -209,7 +209,6 @@ fn OwedList.of(candidates: [Wanted], sources: Sources, status: Status?, from: St
 
   var owed = List<Item>()
   for at, candidate in candidates {
-    invariant are_right(owed, candidates, sources)
     invariant every stamp: Stamp {
       times_listed(owed, stamp) == one_if(
         is_between(from, stamp, none) and any_shows(candidates[..at], sources, status, stamp)

@@ -40,12 +40,6 @@ pub fn PageMap.of<V: Copy + Owned>(entries: [(Range, V)]) -> PageMap<V> {
       }
     }
 
-    prove every number: Number, height: Size {
-      if skylines.is_highest(blocks, number, height) {
-        is_last_at(entries, Stamp { series: name, number }, height)
-      }
-    }
-
     series[name] = Skyline.of(blocks)
   }
 

@@ -94,14 +94,6 @@ pub spec fn are_apart(wanted: [Wanted]) -> Bool {
 pub proof fn grounds_are_apart(wanted: [Wanted], coverage: Coverage) {
   require lists_grounds(wanted, coverage)
   claim are_apart(wanted)
-
-  prove every j in 0..wanted.size {
-    every i in 0..j { wanted[i].range.first <= wanted[j].range.first }
-  }
-
-  prove every j in 0..wanted.size {
-    every i in 0..j { not wanted[i].range.has(wanted[j].range.first) }
-  }
 }
 
 // All that a request may ask for, in order of stamp: the list to request, and the pages we hold.

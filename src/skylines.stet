@@ -124,16 +124,9 @@ pub fn Skyline.split(self, set: Numbers, passes: pure fn(Size) -> Bool) -> (Numb
 
   var passed = List<Span>(), rest = List<Span>()
   for done, span in set.spans {
-    invariant every number: Number {
-      is_done = covers(set.spans[..done], number)
-      covers(passed, number) == (is_done and passes(@height_at(number)))
-        and covers(rest, number) == (is_done and not passes(@height_at(number)))
-    }
-
     // A span may cross a whole case's steps, so this searches only for the first of them.
     var next: Int = span.first, at = @steps.partition_point(own => own.span.last < span.first)
     while next <= span.last {
-      invariant next >= span.first and next <= span.last + 1
       invariant if next <= span.last { @steps.get(at)?.span.has(next) == true }
       invariant every number: Number {
         is_done = covers(set.spans[..done], number) or span.first <= number < next
