@@ -2,23 +2,21 @@
 // acceptance may change it.
 import time { Date }
 import ./access { Viewer }
+import ./adoptions
 import ./conflicts { Versions }
 import ./manifests { Version }
+import ./numbers { Span }
 import ./page_maps { PageMap }
 import ./page_sets { PageSet }
 import ./record
 import ./stamps { Range, Stamp }
 import ./state { State }
-import ./numbers { Span }
 
 pub type Fate = answered | refused | outstanding
 
-// No revision is later, so what's in force at this one is in force now.
-const last_revision = Int.max_value()
-
 spec fn was_answered(state: State, viewer: Viewer, stamp: Stamp, since: Int) -> Bool {
   any version: Version {
-    record.is_in_force(state, viewer, stamp, last_revision, version)
+    record.is_in_force(state, viewer, stamp, adoptions.last_revision, version)
       and not record.is_in_force(state, viewer, stamp, since, version)
   }
 }
@@ -51,48 +49,15 @@ pub proof fn only_later_deliveries_reply(state: State, viewer: Viewer, stamp: St
   claim fate(state, viewer, stamp, since) is :outstanding
 }
 
-data Adoption { revision: Int, version: Version }
-
-// The versions that have been in force under one stamp, oldest first.
-data Succession { adoptions: List<Adoption> = [] }
-
-spec fn Succession.in_force(self, revision: Int) -> Version? {
-  @adoptions.last_where(adoption => adoption.revision <= revision)?.version
-}
-
-fn Succession.version_at(self, revision: Int) -> Version? {
-  claim result == @in_force(revision)
-
-  @adoptions.last_where(adoption => adoption.revision <= revision)?.version
-}
-
-fn Succession.has_changed(self, since: Int) -> Bool {
-  claim result
-    == (@in_force(last_revision) is not none and @in_force(last_revision) != @in_force(since))
-
-  @adoptions.last()?.version != @version_at(since)
-}
-
 // What the accepted deliveries have done to each page. It's read once for all of a case's requests.
 pub type History {
-  successions: PageMap<Succession>,
+  successions: PageMap<adoptions.Succession>,
   last_withheld: PageMap<Int>,  // by revision
 }
 
-spec fn in_force(successions: PageMap<Succession>, stamp: Stamp, revision: Int) -> Version? {
-  (try successions.at(stamp)).in_force(revision)
-}
-
-spec fn has_versions(state: State, viewer: Viewer, successions: PageMap<Succession>) -> Bool {
-  every stamp: Stamp, revision: Int, version: Version {
-    record.is_in_force(state, viewer, stamp, revision, version)
-      == (in_force(successions, stamp, revision) == version)
-  }
-}
-
 spec fn History.is_answered(self, stamp: Stamp, since: Int) -> Bool {
-  in_force(@successions, stamp, last_revision) is some(version)
-    and in_force(@successions, stamp, since) != version
+  adoptions.in_force(@successions, stamp, adoptions.last_revision) is some(version)
+    and adoptions.in_force(@successions, stamp, since) != version
 }
 
 spec fn History.is_withheld(self, stamp: Stamp, since: Int) -> Bool {
@@ -109,7 +74,7 @@ pub spec fn History.tells(self, state: State, viewer: Viewer) -> Bool {
 
 pub fn History.read(state: State, viewer: Viewer) -> History {
   claim if succeeds { result.tells(state, viewer) }
-  claim if succeeds { has_versions(state, viewer, result.successions) }
+  claim if succeeds { adoptions.has_versions(state, viewer, result.successions) }
   claim if succeeds {
     every stamp: Stamp, since: Int {
       result.is_answered(stamp, since) == was_answered(state, viewer, stamp, since)
@@ -118,96 +83,9 @@ pub fn History.read(state: State, viewer: Viewer) -> History {
   }
 
   History {
-    successions: read_successions(state, viewer),
+    successions: adoptions.read_successions(state, viewer),
     last_withheld: read_withheld(state, viewer),
   }
-}
-
-// Each of its adoptions is a saved one of this stamp, and they're in order.
-spec fn Succession.is_saved(self, state: State, viewer: Viewer, stamp: Stamp) -> Bool {
-  (every adoption in @adoptions {
-    record.adopted_at(state, viewer, stamp, adoption.revision) == adoption.version
-  })
-    and every j in 0..@adoptions.size {
-      every i in 0..j { @adoptions[i].revision < @adoptions[j].revision }
-    }
-}
-
-spec fn Succession.has(self, revision: Int) -> Bool {
-  @adoptions.any(adoption => adoption.revision == revision)
-}
-
-proof fn whole_succession_is_right(
-  state: State,
-  viewer: Viewer,
-  stamp: Stamp,
-  whole: Succession,
-  revision: Int,
-  version: Version,
-) {
-  require whole.is_saved(state, viewer, stamp)
-  require every at: Int {
-    state.adoptions.row((viewer.case(), stamp, at)) is none or whole.has(at)
-  }
-
-  claim record.is_in_force(state, viewer, stamp, revision, version)
-    == (whole.in_force(revision) == version)
-}
-
-fn read_successions(state: State, viewer: Viewer) -> PageMap<Succession> {
-  claim has_versions(state, viewer, result)
-
-  found = read_adoptions(state, viewer)
-  successions = PageMap.of_pages(found)
-  prove every stamp: Stamp, revision: Int, version: Version {
-    record.is_in_force(state, viewer, stamp, revision, version)
-      == (in_force(successions, stamp, revision) == version)
-  } by {
-    whole_succession_is_right(
-      state,
-      viewer,
-      stamp,
-      found.get(stamp) else Succession {},
-      revision,
-      version,
-    )
-  }
-
-  successions
-}
-
-fn read_adoptions(state: State, viewer: Viewer) -> Map<Stamp, Succession> {
-  claim every stamp, succession in result { succession.is_saved(state, viewer, stamp) }
-  claim every stamp: Stamp, at: Int {
-    state.adoptions.row((viewer.case(), stamp, at)) is none or result.get(stamp)?.has(at) == true
-  }
-
-  case = viewer.case()
-  var found = Map<Stamp, Succession>()
-  for row in state.adoptions.all().under(case) {
-    invariant every done, succession in found { succession.is_saved(state, viewer, done) }
-    invariant every done: Stamp, at: Int {
-      state.adoptions.row((case, done, at)) is none
-        or _rest.rows_left().get((case, done, at)) is not none
-        or found.get(done)?.has(at) == true
-    }
-
-    invariant every done, succession in found {
-      every adoption in succession.adoptions {
-        every left: Int {
-          _rest.rows_left().get((case, done, left)) is none or adoption.revision < left
-        }
-      }
-    }
-
-    (_, stamp, revision) = row.key()
-    prove row.key() == (case, stamp, revision)
-    prove record.adopted_at(state, viewer, stamp, revision) == viewer.sees(some(row.value()))
-    adoption = Adoption { revision, version: viewer.open(row.value()) }
-    found.get_or_insert(stamp, Succession {}).adoptions.push(adoption)
-  }
-
-  found
 }
 
 fn read_withheld(state: State, viewer: Viewer) -> PageMap<Int> {
@@ -316,7 +194,7 @@ pub fn History.narrow(self, series: Str, edit span: Span, since: Int) -> Fate {
 }
 
 // A version that's about to be put in force, after these others.
-data Replacement { earlier: Succession, version: Version }
+data Replacement { earlier: adoptions.Succession, version: Version }
 
 // It answers a page that was unanswered, or brings back the version that a request started with.
 fn Replacement.changes_answer(self, since: Int) -> Bool {
@@ -329,7 +207,7 @@ pub type Prospect { history: History, replacements: PageMap<Replacement>, withhe
 // None of these versions is in force yet.
 pub spec fn are_new(state: State, viewer: Viewer, adopted: Versions) -> Bool {
   every stamp, version in adopted {
-    not record.is_in_force(state, viewer, stamp, last_revision, version)
+    not record.is_in_force(state, viewer, stamp, adoptions.last_revision, version)
   }
 }
 
@@ -378,7 +256,7 @@ fn History.replacements(self, adopted: Versions) -> PageMap<Replacement> {
   claim every stamp: Stamp { result.at(stamp)?.version == adopted.get(stamp) }
   claim every stamp: Stamp, revision: Int {
     if result.at(stamp) is some(replacement) {
-      replacement.earlier.in_force(revision) == in_force(@successions, stamp, revision)
+      replacement.earlier.in_force(revision) == adoptions.in_force(@successions, stamp, revision)
     }
   }
 
@@ -389,10 +267,13 @@ fn History.replacements(self, adopted: Versions) -> PageMap<Replacement> {
     }
 
     invariant every done, replacement in found {
-      identical(replacement.earlier, @successions.at(done) else Succession {})
+      identical(replacement.earlier, @successions.at(done) else adoptions.Succession {})
     }
 
-    found[stamp] = Replacement { earlier: @successions.get(stamp) else Succession {}, version }
+    found[stamp] = Replacement {
+      earlier: @successions.get(stamp) else adoptions.Succession {},
+      version,
+    }
   }
 
   PageMap.of_pages(found)
