@@ -46,4 +46,5 @@ None.
 - A delivery takes 32 MiB, and 10,000 each of pages, promised ranges, withheld ranges and index entries. Upload a larger one in parts. A page takes 250 kB, a title or a reason 500 bytes, a stamp 64 characters and 12 digits, and a note 10 kB and 50 citations.
 - A case takes 32 MB in all of index titles, reasons for withholding and stamps' series. Deliveries that were saved before this limit count as none.
 - A case's accepted reissues list at most 2,500,000 pages in all. An acceptance that would pass that is refused. Each part that's reported as a reissue lists its whole document.
+- A request takes 1 to 1,000 ranges, and a case takes 200 requests, withdrawn or not.
 - A case takes 1,000 deliveries, with 250,000 pages, ranges and index entries in all, 5,000 notes and 100 members. A member opens at most 10,000 cases.

@@ -1,6 +1,6 @@
 # Discovery Page Range Audit
 
-An HTTP service for a defense team that gets its evidence in installments of stamped pages. It checks each delivery for gaps, overlaps, conflicting stamps, withheld ranges and old documents under new numbers. The attorney accepts the delivery, and gets the pages to request and the notes that cite changed pages.
+An HTTP service for a defense team that gets its evidence in installments of stamped pages. It checks each delivery for gaps, overlaps, conflicting stamps, withheld ranges and old documents under new numbers. The attorney accepts the delivery, and gets the pages to request and the notes that cite changed pages. It also tracks the requests that the attorney sends, and what came of them.
 
 ## Running it
 
@@ -42,6 +42,12 @@ second=$(as "$pat" $doe/deliveries --json '{
 as "$ann" $doe/deliveries/$second | jq -c '{revision, conflicts}'
 as "$ann" $doe/deliveries/$second/accept --json '{"revision": 1, "rulings": {"DA-1": 2}}' | jq -c .affected_notes
 as "$ann" $doe/notes/$note | jq -c .pages
+
+# Ann asks for the three absent pages, and for a better copy of DA-2.
+as "$ann" $doe/requests --json '{
+  "ranges": [{"first": "DA-2", "last": "DA-5"}], "sent_on": "2020-01-06", "due_on": "2020-01-20"
+}' | jq -c '{overdue, outstanding: .ledger.outstanding}'
+as "$pat" "$doe/owed?status=overdue" | jq -c '.owed[]'
 ```
 
 ## Routes
@@ -54,15 +60,19 @@ as "$ann" $doe/notes/$note | jq -c .pages
 | `PUT`, `DELETE /team/:member` | Seats or removes a colleague, by the id that they got from `/join`. Attorneys only |
 | `POST`, `GET /deliveries` | Uploads a delivery, or lists them |
 | `GET /deliveries/:id` | Its audit |
-| `POST /deliveries/:id/accept` | Takes the audit's `revision`, and `rulings` with a version for each conflict. Returns `to_request` and `affected_notes`. Attorneys only |
+| `POST /deliveries/:id/accept` | Takes the audit's `revision`, and `rulings` with a version for each conflict. Returns `to_request`, `affected_notes` and `affected_requests`. Attorneys only |
 | `POST /deliveries/:id/reject` | Sets a mistaken upload aside, with a `reason`. Attorneys only |
 | `GET /ledger` | The count of all accepted deliveries' pages, and what's still `to_request` |
 | `GET /pages/:stamp` | A page's versions, and which is `in_force` |
 | `GET /pages/:stamp/versions/:version` | One version's text |
 | `POST`, `GET /notes` | Writes a note, or lists them. `?changed=true` keeps those on changed pages |
 | `GET /notes/:id` | A note, with the text that it cited |
+| `POST /requests` | Records a request for `ranges`, with `sent_on` and `due_on`. Attorneys only |
+| `GET /requests`, `/requests/:id` | What came of the requests. The list has counts but no ranges |
+| `POST /requests/:id/withdraw` | Sets a mistaken request aside, with a `reason`, and returns it. Attorneys only |
+| `GET /owed` | Each range that's owed, what it is and what came of asking. `?status=` keeps one status |
 
-A list of cases or notes that goes on has a `next`, to pass as `?from=`. In a path, send a stamp's slash as `%2F`. An error has a code in `error`, a `message` and often a `field`. Send an `Idempotency-Key` header to make a write to a case safe to retry.
+A list of cases, notes or what's owed that goes on has a `next`, to pass as `?from=`. In a path, send a stamp's slash as `%2F`. An error has a code in `error`, a `message` and often a `field`. Send an `Idempotency-Key` header to make a write to a case safe to retry.
 
 An audit compares a delivery with the *record*, which is the deliveries that were accepted. `revision` counts those.
 
@@ -88,12 +98,34 @@ A note's citation has `replaced_by` if another version is in force under its sta
 
 A range to request is `withheld`, `missing` (promised), `indexed` (only an index lists it) or a `gap` (skipped without a word).
 
+### Requests
+
+A request may ask for pages on the list to request, and for a better copy of any page that's in force. If it has any other page, it gets `not_owed`. Its `ledger` has the pages that it `asked` for, each in the first of these that fits:
+- `answered`: a version is in force under its stamp, and it isn't the one that was when the request was recorded.
+- `refused`: a delivery that was accepted since then declares it withheld.
+- `outstanding`. A request with such a page is `overdue` once `due_on` has passed, in UTC.
+
+**So record a request before you accept the delivery that answers it.** `sent_on` plays no part in this.
+
+An acceptance's `affected_requests` are those whose ledgers it changed. A withdrawn request is still shown, with `withdrawn_because`, but is never overdue and counts only toward the case's limit.
+
+`owed` has the list to request, and each page that you hold and that's unanswered in its latest request. They're in order of stamp, in the longest ranges that agree in all of these. A field with no value is left out.
+
+| Field | What it is |
+|-|-|
+| `reason` | As in `to_request`, or `better_copy` |
+| `document` | The title of the index entry that the page belongs to |
+| `withheld_because` | The last reason that an accepted delivery gave for withholding it |
+| `promised_by` | The first accepted delivery that promised it |
+| `request` | Its last recorded request that isn't withdrawn |
+| `status` | `not_asked`, or by that request `refused`, `outstanding` or `overdue` |
+
 ## What's proved, and what's tested
 
 ### Proved for every route
 These are also checked on every write.
-- No route changes or removes a saved text, note, delivery or decision.
-- Only a case's team adds anything to it. Only one of its attorneys decides a delivery, puts a version in force or changes the team, and a change to the team always leaves it an attorney.
+- No route changes or removes a saved text, note, delivery, decision, request or withdrawal.
+- Only a case's team adds anything to it. Only one of its attorneys decides a delivery, puts a version in force, records or withdraws a request, or changes the team, and a change to the team always leaves it an attorney.
 - Each new revision takes the next number, and nothing is put in force or marked as reissued under an earlier one.
 
 ### Proved for every input
@@ -104,7 +136,10 @@ These are also checked on every write.
 - **Conflicts.** An audit lists a stamp just when it has two versions, in the delivery or against the one in force, and shows each of them. A delivery's rulings pass just when there's one for each such stamp and no other, each for a version that's in force or in the delivery. The acceptance then leaves the ruling in force under each of those stamps, and the delivery's version under its others, and changes no other stamp. No other code can put a version in force.
 - **Notes.** A note opens with the saved text of each version that it cites. A citation has `replaced_by` just when another version is in force, and it names that one. It has `reissued` just when an accepted reissue moved or dropped that version, with the `new_stamp` that such a reissue gave. It has `new_stamp_replaced_by` just when the version in force under that stamp has other wording, and it names that one. A note is `changed` just when one of its citations is marked. A citation is taken just when it names a version that the stamp has reached, or names none and there's only one, and it's given that version. Putting every citation in the saved note, showing the latest of several reissues, and the list of notes are only tested.
 - **Affected notes.** Given the versions that an acceptance chose, which include every ruling, and the pages that it reissued, its report has just the notes that cite a displaced or reissued page. Given the versions that it leaves in force, it also has those that cite a page whose latest new stamp is ruled on and left with other wording, and each `new_stamp` in it is marked by the wording in force. That it chooses no other versions but those of new stamps, and reports no other earlier move, is only tested.
-- **Outsiders.** A case's title, team, deliveries, pages and notes are only opened for a member of its team. That an outsider learns nothing from an id, a count or a refusal is only tested.
+- **Requests.** A request's pages pass just when each is on the list to request or was brought by an accepted delivery. It's saved with the ranges and dates that were sent, and the record's revision. When it's opened, its ledger counts each of its pages exactly once, as answered, refused or outstanding, whichever is right, and counts no other. A page is outstanding unless a later revision put a version of it in force or declared it withheld. The reply to a new request, the list's counts, `overdue` and withdrawing are only tested.
+- **Affected requests.** Given the new versions and the withheld ranges of an acceptance, a saved request is found to be affected just when one of its pages moves in its ledger. Making the list from that, without those that are withdrawn and with any that were recorded meanwhile, is only tested.
+- **What's owed.** With no `?status=`, a reply has each page on the list to request exactly once if it's from `from` on and before `next`, and otherwise not at all, whatever was asked or withdrawn. A reply with a `next` has 100 items. Given each page's latest request and which dates have passed, a reply has just the pages in that stretch that are owed and have the status that was asked for, each with the right reason, request and status. Finding the latest request, the other fields and the items' order are only tested.
+- **Outsiders.** A case's title, team, deliveries, pages, notes and requests are only opened for a member of its team. That an outsider learns nothing from an id, a count or a refusal is only tested.
 
 ### Where the proofs stop
 - They trust sign-in, the store and SHA-256.
@@ -115,6 +150,6 @@ These are also checked on every write.
 ### Only tested
 Reading stamps, an audit's other findings and `other_versions`, finding reissues and adding up their parts, joining neighboring ranges, and surviving races, crashes and disk faults.
 
-Two tests compare the service with a plain model, on generated deliveries that are accepted, rejected or left waiting, and on notes that cite several pages. After each step they check every audit, the ledger, the list to request, every page and every note. Where several new pages have an old one's wording, they let a reissue name any of them. Another test deals a document's pages to several parts, and checks that each page ends with its new stamp.
+Three tests compare the service with a plain model, on generated deliveries that are accepted, rejected or left waiting, on notes that cite several pages, and on requests that are recorded and withdrawn. After each step they check every audit, the ledger, the list to request, what's owed, and every page, note and request. Where several new pages have an old one's wording, they let a reissue name any of them. Another test deals a document's pages to several parts, and checks that each page ends with its new stamp.
 
-The limits in NOTES.md are checked at run time. The scripts in test/ and slow/ fill cases up to the limits on entries, titles, reissues, notes and a page's size, and check that they can still be used. A note looks through all of its case's reissues, and so does an acceptance with a ruling, so at that limit they take a few seconds.
+The limits in NOTES.md are checked at run time. The scripts in test/ and slow/ fill cases up to the limits on entries, titles, reissues, notes, requests and a page's size, and check that they can still be used. A note looks through all of its case's reissues, and so does an acceptance with a ruling, so at that limit they take a few seconds. In a full case, so do the routes for requests and each page of `owed`, and an acceptance if the case has requests.

@@ -19,8 +19,12 @@
 // - Someone outside the team changes a case: `State.rules`.
 // - A page that came twice isn't reported, or one that didn't is: the claims in deliveries.stet
 //   and findings.stet.
-// - A case grows until it can't be audited, or its notes can't be opened: the quotas in
-//   deliveries.stet and decisions.stet, which the scripts in test/ and slow/ try.
+// - A case grows until it can't be audited or read: the quotas in deliveries.stet, decisions.stet
+//   and sent_requests.stet, which the scripts in test/ and slow/ try.
+// - A request's page is miscounted, or an earlier delivery passes for a reply to it: the claims in
+//   outcomes.stet and sent_requests.stet.
+// - A page on the list to request is left out of `owed`, or is there twice: the claims in
+//   owed.stet.
 // - A request is lost, or its ranges or dates change: `State.rules`.
 
 import cores
