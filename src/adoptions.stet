@@ -1,25 +1,25 @@
 // Reads every version that has been in force in a case, so that many requests can each look back to
 // their own revision.
-import ./access
-import ./manifests
-import ./page_maps
+import ./access { Viewer }
+import ./manifests { Version }
+import ./page_maps { PageMap }
 import ./record
-import ./stamps
-import ./state
+import ./stamps { Stamp }
+import ./state { State }
 
 // No revision is later, so what's in force at this one is in force now.
 pub const last_revision = Int.max_value()
 
-data Adoption { revision: Int, version: manifests.Version }
+data Adoption { revision: Int, version: Version }
 
 // The versions that have been in force under one stamp, oldest first.
 pub data Succession { adoptions: List<Adoption> = [] }
 
-pub spec fn Succession.in_force(self, revision: Int) -> manifests.Version? {
+pub spec fn Succession.in_force(self, revision: Int) -> Version? {
   @adoptions.last_where(adoption => adoption.revision <= revision)?.version
 }
 
-pub fn Succession.version_at(self, revision: Int) -> manifests.Version? {
+pub fn Succession.version_at(self, revision: Int) -> Version? {
   claim result == @in_force(revision)
 
   @adoptions.last_where(adoption => adoption.revision <= revision)?.version
@@ -32,32 +32,19 @@ pub fn Succession.has_changed(self, since: Int) -> Bool {
   @adoptions.last()?.version != @version_at(since)
 }
 
-pub spec fn in_force(
-  successions: page_maps.PageMap<Succession>,
-  stamp: stamps.Stamp,
-  revision: Int,
-) -> manifests.Version? {
+pub spec fn in_force(successions: PageMap<Succession>, stamp: Stamp, revision: Int) -> Version? {
   (try successions.at(stamp)).in_force(revision)
 }
 
-pub spec fn has_versions(
-  state: state.State,
-  viewer: access.Viewer,
-  successions: page_maps.PageMap<Succession>,
-) -> Bool {
-  every stamp: stamps.Stamp, revision: Int, version: manifests.Version {
+pub spec fn has_versions(state: State, viewer: Viewer, successions: PageMap<Succession>) -> Bool {
+  every stamp: Stamp, revision: Int, version: Version {
     record.is_in_force(state, viewer, stamp, revision, version)
       == (in_force(successions, stamp, revision) == version)
   }
 }
 
 // Each of its adoptions is a saved one of this stamp, and they're in order.
-spec fn Succession.is_saved(
-  self,
-  state: state.State,
-  viewer: access.Viewer,
-  stamp: stamps.Stamp,
-) -> Bool {
+spec fn Succession.is_saved(self, state: State, viewer: Viewer, stamp: Stamp) -> Bool {
   (every adoption in @adoptions {
     record.adopted_at(state, viewer, stamp, adoption.revision) == adoption.version
   })
@@ -71,12 +58,12 @@ spec fn Succession.has(self, revision: Int) -> Bool {
 }
 
 proof fn whole_succession_is_right(
-  state: state.State,
-  viewer: access.Viewer,
-  stamp: stamps.Stamp,
+  state: State,
+  viewer: Viewer,
+  stamp: Stamp,
   whole: Succession,
   revision: Int,
-  version: manifests.Version,
+  version: Version,
 ) {
   require whole.is_saved(state, viewer, stamp)
   require every at: Int {
@@ -87,15 +74,12 @@ proof fn whole_succession_is_right(
     == (whole.in_force(revision) == version)
 }
 
-pub fn read_successions(
-  state: state.State,
-  viewer: access.Viewer,
-) -> page_maps.PageMap<Succession> {
+pub fn read_successions(state: State, viewer: Viewer) -> PageMap<Succession> {
   claim has_versions(state, viewer, result)
 
   found = read_adoptions(state, viewer)
-  successions = page_maps.PageMap.of_pages(found)
-  prove every stamp: stamps.Stamp, revision: Int, version: manifests.Version {
+  successions = PageMap.of_pages(found)
+  prove every stamp: Stamp, revision: Int, version: Version {
     record.is_in_force(state, viewer, stamp, revision, version)
       == (in_force(successions, stamp, revision) == version)
   } by {
@@ -112,17 +96,17 @@ pub fn read_successions(
   successions
 }
 
-fn read_adoptions(state: state.State, viewer: access.Viewer) -> Map<stamps.Stamp, Succession> {
+fn read_adoptions(state: State, viewer: Viewer) -> Map<Stamp, Succession> {
   claim every stamp, succession in result { succession.is_saved(state, viewer, stamp) }
-  claim every stamp: stamps.Stamp, at: Int {
+  claim every stamp: Stamp, at: Int {
     state.adoptions.row((viewer.case(), stamp, at)) is none or result.get(stamp)?.has(at) == true
   }
 
   case = viewer.case()
-  var found = Map<stamps.Stamp, Succession>()
+  var found = Map<Stamp, Succession>()
   for row in state.adoptions.all().under(case) {
     invariant every done, succession in found { succession.is_saved(state, viewer, done) }
-    invariant every done: stamps.Stamp, at: Int {
+    invariant every done: Stamp, at: Int {
       state.adoptions.row((case, done, at)) is none
         or _rest.rows_left().get((case, done, at)) is not none
         or found.get(done)?.has(at) == true

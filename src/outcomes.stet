@@ -2,7 +2,7 @@
 // acceptance may change it.
 import time { Date }
 import ./access { Viewer }
-import ./adoptions
+import ./adoptions { last_revision, Succession }
 import ./conflicts { Versions }
 import ./manifests { Version }
 import ./numbers { Span }
@@ -16,7 +16,7 @@ pub type Fate = answered | refused | outstanding
 
 spec fn was_answered(state: State, viewer: Viewer, stamp: Stamp, since: Int) -> Bool {
   any version: Version {
-    record.is_in_force(state, viewer, stamp, adoptions.last_revision, version)
+    record.is_in_force(state, viewer, stamp, last_revision, version)
       and not record.is_in_force(state, viewer, stamp, since, version)
   }
 }
@@ -51,12 +51,12 @@ pub proof fn only_later_deliveries_reply(state: State, viewer: Viewer, stamp: St
 
 // What the accepted deliveries have done to each page. It's read once for all of a case's requests.
 pub type History {
-  successions: PageMap<adoptions.Succession>,
+  successions: PageMap<Succession>,
   last_withheld: PageMap<Int>,  // by revision
 }
 
 spec fn History.is_answered(self, stamp: Stamp, since: Int) -> Bool {
-  adoptions.in_force(@successions, stamp, adoptions.last_revision) is some(version)
+  adoptions.in_force(@successions, stamp, last_revision) is some(version)
     and adoptions.in_force(@successions, stamp, since) != version
 }
 
@@ -194,7 +194,7 @@ pub fn History.narrow(self, series: Str, edit span: Span, since: Int) -> Fate {
 }
 
 // A version that's about to be put in force, after these others.
-data Replacement { earlier: adoptions.Succession, version: Version }
+data Replacement { earlier: Succession, version: Version }
 
 // It answers a page that was unanswered, or brings back the version that a request started with.
 fn Replacement.changes_answer(self, since: Int) -> Bool {
@@ -207,7 +207,7 @@ pub type Prospect { history: History, replacements: PageMap<Replacement>, withhe
 // None of these versions is in force yet.
 pub spec fn are_new(state: State, viewer: Viewer, adopted: Versions) -> Bool {
   every stamp, version in adopted {
-    not record.is_in_force(state, viewer, stamp, adoptions.last_revision, version)
+    not record.is_in_force(state, viewer, stamp, last_revision, version)
   }
 }
 
@@ -267,13 +267,10 @@ fn History.replacements(self, adopted: Versions) -> PageMap<Replacement> {
     }
 
     invariant every done, replacement in found {
-      identical(replacement.earlier, @successions.at(done) else adoptions.Succession {})
+      identical(replacement.earlier, @successions.at(done) else Succession {})
     }
 
-    found[stamp] = Replacement {
-      earlier: @successions.get(stamp) else adoptions.Succession {},
-      version,
-    }
+    found[stamp] = Replacement { earlier: @successions.get(stamp) else Succession {}, version }
   }
 
   PageMap.of_pages(found)
