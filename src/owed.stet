@@ -199,7 +199,7 @@ spec fn are_right(owed: [Item], candidates: [Wanted], sources: Sources) -> Bool 
 // of a case's wouldn't fit in memory.
 fn OwedList.of(candidates: [Wanted], sources: Sources, status: Status?, from: Stamp?) -> OwedList {
   proved require requests.are_apart(candidates)
-  claim result.next is none or result.owed.size == page_size
+  claim result.next is none or result.owed.size == 100
   claim are_right(result.owed, candidates, sources)
   claim every stamp: Stamp {
     times_listed(result.owed, stamp) == one_if(
