@@ -71,7 +71,11 @@ fn view<T: Owned>(
 // Shows the request as withdrawn, if it has been.
 fn RequestView.mark_withdrawal(edit self, state: State, viewer: Viewer) {
   stored = state.withdrawals.get((viewer.case(), @id)) else return
-  @withdrawn_because = viewer.open(stored)
+  @set_withdrawn(viewer.open(stored))
+}
+
+fn RequestView.set_withdrawn(edit self, reason: Str) {
+  @withdrawn_because = reason
   @overdue = false
 }
 
@@ -189,18 +193,23 @@ fn withdraw(
   id: Str,
   withdrawal: Withdrawal,
 ) -> Response {
-  // The ledger takes reading the whole record, which would hold up other writers in the change.
-  before = show(caller, request, case, id)
+  // The reply may have half a million ranges, so making it in the change would hold up other
+  // writers.
+  now = Clock.now()
+  reply = database.read(request, state => {
+    var shown = open(state, access.viewer_for(state, caller, case), id, now)
+    shown.set_withdrawn(withdrawal.reason)
+    json.encode(shown)
+  })
+
   database.write(request, caller, (state, tx) => {
-    viewer = access.attorney_for(state, tx, case)
+    _ = access.attorney_for(state, tx, case)
     if state.withdrawals.has((case, id)) {
       fail error.conflict("the request was already withdrawn", code: "already_withdrawn")
     }
 
     state.withdrawals.insert((case, id), Private(case, withdrawal.reason))
-    var shown = copy before
-    shown.mark_withdrawal(state, viewer)
-    http.json_of(200, shown)
+    http.json(200, reply)
   })
 }
 
