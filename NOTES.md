@@ -1,11 +1,11 @@
 # Notes
 
 ## Open questions
-None.
+- **Should a start take a promised page off the list to request?** The ticket for starts says that pages below a start are off the list. Rule 2 says that a promised page that hasn't come is always on it, and the ticket doesn't name that rule. So for now a page that an accepted cover letter promised stays on the list and in `owed`, as missing or withheld, and may be requested, even below a start. If the prosecutor's letters also promise the co-defendants' pages, a start won't clear those until rule 2 is changed.
 
 ## Rules that must always hold
 1. Every page that a cover letter promises is counted exactly once: as received, declared withheld or missing. That holds however many copies came.
-2. A promised page that no accepted delivery brought is always on the list to request, and a page that one brought never is.
+2. A promised page that no accepted delivery brought is always on the list to request, and a page that one brought never is. That holds below a series' start too.
 3. A replacement never destroys the earlier text.
 4. A note always opens the version that it cited, and is flagged once that page is replaced.
 5. Two pages with the same stamp and different text always go to the attorney. Nobody and nothing else picks between them.
@@ -17,14 +17,18 @@ None.
 11. Each page of a request is counted exactly once, and only a delivery that's accepted after it was recorded can answer or refuse it.
 12. A page on the list to request is always in `owed`, once, whatever was asked or withdrawn.
 13. A request is never lost, and its ranges and dates never change.
+14. A start changes nothing about the pages at or above it, or those of another series, and never adds a page to the list to request.
+15. Once a start is taken away, the list to request and `owed` are just as if it had never been set, given the same deliveries and requests.
 
 ## Other rules
 - Case, the number's leading zeros and the choice of separator (space, `-`, `_`, `.`, `/`) don't tell stamps apart: `da 12` and `DA12` are shown as `DA-000012`. Where a series is broken by a separator does, and so do its own zeros.
 - A stamp that ends in a letter, such as DA-12A, is refused. DA-12.1 is read as page 1 of the series DA-12.
-- Every series starts at 1, so if the lowest stamp is DA-101, then DA-1 to DA-100 are a gap to request.
+- A series starts at 1 unless an attorney sets its start, so if the lowest stamp is DA-101, then DA-1 to DA-100 are a gap to request. An audit's `gaps` always go from 1.
+- A request and an acceptance's `to_request` go by the starts that there are when it's saved.
+- A start at 1 gets 200 even if its series has no start, and the case has 100 others.
 - For a conflict, any difference in text counts, even a space. The same text again isn't one.
 - A page that came is received, even if a letter says that it's withheld.
-- Withheld pages are on the list to request, marked as withheld.
+- Withheld pages are on the list to request, marked as withheld. Below a start, only those that were also promised are.
 - A page that an accepted delivery brought isn't requested, even if a later letter promises it and it doesn't come. It's missing in that later audit, and received in the case's ledger.
 - A ruling picks the version in force or one in the delivery. An old text that's sent again after it was replaced needs a new ruling.
 - An acceptance is refused if another delivery was accepted since the audit that it names.
