@@ -13,6 +13,7 @@ import ./record
 import ./reissues { Reissue }
 import ./requests { Wanted }
 import ./stamps { Stamp }
+import ./starts { Starts }
 import ./state { database, State }
 
 pub fn add_routes(edit router: http.Router<Text>) {
@@ -139,6 +140,7 @@ data CaseLedger is Json {
   revision: Int,
   ledger: LedgerView,
   withholdings: List<Withholding>,
+  starts: List<Stamp>,
   to_request: List<Wanted>,
 }
 
@@ -166,6 +168,7 @@ fn CaseLedger.of(state: State, viewer: Viewer) -> CaseLedger {
     revision,
     ledger: LedgerView.of(coverage),
     withholdings: accepted.flat_map(manifest => manifest.withheld),
+    starts: Starts.read(state, viewer).stamps(),
     to_request: requests.to_request(coverage),
   }
 }

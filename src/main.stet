@@ -47,6 +47,7 @@ import ./notes
 import ./owed
 import ./pages
 import ./sent_requests
+import ./starts
 import ./state { database }
 
 // With the claims in access.stet, this says that a case's rows are only read for its team.
@@ -65,6 +66,7 @@ fn add_routes(edit router: http.Router<Text>) {
   notes.add_routes(edit router)
   sent_requests.add_routes(edit router)
   owed.add_routes(edit router)
+  starts.add_routes(edit router)
   router.health("/healthz", () => true)
 }
 

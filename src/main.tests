@@ -217,12 +217,16 @@ fn set_up_customer(name: Str) -> Customer {
   requests = List.filled_by(2, _ => team.ask([range(1, 2)]).text_at("id"))
   expect team.withdraw(requests[0], "{name} sent it twice").status() == 200
   _ = team.get("requests/{requests[0]}")
+
+  // It's spelled as it's shown, or a reply with the caller's own stamp would pass for a leak.
+  expect team.set_start("{name.upper_ascii()}-000005").status() == 200
   Customer {
     people: [team.attorney, team.paralegal],
     refused: [
       (team.paralegal, "PUT DELETE /cases/:case/team/*"),
       (team.paralegal, "POST /cases/:case/deliveries/:id/*"),
       (team.paralegal, "POST /cases/:case/requests/*"),
+      (team.paralegal, "POST /cases/:case/starts"),
     ],
     leavers: [(spare, team.attorney.new_request("DELETE", "{team.case}/team/{spare_id}", ""))],
   }
@@ -259,6 +263,7 @@ test "nobody else can tell that Ann has a case" with scenarios {
 
     _ = bo.post("/cases/{opened.text_at("id")}/deliveries/1/accept", `{"revision":0}`)
     _ = bo.post("/cases/{opened.text_at("id")}/requests", scenes.request_body([range(1, 1)]))
+    _ = bo.post("/cases/{opened.text_at("id")}/starts", `{"stamp":"DA-2"}`)
   })
 }
 
@@ -273,11 +278,13 @@ test "nobody else can tell what's in Ann's case, or who is on its team" with sce
       hers.seat(cy_id, "paralegal")
       _ = hers.admit(parcel(1, ["blue car", "signed"]), 0)
       expect hers.ask([range(1, 2)]).status() == 201
+      expect hers.set_start("DA-9").status() == 200
       hers.note(`[{"stamp":"DA-1"}]`)
     })
 
     _ = his.admit(parcel(1, ["signed"]), 0)
     _ = his.get("pages/DA-1/versions/1")
     _ = his.ask([range(1, 2)])
+    _ = his.set_start("PD-2")
   })
 }

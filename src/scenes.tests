@@ -112,6 +112,10 @@ pub fn Team.withdraw(self, id: Str, reason: Str = "Sent by mistake") -> Reply {
   @attorney.post("{@case}/requests/{id}/withdraw", json.object().put("reason", reason).finish())
 }
 
+pub fn Team.set_start(self, start: Str) -> Reply {
+  @attorney.post("{@case}/starts", json.object().put("stamp", start).finish())
+}
+
 pub fn affected_requests(report: Reply) -> List<Text> {
   json.decode<List<Text>>(report.json_at("affected_requests"))
 }

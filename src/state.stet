@@ -10,6 +10,7 @@ import ./manifests { Label, Manifest, Page, Version }
 import ./pages
 import ./reissues { Move }
 import ./stamps { Range, Stamp }
+import ./starts { Starts }
 
 pub data Case { title: Label, opened_by: Text, opened_at: Moment }
 
@@ -90,6 +91,9 @@ pub type State {
 
   // Why a request was withdrawn, by its id.
   pub withdrawals: store.Table<(Text, Text), Private<Label>> = store.Table(),
+
+  // A case has no row until a start is set.
+  pub starts: store.Table<Text, Private<Starts>> = store.Table(),
 }
 
 pub State is store.Tables
@@ -176,6 +180,7 @@ pub State is saved_state.Stored {
       notes,
       requests,
       withdrawals,
+      starts,
     } = after
 
     texts_are_kept = tx.keeps_rule(
@@ -267,6 +272,12 @@ pub State is saved_state.Stored {
     attorney_requests =
       tx.keeps_rule("only an attorney records or withdraws a request", requested_by_attorney)
     proved require attorney_requests
+
+    attorney_sets_starts = tx.keeps_rule(
+      "only an attorney sets a start or takes it away",
+      starts.all_changes(before.starts, (case, _, _) => before.is_attorney(case, tx.user_id)),
+    )
+    proved require attorney_sets_starts
 
     // The rules above cover the other tables.
     added_by_team = deliveries.all_changes(

@@ -41,6 +41,7 @@ fn is_allowed(user_id: Str, make_edit: fn(edit State)) -> Bool {
   add_note(edit before, 0, version: 1)
   add_request(edit before, "sent", range(1, 1))
   before.withdrawals.put(("doe", "mistaken"), Private("doe", "Wrong pages"))
+  before.starts.put("doe", Private("doe", Starts {}.after_setting(stamp(5))))
   var after = copy before, tx = saved_state.fake_tx(user_id, Moment.epoch())
   make_edit(edit after)
   saved_state.run_rules(before, after, edit tx)
@@ -190,6 +191,15 @@ test "only an attorney withdraws a request, and that's final" {
     == (user == "ann")
   expect not is_allowed(user, state => state.withdrawals.put(("doe", "mistaken"), reason))
   expect not is_allowed(user, state => state.withdrawals.remove(("doe", "mistaken")))
+}
+
+test "only an attorney sets a start or takes it away" {
+  user = each("ann", "pat", "bo", "")
+  moved = Starts {}.after_setting(stamp(9))
+  expect is_allowed(user, state => state.starts.put("doe", Private("doe", moved)))
+    == (user == "ann")
+  expect is_allowed(user, state => state.starts.remove("doe")) == (user == "ann")
+  expect not is_allowed(user, state => state.starts.put("roe", Private("roe", moved)))
 }
 
 // This tests forecasts.stet. It's here because only this module can make a State.

@@ -1,0 +1,64 @@
+// Where the defense's part of each series begins, and the route by which an attorney says so.
+import error
+import json { Json }
+import server/http { Request, Response, SignedIn }
+import server/private_rows { Private }
+import server/verbs { Verbs }
+import ./access { Viewer }
+import ./numbers { Number }
+import ./stamps { Stamp }
+import ./state { database, State }
+
+const max_case_starts = 100
+
+pub fn add_routes(edit router: http.Router<Text>) {
+  router.write("POST /cases/:case/starts", set_start)
+}
+
+// A start at 1 is the same as none, so it's never kept.
+pub type Start = Number where it >= 2
+
+pub data Starts { by_series: Map<Text, Start> = Map() }
+
+pub fn Starts.read(state: State, viewer: Viewer) -> Starts {
+  stored = state.starts.get(viewer.case()) else return Starts {}
+  viewer.open(stored)
+}
+
+pub fn Starts.stamps(self) -> List<Stamp> {
+  @by_series.map((series, number) => Stamp { series, number }).sorted()
+}
+
+pub fn Starts.after_setting(self, start: Stamp) -> Starts {
+  var by_series = copy @by_series
+  if start.number > 1 {
+    by_series[start.series] = start.number
+  } else {
+    _ = by_series.swap_remove(start.series)
+  }
+
+  Starts { by_series }
+}
+
+type FirstStamp = Stamp where it.number >= 1, "must have a number of 1 or more"
+
+data NewStart is Json { stamp: FirstStamp }
+data StartList is Json { starts: List<Stamp> }
+
+fn set_start(caller: SignedIn<Text>, request: Request, case: Str, new: NewStart) -> Response {
+  database.write(request, caller, (state, tx) => {
+    viewer = access.attorney_for(state, tx, case)
+    starts = save(edit state, viewer, new.stamp)
+    http.json_of(200, StartList { starts: starts.stamps() })
+  })
+}
+
+fn save(edit state: State, viewer: Viewer, start: Stamp) -> Starts {
+  starts = Starts.read(state, viewer).after_setting(start)
+  if starts.by_series.size > max_case_starts {
+    fail error.conflict("a case holds {max_case_starts} starts", code: "case_full")
+  }
+
+  state.starts.put(viewer.case(), Private(viewer.case(), starts))
+  starts
+}
