@@ -13,7 +13,7 @@ import ./record
 import ./reissues { Reissue }
 import ./requests { Wanted }
 import ./stamps { Stamp }
-import ./starts { Starts }
+import ./starts { saved_starts, Starts }
 import ./state { database, State }
 
 pub fn add_routes(edit router: http.Router<Text>) {
@@ -156,7 +156,7 @@ fn CaseLedger.of(state: State, viewer: Viewer) -> CaseLedger {
       record.is_record(state, viewer, result.revision, accepted) and any coverage: Coverage {
         manifests.is_gathered(coverage, accepted)
           and result.ledger.accounts_for(coverage)
-          and requests.is_list_for(result.to_request, coverage)
+          and requests.is_list_for(result.to_request, coverage, saved_starts(state, viewer))
       }
     }
   }
@@ -164,11 +164,12 @@ fn CaseLedger.of(state: State, viewer: Viewer) -> CaseLedger {
   revision = record.latest_revision(state, viewer)
   accepted = record.accepted(state, viewer, revision)
   coverage = manifests.joint_coverage(accepted)
+  starts = Starts.read(state, viewer)
   CaseLedger {
     revision,
     ledger: LedgerView.of(coverage),
     withholdings: accepted.flat_map(manifest => manifest.withheld),
-    starts: Starts.read(state, viewer).stamps(),
-    to_request: requests.to_request(coverage),
+    starts: starts.stamps(),
+    to_request: requests.to_request(coverage, starts),
   }
 }

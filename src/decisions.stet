@@ -18,6 +18,7 @@ import ./reissues { Move }
 import ./renumbering { Marks }
 import ./requests { Wanted }
 import ./stamps { Stamp }
+import ./starts { saved_starts, Starts }
 import ./state { database, Decision, State, Verdict }
 
 // A short delivery can reissue a long document, so the quota on uploads doesn't bound the moves
@@ -54,7 +55,7 @@ fn look_ahead(state: State, viewer: Viewer, id: Str) -> Outlook {
     record.saved_manifest(state, viewer, id) is some(saved) and any earlier: List<Manifest> {
       record.is_record(state, viewer, result.revision, earlier) and any coverage: Coverage {
         manifests.is_gathered(coverage, earlier + [saved])
-          and requests.is_list_for(result.to_request, coverage)
+          and requests.is_list_for(result.to_request, coverage, saved_starts(state, viewer))
       }
     }
   }
@@ -66,7 +67,8 @@ fn look_ahead(state: State, viewer: Viewer, id: Str) -> Outlook {
   coverage.add(manifest.coverage())
   moves = reissues.find(manifest, earlier).flat_map(reissue => reissue.pages)
   has_room = moves.is_empty() or record.move_count(state, viewer) + moves.size <= max_case_moves
-  Outlook { revision, to_request: requests.to_request(coverage), moves, has_room }
+  to_request = requests.to_request(coverage, Starts.read(state, viewer))
+  Outlook { revision, to_request, moves, has_room }
 }
 
 // What the acceptance would mean for the case's notes, and for its requests.

@@ -14,6 +14,7 @@ import ./page_sets { one_if }
 import ./record
 import ./requests { Reason, Wanted }
 import ./stamps { Range, Stamp }
+import ./starts { saved_starts, Starts }
 import ./state { database, State }
 
 const page_size = 100
@@ -70,14 +71,16 @@ fn OwedList.read(
     any accepted: List<Manifest> {
       record.is_record(state, viewer, record.revision_count(state, viewer), accepted)
         and any coverage: Coverage {
-          manifests.is_gathered(coverage, accepted) and result.has_list_for(coverage, from)
+          manifests.is_gathered(coverage, accepted)
+            and result.has_list_for(coverage, saved_starts(state, viewer), from)
         }
     }
   }
 
   accepted = record.accepted(state, viewer, record.latest_revision(state, viewer))
   coverage = manifests.joint_coverage(accepted)
-  candidates = requests.may_request(coverage)
+  starts = Starts.read(state, viewer)
+  candidates = requests.may_request(coverage, starts)
   sources = Sources {
     descriptions: Descriptions.of(accepted, record.accepted_ids(state, viewer)),
     latest: latest_requests(state, viewer),
@@ -85,15 +88,15 @@ fn OwedList.read(
     now,
   }
 
-  proof requests.grounds_are_apart(candidates, coverage)
+  proof requests.grounds_are_apart(candidates, coverage, starts)
   page = OwedList.of(candidates, sources, status, from)
-  prove if status is none { page.has_list_for(coverage, from) }
+  prove if status is none { page.has_list_for(coverage, starts, from) }
   page
 }
 
-spec fn OwedList.has_list_for(self, coverage: Coverage, from: Stamp?) -> Bool {
+spec fn OwedList.has_list_for(self, coverage: Coverage, starts: Starts, from: Stamp?) -> Bool {
   every stamp: Stamp {
-    if requests.reason_for(coverage, stamp) is not none {
+    if requests.reason_for(coverage, starts, stamp) is not none {
       times_listed(@owed, stamp) == one_if(is_between(from, stamp, @next))
     }
   }

@@ -3,6 +3,7 @@ import json { Json }
 import ./ledger { Coverage }
 import ./page_sets { is_in, one_if, PageSet }
 import ./stamps { Range, Stamp }
+import ./starts { is_below, Starts }
 
 // A page is listed under the first of these that fits. `better_copy` is for one that we hold.
 pub type Reason = better_copy | withheld | missing | indexed | gap
@@ -18,8 +19,9 @@ spec fn times_asked(wanted: [Wanted], stamp: Stamp) -> Int {
 }
 
 // Why a page has to be asked for, or none if it doesn't.
-pub spec fn reason_for(coverage: Coverage, stamp: Stamp) -> Reason? {
+pub spec fn reason_for(coverage: Coverage, starts: Starts, stamp: Stamp) -> Reason? {
   if is_in(coverage.delivered, stamp) { return none }
+  if is_below(stamp, starts) and not is_in(coverage.promised, stamp) { return none }
   if is_in(coverage.withheld, stamp) { return :withheld }
   if is_in(coverage.promised, stamp) { return :missing }
   if is_in(coverage.indexed, stamp) { return :indexed }
@@ -28,24 +30,33 @@ pub spec fn reason_for(coverage: Coverage, stamp: Stamp) -> Reason? {
 
 // A page is asked for once, with its reason, if there is one, and otherwise not at all. The list is
 // in order of stamp.
-pub spec fn is_list_for(wanted: [Wanted], coverage: Coverage) -> Bool {
+pub spec fn is_list_for(wanted: [Wanted], coverage: Coverage, starts: Starts) -> Bool {
   (every stamp: Stamp {
-    times_asked(wanted, stamp) == one_if(reason_for(coverage, stamp) is not none)
+    times_asked(wanted, stamp) == one_if(reason_for(coverage, starts, stamp) is not none)
   })
     and (every item in wanted {
       item.count == item.range.size() and every stamp: Stamp {
-        if item.range.has(stamp) { reason_for(coverage, stamp) == item.reason }
+        if item.range.has(stamp) { reason_for(coverage, starts, stamp) == item.reason }
       }
     })
     and every i in 1..wanted.size { wanted[i - 1].range.first <= wanted[i].range.first }
 }
 
-pub fn to_request(coverage: Coverage) -> List<Wanted> {
-  claim is_list_for(result, coverage)
+pub fn to_request(coverage: Coverage, starts: Starts) -> List<Wanted> {
+  claim is_list_for(result, coverage, starts)
 
-  // Every page that we've been told of and don't have is asked for.
+  // Every page that we've been told of and don't have is asked for, unless it's below a start.
   claim every stamp: Stamp {
-    if coverage.mentions(stamp) and not is_in(coverage.delivered, stamp) { asks_for(result, stamp) }
+    if coverage.mentions(stamp) and not is_in(coverage.delivered, stamp) {
+      asks_for(result, stamp) or is_below(stamp, starts)
+    }
+  }
+
+  // One that was promised is asked for wherever its series starts.
+  claim every stamp: Stamp {
+    if is_in(coverage.promised, stamp) and not is_in(coverage.delivered, stamp) {
+      asks_for(result, stamp)
+    }
   }
 
   // No page that we have is.
@@ -54,31 +65,33 @@ pub fn to_request(coverage: Coverage) -> List<Wanted> {
   }
 
   Coverage { promised, withheld, indexed, delivered } = coverage
+  not_ours = starts.pages_below(kept: promised)
+  unwanted = delivered + not_ours
   var wanted = List<Wanted>()
-  add(edit wanted, PageSet.of(withheld).without(delivered), :withheld)
+  add(edit wanted, PageSet.of(withheld).without(unwanted), :withheld)
   add(edit wanted, coverage.ledger().missing, :missing)
   add(
     edit wanted,
-    PageSet.of(indexed).without(delivered).without(withheld).without(promised),
+    PageSet.of(indexed).without(unwanted).without(withheld).without(promised),
     :indexed,
   )
-  add(edit wanted, coverage.gaps(), :gap)
+  add(edit wanted, coverage.gaps().without(not_ours), :gap)
   wanted
 }
 
 // Why a page may be asked for, or none if it may not.
-pub spec fn ground_for(coverage: Coverage, stamp: Stamp) -> Reason? {
-  if is_in(coverage.delivered, stamp) { :better_copy } else { reason_for(coverage, stamp) }
+pub spec fn ground_for(coverage: Coverage, starts: Starts, stamp: Stamp) -> Reason? {
+  if is_in(coverage.delivered, stamp) { :better_copy } else { reason_for(coverage, starts, stamp) }
 }
 
 // Each page that may be asked for is listed once, with its reason, and in order of stamp.
-pub spec fn lists_grounds(wanted: [Wanted], coverage: Coverage) -> Bool {
+pub spec fn lists_grounds(wanted: [Wanted], coverage: Coverage, starts: Starts) -> Bool {
   (every stamp: Stamp {
-    times_asked(wanted, stamp) == one_if(ground_for(coverage, stamp) is not none)
+    times_asked(wanted, stamp) == one_if(ground_for(coverage, starts, stamp) is not none)
   })
     and (every item in wanted {
       every stamp: Stamp {
-        if item.range.has(stamp) { ground_for(coverage, stamp) == item.reason }
+        if item.range.has(stamp) { ground_for(coverage, starts, stamp) == item.reason }
       }
     })
     and every i in 1..wanted.size { wanted[i - 1].range.first <= wanted[i].range.first }
@@ -91,16 +104,16 @@ pub spec fn are_apart(wanted: [Wanted]) -> Bool {
   }
 }
 
-pub proof fn grounds_are_apart(wanted: [Wanted], coverage: Coverage) {
-  require lists_grounds(wanted, coverage)
+pub proof fn grounds_are_apart(wanted: [Wanted], coverage: Coverage, starts: Starts) {
+  require lists_grounds(wanted, coverage, starts)
   claim are_apart(wanted)
 }
 
 // All that a request may ask for, in order of stamp: the list to request, and the pages we hold.
-pub fn may_request(coverage: Coverage) -> List<Wanted> {
-  claim lists_grounds(result, coverage)
+pub fn may_request(coverage: Coverage, starts: Starts) -> List<Wanted> {
+  claim lists_grounds(result, coverage, starts)
 
-  var wanted = to_request(coverage)
+  var wanted = to_request(coverage, starts)
   add(edit wanted, PageSet.of(coverage.delivered), :better_copy)
   wanted
 }

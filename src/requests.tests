@@ -8,7 +8,7 @@ test "each absent page is asked for once, with its reason" {
     delivered: [range(3, 4)],
   }
 
-  expect to_request(coverage) == [
+  expect to_request(coverage, Starts {}) == [
     Wanted { range: range(1, 2), count: 2, reason: :gap },
     Wanted { range: range(5, 5), count: 1, reason: :withheld },
     Wanted { range: range(6, 8), count: 3, reason: :missing },
@@ -18,7 +18,7 @@ test "each absent page is asked for once, with its reason" {
   ]
 }
 
-expect to_request(Coverage {}).is_empty()
+expect to_request(Coverage {}, Starts {}).is_empty()
 
 test "a series may start at 0 or at the last number, and another series doesn't fill its gap" {
   last = 999_999_999_999
@@ -27,9 +27,17 @@ test "a series may start at 0 or at the last number, and another series doesn't 
     delivered: [range(last, last), range(2, 2, "PD")],
   }
 
-  expect to_request(coverage) == [
+  expect to_request(coverage, Starts {}) == [
     Wanted { range: range(1, last - 1), count: last - 1, reason: :gap },
     Wanted { range: range(0, 0, "PD"), count: 1, reason: :indexed },
     Wanted { range: range(1, 1, "PD"), count: 1, reason: :gap },
   ]
+}
+
+test "the lowest start takes off page 0, and the highest leaves the last number" {
+  last = 999_999_999_999
+  coverage = Coverage { indexed: [range(0, last)] }
+  start = each(2, last)
+  expect to_request(coverage, Starts {}.after_setting(samples.stamp(start)))
+    == [Wanted { range: range(start, last), count: last - start + 1, reason: :indexed }]
 }

@@ -14,6 +14,7 @@ import ./page_sets { is_in, PageSet }
 import ./record
 import ./requests
 import ./stamps { Range, Stamp }
+import ./starts { saved_starts, Starts }
 import ./state { database, SentRequest, State }
 
 const max_ranges = 1_000
@@ -116,27 +117,28 @@ fn are_owed(state: State, viewer: Viewer, ranges: [Range]) -> Bool {
     any deliveries: List<Manifest> {
       record.is_record(state, viewer, record.revision_count(state, viewer), deliveries)
         and any coverage: Coverage {
-          manifests.is_gathered(coverage, deliveries) and result == have_grounds(ranges, coverage)
+          manifests.is_gathered(coverage, deliveries)
+            and result == have_grounds(ranges, coverage, saved_starts(state, viewer))
         }
     }
   }
 
   accepted = record.accepted(state, viewer, record.latest_revision(state, viewer))
-  may_ask(ranges, manifests.joint_coverage(accepted))
+  may_ask(ranges, manifests.joint_coverage(accepted), Starts.read(state, viewer))
 }
 
-spec fn have_grounds(ranges: [Range], coverage: Coverage) -> Bool {
+spec fn have_grounds(ranges: [Range], coverage: Coverage, starts: Starts) -> Bool {
   every stamp: Stamp {
-    if is_in(ranges, stamp) { requests.ground_for(coverage, stamp) is not none }
+    if is_in(ranges, stamp) { requests.ground_for(coverage, starts, stamp) is not none }
   }
 }
 
-fn may_ask(ranges: [Range], coverage: Coverage) -> Bool {
-  claim result == have_grounds(ranges, coverage)
+fn may_ask(ranges: [Range], coverage: Coverage, starts: Starts) -> Bool {
+  claim result == have_grounds(ranges, coverage, starts)
 
-  allowed = requests.may_request(coverage).map(wanted => wanted.range)
+  allowed = requests.may_request(coverage, starts).map(wanted => wanted.range)
   prove every stamp: Stamp {
-    is_in(allowed, stamp) == (requests.ground_for(coverage, stamp) is not none)
+    is_in(allowed, stamp) == (requests.ground_for(coverage, starts, stamp) is not none)
   }
 
   PageSet.of(ranges).without(allowed).is_empty()

@@ -5,8 +5,9 @@ import server/http { Request, Response, SignedIn }
 import server/private_rows { Private }
 import server/verbs { Verbs }
 import ./access { Viewer }
-import ./numbers { Number }
-import ./stamps { Stamp }
+import ./numbers { Number, Span }
+import ./page_sets { is_in, PageSet }
+import ./stamps { Range, Stamp }
 import ./state { database, State }
 
 const max_case_starts = 100
@@ -20,13 +21,33 @@ pub type Start = Number where it >= 2
 
 pub data Starts { by_series: Map<Text, Start> = Map() }
 
+pub spec fn saved_starts(state: State, viewer: Viewer) -> Starts {
+  viewer.sees(state.starts.row(viewer.case())) else Starts {}
+}
+
 pub fn Starts.read(state: State, viewer: Viewer) -> Starts {
+  claim identical(result, saved_starts(state, viewer))
+
   stored = state.starts.get(viewer.case()) else return Starts {}
   viewer.open(stored)
 }
 
 pub fn Starts.stamps(self) -> List<Stamp> {
   @by_series.map((series, number) => Stamp { series, number }).sorted()
+}
+
+pub spec fn is_below(stamp: Stamp, starts: Starts) -> Bool {
+  starts.by_series.get(stamp.series) is some(start) and stamp.number < start
+}
+
+// The pages that are below their series' start, and in none of the `kept` ranges.
+pub fn Starts.pages_below(self, kept: [Range]) -> List<Range> {
+  claim every stamp: Stamp {
+    is_in(result, stamp) == (is_below(stamp, self) and not is_in(kept, stamp))
+  }
+
+  below = @by_series.map((series, start) => Range.of(series, Span { first: 0, last: start - 1 }))
+  PageSet.of(below).without(kept.filter(range => @by_series.has(range.first.series))).ranges()
 }
 
 pub fn Starts.after_setting(self, start: Stamp) -> Starts {

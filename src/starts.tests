@@ -1,6 +1,9 @@
 import tasks
 import server/scenarios { Reply, power_loss, start }
-import ./scenes { open_case, sign_up, with_server }
+import ./manifests { IndexEntry, Withholding }
+import ./requests { Wanted }
+import ./samples { range }
+import ./scenes { Parcel, Sheet, Team, loose_page, numbered, open_case, sign_up, with_server }
 
 with scenarios
 
@@ -64,5 +67,155 @@ test "starts that are set at the same time are all kept, as far as there's room"
 
     kept = starts_in(team.get("ledger"))
     for i, status in statuses { expect kept.has("T{i}-000005") == (status == 200) }
+  })
+}
+
+// Our part begins at DA-101, and the index also lists a co-defendant's pages.
+fn shared_parcel() -> Parcel {
+  Parcel {
+    promised: [range(101, 106)],
+    withheld: [Withholding { range: range(104, 104), reason: "Informant" }],
+    index: [
+      IndexEntry { range: range(41, 50), title: "Co-defendant's interview" },
+      IndexEntry { range: range(101, 106), title: "Police report" },
+    ],
+    pages: numbered(101, ["blue car", "red bus", "signed"]),
+  }
+}
+
+fn open_shared_case() -> Team {
+  team = open_case()
+  _ = team.admit(shared_parcel(), 0)
+  team
+}
+
+fn describe(pages: Range, count: Int) -> Text {
+  expect count == pages.span().size()
+  "{pages.first.series} {pages.first.number}-{pages.last.number}"
+}
+
+fn list_in(reply: Reply) -> List<Text> {
+  json.decode<List<Wanted>>(reply.json_at("to_request"))
+    .map(item => "{describe(item.range, item.count)} {item.reason.name}")
+}
+
+data Owed is Json { range: Range, count: Int, reason: Text, status: Text }
+
+fn owed_to(team: Team) -> List<Text> {
+  json.decode<List<Owed>>(team.get("owed").json_at("owed"))
+    .map(item => "{describe(item.range, item.count)} {item.reason}: {item.status}")
+}
+
+const our_list: List<Text> = ["DA 104-104 withheld", "DA 105-106 missing"]
+
+test "a start takes pages off the list to request, and leaves the ledger and the audit alone" {
+  with_server(() => {
+    team = open_case()
+    id = team.admit(shared_parcel(), 0).text_at("delivery.id")
+    audit = team.get("deliveries/{id}")
+    expect audit.int_at("findings.gaps.count") == 90
+    expect starts_in(team.set_start("DA-101")) == ["DA-000101"]
+    if each(false, true) {
+      power_loss()
+      start([])
+    }
+
+    ledger = team.get("ledger")
+    expect starts_in(ledger) == ["DA-000101"] and list_in(ledger) == our_list
+    expect owed_to(team) == our_list.map(item => "{item}: not_asked")
+    expect ledger.int_at("revision") == 1
+    expect ["received", "withheld", "missing"].map(kind => ledger.int_at("ledger.{kind}.count"))
+      == [3, 1, 2]
+    expect team.get("deliveries/{id}").body == audit.body
+  })
+}
+
+test "a range is cut at the start, and is whole again once that's taken away" {
+  with_server(() => {
+    team = open_shared_case()
+    (ledger, owed) = (team.get("ledger"), team.get("owed"))
+    expect list_in(ledger)[..3] == ["DA 1-40 gap", "DA 41-50 indexed", "DA 51-100 gap"]
+    expect list_in(ledger)[3..] == our_list
+
+    _ = team.set_start("DA-101")
+    expect starts_in(team.set_start("da 46")) == ["DA-000046"]
+    expect list_in(team.get("ledger")) == ["DA 46-50 indexed", "DA 51-100 gap"] + our_list
+    expect starts_in(team.set_start("DA-1")).is_empty()
+    expect team.get("ledger").body == ledger.body and team.get("owed").body == owed.body
+  })
+}
+
+test "an acceptance's list goes by each series' own start" {
+  with_server(() => {
+    team = open_shared_case()
+    _ = team.set_start("DA-101")
+    promised = [range(109, 109), range(3, 3, "PD")]
+    pages = promised.map(page => Sheet { stamp: page.first, text: "A {page.first.series} memo" })
+    ours = our_list + ["DA 107-108 gap"]
+    expect list_in(team.admit(Parcel { promised, pages }, 1)) == ours + ["PD 1-2 gap"]
+    expect starts_in(team.set_start("PD-3")) == ["DA-000101", "PD-000003"]
+    expect list_in(team.get("ledger")) == ours
+  })
+}
+
+test "a request that's already recorded keeps its pages below a start, though they aren't owed" {
+  with_server(() => {
+    team = open_shared_case()
+    sent = team.ask([range(99, 100), range(105, 105)])
+    expect sent.int_at("ledger.outstanding.count") == 3
+    _ = team.set_start("DA-101")
+    expect team.get("requests/{sent.text_at("id")}").body == sent.body
+    expect owed_to(team) == [
+      "DA 104-104 withheld: not_asked",
+      "DA 105-105 missing: overdue",
+      "DA 106-106 missing: not_asked",
+    ]
+
+    refused = team.ask([range(100, 100)])
+    expect refused.status() == 409 and refused.text_at("error") == "not_owed"
+
+    _ = team.set_start("DA-1")
+    expect owed_to(team)[3] == "DA 99-100 gap: overdue"
+    expect team.get("owed").text_at("owed.3.request") == sent.text_at("id")
+  })
+}
+
+test "a page that we hold below a start can be opened, cited and asked for again" {
+  with_server(() => {
+    team = open_shared_case()
+    _ = team.set_start("DA-101")
+    expect list_in(team.admit(loose_page(7, "Page seven"), 1)) == our_list
+    expect team.get("pages/DA-7/versions/1").text_at("text") == "Page seven"
+    expect team.note(`[{"stamp":"DA-7"}]`).status() == 201
+    expect team.ask([range(7, 7)]).status() == 201
+    expect owed_to(team)
+      == ["DA 7-7 better_copy: overdue"] + our_list.map(item => "{item}: not_asked")
+  })
+}
+
+test "a start may be set before its series has come" {
+  with_server(() => {
+    team = open_case()
+    expect starts_in(team.set_start("DA-501")) == ["DA-000501"]
+    expect list_in(team.get("ledger")).is_empty()
+    expect list_in(team.admit(loose_page(503, "blue car"), 0)) == ["DA 501-502 gap"]
+  })
+}
+
+test "a promised page that hasn't come is still owed below a start" {
+  with_server(() => {
+    team = open_shared_case()
+    log = Parcel { withheld: [Withholding { range: range(106, 108), reason: "Work product" }] }
+    _ = team.admit(log, 1)
+    _ = team.set_start("DA-200")
+    promised: List<Text> = ["DA 104-104 withheld", "DA 105-105 missing", "DA 106-106 withheld"]
+    expect list_in(team.get("ledger")) == promised
+    expect owed_to(team) == promised.map(item => "{item}: not_asked")
+    expect team.ask([range(104, 106)]).status() == 201
+    expect team.ask([range(106, 107)]).text_at("error") == "not_owed"
+
+    // So is one that's promised after the start was set.
+    expect list_in(team.admit(Parcel { promised: [range(45, 46)] }, 2))
+      == ["DA 45-46 missing"] + promised
   })
 }
