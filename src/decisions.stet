@@ -46,7 +46,13 @@ data Report is Json {
 
 // What accepting a delivery at this revision would lead to. It takes reading the whole record, so
 // it's worked out before the change, which would hold up other writers.
-data Outlook { revision: Int, to_request: List<Wanted>, moves: List<Move>, has_room: Bool }
+data Outlook {
+  revision: Int,
+  starts: Starts,
+  to_request: List<Wanted>,
+  moves: List<Move>,
+  has_room: Bool,
+}
 
 fn look_ahead(state: State, viewer: Viewer, id: Str) -> Outlook {
   // The list to request is that of the accepted deliveries, together with this one.
@@ -67,8 +73,8 @@ fn look_ahead(state: State, viewer: Viewer, id: Str) -> Outlook {
   coverage.add(manifest.coverage())
   moves = reissues.find(manifest, earlier).flat_map(reissue => reissue.pages)
   has_room = moves.is_empty() or record.move_count(state, viewer) + moves.size <= max_case_moves
-  to_request = requests.to_request(coverage, Starts.read(state, viewer))
-  Outlook { revision, to_request, moves, has_room }
+  starts = Starts.read(state, viewer)
+  Outlook { revision, starts, to_request: requests.to_request(coverage, starts), moves, has_room }
 }
 
 // What the acceptance would mean for the case's notes, and for its requests.
@@ -102,24 +108,27 @@ fn accept(
   id: Str,
   sent: Acceptance,
 ) -> Response {
-  (outlook, (marks, forecast)) = database.read(request, state => {
-    viewer = access.viewer_for(state, caller, case)
-    ahead = look_ahead(state, viewer, id)
-    effects = foresee(state, viewer, id, sent.rulings, ahead.moves)
-    (ahead, effects)
-  })
+  starts.retry_if_moved(() => {
+    (outlook, (marks, forecast)) = database.read(request, state => {
+      viewer = access.viewer_for(state, caller, case)
+      ahead = look_ahead(state, viewer, id)
+      effects = foresee(state, viewer, id, sent.rulings, ahead.moves)
+      (ahead, effects)
+    })
 
-  database.write(request, caller, (state, tx) => {
-    viewer = access.attorney_for(state, tx, case)
-    chosen = save_acceptance(edit state, tx, viewer, id, sent, outlook)
-    report = Report {
-      delivery: deliveries.summary(state, viewer, id),
-      to_request: outlook.to_request,
-      affected_notes: notes.affected_by(state, viewer, chosen, marks.moves, marks.rewordings),
-      affected_requests: forecast.affected_requests(state, viewer),
-    }
+    database.write(request, caller, (state, tx) => {
+      viewer = access.attorney_for(state, tx, case)
+      outlook.starts.check_unmoved(state, edit tx, viewer)
+      chosen = save_acceptance(edit state, tx, viewer, id, sent, outlook)
+      report = Report {
+        delivery: deliveries.summary(state, viewer, id),
+        to_request: outlook.to_request,
+        affected_notes: notes.affected_by(state, viewer, chosen, marks.moves, marks.rewordings),
+        affected_requests: forecast.affected_requests(state, viewer),
+      }
 
-    http.json_of(200, report)
+      http.json_of(200, report)
+    })
   })
 }
 

@@ -89,26 +89,33 @@ data NewRequest {
 NewRequest is Json
 
 fn create(caller: SignedIn<Text>, request: Request, case: Str, new: NewRequest) -> Response {
-  // This reads the whole record, so it's done before the change. A page that may be requested stays
-  // so, whatever is accepted in between.
-  is_owed = database.read(request, state => {
-    are_owed(state, access.viewer_for(state, caller, case), new.ranges)
-  })
+  starts.retry_if_moved(() => {
+    // This reads the whole record, so it's done before the change. A page that may be requested
+    // stays so, whatever is accepted in between.
+    (is_owed, seen_starts) = database.read(request, state => {
+      viewer = access.viewer_for(state, caller, case)
+      (are_owed(state, viewer, new.ranges), Starts.read(state, viewer))
+    })
 
-  database.write(request, caller, (state, tx) => {
-    viewer = access.attorney_for(state, tx, case)
-    if state.requests.count_under(case) >= max_case_requests {
-      fail error.conflict("a case holds {max_case_requests} requests", code: "case_full")
-    }
+    database.write(request, caller, (state, tx) => {
+      viewer = access.attorney_for(state, tx, case)
+      seen_starts.check_unmoved(state, edit tx, viewer)
+      if state.requests.count_under(case) >= max_case_requests {
+        fail error.conflict("a case holds {max_case_requests} requests", code: "case_full")
+      }
 
-    if not is_owed {
-      fail error.conflict("a page is neither on the list to request nor in force", code: "not_owed")
-    }
+      if not is_owed {
+        fail error.conflict(
+          "a page is neither on the list to request nor in force",
+          code: "not_owed",
+        )
+      }
 
-    id = tx.new_id()
-    sent = save(edit state, viewer, id, new)
-    outcome = Outcome { outstanding: PageSet.of(sent.ranges) }
-    Created(view(id, sent, outcome, tx.now, Tally.of)).respond()
+      id = tx.new_id()
+      sent = save(edit state, viewer, id, new)
+      outcome = Outcome { outstanding: PageSet.of(sent.ranges) }
+      Created(view(id, sent, outcome, tx.now, Tally.of)).respond()
+    })
   })
 }
 

@@ -3,6 +3,7 @@ import error
 import json { Json }
 import server/http { Request, Response, SignedIn }
 import server/private_rows { Private }
+import server/saved_state { Tx }
 import server/verbs { Verbs }
 import ./access { Viewer }
 import ./numbers { Number, Span }
@@ -59,6 +60,23 @@ pub fn Starts.after_setting(self, start: Stamp) -> Starts {
   }
 
   Starts { by_series }
+}
+
+// Some routes work out the list to request before their change, which would hold up other writers.
+// That change calls `check_unmoved`, and this runs the route again if a start was set in between.
+pub fn retry_if_moved(attempt: fn() -> Response fails error.Error) -> Response {
+  loop {
+    return attempt() catch failure {
+      if failure.code != "start_moved" { fail failure }
+      continue
+    }
+  }
+}
+
+pub fn Starts.check_unmoved(self, state: State, edit tx: Tx, viewer: Viewer) {
+  if Starts.read(state, viewer) == self { return }
+  tx.rollback()  // Otherwise the request couldn't write again.
+  fail error.conflict("a start was set meanwhile", code: "start_moved")
 }
 
 type FirstStamp = Stamp where it.number >= 1, "must have a number of 1 or more"

@@ -219,3 +219,38 @@ test "a promised page that hasn't come is still owed below a start" {
       == ["DA 45-46 missing"] + promised
   })
 }
+
+// Posts the body while the start DA-101 is being set. Returns the reply, and what `watched` showed
+// just after the start was saved.
+fn race_with_start(team: Team, path: Str, body: Str, watched: Str) -> (Reply, Reply) {
+  attorney = team.attorney.with_header("idempotency-key", "race")
+  replies = simulate(only: [], () => tasks.map_index(2, i => {
+    if i == 1 { return attorney.post("{team.case}/{path}", body) }
+    expect team.set_start("DA-101").status() == 200
+    team.get(watched)
+  }))
+
+  (replies[1], replies[0])
+}
+
+test "a request that's overtaken by a start is refused" {
+  with_server(() => {
+    body = scenes.request_body([range(100, 100)])
+    (reply, seen) = race_with_start(open_shared_case(), "requests", body, watched: "requests")
+    if seen.int_at("requests.size") == 0 {
+      expect reply.text_at("error") == "not_owed"
+    } else {
+      expect reply.status() == 201
+    }
+  })
+}
+
+test "an acceptance that's overtaken by a start goes by it" {
+  with_server(() => {
+    team = open_case()
+    path = "deliveries/{team.upload(shared_parcel())}/accept"
+    (report, seen) = race_with_start(team, path, `{"revision":0}`, watched: "ledger")
+    expect report.status() == 200
+    if seen.int_at("revision") == 0 { expect list_in(report) == our_list }
+  })
+}
