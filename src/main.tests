@@ -102,6 +102,7 @@ test "the service agrees with the model on a document that's reissued" (parts: P
 data Answer {
   pages: List<(Small, Pick)> where it.size <= 2,
   withheld: Run?,
+  start: Small?,
   errand: Errand?,
   ruling: Pick,
 }
@@ -134,6 +135,7 @@ test "the service agrees with the model on pages that are chased" (answers: Answ
 
     var step = Step { ..original, leaves, ruling: answer.ruling }
     if answer.withheld is some(run) { step.withheld = [run] }
+    if answer.start is some(number) { step.start = (:da, number) }
     if answer.errand is some(errand) { step.errands = [errand] }
     step
   })

@@ -29,13 +29,15 @@ pub type Choice = accept_newest | accept_oldest | accept_all | reject_newest | w
 
 pub type Errand = ask(run: Run, other: Run, is_late: Bool) | withdraw(Pick)
 
-// A delivery is uploaded and a note is written. The attorney sees to requests, and then acts.
+// A delivery is uploaded and a note is written. The attorney may set a start, sees to requests, and
+// then acts.
 pub data Step {
   promised: List<Run>,
   withheld: List<Run>,
   indexed: List<Run>,
   leaves: List<Leaf>,
   cites: List<Pick> where it.size <= 50,
+  start: (Series, Small)? = none,
   errands: List<Errand> where it.size <= 2 = [],
   choice: Choice,
   ruling: Pick,
@@ -241,11 +243,20 @@ fn Model.check_notes(self, team: Team) {
   }
 }
 
+fn Model.check_starts(self, reply: Reply) {
+  expected = all_stamps().filter(stamp => {
+    stamp.number > 1 and @record.starts.last_where(start => start.series == stamp.series) == stamp
+  })
+
+  expect reply.json_at("starts") == json.encode(expected)
+}
+
 fn Model.check_case(self, team: Team) {
   ledger = team.get("ledger")
   expect ledger.int_at("revision") == @record.sent.size
   check_ledger(ledger, @record.sent)
-  check_requests(ledger, @record.sent)
+  check_requests(ledger, @record.sent, @record.starts)
+  @check_starts(ledger)
   for upload in @uploads { @check_audit(team, upload) }
   for stamp in all_stamps() { @check_page(team, stamp) }
   @check_notes(team)
@@ -267,6 +278,11 @@ fn Model.write_note(edit self, team: Team, sheets: [Sheet]) {
   for sheet in sheets { note.cites.push_unique(sheet) }
   expect json.decode<Marked>(reply.body) == @mark_now(note)
   @notes.push(note)
+}
+
+fn Model.set_start(edit self, team: Team, start: Stamp) {
+  @record.starts.push(start)
+  @check_starts(team.set_start("{start}"))
 }
 
 fn Model.ask(edit self, team: Team, ranges: List<Range>, is_late: Bool) {
@@ -335,7 +351,7 @@ fn Model.accept(edit self, team: Team, at: Int, pick: Pick) {
   @record.sent.push(upload.parcel)
   @record.ids.push(upload.id)
   @moves += moves
-  check_requests(report, @record.sent)
+  check_requests(report, @record.sent, @record.starts)
   expect scenes.affected_requests(report) == model_requests.affected(@letters, before, @record)
 
   // It's also about each page whose new stamp was ruled on, and is left with other wording.
@@ -362,6 +378,7 @@ fn Model.play(edit self, team: Team, step: Step) {
     @write_note(team, step.cites.map(pick => @sheets[pick % @sheets.size]))
   }
 
+  if step.start is some((series, number)) { @set_start(team, stamp_of(series, number)) }
   for errand in step.errands {
     match errand {
       :ask(run, other, is_late) => @ask(team, [run.range(), other.range()], is_late)

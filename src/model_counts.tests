@@ -109,20 +109,23 @@ pub fn check_findings(audit: Reply, parcel: Parcel, earlier: List<Parcel>) {
 
 data Asked is Json { range: Range, count: Int, reason: Text }
 
-pub fn reason_to_ask(sent: [Parcel], stamp: Stamp) -> Str? {
+// `starts` has every start that was ever set, oldest first.
+pub fn reason_to_ask(sent: [Parcel], starts: [Stamp], stamp: Stamp) -> Str? {
   Mentions { promised, withheld, indexed, delivered } = mentions(sent, stamp)
   if delivered > 0 { return none }
+  latest = starts.last_where(start => start.series == stamp.series)
+  if promised == 0 and latest is some(start) and stamp < start { return none }
   if withheld > 0 { return "withheld" }
   if promised > 0 { return "missing" }
   if indexed > 0 { return "indexed" }
   if is_gap(sent, stamp) { "gap" } else { none }
 }
 
-pub fn check_requests(reply: Reply, sent: [Parcel]) {
+pub fn check_requests(reply: Reply, sent: [Parcel], starts: [Stamp]) {
   var expected = List<Asked>()
   for reason in ["withheld", "missing", "indexed", "gap"] {
     for range in join_neighbors(
-      all_stamps().filter(stamp => reason_to_ask(sent, stamp) == reason)
+      all_stamps().filter(stamp => reason_to_ask(sent, starts, stamp) == reason)
     ) {
       expected.push(Asked { range, count: range.last.number - range.first.number + 1, reason })
     }

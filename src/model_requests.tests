@@ -6,8 +6,14 @@ import ./model_counts { all_stamps, join_neighbors, reason_to_ask, times_in }
 import ./scenes { Parcel, Team }
 import ./stamps { Range, Stamp }
 
-// The accepted deliveries and their ids, and the version that's in force under each stamp.
-pub data Record { sent: List<Parcel> = [], ids: List<Text> = [], in_force: Map<Stamp, Int> = Map() }
+// The accepted deliveries and their ids, the version that's in force under each stamp, and the
+// starts that were set.
+pub data Record {
+  sent: List<Parcel> = [],
+  ids: List<Text> = [],
+  in_force: Map<Stamp, Int> = Map(),
+  starts: List<Stamp> = [],
+}
 
 // `seen` is the record as it was when the request was recorded.
 pub data Letter {
@@ -20,7 +26,10 @@ pub data Letter {
 
 pub fn may_ask(ranges: [Range], record: Record) -> Bool {
   asked = all_stamps().filter(stamp => times_in(ranges, stamp) > 0)
-  asked.all(stamp => reason_to_ask(record.sent, stamp) is not none or record.in_force.has(stamp))
+  asked.all(
+    stamp => reason_to_ask(record.sent, record.starts, stamp) is not none
+      or record.in_force.has(stamp)
+  )
 }
 
 fn Letter.fate(self, stamp: Stamp, record: Record) -> Text? {
@@ -96,7 +105,7 @@ fn owed_page(stamp: Stamp, letters: [Letter], record: Record) -> Owed? {
   latest =
     letters.last_where(letter => not letter.is_withdrawn and times_in(letter.ranges, stamp) > 0)
   fate: Text = latest?.fate(stamp, record) else "not_asked"
-  reason = reason_to_ask(record.sent, stamp)
+  reason = reason_to_ask(record.sent, record.starts, stamp)
   is_unanswered = fate == "refused" or fate == "outstanding"
   if reason is none and not (record.in_force.has(stamp) and is_unanswered) { return none }
 
