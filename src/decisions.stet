@@ -57,6 +57,7 @@ data Outlook {
 fn look_ahead(state: State, viewer: Viewer, id: Str) -> Outlook {
   // The list to request is that of the accepted deliveries, together with this one.
   claim if succeeds { result.revision == record.revision_count(state, viewer) }
+  claim if succeeds { result.starts == saved_starts(state, viewer) }
   claim if succeeds {
     record.saved_manifest(state, viewer, id) is some(saved) and any earlier: List<Manifest> {
       record.is_record(state, viewer, result.revision, earlier) and any coverage: Coverage {

@@ -26,6 +26,8 @@
 // - A page on the list to request is left out of `owed`, or is there twice: the claims in
 //   owed.stet.
 // - A request is lost, or its ranges or dates change: `State.rules`.
+// - A start hides a promised page or one that isn't below it, or leaves a trace once it's taken
+//   away: the claims in requests.stet and starts.stet.
 
 import cores
 import settings

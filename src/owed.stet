@@ -10,7 +10,7 @@ import ./manifests { Manifest }
 import ./numbers { Span }
 import ./outcomes { History }
 import ./page_maps { PageMap }
-import ./page_sets { one_if }
+import ./page_sets { is_in, one_if }
 import ./record
 import ./requests { Reason, Wanted }
 import ./stamps { Range, Stamp }
@@ -66,7 +66,8 @@ fn OwedList.read(
   status: Status?,
   from: Stamp?,
 ) -> OwedList {
-  // A page on the list to request is there once, whatever was asked or withdrawn.
+  // A page on the list to request is there once, whatever was asked or withdrawn. No other page is,
+  // unless we hold it.
   claim if succeeds and status is none {
     any accepted: List<Manifest> {
       record.is_record(state, viewer, record.revision_count(state, viewer), accepted)
@@ -98,6 +99,8 @@ spec fn OwedList.has_list_for(self, coverage: Coverage, starts: Starts, from: St
   every stamp: Stamp {
     if requests.reason_for(coverage, starts, stamp) is not none {
       times_listed(@owed, stamp) == one_if(is_between(from, stamp, @next))
+    } else {
+      times_listed(@owed, stamp) == 0 or is_in(coverage.delivered, stamp)
     }
   }
 }

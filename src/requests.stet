@@ -84,6 +84,30 @@ pub spec fn ground_for(coverage: Coverage, starts: Starts, stamp: Stamp) -> Reas
   if is_in(coverage.delivered, stamp) { :better_copy } else { reason_for(coverage, starts, stamp) }
 }
 
+pub proof fn start_changes_only_lower_pages(
+  coverage: Coverage,
+  starts: Starts,
+  start: Stamp,
+  stamp: Stamp,
+) {
+  // Lowering a start brings back the pages that the earlier one took off.
+  require stamp.series != start.series
+    or (stamp.number >= start.number and not is_below(stamp, starts))
+  claim ground_for(coverage, starts.after_setting(start), stamp)
+    == ground_for(coverage, starts, stamp)
+}
+
+pub proof fn starts_only_take_pages_off(coverage: Coverage, starts: Starts, stamp: Stamp) {
+  claim ground_for(coverage, starts, stamp) == ground_for(coverage, Starts {}, stamp)
+    or (ground_for(coverage, starts, stamp) is none and is_below(stamp, starts))
+}
+
+// This holds whichever starts were set before.
+pub proof fn removed_start_leaves_no_trace(coverage: Coverage, starts: Starts, stamp: Stamp) {
+  claim ground_for(coverage, starts.after_setting(Stamp { ..stamp, number: 1 }), stamp)
+    == ground_for(coverage, Starts {}, stamp)
+}
+
 // Each page that may be asked for is listed once, with its reason, and in order of stamp.
 pub spec fn lists_grounds(wanted: [Wanted], coverage: Coverage, starts: Starts) -> Bool {
   (every stamp: Stamp {

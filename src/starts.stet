@@ -34,6 +34,12 @@ pub fn Starts.read(state: State, viewer: Viewer) -> Starts {
 }
 
 pub fn Starts.stamps(self) -> List<Stamp> {
+  claim every stamp: Stamp {
+    result.has(stamp) == (@by_series.get(stamp.series) is some(start) and start == stamp.number)
+  }
+
+  claim result.size == @by_series.size and result.is_sorted()
+
   @by_series.map((series, number) => Stamp { series, number }).sorted()
 }
 
@@ -52,6 +58,17 @@ pub fn Starts.pages_below(self, kept: [Range]) -> List<Range> {
 }
 
 pub fn Starts.after_setting(self, start: Stamp) -> Starts {
+  // It replaces its series' earlier start, whether that was higher or lower.
+  claim every stamp: Stamp {
+    if stamp.series == start.series {
+      is_below(stamp, result) == (start.number > 1 and stamp.number < start.number)
+    }
+  }
+
+  claim every series: Text {
+    series == start.series or result.by_series.get(series) == @by_series.get(series)
+  }
+
   var by_series = copy @by_series
   if start.number > 1 {
     by_series[start.series] = start.number
@@ -74,6 +91,8 @@ pub fn retry_if_moved(attempt: fn() -> Response fails error.Error) -> Response {
 }
 
 pub fn Starts.check_unmoved(self, state: State, edit tx: Tx, viewer: Viewer) {
+  claim succeeds == (self == saved_starts(state, viewer))
+
   if Starts.read(state, viewer) == self { return }
   tx.rollback()  // Otherwise the request couldn't write again.
   fail error.conflict("a start was set meanwhile", code: "start_moved")
@@ -93,6 +112,20 @@ fn set_start(caller: SignedIn<Text>, request: Request, case: Str, new: NewStart)
 }
 
 fn save(edit state: State, viewer: Viewer, start: Stamp) -> Starts {
+  claim if succeeds {
+    result == saved_starts(state, viewer)
+      and result == saved_starts(old state, viewer).after_setting(start)
+  }
+
+  // Only a start for a 101st series is refused.
+  claim if saved_starts(old state, viewer).by_series.size <= 100 {
+    earlier = saved_starts(old state, viewer).by_series
+    fails == (earlier.size == 100 and start.number > 1 and not earlier.has(start.series))
+  }
+
+  // No revision, delivery or request is touched.
+  claim state.differs_only_in_starts(old state, viewer.case())
+
   starts = Starts.read(state, viewer).after_setting(start)
   if starts.by_series.size > max_case_starts {
     fail error.conflict("a case holds {max_case_starts} starts", code: "case_full")

@@ -156,6 +156,12 @@ pub spec fn State.is_in_order(self) -> Bool {
     }
 }
 
+pub spec fn State.differs_only_in_starts(self, before: State, case: Str) -> Bool {
+  identical(self, State { ..before, starts: @starts }) and every other: Text {
+    other == case or identical(@starts.row(other), before.starts.row(other))
+  }
+}
+
 pub proof fn new_state_is_valid() {
   claim State {}.is_in_order()
   claim every viewer: Viewer { pages.are_origins_right(State {}, viewer) }
