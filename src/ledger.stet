@@ -66,8 +66,10 @@ pub spec fn Coverage.skips(self, stamp: Stamp) -> Bool {
   }
 }
 
-pub fn Coverage.gaps(self) -> PageSet {
-  claim every stamp: Stamp { result.has(stamp) == @skips(stamp) }
+pub fn Coverage.gaps(self, ignored: [Range] = []) -> PageSet {
+  claim every stamp: Stamp {
+    result.has(stamp) == (@skips(stamp) and not is_in(ignored, stamp))
+  }
 
   mentioned = PageSet.of(@promised + @withheld + @indexed + @delivered).ranges()
   from_start = mentioned.map(range => {
@@ -77,5 +79,5 @@ pub fn Coverage.gaps(self) -> PageSet {
     })
   })
 
-  PageSet.of(from_start).without(mentioned)
+  PageSet.of(from_start).without(mentioned + ignored)
 }

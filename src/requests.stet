@@ -75,7 +75,7 @@ pub fn to_request(coverage: Coverage, starts: Starts) -> List<Wanted> {
     PageSet.of(indexed).without(unwanted).without(withheld).without(promised),
     :indexed,
   )
-  add(edit wanted, coverage.gaps().without(not_ours), :gap)
+  add(edit wanted, coverage.gaps(ignored: not_ours), :gap)
   wanted
 }
 
