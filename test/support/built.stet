@@ -62,6 +62,14 @@ pub fn ask(api: web.Client, case: Str, ranges: List<Range>) -> Text {
   api.post_json<Saved>("/cases/{case}/requests", body).id
 }
 
+data NewStart is Json { stamp: Text }
+data StartList is Json { starts: List<Text> }
+
+// Returns how many starts the case then has.
+pub fn set_start(api: web.Client, case: Str, stamp: Str) -> Int {
+  api.post_json<StartList>("/cases/{case}/starts", json.encode(NewStart { stamp })).starts.size
+}
+
 data Refusal is Json { error: Text }
 
 // Returns the reply, or none if the case has no room for this. Any other refusal is a fault.

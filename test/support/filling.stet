@@ -32,7 +32,8 @@ fn Shape.delivery(self, revision: Int) -> Upload {
   upload
 }
 
-// Accepts deliveries until a new case is full, checks that it's usable, and returns how many fit.
+// Accepts deliveries until a new case is full, checks that it's usable with no starts and with the
+// most, and returns how many fit.
 pub fn fill_case(api: web.Client, shape: Shape) -> Int {
   case = built.open_case(api)
   var revision = 0
@@ -47,6 +48,11 @@ pub fn fill_case(api: web.Client, shape: Shape) -> Int {
     asked = List.filled_by(1_000, i => shape.stamp(revision, i))
     _ = built.ask(api, case, asked.map(stamp => Range { first: stamp, last: stamp }))
     revision += 1
+  }
+
+  built.check_usable(api, case)
+  for i in 0..100 {
+    if built.set_start(api, case, shape.stamp(0, i)) != i + 1 { panic("a start is lost") }
   }
 
   built.check_usable(api, case)
