@@ -62,7 +62,8 @@ as "$pat" "$doe/owed?status=overdue" | jq -c '.owed[]'
 | `GET /deliveries/:id` | Its audit |
 | `POST /deliveries/:id/accept` | Takes the audit's `revision`, and `rulings` with a version for each conflict. Returns `to_request`, `affected_notes` and `affected_requests`. Attorneys only |
 | `POST /deliveries/:id/reject` | Sets a mistaken upload aside, with a `reason`. Attorneys only |
-| `GET /ledger` | The count of all accepted deliveries' pages, and what's still `to_request` |
+| `GET /ledger` | The count of all accepted deliveries' pages, the `starts`, and what's still `to_request` |
+| `POST /starts` | Says that a series starts at this `stamp`, and returns the case's `starts`. Attorneys only |
 | `GET /pages/:stamp` | A page's versions, and which is `in_force` |
 | `GET /pages/:stamp/versions/:version` | One version's text |
 | `POST`, `GET /notes` | Writes a note, or lists them. `?changed=true` keeps those on changed pages |
@@ -98,6 +99,14 @@ A note's citation has `replaced_by` if another version is in force under its sta
 
 A range to request is `withheld`, `missing` (promised), `indexed` (only an index lists it) or a `gap` (skipped without a word).
 
+### Starts
+
+If your part of a series begins at DA-40001, send `{"stamp": "DA-40001"}` to `/starts`. The pages below it leave the list to request and `owed`, and a new request for them gets `not_owed`. One that you hold can still be opened, cited and asked for as a better copy.
+
+**A page that an accepted cover letter promised stays on the list until it comes, even below a start.** A start takes off the gaps, and the pages that are indexed or withheld but were never promised.
+
+A later start replaces its series' earlier one, and a start at 1 takes it away. Up to 100 series in a case may have one, even before they've come. A start doesn't change `revision`, an audit, a ledger's counts or a request that's already recorded, so such a request may be overdue for pages that have left `owed`.
+
 ### Requests
 
 A request may ask for pages on the list to request, and for a better copy of any page that's in force. If it has any other page, it gets `not_owed`. Its `ledger` has the pages that it `asked` for, each in the first of these that fits:
@@ -125,20 +134,21 @@ An acceptance's `affected_requests` are those whose ledgers it changed. A withdr
 ### Proved for every route
 These are also checked on every write.
 - No route changes or removes a saved text, note, delivery, decision, request or withdrawal.
-- Only a case's team adds anything to it. Only one of its attorneys decides a delivery, puts a version in force, records or withdraws a request, or changes the team, and a change to the team always leaves it an attorney.
+- Only a case's team adds anything to it. Only one of its attorneys decides a delivery, puts a version in force, records or withdraws a request, sets a start, or changes the team, and a change to the team always leaves it an attorney.
 - Each new revision takes the next number, and nothing is put in force or marked as reissued under an earlier one.
 
 ### Proved for every input
 - **Uploads.** A delivery is saved with its letter and index as they were sent, and with as many copies of each stamp as came. Each page is saved as a version whose text has its SHA-256, so different texts under a stamp get different versions. A text that's already saved under its stamp gets the version that it had.
 - **Ledgers.** An audit's ledger counts each page that the saved delivery promised exactly once, as received, withheld or missing, whichever is right, and counts no other. Each `count` is the number of pages in its ranges. The case's ledger does the same for all the accepted deliveries, and no others.
-- **The list to request.** It has each page that the accepted deliveries promised, withheld, indexed or skipped and didn't bring, once, in order, and with the right reason. It has no other page. An acceptance's list includes the delivery that's being accepted. It's worked out just before the write, which is refused if the revision has moved.
+- **The list to request.** It has each page that the accepted deliveries promised, withheld, indexed or skipped and didn't bring, once, in order, and with the right reason, apart from those that are below a saved start and were never promised. It has no other page. An acceptance's list includes the delivery that's being accepted. It's worked out just before the write, which is refused if the revision has moved.
+- **Starts.** Setting a start replaces its own series' start, and changes nothing else that's saved. Saving it is refused just when it would be the 101st. Starts never add a page to the list to request or change a page's reason, and take off only pages that are below their own series' start. Once a start is taken away, each page of its series is listed, and may be requested, just as if there had been none. That the rest of `owed` and an audit's `gaps` don't depend on starts is only tested. So is that a request or an acceptance goes by a start that's set while it's being worked out.
 - **Overlaps.** A stamp is in `delivered_twice` just when more than one of the delivery's pages has it. The same goes for `promised_twice` and its letter's ranges, and for `indexed_twice` and its index entries.
 - **Conflicts.** An audit lists a stamp just when it has two versions, in the delivery or against the one in force, and shows each of them. A delivery's rulings pass just when there's one for each such stamp and no other, each for a version that's in force or in the delivery. The acceptance then leaves the ruling in force under each of those stamps, and the delivery's version under its others, and changes no other stamp. No other code can put a version in force.
 - **Notes.** A note opens with the saved text of each version that it cites. A citation has `replaced_by` just when another version is in force, and it names that one. It has `reissued` just when an accepted reissue moved or dropped that version, with the `new_stamp` that such a reissue gave. It has `new_stamp_replaced_by` just when the version in force under that stamp has other wording, and it names that one. A note is `changed` just when one of its citations is marked. A citation is taken just when it names a version that the stamp has reached, or names none and there's only one, and it's given that version. Putting every citation in the saved note, showing the latest of several reissues, and the list of notes are only tested.
 - **Affected notes.** Given the versions that an acceptance chose, which include every ruling, and the pages that it reissued, its report has just the notes that cite a displaced or reissued page. Given the versions that it leaves in force, it also has those that cite a page whose latest new stamp is ruled on and left with other wording, and each `new_stamp` in it is marked by the wording in force. That it chooses no other versions but those of new stamps, and reports no other earlier move, is only tested.
 - **Requests.** A request's pages pass just when each is on the list to request or was brought by an accepted delivery. It's saved with the ranges and dates that were sent, and the record's revision. When it's opened, its ledger counts each of its pages exactly once, as answered, refused or outstanding, whichever is right, and counts no other. A page is outstanding unless a later revision put a version of it in force or declared it withheld. The reply to a new request, the list's counts, `overdue` and withdrawing are only tested.
 - **Affected requests.** Given the new versions and the withheld ranges of an acceptance, a saved request is found to be affected just when one of its pages moves in its ledger. Making the list from that, without those that are withdrawn and with any that were recorded meanwhile, is only tested.
-- **What's owed.** With no `?status=`, a reply has each page on the list to request exactly once if it's from `from` on and before `next`, and otherwise not at all, whatever was asked or withdrawn. A reply with a `next` has 100 items. Given each page's latest request and which dates have passed, a reply has just the pages in that stretch that are owed and have the status that was asked for, each with the right reason, request and status. Finding the latest request, the other fields and the items' order are only tested.
+- **What's owed.** With no `?status=`, a reply has each page on the list to request exactly once if it's from `from` on and before `next`, and otherwise not at all, whatever was asked or withdrawn. Any other page in it is one that an accepted delivery brought. A reply with a `next` has 100 items. Given each page's latest request and which dates have passed, a reply has just the pages in that stretch that are owed and have the status that was asked for, each with the right reason, request and status. Finding the latest request, the other fields and the items' order are only tested.
 - **Outsiders.** A case's title, team, deliveries, pages, notes and requests are only opened for a member of its team. That an outsider learns nothing from an id, a count or a refusal is only tested.
 
 ### Where the proofs stop
@@ -150,6 +160,6 @@ These are also checked on every write.
 ### Only tested
 Reading stamps, an audit's other findings and `other_versions`, finding reissues and adding up their parts, joining neighboring ranges, and surviving races, crashes and disk faults.
 
-Three tests compare the service with a plain model, on generated deliveries that are accepted, rejected or left waiting, on notes that cite several pages, and on requests that are recorded and withdrawn. After each step they check every audit, the ledger, the list to request, what's owed, and every page, note and request. Where several new pages have an old one's wording, they let a reissue name any of them. Another test deals a document's pages to several parts, and checks that each page ends with its new stamp.
+Three tests compare the service with a plain model, on generated deliveries that are accepted, rejected or left waiting, on notes that cite several pages, on requests that are recorded and withdrawn, and on starts that are set, moved and taken away. After each step they check every audit, the ledger, the list to request, what's owed, and every page, note and request. Where several new pages have an old one's wording, they let a reissue name any of them. Another test deals a document's pages to several parts, and checks that each page ends with its new stamp.
 
-The limits in NOTES.md are checked at run time. The scripts in test/ and slow/ fill cases up to the limits on entries, titles, reissues, notes, requests and a page's size, and check that they can still be used. A note looks through all of its case's reissues, and so does an acceptance with a ruling, so at that limit they take a few seconds. In a full case, so do the routes for requests and each page of `owed`, and an acceptance if the case has requests.
+The limits in NOTES.md are checked at run time. The scripts in test/ and slow/ fill cases up to the limits on entries, titles, reissues, notes, requests, starts and a page's size, and check that they can still be used. A note looks through all of its case's reissues, and so does an acceptance with a ruling, so at that limit they take a few seconds. In a full case, so do the routes for requests and each page of `owed`, and an acceptance if the case has requests.
