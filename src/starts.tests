@@ -70,6 +70,16 @@ test "starts that are set at the same time are all kept, as far as there's room"
   })
 }
 
+test "of two starts for a series at the same time one is kept, and another series' isn't lost" {
+  with_server(() => {
+    team = open_case()
+    sent = ["DA-5", "DA-9", "PD-3"]
+    statuses = simulate(only: [], () => tasks.map_index(3, i => team.set_start(sent[i]).status()))
+    expect statuses == [200, 200, 200]
+    expect starts_in(team.get("ledger")) is ["DA-000005" | "DA-000009", "PD-000003"]
+  })
+}
+
 // Our part begins at DA-101, and the index also lists a co-defendant's pages.
 fn shared_parcel() -> Parcel {
   Parcel {
