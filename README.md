@@ -140,21 +140,26 @@ These are also checked on every write.
 ### Proved for every input
 - **Uploads.** A delivery is saved with its letter and index as they were sent, and with as many copies of each stamp as came. Each page is saved as a version whose text has its SHA-256, so different texts under a stamp get different versions. A text that's already saved under its stamp gets the version that it had.
 - **Ledgers.** An audit's ledger counts each page that the saved delivery promised exactly once, as received, withheld or missing, whichever is right, and counts no other. Each `count` is the number of pages in its ranges. The case's ledger does the same for all the accepted deliveries, and no others.
-- **The list to request.** It has each page that the accepted deliveries promised, withheld, indexed or skipped and didn't bring, once, in order, and with the right reason, apart from those that are below a saved start and were never promised. It has no other page. An acceptance's list includes the delivery that's being accepted. It's worked out just before the write, which is refused if the revision has moved.
+- **The list to request.** It has just the pages that the accepted deliveries promised, withheld, indexed or skipped, and didn't bring. Below a start, it has just those that were promised. Each is there once, in order, with the right reason. An acceptance's list counts the delivery that's being accepted, and the acceptance is refused if another has overtaken it.
 - **Starts.** Setting a start replaces its own series' start, and changes nothing else that's saved. Saving it is refused just when it would be the 101st. Starts never add a page to the list to request or change a page's reason, and take off only pages that are below their own series' start. Once a start is taken away, each page of its series is listed, and may be requested, just as if there had been none. That the rest of `owed` and an audit's `gaps` don't depend on starts is only tested. So is that a request or an acceptance goes by a start that's set while it's being worked out.
-- **Overlaps.** A stamp is in `delivered_twice` just when more than one of the delivery's pages has it. The same goes for `promised_twice` and its letter's ranges, and for `indexed_twice` and its index entries.
-- **Conflicts.** An audit lists a stamp just when it has two versions, in the delivery or against the one in force, and shows each of them. A delivery's rulings pass just when there's one for each such stamp and no other, each for a version that's in force or in the delivery. The acceptance then leaves the ruling in force under each of those stamps, and the delivery's version under its others, and changes no other stamp. No other code can put a version in force.
-- **Notes.** A note opens with the saved text of each version that it cites. A citation has `replaced_by` just when another version is in force, and it names that one. It has `reissued` just when an accepted reissue moved or dropped that version, with the `new_stamp` that such a reissue gave. It has `new_stamp_replaced_by` just when the version in force under that stamp has other wording, and it names that one. A note is `changed` just when one of its citations is marked. A citation is taken just when it names a version that the stamp has reached, or names none and there's only one, and it's given that version. Putting every citation in the saved note, showing the latest of several reissues, and the list of notes are only tested.
-- **Affected notes.** Given the versions that an acceptance chose, which include every ruling, and the pages that it reissued, its report has just the notes that cite a displaced or reissued page. Given the versions that it leaves in force, it also has those that cite a page whose latest new stamp is ruled on and left with other wording, and each `new_stamp` in it is marked by the wording in force. That it chooses no other versions but those of new stamps, and reports no other earlier move, is only tested.
+- **Overlaps.** A stamp is in the ranges of `delivered_twice` just when more than one of the delivery's pages has it. The same goes for `promised_twice` and its letter's ranges, and for `indexed_twice` and its index entries.
+- **Conflicts.** An audit lists a stamp just when the delivery has two texts for it, or one that differs from the text in force, and it shows each version. An acceptance needs a ruling for each such stamp and no other, for a version that's in force or in the delivery. It puts those versions in force, and the delivery's own under its other stamps. Nothing else changes what's in force.
+- **Citing a page.** A citation passes just when it names a version that exists, or names none and there's only one. It's given that version. Putting every citation in the saved note is only tested.
+- **Opening a note.** It has the saved text of each version that it cites, and is `changed` just when a citation has one of the marks below. The marks in the list of notes and in the reply to a new note are only tested.
+  - `replaced_by` is there just when another version is in force, and names that one.
+  - `reissued` is there just when a saved reissue says that the cited version was moved or dropped, and `new_stamp` comes from such a reissue. That it's the latest of several is only tested.
+  - `new_stamp_replaced_by` is there just when the version in force under the new stamp has other wording, and names that one.
+- **Affected notes.** An acceptance lists each note that cites a version which was ruled against, or a page that its reissues moved or dropped. It also lists a note if it rules on a cited page's latest new stamp, and leaves other wording there. Two things are only tested: that it lists a note on a pending or rejected version when another comes into force with no ruling, and that it lists no other notes.
 - **Requests.** A request's pages pass just when each is on the list to request or was brought by an accepted delivery. It's saved with the ranges and dates that were sent, and the record's revision. When it's opened, its ledger counts each of its pages exactly once, as answered, refused or outstanding, whichever is right, and counts no other. A page is outstanding unless a later revision put a version of it in force or declared it withheld. The reply to a new request, the list's counts, `overdue` and withdrawing are only tested.
-- **Affected requests.** Given the new versions and the withheld ranges of an acceptance, a saved request is found to be affected just when one of its pages moves in its ledger. Making the list from that, without those that are withdrawn and with any that were recorded meanwhile, is only tested.
-- **What's owed.** With no `?status=`, a reply has each page on the list to request exactly once if it's from `from` on and before `next`, and otherwise not at all, whatever was asked or withdrawn. Any other page in it is one that an accepted delivery brought. A reply with a `next` has 100 items. Given each page's latest request and which dates have passed, a reply has just the pages in that stretch that are owed and have the status that was asked for, each with the right reason, request and status. Finding the latest request, the other fields and the items' order are only tested.
+- **Affected requests.** A request counts as affected just when the acceptance's new versions or withheld ranges move one of its pages in its ledger. Working out which versions are new is only tested. So is making the list, which leaves out withdrawn requests and takes in any that were recorded meanwhile.
+- **What's owed.** A reply covers the stamps from `from` up to just before `next`, and has 100 items if it has a `next`. With no `?status=`, each page in that stretch that's on the list to request is there exactly once, whatever was asked or withdrawn. Any other page in it is one that you hold. Each item's `reason` is right. Its `request` and `status`, which better copies are listed, and what `?status=` keeps all follow from each page's latest request. Finding that request, telling whether its date has passed, the other fields and the items' order are only tested.
 - **Outsiders.** A case's title, team, deliveries, pages, notes and requests are only opened for a member of its team. That an outsider learns nothing from an id, a count or a refusal is only tested.
 
 ### Where the proofs stop
 - They trust sign-in, the store and SHA-256.
-- Wording is compared by the fingerprint that was saved with each page. Working that out from the text is only tested.
-- Those for every input are about the functions that the routes call, and about calls that return. Reading a request, passing it to those functions and writing the reply are only tested, and so is that a valid request is served.
+- **Nothing proves that a reissue is found, or that its pages get the right new stamps.** The proofs about notes take the reissues as they were found, so a note that isn't `changed` may still cite a reissued page. REVIEWS.md has cases that go wrong.
+- **"Other wording" means another fingerprint,** which is a hash of a page's words without its own stamp. Making that from the text is only tested, and REVIEWS.md has cases where it's wrong too.
+- The proofs for every input are about the steps that a route takes, if they finish. Reading the call, passing each step's result to the next and writing the reply are only tested. So is that a valid call is served.
 - Some rest on two facts about the saved data: that no row is ahead of its case's latest revision, and that each digest leads to its own text. It's proved that a new store has both and that every route keeps them. Nothing checks them in files that were saved before these proofs were.
 
 ### Only tested
