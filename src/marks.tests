@@ -1,0 +1,94 @@
+// The marks that a note gets when its pages come again, as an attorney meets them.
+import json { Json }
+import server/scenarios
+import ./citations { Citation }
+import ./reissues { Reissue }
+import ./samples { range }
+import ./scenes { Parcel, Sheet, Team, open_case, with_server }
+import ./stamps { Stamp }
+import ./manifests { IndexEntry }
+
+with scenarios
+
+fn sheets(series: Str, first: Int, texts: [Str]) -> List<Sheet> {
+  List.filled_by(texts.size, i => Sheet {
+    stamp: Stamp { series, number: first + i },
+    text: texts[i],
+  })
+}
+
+data Cite is Json { stamp: Stamp, version: Int }
+
+// Returns the note's id.
+fn cite(team: Team, pages: [Sheet], version: Int = 1) -> Text {
+  team.note(json.encode(pages.map(page => Cite { stamp: page.stamp, version }))).text_at("id")
+}
+
+// The pages have come as one document, and a note cites each. Returns the note's id too.
+fn case_with(pages: List<Sheet>) -> (Team, Text) {
+  team = open_case()
+  whole = range(pages[0].stamp.number, pages[pages.size - 1].stamp.number, pages[0].stamp.series)
+  _ = team.admit(Parcel { index: [IndexEntry { range: whole, title: "Report" }], pages }, 0)
+  note = cite(team, pages)
+  (team, note)
+}
+
+data Listed is Json { id: Text }
+
+// The audit's reissues, and the notes that the acceptance listed.
+data Outcome { reissues: List<Reissue>, listed: List<Text> }
+
+// Uploads and accepts some pages with no index.
+fn deliver(team: Team, pages: List<Sheet>, rulings: Str = `{}`) -> Outcome {
+  id = team.upload(Parcel { pages })
+  audit = team.get("deliveries/{id}")
+  report = team.accept(id, audit.int_at("revision"), rulings)
+  Outcome {
+    reissues: json.decode<List<Reissue>>(audit.json_at("reissues")),
+    listed: json.decode<List<Listed>>(report.json_at("affected_notes")).map(note => note.id),
+  }
+}
+
+// Each citation's new stamp, "?" if it's changed or dropped, or "-" if it wasn't reissued.
+fn marks(team: Team, note: Str) -> Text {
+  cites = json.decode<List<Citation>>(team.get("notes/{note}").json_at("note.cites"))
+  words = cites.map(cited => match cited.new_stamp {
+    some(stamp) => "{stamp.series}{stamp.number}"
+    none => if cited.reissued is none { "-" } else { "?" }
+  })
+
+  words.join(" ")
+}
+
+test "a mark that touches the stamp doesn't hide a reissue" {
+  form = each("Bates #@", "Bates:@", "No.@", "CONFIDENTIAL-@", "@,", "*@*")
+  text = "The car was blue.\n{form}"
+  with_server(() => {
+    (team, note) = case_with(sheets("DA", 1, [text.replace("@", "DA-000001")]))
+    expect deliver(team, sheets("DA", 21, [text.replace("@", "DA-000021")])).listed == [note]
+    expect marks(team, note) == "DA21"
+  })
+}
+
+test "nor does one that touches a stamp with no series" {
+  with_server(() => {
+    (team, note) = case_with(sheets("", 1, ["blue #000001"]))
+    expect deliver(team, sheets("", 21, ["blue #000021"])).listed == [note]
+    expect marks(team, note) == "21"
+  })
+}
+
+test "a letter or a digit on the stamp, the words beside it and an amount still count" {
+  (before, after) = each(
+    (sheets("DA", 1, ["blue XDA-000001"]), sheets("DA", 21, ["blue XDA-000021"])),
+    (sheets("DA", 1, ["blue DA-0000017"]), sheets("DA", 21, ["blue DA-0000217"])),
+    (sheets("DA", 1, ["blue DRAFT-DA-000001"]), sheets("DA", 21, ["blue FINAL-DA-000021"])),
+    (sheets("", 2500, ["Paid $2500"]), sheets("", 2600, ["Paid $2600"])),
+  )
+
+  with_server(() => {
+    (team, note) = case_with(before)
+    expect deliver(team, after).reissues.is_empty()
+    expect marks(team, note) == "-"
+  })
+}
