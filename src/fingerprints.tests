@@ -92,3 +92,40 @@ test "the fewest words that spell the stamp are left out" (pieces: List<Piece>) 
 
   expect of_page(Stamp { series, number: 1 }, text) == expected
 }
+
+// What a page may have around its stamp. A mark is any ASCII punctuation.
+type Bit = own_stamp | word | accent | digit | space | em_dash | mark(MarkIndex)
+type MarkIndex = Int where 0 <= it < 32
+
+const ascii_marks = "!\"#$%&'()*+,-./:;<=>?@[\\]^_`\{|}~"
+
+fn Bit.is_solid(self) -> Bool { self is :own_stamp | :word | :accent | :digit }
+
+fn wording(bits: [Bit], own: Stamp, word: Str = "car") -> Fingerprint {
+  texts: List<Text> = bits.map(bit => match bit {
+    :own_stamp => "{own}"
+    :word => word
+    :accent => "é"
+    :digit => "7"
+    :space => " "
+    :em_dash => "—"
+    :mark(at) => ascii_marks[at..at + 1]
+  })
+
+  of_page(own, texts.join(""))
+}
+
+test "a page's own stamp counts just where a letter or a digit touches it" (bits: List<Bit>) {
+  series = each("", "DA", "24CR12-BWC")
+  (before, after) = (Stamp { series, number: each(1, 123_456) }, Stamp { series, number: 21 })
+  var is_touched = false
+  for at in 1..max(bits.size, 1) {
+    pair = bits[at - 1..at + 1]
+    if pair.has(:own_stamp) and pair.all(bit => bit.is_solid()) { is_touched = true }
+  }
+
+  expect (wording(bits, before) != wording(bits, after)) == is_touched
+
+  // No word is lost with it.
+  expect (wording(bits, before) != wording(bits, before, word: "bus")) == bits.has(:word)
+}
