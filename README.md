@@ -91,6 +91,8 @@ An audit compares a delivery with the *record*, which is the deliveries that wer
 
 A document is *reissued* if at least half of its pages that have words come under new stamps with the same wording, apart from case, spacing and the page's own stamp. A page isn't matched if a fresh scan, an added legend or a leftover old stamp changes its words, so an empty `reissues` doesn't show that nothing was reissued.
 
+A page's own stamp is left out wherever no letter or digit touches it, as in `Bates #DA-000001`. The words beside it still count. A number with no series, no leading zero and under six digits may be an amount, so it's left out only if it has four digits or more and is a word by itself.
+
 A reissue's parts add up. A page that an accepted delivery put in its place in the new numbering counts toward the half, unless it's blank or boilerplate. There are two limits:
 - The audited delivery must itself bring, under a new stamp, at least one of the document's pages that counts. So a last part that has only blank pages or boilerplate isn't a reissue, and its pages stay marked as changed or dropped.
 - A page that's slipped in or left out shifts the numbering. The pages of an earlier part that lie beyond that shift are out of their places, so a later part's reissue marks them as changed or dropped, even if they had new stamps.

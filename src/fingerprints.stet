@@ -9,51 +9,83 @@ pub type Fingerprint = blank | words([u8; 32])
 pub fn of_page(stamp: Stamp, text: Str) -> Fingerprint {
   series = stamp.series.replace("-", "").lower_ascii()
   lowered = unicode.lower(text)
-  var words = List<Str>(), letters = Letters {}
+  var kept = Wording {}, has_lone_marks = false
   for word in unicode.words(lowered) {
-    words.push(word)
-    letters.add(word)
-    digit_count = own_digit_count(word, stamp) else continue
-    first = letters.first_word_of(series, digit_count) else continue
-    words.truncate(first)
-    letters.remove_from(first)
+    var rest = word, starts_word = true
+    while not rest.is_empty() {
+      (marks, from_run) = unicode.split_prefix_where(rest, c => not is_letter_or_digit(c))
+      (run, after) = unicode.split_prefix_where(from_run, is_letter_or_digit)
+      if marks.size == word.size { has_lone_marks = true }
+      kept.add(marks, run, starts_word)
+      rest = after
+      starts_word = false
+
+      (_, digits) = stamps.cut_number(run)
+      if digits.to_int() != stamp.number { continue }
+      first = kept.first_run_of(series, digits.size) else continue
+      ends_word = is_punctuation(rest)
+      is_whole_word = kept.runs[first].opens_word and ends_word
+      if series.is_empty() and is_ordinary_number(digits, is_whole_word) { continue }
+
+      kept.remove_from(first)
+      if ends_word { break }
+      starts_word = true
+    }
   }
 
-  if words.is_empty() { :blank } else { :words(sha256.sha256(words.join(" "))) }
+  // A photograph may have nothing but its stamp and the marks that touch it.
+  if kept.text.is_empty() or (kept.runs.is_empty() and not has_lone_marks) { return :blank }
+
+  :words(sha256.sha256(kept.text))
 }
 
+fn is_letter_or_digit(c: Char) -> Bool { unicode.is_letter(c) or unicode.is_digit(c) }
+
+// These may break up a stamp. They're left out with it if they begin or end its word.
 const punctuation = ascii_set("[]()-_./")
 
-// If the word ends with the stamp's number, returns how many digits that's written with.
-fn own_digit_count(word: Str, stamp: Stamp) -> Int? {
-  (_, digits) = stamps.cut_number(word.trim_chars(punctuation))
-  if digits.to_int() != stamp.number { return none }
+fn is_punctuation(text: Str) -> Bool { text.bytes.skip(0, punctuation) == text.size }
 
-  // A short, bare number is likelier to be part of the text, as in "page 1 of 3".
-  if stamp.series.is_empty() and digits.size < 4 { return none }
-
-  digits.size
+// A short, bare number is likelier to be part of the text, as in "page 1 of 3" or "$2500".
+fn is_ordinary_number(digits: Str, is_whole_word: Bool) -> Bool {
+  has_leading_zero = digits.size > 1 and digits.starts_with("0")
+  not has_leading_zero and digits.size < (if is_whole_word { 4 } else { 6 })
 }
 
-// The words so far, run together without their punctuation, and where each starts. A stamp may take
-// several words, as in "DA - 000123", and this finds it without reading earlier words again.
-data Letters { bytes: List<u8> = [], starts: List<Int> = [] }
+// Some letters and digits that touch. It opens its word if only punctuation comes before it there.
+data Run { text_start: Int, letters_start: Int, opens_word: Bool }
 
-fn Letters.add(edit self, word: Str) {
-  @starts.push(@bytes.size)
-  for byte in word.bytes {
-    if not punctuation.has(byte) { @bytes.push(byte) }
+// `text` is the words so far, with single spaces. `letters` is the same with no spaces or
+// punctuation. A stamp may take several runs, as in "DA - 000123", and this finds it without
+// reading earlier ones again.
+data Wording { text: Text = "", letters: List<u8> = [], runs: List<Run> = [] }
+
+fn Wording.add(edit self, marks: Str, run: Str, starts_word: Bool) {
+  word_start = @text.size
+  if starts_word and word_start > 0 { @text.push(' ') }
+  @text.add(marks)
+  for byte in marks.bytes {
+    if not punctuation.has(byte) { @letters.push(byte) }
   }
+
+  if run.is_empty() { return }
+
+  opens_word = starts_word and is_punctuation(marks)
+  text_start = if opens_word { word_start } else { @text.size }
+  @runs.push(Run { text_start, letters_start: @letters.size, opens_word })
+  @text.add(run)
+  @letters.extend(run)
 }
 
-fn Letters.remove_from(edit self, word: Int) {
-  @bytes.truncate(@starts[word])
-  @starts.truncate(word)
+fn Wording.remove_from(edit self, run: Int) {
+  @text.truncate(@runs[run].text_start)
+  @letters.truncate(@runs[run].letters_start)
+  @runs.truncate(run)
 }
 
-// If the last words are just the series and then that many digits, returns the first of them.
-fn Letters.first_word_of(self, series: Str, digit_count: Int) -> Int? {
-  start = (try @bytes[..@bytes.size - digit_count].strip_suffix(series)).size
-  word = @starts.partition_point(at => at <= start) - 1
-  if @starts[word] == start { word } else { none }
+// If the last runs are just the series and then that many digits, returns the first of them.
+fn Wording.first_run_of(self, series: Str, digit_count: Int) -> Int? {
+  start = (try @letters[..@letters.size - digit_count].strip_suffix(series)).size
+  first = @runs.partition_point(run => run.letters_start < start)
+  if @runs.get(first)?.letters_start == start { first } else { none }
 }

@@ -17,7 +17,30 @@ test "a stamp with no series isn't confused with a small number" {
   expect of_page(one, "1 gram") != of_page(nine, "9 gram")
 }
 
-expect of_page(stamp(1), " DA-000001\n") == :blank
+fn bare(number: Int, form: Str) -> Fingerprint {
+  of_page(Stamp { series: "", number }, form.replace("@", "{number}"))
+}
+
+test "a bare number needs a leading zero or six digits, or four if it's a word by itself" {
+  expect bare(12, "blue #0@") == bare(13, "blue #0@")
+  expect bare(100_001, "blue #@") == bare(100_002, "blue #@")
+  expect bare(2_500, "blue (@).") == bare(2_600, "blue")
+  expect bare(250, "blue @") != bare(260, "blue @")
+
+  form = each("$@", "@,", "no.@", "@-b")
+  expect bare(25_000, form) != bare(26_000, form)
+}
+
+test "the marks beside a stamp count, however they're spaced" {
+  expect of_page(stamp(1), "Bates #DA-1") == of_page(stamp(21), each("Bates # DA-21", "Bates #"))
+  expect of_page(stamp(1), "Bates #DA-1") != of_page(stamp(21), "Bates ?DA-21")
+}
+
+test "a page with only its stamp, and marks that touch it, is blank" {
+  expect of_page(stamp(1), each(" DA-000001\n", "#DA-000001", "*DA-000001*")) == :blank
+  expect of_page(stamp(1), "*** DA-000001") == of_page(stamp(2), "***")
+  expect of_page(stamp(2), "***") != :blank
+}
 
 test "a series of several parts is recognized however it's spaced" {
   long = Stamp { series: "24CR12-BWC", number: 7 }
@@ -45,9 +68,9 @@ test "a page of dashes and then copies of its stamp is read in time" {
 
 // Each run is a third of the largest page.
 test "a page takes little time, whatever runs of its stamp's parts it has" {
-  parts = ["1", "a", "-", "a-1"]
+  parts = ["1", "a", "-", "a-1", "#a-1"]
   own = Stamp { series: each("", "1", "A-1", "A" + "1".repeat(63)), number: 1 }
-  runs = [parts[each(0..4)], parts[each(0..4)] + " ", parts[each(0..4)] + " "]
+  runs = [parts[each(0..5)], parts[each(0..5)] + " ", parts[each(0..5)] + " "]
   expect of_page_in_time(own, runs.map(run => run.repeat(83_000 / run.size)).join("")) succeeds
 }
 
@@ -56,38 +79,55 @@ table Piece | text: Str {
   zero      | "0"
   letter    | "a"
   dash      | "-"
+  hash      | "#"
   gap       | " "
   number    | " 1 "
 }
 
-// The words, run together, are the series and then the number 1, apart from dashes.
-fn spell(words: [Str], series: Str) -> Bool {
-  last = words[words.size - 1].trim_chars("-")
-  digits = last.split_in(ascii_set("a-")).last() else ""
+// The text is the series and then the number 1, apart from dashes and spaces.
+fn spells(text: Str, series: Str) -> Bool {
+  digits = text.split_in(ascii_set("a#- ")).last() else ""
   digits.to_int() == 1
-    and (digits.size >= 4 or not series.is_empty())
-    and words.join("").replace("-", "") == series.replace("-", "").lower_ascii() + digits
+    and (digits != "1" or not series.is_empty())
+    and text.replace("-", "").replace(" ", "") == series.replace("-", "").lower_ascii() + digits
 }
 
-// Fingerprints are saved, so a faster way to make them has to give the same ones.
-test "the fewest words that spell the stamp are left out" (pieces: List<Piece>) {
-  series = each("", "1", "A", "A-1", "1A", "1-1")
-  text = pieces.map(piece => piece.text).join("")
-  var kept = List<Str>()
-  for word in text.words() {
-    kept.push(word)
-    for first in reverse 0..kept.size {
-      if spell(kept[first..], series) {
-        kept.truncate(first)
-        break
-      }
+const marks_and_space = ascii_set("#- ")
+
+fn is_solid_at(text: Str, at: Int) -> Bool {
+  text.get(at) is some(byte) and not marks_and_space.has(byte)
+}
+
+// Takes out the first stamp to end, with the dashes that begin or end its word, and then the rest.
+fn without_stamps(text: Str, series: Str) -> Text {
+  for end in 1..=text.size {
+    for start in reverse 0..end {
+      if is_solid_at(text, start - 1) or not is_solid_at(text, start) { continue }
+      if is_solid_at(text, end) or not spells(text[start..end], series) { continue }
+
+      var before = " " + text[..start], after = text[end..] + " "
+      while before.ends_with("-") { before.truncate(before.size - 1) }
+      if not before.ends_with(" ") { before = copy text[..start] }
+      dashes = after.bytes.skip(0, "-")
+      if after[dashes] == ' ' { after = copy after[dashes..] }
+      return without_stamps("{before} {after}", series)
     }
   }
 
-  expected: Fingerprint = if kept.is_empty() {
+  text
+}
+
+// Fingerprints are saved, so a faster way to make them has to give the same ones.
+test "the least text that spells the stamp is left out" (pieces: List<Piece>) {
+  series = each("", "1", "A", "A-1", "1A", "1-1")
+  text = pieces.map(piece => piece.text).join("")
+  kept = without_stamps(text, series).words().list().join(" ")
+  has_only_stamps = kept.trim_chars(marks_and_space).is_empty()
+    and text.words().all(word => not word.trim_chars(marks_and_space).is_empty())
+  expected: Fingerprint = if kept.is_empty() or has_only_stamps {
     :blank
   } else {
-    :words(sha256.sha256(kept.join(" ")))
+    :words(sha256.sha256(kept))
   }
 
   expect of_page(Stamp { series, number: 1 }, text) == expected
