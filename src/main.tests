@@ -1,19 +1,23 @@
 // These tests run the real server on a simulated network, disk and clock. For more steps, see
 // `stet doc SCENARIO-TESTS.restarts SCENARIO-TESTS.did SCENARIO-TESTS.services`.
 import json
+import sha256
 import tasks
 import server/access_test { Customer }
+import server/private_rows { Private }
 import server/request_search
 import server/scenarios {
   Reply, TestClient, anonymous, as_user, day, kill, power_loss, start, wait,
 }
 import server/two_worlds
+import server/verbs { Verbs }
 
-import ./manifests { Withholding }
+import ./manifests { Manifest, Page, Scan, Withholding }
+import ./state { Delivery }
 import ./model { Choice, Errand, Leaf, Pick, Run, Step, Wording }
 import ./model_counts { Small }
-import ./samples { range }
-import ./scenes { Parcel, Team, open_case, parcel, sign_up, with_server }
+import ./samples { range, stamp }
+import ./scenes { Parcel, Sheet, Team, open_case, parcel, sign_up, with_server }
 
 test "a case needs a title" with scenarios {
   with_server(() => {
@@ -288,5 +292,90 @@ test "nobody else can tell what's in Ann's case, or who is on its team" with sce
     _ = his.get("pages/DA-1/versions/1")
     _ = his.ask([range(1, 2)])
     _ = his.set_start("PD-2")
+  })
+}
+
+// Saves a page of DA as the builds did that took a stamp for wording if a mark touched it.
+fn upload_as_before(
+  caller: http.SignedIn<Text>,
+  request: http.Request,
+  case: Str,
+  sent: Sheet,
+) -> http.Response {
+  database.write(request, caller, (state, tx) => {
+    viewer = access.writer_for(state, tx, case)
+    id = tx.new_id()
+    version = pages.keep(edit state, viewer, id, pages.HashedPage(sent.stamp, sent.text))
+    words = sent.text.lower_ascii().words().list().join(" ")
+    scan = Scan {
+      page: Page { stamp: sent.stamp, version },
+      fingerprint: :words(sha256.sha256(words)),
+    }
+
+    manifest = Manifest { promised: [], withheld: [], index: [], scans: [scan] }
+    delivery = Delivery {
+      title: "Production",
+      uploaded_by: tx.user_id,
+      uploaded_at: tx.now,
+      entry_count: 1,
+    }
+
+    state.manifests.insert((case, id), Private(case, manifest))
+    state.deliveries.insert((case, id), Private(case, delivery))
+    http.json_of(201, deliveries.summary(state, viewer, id))
+  })
+}
+
+fn add_old_routes(edit router: http.Router<Text>) {
+  add_routes(edit router)
+  router.write("POST /cases/:case/old-uploads", upload_as_before)
+}
+
+fn serve_as_before() {
+  with saved_state.Store = saved_state_disk.open(database) {
+    http.serve(
+      "127.0.0.1",
+      8090,
+      http.Config {},
+      sign_in,
+      http.coded_errors,
+      add_old_routes,
+      store: database.upkeep(),
+    )
+  }
+}
+
+// It's the old build until `upgrade` restarts it.
+fn old_or_new_main() -> u8 {
+  if Env.get("BUILD") is not none { return main() }
+
+  serve_as_before() catch _ { return 1 }
+  0
+}
+
+fn upgrade() { start(["BUILD=new"]) }
+
+// Returns the delivery's id.
+fn upload_old(team: Team, sheet: Sheet) -> Text {
+  team.paralegal.post("{team.case}/old-uploads", json.encode(sheet)).text_at("id")
+}
+
+fn blue_car(number: Int) -> Sheet {
+  Sheet { stamp: stamp(number), text: "The car was blue.\nBates #{stamp(number)}" }
+}
+
+test "a page that an older build saved is found again under a new stamp" with scenarios {
+  scenarios.run(old_or_new_main, () => {
+    team = open_case()
+    expect team.accept(upload_old(team, blue_car(1)), 0).status() == 200
+    note = team.note(`[{"stamp":"DA-1"}]`).text_at("id")
+    upgrade()
+
+    report = team.admit(Parcel { pages: [blue_car(21)] }, 1)
+    expect report.int_at("affected_notes.size") == 1
+    opened = team.get("notes/{note}")
+    expect opened.json_at("note.cites.0")
+      == `{"stamp":"DA-000001","version":1,"reissued":"renumbered","new_stamp":"DA-000021"}`
+    expect opened.text_at("pages.0.text") == blue_car(1).text
   })
 }
