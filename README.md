@@ -9,6 +9,8 @@ An HTTP service for a defense team that gets its evidence in installments of sta
 
 It listens on 127.0.0.1:8080 and saves to data/. `HOST`, `PORT` and `DATA` change those, and `HOSTS` lists the names that it answers to. Use invented cases: anyone who can reach it may sign up, and its files aren't encrypted. An account's storage has no limit, so anyone who can reach the service can fill its memory or its disk.
 
+The first start on an older build's data reads every page's text once before it listens, so that old pages are matched by today's rules. If it's stopped, the next start goes on from there. The older build refuses the data afterward, so take a backup first.
+
 ## An example
 
 This needs curl and jq. Ann opens a case, which makes her its attorney, and seats Pat as paralegal.
@@ -136,7 +138,7 @@ An acceptance's `affected_requests` are those whose ledgers it changed. A withdr
 ### Proved for every route
 These are also checked on every write.
 - No route changes or removes a saved text, note, delivery, decision, request or withdrawal.
-- Only a case's team adds anything to it. Only one of its attorneys decides a delivery, puts a version in force, records or withdraws a request, sets a start, or changes the team, and a change to the team always leaves it an attorney.
+- Only a case's team adds anything to it, apart from fresh fingerprints for a delivery that an older build saved. Only one of its attorneys decides a delivery, puts a version in force, records or withdraws a request, sets a start, or changes the team, and a change to the team always leaves it an attorney.
 - Each new revision takes the next number, and nothing is put in force or marked as reissued under an earlier one.
 
 ### Proved for every input
@@ -155,7 +157,7 @@ These are also checked on every write.
 - **Requests.** A request's pages pass just when each is on the list to request or was brought by an accepted delivery. It's saved with the ranges and dates that were sent, and the record's revision. When it's opened, its ledger counts each of its pages exactly once, as answered, refused or outstanding, whichever is right, and counts no other. A page is outstanding unless a later revision put a version of it in force or declared it withheld. The reply to a new request, the list's counts, `overdue` and withdrawing are only tested.
 - **Affected requests.** A request counts as affected just when the acceptance's new versions or withheld ranges move one of its pages in its ledger. Working out which versions are new is only tested. So is making the list, which leaves out withdrawn requests and takes in any that were recorded meanwhile.
 - **What's owed.** A reply covers the stamps from `from` up to just before `next`, and has 100 items if it has a `next`. With no `?status=`, each page in that stretch that's on the list to request is there exactly once, whatever was asked or withdrawn. Any other page in it is one that you hold. Each item's `reason` is right. Its `request` and `status`, which better copies are listed, and what `?status=` keeps all follow from each page's latest request. Finding that request, telling whether its date has passed, the other fields and the items' order are only tested.
-- **Outsiders.** A case's title, team, deliveries, pages, notes and requests are only opened for a member of its team. That an outsider learns nothing from an id, a count or a refusal is only tested.
+- **Outsiders.** A case's title, team, deliveries, pages, notes and requests are only opened for a member of its team, or to refresh fingerprints at startup. That an outsider learns nothing from an id, a count or a refusal is only tested.
 
 ### Where the proofs stop
 - They trust sign-in, the store and SHA-256.

@@ -40,6 +40,9 @@ pub fn attorney_for(state: State, tx: Tx, case: Str) -> Viewer {
   viewer
 }
 
+// main.stet lets only the upgrade at startup call this, which shows nobody what it reads.
+pub fn viewer_for_upgrade(case: Str) -> Viewer { Viewer { reader: private_rows.read_as(case) } }
+
 pub fn Viewer.case(self) -> Str { @reader.owner }
 
 // What a claim sees in a row that may not exist.

@@ -146,6 +146,7 @@ fn save_manifest(
   scans.sort_by(scan => scan.page)
   manifest = Manifest { promised: sent.promised, withheld: sent.withheld, index: sent.index, scans }
   state.manifests.insert((viewer.case(), id), Private(viewer.case(), manifest))
+  state.refreshed.insert((viewer.case(), id), Private(viewer.case(), Map()))
   manifest
 }
 

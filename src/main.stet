@@ -51,9 +51,15 @@ import ./pages
 import ./sent_requests
 import ./starts
 import ./state { database }
+import ./upgrade
 
-// With the claims in access.stet, this says that a case's rows are only read for its team.
-claim never uses private_rows.read_as except [access.viewer_for, access.writer_for]
+// With the claims in access.stet, this says that a case's rows are only read for its team, and
+// by the upgrade, which returns nothing.
+claim never uses private_rows.read_as except [
+  access.viewer_for,
+  access.writer_for,
+  upgrade.refresh_fingerprints,
+]
 
 // With the claims in decisions.stet, this says that no route picks between two texts by itself.
 claim never uses state.State.adopt except [decisions.save_acceptance]
@@ -87,6 +93,8 @@ pub fn main() {
   // Check the settings first, since opening the data may upgrade it, and that can't be undone.
   http_config.validate(host)
   with saved_state.Store = saved_state_disk.open(database) {
+    upgrade.refresh_fingerprints()
+
     // Up to four cores serve requests. They share what's provided above, and each has its own
     // copy of anything that's created inside this call (`stet doc SERVICE.cores`).
     cores.each(config.core_count(port), _ => {

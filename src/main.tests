@@ -295,7 +295,7 @@ test "nobody else can tell what's in Ann's case, or who is on its team" with sce
   })
 }
 
-// Saves a page of DA as the builds did that took a stamp for wording if a mark touched it.
+// Saves a page as the builds did that took a stamp for wording if a mark touched it.
 fn upload_as_before(
   caller: http.SignedIn<Text>,
   request: http.Request,
@@ -345,7 +345,7 @@ fn serve_as_before() {
   }
 }
 
-// It's the old build until `upgrade` restarts it.
+// It's the old build until `start_new_build` restarts it.
 fn old_or_new_main() -> u8 {
   if Env.get("BUILD") is not none { return main() }
 
@@ -353,7 +353,7 @@ fn old_or_new_main() -> u8 {
   0
 }
 
-fn upgrade() { start(["BUILD=new"]) }
+fn start_new_build() { start(["BUILD=new"]) }
 
 // Returns the delivery's id.
 fn upload_old(team: Team, sheet: Sheet) -> Text {
@@ -369,7 +369,7 @@ test "a page that an older build saved is found again under a new stamp" with sc
     team = open_case()
     expect team.accept(upload_old(team, blue_car(1)), 0).status() == 200
     note = team.note(`[{"stamp":"DA-1"}]`).text_at("id")
-    upgrade()
+    start_new_build()
 
     report = team.admit(Parcel { pages: [blue_car(21)] }, 1)
     expect report.int_at("affected_notes.size") == 1
@@ -377,5 +377,28 @@ test "a page that an older build saved is found again under a new stamp" with sc
     expect opened.json_at("note.cites.0")
       == `{"stamp":"DA-000001","version":1,"reissued":"renumbered","new_stamp":"DA-000021"}`
     expect opened.text_at("pages.0.text") == blue_car(1).text
+  })
+}
+
+test "whatever fails in an upgrade, old pages are compared by today's rules, and old marks stay"
+    with scenarios {
+  set_time_limit(5m)
+  scenarios.run(old_or_new_main, () => {
+    team = open_case()
+    expect team.accept(upload_old(team, blue_car(1)), 0).status() == 200
+    missed = upload_old(team, blue_car(11))
+    expect team.accept(missed, 1).status() == 200
+    waiting = upload_old(team, blue_car(21))
+    note = team.note(`[{"stamp":"DA-1"}]`).text_at("id")
+    simulate(() => start_new_build())
+
+    power_loss()
+    start([])
+    expect team.get("deliveries/{missed}").int_at("reissues.size") == 1
+    expect team.get("notes/{note}").json_at("note.changed") == "false"
+
+    expect team.accept(waiting, 2).int_at("affected_notes.size") == 1
+    expect team.get("notes/{note}").json_at("note.cites.0")
+      == `{"stamp":"DA-000001","version":1,"reissued":"renumbered","new_stamp":"DA-000021"}`
   })
 }

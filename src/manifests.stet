@@ -25,6 +25,16 @@ pub data Manifest {
   scans: List<Scan>,  // in order of stamp and version
 }
 
+pub type Fingerprints = Map<Page, Fingerprint>
+
+pub fn Manifest.refreshed(take self, changed: Fingerprints) -> Manifest {
+  if changed.is_empty() { return self }
+
+  scans =
+    @scans.map(scan => Scan { ..scan, fingerprint: changed.get(scan.page) else scan.fingerprint })
+  Manifest { ..self, scans }
+}
+
 pub fn Manifest.pages(self) -> List<Page> {
   claim every page: Page { result.has(page) == @scans.any(scan => scan.page == page) }
 

@@ -20,7 +20,9 @@ pub fn latest_revision(state: State, viewer: Viewer) -> Int {
 }
 
 pub spec fn saved_manifest(state: State, viewer: Viewer, delivery: Str) -> Manifest? {
-  viewer.sees(state.manifests.row((viewer.case(), delivery)))
+  uploaded = try viewer.sees(state.manifests.row((viewer.case(), delivery)))
+  changed = viewer.sees(state.refreshed.row((viewer.case(), delivery))) else return uploaded
+  uploaded.refreshed(changed)
 }
 
 // The delivery whose acceptance made this revision.
@@ -47,7 +49,8 @@ pub fn manifest(state: State, viewer: Viewer, delivery: Str) -> Manifest {
   claim if succeeds { saved_manifest(state, viewer, delivery) == result }
 
   stored = error.found(state.manifests.get((viewer.case(), delivery)))
-  viewer.open(stored)
+  changed = state.refreshed.get((viewer.case(), delivery)) else return viewer.open(stored)
+  viewer.open(stored).refreshed(viewer.open(changed))
 }
 
 // The deliveries that make up this revision, in the order they were accepted.

@@ -6,7 +6,7 @@ import server/saved_state { Tx }
 import server/store
 import ./access { Viewer }
 import ./conflicts { Versions }
-import ./manifests { Label, Manifest, Page, Version }
+import ./manifests { Fingerprints, Label, Manifest, Page, Version }
 import ./pages
 import ./reissues { Move }
 import ./stamps { Range, Stamp }
@@ -70,6 +70,10 @@ pub type State {
   pub deliveries: store.Table<(Text, Text), Private<Delivery>> = store.Table(),
   pub manifests: store.Table<(Text, Text), Private<Manifest>, store.OnDisk> = store.Table(),
   pub decisions: store.Table<(Text, Text), Private<Decision>> = store.Table(),
+
+  // The fingerprints that take the place of a manifest's own. An upload has none, and upgrade.stet
+  // adds the row for a delivery that an older build saved.
+  pub refreshed: store.Table<(Text, Text), Private<Fingerprints>, store.OnDisk> = store.Table(),
 
   // The id of the delivery whose acceptance made each revision.
   pub revisions: store.Table<(Text, Int), Private<Text>> = store.Table(),
@@ -178,6 +182,7 @@ pub State is saved_state.Stored {
       deliveries,
       manifests,
       decisions,
+      refreshed,
       revisions,
       adoptions,
       moves,
@@ -199,6 +204,7 @@ pub State is saved_state.Stored {
       and deliveries.all_old_rows(before.deliveries, _ => false)
       and manifests.all_old_rows(before.manifests, _ => false)
       and decisions.all_old_rows(before.decisions, _ => false)
+      and refreshed.all_old_rows(before.refreshed, _ => false)
       and revisions.all_old_rows(before.revisions, _ => false)
       and adoptions.all_old_rows(before.adoptions, _ => false)
       and notes.all_old_rows(before.notes, _ => false)
@@ -299,6 +305,15 @@ pub State is saved_state.Stored {
       and texts.all_changes(before.texts, (key, _, _) => before.is_member(key.0, tx.user_id))
     team_adds = tx.keeps_rule("only its team adds to a case", added_by_team)
     proved require team_adds
+
+    // Each delivery has its row before any request is served, so this lets no public route add one.
+    refreshed_rightly = refreshed.all_changes(before.refreshed, (key, _, _) => {
+      before.is_member(key.0, tx.user_id) or (tx.user_id == "" and before.deliveries.has(key))
+    })
+
+    team_or_upgrade_refreshes =
+      tx.keeps_rule("only its team or an upgrade gives a delivery fingerprints", refreshed_rightly)
+    proved require team_or_upgrade_refreshes
 
     tx.guard_rule(
       "a team has at most 100 members",

@@ -11,6 +11,17 @@ fn add_case(edit state: State, id: Str, opened_by: Str) {
   }))
 }
 
+fn add_delivery(edit state: State, id: Str) {
+  delivery = Delivery {
+    title: "Production",
+    uploaded_by: "pat",
+    uploaded_at: Moment.epoch(),
+    entry_count: 0,
+  }
+
+  state.deliveries.put(("doe", id), Private("doe", delivery))
+}
+
 fn add_note(edit state: State, id: Int, version: Version = 1) {
   note = Note {
     text: "Check",
@@ -36,6 +47,8 @@ fn is_allowed(user_id: Str, make_edit: fn(edit State)) -> Bool {
   before.seats.put(("doe", "ann"), :attorney)
   before.seats.put(("doe", "pat"), :paralegal)
   before.texts.put(("doe", stamp(1), 1), Private("doe", "blue car"))
+  add_delivery(edit before, "old")
+  refresh(edit before, "first")
   before.revisions.put(("doe", 1), Private("doe", "first"))
   before.adoptions.put(("doe", stamp(1), 1), Private("doe", 1))
   add_note(edit before, 0, version: 1)
@@ -79,16 +92,7 @@ type Addition = delivery | manifest | origin | text | note
 
 fn add(edit state: State, addition: Addition) {
   match addition {
-    :delivery => {
-      delivery = Delivery {
-        title: "Production",
-        uploaded_by: "pat",
-        uploaded_at: Moment.epoch(),
-        entry_count: 0,
-      }
-
-      state.deliveries.put(("doe", "new"), Private("doe", delivery))
-    }
+    :delivery => add_delivery(edit state, "new")
     :manifest => {
       manifest = Manifest { promised: [], withheld: [], index: [], scans: [] }
       state.manifests.put(("doe", "new"), Private("doe", manifest))
@@ -105,6 +109,19 @@ fn add(edit state: State, addition: Addition) {
 test "only its team adds to a case" {
   (user, addition) = (each("ann", "pat", "bo", ""), each(Addition.all))
   expect is_allowed(user, state => add(edit state, addition)) == (user == "ann" or user == "pat")
+}
+
+fn refresh(edit state: State, id: Str) { state.refreshed.put(("doe", id), Private("doe", Map())) }
+
+test "only its team or an upgrade gives a delivery fingerprints, and only once" {
+  user = each("ann", "pat", "bo", "")
+  expect is_allowed(user, state => refresh(edit state, "new")) == (user == "ann" or user == "pat")
+  expect is_allowed(user, state => refresh(edit state, "old")) == (user != "bo")
+  expect not is_allowed(user, state => state.refreshed.remove(("doe", "first")))
+  expect not is_allowed(user, state => {
+    changed: Fingerprints = Map.of_pairs([(Page { stamp: stamp(1), version: 1 }, :blank)])
+    state.refreshed.put(("doe", "first"), Private("doe", changed))
+  })
 }
 
 test "only an attorney decides a delivery, or records what it reissued" {
