@@ -3,7 +3,7 @@ import json { Json }
 import server/scenarios
 import ./citations { Citation }
 import ./reissues { Reissue }
-import ./samples { range }
+import ./samples { range, stamp }
 import ./scenes { Parcel, Sheet, Team, open_case, with_server }
 import ./stamps { Stamp }
 import ./manifests { IndexEntry }
@@ -53,7 +53,7 @@ fn deliver(team: Team, pages: List<Sheet>, rulings: Str = `{}`) -> Outcome {
 fn marks(team: Team, note: Str) -> Text {
   cites = json.decode<List<Citation>>(team.get("notes/{note}").json_at("note.cites"))
   words = cites.map(cited => match cited.new_stamp {
-    some(stamp) => "{stamp.series}{stamp.number}"
+    some(to) => "{to.series}{to.number}"
     none => if cited.reissued is none { "-" } else { "?" }
   })
 
@@ -90,5 +90,29 @@ test "a letter or a digit on the stamp, the words beside it and an amount still 
     (team, note) = case_with(before)
     expect deliver(team, after).reissues.is_empty()
     expect marks(team, note) == "-"
+  })
+}
+
+// Two pages and six photographs, each marked with a legend and its own stamp.
+fn report_with_photographs(first: Int, words: [Str]) -> List<Sheet> {
+  List.filled_by(8, i => {
+    own = stamp(first + i)
+    Sheet { stamp: own, text: "{words.get(i) else ""}\nCONFIDENTIAL {own}" }
+  })
+}
+
+test "boilerplate doesn't hide the report around it" {
+  words: List<Str> = ["The car was blue.", "Signed, R. Roe"]
+  is_same = each(true, false)
+  with_server(() => {
+    (team, note) = case_with(report_with_photographs(1, words))
+    again =
+      deliver(team, report_with_photographs(21, if is_same { words } else { ["Lab", "report"] }))
+    if is_same {
+      expect again.reissues.map(reissue => reissue.complete) == [true] and again.listed == [note]
+      expect marks(team, note) == "DA21 DA22 DA23 DA24 DA25 DA26 DA27 DA28"
+    } else {
+      expect again.reissues.is_empty() and again.listed.is_empty()
+    }
   })
 }
