@@ -105,6 +105,36 @@ test "a reissue's pages go to the same stamps, wherever it's cut in two" (fates:
   }
 }
 
+// A form is boilerplate because the record has many, and a legend because the delivery has.
+type Kind = same | reworded | empty | form | legend
+
+fn Kind.text(self, i: Int, is_reissue: Bool) -> Text {
+  match self {
+    :reworded if is_reissue => "new page {i}"
+    :same | :reworded => "page {i}"
+    :empty => ""
+    :form | :legend => @name
+  }
+}
+
+fn texts_of(kinds: [Kind], is_reissue: Bool) -> List<Text> {
+  List.filled_by(kinds.size, i => kinds[i].text(i, is_reissue))
+}
+
+fn strs(texts: [Text]) -> List<Str> { texts.map(text => text[..]) }
+
+type Kinds = List<Kind> where 1 <= it.size <= 30
+
+test "only pages that are neither blank nor boilerplate decide whether it's a reissue" (
+  kinds: Kinds,
+) {
+  earlier = [delivery(1, strs(texts_of(kinds, false))), delivery(50, ["form"; 6])]
+  scans = delivery(101, strs(texts_of(kinds, true))).scans + delivery(200, ["legend"; 6]).scans
+  same_count = kinds.count(kind => kind is :same)
+  expect find(unindexed(scans), earlier).size
+    == if same_count >= max(1, kinds.count(kind => kind is :reworded)) { 1 } else { 0 }
+}
+
 type Turn = Int where 0 <= it < 5
 
 // A page of a document, and the parts of its reissue that bring it. The number before it may have
