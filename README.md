@@ -91,7 +91,7 @@ An audit compares a delivery with the *record*, which is the deliveries that wer
 
 **`D.A. 12` and `DA-12` are in different series, so their texts aren't compared,** and a difference between them isn't a conflict. If a letter promises DA-12 and the page is stamped `D.A. 12`, the audit has DA-000012 as `missing`, D-A-000012 in `delivered_not_promised`, and the lower numbers of D-A in `gaps`. If the letter has the same slip, that gap in a series that you don't know may be the only sign, and page 1 leaves none.
 
-A document is *reissued* if at least half of its pages that have words come under new stamps with the same wording, apart from case, spacing and the page's own stamp. A page isn't matched if a fresh scan, an added legend or a leftover old stamp changes its words, so an empty `reissues` doesn't show that nothing was reissued.
+A document is *reissued* if at least half of its pages come under new stamps with the same wording, apart from case, spacing and the page's own stamp. Blank pages and boilerplate, which is wording that's under more than five stamps, aren't counted on either side. A page isn't matched if a fresh scan, an added legend or a leftover old stamp changes its words, so an empty `reissues` doesn't show that nothing was reissued.
 
 A page's own stamp is left out wherever no letter or digit touches it, as in `Bates #DA-000001`. The words beside it still count. A number with no series, no leading zero and under six digits may be an amount, so it's left out only if it has four digits or more and is a word by itself.
 

@@ -70,8 +70,8 @@ pub fn reissued(parcel: Parcel, earlier: [Parcel]) -> List<Document> {
     document = Document { range, sheets }
     moved = sheets.filter(sheet => is_restamped(sheet, parcel.pages, known))
     added = sheets.filter(sheet => document.has_part_with(sheet, parcel.pages, known))
-    worded = stamp_count(sheets.filter(sheet => not sheet.text.is_empty()))
-    if not moved.is_empty() and 2 * stamp_count(moved + added) >= worded {
+    counting = sheets.filter(sheet => not is_blank_or_boilerplate(sheet, parcel.pages, known))
+    if not moved.is_empty() and 2 * stamp_count(moved + added) >= stamp_count(counting) {
       documents.push(document)
     }
   }

@@ -74,7 +74,7 @@ pub fn find(new: Manifest, earlier: [Manifest]) -> List<Reissue> {
   documents.assemble(earlier).filter_map(document => as_reissue(document, search))
 }
 
-// A document is reissued if at least half of its pages that have words are under new stamps. The
+// A document is reissued if at least half of its distinctive pages are under new stamps. The
 // delivery has to bring one of those, and the rest may have come in earlier parts.
 fn as_reissue(document: Document, search: Search) -> Reissue? {
   restamped = search.restamped
@@ -82,8 +82,9 @@ fn as_reissue(document: Document, search: Search) -> Reissue? {
   rarest = try moved.min_by(scan => restamped[scan.fingerprint].size)
   placed = earlier_parts(document, search)
   counted = moved + document.scans.filter(scan => placed.has(scan.page))
-  worded = document.scans.filter(scan => scan.fingerprint is not :blank)
-  if 2 * stamp_count(counted) < stamp_count(worded) { return none }
+  distinctive =
+    document.scans.filter(scan => is_distinctive(scan.fingerprint, search.delivered, search.known))
+  if 2 * stamp_count(counted) < stamp_count(distinctive) { return none }
 
   anchor = Anchor { from: rarest.page.stamp, to: restamped[rarest.fingerprint].keys()[0] }
   pages = follow(document, anchor, search, placed)
