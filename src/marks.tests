@@ -116,3 +116,28 @@ test "boilerplate doesn't hide the report around it" {
     }
   })
 }
+
+test "photographs move with the one page beside them whose distance finds them all" {
+  cases: List<(List<Str>, Str)> = [
+    (["alpha", "new", "", "", "", "bravo"], "DA21 DA23 DA24 DA25 DA26"),
+    (["alpha", "", "", "bravo"], "DA21 ? ? ? DA24"),
+    (["alpha", "", "", "", "", "bravo"], "DA21 ? ? ? DA26"),
+    (["alpha", "", "new", "", "bravo"], "DA21 DA22 ? DA24 DA25"),
+  ]
+
+  (texts, expected) = cases[each(0..cases.size)]
+  with_server(() => {
+    (team, note) = case_with(sheets("DA", 1, ["alpha", "", "", "", "bravo"]))
+    again = deliver(team, sheets("DA", 21, texts))
+    expect marks(team, note) == expected
+    expect again.reissues.map(reissue => reissue.complete) == [not expected.has('?')]
+  })
+}
+
+test "a photograph is found after a page that was left out" {
+  with_server(() => {
+    (team, note) = case_with(sheets("DA", 1, ["alpha", "bravo", "", "charlie"]))
+    _ = deliver(team, sheets("DA", 21, ["alpha", "", "charlie"]))
+    expect marks(team, note) == "DA21 ? DA22 DA23"
+  })
+}
