@@ -135,6 +135,49 @@ test "only pages that are neither blank nor boilerplate decide whether it's a re
     == if same_count >= max(1, kinds.count(kind => kind is :reworded)) { 1 } else { 0 }
 }
 
+// What a reissue does to some photographs that lie between two pages with words.
+type Upset =
+  | untouched
+  | slip_before
+  | slip_after
+  | slips_around
+  | cut_before
+  | cut_after
+  | one_more
+  | one_fewer
+
+type PhotoCount = Int where 1 <= it <= 4
+data Spread { count: PhotoCount, is_form: Bool, upset: Upset }
+type Spreads = List<Spread> where it.size <= 8
+
+test "a photograph goes to its own copy, or to none if the pages around it don't tell which" (
+  spreads: Spreads,
+) {
+  var before: List<Text> = ["first"], after: List<Text> = ["first"]
+  var expected = Map<Stamp, Stamp?>()
+  for i, Spread { count, is_form, upset } in spreads {
+    photo = if is_form { "form" } else { "" }
+    if upset is :cut_before { before.push("cut {i}") }
+    if upset is :slip_before | :slips_around { after.push("slip") }
+    if upset is :one_more { after.push(photo) }
+    for at in 0..count {
+      before.push(photo)
+      if at > 0 or upset is not :one_fewer { after.push(photo) }
+      is_unclear = upset is :slips_around | :one_more | :one_fewer
+      expected[stamp(before.size)] = if is_unclear { none } else { stamp(200 + after.size) }
+    }
+
+    if upset is :cut_after { before.push("cut {i}") }
+    if upset is :slip_after | :slips_around { after.push("slip") }
+    before.push("page {i}")
+    after.push("page {i}")
+  }
+
+  found = find(delivery(201, strs(after)), [delivery(1, strs(before)), delivery(100, ["form"; 6])])
+  placed = Map.of(found[0].pages, move => (move.from.stamp, move.to))
+  for from, to in expected { expect placed[from] == to }
+}
+
 type Turn = Int where 0 <= it < 5
 
 // A page of a document, and the parts of its reissue that bring it. The number before it may have
