@@ -38,7 +38,8 @@
 - An acceptance lists the notes that cite a page which it reissued, or any version but the one that it chose for a new or disputed stamp, even one that was replaced earlier. It also lists a note if it rules on a citation's `new_stamp` and leaves other wording in force there, even wording that was in force before. It marks only those citations. A reissue needs no ruling, and the old stamps stay in force.
 - A document is reissued if at least half of its pages that are neither blank nor boilerplate come under new stamps with the same wording, apart from case, spacing and the page's own stamp. Wording that's under more than five stamps, in the record or in the delivery, is taken for boilerplate. So photographs and a one-page document that was also edited are missed, and two-page documents that share a cover are flagged.
 - The marks beside a page's own stamp count as wording, apart from any of `[]()-_./` that begin or end its word. A page with only its stamp, and marks that touch it, is blank.
-- A page is in its place in the new numbering if it kept its distance from a page that the audited delivery brings under a new stamp, or is where it would be with all the gaps in the document's numbers closed up. A blank page or boilerplate is found there too, though it may be missed where gaps were closed up. A page isn't found, and doesn't count, if the audited delivery brings only other wording under its new stamp.
+- A page is in its place in the new numbering if it kept its distance from a page that the audited delivery brings under a new stamp, or is where it would be with all the gaps in the document's numbers closed up. A page isn't found, and doesn't count, if the audited delivery brings only other wording under its new stamp.
+- Blank pages and boilerplate are looked for in the audited delivery and in earlier parts, and may be missed where gaps were closed up. One that has several versions is found if any of them is.
 - Where index entries overlap, a page belongs to the one that starts last, or else ends first. Of equal ranges, the last accepted counts, and its last entry. A page in no index is a document by itself.
 - What came of a request goes by when it was recorded, and not by `sent_on`, which may be any date. So if a page was accepted before its request was recorded, the request is for a better copy.
 - A page that comes under a new stamp doesn't answer a request for its old one.

@@ -6,7 +6,7 @@ import ./manifests { IndexEntry, Withholding }
 import ./model_counts {
   Series, Small, all_stamps, check_findings, check_ledger, check_requests, stamp_of,
 }
-import ./model_reissues
+import ./model_reissues { Moved }
 import ./model_requests { Letter, Record }
 import ./scenes { Parcel, Sheet, Team }
 import ./stamps { Range, Stamp }
@@ -71,9 +71,6 @@ fn Step.parcel(self) -> Parcel {
 
 // `seen` is the record as it was when the delivery was decided.
 data Upload { id: Text, parcel: Parcel, status: Text = "pending", seen: Record? = none }
-
-// `to` is none if the page was changed or dropped.
-data Moved { sheet: Sheet, to: Stamp? }
 
 data Written { id: Text, cites: List<Sheet> }
 
@@ -146,7 +143,7 @@ fn Model.check_reissues(self, audit: Reply, parcel: Parcel, record: Record) -> L
     sheets = @sheets.filter(sheet => expected[at].sheets.has(sheet)).sorted_by(sheet => sheet.stamp)
     expect listed.map(move => move.sheet) == sheets
     for move in listed {
-      expect expected[at].may_go_to(move.to, move.sheet, parcel, record.sent)
+      expect expected[at].allows(move, listed, parcel, record.sent)
     }
 
     found_again = listed.filter(move => move.to is not none).map(move => move.sheet.stamp)

@@ -1,5 +1,6 @@
 // The part of the plain model that finds reissued documents, by the rules in NOTES.md.
 import ./model_counts { all_stamps, times_in }
+import ./numbers { Number }
 import ./scenes { Parcel, Sheet }
 import ./stamps { Range, Stamp }
 
@@ -40,22 +41,29 @@ fn Document.rank(self, sheet: Sheet) -> Int {
   stamp_count(@sheets.filter(other => other.stamp < sheet.stamp))
 }
 
+// An accepted delivery put the sheet under this stamp, and the parcel doesn't replace it.
+fn Document.came_at(self, place: Stamp, sheet: Sheet, new: [Sheet], known: [Sheet]) -> Bool {
+  is_being_replaced =
+    new.any(other => other.stamp == place) and not stamps_like(new, sheet).has(place)
+  stamps_like(known, sheet).has(place) and times_in([@range], place) == 0 and not is_being_replaced
+}
+
+fn Document.is_at(self, place: Stamp?, sheet: Sheet, new: [Sheet], known: [Sheet]) -> Bool {
+  place is some(stamp)
+    and (stamps_like(new, sheet).has(stamp) or @came_at(stamp, sheet, new, known))
+}
+
 // An accepted delivery put the sheet under this stamp, and that's in one numbering with another of
 // the document's pages, which the parcel brings under a new stamp.
 fn Document.was_put_at(self, place: Stamp, sheet: Sheet, new: [Sheet], known: [Sheet]) -> Bool {
-  is_being_replaced =
-    new.any(other => other.stamp == place) and not stamps_like(new, sheet).has(place)
-  stamps_like(known, sheet).has(place)
-    and times_in([@range], place) == 0
-    and not is_being_replaced
-    and @sheets.any(other => {
-      distances = [other.stamp.number - sheet.stamp.number, @rank(other) - @rank(sheet)]
-      is_restamped(other, new, known) and stamps_like(new, other).any(stamp => {
-        not stamps_like(known, other).has(stamp)
-          and stamp.series == place.series
-          and distances.has(stamp.number - place.number)
-      })
+  @came_at(place, sheet, new, known) and @sheets.any(other => {
+    distances = [other.stamp.number - sheet.stamp.number, @rank(other) - @rank(sheet)]
+    is_restamped(other, new, known) and stamps_like(new, other).any(stamp => {
+      not stamps_like(known, other).has(stamp)
+        and stamp.series == place.series
+        and distances.has(stamp.number - place.number)
     })
+  })
 }
 
 fn Document.has_part_with(self, sheet: Sheet, new: [Sheet], known: [Sheet]) -> Bool {
@@ -79,19 +87,62 @@ pub fn reissued(parcel: Parcel, earlier: [Parcel]) -> List<Document> {
   documents
 }
 
+// `to` is none if the page was changed or dropped.
+pub data Moved { sheet: Sheet, to: Stamp? }
+
+// Where the sheet would be if it went as far as this page did.
+fn Moved.carry(self, sheet: Sheet) -> Stamp? {
+  to = try @to
+  number = try Number.of(to.number + sheet.stamp.number - @sheet.stamp.number)
+  Stamp { series: to.series, number }
+}
+
+// For a blank page or boilerplate between two found pages that went different distances, returns
+// the one place that it may go to, or that it has none.
+fn Document.across_shift(
+  self,
+  sheet: Sheet,
+  listed: [Moved],
+  new: [Sheet],
+  known: [Sheet],
+) -> Stamp?? {
+  found = listed.filter(
+    move => move.to is not none and not is_blank_or_boilerplate(move.sheet, new, known)
+  )
+  if not is_blank_or_boilerplate(sheet, new, known) { return none }
+  before = try found.last_where(move => move.sheet.stamp <= sheet.stamp)
+  after = try found.first_where(move => move.sheet.stamp >= sheet.stamp)
+  if before.sheet.stamp == sheet.stamp or before.carry(sheet) == after.carry(sheet) { return none }
+
+  between = @sheets.filter(other => {
+    is_blank_or_boilerplate(other, new, known)
+      and before.sheet.stamp < other.stamp < after.sheet.stamp
+  })
+
+  fitting = [before, after].filter(move => {
+    stamp_count(between.filter(other => @is_at(move.carry(other), other, new, known)))
+      == stamp_count(between)
+  })
+
+  place = if fitting is [only] { only.carry(sheet) } else { none }
+  some(if @is_at(place, sheet, new, known) { place } else { none })
+}
+
 // Where several new pages have an old one's wording, the rules let it go to any of them. If it has
 // no new stamp that tells, and didn't stay under its own, it came in an earlier part, or is lost.
-pub fn Document.may_go_to(
+pub fn Document.allows(
   self,
-  to: Stamp?,
-  sheet: Sheet,
+  move: Moved,
+  listed: [Moved],
   parcel: Parcel,
   earlier: [Parcel],
 ) -> Bool {
+  Moved { sheet, to } = move
+  known = earlier.flat_map(sent => sent.pages)
+  if @across_shift(sheet, listed, parcel.pages, known) is some(only) { return to == only }
+
   found = stamps_like(parcel.pages, sheet)
   if to is some(stamp) and found.has(stamp) { return true }
-
-  known = earlier.flat_map(sent => sent.pages)
   if is_restamped(sheet, parcel.pages, known) { return false }
 
   is_in_part = @has_part_with(sheet, parcel.pages, known)

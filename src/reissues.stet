@@ -59,6 +59,8 @@ fn is_distinctive(fingerprint: Fingerprint, delivered: Places, known: Places) ->
   fingerprint is not :blank and copies <= max_copies
 }
 
+fn Search.counts(self, scan: Scan) -> Bool { is_distinctive(scan.fingerprint, @delivered, @known) }
+
 // The record has the wording under this stamp, which isn't one of the old document's, and the
 // delivery doesn't replace it.
 fn Search.came_earlier(self, document: Document, fingerprint: Fingerprint, stamp: Stamp) -> Bool {
@@ -82,12 +84,12 @@ fn as_reissue(document: Document, search: Search) -> Reissue? {
   rarest = try moved.min_by(scan => restamped[scan.fingerprint].size)
   placed = earlier_parts(document, search)
   counted = moved + document.scans.filter(scan => placed.has(scan.page))
-  distinctive =
-    document.scans.filter(scan => is_distinctive(scan.fingerprint, search.delivered, search.known))
+  distinctive = document.scans.filter(scan => search.counts(scan))
   if 2 * stamp_count(counted) < stamp_count(distinctive) { return none }
 
   anchor = Anchor { from: rarest.page.stamp, to: restamped[rarest.fingerprint].keys()[0] }
-  pages = follow(document, anchor, search, placed)
+  var pages = follow(document, anchor, search, placed)
+  place_across_shifts(edit pages, document, search)
   found_again = Set.of(pages.filter(move => move.to is not none).map(move => move.from.stamp))
   complete = found_again.size == stamp_count(document.scans)
   Reissue { range: document.range, title: document.title, complete, pages }
@@ -160,14 +162,55 @@ fn follow(
       to = place
     } else if is_at(search.delivered, fingerprint, page.stamp) {
       to = page.stamp
-    } else if anchor.predict(page.stamp) is some(place) {
-      if search.came_earlier(document, fingerprint, place) { to = place }
+    } else {
+      to = anchor.finds(Scan { page, fingerprint }, document, search)
     }
 
     moves.push(Move { from: page, to })
   }
 
   moves
+}
+
+// Blank pages and boilerplate look alike, so where the numbering shifts between two distinctive
+// pages, those between them move only if just one of the two distances finds them all.
+fn place_across_shifts(edit moves: List<Move>, document: Document, search: Search) {
+  var previous: Anchor? = none, passed = List<Int>()
+  for at, scan in document.scans {
+    if not search.counts(scan) {
+      passed.push(at)
+      continue
+    }
+
+    next = Anchor { from: scan.page.stamp, to: moves[at].to else continue }
+    if previous is some(last) and last.predict(next.from) != next.to {
+      passed.retain(i => last.from < moves[i].from.stamp < next.from)
+      between = passed.map(i => document.scans[i])
+      fitting = [last, next].filter(anchor => {
+        found = between.filter(one => anchor.finds(one, document, search) is not none)
+        stamp_count(found) == stamp_count(between)
+      })
+
+      for i in passed {
+        moves[i].to = if fitting is [only] {
+          only.finds(document.scans[i], document, search)
+        } else {
+          none
+        }
+      }
+    }
+
+    previous = next
+    passed.clear()
+  }
+}
+
+// Where the page is at the anchor's distance, if the delivery or an earlier part has it there.
+fn Anchor.finds(self, scan: Scan, document: Document, search: Search) -> Stamp? {
+  place = try @predict(scan.page.stamp)
+  is_there = is_at(search.delivered, scan.fingerprint, place)
+    or search.came_earlier(document, scan.fingerprint, place)
+  if is_there { place } else { none }
 }
 
 fn is_at(delivered: Places, fingerprint: Fingerprint, stamp: Stamp) -> Bool {
