@@ -141,3 +141,42 @@ test "a photograph is found after a page that was left out" {
     expect marks(team, note) == "DA21 ? DA22 DA23"
   })
 }
+
+test "curing a conflict flags only the text that's restamped" {
+  reports: List<List<Str>> = [["police 1", "police 2"], ["lab 1", "lab 2"]]
+  (winner, loser) = each((1, 2), (2, 1))
+  with_server(() => {
+    (team, first) = case_with(sheets("DA", 1, reports[0]))
+    _ = deliver(team, sheets("DA", 1, reports[1]), "\{\"DA-1\":{winner},\"DA-2\":{winner}}")
+    notes = [first, cite(team, sheets("DA", 1, reports[1]), version: 2)]
+
+    cure = deliver(team, sheets("DA", 3, reports[loser - 1]))
+    expect cure.reissues.size == 1 and cure.reissues[0].complete
+    expect cure.reissues[0].pages.map(move => (move.from.version, move.to))
+      == [(loser, some(stamp(3))), (loser, some(stamp(4)))]
+    expect cure.listed == [notes[loser - 1]]
+    expect marks(team, notes[loser - 1]) == "DA3 DA4"
+    expect team.get("notes/{notes[winner - 1]}").json_at("note.changed") == "false"
+  })
+}
+
+test "restamping the text that lost leaves the winner its new stamp" {
+  with_server(() => {
+    (team, note) = case_with(sheets("DA", 1, ["police"]))
+    _ = deliver(team, sheets("DA", 1, ["lab"]), `{"DA-1":1}`)
+    _ = deliver(team, sheets("DB", 1, ["police"]))
+    expect deliver(team, sheets("DB", 2, ["lab"])).listed.is_empty()
+    expect marks(team, note) == "DB1"
+  })
+}
+
+test "a reissue that goes back on a correction still flags it" {
+  with_server(() => {
+    (team, _) = case_with(sheets("DA", 1, ["alpha", "bravo"]))
+    corrected = sheets("DA", 1, ["corrected"])
+    _ = deliver(team, corrected, `{"DA-1":2}`)
+    note = cite(team, corrected, version: 2)
+    expect deliver(team, sheets("DA", 21, ["alpha", "bravo"])).listed.has(note)
+    expect marks(team, note) == "?"
+  })
+}
