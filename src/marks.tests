@@ -180,3 +180,46 @@ test "a reissue that goes back on a correction still flags it" {
     expect marks(team, note) == "?"
   })
 }
+
+// With so few stamps and texts, most deliveries are a reissue, a conflict or both.
+type Slot = Int where 1 <= it <= 5
+type Saying = police | lab | memo | map | nothing
+data Round { first: Slot, sayings: List<Saying> where 1 <= it.size <= 3, keeps_old: Bool }
+type Rounds = List<Round> where it.size <= 5
+
+data Dispute is Json { stamp: Stamp, in_force: Int, offered: List<Int> }
+
+test "wording that's in force nowhere changes no mark on a version that's in force" (
+  rounds: Rounds,
+) {
+  set_time_limit(5m)
+  with_server(() => {
+    team = open_case()
+    for revision, round in rounds {
+      texts: List<Str> =
+        round.sayings.map(saying => if saying is :nothing { "" } else { saying.name })
+      id = team.upload(scenes.parcel(round.first, texts))
+      disputes = json.decode<List<Dispute>>(team.get("deliveries/{id}").json_at("conflicts"))
+      rulings = Map.of(
+        disputes,
+        one => (one.stamp, if round.keeps_old { one.in_force } else { one.offered[0] }),
+      )
+      expect team.accept(id, revision, json.encode(rulings)).status() == 200
+    }
+
+    var cites = List<Cite>(), unused = Set.of(Saying.all.map(saying => copy saying.name))
+    for number in 1..=7 {
+      history = team.get("pages/{stamp(number)}")
+      if history.status() == 404 { continue }
+      version = history.int_at("in_force")
+      cites.push(Cite { stamp: stamp(number), version })
+      _ = unused.swap_remove(team.get("pages/{stamp(number)}/versions/{version}").text_at("text"))
+    }
+
+    note = team.note(json.encode(cites))
+    for at, text in unused.keys() {
+      expect deliver(team, sheets("DA", 21 + at, [text])).listed.is_empty()
+      expect team.get("notes/{note.text_at("id")}").json_at("note") == note.body
+    }
+  })
+}
