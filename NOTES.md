@@ -19,6 +19,7 @@
 13. A request is never lost, and its ranges and dates never change.
 14. A start changes nothing about the pages at or above it, or those of another series, and never adds a page to the list to request.
 15. Once a start is taken away, the list to request and `owed` are just as if it had never been set, given the same deliveries and requests.
+16. A delivery under unused stamps, whose wording is in force nowhere, changes no mark on a version that's in force.
 
 ## Other rules
 - Case, the number's leading zeros and the choice of separator (space, `-`, `_`, `.`, `/`) don't tell stamps apart: `da 12` and `DA12` are shown as `DA-000012`. Where a series is broken by a separator does, and so do its own zeros.
@@ -40,6 +41,7 @@
 - The marks beside a page's own stamp count as wording, apart from any of `[]()-_./` that begin or end its word. A page with only its stamp, and marks that touch it, is blank.
 - A page is in its place in the new numbering if it kept its distance from a page that the audited delivery brings under a new stamp, or is where it would be with all the gaps in the document's numbers closed up. A page isn't found, and doesn't count, if the audited delivery brings only other wording under its new stamp.
 - Blank pages and boilerplate are looked for in the audited delivery and in earlier parts, and may be missed where gaps were closed up. One that has several versions is found if any of them is.
+- A reissue that leaves out the versions in force still needs half of the whole document, and goes by what was in force before its own rulings. A page that's sent again under its own stamp counts as brought again.
 - Where index entries overlap, a page belongs to the one that starts last, or else ends first. Of equal ranges, the last accepted counts, and its last entry. A page in no index is a document by itself.
 - What came of a request goes by when it was recorded, and not by `sent_on`, which may be any date. So if a page was accepted before its request was recorded, the request is for a better copy.
 - A page that comes under a new stamp doesn't answer a request for its old one.
@@ -51,6 +53,6 @@
 - An attorney can't change or remove their own seat, so a case always has one.
 - A delivery takes 32 MiB, and 10,000 each of pages, promised ranges, withheld ranges and index entries. Upload a larger one in parts. A page takes 250 kB, a title or a reason 500 bytes, a stamp 64 characters and 12 digits, and a note 10 kB and 50 citations.
 - A case takes 32 MB in all of index titles, reasons for withholding and stamps' series. Deliveries that were saved before this limit count as none.
-- A case's accepted reissues list at most 2,500,000 pages in all. An acceptance that would pass that is refused. Each part that's reported as a reissue lists its whole document.
+- A case's accepted reissues list at most 2,500,000 pages in all. An acceptance that would pass that is refused. Each part that's reported as a reissue lists its whole document, or all of it that isn't in force.
 - A request takes 1 to 1,000 ranges, and a case takes 200 requests, withdrawn or not.
 - A case takes 1,000 deliveries, with 250,000 pages, ranges and index entries in all, 5,000 notes and 100 members. A member opens at most 10,000 cases.

@@ -97,6 +97,8 @@ A page's own stamp is left out wherever no letter or digit touches it, as in `Ba
 
 Blank pages and boilerplate look alike, so they're placed by the found pages on either side that are neither. If those two moved by different distances, the pages between them all move with the one whose distance finds them all. If both or neither do, they're all changed or dropped. **Any other such page is only looked for at the distance of one page nearby.** So a shift can still send a note to the wrong photograph, or lose it, if it comes before the first found page or after the last, or if two shifts cancel out.
 
+A reissue lists every version of its document's pages. But if a delivery brings again only versions that aren't in force, blanks and boilerplate apart, it leaves out those that are. So when a conflict is cured by restamping the text that lost, notes on the text that won keep their marks. **If the delivery also brings one page that's in force, every version that it doesn't bring may be marked as changed or dropped,** even one that had a new stamp.
+
 A reissue's parts add up. A page that an accepted delivery put in its place in the new numbering counts toward the half, unless it's blank or boilerplate. There are two limits:
 - The audited delivery must itself bring, under a new stamp, at least one of the document's pages that counts. So a last part that has only blank pages or boilerplate isn't a reissue, and its pages stay marked as changed or dropped.
 - A page that's slipped in or left out shifts the numbering. The pages of an earlier part that lie beyond that shift are out of their places, so a later part's reissue marks them as changed or dropped, even if they had new stamps.

@@ -72,7 +72,12 @@ fn look_ahead(state: State, viewer: Viewer, id: Str) -> Outlook {
   earlier = record.accepted(state, viewer, revision)
   var coverage = manifests.joint_coverage(earlier)
   coverage.add(manifest.coverage())
-  moves = reissues.find(manifest, earlier).flat_map(reissue => reissue.pages)
+  found = reissues.find(
+    manifest,
+    earlier,
+    stamp => record.version_in_force(state, viewer, stamp, revision),
+  )
+  moves = found.flat_map(reissue => reissue.pages)
   has_room = moves.is_empty() or record.move_count(state, viewer) + moves.size <= max_case_moves
   starts = Starts.read(state, viewer)
   Outlook { revision, starts, to_request: requests.to_request(coverage, starts), moves, has_room }

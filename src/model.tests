@@ -130,7 +130,8 @@ data Reissue is Json { range: Range, complete: Bool, pages: List<Move> }
 // Returns what became of each page of the reissued documents.
 fn Model.check_reissues(self, audit: Reply, parcel: Parcel, record: Record) -> List<Moved> {
   reported = json.decode<List<Reissue>>(audit.json_at("reissues"))
-  expected = model_reissues.reissued(parcel, record.sent)
+  in_force = @sheets.filter(sheet => record.in_force.get(sheet.stamp) == @version(sheet))
+  expected = model_reissues.reissued(parcel, record.sent, in_force)
   expect reported.map(reissue => reissue.range) == expected.map(document => document.range)
 
   var moves = List<Moved>()
@@ -140,7 +141,7 @@ fn Model.check_reissues(self, audit: Reply, parcel: Parcel, record: Record) -> L
       to: move.to,
     })
 
-    sheets = @sheets.filter(sheet => expected[at].sheets.has(sheet)).sorted_by(sheet => sheet.stamp)
+    sheets = @sheets.filter(sheet => expected[at].listed.has(sheet)).sorted_by(sheet => sheet.stamp)
     expect listed.map(move => move.sheet) == sheets
     for move in listed {
       expect expected[at].allows(move, listed, parcel, record.sent)

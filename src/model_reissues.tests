@@ -33,8 +33,9 @@ fn stamp_count(sheets: [Sheet]) -> Int {
   all_stamps().count(stamp => sheets.any(sheet => sheet.stamp == stamp))
 }
 
-// `sheets` has each version of its pages that an accepted delivery brought.
-pub data Document { range: Range, sheets: List<Sheet> }
+// `sheets` has each version of its pages that an accepted delivery brought, and `listed` has those
+// that its reissue lists.
+pub data Document { range: Range, sheets: List<Sheet>, listed: List<Sheet> }
 
 // How many of the document's stamps come before this sheet's.
 fn Document.rank(self, sheet: Sheet) -> Int {
@@ -71,11 +72,19 @@ fn Document.has_part_with(self, sheet: Sheet, new: [Sheet], known: [Sheet]) -> B
     and all_stamps().any(place => @was_put_at(place, sheet, new, known))
 }
 
-pub fn reissued(parcel: Parcel, earlier: [Parcel]) -> List<Document> {
+pub fn reissued(parcel: Parcel, earlier: [Parcel], in_force: [Sheet]) -> List<Document> {
   known = earlier.flat_map(sent => sent.pages).sorted_by(sheet => sheet.stamp)
   var documents = List<Document>()
   for range, sheets in known.group_by(sheet => document_of(sheet.stamp, earlier)) {
-    document = Document { range, sheets }
+    again = sheets.filter(sheet => {
+      is_resent = stamps_like(parcel.pages, sheet).has(sheet.stamp)
+      is_restamped(sheet, parcel.pages, known)
+        or (is_resent and not is_blank_or_boilerplate(sheet, parcel.pages, known))
+    })
+
+    is_cure = not again.any(sheet => in_force.has(sheet))
+    listed = sheets.filter(sheet => not (is_cure and in_force.has(sheet)))
+    document = Document { range, sheets, listed }
     moved = sheets.filter(sheet => is_restamped(sheet, parcel.pages, known))
     added = sheets.filter(sheet => document.has_part_with(sheet, parcel.pages, known))
     counting = sheets.filter(sheet => not is_blank_or_boilerplate(sheet, parcel.pages, known))
@@ -114,7 +123,7 @@ fn Document.across_shift(
   after = try found.first_where(move => move.sheet.stamp >= sheet.stamp)
   if before.sheet.stamp == sheet.stamp or before.carry(sheet) == after.carry(sheet) { return none }
 
-  between = @sheets.filter(other => {
+  between = @listed.filter(other => {
     is_blank_or_boilerplate(other, new, known)
       and before.sheet.stamp < other.stamp < after.sheet.stamp
   })

@@ -3,7 +3,7 @@
 import json { Json }
 import ./documents { Document }
 import ./fingerprints { Fingerprint }
-import ./manifests { Manifest, Page, Scan }
+import ./manifests { Manifest, Page, Scan, Version }
 import ./numbers { Number }
 import ./stamps { Range, Stamp }
 
@@ -61,6 +61,12 @@ fn is_distinctive(fingerprint: Fingerprint, delivered: Places, known: Places) ->
 
 fn Search.counts(self, scan: Scan) -> Bool { is_distinctive(scan.fingerprint, @delivered, @known) }
 
+// It's distinctive, and the delivery has it under a new stamp or its own.
+fn Search.brings_again(self, scan: Scan) -> Bool {
+  @restamped.has(scan.fingerprint)
+    or (@counts(scan) and is_at(@delivered, scan.fingerprint, scan.page.stamp))
+}
+
 // The record has the wording under this stamp, which isn't one of the old document's, and the
 // delivery doesn't replace it.
 fn Search.came_earlier(self, document: Document, fingerprint: Fingerprint, stamp: Stamp) -> Bool {
@@ -69,16 +75,17 @@ fn Search.came_earlier(self, document: Document, fingerprint: Fingerprint, stamp
   is_at(@known, fingerprint, stamp) and not is_old_page and not is_replaced
 }
 
-pub fn find(new: Manifest, earlier: [Manifest]) -> List<Reissue> {
+// `in_force` gives the version that the earlier deliveries left in force under a stamp.
+pub fn find(new: Manifest, earlier: [Manifest], in_force: fn(Stamp) -> Version?) -> List<Reissue> {
   search = Search(new, earlier)
   if search.restamped.is_empty() { return [] }
 
-  documents.assemble(earlier).filter_map(document => as_reissue(document, search))
+  documents.assemble(earlier).filter_map(document => as_reissue(document, search, in_force))
 }
 
 // A document is reissued if at least half of its distinctive pages are under new stamps. The
 // delivery has to bring one of those, and the rest may have come in earlier parts.
-fn as_reissue(document: Document, search: Search) -> Reissue? {
+fn as_reissue(document: Document, search: Search, in_force: fn(Stamp) -> Version?) -> Reissue? {
   restamped = search.restamped
   moved = document.scans.filter(scan => restamped.has(scan.fingerprint))
   rarest = try moved.min_by(scan => restamped[scan.fingerprint].size)
@@ -88,11 +95,30 @@ fn as_reissue(document: Document, search: Search) -> Reissue? {
   if 2 * stamp_count(counted) < stamp_count(distinctive) { return none }
 
   anchor = Anchor { from: rarest.page.stamp, to: restamped[rarest.fingerprint].keys()[0] }
-  var pages = follow(document, anchor, search, placed)
-  place_across_shifts(edit pages, document, search)
+  listed = Document { ..document, scans: concerned(document, search, in_force) }
+  var pages = follow(listed, anchor, search, placed)
+  place_across_shifts(edit pages, listed, search)
   found_again = Set.of(pages.filter(move => move.to is not none).map(move => move.from.stamp))
-  complete = found_again.size == stamp_count(document.scans)
+  complete = found_again.size == stamp_count(listed.scans)
   Reissue { range: document.range, title: document.title, complete, pages }
+}
+
+// A delivery that brings again only versions that aren't in force, as when a conflict is cured by
+// restamping the text that lost, says nothing about those that are.
+fn concerned(document: Document, search: Search, in_force: fn(Stamp) -> Version?) -> List<Scan> {
+  var set_aside = List<Scan>()
+  for versions in document.scans.chunks_by(scan => scan.page.stamp) {
+    standing = in_force(versions[0].page.stamp)
+    for scan in versions {
+      if standing != scan.page.version {
+        set_aside.push(scan)
+      } else if search.brings_again(scan) {
+        return document.scans
+      }
+    }
+  }
+
+  set_aside
 }
 
 fn stamp_count(scans: [Scan]) -> Int { Set.of(scans.map(scan => scan.page.stamp)).size }

@@ -13,9 +13,15 @@ fn delivery(first: Int, texts: [Str], version: Int = 1) -> Manifest {
   Manifest { promised: [], withheld: [], index: [entry], scans }
 }
 
+// The highest version under each stamp is the one in force.
+fn audit(new: Manifest, earlier: [Manifest]) -> List<Reissue> {
+  pages = earlier.flat_map(sent => sent.pages())
+  find(new, earlier, under => pages.filter(page => page.stamp == under).max()?.version)
+}
+
 // Each reissue, as its pages' old and new numbers.
 fn moves(new: Manifest, earlier: [Manifest]) -> List<Text> {
-  find(new, earlier).map(reissue => {
+  audit(new, earlier).map(reissue => {
     reissue.pages
       .map(move => "{move.from.stamp.number}>{move.to.map(to => "{to.number}") else "?"}")
       .join(" ")
@@ -25,13 +31,13 @@ fn moves(new: Manifest, earlier: [Manifest]) -> List<Text> {
 test "a document is found under new numbers, even inside a bundle" {
   (first, bundle) = (delivery(1, ["", "a", "b"]), delivery(20, ["", "x", "y", "", "a", "b", "z"]))
   expect moves(bundle, [first]) == ["1>23 2>24 3>25"]
-  expect find(bundle, [first])[0].complete
+  expect audit(bundle, [first])[0].complete
 }
 
 test "a page that was changed or dropped on the way is pointed out" {
   (first, again) = (delivery(1, ["a", "b", "c", "d"]), delivery(20, ["a", "x", "d"]))
   expect moves(again, [first]) == ["1>20 2>? 3>? 4>22"]
-  expect not find(again, [first])[0].complete
+  expect not audit(again, [first])[0].complete
 }
 
 test "a page isn't matched if a fresh scan, a legend or its old stamp changes its words" {
@@ -68,6 +74,15 @@ test "each earlier copy is reissued, but not by sending one again under its own 
 test "each version of a replaced page is followed by itself" {
   earlier = [delivery(1, ["blue"]), delivery(1, ["red"], version: 2)]
   expect moves(delivery(9, ["red"]), earlier) == ["1>? 1>9"]
+  expect moves(delivery(9, ["blue"]), earlier) == ["1>9"]
+}
+
+test "versions in force are left out unless one that counts comes too, under any stamp" {
+  earlier = [delivery(1, ["a", "b", ""]), unindexed(delivery(1, ["x", "y"], version: 2).scans)]
+  expect moves(delivery(21, ["a", "b", ""]), earlier) == ["1>21 2>22"]
+
+  both = unindexed(earlier[1].scans + delivery(21, ["a", "b"]).scans)
+  expect moves(both, earlier) == ["1>21 1>1 2>22 2>2 3>?"]
 }
 
 test "an attachment, and a page that no index lists, are documents of their own" {
@@ -93,13 +108,13 @@ test "a reissue's pages go to the same stamps, wherever it's cut in two" (fates:
 
   first = delivery(1, before.map(text => text[..]))
   texts = after.map(text => text[..])
-  whole = find(delivery(20, texts), [first])
+  whole = audit(delivery(20, texts), [first])
   for cut in 1..texts.size {
     parts = [delivery(20, texts[..cut]), delivery(20 + cut, texts[cut..])]
     for last in 0..2 {
       // The part that comes last has to bring a page that counts.
       brought = if last == 0 { fates[..cut] } else { fates[cut..] }
-      found = find(parts[last], [first, parts[1 - last]])
+      found = audit(parts[last], [first, parts[1 - last]])
       if brought.has(:kept) { expect found == whole } else { expect found.is_empty() }
     }
   }
@@ -131,7 +146,7 @@ test "only pages that are neither blank nor boilerplate decide whether it's a re
   earlier = [delivery(1, strs(texts_of(kinds, false))), delivery(50, ["form"; 6])]
   scans = delivery(101, strs(texts_of(kinds, true))).scans + delivery(200, ["legend"; 6]).scans
   same_count = kinds.count(kind => kind is :same)
-  expect find(unindexed(scans), earlier).size
+  expect audit(unindexed(scans), earlier).size
     == if same_count >= max(1, kinds.count(kind => kind is :reworded)) { 1 } else { 0 }
 }
 
@@ -173,7 +188,7 @@ test "a photograph goes to its own copy, or to none if the pages around it don't
     after.push("page {i}")
   }
 
-  found = find(delivery(201, strs(after)), [delivery(1, strs(before)), delivery(100, ["form"; 6])])
+  found = audit(delivery(201, strs(after)), [delivery(1, strs(before)), delivery(100, ["form"; 6])])
   placed = Map.of(found[0].pages, move => (move.from.stamp, move.to))
   for from, to in expected { expect placed[from] == to }
 }
@@ -215,7 +230,7 @@ test "each page ends with its new stamp, however its document is cut" (
       if leaf.part == turn or leaf.again_in == turn { scans.push(after[i]) }
     }
 
-    saved += find(unindexed(scans), accepted).flat_map(reissue => reissue.pages)
+    saved += audit(unindexed(scans), accepted).flat_map(reissue => reissue.pages)
     accepted.push(unindexed(scans))
   }
 
