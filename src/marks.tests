@@ -223,3 +223,54 @@ test "wording that's in force nowhere changes no mark on a version that's in for
     }
   })
 }
+
+test "a document with an attachment and a gap loses no page between its parts" {
+  (has_attachment, is_reversed) = each((true, false), (true, true), (false, false))
+  texts: List<Str> = ["one", "two", "three", "four", "five", "seven", "eight"]
+  var parts = [sheets("DB", 1, texts[..5]), sheets("DB", 6, texts[5..])]
+  if is_reversed { parts.reverse() }
+  var index: List<IndexEntry> = [IndexEntry { range: range(1, 8), title: "Report" }]
+  if has_attachment {
+    index.push(IndexEntry { range: range(4, 5), title: "Attachment" })
+  }
+
+  with_server(() => {
+    team = open_case()
+    pages = sheets("DA", 1, texts[..5]) + sheets("DA", 7, texts[5..])
+    _ = team.admit(Parcel { index, pages }, 0)
+    note = cite(team, pages)
+    _ = deliver(team, parts[0])
+    if not has_attachment { _ = deliver(team, sheets("DA", 6, ["six"])) }
+    _ = deliver(team, parts[1])
+    expect marks(team, note) == "DB1 DB2 DB3 DB4 DB5 DB6 DB7"
+  })
+}
+
+const five_texts: List<Str> = ["alpha", "bravo", "charlie", "delta", "echo"]
+
+test "a page that's left out of a part loses no other" {
+  with_server(() => {
+    (team, note) = case_with(sheets("DA", 1, five_texts))
+    _ = deliver(team, sheets("DA", 21, ["alpha", "charlie", "delta"]))
+    _ = deliver(team, sheets("DA", 24, ["echo"]))
+    expect marks(team, note) == "DA21 ? DA22 DA23 DA24"
+  })
+}
+
+test "a slip sheet between two parts loses no page" {
+  with_server(() => {
+    (team, note) = case_with(sheets("DA", 1, five_texts))
+    _ = deliver(team, sheets("DA", 21, five_texts[..3]))
+    _ = deliver(team, sheets("DA", 24, ["slip sheet", "delta", "echo"]))
+    expect marks(team, note) == "DA21 DA22 DA23 DA25 DA26"
+  })
+}
+
+test "the copy from a previous reissue isn't a part of a later one" {
+  with_server(() => {
+    (team, note) = case_with(sheets("DA", 1, five_texts))
+    _ = deliver(team, sheets("DA", 21, five_texts))
+    _ = deliver(team, sheets("DA", 41, ["other", "bravo", "charlie", "delta", "echo"]))
+    expect marks(team, note) == "? DA42 DA43 DA44 DA45"
+  })
+}
