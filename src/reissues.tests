@@ -239,6 +239,77 @@ test "each page ends with its new stamp, however its document is cut" (
   for i, scan in before { expect latest[scan.page] == after[i].page.stamp }
 }
 
+// Where each page has got to, once these have been accepted in turn after the first.
+fn final_moves(first: Manifest, later: [List<Scan>]) -> citations.Moves {
+  var accepted: List<Manifest> = [first], saved = List<Move>()
+  for scans in later {
+    part = unindexed(scans.sorted_by(scan => scan.page))
+    saved += audit(part, accepted).flat_map(reissue => reissue.pages)
+    accepted.push(part)
+  }
+
+  citations.by_page(saved)
+}
+
+// A page of a document. It may be left out of the reissue, or follow a gap or a slip sheet there.
+type Slip = nothing | gap | sheet
+data Loose { follows_gap: Bool, slip: Slip, part: Turn, is_left_out: Bool }
+type LoosePages = List<Loose> where it.size <= 12
+
+// Deals the pages to five parts, in order from `start`, and returns each one's new stamp too. At
+// least half of them come.
+fn deal(pages: [Loose], start: Stamp, sheet: Str = "slip") -> (List<List<Scan>>, List<Stamp?>) {
+  var parts = List.filled(5, List<Scan>()), places = List<Stamp?>(), next = copy start
+  for i, page in pages {
+    if page.slip is :sheet { parts[page.part].push(scan_of(next, sheet)) }
+    if page.slip is not :nothing { next.number += 1 }
+    if page.is_left_out and 2 * (places.count(place => place is none) + 1) <= pages.size {
+      places.push(none)
+      continue
+    }
+
+    parts[page.part].push(scan_of(next, "page {i}"))
+    places.push(next)
+    next.number += 1
+  }
+
+  (parts, places)
+}
+
+// The document's index entry runs from DA-100 to DA-199.
+fn original(pages: [Loose]) -> Manifest {
+  scans = List.filled_by(pages.size, i => {
+    scan_of(stamp(100 + i + pages[..i + 1].count(page => page.follows_gap)), "page {i}")
+  })
+
+  Manifest { ..unindexed(scans), index: [IndexEntry { range: range(100, 199), title: "Report" }] }
+}
+
+fn expect_ends(first: Manifest, later: [List<Scan>], places: [Stamp?]) {
+  latest = final_moves(first, later)
+  for i, scan in first.scans { expect latest.get(scan.page) == some(places[i]) }
+}
+
+test "pages that come again in order end with their new stamps, whatever is slipped in or left out" (
+  pages: LoosePages,
+) {
+  start = each(stamp(1), stamp(150), stamp(200), Stamp { series: "PD", number: 100 })
+
+  // A sheet with words inside the index entry would be one more of the document's pages.
+  (parts, places) = deal(pages, start, sheet: if start == stamp(150) { "" } else { "slip" })
+  expect_ends(original(pages), parts, places)
+}
+
+test "a later reissue takes no page from a whole one before it, however both are cut" (
+  both: List<(Loose, Loose)>,
+) {
+  pairs = both.first_items(12)
+  previous = pairs.map(((page, _)) => Loose { ..page, is_left_out: false })
+  (old_parts, _) = deal(previous, each(stamp(1), stamp(200), Stamp { series: "PD", number: 1 }))
+  (parts, places) = deal(pairs.map(((_, page)) => page), stamp(50))
+  expect_ends(original(previous), old_parts + parts, places)
+}
+
 test "another copy, a page that's being replaced and an old page aren't an earlier part" {
   first = delivery(1, ["a", "b"])
   expect moves(delivery(41, ["b"]), [first, delivery(20, ["a", "b"])]) == ["1>? 2>41", "20>? 21>41"]
