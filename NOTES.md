@@ -2,6 +2,7 @@
 
 ## Open questions
 - **Should a short number with a leading zero be a page's own stamp, if that has no series?** The ticket on reissues excepts only numbers with no leading zero, so for now it is. On page 000001, the `01` of `01/02/2026` is then left out, and the same text under 000021 isn't matched. That can befall the first 99 pages.
+- **Which wins when rule 10 meets a previous reissue?** Five pages come again as the first three, and then under other stamps as the last three. Four came again once and in order, so rule 10 would keep the first two's stamps. But the ticket also says that a previous reissue's copy isn't a part of a later one. For now rule 10's "once" is taken to mean that no page came twice, so where both are reissues and share a page, the first two are changed or dropped, unless they're in their places.
 
 ## Rules that must always hold
 1. Every page that a cover letter promises is counted exactly once: as received, declared withheld or missing. That holds however many copies came.
@@ -13,7 +14,7 @@
 7. An audit lists a stamp as delivered twice just when that delivery had more than one page with it.
 8. A case that's within its limits can be audited, and its notes, its requests and what it's owed can be read.
 9. A note never names a new stamp whose text in force has other wording without saying so, and the acceptance that brings this about lists the note.
-10. If a document's pages all differ, none is blank or boilerplate, and it's renumbered in order under unused stamps, then each page ends with its new stamp, however the document is cut and in whichever order the parts are accepted. This holds only within a case's limits.
+10. If each of a document's pages has one version, with words that no other page has, and at least half come again once, in order, under unused stamps of one series, each of those ends with its new stamp. That's so however they're cut, in whichever order the parts are accepted, and whatever is slipped in or left out, within a case's limits.
 11. Each page of a request is counted exactly once, and only a delivery that's accepted after it was recorded can answer or refuse it.
 12. A page on the list to request is always in `owed`, once, whatever was asked or withdrawn.
 13. A request is never lost, and its ranges and dates never change.
@@ -39,7 +40,10 @@
 - An acceptance lists the notes that cite a page which it reissued, or any version but the one that it chose for a new or disputed stamp, even one that was replaced earlier. It also lists a note if it rules on a citation's `new_stamp` and leaves other wording in force there, even wording that was in force before. It marks only those citations. A reissue needs no ruling, and the old stamps stay in force.
 - A document is reissued if at least half of its pages that are neither blank nor boilerplate come under new stamps with the same wording, apart from case, spacing and the page's own stamp. Wording that's under more than five stamps, in the record or in the delivery, is taken for boilerplate. So photographs and a one-page document that was also edited are missed, and two-page documents that share a cover are flagged.
 - The marks beside a page's own stamp count as wording, apart from any of `[]()-_./` that begin or end its word. A page with only its stamp, and marks that touch it, is blank.
-- A page is in its place in the new numbering if it kept its distance from a page that the audited delivery brings under a new stamp, or is where it would be with all the gaps in the document's numbers closed up. A page isn't found, and doesn't count, if the audited delivery brings only other wording under its new stamp.
+- An earlier part's page is in order if it's one of half of the document's pages or more that rise through one series, each in a later delivery than its original. Those keep their stamps in any reissue but a later one, and count toward the half if the audited delivery brings one of them.
+- An earlier part's page is in its place, and counts too, if it kept its distance from a page that the audited delivery brings under a new stamp, or is where it would be with all the gaps in the document's numbers closed up. A page isn't found, and doesn't count, if the audited delivery brings only other wording under its new stamp.
+- Once half of a document's pages have come again, a delivery that repeats one of them under another new stamp begins a later reissue. Until that has half of the pages in order, or is a reissue by the other rules, a page that comes for the first time still adds to the first one.
+- Whatever comes under an unused stamp inside a document's index entry is one of its pages. A part's copy of a page isn't counted a second time there, but a slip sheet with words of its own is one more page to find.
 - Blank pages and boilerplate are looked for in the audited delivery and in earlier parts, and may be missed where gaps were closed up. One that has several versions is found if any of them is.
 - A reissue that leaves out the versions in force still needs half of the whole document, and goes by what was in force before its own rulings. A page that's sent again under its own stamp counts as brought again.
 - Where index entries overlap, a page belongs to the one that starts last, or else ends first. Of equal ranges, the last accepted counts, and its last entry. A page in no index is a document by itself.

@@ -99,9 +99,9 @@ Blank pages and boilerplate look alike, so they're placed by the found pages on 
 
 A reissue lists every version of its document's pages. But if a delivery brings again only versions that aren't in force, blanks and boilerplate apart, it leaves out those that are. So when a conflict is cured by restamping the text that lost, notes on the text that won keep their marks. **If the delivery also brings one page that's in force, every version that it doesn't bring may be marked as changed or dropped,** even one that had a new stamp.
 
-A reissue's parts add up. A page that an accepted delivery put in its place in the new numbering counts toward the half, unless it's blank or boilerplate. There are two limits:
-- The audited delivery must itself bring, under a new stamp, at least one of the document's pages that counts. So a last part that has only blank pages or boilerplate isn't a reissue, and its pages stay marked as changed or dropped.
-- A page that's slipped in or left out shifts the numbering. The pages of an earlier part that lie beyond that shift are out of their places, so a later part's reissue marks them as changed or dropped, even if they had new stamps.
+A reissue's parts add up. If at least half of a document's pages come again once, in order, under unused stamps of one series, each of those ends with its new stamp, whatever is slipped in or left out and in whichever order the parts are accepted. That needs each page to have one version, with words of its own. Other documents' parts add up too, by the rules in NOTES.md. The copy from a previous reissue isn't a part of a later one.
+
+The audited delivery must itself bring, under a new stamp, at least one of the document's pages that counts. So a last part that has only blank pages or boilerplate isn't a reissue, and its pages stay marked as changed or dropped.
 
 A note's citation has `replaced_by` if another version is in force under its stamp. If its document was reissued, it has `reissued`, which is `renumbered` or `changed_or_dropped`. A renumbered page has the `new_stamp` from its latest reissue, and `new_stamp_replaced_by` if the version in force there has other wording, compared as for a reissue. That's the version to open.
 

@@ -11,7 +11,8 @@
 //   citations.stet and notes.stet.
 // - A note leads to a new stamp that has other wording, without saying so or being listed: the
 //   claims in renumbering.stet.
-// - A renumbered page is lost because of how its document was cut: the tests in reissues.tests.
+// - A renumbered page is lost because of how its document was cut, or what was slipped in or left
+//   out: the tests in reissues.tests.
 // - Restamping a text that's in force nowhere changes the marks on one that is: the tests in
 //   marks.tests.
 // - A conflict is settled without the attorney: `State.rules`, the claims in deliveries.stet,

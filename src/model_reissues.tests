@@ -33,9 +33,86 @@ fn stamp_count(sheets: [Sheet]) -> Int {
   all_stamps().count(stamp => sheets.any(sheet => sheet.stamp == stamp))
 }
 
+// A delivery was the first to put a sheet's wording under another stamp. `turn` is its position.
+data Again { sheet: Sheet, to: Stamp, turn: Int }
+
+fn first_turn(sent: [Parcel], stamp: Stamp, like: Sheet) -> Int? {
+  sent.find_where(parcel => stamps_like(parcel.pages, like).has(stamp))
+}
+
+fn page_count(came: [Again]) -> Int { stamp_count(came.map(one => one.sheet)) }
+
+// The most pages in one rising sequence from this one on, going forward or else backward.
+fn longest(from: Again, came: [Again], step: Int) -> Int {
+  next = came.filter(one => {
+    one.to.series == from.to.series
+      and step * (one.sheet.stamp.number - from.sheet.stamp.number) > 0
+      and step * (one.to.number - from.to.number) > 0
+  })
+
+  1 + (next.map(one => longest(one, came, step)).max() else 0)
+}
+
+fn half_in_order(came: [Again], size: Int) -> List<Again> {
+  came.filter(one => 2 * (longest(one, came, 1) + longest(one, came, -1) - 1) >= size)
+}
+
+// The copies of these pages that add up by their order. The last parcel is the audited one.
+fn in_order(counting: [Sheet], sent: [Parcel]) -> List<Again> {
+  now = sent.size - 1
+  originals = counting.filter(sheet => {
+    counting.all(other => {
+      other.wording() != sheet.wording()
+        or (first_turn(sent, other.stamp, other) else now)
+          >= (first_turn(sent, sheet.stamp, sheet) else now)
+    })
+  })
+
+  came = originals.flat_map(sheet => all_stamps().filter_map(to => {
+    turn = try first_turn(sent, to, sheet)
+    is_replaced = sent[now].pages.any(other => other.stamp == to)
+      and not stamps_like(sent[now].pages, sheet).has(to)
+    if is_replaced or turn <= try first_turn(sent, sheet.stamp, sheet) { return none }
+    Again { sheet, to, turn }
+  }))
+
+  if came.all(one => one.turn == now) { return [] }
+
+  size = stamp_count(originals)
+  var start = 0
+  for turn in 0..=now {
+    before = came.filter(one => start <= one.turn < turn)
+    repeats = came.any(
+      one => one.turn == turn and before.any(other => other.sheet.stamp == one.sheet.stamp)
+    )
+    if repeats and 2 * page_count(before) >= size { start = turn }
+  }
+
+  firsts = came.filter(
+    one => came.all(other => other.sheet.stamp != one.sheet.stamp or other.turn >= one.turn)
+  )
+  (latest, first) =
+    (half_in_order(came.filter(one => one.turn >= start), size), half_in_order(firsts, size))
+  if latest.all(one => firsts.has(one)) and first.any(one => one.turn == now) {
+    first
+  } else {
+    latest
+  }
+}
+
 // `sheets` has each version of its pages that an accepted delivery brought, and `listed` has those
 // that its reissue lists.
-pub data Document { range: Range, sheets: List<Sheet>, listed: List<Sheet> }
+pub data Document { range: Range, sheets: List<Sheet>, listed: List<Sheet>, in_order: List<Again> }
+
+// The stamps that the order of the parts gives a sheet, which may be one of those parts itself.
+fn Document.places_in_order(self, sheet: Sheet) -> List<Stamp> {
+  @in_order
+    .filter(
+      one => one.sheet == sheet
+        or (one.to == sheet.stamp and one.sheet.wording() == sheet.wording())
+    )
+    .map(one => one.to)
+}
 
 // How many of the document's stamps come before this sheet's.
 fn Document.rank(self, sheet: Sheet) -> Int {
@@ -84,10 +161,15 @@ pub fn reissued(parcel: Parcel, earlier: [Parcel], in_force: [Sheet]) -> List<Do
 
     is_cure = not again.any(sheet => in_force.has(sheet))
     listed = sheets.filter(sheet => not (is_cure and in_force.has(sheet)))
-    document = Document { range, sheets, listed }
-    moved = sheets.filter(sheet => is_restamped(sheet, parcel.pages, known))
-    added = sheets.filter(sheet => document.has_part_with(sheet, parcel.pages, known))
     counting = sheets.filter(sheet => not is_blank_or_boilerplate(sheet, parcel.pages, known))
+    document = Document { range, sheets, listed, in_order: in_order(counting, earlier + [parcel]) }
+    is_continued = document.in_order.any(one => one.turn == earlier.size)
+    moved = sheets.filter(sheet => is_restamped(sheet, parcel.pages, known))
+    added = sheets.filter(sheet => {
+      document.has_part_with(sheet, parcel.pages, known)
+        or (is_continued and not document.places_in_order(sheet).is_empty())
+    })
+
     if not moved.is_empty() and 2 * stamp_count(moved + added) >= stamp_count(counting) {
       documents.push(document)
     }
@@ -154,9 +236,20 @@ pub fn Document.allows(
   if to is some(stamp) and found.has(stamp) { return true }
   if is_restamped(sheet, parcel.pages, known) { return false }
 
-  is_in_part = @has_part_with(sheet, parcel.pages, known)
+  places = @places_in_order(sheet)
+  if to is some(stamp) and places.has(stamp) { return true }
+
+  is_in_part =
+    @has_part_with(sheet, parcel.pages, known) or @in_order.any(one => one.sheet == sheet)
   if found.has(sheet.stamp) and not is_in_part { return false }
 
   place = to else return not is_in_part
+  is_beside_part = listed.any(other => {
+    other.to is some(stamp)
+      and @places_in_order(other.sheet).has(stamp)
+      and other.carry(sheet) == place
+  })
+
   @was_put_at(place, sheet, parcel.pages, known)
+    or (is_beside_part and @came_at(place, sheet, parcel.pages, known))
 }

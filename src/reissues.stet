@@ -5,6 +5,7 @@ import ./documents { Document }
 import ./fingerprints { Fingerprint }
 import ./manifests { Manifest, Page, Scan, Version }
 import ./numbers { Number }
+import ./parts { Duplicate }
 import ./stamps { Range, Stamp }
 
 // `to` is none if the page was changed or left out.
@@ -17,14 +18,14 @@ pub data Reissue is Json { range: Range, title: Text?, complete: Bool, pages: Li
 // Wording that's under more stamps than this, such as a slip sheet's, identifies no document.
 const max_copies = 5
 
-// The stamps that each wording is under.
-type Places = Map<Fingerprint, Set<Stamp>>
+// The stamps that each wording is under, each with the turn of the first delivery to put it there.
+type Places = Map<Fingerprint, Map<Stamp, Int>>
 
 fn places(deliveries: [Manifest]) -> Places {
-  var found = Map<Fingerprint, Set<Stamp>>()
-  for delivery in deliveries {
+  var found: Places = Map()
+  for turn, delivery in deliveries {
     for scan in delivery.scans {
-      found.get_or_insert(scan.fingerprint, Set()).add(scan.page.stamp)
+      _ = found.get_or_insert(scan.fingerprint, Map()).get_or_insert(scan.page.stamp, turn)
     }
   }
 
@@ -36,21 +37,25 @@ data Search {
   delivered: Places,
   known: Places,
   brought: Set<Stamp>,  // all of the delivery's stamps
-  restamped: Places,    // the new stamps of each old wording that's distinctive
+  turn: Int,            // how many deliveries the record has
+
+  // The new stamps of each old wording that's distinctive.
+  restamped: Map<Fingerprint, List<Stamp>>,
 }
 
 fn Search.new(new: Manifest, earlier: [Manifest]) -> Search {
   delivered = places([new])
   known = places(earlier)
-  var restamped = Map<Fingerprint, Set<Stamp>>()
+  var restamped = Map<Fingerprint, List<Stamp>>()
   for fingerprint, now in delivered {
     before = known.get(fingerprint) else continue
     if not is_distinctive(fingerprint, delivered, known) { continue }
-    added = now.difference(before)
+    added = now.keys().filter(stamp => not before.has(stamp))
     if not added.is_empty() { restamped[fingerprint] = added }
   }
 
-  Search { delivered, known, brought: Set.of(new.scans.map(scan => scan.page.stamp)), restamped }
+  brought = Set.of(new.scans.map(scan => scan.page.stamp))
+  Search { delivered, known, brought, turn: earlier.size, restamped }
 }
 
 // It's neither blank nor boilerplate.
@@ -71,8 +76,27 @@ fn Search.brings_again(self, scan: Scan) -> Bool {
 // delivery doesn't replace it.
 fn Search.came_earlier(self, document: Document, fingerprint: Fingerprint, stamp: Stamp) -> Bool {
   is_old_page = document.range.first <= stamp <= document.range.last
-  is_replaced = @brought.has(stamp) and not is_at(@delivered, fingerprint, stamp)
-  is_at(@known, fingerprint, stamp) and not is_old_page and not is_replaced
+  is_at(@known, fingerprint, stamp) and not is_old_page and not @replaces(fingerprint, stamp)
+}
+
+fn Search.replaces(self, fingerprint: Fingerprint, stamp: Stamp) -> Bool {
+  @brought.has(stamp) and not is_at(@delivered, fingerprint, stamp)
+}
+
+// Where later deliveries, this one included, have put a distinctive page's wording.
+fn Search.duplicates(self, scan: Scan) -> List<Duplicate> {
+  Scan { page, fingerprint } = scan
+  stamps = @known[fingerprint]
+  var found = stamps.filter_map((to, turn) => {
+    if turn <= stamps[page.stamp] or @replaces(fingerprint, to) { return none }
+    Duplicate { of: page, to, turn }
+  })
+
+  if @restamped.get(fingerprint) is some(added) {
+    found += added.map(to => Duplicate { of: page, to, turn: @turn })
+  }
+
+  found
 }
 
 // `in_force` gives the version that the earlier deliveries left in force under a stamp.
@@ -86,17 +110,23 @@ pub fn find(new: Manifest, earlier: [Manifest], in_force: fn(Stamp) -> Version?)
 // A document is reissued if at least half of its distinctive pages are under new stamps. The
 // delivery has to bring one of those, and the rest may have come in earlier parts.
 fn as_reissue(document: Document, search: Search, in_force: fn(Stamp) -> Version?) -> Reissue? {
-  restamped = search.restamped
-  moved = document.scans.filter(scan => restamped.has(scan.fingerprint))
-  rarest = try moved.min_by(scan => restamped[scan.fingerprint].size)
-  placed = earlier_parts(document, search)
-  counted = moved + document.scans.filter(scan => placed.has(scan.page))
-  distinctive = document.scans.filter(scan => search.counts(scan))
-  if 2 * stamp_count(counted) < stamp_count(distinctive) { return none }
+  moved = document.scans.filter(scan => search.restamped.has(scan.fingerprint))
+  if moved.is_empty() { return none }
 
-  anchor = Anchor { from: rarest.page.stamp, to: restamped[rarest.fingerprint].keys()[0] }
+  distinctive = document.scans.filter(scan => search.counts(scan))
+  in_place = parts_in_place(document, search)
+
+  // Pages that came in order keep their stamps, but count only if this delivery adds to them.
+  (in_order, is_continued) = parts_in_order(distinctive, search)
+  added = distinctive.filter(
+    scan => in_place.has(scan.page) or (is_continued and in_order.has(scan.page))
+  )
+  if 2 * stamp_count(moved + added) < stamp_count(distinctive) { return none }
+
+  var placed = in_order
+  for page, to in in_place { placed[page] = to }
   listed = Document { ..document, scans: concerned(document, search, in_force) }
-  var pages = follow(listed, anchor, search, placed)
+  var pages = follow(listed, first_anchor(listed, moved, search, placed), search, placed)
   place_across_shifts(edit pages, listed, search)
   found_again = Set.of(pages.filter(move => move.to is not none).map(move => move.from.stamp))
   complete = found_again.size == stamp_count(listed.scans)
@@ -137,7 +167,7 @@ fn numberings(from: Stamp, rank: Int, to: Stamp) -> [Numbering; 2] {
 
 // The distinctive pages that accepted deliveries put in their places, in a numbering that this
 // delivery gives the document.
-fn earlier_parts(document: Document, search: Search) -> Map<Page, Stamp> {
+fn parts_in_place(document: Document, search: Search) -> Map<Page, Stamp> {
   var ranks = Map<Stamp, Int>(), in_use = Set<Numbering>()
   for Scan { page, fingerprint } in document.scans {
     if not ranks.has(page.stamp) { ranks[page.stamp] = ranks.size }
@@ -148,7 +178,7 @@ fn earlier_parts(document: Document, search: Search) -> Map<Page, Stamp> {
   var placed = Map<Page, Stamp>()
   for Scan { page, fingerprint } in document.scans {
     if not is_distinctive(fingerprint, search.delivered, search.known) { continue }
-    for to in search.known[fingerprint] {
+    for to, _ in search.known[fingerprint] {
       if search.came_earlier(document, fingerprint, to)
           and numberings(page.stamp, ranks[page.stamp], to).any(one => in_use.has(one)) {
         placed[page] = to
@@ -159,12 +189,57 @@ fn earlier_parts(document: Document, search: Search) -> Map<Page, Stamp> {
   placed
 }
 
+// The distinctive pages that kept their order, in this delivery and its earlier parts. Also returns
+// whether this delivery has one of them.
+fn parts_in_order(distinctive: [Scan], search: Search) -> (Map<Page, Stamp>, Bool) {
+  // A part under unused stamps in the document's own index entry has joined its pages. Those
+  // aren't more pages to find, and stay where they are.
+  var originals = List<Scan>(), joined = Map<Stamp, Page>()
+  for _, alike in distinctive.group_by(scan => scan.fingerprint) {
+    turns = search.known[alike[0].fingerprint]
+    first = alike.map(scan => turns[scan.page.stamp]).min()
+    for scan in alike {
+      if turns[scan.page.stamp] == first {
+        originals.push(scan)
+      } else {
+        joined[scan.page.stamp] = scan.page
+      }
+    }
+  }
+
+  duplicates = originals.flat_map(scan => search.duplicates(scan))
+  found = parts.add_up(duplicates, stamp_count(originals), search.turn)
+  var placed = Map.of(found, one => (one.of, one.to))
+  for to in placed.values() {
+    if joined.get(to) is some(page) { placed[page] = to }
+  }
+
+  (placed, found.any(one => one.turn == search.turn))
+}
+
 // A page whose new stamp is known.
 data Anchor { from: Stamp, to: Stamp }
 
 // Where another page of the document would be, if it kept its distance from the anchor.
 fn Anchor.predict(self, stamp: Stamp) -> Stamp? {
   Stamp { series: @to.series, number: try Number.of(@to.number + stamp.number - @from.number) }
+}
+
+// The page by which the document's first ones are placed. If an earlier part began the document,
+// the numbering may have shifted since.
+fn first_anchor(
+  document: Document,
+  moved: [Scan],
+  search: Search,
+  placed: Map<Page, Stamp>,
+) -> Anchor {
+  for Scan { page, fingerprint } in document.scans {
+    if search.restamped.has(fingerprint) { break }
+    if placed.get(page) is some(to) { return Anchor { from: page.stamp, to } }
+  }
+
+  rarest = moved.min_by(scan => search.restamped[scan.fingerprint].size) else panic("a page moved")
+  Anchor { from: rarest.page.stamp, to: search.restamped[rarest.fingerprint][0] }
 }
 
 // Looks for each page beside the last one that was found, which places even a blank or common one,
@@ -181,7 +256,7 @@ fn follow(
     if anchor.predict(page.stamp) is some(beside) and is_at(search.delivered, fingerprint, beside) {
       to = beside
     } else if search.restamped.get(fingerprint) is some(elsewhere) {
-      anchor = Anchor { from: page.stamp, to: elsewhere.keys()[0] }
+      anchor = Anchor { from: page.stamp, to: elsewhere[0] }
       to = anchor.to
     } else if placed.get(page) is some(place) {
       anchor = Anchor { from: page.stamp, to: place }

@@ -332,11 +332,12 @@ test "a part has to bring a page that counts, under a new stamp" {
   expect moves(delivery(21, texts[..2]), earlier).is_empty()
 }
 
-test "a page that's being replaced, or is out of its place, doesn't count toward the half" {
+test "a page that's being replaced, or is out of order, doesn't count toward the half" {
   first = delivery(1, ["a", "b", "c", "d"])
   expect moves(delivery(21, ["a", "b"]), [first, delivery(21, ["a"])]) == ["1>21 2>22 3>? 4>?"]
   expect moves(delivery(21, ["x", "b"]), [first, delivery(21, ["a"])]).is_empty()
-  expect moves(delivery(23, ["b"]), [first, delivery(21, ["a"])]).is_empty()
+  expect moves(delivery(20, ["b"]), [first, delivery(21, ["a"])]).is_empty()
+  expect moves(delivery(23, ["b"]), [first, delivery(21, ["a"])]) == ["1>21 2>23 3>? 4>?"]
 }
 
 test "a stray copy of a page in the last part doesn't hide the earlier parts" {
@@ -352,8 +353,62 @@ test "a page that's sent again under its old stamp still goes where an earlier p
   expect moves(last, earlier) == ["1>21 2>22 3>23"]
 }
 
-// README.md warns of this.
-test "a page that was left out of an earlier part shifts those before it out of their places" {
+test "a page that was left out of an earlier part doesn't lose those before it" {
   earlier = [delivery(1, ["a", "b", "c", "d", "e"]), delivery(21, ["a", "c", "d"])]
-  expect moves(delivery(24, ["e"]), earlier) == ["1>? 2>? 3>22 4>23 5>24"]
+  expect moves(delivery(24, ["e"]), earlier) == ["1>21 2>? 3>22 4>23 5>24"]
+}
+
+fn loose(first: Int, texts: [Str]) -> Manifest { unindexed(delivery(first, texts).scans) }
+
+// The original is listed before any copy of it that's reissued too.
+fn original_moves(new: Manifest, earlier: [Manifest]) -> Text { moves(new, earlier)[0] }
+
+const six: List<Str> = ["a", "b", "c", "d", "e", "f"]
+
+test "a page that came out of order or in another series isn't a part" {
+  stray = unindexed([scan_of(each(stamp(50), Stamp { series: "EX", number: 1 }), "a")])
+  expect moves(loose(22, six[1..]), [delivery(1, six), stray]) == ["1>? 2>22 3>23 4>24 5>25 6>26"]
+}
+
+test "half of the pages keep their stamps if they came in order, wherever the rest go" {
+  earlier = [delivery(1, six), loose(21, six[..3])]
+  expect moves(loose(11, six[3..]), earlier) == ["1>21 2>22 3>23 4>11 5>12 6>13"]
+  expect moves(loose(11, six[3..5]), earlier).is_empty()
+}
+
+test "a page that comes twice doesn't stop a first reissue's parts from adding up" {
+  earlier = [delivery(1, six), loose(21, six[..4])]
+  expect original_moves(loose(25, ["d", "e"]), earlier) == "1>21 2>22 3>23 4>25 5>26 6>?"
+  expect original_moves(loose(26, six[4..]), earlier + [loose(90, ["a"])])
+    == "1>21 2>22 3>23 4>24 5>26 6>27"
+}
+
+test "a partial reissue isn't a part of a later one that repeats some of it" {
+  earlier = [delivery(1, six), loose(21, six[..3])]
+  expect original_moves(loose(43, six[2..]), earlier) == "1>? 2>? 3>43 4>44 5>45 6>46"
+}
+
+test "the photographs that begin a document stay with the part that brought them" {
+  earlier = [delivery(1, ["", "", "a", "b", "c"]), loose(21, ["", "", "a", "b"])]
+  expect moves(loose(25, ["slip", "c"]), earlier) == ["1>21 2>22 3>23 4>24 5>26"]
+}
+
+test "a photograph in an earlier part is found across a shift" {
+  earlier = [delivery(1, ["a", "", "", "b", "c"]), loose(21, ["a", "slip", "", ""])]
+  expect moves(loose(25, ["b", "c"]), earlier) == ["1>21 2>23 3>24 4>25 5>26"]
+}
+
+test "a part inside the document's own index entry isn't said to have moved" {
+  first = Manifest {
+    ..delivery(1, six[..4]),
+    index: [IndexEntry { range: range(1, 20), title: "Report" }],
+  }
+
+  expect moves(loose(13, six[2..4]), [first, loose(11, six[..2])])
+    == ["1>11 2>12 3>13 4>14 11>11 12>12"]
+}
+
+test "another version's copy isn't a part" {
+  earlier = [delivery(1, ["police"]), delivery(1, ["lab"], version: 2), loose(11, ["police"])]
+  expect moves(loose(12, ["lab"]), earlier) == ["1>? 1>12"]
 }

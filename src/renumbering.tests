@@ -182,11 +182,11 @@ test "a document that comes in thirds is reissued from the second on" {
   })
 }
 
-test "parts that aren't in one numbering don't add up" {
+test "parts that aren't in order don't add up" {
   with_server(() => {
     (team, note) = case_with_document()
-    expect admit_part(team, 21, six_texts[..2]).0.is_empty()
-    expect admit_part(team, 43, six_texts[2..4]).0.is_empty()
+    expect admit_part(team, 43, six_texts[..2]).0.is_empty()
+    expect admit_part(team, 21, six_texts[2..4]).0.is_empty()
     expect team.get("notes/{note}").json_at("note.changed") == "false"
   })
 }
