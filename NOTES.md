@@ -43,9 +43,10 @@
 - An earlier part's page is in order if it's one of half of the document's pages or more that rise through one series, each in a later delivery than its original. Those keep their stamps in any reissue but a later one, and count toward the half if the audited delivery brings one of them.
 - An earlier part's page is in its place, and counts too, if it kept its distance from a page that the audited delivery brings under a new stamp, or is where it would be with all the gaps in the document's numbers closed up. A page isn't found, and doesn't count, if the audited delivery brings only other wording under its new stamp.
 - Once half of a document's pages have come again, a delivery that repeats one of them under another new stamp begins a later reissue. Until that has half of the pages in order, or is a reissue by the other rules, a page that comes for the first time still adds to the first one.
-- Whatever comes under an unused stamp inside a document's index entry is one of its pages. A part's copy of a page isn't counted a second time there, but a slip sheet with words of its own is one more page to find.
-- Blank pages and boilerplate are looked for in the audited delivery and in earlier parts, and may be missed where gaps were closed up. One that has several versions is found if any of them is.
+- Whatever comes under an unused stamp inside a document's index entry is one of its pages. A part's copy of a page isn't counted a second time there, but a slip sheet with words of its own is one more page to find. A page that the document itself repeats in a later upload may be taken for such a copy.
+- Blank pages and boilerplate at a document's start go by its first found page if an earlier part brought that. Any such page is looked for in the audited delivery and in earlier parts, and may be missed where gaps were closed up. One that has several versions is found if any of them is.
 - A reissue that leaves out the versions in force still needs half of the whole document, and goes by what was in force before its own rulings. A page that's sent again under its own stamp counts as brought again.
+- After an upgrade, an old delivery's audit and a note's `new_stamp_replaced_by` go by today's wording, but the reissues that were saved stay as they are.
 - Where index entries overlap, a page belongs to the one that starts last, or else ends first. Of equal ranges, the last accepted counts, and its last entry. A page in no index is a document by itself.
 - What came of a request goes by when it was recorded, and not by `sent_on`, which may be any date. So if a page was accepted before its request was recorded, the request is for a better copy.
 - A page that comes under a new stamp doesn't answer a request for its old one.

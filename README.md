@@ -99,7 +99,7 @@ Blank pages and boilerplate look alike, so they're placed by the found pages on 
 
 A reissue lists every version of its document's pages. But if a delivery brings again only versions that aren't in force, blanks and boilerplate apart, it leaves out those that are. So when a conflict is cured by restamping the text that lost, notes on the text that won keep their marks. **If the delivery also brings one page that's in force, every version that it doesn't bring may be marked as changed or dropped,** even one that had a new stamp.
 
-A reissue's parts add up. If at least half of a document's pages come again once, in order, under unused stamps of one series, each of those ends with its new stamp, whatever is slipped in or left out and in whichever order the parts are accepted. That needs each page to have one version, with words of its own. Other documents' parts add up too, by the rules in NOTES.md. The copy from a previous reissue isn't a part of a later one.
+A reissue's parts add up. If at least half of a document's pages come again once, in order, under unused stamps of one series, each of those ends with its new stamp, whatever is slipped in or left out and in whichever order the parts are accepted. That needs each page to have one version, with words of its own, and NOTES.md has an open question on pages that come twice. Other documents' parts add up too, by the rules in NOTES.md. The copy from a previous reissue isn't a part of a later one.
 
 The audited delivery must itself bring, under a new stamp, at least one of the document's pages that counts. So a last part that has only blank pages or boilerplate isn't a reissue, and its pages stay marked as changed or dropped.
 
@@ -171,8 +171,8 @@ These are also checked on every write.
 - Some rest on two facts about the saved data: that no row is ahead of its case's latest revision, and that each digest leads to its own text. It's proved that a new store has both and that every route keeps them. Nothing checks them in files that were saved before these proofs were.
 
 ### Only tested
-Reading stamps, an audit's other findings and `other_versions`, finding reissues and adding up their parts, joining neighboring ranges, and surviving races, crashes and disk faults.
+Reading stamps, an audit's other findings and `other_versions`, finding reissues and adding up their parts, refreshing old fingerprints, joining neighboring ranges, and surviving races, crashes and disk faults.
 
-Three tests compare the service with a plain model, on generated deliveries that are accepted, rejected or left waiting, on notes that cite several pages, on requests that are recorded and withdrawn, and on starts that are set, moved and taken away. After each step they check every audit, the ledger, the list to request, what's owed, and every page, note and request. Where several new pages have an old one's wording, they let a reissue name any of them. Another test deals a document's pages to several parts, and checks that each page ends with its new stamp.
+Three tests compare the service with a plain model, on generated deliveries that are accepted, rejected or left waiting, on notes that cite several pages, on requests that are recorded and withdrawn, and on starts that are set, moved and taken away. After each step they check every audit, the ledger, the list to request, what's owed, and every page, note and request. Where several new pages have an old one's wording, they let a reissue name any of them. Other tests deal a document's pages to several parts, with pages slipped in and left out, and check that each page ends with its new stamp. Others again draw marks around a stamp, boilerplate, shifts beside photographs, and rulings whose losing texts are then restamped.
 
-The limits in NOTES.md are checked at run time. The scripts in test/ and slow/ fill cases up to the limits on entries, titles, reissues, notes, requests, starts and a page's size, and check that they can still be used. A note looks through all of its case's reissues, and so does an acceptance with a ruling, so at that limit they take a few seconds. In a full case, so do the routes for requests and each page of `owed`, and an acceptance if the case has requests.
+The limits in NOTES.md are checked at run time. The scripts in test/ and slow/ fill cases up to the limits on entries, titles, reissues, notes, requests, starts and a page's size, and check that they can still be used. One reissues 120,000 pages in parts. A note looks through all of its case's reissues, and so does an acceptance with a ruling, so at that limit they take a few seconds. In a full case, so do the routes for requests and each page of `owed`, and an acceptance if the case has requests.
