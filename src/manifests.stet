@@ -28,6 +28,11 @@ pub data Manifest {
 pub type Fingerprints = Map<Page, Fingerprint>
 
 pub fn Manifest.refreshed(take self, changed: Fingerprints) -> Manifest {
+  // Only fingerprints change.
+  claim result.promised == @promised and result.withheld == @withheld and result.index == @index
+  claim result.scans.size == @scans.size
+  claim every i, scan in @scans { result.scans[i].page == scan.page }
+
   if changed.is_empty() { return self }
 
   scans =
