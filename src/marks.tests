@@ -93,6 +93,72 @@ test "a letter or a digit on the stamp, the words beside it and an amount still 
   })
 }
 
+test "a date on each page doesn't hide a reissue" {
+  texts: List<Str> = ["Report of 01/02/2026", "Interview of 01/02/2026", "Signed on 01/02/2026"]
+  with_server(() => {
+    (team, note) = case_with(sheets("", 1, texts))
+    again = deliver(team, sheets("", 21, texts))
+    expect again.reissues.map(reissue => reissue.complete) == [true] and again.listed == [note]
+    expect marks(team, note) == "21 22 23"
+  })
+}
+
+test "nor does a time or an amount, under the old stamp or the new one" {
+  dated = "Arrested on 01/02/2026."
+  (before, after) = each(
+    (sheets("", 9, ["Called at 09:30."]), sheets("", 29, ["Called at 09:30."])),
+    (sheets("", 5, ["Paid $1,005"]), sheets("", 25, ["Paid $1,005"])),
+    (sheets("DA", 21, [dated]), sheets("", 1, [dated])),
+    (sheets("", 1, ["{dated} #000001"]), sheets("", 21, ["{dated} #000021"])),
+  )
+
+  with_server(() => {
+    (team, note) = case_with(before)
+    expect deliver(team, after).listed == [note]
+    expect marks(team, note) == "{after[0].stamp.number}"
+  })
+}
+
+test "a short number is other wording, even if it changes with the stamp" {
+  (before, after) = each(
+    (sheets("", 1, ["Called at 01:30."]), sheets("", 2, ["Called at 02:30."])),
+    (sheets("", 1, ["blue 001"]), sheets("", 21, ["blue 021"])),
+  )
+
+  with_server(() => {
+    (team, note) = case_with(before)
+    expect deliver(team, after).reissues.is_empty()
+    expect marks(team, note) == "-"
+  })
+}
+
+test "four digits or a series make a number the page's own stamp, even in a case number" {
+  (before, after, is_reissue) = each(
+    (sheets("", 1, ["blue #0001"]), sheets("", 21, ["blue #0021"]), true),
+    (sheets("DA", 1, ["blue #DA-01"]), sheets("DA", 21, ["blue #DA-21"]), true),
+    (sheets("", 123, ["Case 26-0123"]), sheets("", 523, ["Case 26-0123"]), false),
+  )
+
+  to = after[0].stamp
+  with_server(() => {
+    (team, note) = case_with(before)
+    expect deliver(team, after).reissues.is_empty() != is_reissue
+    expect marks(team, note) == (if is_reissue { "{to.series}{to.number}" } else { "-" })
+  })
+}
+
+test "cents that spell a note's new stamp are other wording there" {
+  with_server(() => {
+    (team, note) = case_with(sheets("", 21, ["Paid $12."]))
+    _ = deliver(team, sheets("", 5, ["Paid $12."]))
+    expect deliver(team, sheets("", 5, ["Paid $12.05"]), `{"000005":2}`).listed == [note]
+
+    opened = team.get("notes/{note}")
+    expect opened.text_at("note.cites.0.new_stamp") == "000005"
+    expect opened.int_at("note.cites.0.new_stamp_replaced_by") == 2
+  })
+}
+
 // Two pages and six photographs, each marked with a legend and its own stamp.
 fn report_with_photographs(first: Int, words: [Str]) -> List<Sheet> {
   List.filled_by(8, i => {
