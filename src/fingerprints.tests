@@ -169,3 +169,23 @@ test "a page's own stamp counts just where a letter or a digit touches it" (bits
   // No word is lost with it.
   expect (wording(bits, before) != wording(bits, before, word: "bus")) == bits.has(:word)
 }
+
+type ShortNumber = Int where 1 <= it <= 998
+
+// Here each `word` is a number of one to three digits, such as a day, an hour or some cents.
+test "with no series, a short number is wording whichever stamp it's under" (
+  drawn: List<Bit>,
+  number: ShortNumber,
+) {
+  var bits = List<Bit>()
+  for bit in drawn {
+    if bit.is_solid() and bits.last() is some(last) and last.is_solid() { bits.push(:space) }
+    bits.push(bit)
+  }
+
+  width = each(1..=3)
+  (own, next) = (Stamp { series: "", number }, Stamp { series: "", number: number + 1 })
+  page = wording(bits, own, word: number.zero_pad(width))
+  expect page == wording(bits, each(next, stamp(1_000)), word: number.zero_pad(width))
+  expect (page != wording(bits, next, word: next.number.zero_pad(width))) == bits.has(:word)
+}
