@@ -1,7 +1,6 @@
 # Notes
 
 ## Open questions
-- **Should a short number with a leading zero be a page's own stamp, if that has no series?** The ticket on reissues excepts only numbers with no leading zero, so for now it is. On page 000001, the `01` of `01/02/2026` is then left out, and the same text under 000021 isn't matched. That can befall the first 99 pages.
 - **Which wins when rule 10 meets a previous reissue?** Five pages come again as the first three, and then under other stamps as the last three. Four came again once and in order, so rule 10 would keep the first two's stamps. But the ticket also says that a previous reissue's copy isn't a part of a later one. For now rule 10's "once" is taken to mean that no page came twice, so where both are reissues and share a page, the first two are changed or dropped, unless they're in their places.
 
 ## Rules that must always hold
@@ -21,6 +20,7 @@
 14. A start changes nothing about the pages at or above it, or those of another series, and never adds a page to the list to request.
 15. Once a start is taken away, the list to request and `owed` are just as if it had never been set, given the same deliveries and requests.
 16. A delivery under unused stamps, whose wording is in force nowhere, changes no mark on a version that's in force.
+17. Under a stamp with no series, a number of fewer than four digits always counts as part of the page's wording.
 
 ## Other rules
 - Case, the number's leading zeros and the choice of separator (space, `-`, `_`, `.`, `/`) don't tell stamps apart: `da 12` and `DA12` are shown as `DA-000012`. Where a series is broken by a separator does, and so do its own zeros.

@@ -93,7 +93,7 @@ An audit compares a delivery with the *record*, which is the deliveries that wer
 
 A document is *reissued* if at least half of its pages come under new stamps with the same wording, apart from case, spacing and the page's own stamp. Blank pages and boilerplate, which is wording that's under more than five stamps, aren't counted on either side. A page isn't matched if a fresh scan, an added legend or a leftover old stamp changes its words, so an empty `reissues` doesn't show that nothing was reissued.
 
-A page's own stamp is left out wherever no letter or digit touches it, as in `Bates #DA-000001`. The words beside it still count. A number with no series, no leading zero and under six digits may be an amount, so it's left out only if it has four digits or more and is a word by itself.
+A page's own stamp is left out wherever no letter or digit touches it, as in `Bates #DA-000001`. The words beside it still count. If the stamp has no series, a number of fewer than four digits always counts too, even with a leading zero, as in `01/02/2026` or `09:30`. One of four or five digits is left out only if it has a leading zero or is a word by itself. **A year, an amount or a case number may still be taken for the page's own stamp, if it spells that stamp.** So `Case 26-0123` under 000123 isn't matched with the same text under 000523.
 
 Blank pages and boilerplate look alike, so they're placed by the found pages on either side that are neither. If those two moved by different distances, the pages between them all move with the one whose distance finds them all. If both or neither do, they're all changed or dropped. **Any other such page is only looked for at the distance of one page nearby.** So a shift can still send a note to the wrong photograph, or lose it, if it comes before the first found page or after the last, or if two shifts cancel out.
 

@@ -46,10 +46,9 @@ const punctuation = ascii_set("[]()-_./")
 
 fn is_punctuation(text: Str) -> Bool { text.bytes.skip(0, punctuation) == text.size }
 
-// A short, bare number is likelier to be part of the text, as in "page 1 of 3" or "$2500".
+// A short, bare number is likelier to be part of the text, as in "09:30" or "$2500".
 fn is_ordinary_number(digits: Str, is_whole_word: Bool) -> Bool {
-  has_leading_zero = digits.size > 1 and digits.starts_with("0")
-  not has_leading_zero and digits.size < (if is_whole_word { 4 } else { 6 })
+  digits.size < 4 or (digits.size < 6 and not digits.starts_with("0") and not is_whole_word)
 }
 
 // Some letters and digits that touch. It opens its word if only punctuation comes before it there.

@@ -21,8 +21,9 @@ fn bare(number: Int, form: Str) -> Fingerprint {
   of_page(Stamp { series: "", number }, form.replace("@", "{number}"))
 }
 
-test "a bare number needs a leading zero or six digits, or four if it's a word by itself" {
-  expect bare(12, "blue #0@") == bare(13, "blue #0@")
+test "a bare number needs six digits, or four if it has a leading zero or is a word by itself" {
+  expect bare(12, "blue #00@") == bare(13, "blue #00@")
+  expect bare(12, "blue #0@") != bare(13, "blue #0@")
   expect bare(100_001, "blue #@") == bare(100_002, "blue #@")
   expect bare(2_500, "blue (@).") == bare(2_600, "blue")
   expect bare(250, "blue @") != bare(260, "blue @")
@@ -77,6 +78,7 @@ test "a page takes little time, whatever runs of its stamp's parts it has" {
 table Piece | text: Str {
   one       | "1"
   zero      | "0"
+  zeros     | "000"
   letter    | "a"
   dash      | "-"
   hash      | "#"
@@ -88,7 +90,7 @@ table Piece | text: Str {
 fn spells(text: Str, series: Str) -> Bool {
   digits = text.split_in(ascii_set("a#- ")).last() else ""
   digits.to_int() == 1
-    and (digits != "1" or not series.is_empty())
+    and (digits.size >= 4 or not series.is_empty())
     and text.replace("-", "").replace(" ", "") == series.replace("-", "").lower_ascii() + digits
 }
 

@@ -15,6 +15,8 @@
 //   out: the tests in reissues.tests.
 // - Restamping a text that's in force nowhere changes the marks on one that is: the tests in
 //   marks.tests.
+// - A day, an hour or some cents are taken for a stamp that has no series: the tests in
+//   fingerprints.tests.
 // - A conflict is settled without the attorney: `State.rules`, the claims in deliveries.stet,
 //   conflicts.stet and decisions.stet, and the second one below.
 // - Someone outside the team sees a case: the claims in access.stet, the first one below, and the
