@@ -1,6 +1,6 @@
 // These tests run the real server on a simulated network, disk and clock. For more steps, see
 // `stet doc SCENARIO-TESTS.restarts SCENARIO-TESTS.did SCENARIO-TESTS.services`.
-import json
+import json { Json }
 import sha256
 import tasks
 import server/access_test { Customer }
@@ -12,7 +12,9 @@ import server/scenarios {
 import server/two_worlds
 import server/verbs { Verbs }
 
-import ./manifests { Manifest, Page, Scan, Withholding }
+import ./fingerprints { Fingerprint }
+import ./manifests { Fingerprints, IndexEntry, Manifest, Page, Scan, Withholding }
+import ./stamps { Stamp }
 import ./state { Delivery }
 import ./model { Choice, Errand, Leaf, Pick, Run, Step, Wording }
 import ./model_counts { Small }
@@ -295,29 +297,35 @@ test "nobody else can tell what's in Ann's case, or who is on its team" with sce
   })
 }
 
-// Saves a page as the builds did that took a stamp for wording if a mark touched it.
+// `words` is what an older build made the page's fingerprint from.
+data OldSheet { sheet: Sheet, words: Text }
+data OldParcel is Json { index: List<IndexEntry> = [], pages: List<OldSheet> }
+
+fn OldSheet.fingerprint(self) -> Fingerprint { :words(sha256.sha256(@words)) }
+
+// Saves a delivery as the first builds did, with no row in `refreshed`.
 fn upload_as_before(
   caller: http.SignedIn<Text>,
   request: http.Request,
   case: Str,
-  sent: Sheet,
+  sent: OldParcel,
 ) -> http.Response {
   database.write(request, caller, (state, tx) => {
     viewer = access.writer_for(state, tx, case)
     id = tx.new_id()
-    version = pages.keep(edit state, viewer, id, pages.HashedPage(sent.stamp, sent.text))
-    words = sent.text.lower_ascii().words().list().join(" ")
-    scan = Scan {
-      page: Page { stamp: sent.stamp, version },
-      fingerprint: :words(sha256.sha256(words)),
+    var scans = List<Scan>()
+    for page in sent.pages {
+      Sheet { stamp: own, text } = page.sheet
+      version = pages.keep(edit state, viewer, id, pages.HashedPage(own, text))
+      scans.push(Scan { page: Page { stamp: own, version }, fingerprint: page.fingerprint() })
     }
 
-    manifest = Manifest { promised: [], withheld: [], index: [], scans: [scan] }
+    manifest = Manifest { promised: [], withheld: [], index: sent.index, scans }
     delivery = Delivery {
       title: "Production",
       uploaded_by: tx.user_id,
       uploaded_at: tx.now,
-      entry_count: 1,
+      entry_count: manifest.entry_count(),
     }
 
     state.manifests.insert((case, id), Private(case, manifest))
@@ -326,9 +334,26 @@ fn upload_as_before(
   })
 }
 
+// Adds the row that a later build gave each delivery. The pages have to be first versions.
+fn refresh_as_before(
+  caller: http.SignedIn<Text>,
+  request: http.Request,
+  case: Str,
+  id: Str,
+  sent: OldParcel,
+) -> http.Response {
+  database.write(request, caller, (state, _) => {
+    changed: Fingerprints =
+      Map.of(sent.pages, page => (Page { stamp: page.sheet.stamp, version: 1 }, page.fingerprint()))
+    state.refreshed.insert((case, id), Private(case, changed))
+    http.empty(204)
+  })
+}
+
 fn add_old_routes(edit router: http.Router<Text>) {
   add_routes(edit router)
   router.write("POST /cases/:case/old-uploads", upload_as_before)
+  router.write("POST /cases/:case/old-refreshes/:id", refresh_as_before)
 }
 
 fn serve_as_before() {
@@ -356,8 +381,19 @@ fn old_or_new_main() -> u8 {
 fn start_new_build() { start(["BUILD=new"]) }
 
 // Returns the delivery's id.
+fn upload_old_parcel(team: Team, sent: OldParcel) -> Text {
+  team.paralegal.post("{team.case}/old-uploads", json.encode(sent)).text_at("id")
+}
+
+// The first builds took a stamp for wording if a mark touched it.
 fn upload_old(team: Team, sheet: Sheet) -> Text {
-  team.paralegal.post("{team.case}/old-uploads", json.encode(sheet)).text_at("id")
+  words = sheet.text.lower_ascii().words().list().join(" ")
+  upload_old_parcel(team, OldParcel { pages: [OldSheet { sheet, words }] })
+}
+
+fn refresh_old(team: Team, id: Str, changed: List<OldSheet>) {
+  body = json.encode(OldParcel { pages: changed })
+  expect team.paralegal.post("{team.case}/old-refreshes/{id}", body).status() == 204
 }
 
 fn blue_car(number: Int) -> Sheet {
@@ -400,5 +436,65 @@ test "whatever fails in an upgrade, old pages are compared by today's rules, and
     expect team.accept(waiting, 2).int_at("affected_notes.size") == 1
     expect team.get("notes/{note}").json_at("note.cites.0")
       == `{"stamp":"DA-000001","version":1,"reissued":"renumbered","new_stamp":"DA-000021"}`
+  })
+}
+
+fn bare_sheet(number: Int, text: Str) -> Sheet {
+  Sheet { stamp: Stamp { series: "", number }, text }
+}
+
+fn renumbered(from: Int, to: Int) -> Text {
+  cited = json.object().put("stamp", from.zero_pad(6)).put("version", 1)
+  cited.put("reissued", "renumbered").put("new_stamp", to.zero_pad(6)).finish()
+}
+
+test "pages that were saved with a date taken for their stamp are found again" with scenarios {
+  saved: List<OldSheet> = [
+    OldSheet { sheet: bare_sheet(1, "Report of 01/02/2026"), words: "report of /02/2026" },
+    OldSheet { sheet: bare_sheet(2, "Interview of 01/02/2026"), words: "interview of 01/ /2026" },
+    OldSheet { sheet: bare_sheet(3, "Signed on 01/02/2026"), words: "signed on 01/02/2026" },
+  ]
+
+  scenarios.run(old_or_new_main, () => {
+    team = open_case()
+    index: List<IndexEntry> = [IndexEntry { range: range(1, 3, ""), title: "Report" }]
+    first = upload_old_parcel(team, OldParcel { index, pages: saved })
+    refresh_old(team, first, [])
+    expect team.accept(first, 0).status() == 200
+    note = team.note(`[{"stamp":"1"},{"stamp":"2"},{"stamp":"3"}]`).text_at("id")
+    start_new_build()
+
+    again = saved.map(page => bare_sheet(page.sheet.stamp.number + 20, page.sheet.text))
+    second = team.upload(Parcel { pages: again })
+    audit = team.get("deliveries/{second}")
+    expect audit.int_at("reissues.size") == 1 and audit.json_at("reissues.0.complete") == "true"
+    expect team.accept(second, 1).text_at("affected_notes.0.id") == note
+
+    opened = team.get("notes/{note}")
+    for i, page in saved {
+      expect opened.json_at("note.cites.{i}") == renumbered(i + 1, i + 21)
+      expect opened.text_at("pages.{i}.text") == page.sheet.text
+    }
+  })
+}
+
+test "a renumbered note loses the false mark that an earlier upgrade gave it" with scenarios {
+  text = "Arrested on 01/02/2026."
+  was_refreshed = each(false, true)
+  scenarios.run(old_or_new_main, () => {
+    team = open_case()
+    first = upload_old(team, bare_sheet(1, text))
+    expect team.accept(first, 0).status() == 200
+    note = team.note(`[{"stamp":"1"}]`).text_at("id")
+    second = upload_old(team, bare_sheet(21, text))
+    expect team.accept(second, 1).int_at("affected_notes.size") == 1
+    if was_refreshed {
+      misread = OldSheet { sheet: bare_sheet(1, text), words: "arrested on /02/2026." }
+      refresh_old(team, first, [misread])
+      refresh_old(team, second, [])
+    }
+
+    start_new_build()
+    expect team.get("notes/{note}").json_at("note.cites.0") == renumbered(1, 21)
   })
 }
