@@ -18,6 +18,7 @@ import ./stamps { Stamp }
 import ./state { Delivery }
 import ./model { Choice, Errand, Leaf, Pick, Run, Step, Wording }
 import ./model_counts { Small }
+import ./reissues { Reissue }
 import ./samples { range, stamp }
 import ./scenes { Parcel, Sheet, Team, open_case, parcel, sign_up, with_server }
 
@@ -496,5 +497,45 @@ test "a renumbered note loses the false mark that an earlier upgrade gave it" wi
 
     start_new_build()
     expect team.get("notes/{note}").json_at("note.cites.0") == renumbered(1, 21)
+  })
+}
+
+// Whatever a page says, an older build may have saved any wording for it, and a later one any
+// other.
+type Saying = police | lab | memo
+type Refresh = not_yet | unchanged | changed(Saying)
+data Relic { says: Saying, saved_as: Saying, refresh: Refresh }
+type Relics = List<Relic> where it.size <= 4
+
+test "pages have the same wording just when their texts do, whichever builds saved them" (
+  relics: Relics,
+  latest: Saying,
+) with scenarios {
+  set_time_limit(5m)
+  scenarios.run(old_or_new_main, () => {
+    team = open_case()
+    var ids = List<Text>()
+    for at, relic in relics {
+      sheet = bare_sheet(at + 1, relic.says.name)
+      ids.push(upload_old_parcel(team, OldParcel {
+        pages: [OldSheet { sheet, words: relic.saved_as.name }],
+      }))
+
+      match relic.refresh {
+        :not_yet => {}
+        :unchanged => refresh_old(team, ids[at], [])
+        :changed(saying) => refresh_old(team, ids[at], [OldSheet { sheet, words: saying.name }])
+      }
+    }
+
+    start_new_build()
+    ids.push(team.upload(Parcel { pages: [bare_sheet(relics.size + 1, latest.name)] }))
+    sayings = relics.map(relic => relic.says) + [latest]
+    for at, id in ids {
+      found = json.decode<List<Reissue>>(team.get("deliveries/{id}").json_at("reissues"))
+      alike = List.filled_by(at, i => i + 1).filter(number => sayings[number - 1] == sayings[at])
+      expect found.map(reissue => Int(reissue.range.first.number)) == alike
+      expect team.accept(id, at).status() == 200
+    }
   })
 }
