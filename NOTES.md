@@ -21,6 +21,7 @@
 15. Once a start is taken away, the list to request and `owed` are just as if it had never been set, given the same deliveries and requests.
 16. A delivery under unused stamps, whose wording is in force nowhere, changes no mark on a version that's in force.
 17. Under a stamp with no series, a number of fewer than four digits always counts as part of the page's wording.
+18. Whether two pages have the same wording never depends on which build saved either of them.
 
 ## Other rules
 - Case, the number's leading zeros and the choice of separator (space, `-`, `_`, `.`, `/`) don't tell stamps apart: `da 12` and `DA12` are shown as `DA-000012`. Where a series is broken by a separator does, and so do its own zeros.

@@ -5,6 +5,10 @@ import ./stamps { Stamp }
 
 pub type Fingerprint = blank | words([u8; 32])
 
+// Fingerprints are saved, so raise this whenever `of_page` gives any page another one. The next
+// start then makes them all again (upgrade.stet).
+pub const edition = 2
+
 // It leaves out case, spacing and the page's own stamp, which is often in text that was scanned.
 pub fn of_page(stamp: Stamp, text: Str) -> Fingerprint {
   series = stamp.series.replace("-", "").lower_ascii()

@@ -17,6 +17,8 @@
 //   marks.tests.
 // - A day, an hour or some cents are taken for a stamp that has no series: the tests in
 //   fingerprints.tests.
+// - Whether two pages match depends on the build that saved one: `fingerprints.edition`,
+//   upgrade.stet and the tests in main.tests.
 // - A conflict is settled without the attorney: `State.rules`, the claims in deliveries.stet,
 //   conflicts.stet and decisions.stet, and the second one below.
 // - Someone outside the team sees a case: the claims in access.stet, the first one below, and the

@@ -335,7 +335,7 @@ fn upload_as_before(
   })
 }
 
-// Adds the row that a later build gave each delivery. The pages have to be first versions.
+// Adds the row that the first edition gave each delivery. The pages have to be first versions.
 fn refresh_as_before(
   caller: http.SignedIn<Text>,
   request: http.Request,
@@ -346,7 +346,7 @@ fn refresh_as_before(
   database.write(request, caller, (state, _) => {
     changed: Fingerprints =
       Map.of(sent.pages, page => (Page { stamp: page.sheet.stamp, version: 1 }, page.fingerprint()))
-    state.refreshed.insert((case, id), Private(case, changed))
+    state.refreshed.insert((case, id, 1), Private(case, changed))
     http.empty(204)
   })
 }

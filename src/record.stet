@@ -4,6 +4,7 @@ import error
 import ./access { Viewer }
 import ./citations { Moves }
 import ./conflicts { Versions }
+import ./fingerprints
 import ./manifests { Manifest, Page, Version }
 import ./reissues { Move }
 import ./stamps { Stamp }
@@ -21,7 +22,8 @@ pub fn latest_revision(state: State, viewer: Viewer) -> Int {
 
 pub spec fn saved_manifest(state: State, viewer: Viewer, delivery: Str) -> Manifest? {
   uploaded = try viewer.sees(state.manifests.row((viewer.case(), delivery)))
-  changed = viewer.sees(state.refreshed.row((viewer.case(), delivery))) else return uploaded
+  key = (viewer.case(), delivery, fingerprints.edition)
+  changed = viewer.sees(state.refreshed.row(key)) else return uploaded
   uploaded.refreshed(changed)
 }
 
@@ -49,7 +51,8 @@ pub fn manifest(state: State, viewer: Viewer, delivery: Str) -> Manifest {
   claim if succeeds { saved_manifest(state, viewer, delivery) == result }
 
   stored = error.found(state.manifests.get((viewer.case(), delivery)))
-  changed = state.refreshed.get((viewer.case(), delivery)) else return viewer.open(stored)
+  key = (viewer.case(), delivery, fingerprints.edition)
+  changed = state.refreshed.get(key) else return viewer.open(stored)
   viewer.open(stored).refreshed(viewer.open(changed))
 }
 

@@ -6,6 +6,7 @@ import server/saved_state { Tx }
 import server/store
 import ./access { Viewer }
 import ./conflicts { Versions }
+import ./fingerprints
 import ./manifests { Fingerprints, Label, Manifest, Page, Version }
 import ./pages
 import ./reissues { Move }
@@ -71,9 +72,11 @@ pub type State {
   pub manifests: store.Table<(Text, Text), Private<Manifest>, store.OnDisk> = store.Table(),
   pub decisions: store.Table<(Text, Text), Private<Decision>> = store.Table(),
 
-  // The fingerprints that take the place of a manifest's own. An upload has none, and upgrade.stet
-  // adds the row for a delivery that an older build saved.
-  pub refreshed: store.Table<(Text, Text), Private<Fingerprints>, store.OnDisk> = store.Table(),
+  // The fingerprints that take the place of a manifest's own, by the delivery's id and their
+  // edition. Only today's edition is read. An upload has none, and upgrade.stet adds the row for a
+  // delivery that an older build saved.
+  pub refreshed: store.Table<(Text, Text, Int), Private<Fingerprints>, store.OnDisk> =
+    store.Table(),
 
   // The id of the delivery whose acceptance made each revision.
   pub revisions: store.Table<(Text, Int), Private<Text>> = store.Table(),
@@ -100,7 +103,9 @@ pub type State {
   pub starts: store.Table<Text, Private<Starts>> = store.Table(),
 }
 
-pub State is store.Tables
+pub State is store.Tables { refreshed as store.key_version(2, by: in_first_edition) }
+
+fn in_first_edition(key: (Text, Text)) -> (Text, Text, Int)? { (key.0, key.1, 1) }
 
 pub const database = saved_state.Database<State>.new()
 
@@ -307,8 +312,10 @@ pub State is saved_state.Stored {
     proved require team_adds
 
     // Each delivery has its row before any request is served, so this lets no public route add one.
-    refreshed_rightly = refreshed.all_changes(before.refreshed, (key, _, _) => {
-      before.is_member(key.0, tx.user_id) or (tx.user_id == "" and before.deliveries.has(key))
+    refreshed_rightly = refreshed.all_changes(before.refreshed, ((case, id, edition), _, _) => {
+      is_upgrade =
+        tx.user_id == "" and before.deliveries.has((case, id)) and edition == fingerprints.edition
+      before.is_member(case, tx.user_id) or is_upgrade
     })
 
     team_or_upgrade_refreshes =

@@ -111,17 +111,32 @@ test "only its team adds to a case" {
   expect is_allowed(user, state => add(edit state, addition)) == (user == "ann" or user == "pat")
 }
 
-fn refresh(edit state: State, id: Str) { state.refreshed.put(("doe", id), Private("doe", Map())) }
+fn refresh(edit state: State, id: Str, edition: Int = fingerprints.edition) {
+  state.refreshed.put(("doe", id, edition), Private("doe", Map()))
+}
 
 test "only its team or an upgrade gives a delivery fingerprints, and only once" {
   user = each("ann", "pat", "bo", "")
   expect is_allowed(user, state => refresh(edit state, "new")) == (user == "ann" or user == "pat")
   expect is_allowed(user, state => refresh(edit state, "old")) == (user != "bo")
-  expect not is_allowed(user, state => state.refreshed.remove(("doe", "first")))
+  expect not is_allowed(
+    user,
+    state => state.refreshed.remove(("doe", "first", fingerprints.edition)),
+  )
   expect not is_allowed(user, state => {
     changed: Fingerprints = Map.of_pairs([(Page { stamp: stamp(1), version: 1 }, :blank)])
-    state.refreshed.put(("doe", "first"), Private("doe", changed))
+    state.refreshed.put(("doe", "first", fingerprints.edition), Private("doe", changed))
   })
+}
+
+test "an upgrade adds fingerprints of today's edition alone" {
+  edition = fingerprints.edition + each(-1, 1)
+  expect not is_allowed("", state => refresh(edit state, "old", edition))
+}
+
+test "a row that was saved with no edition is out of date" {
+  expect in_first_edition(("doe", "old")) is some(("doe", "old", edition))
+    and edition < fingerprints.edition
 }
 
 test "only an attorney decides a delivery, or records what it reissued" {

@@ -1,6 +1,5 @@
 // Brings the fingerprints that older builds saved up to date, before the server takes a request.
-// Those builds took a page's own stamp for wording if a mark touched it. A request couldn't do
-// this, since a case's texts are too large to read.
+// A request couldn't do this, since a case's texts are too large to read.
 import server/private_rows { Private }
 import server/rules
 import server/store
@@ -14,7 +13,8 @@ import ./state { database, State }
 // Each delivery is saved by itself, so a start that's cut short loses little.
 pub fn refresh_fingerprints() {
   waiting = store.read_state(database.state(), state => {
-    state.deliveries.all().keys().filter(key => not state.refreshed.has(key))
+    keys = state.deliveries.all().keys()
+    keys.filter(((case, id)) => not state.refreshed.has((case, id, fingerprints.edition)))
   })
 
   if not waiting.is_empty() {
@@ -25,11 +25,12 @@ pub fn refresh_fingerprints() {
     changed = store.read_state(database.state(), state => changed_fingerprints(state, case, id))
     database.change(rules.no_caller(), (state, _) => {
       if not state.deliveries.has((case, id)) { panic("a delivery is kept") }
-      state.refreshed.insert((case, id), Private(case, changed))
+      state.refreshed.insert((case, id, fingerprints.edition), Private(case, changed))
     })
   }
 }
 
+// Until the delivery has a row of today's edition, its manifest is read as it was uploaded.
 fn changed_fingerprints(state: State, case: Str, id: Str) -> Fingerprints {
   viewer = access.viewer_for_upgrade(case)
   var changed: Fingerprints = Map()
