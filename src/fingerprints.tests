@@ -1,3 +1,4 @@
+import codec
 import tasks
 import ./samples { stamp }
 
@@ -190,4 +191,27 @@ test "with no series, a short number is wording whichever stamp it's under" (
   page = wording(bits, own, word: number.zero_pad(width))
   expect page == wording(bits, each(next, stamp(1_000)), word: number.zero_pad(width))
   expect (page != wording(bits, next, word: next.number.zero_pad(width))) == bits.has(:word)
+}
+
+// If the digest changes, saved pages no longer match new ones. Raise `edition`, and then put both
+// here.
+test "fingerprints change only with their edition" {
+  pieces: List<Str> = ["", "1", "0", "000", "2500", "Da", "É", "-", "/", "#", " ", "\n"]
+  var texts: List<Text> = [""]
+  for _ in 0..4 {
+    texts = texts.flat_map(text => pieces.map(piece => text + piece))
+  }
+
+  var made = List<u8>()
+  for own in ["1", "10", "2500", "25001", "125001", "DA-1", "DA-1-1"].filter_map(stamps.parse) {
+    for text in texts {
+      match of_page(own, text) {
+        :blank => made.push(0)
+        :words(digest) => made.extend(digest)
+      }
+    }
+  }
+
+  expect (edition, codec.hex(sha256.sha256(made)))
+    == (2, "024324144798fc03d3ceee93ac0c0b5b7a35fa0bf5165792ace1959a25b7e1e2")
 }
