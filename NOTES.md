@@ -1,7 +1,7 @@
 # Notes
 
 ## Open questions
-- **Which wins when rule 10 meets a previous reissue?** Five pages come again as the first three, and then under other stamps as the last three. Four came again once and in order, so rule 10 would keep the first two's stamps. But the ticket also says that a previous reissue's copy isn't a part of a later one. For now rule 10's "once" is taken to mean that no page came twice, so where both are reissues and share a page, the first two are changed or dropped, unless they're in their places.
+None.
 
 ## Rules that must always hold
 1. Every page that a cover letter promises is counted exactly once: as received, declared withheld or missing. That holds however many copies came.
@@ -13,7 +13,7 @@
 7. An audit lists a stamp as delivered twice just when that delivery had more than one page with it.
 8. A case that's within its limits can be audited, and its notes, its requests and what it's owed can be read.
 9. A note never names a new stamp whose text in force has other wording without saying so, and the acceptance that brings this about lists the note.
-10. If each of a document's pages has one version, with words that no other page has, and at least half come again once, in order, under unused stamps of one series, each of those ends with its new stamp. That's so however they're cut, in whichever order the parts are accepted, and whatever is slipped in or left out, within a case's limits.
+10. If each of a document's pages has one version, with words that no other page has, and at least half come again once, in order, under unused stamps of one series, each of those ends with its new stamp. That's so however they're cut, in whichever order the parts are accepted, and whatever is slipped in or left out, within a case's limits. "Once" means that no page came twice.
 11. Each page of a request is counted exactly once, and only a delivery that's accepted after it was recorded can answer or refuse it.
 12. A page on the list to request is always in `owed`, once, whatever was asked or withdrawn.
 13. A request is never lost, and its ranges and dates never change.

@@ -99,7 +99,7 @@ Blank pages and boilerplate look alike, so they're placed by the found pages on 
 
 A reissue lists every version of its document's pages. But if a delivery brings again only versions that aren't in force, blanks and boilerplate apart, it leaves out those that are. So when a conflict is cured by restamping the text that lost, notes on the text that won keep their marks. **If the delivery also brings one page that's in force, every version that it doesn't bring may be marked as changed or dropped,** even one that had a new stamp.
 
-A reissue's parts add up. If at least half of a document's pages come again once, in order, under unused stamps of one series, each of those ends with its new stamp, whatever is slipped in or left out and in whichever order the parts are accepted. That needs each page to have one version, with words of its own, and NOTES.md has an open question on pages that come twice. Other documents' parts add up too, by the rules in NOTES.md. The copy from a previous reissue isn't a part of a later one.
+A reissue's parts add up. If at least half of a document's pages come again once, in order, under unused stamps of one series, each of those ends with its new stamp, whatever is slipped in or left out and in whichever order the parts are accepted. That needs each page to have one version, with words of its own, and no page to come twice. Other documents' parts add up too, by the rules in NOTES.md. Where two reissues of a document share a page, the earlier isn't a part of the later. So the pages that only the earlier one brought are changed or dropped, unless they're in their places in the later one's numbering.
 
 The audited delivery must itself bring, under a new stamp, at least one of the document's pages that counts. So a last part that has only blank pages or boilerplate isn't a reissue, and its pages stay marked as changed or dropped.
 

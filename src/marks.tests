@@ -340,3 +340,12 @@ test "the copy from a previous reissue isn't a part of a later one" {
     expect marks(team, note) == "? DA42 DA43 DA44 DA45"
   })
 }
+
+test "nor is a partial reissue that shares a page with the later one" {
+  with_server(() => {
+    (team, note) = case_with(sheets("DA", 1, five_texts))
+    _ = deliver(team, sheets("DA", 21, five_texts[..3]))
+    _ = deliver(team, sheets("DA", 43, five_texts[2..]))
+    expect marks(team, note) == "? ? DA43 DA44 DA45"
+  })
+}
