@@ -9,7 +9,7 @@ An HTTP service for a defense team that gets its evidence in installments of sta
 
 It listens on 127.0.0.1:8080 and saves to data/. `HOST`, `PORT` and `DATA` change those, and `HOSTS` lists the names that it answers to. Use invented cases: anyone who can reach it may sign up, and its files aren't encrypted. An account's storage has no limit, so anyone who can reach the service can fill its memory or its disk.
 
-The first start on an older build's data reads every page's text once before it listens, so that old pages are matched by today's rules. If it's stopped, the next start goes on from there. The older build refuses the data afterward, so take a backup first.
+The first start on an older build's data reads every page's text once before it listens, so that old pages are matched by today's rules. If it's stopped, the next start goes on from there. The older build refuses the data afterward, so take a backup first. The reissues that acceptances saved stay as they are, so **one that an older build missed shows in its delivery's audit, but flags no note.**
 
 ## An example
 
@@ -166,13 +166,13 @@ These are also checked on every write.
 ### Where the proofs stop
 - They trust sign-in, the store and SHA-256.
 - **Nothing proves that a reissue is found, or that its pages get the right new stamps.** The proofs about notes take the reissues as they were found, so a note that isn't `changed` may still cite a reissued page. REVIEWS.md has cases that go wrong.
-- **"Other wording" means another fingerprint,** which is a hash of a page's words without its own stamp. Making that from the text is only tested, and REVIEWS.md has cases where it's wrong too.
+- **"Other wording" means another fingerprint,** which is a hash of a page's words without its own stamp. Making that from the text is only tested, and REVIEWS.md has cases where it's wrong too. That it's the same whichever build saved the page is also only tested.
 - The proofs for every input are about the steps that a route takes, if they finish. Reading the call, passing each step's result to the next and writing the reply are only tested. So is that a valid call is served.
 - Some rest on two facts about the saved data: that no row is ahead of its case's latest revision, and that each digest leads to its own text. It's proved that a new store has both and that every route keeps them. Nothing checks them in files that were saved before these proofs were.
 
 ### Only tested
 Reading stamps, an audit's other findings and `other_versions`, finding reissues and adding up their parts, refreshing old fingerprints, joining neighboring ranges, and surviving races, crashes and disk faults.
 
-Three tests compare the service with a plain model, on generated deliveries that are accepted, rejected or left waiting, on notes that cite several pages, on requests that are recorded and withdrawn, and on starts that are set, moved and taken away. After each step they check every audit, the ledger, the list to request, what's owed, and every page, note and request. Where several new pages have an old one's wording, they let a reissue name any of them. Other tests deal a document's pages to several parts, with pages slipped in and left out, and check that each page ends with its new stamp. Others again draw marks around a stamp, boilerplate, shifts beside photographs, and rulings whose losing texts are then restamped.
+Three tests compare the service with a plain model, on generated deliveries that are accepted, rejected or left waiting, on notes that cite several pages, on requests that are recorded and withdrawn, and on starts that are set, moved and taken away. After each step they check every audit, the ledger, the list to request, what's owed, and every page, note and request. Where several new pages have an old one's wording, they let a reissue name any of them. Other tests deal a document's pages to several parts, with pages slipped in and left out, and check that each page ends with its new stamp. Others again draw marks around a stamp, short numbers that spell one, boilerplate, shifts beside photographs, rulings whose losing texts are then restamped, and the fingerprints that older builds may have saved.
 
 The limits in NOTES.md are checked at run time. The scripts in test/ and slow/ fill cases up to the limits on entries, titles, reissues, notes, requests, starts and a page's size, and check that they can still be used. One reissues 120,000 pages in parts. A note looks through all of its case's reissues, and so does an acceptance with a ruling, so at that limit they take a few seconds. In a full case, so do the routes for requests and each page of `owed`, and an acceptance if the case has requests.
