@@ -349,3 +349,85 @@ test "nor is a partial reissue that shares a page with the later one" {
     expect marks(team, note) == "? ? DA43 DA44 DA45"
   })
 }
+
+// The rest hold the service to its present answers in awkward cases. README.md lists most of them
+// as known limits.
+
+const six_texts: List<Str> = ["alpha", "bravo", "charlie", "delta", "echo", "foxtrot"]
+
+test "a reissue that's spread over several series is found if one has half of it" {
+  with_server(() => {
+    (team, note) = case_with(sheets("DA", 1, six_texts))
+    _ = deliver(team, sheets("VOL1", 1, six_texts[..3]))
+    _ = deliver(team, sheets("VOL2", 1, six_texts[3..]))
+    expect marks(team, note) == "VOL11 VOL12 VOL13 VOL21 VOL22 VOL23"
+  })
+}
+
+test "it leaves no sign if no series has half of it" {
+  with_server(() => {
+    (team, note) = case_with(sheets("DA", 1, six_texts))
+    for i in 0..3 {
+      expect deliver(team, sheets("VOL{i + 1}", 1, six_texts[2 * i..2 * i + 2])).reissues.is_empty()
+    }
+
+    expect team.get("notes/{note}").json_at("note.changed") == "false"
+  })
+}
+
+test "a later excerpt undoes a reissue" {
+  with_server(() => {
+    (team, note) = case_with(sheets("DA", 1, ["alpha", "bravo"]))
+    _ = deliver(team, sheets("DA", 21, ["alpha", "bravo"]))
+    expect deliver(team, sheets("EX", 1, ["alpha"])).listed == [note]
+    expect marks(team, note) == "EX1 ?"
+  })
+}
+
+test "the order of acceptance decides which stamps are new" {
+  texts: List<Str> = ["alpha", "bravo"]
+  with_server(() => {
+    team = open_case()
+    ids = [1, 21].map(first => team.upload(scenes.parcel(first, texts)))
+    notes = [1, 21].map(first => cite(team, sheets("DA", first, texts[..1])))
+    expect team.accept(ids[1], 0).status() == 200
+    expect team.accept(ids[0], 1).status() == 200
+    expect marks(team, notes[1]) == "DA1"
+    expect team.get("notes/{notes[0]}").json_at("note.changed") == "false"
+  })
+}
+
+test "a shift loses a photograph that's before the first found page or after the last" {
+  with_server(() => {
+    (team, note) = case_with(sheets("DA", 1, ["", "alpha", "bravo", ""]))
+    _ = deliver(team, sheets("DA", 21, ["", "slip", "alpha", "bravo", "slip", ""]))
+    expect marks(team, note) == "? DA23 DA24 ?"
+  })
+}
+
+test "a photograph is found across a shift, though the version that replaced it isn't" {
+  with_server(() => {
+    (team, note) = case_with(sheets("DA", 1, ["alpha", "", "", "bravo"]))
+    _ = deliver(team, sheets("DA", 51, ["form"; 6]))
+    _ = deliver(team, sheets("DA", 2, ["form"]), `{"DA-2":2}`)
+    _ = deliver(team, sheets("DA", 21, ["alpha", "slip", "", "", "bravo"]))
+    expect marks(team, note) == "DA21 DA23 DA24 DA25"
+  })
+}
+
+test "a later ruling doesn't change which versions an earlier reissue lists" {
+  with_server(() => {
+    (team, note) = case_with(sheets("DA", 1, ["police"]))
+    _ = deliver(team, sheets("DA", 1, ["lab"]), `{"DA-1":1}`)
+    cure = team.upload(Parcel { pages: sheets("DB", 1, ["lab"]) })
+    reissues = team.get("deliveries/{cure}").json_at("reissues")
+    expect json.decode<List<Reissue>>(reissues).map(found => found.pages.map(move => move.from))
+      == [[manifests.Page { stamp: stamp(1), version: 2 }]]
+    expect team.accept(cure, 2).status() == 200
+
+    _ = deliver(team, sheets("DA", 1, ["lab"]), `{"DA-1":2}`)
+    expect team.get("deliveries/{cure}").json_at("reissues") == reissues
+    expect team.get("notes/{note}").json_at("note.cites")
+      == `[{"stamp":"DA-000001","version":1,"replaced_by":2}]`
+  })
+}

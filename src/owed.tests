@@ -170,3 +170,32 @@ test "the hundredth item is whole, and there's a next only if another has the st
     expect read_list(team, "from=DA-205").owed.map(item => item.range) == [range(205, 210)]
   })
 }
+
+test "a better copy of a photograph never answers its request" {
+  with_server(() => {
+    team = open_case()
+    _ = team.admit(scenes.parcel(1, [""]), 0)
+    expect team.ask([range(1, 1)]).status() == 201
+    expect affected_requests(team.admit(loose_page(1, ""), 1)).is_empty()
+    expect read_list(team).owed.map(item => (item.range, item.reason, item.status))
+      == [(range(1, 1), :better_copy, :overdue)]
+  })
+}
+
+// It has DA-1 to DA-20 as two documents.
+fn index_cut_after(last: Int) -> List<IndexEntry> {
+  [
+    IndexEntry { range: range(1, last), title: "A" },
+    IndexEntry { range: range(last + 1, 20), title: "B" },
+  ]
+}
+
+test "a corrected index doesn't take pages from an entry that starts later" {
+  with_server(() => {
+    team = open_case()
+    _ = team.admit(Parcel { ..loose_page(1, "alpha"), index: index_cut_after(10) }, 0)
+    _ = team.admit(Parcel { index: index_cut_after(12) }, 1)
+    expect read_list(team).owed.map(item => (item.range, item.reason, item.document))
+      == [(range(2, 10), :indexed, "A"), (range(11, 20), :indexed, "B")]
+  })
+}
