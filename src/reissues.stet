@@ -2,10 +2,10 @@
 // wording alone, since the new index may rename a document, split it or bundle it with others.
 import json { Json }
 import ./documents { Document }
-import ./fingerprints { Fingerprint }
 import ./manifests { Manifest, Page, Scan, Version }
 import ./numbers { Number }
 import ./parts { Duplicate }
+import ./searches { Search }
 import ./stamps { Range, Stamp }
 
 // `to` is none if the page was changed or left out.
@@ -15,85 +15,17 @@ pub Move is Json
 // `range` and `title` are the old document's. It's `complete` if each of its pages was found again.
 pub data Reissue is Json { range: Range, title: Text?, complete: Bool, pages: List<Move> }
 
-// Wording that's under more stamps than this, such as a slip sheet's, identifies no document.
-const max_copies = 5
-
-// The stamps that each wording is under, each with the turn of the first delivery to put it there.
-type Places = Map<Fingerprint, Map<Stamp, Int>>
-
-fn places(deliveries: [Manifest]) -> Places {
-  var found: Places = Map()
-  for turn, delivery in deliveries {
-    for scan in delivery.scans {
-      _ = found.get_or_insert(scan.fingerprint, Map()).get_or_insert(scan.page.stamp, turn)
-    }
-  }
-
-  found
-}
-
-// Where each wording is in the delivery, and in the record.
-data Search {
-  delivered: Places,
-  known: Places,
-  brought: Set<Stamp>,  // all of the delivery's stamps
-  turn: Int,            // how many deliveries the record has
-
-  // The new stamps of each old wording that's distinctive.
-  restamped: Map<Fingerprint, List<Stamp>>,
-}
-
-fn Search.new(new: Manifest, earlier: [Manifest]) -> Search {
-  delivered = places([new])
-  known = places(earlier)
-  var restamped = Map<Fingerprint, List<Stamp>>()
-  for fingerprint, now in delivered {
-    before = known.get(fingerprint) else continue
-    if not is_distinctive(fingerprint, delivered, known) { continue }
-    added = now.keys().filter(stamp => not before.has(stamp))
-    if not added.is_empty() { restamped[fingerprint] = added }
-  }
-
-  brought = Set.of(new.scans.map(scan => scan.page.stamp))
-  Search { delivered, known, brought, turn: earlier.size, restamped }
-}
-
-// It's neither blank nor boilerplate.
-fn is_distinctive(fingerprint: Fingerprint, delivered: Places, known: Places) -> Bool {
-  copies = max(known.get(fingerprint)?.size else 0, delivered.get(fingerprint)?.size else 0)
-  fingerprint is not :blank and copies <= max_copies
-}
-
-fn Search.counts(self, scan: Scan) -> Bool { is_distinctive(scan.fingerprint, @delivered, @known) }
-
-// It's distinctive, and the delivery has it under a new stamp or its own.
-fn Search.brings_again(self, scan: Scan) -> Bool {
-  @restamped.has(scan.fingerprint)
-    or (@counts(scan) and is_at(@delivered, scan.fingerprint, scan.page.stamp))
-}
-
-// The record has the wording under this stamp, which isn't one of the old document's, and the
-// delivery doesn't replace it.
-fn Search.came_earlier(self, document: Document, fingerprint: Fingerprint, stamp: Stamp) -> Bool {
-  is_old_page = document.range.first <= stamp <= document.range.last
-  is_at(@known, fingerprint, stamp) and not is_old_page and not @replaces(fingerprint, stamp)
-}
-
-fn Search.replaces(self, fingerprint: Fingerprint, stamp: Stamp) -> Bool {
-  @brought.has(stamp) and not is_at(@delivered, fingerprint, stamp)
-}
-
 // Where later deliveries, this one included, have put a distinctive page's wording.
-fn Search.duplicates(self, scan: Scan) -> List<Duplicate> {
+fn duplicates_of(scan: Scan, search: Search) -> List<Duplicate> {
   Scan { page, fingerprint } = scan
-  stamps = @known[fingerprint]
+  stamps = search.recorded[fingerprint]
   var found = stamps.filter_map((to, turn) => {
-    if turn <= stamps[page.stamp] or @replaces(fingerprint, to) { return none }
+    if turn <= stamps[page.stamp] or search.replaces(fingerprint, to) { return none }
     Duplicate { of: page, to, turn }
   })
 
-  if @restamped.get(fingerprint) is some(added) {
-    found += added.map(to => Duplicate { of: page, to, turn: @turn })
+  if search.restamped.get(fingerprint) is some(added) {
+    found += added.map(to => Duplicate { of: page, to, turn: search.turn })
   }
 
   found
@@ -113,7 +45,7 @@ fn as_reissue(document: Document, search: Search, in_force: fn(Stamp) -> Version
   moved = document.scans.filter(scan => search.restamped.has(scan.fingerprint))
   if moved.is_empty() { return none }
 
-  distinctive = document.scans.filter(scan => search.counts(scan))
+  distinctive = document.scans.filter(scan => search.is_distinctive(scan.fingerprint))
   in_place = parts_in_place(document, search)
 
   // Pages that came in order keep their stamps, but count only if this delivery adds to them.
@@ -177,8 +109,8 @@ fn parts_in_place(document: Document, search: Search) -> Map<Page, Stamp> {
 
   var placed = Map<Page, Stamp>()
   for Scan { page, fingerprint } in document.scans {
-    if not is_distinctive(fingerprint, search.delivered, search.known) { continue }
-    for to, _ in search.known[fingerprint] {
+    if not search.is_distinctive(fingerprint) { continue }
+    for to, _ in search.recorded[fingerprint] {
       if search.came_earlier(document, fingerprint, to)
           and numberings(page.stamp, ranks[page.stamp], to).any(one => in_use.has(one)) {
         placed[page] = to
@@ -196,7 +128,7 @@ fn parts_in_order(distinctive: [Scan], search: Search) -> (Map<Page, Stamp>, Boo
   // aren't more pages to find, and stay where they are.
   var originals = List<Scan>(), joined = Map<Stamp, Page>()
   for _, alike in distinctive.group_by(scan => scan.fingerprint) {
-    turns = search.known[alike[0].fingerprint]
+    turns = search.recorded[alike[0].fingerprint]
     first = alike.map(scan => turns[scan.page.stamp]).min()
     for scan in alike {
       if turns[scan.page.stamp] == first {
@@ -207,7 +139,7 @@ fn parts_in_order(distinctive: [Scan], search: Search) -> (Map<Page, Stamp>, Boo
     }
   }
 
-  duplicates = originals.flat_map(scan => search.duplicates(scan))
+  duplicates = originals.flat_map(scan => duplicates_of(scan, search))
   found = parts.add_up(duplicates, stamp_count(originals), search.turn)
   var placed = Map.of(found, one => (one.of, one.to))
   for to in placed.values() {
@@ -253,7 +185,7 @@ fn follow(
   var moves = List<Move>()
   for Scan { page, fingerprint } in document.scans {
     var to: Stamp? = none
-    if anchor.predict(page.stamp) is some(beside) and is_at(search.delivered, fingerprint, beside) {
+    if anchor.predict(page.stamp) is some(beside) and search.delivers(fingerprint, beside) {
       to = beside
     } else if search.restamped.get(fingerprint) is some(elsewhere) {
       anchor = Anchor { from: page.stamp, to: elsewhere[0] }
@@ -261,7 +193,7 @@ fn follow(
     } else if placed.get(page) is some(place) {
       anchor = Anchor { from: page.stamp, to: place }
       to = place
-    } else if is_at(search.delivered, fingerprint, page.stamp) {
+    } else if search.delivers(fingerprint, page.stamp) {
       to = page.stamp
     } else {
       to = anchor.finds(Scan { page, fingerprint }, document, search)
@@ -278,7 +210,7 @@ fn follow(
 fn place_across_shifts(edit moves: List<Move>, document: Document, search: Search) {
   var previous: Anchor? = none, passed = List<Int>()
   for at, scan in document.scans {
-    if not search.counts(scan) {
+    if not search.is_distinctive(scan.fingerprint) {
       passed.push(at)
       continue
     }
@@ -309,11 +241,7 @@ fn place_across_shifts(edit moves: List<Move>, document: Document, search: Searc
 // Where the page is at the anchor's distance, if the delivery or an earlier part has it there.
 fn Anchor.finds(self, scan: Scan, document: Document, search: Search) -> Stamp? {
   place = try @predict(scan.page.stamp)
-  is_there = is_at(search.delivered, scan.fingerprint, place)
+  is_there = search.delivers(scan.fingerprint, place)
     or search.came_earlier(document, scan.fingerprint, place)
   if is_there { place } else { none }
-}
-
-fn is_at(delivered: Places, fingerprint: Fingerprint, stamp: Stamp) -> Bool {
-  delivered.get(fingerprint) is some(found) and found.has(stamp)
 }

@@ -1,6 +1,7 @@
 import ./citations
 import ./manifests { IndexEntry }
 import ./samples { range, stamp }
+import ./fingerprints
 
 // A delivery of one document.
 fn delivery(first: Int, texts: [Str], version: Int = 1) -> Manifest {
