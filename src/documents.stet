@@ -6,6 +6,9 @@ import ./stamps { Range }
 // each version of each page that came.
 pub data Document { range: Range, title: Text?, scans: List<Scan> = [] }
 
+// A page counts once, however many versions it has.
+pub fn stamp_count(scans: [Scan]) -> Int { Set.of(scans.map(scan => scan.page.stamp)).size }
+
 // A page belongs to the last of these entries that has it. That's the one that starts last, or else
 // ends first, as an attachment does inside a message. Equal ranges stay in the order they came.
 pub fn joint_index(deliveries: [Manifest]) -> List<IndexEntry> {

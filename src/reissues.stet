@@ -1,10 +1,10 @@
 // Finds the old documents that a delivery brings again under new stamps. It goes by the pages'
 // wording alone, since the new index may rename a document, split it or bundle it with others.
 import json { Json }
-import ./documents { Document }
+import ./documents { stamp_count, Document }
 import ./manifests { Manifest, Page, Scan, Version }
 import ./numbers { Number }
-import ./parts { Duplicate }
+import ./parts { Parts }
 import ./searches { Search }
 import ./stamps { Range, Stamp }
 
@@ -14,22 +14,6 @@ pub Move is Json
 
 // `range` and `title` are the old document's. It's `complete` if each of its pages was found again.
 pub data Reissue is Json { range: Range, title: Text?, complete: Bool, pages: List<Move> }
-
-// Where later deliveries, this one included, have put a distinctive page's wording.
-fn duplicates_of(scan: Scan, search: Search) -> List<Duplicate> {
-  Scan { page, fingerprint } = scan
-  stamps = search.recorded[fingerprint]
-  var found = stamps.filter_map((to, turn) => {
-    if turn <= stamps[page.stamp] or search.replaces(fingerprint, to) { return none }
-    Duplicate { of: page, to, turn }
-  })
-
-  if search.restamped.get(fingerprint) is some(added) {
-    found += added.map(to => Duplicate { of: page, to, turn: search.turn })
-  }
-
-  found
-}
 
 // `in_force` gives the version that the earlier deliveries left in force under a stamp.
 pub fn find(new: Manifest, earlier: [Manifest], in_force: fn(Stamp) -> Version?) -> List<Reissue> {
@@ -46,17 +30,9 @@ fn as_reissue(document: Document, search: Search, in_force: fn(Stamp) -> Version
   if moved.is_empty() { return none }
 
   distinctive = document.scans.filter(scan => search.is_distinctive(scan.fingerprint))
-  in_place = parts_in_place(document, search)
+  Parts { placed, counted } = parts.add_up(document, distinctive, search)
+  if 2 * stamp_count(moved + counted) < stamp_count(distinctive) { return none }
 
-  // Pages that came in order keep their stamps, but count only if this delivery adds to them.
-  (in_order, is_continued) = parts_in_order(distinctive, search)
-  added = distinctive.filter(
-    scan => in_place.has(scan.page) or (is_continued and in_order.has(scan.page))
-  )
-  if 2 * stamp_count(moved + added) < stamp_count(distinctive) { return none }
-
-  var placed = in_order
-  for page, to in in_place { placed[page] = to }
   listed = Document { ..document, scans: concerned(document, search, in_force) }
   var pages = follow(listed, first_anchor(listed, moved, search, placed), search, placed)
   place_across_shifts(edit pages, listed, search)
@@ -81,72 +57,6 @@ fn concerned(document: Document, search: Search, in_force: fn(Stamp) -> Version?
   }
 
   set_aside
-}
-
-fn stamp_count(scans: [Scan]) -> Int { Set.of(scans.map(scan => scan.page.stamp)).size }
-
-// A way to renumber a document. It adds `shift` to each page's number, or if it closes up the
-// document's gaps, to the page's rank among those that came.
-data Numbering { series: Text, shift: Int, closes_gaps: Bool }
-
-// The two that would take a page to this stamp.
-fn numberings(from: Stamp, rank: Int, to: Stamp) -> [Numbering; 2] {
-  [
-    Numbering { series: to.series, shift: to.number - from.number, closes_gaps: false },
-    Numbering { series: to.series, shift: to.number - rank, closes_gaps: true },
-  ]
-}
-
-// The distinctive pages that accepted deliveries put in their places, in a numbering that this
-// delivery gives the document.
-fn parts_in_place(document: Document, search: Search) -> Map<Page, Stamp> {
-  var ranks = Map<Stamp, Int>(), in_use = Set<Numbering>()
-  for Scan { page, fingerprint } in document.scans {
-    if not ranks.has(page.stamp) { ranks[page.stamp] = ranks.size }
-    new_stamps = search.restamped.get(fingerprint) else continue
-    for to in new_stamps { in_use.extend(numberings(page.stamp, ranks[page.stamp], to)) }
-  }
-
-  var placed = Map<Page, Stamp>()
-  for Scan { page, fingerprint } in document.scans {
-    if not search.is_distinctive(fingerprint) { continue }
-    for to, _ in search.recorded[fingerprint] {
-      if search.came_earlier(document, fingerprint, to)
-          and numberings(page.stamp, ranks[page.stamp], to).any(one => in_use.has(one)) {
-        placed[page] = to
-      }
-    }
-  }
-
-  placed
-}
-
-// The distinctive pages that kept their order, in this delivery and its earlier parts. Also returns
-// whether this delivery has one of them.
-fn parts_in_order(distinctive: [Scan], search: Search) -> (Map<Page, Stamp>, Bool) {
-  // A part under unused stamps in the document's own index entry has joined its pages. Those
-  // aren't more pages to find, and stay where they are.
-  var originals = List<Scan>(), joined = Map<Stamp, Page>()
-  for _, alike in distinctive.group_by(scan => scan.fingerprint) {
-    turns = search.recorded[alike[0].fingerprint]
-    first = alike.map(scan => turns[scan.page.stamp]).min()
-    for scan in alike {
-      if turns[scan.page.stamp] == first {
-        originals.push(scan)
-      } else {
-        joined[scan.page.stamp] = scan.page
-      }
-    }
-  }
-
-  duplicates = originals.flat_map(scan => duplicates_of(scan, search))
-  found = parts.add_up(duplicates, stamp_count(originals), search.turn)
-  var placed = Map.of(found, one => (one.of, one.to))
-  for to in placed.values() {
-    if joined.get(to) is some(page) { placed[page] = to }
-  }
-
-  (placed, found.any(one => one.turn == search.turn))
 }
 
 // A page whose new stamp is known.
