@@ -3,8 +3,8 @@
 import json { Json }
 import ./documents { stamp_count, Document }
 import ./manifests { Manifest, Page, Scan, Version }
-import ./numbers { Number }
 import ./parts { Parts }
+import ./placements
 import ./searches { Search }
 import ./stamps { Range, Stamp }
 
@@ -34,8 +34,7 @@ fn as_reissue(document: Document, search: Search, in_force: fn(Stamp) -> Version
   if 2 * stamp_count(moved + counted) < stamp_count(distinctive) { return none }
 
   listed = Document { ..document, scans: concerned(document, search, in_force) }
-  var pages = follow(listed, first_anchor(listed, moved, search, placed), search, placed)
-  place_across_shifts(edit pages, listed, search)
+  pages = placements.place(listed, search, placed)
   found_again = Set.of(pages.filter(move => move.to is not none).map(move => move.from.stamp))
   complete = found_again.size == stamp_count(listed.scans)
   Reissue { range: document.range, title: document.title, complete, pages }
@@ -57,101 +56,4 @@ fn concerned(document: Document, search: Search, in_force: fn(Stamp) -> Version?
   }
 
   set_aside
-}
-
-// A page whose new stamp is known.
-data Anchor { from: Stamp, to: Stamp }
-
-// Where another page of the document would be, if it kept its distance from the anchor.
-fn Anchor.predict(self, stamp: Stamp) -> Stamp? {
-  Stamp { series: @to.series, number: try Number.of(@to.number + stamp.number - @from.number) }
-}
-
-// The page by which the document's first ones are placed. If an earlier part began the document,
-// the numbering may have shifted since.
-fn first_anchor(
-  document: Document,
-  moved: [Scan],
-  search: Search,
-  placed: Map<Page, Stamp>,
-) -> Anchor {
-  for Scan { page, fingerprint } in document.scans {
-    if search.restamped.has(fingerprint) { break }
-    if placed.get(page) is some(to) { return Anchor { from: page.stamp, to } }
-  }
-
-  rarest = moved.min_by(scan => search.restamped[scan.fingerprint].size) else panic("a page moved")
-  Anchor { from: rarest.page.stamp, to: search.restamped[rarest.fingerprint][0] }
-}
-
-// Looks for each page beside the last one that was found, which places even a blank or common one,
-// and then anywhere. If the delivery doesn't have it, an earlier one may have put it in its place.
-fn follow(
-  document: Document,
-  take anchor: Anchor,
-  search: Search,
-  placed: Map<Page, Stamp>,
-) -> List<Move> {
-  var moves = List<Move>()
-  for Scan { page, fingerprint } in document.scans {
-    var to: Stamp? = none
-    if anchor.predict(page.stamp) is some(beside) and search.delivers(fingerprint, beside) {
-      to = beside
-    } else if search.restamped.get(fingerprint) is some(elsewhere) {
-      anchor = Anchor { from: page.stamp, to: elsewhere[0] }
-      to = anchor.to
-    } else if placed.get(page) is some(place) {
-      anchor = Anchor { from: page.stamp, to: place }
-      to = place
-    } else if search.delivers(fingerprint, page.stamp) {
-      to = page.stamp
-    } else {
-      to = anchor.finds(Scan { page, fingerprint }, document, search)
-    }
-
-    moves.push(Move { from: page, to })
-  }
-
-  moves
-}
-
-// Blank pages and boilerplate look alike, so where the numbering shifts between two distinctive
-// pages, those between them move only if just one of the two distances finds them all.
-fn place_across_shifts(edit moves: List<Move>, document: Document, search: Search) {
-  var previous: Anchor? = none, passed = List<Int>()
-  for at, scan in document.scans {
-    if not search.is_distinctive(scan.fingerprint) {
-      passed.push(at)
-      continue
-    }
-
-    next = Anchor { from: scan.page.stamp, to: moves[at].to else continue }
-    if previous is some(last) and last.predict(next.from) != next.to {
-      passed.retain(i => last.from < moves[i].from.stamp < next.from)
-      between = passed.map(i => document.scans[i])
-      fitting = [last, next].filter(anchor => {
-        found = between.filter(one => anchor.finds(one, document, search) is not none)
-        stamp_count(found) == stamp_count(between)
-      })
-
-      for i in passed {
-        moves[i].to = if fitting is [only] {
-          only.finds(document.scans[i], document, search)
-        } else {
-          none
-        }
-      }
-    }
-
-    previous = next
-    passed.clear()
-  }
-}
-
-// Where the page is at the anchor's distance, if the delivery or an earlier part has it there.
-fn Anchor.finds(self, scan: Scan, document: Document, search: Search) -> Stamp? {
-  place = try @predict(scan.page.stamp)
-  is_there = search.delivers(scan.fingerprint, place)
-    or search.came_earlier(document, scan.fingerprint, place)
-  if is_there { place } else { none }
 }
