@@ -1,7 +1,7 @@
 import server/scenarios { Reply, kill, start }
 import ./findings { Tally }
 import ./samples { range }
-import ./scenes { Parcel, Sheet, Team, numbered, open_case, parcel, with_server }
+import ./scenes { Parcel, Sheet, Team, open_case, parcel, sheets, with_server }
 
 with scenarios
 
@@ -85,7 +85,7 @@ test "a page that's in the record isn't requested, though it's missing from a la
 
 // It promises and brings pages 1 and 2, and then brings one of them again.
 fn parcel_with_copy(number: Int, text: Str) -> Parcel {
-  Parcel { promised: [range(1, 2)], pages: numbered(1, ["A", "B"]) + numbered(number, [text]) }
+  Parcel { promised: [range(1, 2)], pages: sheets(1, ["A", "B"]) + sheets(number, [text]) }
 }
 
 test "a page that comes twice with the same text is reported, and received once" {
@@ -119,9 +119,9 @@ test "a repeated stamp counts once however it's spelled, and neighbors join in o
   with_server(() => {
     team = open_case()
     spellings = ["DA-5", "DA-2", "DA-3", "da 2", "DA-1", "DA_0003", "DA-4", "DA.002", "DA-5"]
-    sheets = spellings.map(stamp => json.object().put("stamp", stamp).put("text", "A").finish())
+    copies = spellings.map(stamp => json.object().put("stamp", stamp).put("text", "A").finish())
     without_pages = json.encode(Parcel { promised: [range(1, 6)] })
-    body = without_pages.replace(`"pages":[]`, "\"pages\":[{sheets.join(",")}]")
+    body = without_pages.replace(`"pages":[]`, "\"pages\":[{copies.join(",")}]")
     id = team.paralegal.post("{team.case}/deliveries", body).text_at("id")
 
     expect delivered_twice(team, id) == Tally { count: 3, ranges: [range(2, 3), range(5, 5)] }
@@ -135,8 +135,8 @@ test "the same number and text in two series isn't a repeat" {
   with_server(() => {
     team = open_case()
     promised = [range(1, 1), range(1, 1, "PD")]
-    sheets = promised.map(only => Sheet { stamp: only.first, text: "A" })
-    id = team.upload(Parcel { promised, pages: sheets })
+    copies = promised.map(only => Sheet { stamp: only.first, text: "A" })
+    id = team.upload(Parcel { promised, pages: copies })
     expect delivered_twice(team, id) == Tally { count: 0, ranges: [] }
   })
 }
@@ -158,7 +158,7 @@ test "a repeat within a delivery is told apart from a repeat of the record" {
 test "a repeat that wasn't promised is reported, even after a rejection and a restart" {
   with_server(() => {
     team = open_case()
-    id = team.upload(Parcel { pages: numbered(9, [""]) + numbered(9, [""]) })
+    id = team.upload(Parcel { pages: sheets(9, [""]) + sheets(9, [""]) })
     pending = team.get("deliveries/{id}")
     expect team.reject(id).status() == 200
     kill()

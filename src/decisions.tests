@@ -1,7 +1,7 @@
 import tasks
 import server/scenarios
 import ./samples { range }
-import ./scenes { Parcel, numbered, open_case, parcel, with_server }
+import ./scenes { Parcel, open_case, parcel, sheets, with_server }
 
 with scenarios
 
@@ -41,7 +41,7 @@ test "new text needs a ruling, and both texts stay" {
 test "two texts under one stamp in one delivery need a ruling" {
   with_server(() => {
     team = open_case()
-    id = team.upload(Parcel { pages: numbered(1, ["blue car"]) + numbered(1, ["red car"]) })
+    id = team.upload(Parcel { pages: sheets(1, ["blue car"]) + sheets(1, ["red car"]) })
     expect team.accept(id, 0).text_at("error") == "ruling_needed"
   })
 }

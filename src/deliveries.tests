@@ -1,6 +1,6 @@
 import server/scenarios { kill, start }
 import ./samples { range }
-import ./scenes { Parcel, numbered, open_case, parcel, with_server }
+import ./scenes { Parcel, open_case, parcel, sheets, with_server }
 
 with scenarios
 
@@ -27,7 +27,7 @@ test "each text under a stamp is kept once, and outlasts a crash" {
 test "a bad upload is refused whole, and the reply names the field" {
   with_server(() => {
     team = open_case()
-    good = json.encode(Parcel { promised: [range(1, 9)], pages: numbered(2, ["a", "b"]) })
+    good = json.encode(Parcel { promised: [range(1, 9)], pages: sheets(2, ["a", "b"]) })
     for (stamp, slip, field) in [
       ("DA-000003", "DA-3x", "pages[1].stamp"),
       ("DA-000009", "PD-9", "promised[0]"),

@@ -14,13 +14,12 @@ import server/verbs { Verbs }
 
 import ./fingerprints { Fingerprint }
 import ./manifests { Fingerprints, IndexEntry, Manifest, Page, Scan, Withholding }
-import ./stamps { Stamp }
 import ./state { Delivery }
 import ./model { Choice, Errand, Leaf, Pick, Run, Step, Wording }
 import ./model_counts { Small }
 import ./reissues { Reissue }
 import ./samples { range, stamp }
-import ./scenes { Parcel, Sheet, Team, open_case, parcel, sign_up, with_server }
+import ./scenes { Parcel, Sheet, Team, open_case, parcel, sheet, sign_up, with_server }
 
 test "a case needs a title" with scenarios {
   with_server(() => {
@@ -387,9 +386,9 @@ fn upload_old_parcel(team: Team, sent: OldParcel) -> Text {
 }
 
 // The first builds took a stamp for wording if a mark touched it.
-fn upload_old(team: Team, sheet: Sheet) -> Text {
-  words = sheet.text.lower_ascii().words().list().join(" ")
-  upload_old_parcel(team, OldParcel { pages: [OldSheet { sheet, words }] })
+fn upload_old(team: Team, page: Sheet) -> Text {
+  words = page.text.lower_ascii().words().list().join(" ")
+  upload_old_parcel(team, OldParcel { pages: [OldSheet { sheet: page, words }] })
 }
 
 fn refresh_old(team: Team, id: Str, changed: List<OldSheet>) {
@@ -397,9 +396,7 @@ fn refresh_old(team: Team, id: Str, changed: List<OldSheet>) {
   expect team.paralegal.post("{team.case}/old-refreshes/{id}", body).status() == 204
 }
 
-fn blue_car(number: Int) -> Sheet {
-  Sheet { stamp: stamp(number), text: "The car was blue.\nBates #{stamp(number)}" }
-}
+fn blue_car(number: Int) -> Sheet { sheet(number, "The car was blue.\nBates #{stamp(number)}") }
 
 test "a page that an older build saved is found again under a new stamp" with scenarios {
   scenarios.run(old_or_new_main, () => {
@@ -440,10 +437,6 @@ test "whatever fails in an upgrade, old pages are compared by today's rules, and
   })
 }
 
-fn bare_sheet(number: Int, text: Str) -> Sheet {
-  Sheet { stamp: Stamp { series: "", number }, text }
-}
-
 fn renumbered(from: Int, to: Int) -> Text {
   cited = json.object().put("stamp", from.zero_pad(6)).put("version", 1)
   cited.put("reissued", "renumbered").put("new_stamp", to.zero_pad(6)).finish()
@@ -451,9 +444,12 @@ fn renumbered(from: Int, to: Int) -> Text {
 
 test "pages that were saved with a date taken for their stamp are found again" with scenarios {
   saved: List<OldSheet> = [
-    OldSheet { sheet: bare_sheet(1, "Report of 01/02/2026"), words: "report of /02/2026" },
-    OldSheet { sheet: bare_sheet(2, "Interview of 01/02/2026"), words: "interview of 01/ /2026" },
-    OldSheet { sheet: bare_sheet(3, "Signed on 01/02/2026"), words: "signed on 01/02/2026" },
+    OldSheet { sheet: sheet(1, "Report of 01/02/2026", series: ""), words: "report of /02/2026" },
+    OldSheet {
+      sheet: sheet(2, "Interview of 01/02/2026", series: ""),
+      words: "interview of 01/ /2026",
+    },
+    OldSheet { sheet: sheet(3, "Signed on 01/02/2026", series: ""), words: "signed on 01/02/2026" },
   ]
 
   scenarios.run(old_or_new_main, () => {
@@ -465,7 +461,7 @@ test "pages that were saved with a date taken for their stamp are found again" w
     note = team.note(`[{"stamp":"1"},{"stamp":"2"},{"stamp":"3"}]`).text_at("id")
     start_new_build()
 
-    again = saved.map(page => bare_sheet(page.sheet.stamp.number + 20, page.sheet.text))
+    again = saved.map(page => sheet(page.sheet.stamp.number + 20, page.sheet.text, series: ""))
     second = team.upload(Parcel { pages: again })
     audit = team.get("deliveries/{second}")
     expect audit.int_at("reissues.size") == 1 and audit.json_at("reissues.0.complete") == "true"
@@ -484,13 +480,13 @@ test "a renumbered note loses the false mark that an earlier upgrade gave it" wi
   was_refreshed = each(false, true)
   scenarios.run(old_or_new_main, () => {
     team = open_case()
-    first = upload_old(team, bare_sheet(1, text))
+    first = upload_old(team, sheet(1, text, series: ""))
     expect team.accept(first, 0).status() == 200
     note = team.note(`[{"stamp":"1"}]`).text_at("id")
-    second = upload_old(team, bare_sheet(21, text))
+    second = upload_old(team, sheet(21, text, series: ""))
     expect team.accept(second, 1).int_at("affected_notes.size") == 1
     if was_refreshed {
-      misread = OldSheet { sheet: bare_sheet(1, text), words: "arrested on /02/2026." }
+      misread = OldSheet { sheet: sheet(1, text, series: ""), words: "arrested on /02/2026." }
       refresh_old(team, first, [misread])
       refresh_old(team, second, [])
     }
@@ -516,20 +512,21 @@ test "pages have the same wording just when their texts do, whichever builds sav
     team = open_case()
     var ids = List<Text>()
     for at, relic in relics {
-      sheet = bare_sheet(at + 1, relic.says.name)
+      page = sheet(at + 1, relic.says.name, series: "")
       ids.push(upload_old_parcel(team, OldParcel {
-        pages: [OldSheet { sheet, words: relic.saved_as.name }],
+        pages: [OldSheet { sheet: page, words: relic.saved_as.name }],
       }))
 
       match relic.refresh {
         :not_yet => {}
         :unchanged => refresh_old(team, ids[at], [])
-        :changed(saying) => refresh_old(team, ids[at], [OldSheet { sheet, words: saying.name }])
+        :changed(saying) =>
+          refresh_old(team, ids[at], [OldSheet { sheet: page, words: saying.name }])
       }
     }
 
     start_new_build()
-    ids.push(team.upload(Parcel { pages: [bare_sheet(relics.size + 1, latest.name)] }))
+    ids.push(team.upload(Parcel { pages: [sheet(relics.size + 1, latest.name, series: "")] }))
     sayings = relics.map(relic => relic.says) + [latest]
     for at, id in ids {
       found = json.decode<List<Reissue>>(team.get("deliveries/{id}").json_at("reissues"))

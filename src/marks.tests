@@ -4,18 +4,11 @@ import server/scenarios
 import ./citations { Citation }
 import ./reissues { Reissue }
 import ./samples { range, stamp }
-import ./scenes { Parcel, Sheet, Team, open_case, with_server }
+import ./scenes { Parcel, Sheet, Team, open_case, sheets, with_server }
 import ./stamps { Stamp }
 import ./manifests { IndexEntry }
 
 with scenarios
-
-fn sheets(series: Str, first: Int, texts: [Str]) -> List<Sheet> {
-  List.filled_by(texts.size, i => Sheet {
-    stamp: Stamp { series, number: first + i },
-    text: texts[i],
-  })
-}
 
 data Cite is Json { stamp: Stamp, version: Int }
 
@@ -64,26 +57,26 @@ test "a mark that touches the stamp doesn't hide a reissue" {
   form = each("Bates #@", "Bates:@", "No.@", "CONFIDENTIAL-@", "@,", "*@*")
   text = "The car was blue.\n{form}"
   with_server(() => {
-    (team, note) = case_with(sheets("DA", 1, [text.replace("@", "DA-000001")]))
-    expect deliver(team, sheets("DA", 21, [text.replace("@", "DA-000021")])).listed == [note]
+    (team, note) = case_with(sheets(1, [text.replace("@", "DA-000001")]))
+    expect deliver(team, sheets(21, [text.replace("@", "DA-000021")])).listed == [note]
     expect marks(team, note) == "DA21"
   })
 }
 
 test "nor does one that touches a stamp with no series" {
   with_server(() => {
-    (team, note) = case_with(sheets("", 1, ["blue #000001"]))
-    expect deliver(team, sheets("", 21, ["blue #000021"])).listed == [note]
+    (team, note) = case_with(sheets(1, ["blue #000001"], series: ""))
+    expect deliver(team, sheets(21, ["blue #000021"], series: "")).listed == [note]
     expect marks(team, note) == "21"
   })
 }
 
 test "a letter or a digit on the stamp, the words beside it and an amount still count" {
   (before, after) = each(
-    (sheets("DA", 1, ["blue XDA-000001"]), sheets("DA", 21, ["blue XDA-000021"])),
-    (sheets("DA", 1, ["blue DA-0000017"]), sheets("DA", 21, ["blue DA-0000217"])),
-    (sheets("DA", 1, ["blue DRAFT-DA-000001"]), sheets("DA", 21, ["blue FINAL-DA-000021"])),
-    (sheets("", 2500, ["Paid $2500"]), sheets("", 2600, ["Paid $2600"])),
+    (sheets(1, ["blue XDA-000001"]), sheets(21, ["blue XDA-000021"])),
+    (sheets(1, ["blue DA-0000017"]), sheets(21, ["blue DA-0000217"])),
+    (sheets(1, ["blue DRAFT-DA-000001"]), sheets(21, ["blue FINAL-DA-000021"])),
+    (sheets(2500, ["Paid $2500"], series: ""), sheets(2600, ["Paid $2600"], series: "")),
   )
 
   with_server(() => {
@@ -96,8 +89,8 @@ test "a letter or a digit on the stamp, the words beside it and an amount still 
 test "a date on each page doesn't hide a reissue" {
   texts: List<Str> = ["Report of 01/02/2026", "Interview of 01/02/2026", "Signed on 01/02/2026"]
   with_server(() => {
-    (team, note) = case_with(sheets("", 1, texts))
-    again = deliver(team, sheets("", 21, texts))
+    (team, note) = case_with(sheets(1, texts, series: ""))
+    again = deliver(team, sheets(21, texts, series: ""))
     expect again.reissues.map(reissue => reissue.complete) == [true] and again.listed == [note]
     expect marks(team, note) == "21 22 23"
   })
@@ -106,10 +99,10 @@ test "a date on each page doesn't hide a reissue" {
 test "nor does a time or an amount, under the old stamp or the new one" {
   dated = "Arrested on 01/02/2026."
   (before, after) = each(
-    (sheets("", 9, ["Called at 09:30."]), sheets("", 29, ["Called at 09:30."])),
-    (sheets("", 5, ["Paid $1,005"]), sheets("", 25, ["Paid $1,005"])),
-    (sheets("DA", 21, [dated]), sheets("", 1, [dated])),
-    (sheets("", 1, ["{dated} #000001"]), sheets("", 21, ["{dated} #000021"])),
+    (sheets(9, ["Called at 09:30."], series: ""), sheets(29, ["Called at 09:30."], series: "")),
+    (sheets(5, ["Paid $1,005"], series: ""), sheets(25, ["Paid $1,005"], series: "")),
+    (sheets(21, [dated]), sheets(1, [dated], series: "")),
+    (sheets(1, ["{dated} #000001"], series: ""), sheets(21, ["{dated} #000021"], series: "")),
   )
 
   with_server(() => {
@@ -121,8 +114,8 @@ test "nor does a time or an amount, under the old stamp or the new one" {
 
 test "a short number is other wording, even if it changes with the stamp" {
   (before, after) = each(
-    (sheets("", 1, ["Called at 01:30."]), sheets("", 2, ["Called at 02:30."])),
-    (sheets("", 1, ["blue 001"]), sheets("", 21, ["blue 021"])),
+    (sheets(1, ["Called at 01:30."], series: ""), sheets(2, ["Called at 02:30."], series: "")),
+    (sheets(1, ["blue 001"], series: ""), sheets(21, ["blue 021"], series: "")),
   )
 
   with_server(() => {
@@ -134,9 +127,9 @@ test "a short number is other wording, even if it changes with the stamp" {
 
 test "four digits or a series make a number the page's own stamp, even in a case number" {
   (before, after, is_reissue) = each(
-    (sheets("", 1, ["blue #0001"]), sheets("", 21, ["blue #0021"]), true),
-    (sheets("DA", 1, ["blue #DA-01"]), sheets("DA", 21, ["blue #DA-21"]), true),
-    (sheets("", 123, ["Case 26-0123"]), sheets("", 523, ["Case 26-0123"]), false),
+    (sheets(1, ["blue #0001"], series: ""), sheets(21, ["blue #0021"], series: ""), true),
+    (sheets(1, ["blue #DA-01"]), sheets(21, ["blue #DA-21"]), true),
+    (sheets(123, ["Case 26-0123"], series: ""), sheets(523, ["Case 26-0123"], series: ""), false),
   )
 
   to = after[0].stamp
@@ -149,9 +142,9 @@ test "four digits or a series make a number the page's own stamp, even in a case
 
 test "cents that spell a note's new stamp are other wording there" {
   with_server(() => {
-    (team, note) = case_with(sheets("", 21, ["Paid $12."]))
-    _ = deliver(team, sheets("", 5, ["Paid $12."]))
-    expect deliver(team, sheets("", 5, ["Paid $12.05"]), `{"000005":2}`).listed == [note]
+    (team, note) = case_with(sheets(21, ["Paid $12."], series: ""))
+    _ = deliver(team, sheets(5, ["Paid $12."], series: ""))
+    expect deliver(team, sheets(5, ["Paid $12.05"], series: ""), `{"000005":2}`).listed == [note]
 
     opened = team.get("notes/{note}")
     expect opened.text_at("note.cites.0.new_stamp") == "000005"
@@ -193,8 +186,8 @@ test "photographs move with the one page beside them whose distance finds them a
 
   (texts, expected) = cases[each(0..cases.size)]
   with_server(() => {
-    (team, note) = case_with(sheets("DA", 1, ["alpha", "", "", "", "bravo"]))
-    again = deliver(team, sheets("DA", 21, texts))
+    (team, note) = case_with(sheets(1, ["alpha", "", "", "", "bravo"]))
+    again = deliver(team, sheets(21, texts))
     expect marks(team, note) == expected
     expect again.reissues.map(reissue => reissue.complete) == [not expected.has('?')]
   })
@@ -202,8 +195,8 @@ test "photographs move with the one page beside them whose distance finds them a
 
 test "a photograph is found after a page that was left out" {
   with_server(() => {
-    (team, note) = case_with(sheets("DA", 1, ["alpha", "bravo", "", "charlie"]))
-    _ = deliver(team, sheets("DA", 21, ["alpha", "", "charlie"]))
+    (team, note) = case_with(sheets(1, ["alpha", "bravo", "", "charlie"]))
+    _ = deliver(team, sheets(21, ["alpha", "", "charlie"]))
     expect marks(team, note) == "DA21 ? DA22 DA23"
   })
 }
@@ -212,11 +205,11 @@ test "curing a conflict flags only the text that's restamped" {
   reports: List<List<Str>> = [["police 1", "police 2"], ["lab 1", "lab 2"]]
   (winner, loser) = each((1, 2), (2, 1))
   with_server(() => {
-    (team, first) = case_with(sheets("DA", 1, reports[0]))
-    _ = deliver(team, sheets("DA", 1, reports[1]), "\{\"DA-1\":{winner},\"DA-2\":{winner}}")
-    notes = [first, cite(team, sheets("DA", 1, reports[1]), version: 2)]
+    (team, first) = case_with(sheets(1, reports[0]))
+    _ = deliver(team, sheets(1, reports[1]), "\{\"DA-1\":{winner},\"DA-2\":{winner}}")
+    notes = [first, cite(team, sheets(1, reports[1]), version: 2)]
 
-    cure = deliver(team, sheets("DA", 3, reports[loser - 1]))
+    cure = deliver(team, sheets(3, reports[loser - 1]))
     expect cure.reissues.size == 1 and cure.reissues[0].complete
     expect cure.reissues[0].pages.map(move => (move.from.version, move.to))
       == [(loser, some(stamp(3))), (loser, some(stamp(4)))]
@@ -228,21 +221,21 @@ test "curing a conflict flags only the text that's restamped" {
 
 test "restamping the text that lost leaves the winner its new stamp" {
   with_server(() => {
-    (team, note) = case_with(sheets("DA", 1, ["police"]))
-    _ = deliver(team, sheets("DA", 1, ["lab"]), `{"DA-1":1}`)
-    _ = deliver(team, sheets("DB", 1, ["police"]))
-    expect deliver(team, sheets("DB", 2, ["lab"])).listed.is_empty()
+    (team, note) = case_with(sheets(1, ["police"]))
+    _ = deliver(team, sheets(1, ["lab"]), `{"DA-1":1}`)
+    _ = deliver(team, sheets(1, ["police"], series: "DB"))
+    expect deliver(team, sheets(2, ["lab"], series: "DB")).listed.is_empty()
     expect marks(team, note) == "DB1"
   })
 }
 
 test "a reissue that goes back on a correction still flags it" {
   with_server(() => {
-    (team, _) = case_with(sheets("DA", 1, ["alpha", "bravo"]))
-    corrected = sheets("DA", 1, ["corrected"])
+    (team, _) = case_with(sheets(1, ["alpha", "bravo"]))
+    corrected = sheets(1, ["corrected"])
     _ = deliver(team, corrected, `{"DA-1":2}`)
     note = cite(team, corrected, version: 2)
-    expect deliver(team, sheets("DA", 21, ["alpha", "bravo"])).listed.has(note)
+    expect deliver(team, sheets(21, ["alpha", "bravo"])).listed.has(note)
     expect marks(team, note) == "?"
   })
 }
@@ -284,7 +277,7 @@ test "wording that's in force nowhere changes no mark on a version that's in for
 
     note = team.note(json.encode(cites))
     for at, text in unused.keys() {
-      expect deliver(team, sheets("DA", 21 + at, [text])).listed.is_empty()
+      expect deliver(team, sheets(21 + at, [text])).listed.is_empty()
       expect team.get("notes/{note.text_at("id")}").json_at("note") == note.body
     }
   })
@@ -293,7 +286,7 @@ test "wording that's in force nowhere changes no mark on a version that's in for
 test "a document with an attachment and a gap loses no page between its parts" {
   (has_attachment, is_reversed) = each((true, false), (true, true), (false, false))
   texts: List<Str> = ["one", "two", "three", "four", "five", "seven", "eight"]
-  var parts = [sheets("DB", 1, texts[..5]), sheets("DB", 6, texts[5..])]
+  var parts = [sheets(1, texts[..5], series: "DB"), sheets(6, texts[5..], series: "DB")]
   if is_reversed { parts.reverse() }
   var index: List<IndexEntry> = [IndexEntry { range: range(1, 8), title: "Report" }]
   if has_attachment {
@@ -302,11 +295,11 @@ test "a document with an attachment and a gap loses no page between its parts" {
 
   with_server(() => {
     team = open_case()
-    pages = sheets("DA", 1, texts[..5]) + sheets("DA", 7, texts[5..])
+    pages = sheets(1, texts[..5]) + sheets(7, texts[5..])
     _ = team.admit(Parcel { index, pages }, 0)
     note = cite(team, pages)
     _ = deliver(team, parts[0])
-    if not has_attachment { _ = deliver(team, sheets("DA", 6, ["six"])) }
+    if not has_attachment { _ = deliver(team, sheets(6, ["six"])) }
     _ = deliver(team, parts[1])
     expect marks(team, note) == "DB1 DB2 DB3 DB4 DB5 DB6 DB7"
   })
@@ -316,36 +309,36 @@ const five_texts: List<Str> = ["alpha", "bravo", "charlie", "delta", "echo"]
 
 test "a page that's left out of a part loses no other" {
   with_server(() => {
-    (team, note) = case_with(sheets("DA", 1, five_texts))
-    _ = deliver(team, sheets("DA", 21, ["alpha", "charlie", "delta"]))
-    _ = deliver(team, sheets("DA", 24, ["echo"]))
+    (team, note) = case_with(sheets(1, five_texts))
+    _ = deliver(team, sheets(21, ["alpha", "charlie", "delta"]))
+    _ = deliver(team, sheets(24, ["echo"]))
     expect marks(team, note) == "DA21 ? DA22 DA23 DA24"
   })
 }
 
 test "a slip sheet between two parts loses no page" {
   with_server(() => {
-    (team, note) = case_with(sheets("DA", 1, five_texts))
-    _ = deliver(team, sheets("DA", 21, five_texts[..3]))
-    _ = deliver(team, sheets("DA", 24, ["slip sheet", "delta", "echo"]))
+    (team, note) = case_with(sheets(1, five_texts))
+    _ = deliver(team, sheets(21, five_texts[..3]))
+    _ = deliver(team, sheets(24, ["slip sheet", "delta", "echo"]))
     expect marks(team, note) == "DA21 DA22 DA23 DA25 DA26"
   })
 }
 
 test "the copy from a previous reissue isn't a part of a later one" {
   with_server(() => {
-    (team, note) = case_with(sheets("DA", 1, five_texts))
-    _ = deliver(team, sheets("DA", 21, five_texts))
-    _ = deliver(team, sheets("DA", 41, ["other", "bravo", "charlie", "delta", "echo"]))
+    (team, note) = case_with(sheets(1, five_texts))
+    _ = deliver(team, sheets(21, five_texts))
+    _ = deliver(team, sheets(41, ["other", "bravo", "charlie", "delta", "echo"]))
     expect marks(team, note) == "? DA42 DA43 DA44 DA45"
   })
 }
 
 test "nor is a partial reissue that shares a page with the later one" {
   with_server(() => {
-    (team, note) = case_with(sheets("DA", 1, five_texts))
-    _ = deliver(team, sheets("DA", 21, five_texts[..3]))
-    _ = deliver(team, sheets("DA", 43, five_texts[2..]))
+    (team, note) = case_with(sheets(1, five_texts))
+    _ = deliver(team, sheets(21, five_texts[..3]))
+    _ = deliver(team, sheets(43, five_texts[2..]))
     expect marks(team, note) == "? ? DA43 DA44 DA45"
   })
 }
@@ -357,18 +350,19 @@ const six_texts: List<Str> = ["alpha", "bravo", "charlie", "delta", "echo", "fox
 
 test "a reissue that's spread over several series is found if one has half of it" {
   with_server(() => {
-    (team, note) = case_with(sheets("DA", 1, six_texts))
-    _ = deliver(team, sheets("VOL1", 1, six_texts[..3]))
-    _ = deliver(team, sheets("VOL2", 1, six_texts[3..]))
+    (team, note) = case_with(sheets(1, six_texts))
+    _ = deliver(team, sheets(1, six_texts[..3], series: "VOL1"))
+    _ = deliver(team, sheets(1, six_texts[3..], series: "VOL2"))
     expect marks(team, note) == "VOL11 VOL12 VOL13 VOL21 VOL22 VOL23"
   })
 }
 
 test "it leaves no sign if no series has half of it" {
   with_server(() => {
-    (team, note) = case_with(sheets("DA", 1, six_texts))
+    (team, note) = case_with(sheets(1, six_texts))
     for i in 0..3 {
-      expect deliver(team, sheets("VOL{i + 1}", 1, six_texts[2 * i..2 * i + 2])).reissues.is_empty()
+      expect deliver(team, sheets(1, six_texts[2 * i..2 * i + 2], series: "VOL{i + 1}")).reissues
+        .is_empty()
     }
 
     expect team.get("notes/{note}").json_at("note.changed") == "false"
@@ -377,9 +371,9 @@ test "it leaves no sign if no series has half of it" {
 
 test "a later excerpt undoes a reissue" {
   with_server(() => {
-    (team, note) = case_with(sheets("DA", 1, ["alpha", "bravo"]))
-    _ = deliver(team, sheets("DA", 21, ["alpha", "bravo"]))
-    expect deliver(team, sheets("EX", 1, ["alpha"])).listed == [note]
+    (team, note) = case_with(sheets(1, ["alpha", "bravo"]))
+    _ = deliver(team, sheets(21, ["alpha", "bravo"]))
+    expect deliver(team, sheets(1, ["alpha"], series: "EX")).listed == [note]
     expect marks(team, note) == "EX1 ?"
   })
 }
@@ -389,7 +383,7 @@ test "the order of acceptance decides which stamps are new" {
   with_server(() => {
     team = open_case()
     ids = [1, 21].map(first => team.upload(scenes.parcel(first, texts)))
-    notes = [1, 21].map(first => cite(team, sheets("DA", first, texts[..1])))
+    notes = [1, 21].map(first => cite(team, sheets(first, texts[..1])))
     expect team.accept(ids[1], 0).status() == 200
     expect team.accept(ids[0], 1).status() == 200
     expect marks(team, notes[1]) == "DA1"
@@ -399,33 +393,33 @@ test "the order of acceptance decides which stamps are new" {
 
 test "a shift loses a photograph that's before the first found page or after the last" {
   with_server(() => {
-    (team, note) = case_with(sheets("DA", 1, ["", "alpha", "bravo", ""]))
-    _ = deliver(team, sheets("DA", 21, ["", "slip", "alpha", "bravo", "slip", ""]))
+    (team, note) = case_with(sheets(1, ["", "alpha", "bravo", ""]))
+    _ = deliver(team, sheets(21, ["", "slip", "alpha", "bravo", "slip", ""]))
     expect marks(team, note) == "? DA23 DA24 ?"
   })
 }
 
 test "a photograph is found across a shift, though the version that replaced it isn't" {
   with_server(() => {
-    (team, note) = case_with(sheets("DA", 1, ["alpha", "", "", "bravo"]))
-    _ = deliver(team, sheets("DA", 51, ["form"; 6]))
-    _ = deliver(team, sheets("DA", 2, ["form"]), `{"DA-2":2}`)
-    _ = deliver(team, sheets("DA", 21, ["alpha", "slip", "", "", "bravo"]))
+    (team, note) = case_with(sheets(1, ["alpha", "", "", "bravo"]))
+    _ = deliver(team, sheets(51, ["form"; 6]))
+    _ = deliver(team, sheets(2, ["form"]), `{"DA-2":2}`)
+    _ = deliver(team, sheets(21, ["alpha", "slip", "", "", "bravo"]))
     expect marks(team, note) == "DA21 DA23 DA24 DA25"
   })
 }
 
 test "a later ruling doesn't change which versions an earlier reissue lists" {
   with_server(() => {
-    (team, note) = case_with(sheets("DA", 1, ["police"]))
-    _ = deliver(team, sheets("DA", 1, ["lab"]), `{"DA-1":1}`)
-    cure = team.upload(Parcel { pages: sheets("DB", 1, ["lab"]) })
+    (team, note) = case_with(sheets(1, ["police"]))
+    _ = deliver(team, sheets(1, ["lab"]), `{"DA-1":1}`)
+    cure = team.upload(Parcel { pages: sheets(1, ["lab"], series: "DB") })
     reissues = team.get("deliveries/{cure}").json_at("reissues")
     expect json.decode<List<Reissue>>(reissues).map(found => found.pages.map(move => move.from))
       == [[manifests.Page { stamp: stamp(1), version: 2 }]]
     expect team.accept(cure, 2).status() == 200
 
-    _ = deliver(team, sheets("DA", 1, ["lab"]), `{"DA-1":2}`)
+    _ = deliver(team, sheets(1, ["lab"]), `{"DA-1":2}`)
     expect team.get("deliveries/{cure}").json_at("reissues") == reissues
     expect team.get("notes/{note}").json_at("note.cites")
       == `[{"stamp":"DA-000001","version":1,"replaced_by":2}]`

@@ -4,7 +4,7 @@ import tasks
 import server/scenarios { Reply, kill, start }
 import ./reissues { Reissue }
 import ./samples { range, stamp }
-import ./scenes { Parcel, Sheet, Team, numbered, open_case, parcel, with_server }
+import ./scenes { Parcel, Sheet, Team, open_case, parcel, sheet, sheets, with_server }
 
 with scenarios
 
@@ -143,7 +143,7 @@ fn case_with_document() -> (Team, Text) {
 // Uploads and accepts some pages with no index. Returns the audit's reissues, and the report.
 fn admit_part(team: Team, first: Int, texts: [Str]) -> (List<Reissue>, Reply) {
   whole = range(first, first + texts.size - 1)
-  id = team.upload(Parcel { promised: [whole], pages: numbered(first, texts) })
+  id = team.upload(Parcel { promised: [whole], pages: sheets(first, texts) })
   audit = team.get("deliveries/{id}")
   report = team.accept(id, audit.int_at("revision"))
   (json.decode<List<Reissue>>(audit.json_at("reissues")), report)
@@ -226,13 +226,13 @@ test "no note leads to other wording without saying so, or without being listed"
     team = open_case()
     var cited = List<Sheet>(), misleading = List<Marked>()
     for revision, round in rounds {
-      pages = round.pages.map(((slot, saying)) => Sheet { stamp: stamp(slot), text: saying.text })
+      pages = round.pages.map(((slot, saying)) => sheet(slot, saying.text))
       id = team.upload(Parcel { pages })
-      for sheet in pages {
-        if cited.has(sheet) { continue }
-        cited.push(sheet)
-        version = cited.count(other => other.stamp == sheet.stamp)
-        expect team.note("[\{\"stamp\":\"{sheet.stamp}\",\"version\":{version}}]").status() == 201
+      for page in pages {
+        if cited.has(page) { continue }
+        cited.push(page)
+        version = cited.count(other => other.stamp == page.stamp)
+        expect team.note("[\{\"stamp\":\"{page.stamp}\",\"version\":{version}}]").status() == 201
       }
 
       conflicts = json.decode<List<Conflict>>(team.get("deliveries/{id}").json_at("conflicts"))

@@ -4,7 +4,7 @@ import json { Json }
 import server/scenarios { Reply, TestClient, anonymous, as_user }
 import ./main
 import ./manifests { IndexEntry, Withholding }
-import ./samples { range, stamp }
+import ./samples { range }
 import ./stamps { Range, Stamp }
 
 pub fn with_server(scene: fn()) { scenarios.run(main.main, scene) }
@@ -50,8 +50,12 @@ pub data Parcel is Json {
   pages: List<Sheet> = [],
 }
 
-pub fn numbered(first: Int, texts: [Str]) -> List<Sheet> {
-  List.filled_by(texts.size, i => Sheet { stamp: stamp(first + i), text: texts[i] })
+pub fn sheet(number: Int, text: Str, series: Str = "DA") -> Sheet {
+  Sheet { stamp: Stamp { series, number }, text }
+}
+
+pub fn sheets(first: Int, texts: [Str], series: Str = "DA") -> List<Sheet> {
+  List.filled_by(texts.size, i => sheet(first + i, texts[i], series))
 }
 
 // A faultless delivery of one document.
@@ -60,7 +64,7 @@ pub fn parcel(first: Int, texts: [Str]) -> Parcel {
   Parcel {
     promised: [whole],
     index: [IndexEntry { range: whole, title: "Report" }],
-    pages: numbered(first, texts),
+    pages: sheets(first, texts),
   }
 }
 
@@ -130,7 +134,7 @@ pub fn short_parcel() -> Parcel {
       IndexEntry { range: range(5, 6), title: "Lab report" },
       IndexEntry { range: range(9, 9), title: "Photo log" },
     ],
-    pages: numbered(1, ["The car was blue.", "PAGE WITHHELD"]),
+    pages: sheets(1, ["The car was blue.", "PAGE WITHHELD"]),
   }
 }
 
@@ -139,7 +143,7 @@ pub fn answering_parcel() -> Parcel {
   Parcel {
     promised: [range(2, 5)],
     withheld: [Withholding { range: range(5, 5), reason: "Work product" }],
-    pages: numbered(2, ["PAGE WITHHELD"]) + numbered(4, ["Page four"]),
+    pages: sheets(2, ["PAGE WITHHELD"]) + sheets(4, ["Page four"]),
   }
 }
 

@@ -3,7 +3,7 @@ import server/scenarios { Reply, power_loss, start }
 import ./manifests { IndexEntry, Withholding }
 import ./requests { Wanted }
 import ./samples { range }
-import ./scenes { Parcel, Sheet, Team, loose_page, numbered, open_case, sign_up, with_server }
+import ./scenes { Parcel, Sheet, Team, loose_page, open_case, sheets, sign_up, with_server }
 
 with scenarios
 
@@ -89,7 +89,7 @@ fn shared_parcel() -> Parcel {
       IndexEntry { range: range(41, 50), title: "Co-defendant's interview" },
       IndexEntry { range: range(101, 106), title: "Police report" },
     ],
-    pages: numbered(101, ["blue car", "red bus", "signed"]),
+    pages: sheets(101, ["blue car", "red bus", "signed"]),
   }
 }
 
