@@ -19,7 +19,7 @@ import ./model { Choice, Errand, Leaf, Pick, Run, Step, Wording }
 import ./model_counts { Small }
 import ./reissues { Reissue }
 import ./samples { range, stamp }
-import ./scenes { Parcel, Sheet, Team, open_case, parcel, sheet, sign_up, with_server }
+import ./scenes { Parcel, Sheet, Team, open_case, parcel, renumbered, sheet, sign_up, with_server }
 
 test "a case needs a title" with scenarios {
   with_server(() => {
@@ -437,11 +437,6 @@ test "whatever fails in an upgrade, old pages are compared by today's rules, and
   })
 }
 
-fn renumbered(from: Int, to: Int) -> Text {
-  cited = json.object().put("stamp", from.zero_pad(6)).put("version", 1)
-  cited.put("reissued", "renumbered").put("new_stamp", to.zero_pad(6)).finish()
-}
-
 test "pages that were saved with a date taken for their stamp are found again" with scenarios {
   saved: List<OldSheet> = [
     OldSheet { sheet: sheet(1, "Report of 01/02/2026", series: ""), words: "report of /02/2026" },
@@ -469,7 +464,7 @@ test "pages that were saved with a date taken for their stamp are found again" w
 
     opened = team.get("notes/{note}")
     for i, page in saved {
-      expect opened.json_at("note.cites.{i}") == renumbered(i + 1, i + 21)
+      expect opened.json_at("note.cites.{i}") == renumbered(i + 1, i + 21, series: "")
       expect opened.text_at("pages.{i}.text") == page.sheet.text
     }
   })
@@ -492,7 +487,7 @@ test "a renumbered note loses the false mark that an earlier upgrade gave it" wi
     }
 
     start_new_build()
-    expect team.get("notes/{note}").json_at("note.cites.0") == renumbered(1, 21)
+    expect team.get("notes/{note}").json_at("note.cites.0") == renumbered(1, 21, series: "")
   })
 }
 

@@ -4,43 +4,10 @@ import server/scenarios
 import ./citations { Citation }
 import ./reissues { Reissue }
 import ./samples { range, stamp }
-import ./scenes { Parcel, Sheet, Team, open_case, sheets, with_server }
-import ./stamps { Stamp }
+import ./scenes { Cite, Parcel, Sheet, Team, case_with, open_case, sheets, with_server }
 import ./manifests { IndexEntry }
 
 with scenarios
-
-data Cite is Json { stamp: Stamp, version: Int }
-
-// Returns the note's id.
-fn cite(team: Team, pages: [Sheet], version: Int = 1) -> Text {
-  team.note(json.encode(pages.map(page => Cite { stamp: page.stamp, version }))).text_at("id")
-}
-
-// The pages have come as one document, and a note cites each. Returns the note's id too.
-fn case_with(pages: List<Sheet>) -> (Team, Text) {
-  team = open_case()
-  whole = range(pages[0].stamp.number, pages[pages.size - 1].stamp.number, pages[0].stamp.series)
-  _ = team.admit(Parcel { index: [IndexEntry { range: whole, title: "Report" }], pages }, 0)
-  note = cite(team, pages)
-  (team, note)
-}
-
-data Listed is Json { id: Text }
-
-// The audit's reissues, and the notes that the acceptance listed.
-data Outcome { reissues: List<Reissue>, listed: List<Text> }
-
-// Uploads and accepts some pages with no index.
-fn deliver(team: Team, pages: List<Sheet>, rulings: Str = `{}`) -> Outcome {
-  id = team.upload(Parcel { pages })
-  audit = team.get("deliveries/{id}")
-  report = team.accept(id, audit.int_at("revision"), rulings)
-  Outcome {
-    reissues: json.decode<List<Reissue>>(audit.json_at("reissues")),
-    listed: json.decode<List<Listed>>(report.json_at("affected_notes")).map(note => note.id),
-  }
-}
 
 // Each citation's new stamp, "?" if it's changed or dropped, or "-" if it wasn't reissued.
 fn marks(team: Team, note: Str) -> Text {
@@ -58,7 +25,7 @@ test "a mark that touches the stamp doesn't hide a reissue" {
   text = "The car was blue.\n{form}"
   with_server(() => {
     (team, note) = case_with(sheets(1, [text.replace("@", "DA-000001")]))
-    expect deliver(team, sheets(21, [text.replace("@", "DA-000021")])).listed == [note]
+    expect team.deliver(sheets(21, [text.replace("@", "DA-000021")])).listed() == [note]
     expect marks(team, note) == "DA21"
   })
 }
@@ -66,7 +33,7 @@ test "a mark that touches the stamp doesn't hide a reissue" {
 test "nor does one that touches a stamp with no series" {
   with_server(() => {
     (team, note) = case_with(sheets(1, ["blue #000001"], series: ""))
-    expect deliver(team, sheets(21, ["blue #000021"], series: "")).listed == [note]
+    expect team.deliver(sheets(21, ["blue #000021"], series: "")).listed() == [note]
     expect marks(team, note) == "21"
   })
 }
@@ -81,7 +48,7 @@ test "a letter or a digit on the stamp, the words beside it and an amount still 
 
   with_server(() => {
     (team, note) = case_with(before)
-    expect deliver(team, after).reissues.is_empty()
+    expect team.deliver(after).reissues.is_empty()
     expect marks(team, note) == "-"
   })
 }
@@ -90,8 +57,8 @@ test "a date on each page doesn't hide a reissue" {
   texts: List<Str> = ["Report of 01/02/2026", "Interview of 01/02/2026", "Signed on 01/02/2026"]
   with_server(() => {
     (team, note) = case_with(sheets(1, texts, series: ""))
-    again = deliver(team, sheets(21, texts, series: ""))
-    expect again.reissues.map(reissue => reissue.complete) == [true] and again.listed == [note]
+    again = team.deliver(sheets(21, texts, series: ""))
+    expect again.reissues.map(reissue => reissue.complete) == [true] and again.listed() == [note]
     expect marks(team, note) == "21 22 23"
   })
 }
@@ -107,7 +74,7 @@ test "nor does a time or an amount, under the old stamp or the new one" {
 
   with_server(() => {
     (team, note) = case_with(before)
-    expect deliver(team, after).listed == [note]
+    expect team.deliver(after).listed() == [note]
     expect marks(team, note) == "{after[0].stamp.number}"
   })
 }
@@ -120,7 +87,7 @@ test "a short number is other wording, even if it changes with the stamp" {
 
   with_server(() => {
     (team, note) = case_with(before)
-    expect deliver(team, after).reissues.is_empty()
+    expect team.deliver(after).reissues.is_empty()
     expect marks(team, note) == "-"
   })
 }
@@ -135,7 +102,7 @@ test "four digits or a series make a number the page's own stamp, even in a case
   to = after[0].stamp
   with_server(() => {
     (team, note) = case_with(before)
-    expect deliver(team, after).reissues.is_empty() != is_reissue
+    expect team.deliver(after).reissues.is_empty() != is_reissue
     expect marks(team, note) == (if is_reissue { "{to.series}{to.number}" } else { "-" })
   })
 }
@@ -143,8 +110,8 @@ test "four digits or a series make a number the page's own stamp, even in a case
 test "cents that spell a note's new stamp are other wording there" {
   with_server(() => {
     (team, note) = case_with(sheets(21, ["Paid $12."], series: ""))
-    _ = deliver(team, sheets(5, ["Paid $12."], series: ""))
-    expect deliver(team, sheets(5, ["Paid $12.05"], series: ""), `{"000005":2}`).listed == [note]
+    _ = team.deliver(sheets(5, ["Paid $12."], series: ""))
+    expect team.deliver(sheets(5, ["Paid $12.05"], series: ""), `{"000005":2}`).listed() == [note]
 
     opened = team.get("notes/{note}")
     expect opened.text_at("note.cites.0.new_stamp") == "000005"
@@ -166,12 +133,12 @@ test "boilerplate doesn't hide the report around it" {
   with_server(() => {
     (team, note) = case_with(report_with_photographs(1, words))
     again =
-      deliver(team, report_with_photographs(21, if is_same { words } else { ["Lab", "report"] }))
+      team.deliver(report_with_photographs(21, if is_same { words } else { ["Lab", "report"] }))
     if is_same {
-      expect again.reissues.map(reissue => reissue.complete) == [true] and again.listed == [note]
+      expect again.reissues.map(reissue => reissue.complete) == [true] and again.listed() == [note]
       expect marks(team, note) == "DA21 DA22 DA23 DA24 DA25 DA26 DA27 DA28"
     } else {
-      expect again.reissues.is_empty() and again.listed.is_empty()
+      expect again.reissues.is_empty() and again.listed().is_empty()
     }
   })
 }
@@ -187,7 +154,7 @@ test "photographs move with the one page beside them whose distance finds them a
   (texts, expected) = cases[each(0..cases.size)]
   with_server(() => {
     (team, note) = case_with(sheets(1, ["alpha", "", "", "", "bravo"]))
-    again = deliver(team, sheets(21, texts))
+    again = team.deliver(sheets(21, texts))
     expect marks(team, note) == expected
     expect again.reissues.map(reissue => reissue.complete) == [not expected.has('?')]
   })
@@ -196,7 +163,7 @@ test "photographs move with the one page beside them whose distance finds them a
 test "a photograph is found after a page that was left out" {
   with_server(() => {
     (team, note) = case_with(sheets(1, ["alpha", "bravo", "", "charlie"]))
-    _ = deliver(team, sheets(21, ["alpha", "", "charlie"]))
+    _ = team.deliver(sheets(21, ["alpha", "", "charlie"]))
     expect marks(team, note) == "DA21 ? DA22 DA23"
   })
 }
@@ -206,14 +173,14 @@ test "curing a conflict flags only the text that's restamped" {
   (winner, loser) = each((1, 2), (2, 1))
   with_server(() => {
     (team, first) = case_with(sheets(1, reports[0]))
-    _ = deliver(team, sheets(1, reports[1]), "\{\"DA-1\":{winner},\"DA-2\":{winner}}")
-    notes = [first, cite(team, sheets(1, reports[1]), version: 2)]
+    _ = team.deliver(sheets(1, reports[1]), "\{\"DA-1\":{winner},\"DA-2\":{winner}}")
+    notes = [first, team.cite(sheets(1, reports[1]), version: 2)]
 
-    cure = deliver(team, sheets(3, reports[loser - 1]))
+    cure = team.deliver(sheets(3, reports[loser - 1]))
     expect cure.reissues.size == 1 and cure.reissues[0].complete
     expect cure.reissues[0].pages.map(move => (move.from.version, move.to))
       == [(loser, some(stamp(3))), (loser, some(stamp(4)))]
-    expect cure.listed == [notes[loser - 1]]
+    expect cure.listed() == [notes[loser - 1]]
     expect marks(team, notes[loser - 1]) == "DA3 DA4"
     expect team.get("notes/{notes[winner - 1]}").json_at("note.changed") == "false"
   })
@@ -222,9 +189,9 @@ test "curing a conflict flags only the text that's restamped" {
 test "restamping the text that lost leaves the winner its new stamp" {
   with_server(() => {
     (team, note) = case_with(sheets(1, ["police"]))
-    _ = deliver(team, sheets(1, ["lab"]), `{"DA-1":1}`)
-    _ = deliver(team, sheets(1, ["police"], series: "DB"))
-    expect deliver(team, sheets(2, ["lab"], series: "DB")).listed.is_empty()
+    _ = team.deliver(sheets(1, ["lab"]), `{"DA-1":1}`)
+    _ = team.deliver(sheets(1, ["police"], series: "DB"))
+    expect team.deliver(sheets(2, ["lab"], series: "DB")).listed().is_empty()
     expect marks(team, note) == "DB1"
   })
 }
@@ -233,9 +200,9 @@ test "a reissue that goes back on a correction still flags it" {
   with_server(() => {
     (team, _) = case_with(sheets(1, ["alpha", "bravo"]))
     corrected = sheets(1, ["corrected"])
-    _ = deliver(team, corrected, `{"DA-1":2}`)
-    note = cite(team, corrected, version: 2)
-    expect deliver(team, sheets(21, ["alpha", "bravo"])).listed.has(note)
+    _ = team.deliver(corrected, `{"DA-1":2}`)
+    note = team.cite(corrected, version: 2)
+    expect team.deliver(sheets(21, ["alpha", "bravo"])).listed().has(note)
     expect marks(team, note) == "?"
   })
 }
@@ -245,8 +212,6 @@ type Slot = Int where 1 <= it <= 5
 type Saying = police | lab | memo | map | nothing
 data Round { first: Slot, sayings: List<Saying> where 1 <= it.size <= 3, keeps_old: Bool }
 type Rounds = List<Round> where it.size <= 5
-
-data Dispute is Json { stamp: Stamp, in_force: Int, offered: List<Int> }
 
 test "wording that's in force nowhere changes no mark on a version that's in force" (
   rounds: Rounds,
@@ -258,12 +223,7 @@ test "wording that's in force nowhere changes no mark on a version that's in for
       texts: List<Str> =
         round.sayings.map(saying => if saying is :nothing { "" } else { saying.name })
       id = team.upload(scenes.parcel(round.first, texts))
-      disputes = json.decode<List<Dispute>>(team.get("deliveries/{id}").json_at("conflicts"))
-      rulings = Map.of(
-        disputes,
-        one => (one.stamp, if round.keeps_old { one.in_force } else { one.offered[0] }),
-      )
-      expect team.accept(id, revision, json.encode(rulings)).status() == 200
+      expect team.accept(id, revision, team.rulings_on(id, round.keeps_old)).status() == 200
     }
 
     var cites = List<Cite>(), unused = Set.of(Saying.all.map(saying => copy saying.name))
@@ -277,7 +237,7 @@ test "wording that's in force nowhere changes no mark on a version that's in for
 
     note = team.note(json.encode(cites))
     for at, text in unused.keys() {
-      expect deliver(team, sheets(21 + at, [text])).listed.is_empty()
+      expect team.deliver(sheets(21 + at, [text])).listed().is_empty()
       expect team.get("notes/{note.text_at("id")}").json_at("note") == note.body
     }
   })
@@ -297,10 +257,10 @@ test "a document with an attachment and a gap loses no page between its parts" {
     team = open_case()
     pages = sheets(1, texts[..5]) + sheets(7, texts[5..])
     _ = team.admit(Parcel { index, pages }, 0)
-    note = cite(team, pages)
-    _ = deliver(team, parts[0])
-    if not has_attachment { _ = deliver(team, sheets(6, ["six"])) }
-    _ = deliver(team, parts[1])
+    note = team.cite(pages)
+    _ = team.deliver(parts[0])
+    if not has_attachment { _ = team.deliver(sheets(6, ["six"])) }
+    _ = team.deliver(parts[1])
     expect marks(team, note) == "DB1 DB2 DB3 DB4 DB5 DB6 DB7"
   })
 }
@@ -310,8 +270,8 @@ const five_texts: List<Str> = ["alpha", "bravo", "charlie", "delta", "echo"]
 test "a page that's left out of a part loses no other" {
   with_server(() => {
     (team, note) = case_with(sheets(1, five_texts))
-    _ = deliver(team, sheets(21, ["alpha", "charlie", "delta"]))
-    _ = deliver(team, sheets(24, ["echo"]))
+    _ = team.deliver(sheets(21, ["alpha", "charlie", "delta"]))
+    _ = team.deliver(sheets(24, ["echo"]))
     expect marks(team, note) == "DA21 ? DA22 DA23 DA24"
   })
 }
@@ -319,8 +279,8 @@ test "a page that's left out of a part loses no other" {
 test "a slip sheet between two parts loses no page" {
   with_server(() => {
     (team, note) = case_with(sheets(1, five_texts))
-    _ = deliver(team, sheets(21, five_texts[..3]))
-    _ = deliver(team, sheets(24, ["slip sheet", "delta", "echo"]))
+    _ = team.deliver(sheets(21, five_texts[..3]))
+    _ = team.deliver(sheets(24, ["slip sheet", "delta", "echo"]))
     expect marks(team, note) == "DA21 DA22 DA23 DA25 DA26"
   })
 }
@@ -328,8 +288,8 @@ test "a slip sheet between two parts loses no page" {
 test "the copy from a previous reissue isn't a part of a later one" {
   with_server(() => {
     (team, note) = case_with(sheets(1, five_texts))
-    _ = deliver(team, sheets(21, five_texts))
-    _ = deliver(team, sheets(41, ["other", "bravo", "charlie", "delta", "echo"]))
+    _ = team.deliver(sheets(21, five_texts))
+    _ = team.deliver(sheets(41, ["other", "bravo", "charlie", "delta", "echo"]))
     expect marks(team, note) == "? DA42 DA43 DA44 DA45"
   })
 }
@@ -337,8 +297,8 @@ test "the copy from a previous reissue isn't a part of a later one" {
 test "nor is a partial reissue that shares a page with the later one" {
   with_server(() => {
     (team, note) = case_with(sheets(1, five_texts))
-    _ = deliver(team, sheets(21, five_texts[..3]))
-    _ = deliver(team, sheets(43, five_texts[2..]))
+    _ = team.deliver(sheets(21, five_texts[..3]))
+    _ = team.deliver(sheets(43, five_texts[2..]))
     expect marks(team, note) == "? ? DA43 DA44 DA45"
   })
 }
@@ -351,8 +311,8 @@ const six_texts: List<Str> = ["alpha", "bravo", "charlie", "delta", "echo", "fox
 test "a reissue that's spread over several series is found if one has half of it" {
   with_server(() => {
     (team, note) = case_with(sheets(1, six_texts))
-    _ = deliver(team, sheets(1, six_texts[..3], series: "VOL1"))
-    _ = deliver(team, sheets(1, six_texts[3..], series: "VOL2"))
+    _ = team.deliver(sheets(1, six_texts[..3], series: "VOL1"))
+    _ = team.deliver(sheets(1, six_texts[3..], series: "VOL2"))
     expect marks(team, note) == "VOL11 VOL12 VOL13 VOL21 VOL22 VOL23"
   })
 }
@@ -361,7 +321,7 @@ test "it leaves no sign if no series has half of it" {
   with_server(() => {
     (team, note) = case_with(sheets(1, six_texts))
     for i in 0..3 {
-      expect deliver(team, sheets(1, six_texts[2 * i..2 * i + 2], series: "VOL{i + 1}")).reissues
+      expect team.deliver(sheets(1, six_texts[2 * i..2 * i + 2], series: "VOL{i + 1}")).reissues
         .is_empty()
     }
 
@@ -372,8 +332,8 @@ test "it leaves no sign if no series has half of it" {
 test "a later excerpt undoes a reissue" {
   with_server(() => {
     (team, note) = case_with(sheets(1, ["alpha", "bravo"]))
-    _ = deliver(team, sheets(21, ["alpha", "bravo"]))
-    expect deliver(team, sheets(1, ["alpha"], series: "EX")).listed == [note]
+    _ = team.deliver(sheets(21, ["alpha", "bravo"]))
+    expect team.deliver(sheets(1, ["alpha"], series: "EX")).listed() == [note]
     expect marks(team, note) == "EX1 ?"
   })
 }
@@ -383,7 +343,7 @@ test "the order of acceptance decides which stamps are new" {
   with_server(() => {
     team = open_case()
     ids = [1, 21].map(first => team.upload(scenes.parcel(first, texts)))
-    notes = [1, 21].map(first => cite(team, sheets(first, texts[..1])))
+    notes = [1, 21].map(first => team.cite(sheets(first, texts[..1])))
     expect team.accept(ids[1], 0).status() == 200
     expect team.accept(ids[0], 1).status() == 200
     expect marks(team, notes[1]) == "DA1"
@@ -394,7 +354,7 @@ test "the order of acceptance decides which stamps are new" {
 test "a shift loses a photograph that's before the first found page or after the last" {
   with_server(() => {
     (team, note) = case_with(sheets(1, ["", "alpha", "bravo", ""]))
-    _ = deliver(team, sheets(21, ["", "slip", "alpha", "bravo", "slip", ""]))
+    _ = team.deliver(sheets(21, ["", "slip", "alpha", "bravo", "slip", ""]))
     expect marks(team, note) == "? DA23 DA24 ?"
   })
 }
@@ -402,9 +362,9 @@ test "a shift loses a photograph that's before the first found page or after the
 test "a photograph is found across a shift, though the version that replaced it isn't" {
   with_server(() => {
     (team, note) = case_with(sheets(1, ["alpha", "", "", "bravo"]))
-    _ = deliver(team, sheets(51, ["form"; 6]))
-    _ = deliver(team, sheets(2, ["form"]), `{"DA-2":2}`)
-    _ = deliver(team, sheets(21, ["alpha", "slip", "", "", "bravo"]))
+    _ = team.deliver(sheets(51, ["form"; 6]))
+    _ = team.deliver(sheets(2, ["form"]), `{"DA-2":2}`)
+    _ = team.deliver(sheets(21, ["alpha", "slip", "", "", "bravo"]))
     expect marks(team, note) == "DA21 DA23 DA24 DA25"
   })
 }
@@ -412,14 +372,14 @@ test "a photograph is found across a shift, though the version that replaced it 
 test "a later ruling doesn't change which versions an earlier reissue lists" {
   with_server(() => {
     (team, note) = case_with(sheets(1, ["police"]))
-    _ = deliver(team, sheets(1, ["lab"]), `{"DA-1":1}`)
+    _ = team.deliver(sheets(1, ["lab"]), `{"DA-1":1}`)
     cure = team.upload(Parcel { pages: sheets(1, ["lab"], series: "DB") })
     reissues = team.get("deliveries/{cure}").json_at("reissues")
     expect json.decode<List<Reissue>>(reissues).map(found => found.pages.map(move => move.from))
       == [[manifests.Page { stamp: stamp(1), version: 2 }]]
     expect team.accept(cure, 2).status() == 200
 
-    _ = deliver(team, sheets(1, ["lab"]), `{"DA-1":2}`)
+    _ = team.deliver(sheets(1, ["lab"]), `{"DA-1":2}`)
     expect team.get("deliveries/{cure}").json_at("reissues") == reissues
     expect team.get("notes/{note}").json_at("note.cites")
       == `[{"stamp":"DA-000001","version":1,"replaced_by":2}]`

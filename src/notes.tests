@@ -1,6 +1,6 @@
 import tasks
 import server/scenarios
-import ./scenes { open_case, parcel, with_server }
+import ./scenes { Listed, open_case, parcel, with_server }
 
 with scenarios
 
@@ -101,7 +101,6 @@ test "a note that's written during a reissue is flagged to its author or to the 
   })
 }
 
-data Listed { id: Text }
 data Listing is Json { notes: List<Listed>, next: Text? }
 
 test "every flagged note is listed once, however many pages the list takes" {

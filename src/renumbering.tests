@@ -4,25 +4,11 @@ import tasks
 import server/scenarios { Reply, kill, start }
 import ./reissues { Reissue }
 import ./samples { range, stamp }
-import ./scenes { Parcel, Sheet, Team, open_case, parcel, sheet, sheets, with_server }
+import ./scenes {
+  Parcel, Sheet, Team, case_with, open_case, parcel, renumbered, sheet, sheets, with_server,
+}
 
 with scenarios
-
-// DA-1 has come as "The car was blue.", and one note cites it. Returns the note's id too.
-fn case_with_note() -> (Team, Text) {
-  team = open_case()
-  _ = team.admit(parcel(1, ["The car was blue."]), 0)
-  note = team.note(`[{"stamp":"DA-1"}]`).text_at("id")
-  (team, note)
-}
-
-// The JSON of a citation of version 1 of a page that was renumbered.
-fn renumbered(from: Int, to: Int, replaced_by: Int? = none) -> Text {
-  var cited = json.object().put("stamp", "DA-{from.zero_pad(6)}").put("version", 1)
-  cited = cited.put("reissued", "renumbered").put("new_stamp", "DA-{to.zero_pad(6)}")
-  if replaced_by is some(version) { cited = cited.put("new_stamp_replaced_by", version) }
-  cited.finish()
-}
 
 fn expect_listed(report: Reply, citation: Str) {
   expect report.int_at("affected_notes.size") == 1
@@ -36,7 +22,7 @@ fn expect_shown(team: Team, note: Str, citation: Str) {
 
 test "a note says that its new stamp has other wording, for as long as that's in force" {
   with_server(() => {
-    (team, note) = case_with_note()
+    (team, note) = case_with(sheets(1, ["The car was blue."]))
     expect_listed(team.admit(parcel(11, ["The car was blue."]), 1), renumbered(1, 11))
 
     replaced = renumbered(1, 11, replaced_by: 2)
@@ -55,7 +41,7 @@ test "a note says that its new stamp has other wording, for as long as that's in
 
 test "a ruling that keeps the cited wording under the new stamp lists no note" {
   with_server(() => {
-    (team, note) = case_with_note()
+    (team, note) = case_with(sheets(1, ["The car was blue."]))
     _ = team.admit(parcel(11, ["The car was blue."]), 1)
     report = team.admit(parcel(11, ["The car was red."]), 2, `{"DA-11":1}`)
     expect report.int_at("affected_notes.size") == 0
@@ -65,7 +51,7 @@ test "a ruling that keeps the cited wording under the new stamp lists no note" {
 
 test "a note says so if the attorney rules against its reissued page" {
   with_server(() => {
-    (team, note) = case_with_note()
+    (team, note) = case_with(sheets(1, ["The car was blue."]))
     _ = team.admit(parcel(11, ["Lab report"]), 1)
     ruling = each(1, 2)
     cited = renumbered(1, 11, replaced_by: if ruling == 1 { 1 } else { none })
@@ -76,7 +62,7 @@ test "a note says so if the attorney rules against its reissued page" {
 
 test "a ruling that keeps other wording under the new stamp lists the note again" {
   with_server(() => {
-    (team, _) = case_with_note()
+    (team, _) = case_with(sheets(1, ["The car was blue."]))
     _ = team.admit(parcel(11, ["The car was blue."]), 1)
     _ = team.admit(parcel(11, ["The car was red."]), 2, `{"DA-11":2}`)
     replaced = renumbered(1, 11, replaced_by: 2)
@@ -90,7 +76,7 @@ test "a ruling that keeps other wording under the new stamp lists the note again
 
 test "after several reissues, only a ruling on the latest new stamp lists a note" {
   with_server(() => {
-    (team, note) = case_with_note()
+    (team, note) = case_with(sheets(1, ["The car was blue."]))
     _ = team.admit(parcel(11, ["The car was blue."]), 1)
     _ = team.admit(parcel(21, ["The car was blue."]), 2)
     report = team.admit(parcel(11, ["The car was red."]), 3, `{"DA-11":2}`)
@@ -132,23 +118,6 @@ test "a note that's written during a ruling on its new stamp is flagged to one o
 const six_texts: List<Str> = ["alpha", "bravo", "charlie", "delta", "echo", "foxtrot"]
 const sixth_dropped = `{"stamp":"DA-000006","version":1,"reissued":"changed_or_dropped"}`
 
-// DA-1 to DA-6 have come as one document, and one note cites DA-6. Returns the note's id too.
-fn case_with_document() -> (Team, Text) {
-  team = open_case()
-  _ = team.admit(parcel(1, six_texts), 0)
-  note = team.note(`[{"stamp":"DA-6"}]`).text_at("id")
-  (team, note)
-}
-
-// Uploads and accepts some pages with no index. Returns the audit's reissues, and the report.
-fn admit_part(team: Team, first: Int, texts: [Str]) -> (List<Reissue>, Reply) {
-  whole = range(first, first + texts.size - 1)
-  id = team.upload(Parcel { promised: [whole], pages: sheets(first, texts) })
-  audit = team.get("deliveries/{id}")
-  report = team.accept(id, audit.int_at("revision"))
-  (json.decode<List<Reissue>>(audit.json_at("reissues")), report)
-}
-
 // The document is the only reissue, and just its first `count` pages go to DA-21 and on.
 fn expect_reissued(found: [Reissue], count: Int) {
   expect found.size == 1 and found[0].range == range(1, 6) and found[0].complete == (count == 6)
@@ -158,35 +127,35 @@ fn expect_reissued(found: [Reissue], count: Int) {
 
 test "a reissue's short last part gives its pages their new stamps" {
   with_server(() => {
-    (team, note) = case_with_document()
-    expect_listed(admit_part(team, 21, six_texts[..4]).1, sixth_dropped)
+    (team, note) = case_with(sheets(1, six_texts), cited: sheets(6, six_texts[5..]))
+    expect_listed(team.deliver(sheets(21, six_texts[..4])).report, sixth_dropped)
 
-    (found, report) = admit_part(team, 25, six_texts[4..])
-    expect_reissued(found, 6)
-    expect_listed(report, renumbered(6, 26))
+    last = team.deliver(sheets(25, six_texts[4..]))
+    expect_reissued(last.reissues, 6)
+    expect_listed(last.report, renumbered(6, 26))
     expect_shown(team, note, renumbered(6, 26))
   })
 }
 
 test "a document that comes in thirds is reissued from the second on" {
   with_server(() => {
-    (team, note) = case_with_document()
-    expect admit_part(team, 21, six_texts[..2]).0.is_empty()
-    expect_reissued(admit_part(team, 23, six_texts[2..4]).0, 4)
+    (team, note) = case_with(sheets(1, six_texts), cited: sheets(6, six_texts[5..]))
+    expect team.deliver(sheets(21, six_texts[..2])).reissues.is_empty()
+    expect_reissued(team.deliver(sheets(23, six_texts[2..4])).reissues, 4)
     expect_shown(team, note, sixth_dropped)
 
-    (found, report) = admit_part(team, 25, six_texts[4..])
-    expect_reissued(found, 6)
-    expect_listed(report, renumbered(6, 26))
+    last = team.deliver(sheets(25, six_texts[4..]))
+    expect_reissued(last.reissues, 6)
+    expect_listed(last.report, renumbered(6, 26))
     expect_shown(team, note, renumbered(6, 26))
   })
 }
 
 test "parts that aren't in order don't add up" {
   with_server(() => {
-    (team, note) = case_with_document()
-    expect admit_part(team, 43, six_texts[..2]).0.is_empty()
-    expect admit_part(team, 21, six_texts[2..4]).0.is_empty()
+    (team, note) = case_with(sheets(1, six_texts), cited: sheets(6, six_texts[5..]))
+    expect team.deliver(sheets(43, six_texts[..2])).reissues.is_empty()
+    expect team.deliver(sheets(21, six_texts[2..4])).reissues.is_empty()
     expect team.get("notes/{note}").json_at("note.changed") == "false"
   })
 }
@@ -202,7 +171,6 @@ type Slot = Int where 1 <= it <= 3
 data Round { pages: List<(Slot, Saying)> where 1 <= it.size <= 2, keeps_old: Bool }
 type Rounds = List<Round> where it.size <= 8
 
-data Conflict is Json { stamp: Stamp, in_force: Int?, offered: List<Int> }
 data Cited { new_stamp: Stamp?, new_stamp_replaced_by: Int? }
 data Marked is Json { id: Text, cites: List<Cited> }
 
@@ -235,13 +203,7 @@ test "no note leads to other wording without saying so, or without being listed"
         expect team.note("[\{\"stamp\":\"{page.stamp}\",\"version\":{version}}]").status() == 201
       }
 
-      conflicts = json.decode<List<Conflict>>(team.get("deliveries/{id}").json_at("conflicts"))
-      rulings = Map.of(conflicts, conflict => match conflict.in_force {
-        some(version) if round.keeps_old => (conflict.stamp, version)
-        else => (conflict.stamp, conflict.offered[0])
-      })
-
-      report = team.accept(id, revision, json.encode(rulings))
+      report = team.accept(id, revision, team.rulings_on(id, round.keeps_old))
       listed = json.decode<List<Marked>>(report.json_at("affected_notes"))
       now = misleading_notes(team)
       for note in now { expect misleading.has(note) or listed.has(note) }

@@ -4,6 +4,7 @@ import json { Json }
 import server/scenarios { Reply, TestClient, anonymous, as_user }
 import ./main
 import ./manifests { IndexEntry, Withholding }
+import ./reissues { Reissue }
 import ./samples { range }
 import ./stamps { Range, Stamp }
 
@@ -59,14 +60,12 @@ pub fn sheets(first: Int, texts: [Str], series: Str = "DA") -> List<Sheet> {
 }
 
 // A faultless delivery of one document.
-pub fn parcel(first: Int, texts: [Str]) -> Parcel {
-  whole = range(first, first + texts.size - 1)
-  Parcel {
-    promised: [whole],
-    index: [IndexEntry { range: whole, title: "Report" }],
-    pages: sheets(first, texts),
-  }
+fn document(pages: List<Sheet>) -> Parcel {
+  whole = Range { first: pages[0].stamp, last: pages[pages.size - 1].stamp }
+  Parcel { promised: [whole], index: [IndexEntry { range: whole, title: "Report" }], pages }
 }
+
+pub fn parcel(first: Int, texts: [Str]) -> Parcel { document(sheets(first, texts)) }
 
 // Returns the delivery's id.
 pub fn Team.upload(self, sent: Parcel) -> Text {
@@ -91,8 +90,63 @@ pub fn Team.admit(self, sent: Parcel, revision: Int, rulings: Str = `{}`) -> Rep
   report
 }
 
+pub data Listed is Json { id: Text }
+
+// A delivery's audit had these reissues, and its acceptance gave this report.
+pub data Delivered { reissues: List<Reissue>, report: Reply }
+
+// The ids of the notes that the acceptance listed.
+pub fn Delivered.listed(self) -> List<Text> {
+  json.decode<List<Listed>>(@report.json_at("affected_notes")).map(note => note.id)
+}
+
+// Uploads some pages with no letter or index, reads their audit and accepts them.
+pub fn Team.deliver(self, pages: List<Sheet>, rulings: Str = `{}`) -> Delivered {
+  id = @upload(Parcel { pages })
+  audit = @get("deliveries/{id}")
+  report = @accept(id, audit.int_at("revision"), rulings)
+  expect report.status() == 200
+  Delivered { reissues: json.decode<List<Reissue>>(audit.json_at("reissues")), report }
+}
+
+data Conflict is Json { stamp: Stamp, in_force: Int?, offered: List<Int> }
+
+// Rulings on all of a delivery's conflicts, each for the version in force or the first one offered.
+pub fn Team.rulings_on(self, id: Str, keeps_old: Bool) -> Text {
+  conflicts = json.decode<List<Conflict>>(@get("deliveries/{id}").json_at("conflicts"))
+  json.encode(Map.of(conflicts, conflict => match conflict.in_force {
+    some(version) if keeps_old => (conflict.stamp, version)
+    else => (conflict.stamp, conflict.offered[0])
+  }))
+}
+
 pub fn Team.note(self, cites: Str, text: Str = "Check this") -> Reply {
   @paralegal.post("{@case}/notes", "\{\"text\":{json.quote(text)},\"cites\":{cites}}")
+}
+
+pub data Cite is Json { stamp: Stamp, version: Int? }
+
+// Writes a note on these pages, and returns its id.
+pub fn Team.cite(self, pages: [Sheet], version: Int? = none) -> Text {
+  @note(json.encode(pages.map(page => Cite { stamp: page.stamp, version }))).text_at("id")
+}
+
+// The pages have come as one document, and a note cites them all, or else just the `cited` ones.
+// Returns the note's id too.
+pub fn case_with(pages: List<Sheet>, cited: List<Sheet>? = none) -> (Team, Text) {
+  team = open_case()
+  _ = team.admit(document(pages), 0)
+  note = team.cite(cited else pages)
+  (team, note)
+}
+
+// The JSON of a citation of version 1 of a page that was renumbered.
+pub fn renumbered(from: Int, to: Int, replaced_by: Int? = none, series: Str = "DA") -> Text {
+  prefix: Text = if series.is_empty() { "" } else { "{series}-" }
+  var cited = json.object().put("stamp", prefix + from.zero_pad(6)).put("version", 1)
+  cited = cited.put("reissued", "renumbered").put("new_stamp", prefix + to.zero_pad(6))
+  if replaced_by is some(version) { cited = cited.put("new_stamp_replaced_by", version) }
+  cited.finish()
 }
 
 pub fn request_body(
