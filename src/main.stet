@@ -14,7 +14,7 @@
 // - A renumbered page is lost because of how its document was cut, or what was slipped in or left
 //   out: the tests in reissues.tests.
 // - Restamping a text that's in force nowhere changes the marks on one that is: the tests in
-//   marks.tests.
+//   reissued_notes.tests.
 // - A day, an hour or some cents are taken for a stamp that has no series: the tests in
 //   fingerprints.tests.
 // - Whether two pages match depends on the build that saved one: `fingerprints.edition`,

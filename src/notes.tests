@@ -1,3 +1,5 @@
+// Writing, listing and opening notes, and marking those whose pages are replaced. A note on a
+// reissued page is in reissued_notes.tests.
 import tasks
 import server/scenarios
 import ./scenes { Listed, open_case, parcel, with_server }
@@ -63,44 +65,6 @@ test "a note that's written during a replacement is flagged to its author or to 
   })
 }
 
-test "notes on a reissued document learn where its pages went, once that's accepted" {
-  with_server(() => {
-    team = open_case()
-    _ = team.admit(parcel(1, ["Statement DA-000001", "blue car", "signed"]), 0)
-    note = team.note(`[{"stamp":"DA-1"},{"stamp":"DA-2"}]`).text_at("id")
-    id = team.upload(parcel(4, ["Statement DA-000004", "red car", "signed"]))
-    expect team.get("deliveries/{id}").json_at("reissues.0.range")
-      == `{"first":"DA-000001","last":"DA-000003"}`
-    expect team.get("notes?changed=true").int_at("notes.size") == 0
-
-    report = team.accept(id, 1)
-    expect report.json_at("affected_notes.0.cites.0")
-      == `{"stamp":"DA-000001","version":1,"reissued":"renumbered","new_stamp":"DA-000004"}`
-    expect report.json_at("affected_notes.0.cites.1")
-      == `{"stamp":"DA-000002","version":1,"reissued":"changed_or_dropped"}`
-    expect team.get("notes?changed=true").json_at("notes") == report.json_at("affected_notes")
-    expect team.get("notes/{note}").text_at("pages.1.text") == "blue car"
-    expect team.note(`[{"stamp":"DA-3"}]`).text_at("cites.0.new_stamp") == "DA-000006"
-
-    // A later delivery reports only the notes that it affects.
-    expect team.admit(parcel(7, ["map"]), 2).int_at("affected_notes.size") == 0
-  })
-}
-
-test "a note that's written during a reissue is flagged to its author or to the attorney" {
-  with_server(() => {
-    team = open_case()
-    _ = team.admit(parcel(1, ["blue car"]), 0)
-    id = team.upload(parcel(5, ["blue car"]))
-    replies = simulate(only: [], () => tasks.map_index(2, i => {
-      if i == 0 { team.accept(id, 1) } else { team.note(`[{"stamp":"DA-1"}]`) }
-    }))
-
-    expect (replies[0].int_at("affected_notes.size") == 1)
-      != (replies[1].json_at("changed") == "true")
-  })
-}
-
 data Listing is Json { notes: List<Listed>, next: Text? }
 
 test "every flagged note is listed once, however many pages the list takes" {
@@ -124,18 +88,6 @@ test "every flagged note is listed once, however many pages the list takes" {
     }
 
     expect listed == flagged
-  })
-}
-
-test "the second half of a reissue doesn't say that the first half was dropped" {
-  with_server(() => {
-    team = open_case()
-    _ = team.admit(parcel(1, ["a", "b", "c", "d"]), 0)
-    note = team.note(`[{"stamp":"DA-1"}]`).text_at("id")
-    _ = team.admit(parcel(20, ["a", "b"]), 1)
-    _ = team.admit(parcel(22, ["c", "d"]), 2)
-    expect team.get("notes/{note}").json_at("note.cites.0")
-      == `{"stamp":"DA-000001","version":1,"reissued":"renumbered","new_stamp":"DA-000020"}`
   })
 }
 

@@ -1,3 +1,6 @@
+// Which documents `find` takes for reissued, and where it puts their pages. These cover
+// searches.stet, parts.stet and placements.stet too. What a note then says is in
+// reissued_notes.tests.
 import ./citations
 import ./manifests { IndexEntry }
 import ./samples { range, stamp }

@@ -1,24 +1,14 @@
-// What notes say once their pages are renumbered.
+// What a renumbered note says of the wording that's in force under its new stamp. Which stamp it
+// gets is in reissued_notes.tests.
 import json { Json }
 import tasks
 import server/scenarios { Reply, kill, start }
-import ./reissues { Reissue }
-import ./samples { range, stamp }
 import ./scenes {
-  Parcel, Sheet, Team, case_with, open_case, parcel, renumbered, sheet, sheets, with_server,
+  Parcel, Sheet, Team, case_with, expect_listed, expect_shown, open_case, parcel, renumbered, sheet,
+  sheets, with_server,
 }
 
 with scenarios
-
-fn expect_listed(report: Reply, citation: Str) {
-  expect report.int_at("affected_notes.size") == 1
-  expect report.json_at("affected_notes.0.cites") == "[{citation}]"
-}
-
-fn expect_shown(team: Team, note: Str, citation: Str) {
-  expect team.get("notes/{note}").json_at("note.cites") == "[{citation}]"
-  expect team.get("notes?changed=true").json_at("notes.0.cites") == "[{citation}]"
-}
 
 test "a note says that its new stamp has other wording, for as long as that's in force" {
   with_server(() => {
@@ -100,6 +90,18 @@ test "spacing and each page's own stamp aren't other wording" {
   })
 }
 
+test "cents that spell a note's new stamp are other wording there" {
+  with_server(() => {
+    (team, note) = case_with(sheets(21, ["Paid $12."], series: ""))
+    _ = team.deliver(sheets(5, ["Paid $12."], series: ""))
+    expect team.deliver(sheets(5, ["Paid $12.05"], series: ""), `{"000005":2}`).listed() == [note]
+
+    opened = team.get("notes/{note}")
+    expect opened.text_at("note.cites.0.new_stamp") == "000005"
+    expect opened.int_at("note.cites.0.new_stamp_replaced_by") == 2
+  })
+}
+
 test "a note that's written during a ruling on its new stamp is flagged to one of the two" {
   with_server(() => {
     team = open_case()
@@ -112,51 +114,6 @@ test "a note that's written during a ruling on its new stamp is flagged to one o
 
     expect (replies[0].int_at("affected_notes.size") == 1)
       != (replies[1].json_at("cites.0") == renumbered(1, 11, replaced_by: 2))
-  })
-}
-
-const six_texts: List<Str> = ["alpha", "bravo", "charlie", "delta", "echo", "foxtrot"]
-const sixth_dropped = `{"stamp":"DA-000006","version":1,"reissued":"changed_or_dropped"}`
-
-// The document is the only reissue, and just its first `count` pages go to DA-21 and on.
-fn expect_reissued(found: [Reissue], count: Int) {
-  expect found.size == 1 and found[0].range == range(1, 6) and found[0].complete == (count == 6)
-  expect found[0].pages.map(move => move.to)
-    == List.filled_by(6, i => if i < count { some(stamp(21 + i)) } else { none })
-}
-
-test "a reissue's short last part gives its pages their new stamps" {
-  with_server(() => {
-    (team, note) = case_with(sheets(1, six_texts), cited: sheets(6, six_texts[5..]))
-    expect_listed(team.deliver(sheets(21, six_texts[..4])).report, sixth_dropped)
-
-    last = team.deliver(sheets(25, six_texts[4..]))
-    expect_reissued(last.reissues, 6)
-    expect_listed(last.report, renumbered(6, 26))
-    expect_shown(team, note, renumbered(6, 26))
-  })
-}
-
-test "a document that comes in thirds is reissued from the second on" {
-  with_server(() => {
-    (team, note) = case_with(sheets(1, six_texts), cited: sheets(6, six_texts[5..]))
-    expect team.deliver(sheets(21, six_texts[..2])).reissues.is_empty()
-    expect_reissued(team.deliver(sheets(23, six_texts[2..4])).reissues, 4)
-    expect_shown(team, note, sixth_dropped)
-
-    last = team.deliver(sheets(25, six_texts[4..]))
-    expect_reissued(last.reissues, 6)
-    expect_listed(last.report, renumbered(6, 26))
-    expect_shown(team, note, renumbered(6, 26))
-  })
-}
-
-test "parts that aren't in order don't add up" {
-  with_server(() => {
-    (team, note) = case_with(sheets(1, six_texts), cited: sheets(6, six_texts[5..]))
-    expect team.deliver(sheets(43, six_texts[..2])).reissues.is_empty()
-    expect team.deliver(sheets(21, six_texts[2..4])).reissues.is_empty()
-    expect team.get("notes/{note}").json_at("note.changed") == "false"
   })
 }
 

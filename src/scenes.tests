@@ -149,6 +149,18 @@ pub fn renumbered(from: Int, to: Int, replaced_by: Int? = none, series: Str = "D
   cited.finish()
 }
 
+// The acceptance listed one note, which has just this citation.
+pub fn expect_listed(report: Reply, citation: Str) {
+  expect report.int_at("affected_notes.size") == 1
+  expect report.json_at("affected_notes.0.cites") == "[{citation}]"
+}
+
+// The note has just this citation, when it's opened and as the first in the list of changed notes.
+pub fn expect_shown(team: Team, note: Str, citation: Str) {
+  expect team.get("notes/{note}").json_at("note.cites") == "[{citation}]"
+  expect team.get("notes?changed=true").json_at("notes.0.cites") == "[{citation}]"
+}
+
 pub fn request_body(
   ranges: List<Range>,
   sent_on: Str = "2020-01-06",

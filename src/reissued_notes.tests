@@ -1,11 +1,16 @@
-// The marks that a note gets when its pages come again, as an attorney meets them.
+// Whether a note's page is marked as reissued, and with which new stamp, as an attorney meets it.
+// Other wording under that stamp is in renumbering.tests, and notes with no reissue in notes.tests.
 import json { Json }
+import tasks
 import server/scenarios
 import ./citations { Citation }
+import ./manifests { IndexEntry, Page }
 import ./reissues { Reissue }
 import ./samples { range, stamp }
-import ./scenes { Cite, Parcel, Sheet, Team, case_with, open_case, sheets, with_server }
-import ./manifests { IndexEntry }
+import ./scenes {
+  Cite, Parcel, Sheet, Team, case_with, expect_listed, expect_shown, open_case, parcel, renumbered,
+  sheets, with_server,
+}
 
 with scenarios
 
@@ -18,6 +23,44 @@ fn marks(team: Team, note: Str) -> Text {
   })
 
   words.join(" ")
+}
+
+test "notes on a reissued document learn where its pages went, once that's accepted" {
+  with_server(() => {
+    team = open_case()
+    _ = team.admit(parcel(1, ["Statement DA-000001", "blue car", "signed"]), 0)
+    note = team.note(`[{"stamp":"DA-1"},{"stamp":"DA-2"}]`).text_at("id")
+    id = team.upload(parcel(4, ["Statement DA-000004", "red car", "signed"]))
+    expect team.get("deliveries/{id}").json_at("reissues.0.range")
+      == `{"first":"DA-000001","last":"DA-000003"}`
+    expect team.get("notes?changed=true").int_at("notes.size") == 0
+
+    report = team.accept(id, 1)
+    expect report.json_at("affected_notes.0.cites.0")
+      == `{"stamp":"DA-000001","version":1,"reissued":"renumbered","new_stamp":"DA-000004"}`
+    expect report.json_at("affected_notes.0.cites.1")
+      == `{"stamp":"DA-000002","version":1,"reissued":"changed_or_dropped"}`
+    expect team.get("notes?changed=true").json_at("notes") == report.json_at("affected_notes")
+    expect team.get("notes/{note}").text_at("pages.1.text") == "blue car"
+    expect team.note(`[{"stamp":"DA-3"}]`).text_at("cites.0.new_stamp") == "DA-000006"
+
+    // A later delivery reports only the notes that it affects.
+    expect team.admit(parcel(7, ["map"]), 2).int_at("affected_notes.size") == 0
+  })
+}
+
+test "a note that's written during a reissue is flagged to its author or to the attorney" {
+  with_server(() => {
+    team = open_case()
+    _ = team.admit(parcel(1, ["blue car"]), 0)
+    id = team.upload(parcel(5, ["blue car"]))
+    replies = simulate(only: [], () => tasks.map_index(2, i => {
+      if i == 0 { team.accept(id, 1) } else { team.note(`[{"stamp":"DA-1"}]`) }
+    }))
+
+    expect (replies[0].int_at("affected_notes.size") == 1)
+      != (replies[1].json_at("changed") == "true")
+  })
 }
 
 test "a mark that touches the stamp doesn't hide a reissue" {
@@ -104,18 +147,6 @@ test "four digits or a series make a number the page's own stamp, even in a case
     (team, note) = case_with(before)
     expect team.deliver(after).reissues.is_empty() != is_reissue
     expect marks(team, note) == (if is_reissue { "{to.series}{to.number}" } else { "-" })
-  })
-}
-
-test "cents that spell a note's new stamp are other wording there" {
-  with_server(() => {
-    (team, note) = case_with(sheets(21, ["Paid $12."], series: ""))
-    _ = team.deliver(sheets(5, ["Paid $12."], series: ""))
-    expect team.deliver(sheets(5, ["Paid $12.05"], series: ""), `{"000005":2}`).listed() == [note]
-
-    opened = team.get("notes/{note}")
-    expect opened.text_at("note.cites.0.new_stamp") == "000005"
-    expect opened.int_at("note.cites.0.new_stamp_replaced_by") == 2
   })
 }
 
@@ -222,7 +253,7 @@ test "wording that's in force nowhere changes no mark on a version that's in for
     for revision, round in rounds {
       texts: List<Str> =
         round.sayings.map(saying => if saying is :nothing { "" } else { saying.name })
-      id = team.upload(scenes.parcel(round.first, texts))
+      id = team.upload(parcel(round.first, texts))
       expect team.accept(id, revision, team.rulings_on(id, round.keeps_old)).status() == 200
     }
 
@@ -240,6 +271,63 @@ test "wording that's in force nowhere changes no mark on a version that's in for
       expect team.deliver(sheets(21 + at, [text])).listed().is_empty()
       expect team.get("notes/{note.text_at("id")}").json_at("note") == note.body
     }
+  })
+}
+
+test "the second half of a reissue doesn't say that the first half was dropped" {
+  with_server(() => {
+    team = open_case()
+    _ = team.admit(parcel(1, ["a", "b", "c", "d"]), 0)
+    note = team.note(`[{"stamp":"DA-1"}]`).text_at("id")
+    _ = team.admit(parcel(20, ["a", "b"]), 1)
+    _ = team.admit(parcel(22, ["c", "d"]), 2)
+    expect team.get("notes/{note}").json_at("note.cites.0")
+      == `{"stamp":"DA-000001","version":1,"reissued":"renumbered","new_stamp":"DA-000020"}`
+  })
+}
+
+const six_texts: List<Str> = ["alpha", "bravo", "charlie", "delta", "echo", "foxtrot"]
+const sixth_dropped = `{"stamp":"DA-000006","version":1,"reissued":"changed_or_dropped"}`
+
+// The document is the only reissue, and just its first `count` pages go to DA-21 and on.
+fn expect_reissued(found: [Reissue], count: Int) {
+  expect found.size == 1 and found[0].range == range(1, 6) and found[0].complete == (count == 6)
+  expect found[0].pages.map(move => move.to)
+    == List.filled_by(6, i => if i < count { some(stamp(21 + i)) } else { none })
+}
+
+test "a reissue's short last part gives its pages their new stamps" {
+  with_server(() => {
+    (team, note) = case_with(sheets(1, six_texts), cited: sheets(6, six_texts[5..]))
+    expect_listed(team.deliver(sheets(21, six_texts[..4])).report, sixth_dropped)
+
+    last = team.deliver(sheets(25, six_texts[4..]))
+    expect_reissued(last.reissues, 6)
+    expect_listed(last.report, renumbered(6, 26))
+    expect_shown(team, note, renumbered(6, 26))
+  })
+}
+
+test "a document that comes in thirds is reissued from the second on" {
+  with_server(() => {
+    (team, note) = case_with(sheets(1, six_texts), cited: sheets(6, six_texts[5..]))
+    expect team.deliver(sheets(21, six_texts[..2])).reissues.is_empty()
+    expect_reissued(team.deliver(sheets(23, six_texts[2..4])).reissues, 4)
+    expect_shown(team, note, sixth_dropped)
+
+    last = team.deliver(sheets(25, six_texts[4..]))
+    expect_reissued(last.reissues, 6)
+    expect_listed(last.report, renumbered(6, 26))
+    expect_shown(team, note, renumbered(6, 26))
+  })
+}
+
+test "parts that aren't in order don't add up" {
+  with_server(() => {
+    (team, note) = case_with(sheets(1, six_texts), cited: sheets(6, six_texts[5..]))
+    expect team.deliver(sheets(43, six_texts[..2])).reissues.is_empty()
+    expect team.deliver(sheets(21, six_texts[2..4])).reissues.is_empty()
+    expect team.get("notes/{note}").json_at("note.changed") == "false"
   })
 }
 
@@ -306,8 +394,6 @@ test "nor is a partial reissue that shares a page with the later one" {
 // The rest hold the service to its present answers in awkward cases. README.md lists most of them
 // as known limits.
 
-const six_texts: List<Str> = ["alpha", "bravo", "charlie", "delta", "echo", "foxtrot"]
-
 test "a reissue that's spread over several series is found if one has half of it" {
   with_server(() => {
     (team, note) = case_with(sheets(1, six_texts))
@@ -342,7 +428,7 @@ test "the order of acceptance decides which stamps are new" {
   texts: List<Str> = ["alpha", "bravo"]
   with_server(() => {
     team = open_case()
-    ids = [1, 21].map(first => team.upload(scenes.parcel(first, texts)))
+    ids = [1, 21].map(first => team.upload(parcel(first, texts)))
     notes = [1, 21].map(first => team.cite(sheets(first, texts[..1])))
     expect team.accept(ids[1], 0).status() == 200
     expect team.accept(ids[0], 1).status() == 200
@@ -376,7 +462,7 @@ test "a later ruling doesn't change which versions an earlier reissue lists" {
     cure = team.upload(Parcel { pages: sheets(1, ["lab"], series: "DB") })
     reissues = team.get("deliveries/{cure}").json_at("reissues")
     expect json.decode<List<Reissue>>(reissues).map(found => found.pages.map(move => move.from))
-      == [[manifests.Page { stamp: stamp(1), version: 2 }]]
+      == [[Page { stamp: stamp(1), version: 2 }]]
     expect team.accept(cure, 2).status() == 200
 
     _ = team.deliver(sheets(1, ["lab"]), `{"DA-1":2}`)
