@@ -1,18 +1,9 @@
 import server/scenarios { Reply, kill, start }
 import ./findings { Tally }
 import ./samples { range }
-import ./scenes { Parcel, Sheet, Team, open_case, parcel, sheets, with_server }
+import ./scenes { Parcel, Sheet, Team, open_case, parcel, sheets, short_parcel, with_server }
 
 with scenarios
-
-// It promises pages 1 to 6, brings 1 and 2, and withholds 3.
-fn short_parcel() -> Parcel {
-  Parcel {
-    ..parcel(1, ["blue car", "signed"]),
-    promised: [range(1, 6)],
-    withheld: [Withholding { range: range(3, 3), reason: "Work product" }],
-  }
-}
 
 test "an audit accounts for the letter's promise" {
   with_server(() => {
@@ -21,7 +12,7 @@ test "an audit accounts for the letter's promise" {
     counts = ["promised", "received", "withheld"].map(kind => reply.int_at("ledger.{kind}.count"))
     expect counts == [6, 2, 1]
     expect reply.json_at("ledger.missing") == json.encode(Tally { count: 3, ranges: [range(4, 6)] })
-    expect reply.text_at("withholdings.0.reason") == "Work product"
+    expect reply.text_at("withholdings.0.reason") == "Informant"
   })
 }
 
@@ -48,16 +39,20 @@ test "a pending audit follows the record, and a decided one stays with its revis
 test "pages stay on the list to request until an accepted delivery brings them" {
   with_server(() => {
     team = open_case()
-    at_first = json.encode([
-      Wanted { range: range(3, 3), count: 1, reason: :withheld },
-      Wanted { range: range(4, 6), count: 3, reason: :missing },
-    ])
+    unpromised: List<Wanted> = [
+      Wanted { range: range(7, 8), count: 2, reason: :gap },
+      Wanted { range: range(9, 9), count: 1, reason: :indexed },
+    ]
+
+    withheld = Wanted { range: range(3, 3), count: 1, reason: :withheld }
+    missing = Wanted { range: range(4, 6), count: 3, reason: :missing }
+    at_first = json.encode([withheld, missing] + unpromised)
 
     expect team.admit(short_parcel(), 0).json_at("to_request") == at_first
     id = team.upload(parcel(3, ["memo", "lab report"]))
     expect team.get("ledger").json_at("to_request") == at_first
 
-    at_last = json.encode([Wanted { range: range(5, 6), count: 2, reason: :missing }])
+    at_last = json.encode([Wanted { range: range(5, 6), count: 2, reason: :missing }] + unpromised)
     expect team.accept(id, 1).json_at("to_request") == at_last
     expect team.get("ledger").json_at("to_request") == at_last
     expect team.get("ledger").int_at("ledger.promised.count") == 6

@@ -212,6 +212,18 @@ fn unindexed(scans: [Scan]) -> Manifest {
   Manifest { promised: [], withheld: [], index: [], scans }
 }
 
+// Where each page has got to, once these have been accepted in turn after the first.
+fn final_moves(first: Manifest, later: [List<Scan>]) -> citations.Moves {
+  var accepted: List<Manifest> = [first], saved = List<Move>()
+  for scans in later {
+    part = unindexed(scans.sorted_by(scan => scan.page))
+    saved += audit(part, accepted).flat_map(reissue => reissue.pages)
+    accepted.push(part)
+  }
+
+  citations.by_page(saved)
+}
+
 test "each page ends with its new stamp, however its document is cut" (
   leaves: Leaves,
   closes_gaps: Bool,
@@ -226,33 +238,15 @@ test "each page ends with its new stamp, however its document is cut" (
   }
 
   entry = IndexEntry { range: range(100, 130), title: "Report" }
-  var accepted: List<Manifest> = [Manifest { ..unindexed(before), index: [entry] }]
-  var saved = List<Move>()
-  for turn in 0..5 {
-    var scans = List<Scan>()
-    for i, leaf in leaves {
-      if leaf.part == turn or leaf.again_in == turn { scans.push(after[i]) }
-    }
-
-    saved += audit(unindexed(scans), accepted).flat_map(reissue => reissue.pages)
-    accepted.push(unindexed(scans))
+  var parts = List.filled(5, List<Scan>())
+  for i, leaf in leaves {
+    parts[leaf.part].push(after[i])
+    if leaf.again_in is some(turn) and turn != leaf.part { parts[turn].push(after[i]) }
   }
 
-  latest = citations.by_page(saved)
+  latest = final_moves(Manifest { ..unindexed(before), index: [entry] }, parts)
   expect latest.size == leaves.size
   for i, scan in before { expect latest[scan.page] == after[i].page.stamp }
-}
-
-// Where each page has got to, once these have been accepted in turn after the first.
-fn final_moves(first: Manifest, later: [List<Scan>]) -> citations.Moves {
-  var accepted: List<Manifest> = [first], saved = List<Move>()
-  for scans in later {
-    part = unindexed(scans.sorted_by(scan => scan.page))
-    saved += audit(part, accepted).flat_map(reissue => reissue.pages)
-    accepted.push(part)
-  }
-
-  citations.by_page(saved)
 }
 
 // A page of a document. It may be left out of the reissue, or follow a gap or a slip sheet there.
