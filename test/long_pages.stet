@@ -45,12 +45,9 @@ fn main() {
   body = json.encode(NewNote { text: "Check", cites })
   notes = List.filled_by(note_count - 1, _ => api.post_json<Saved>("/cases/{case}/notes", body))
 
-  id = api.post_json<Saved>("/cases/{case}/deliveries", json.encode(delivery("PD", "new"))).id
   rulings = Map.of_pairs(List.filled_by(cite_count, i => ("PD-{i + 1}", 2)))
-  acceptance = json.encode(Acceptance { revision: 2, rulings })
-  reply = built.post_if_room(api, "/cases/{case}/deliveries/{id}/accept", acceptance)
-    else panic("the ruling was refused")
-  if reply.parse_json<built.Report>().affected_notes != notes { panic("the ruling missed a note") }
+  report = admit(api, case, delivery("PD", "new"), Acceptance { revision: 2, rulings })
+  if report.affected_notes != notes { panic("the ruling missed a note") }
 
   check_marked(api.post_json<Note>("/cases/{case}/notes", body))
   for note in api.get_json<Listing>("/cases/{case}/notes?changed=true").notes { check_marked(note) }

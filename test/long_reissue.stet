@@ -4,7 +4,7 @@ import exec
 import json { Json }
 import system
 import web
-import ./support/built { Acceptance, Entry, Page, Range, Saved, Upload, admit }
+import ./support/built { Acceptance, Entry, Page, Range, Upload, admit }
 
 const part_count = 12
 const part_size = 10_000
@@ -38,21 +38,14 @@ fn main() {
     _ = admit(api, case, upload, Acceptance { revision: at })
   }
 
-  // The gaps make these replies too long for `admit`.
   for at in 1..part_count {
-    id = api.post_json<Saved>(
-      "/cases/{case}/deliveries",
-      json.encode(part(new_series, at, step: 2)),
-    ).id
-    body = json.encode(Acceptance { revision: part_count + at - 1 })
-    if built.post_if_room(api, "/cases/{case}/deliveries/{id}/accept", body) is none {
-      panic("a part was refused")
-    }
+    _ = admit(api, case, part(new_series, at, step: 2), Acceptance {
+      revision: part_count + at - 1,
+    })
   }
 
-  last = api.post_json<Saved>("/cases/{case}/deliveries", json.encode(part(new_series, 0, step: 2)))
-  reply =
-    api.request("/cases/{case}/deliveries/{last.id}", web.Request { max_body: system.no_limit })
+  last = built.upload(api, case, part(new_series, 0, step: 2))
+  reply = api.request("/cases/{case}/deliveries/{last}", web.Request { max_body: system.no_limit })
   [reissue] = reply.parse_json<Audit>().reissues else panic("the parts didn't add up")
   if reissue.pages.size != page_count { panic("a page isn't listed") }
   for i, move in reissue.pages {

@@ -1,7 +1,6 @@
 // Reissues a long album of photographs again and again, by sending just its cover. Each time, the
 // built server has to save what became of all its pages.
 import exec
-import json
 import web
 import ./support/built { Acceptance, Entry, OpenNote, Page, Range, Saved, Upload, admit }
 
@@ -29,10 +28,10 @@ fn reissue(api: web.Client, case: Str, round: Int) -> Bool {
   ]
 
   upload = Upload { title: "Cover", promised: [], index: [], pages }
-  id = api.post_json<Saved>("/cases/{case}/deliveries", json.encode(upload)).id
+  id = built.upload(api, case, upload)
   rulings: Map<Text, Int> = Map.of_pairs([("DA-1", round + 2)])
-  body = json.encode(Acceptance { revision: part_count + round, rulings })
-  built.post_if_room(api, "/cases/{case}/deliveries/{id}/accept", body) is not none
+  acceptance = Acceptance { revision: part_count + round, rulings }
+  built.accept_if_room(api, case, id, acceptance) is not none
 }
 
 fn main() {

@@ -4,7 +4,7 @@ import exec
 import json { Json }
 import system
 import web
-import ./support/built { Acceptance, Page, Range, Saved, Upload, Withholding }
+import ./support/built { Acceptance, Page, Range, Upload, Withholding, admit }
 
 const request_count = 200
 const range_count = 1_000
@@ -16,7 +16,6 @@ data Count { count: Int }
 data Ledger { asked: Count, answered: Count, refused: Count, outstanding: Count }
 data Shown is Json { ledger: Ledger }
 data Listing is Json { requests: List<Shown> }
-data Report is Json { affected_requests: List<Text> }
 data Owed is Json { owed: List<Count> }
 
 fn stamp(number: Int) -> Text { "A".repeat(64) + "-{number}" }
@@ -40,15 +39,6 @@ fn part(at: Int) -> Upload {
   upload
 }
 
-// Returns the requests that the delivery affects.
-fn admit(api: web.Client, case: Str, upload: Upload, revision: Int) -> List<Text> {
-  id = api.post_json<Saved>("/cases/{case}/deliveries", json.encode(upload)).id
-  body = json.encode(Acceptance { revision })
-  reply = built.post_if_room(api, "/cases/{case}/deliveries/{id}/accept", body)
-    else panic("a delivery that fits was refused")
-  reply.parse_json<Report>().affected_requests
-}
-
 fn check_counts(shown: Shown) {
   Ledger { asked, answered, refused, outstanding } = shown.ledger
   (all, came) = (wide_size + range_count - 1, part_count * part_size)
@@ -64,11 +54,12 @@ fn main() {
   case = built.open_case(api)
   whole = range(1, 999_999_999_999)
   letter = Upload { title: "Letter", promised: [whole], index: [], pages: [] }
-  _ = admit(api, case, letter, 0)
+  _ = admit(api, case, letter, Acceptance { revision: 0 })
 
   ids = List.filled_by(request_count, i => built.ask(api, case, asked_ranges(i)))
   for at in 0..part_count {
-    if admit(api, case, part(at), at + 1) != ids { panic("an acceptance missed a request") }
+    report = admit(api, case, part(at), Acceptance { revision: at + 1 })
+    if report.affected_requests != ids { panic("an acceptance missed a request") }
   }
 
   for shown in api.get_json<Listing>("/cases/{case}/requests").requests { check_counts(shown) }
@@ -86,7 +77,8 @@ fn main() {
   }
 
   refusal = Upload { ..letter, withheld: [Withholding { range: whole, reason: "Work product" }] }
-  if admit(api, case, refusal, part_count + 1) != ids[1..] { panic("a refusal missed a request") }
+  last = admit(api, case, refusal, Acceptance { revision: part_count + 1 })
+  if last.affected_requests != ids[1..] { panic("a refusal missed a request") }
 
   _ = exec.stop(server, :kill, 0s)
 }

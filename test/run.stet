@@ -40,7 +40,7 @@ fn delivery(first: Int, edition: Str, words: Int = words_per_page) -> Upload {
 fn audit_doubled_pages(api: web.Client, case: Str, stamp_count: Int) {
   once = List.filled_by(stamp_count, i => Page { stamp: "DA-{2 * i + 1}", text: "copy" })
   upload = Upload { title: "Doubled", promised: [], index: [], pages: once + once }
-  id = api.post_json<Saved>("/cases/{case}/deliveries", json.encode(upload)).id
+  id = built.upload(api, case, upload)
   twice = api.get_json<Audit>("/cases/{case}/deliveries/{id}").findings.delivered_twice
   if twice.count != stamp_count or twice.ranges.size != stamp_count {
     panic("the wrong pages are reported as delivered twice")

@@ -23,7 +23,13 @@ pub data Upload is Json {
 
 pub data Acceptance is Json { revision: Int, rulings: Map<Text, Int> = Map() }
 pub data Wanted { count: Int }
-pub data Report is Json { to_request: List<Wanted>, affected_notes: List<Saved> }
+
+pub data Report is Json {
+  to_request: List<Wanted>,
+  affected_notes: List<Saved>,
+  affected_requests: List<Text>,
+}
+
 pub data OpenNote is Json { pages: List<Page> }
 
 // Starts the server, and waits until it says that it's ready.
@@ -49,9 +55,21 @@ pub fn open_case(api: web.Client) -> Text {
   api.post_json<Saved>("/cases", `{"title":"State v. Doe"}`).id
 }
 
-pub fn admit(api: web.Client, case: Str, upload: Upload, acceptance: Acceptance) -> Report {
-  id = api.post_json<Saved>("/cases/{case}/deliveries", json.encode(upload)).id
-  api.post_json<Report>("/cases/{case}/deliveries/{id}/accept", json.encode(acceptance))
+// Returns the delivery's id.
+pub fn upload(api: web.Client, case: Str, sent: Upload) -> Text {
+  api.post_json<Saved>("/cases/{case}/deliveries", json.encode(sent)).id
+}
+
+// Returns the report, however long it is, or none if the case has no room for this.
+pub fn accept_if_room(api: web.Client, case: Str, id: Str, acceptance: Acceptance) -> Report? {
+  reply = try post_if_room(api, "/cases/{case}/deliveries/{id}/accept", json.encode(acceptance))
+  reply.parse_json<Report>()
+}
+
+// Uploads and accepts a delivery that fits.
+pub fn admit(api: web.Client, case: Str, sent: Upload, acceptance: Acceptance) -> Report {
+  accept_if_room(api, case, upload(api, case, sent), acceptance)
+    else panic("a delivery that fits was refused")
 }
 
 data NewRequest is Json { ranges: List<Range>, sent_on: Text, due_on: Text }

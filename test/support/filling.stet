@@ -40,8 +40,8 @@ pub fn fill_case(api: web.Client, shape: Shape) -> Int {
   loop {
     upload = json.encode(shape.delivery(revision))
     reply = built.post_if_room(api, "/cases/{case}/deliveries", upload) else break
-    path: Url = "/cases/{case}/deliveries/{reply.parse_json<Saved>().id}/accept"
-    if built.post_if_room(api, path, json.encode(Acceptance { revision })) is none {
+    id = reply.parse_json<Saved>().id
+    if built.accept_if_room(api, case, id, Acceptance { revision }) is none {
       panic("a delivery that fits was refused")
     }
 
