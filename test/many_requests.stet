@@ -50,7 +50,11 @@ fn check_counts(shown: Shown) {
 
 fn main() {
   server = built.start()
-  api = built.join()
+  var api = built.join()
+
+  // The list takes nearly 4 s alone, and over the client's usual 10 s beside the other scripts. So
+  // this waits as long as the server allows, and leaves the judging to the routes' own limits.
+  api.timeout = 30s
   case = built.open_case(api)
   whole = range(1, 999_999_999_999)
   letter = Upload { title: "Letter", promised: [whole], index: [], pages: [] }
