@@ -18,7 +18,7 @@
 // - A day, an hour or some cents are taken for a stamp that has no series: the tests in
 //   fingerprints.tests.
 // - Whether two pages match depends on the build that saved one: `fingerprints.edition`,
-//   upgrade.stet and the tests in main.tests.
+//   upgrade.stet and the tests in upgrade.tests.
 // - A conflict is settled without the attorney: `State.rules`, the claims in deliveries.stet,
 //   conflicts.stet and decisions.stet, and the second one below.
 // - Someone outside the team sees a case: the claims in access.stet, the first one below, and the
@@ -71,7 +71,7 @@ claim never uses private_rows.read_as except [
 // With the claims in decisions.stet, this says that no route picks between two texts by itself.
 claim never uses state.State.adopt except [decisions.save_acceptance]
 
-fn add_routes(edit router: http.Router<Text>) {
+pub fn add_routes(edit router: http.Router<Text>) {
   accounts.add_routes(edit router)
   cases.add_routes(edit router)
   deliveries.add_routes(edit router)
@@ -85,7 +85,7 @@ fn add_routes(edit router: http.Router<Text>) {
   router.health("/healthz", () => true)
 }
 
-fn sign_in(request: http.SignInRequest) -> auth.SignIn<Text> {
+pub fn sign_in(request: http.SignInRequest) -> auth.SignIn<Text> {
   members.identify_caller(request, database.members())
 }
 

@@ -1,25 +1,19 @@
 // These tests run the real server on a simulated network, disk and clock. For more steps, see
 // `stet doc SCENARIO-TESTS.restarts SCENARIO-TESTS.did SCENARIO-TESTS.services`.
 import json { Json }
-import sha256
 import tasks
 import server/access_test { Customer }
-import server/private_rows { Private }
 import server/request_search
 import server/scenarios {
   Reply, TestClient, anonymous, as_user, day, kill, power_loss, start, wait,
 }
 import server/two_worlds
-import server/verbs { Verbs }
 
-import ./fingerprints { Fingerprint }
-import ./manifests { Fingerprints, IndexEntry, Manifest, Page, Scan, Withholding }
-import ./state { Delivery }
+import ./manifests { Withholding }
 import ./model { Choice, Errand, Leaf, Pick, Run, Step, Wording }
 import ./model_counts { Small }
-import ./reissues { Reissue }
-import ./samples { range, stamp }
-import ./scenes { Parcel, Sheet, Team, open_case, parcel, renumbered, sheet, sign_up, with_server }
+import ./samples { range }
+import ./scenes { Parcel, Team, open_case, parcel, sign_up, with_server }
 
 test "a case needs a title" with scenarios {
   with_server(() => {
@@ -294,240 +288,5 @@ test "nobody else can tell what's in Ann's case, or who is on its team" with sce
     _ = his.get("pages/DA-1/versions/1")
     _ = his.ask([range(1, 2)])
     _ = his.set_start("PD-2")
-  })
-}
-
-// `words` is what an older build made the page's fingerprint from.
-data OldSheet { sheet: Sheet, words: Text }
-data OldParcel is Json { index: List<IndexEntry> = [], pages: List<OldSheet> }
-
-fn OldSheet.fingerprint(self) -> Fingerprint { :words(sha256.sha256(@words)) }
-
-// Saves a delivery as the first builds did, with no row in `refreshed`.
-fn upload_as_before(
-  caller: http.SignedIn<Text>,
-  request: http.Request,
-  case: Str,
-  sent: OldParcel,
-) -> http.Response {
-  database.write(request, caller, (state, tx) => {
-    viewer = access.writer_for(state, tx, case)
-    id = tx.new_id()
-    var scans = List<Scan>()
-    for page in sent.pages {
-      Sheet { stamp: own, text } = page.sheet
-      version = pages.keep(edit state, viewer, id, pages.HashedPage(own, text))
-      scans.push(Scan { page: Page { stamp: own, version }, fingerprint: page.fingerprint() })
-    }
-
-    manifest = Manifest { promised: [], withheld: [], index: sent.index, scans }
-    delivery = Delivery {
-      title: "Production",
-      uploaded_by: tx.user_id,
-      uploaded_at: tx.now,
-      entry_count: manifest.entry_count(),
-    }
-
-    state.manifests.insert((case, id), Private(case, manifest))
-    state.deliveries.insert((case, id), Private(case, delivery))
-    http.json_of(201, deliveries.summary(state, viewer, id))
-  })
-}
-
-// Adds the row that the first edition gave each delivery. The pages have to be first versions.
-fn refresh_as_before(
-  caller: http.SignedIn<Text>,
-  request: http.Request,
-  case: Str,
-  id: Str,
-  sent: OldParcel,
-) -> http.Response {
-  database.write(request, caller, (state, _) => {
-    changed: Fingerprints =
-      Map.of(sent.pages, page => (Page { stamp: page.sheet.stamp, version: 1 }, page.fingerprint()))
-    state.refreshed.insert((case, id, 1), Private(case, changed))
-    http.empty(204)
-  })
-}
-
-fn add_old_routes(edit router: http.Router<Text>) {
-  add_routes(edit router)
-  router.write("POST /cases/:case/old-uploads", upload_as_before)
-  router.write("POST /cases/:case/old-refreshes/:id", refresh_as_before)
-}
-
-fn serve_as_before() {
-  with saved_state.Store = saved_state_disk.open(database) {
-    http.serve(
-      "127.0.0.1",
-      8090,
-      http.Config {},
-      sign_in,
-      http.coded_errors,
-      add_old_routes,
-      store: database.upkeep(),
-    )
-  }
-}
-
-// It's the old build until `start_new_build` restarts it.
-fn old_or_new_main() -> u8 {
-  if Env.get("BUILD") is not none { return main() }
-
-  serve_as_before() catch _ { return 1 }
-  0
-}
-
-fn start_new_build() { start(["BUILD=new"]) }
-
-// Returns the delivery's id.
-fn upload_old_parcel(team: Team, sent: OldParcel) -> Text {
-  team.paralegal.post("{team.case}/old-uploads", json.encode(sent)).text_at("id")
-}
-
-// The first builds took a stamp for wording if a mark touched it.
-fn upload_old(team: Team, page: Sheet) -> Text {
-  words = page.text.lower_ascii().words().list().join(" ")
-  upload_old_parcel(team, OldParcel { pages: [OldSheet { sheet: page, words }] })
-}
-
-fn refresh_old(team: Team, id: Str, changed: List<OldSheet>) {
-  body = json.encode(OldParcel { pages: changed })
-  expect team.paralegal.post("{team.case}/old-refreshes/{id}", body).status() == 204
-}
-
-fn blue_car(number: Int) -> Sheet { sheet(number, "The car was blue.\nBates #{stamp(number)}") }
-
-test "a page that an older build saved is found again under a new stamp" with scenarios {
-  scenarios.run(old_or_new_main, () => {
-    team = open_case()
-    expect team.accept(upload_old(team, blue_car(1)), 0).status() == 200
-    note = team.note(`[{"stamp":"DA-1"}]`).text_at("id")
-    start_new_build()
-
-    report = team.admit(Parcel { pages: [blue_car(21)] }, 1)
-    expect report.int_at("affected_notes.size") == 1
-    opened = team.get("notes/{note}")
-    expect opened.json_at("note.cites.0")
-      == `{"stamp":"DA-000001","version":1,"reissued":"renumbered","new_stamp":"DA-000021"}`
-    expect opened.text_at("pages.0.text") == blue_car(1).text
-  })
-}
-
-test "whatever fails in an upgrade, old pages are compared by today's rules, and old marks stay"
-    with scenarios {
-  set_time_limit(5m)
-  scenarios.run(old_or_new_main, () => {
-    team = open_case()
-    expect team.accept(upload_old(team, blue_car(1)), 0).status() == 200
-    missed = upload_old(team, blue_car(11))
-    expect team.accept(missed, 1).status() == 200
-    waiting = upload_old(team, blue_car(21))
-    note = team.note(`[{"stamp":"DA-1"}]`).text_at("id")
-    simulate(() => start_new_build())
-
-    power_loss()
-    start([])
-    expect team.get("deliveries/{missed}").int_at("reissues.size") == 1
-    expect team.get("notes/{note}").json_at("note.changed") == "false"
-
-    expect team.accept(waiting, 2).int_at("affected_notes.size") == 1
-    expect team.get("notes/{note}").json_at("note.cites.0")
-      == `{"stamp":"DA-000001","version":1,"reissued":"renumbered","new_stamp":"DA-000021"}`
-  })
-}
-
-test "pages that were saved with a date taken for their stamp are found again" with scenarios {
-  saved: List<OldSheet> = [
-    OldSheet { sheet: sheet(1, "Report of 01/02/2026", series: ""), words: "report of /02/2026" },
-    OldSheet {
-      sheet: sheet(2, "Interview of 01/02/2026", series: ""),
-      words: "interview of 01/ /2026",
-    },
-    OldSheet { sheet: sheet(3, "Signed on 01/02/2026", series: ""), words: "signed on 01/02/2026" },
-  ]
-
-  scenarios.run(old_or_new_main, () => {
-    team = open_case()
-    index: List<IndexEntry> = [IndexEntry { range: range(1, 3, ""), title: "Report" }]
-    first = upload_old_parcel(team, OldParcel { index, pages: saved })
-    refresh_old(team, first, [])
-    expect team.accept(first, 0).status() == 200
-    note = team.note(`[{"stamp":"1"},{"stamp":"2"},{"stamp":"3"}]`).text_at("id")
-    start_new_build()
-
-    again = saved.map(page => sheet(page.sheet.stamp.number + 20, page.sheet.text, series: ""))
-    second = team.upload(Parcel { pages: again })
-    audit = team.get("deliveries/{second}")
-    expect audit.int_at("reissues.size") == 1 and audit.json_at("reissues.0.complete") == "true"
-    expect team.accept(second, 1).text_at("affected_notes.0.id") == note
-
-    opened = team.get("notes/{note}")
-    for i, page in saved {
-      expect opened.json_at("note.cites.{i}") == renumbered(i + 1, i + 21, series: "")
-      expect opened.text_at("pages.{i}.text") == page.sheet.text
-    }
-  })
-}
-
-test "a renumbered note loses the false mark that an earlier upgrade gave it" with scenarios {
-  text = "Arrested on 01/02/2026."
-  was_refreshed = each(false, true)
-  scenarios.run(old_or_new_main, () => {
-    team = open_case()
-    first = upload_old(team, sheet(1, text, series: ""))
-    expect team.accept(first, 0).status() == 200
-    note = team.note(`[{"stamp":"1"}]`).text_at("id")
-    second = upload_old(team, sheet(21, text, series: ""))
-    expect team.accept(second, 1).int_at("affected_notes.size") == 1
-    if was_refreshed {
-      misread = OldSheet { sheet: sheet(1, text, series: ""), words: "arrested on /02/2026." }
-      refresh_old(team, first, [misread])
-      refresh_old(team, second, [])
-    }
-
-    start_new_build()
-    expect team.get("notes/{note}").json_at("note.cites.0") == renumbered(1, 21, series: "")
-  })
-}
-
-// Whatever a page says, an older build may have saved any wording for it, and a later one any
-// other.
-type Saying = police | lab | memo
-type Refresh = not_yet | unchanged | changed(Saying)
-data Relic { says: Saying, saved_as: Saying, refresh: Refresh }
-type Relics = List<Relic> where it.size <= 4
-
-test "pages have the same wording just when their texts do, whichever builds saved them" (
-  relics: Relics,
-  latest: Saying,
-) with scenarios {
-  set_time_limit(5m)
-  scenarios.run(old_or_new_main, () => {
-    team = open_case()
-    var ids = List<Text>()
-    for at, relic in relics {
-      page = sheet(at + 1, relic.says.name, series: "")
-      ids.push(upload_old_parcel(team, OldParcel {
-        pages: [OldSheet { sheet: page, words: relic.saved_as.name }],
-      }))
-
-      match relic.refresh {
-        :not_yet => {}
-        :unchanged => refresh_old(team, ids[at], [])
-        :changed(saying) =>
-          refresh_old(team, ids[at], [OldSheet { sheet: page, words: saying.name }])
-      }
-    }
-
-    start_new_build()
-    ids.push(team.upload(Parcel { pages: [sheet(relics.size + 1, latest.name, series: "")] }))
-    sayings = relics.map(relic => relic.says) + [latest]
-    for at, id in ids {
-      found = json.decode<List<Reissue>>(team.get("deliveries/{id}").json_at("reissues"))
-      alike = List.filled_by(at, i => i + 1).filter(number => sayings[number - 1] == sayings[at])
-      expect found.map(reissue => Int(reissue.range.first.number)) == alike
-      expect team.accept(id, at).status() == 200
-    }
   })
 }
