@@ -5,12 +5,12 @@ import server/http { Created, Reply, Request, Response, SignedIn }
 import server/private_rows { Private }
 import server/verbs { Verbs }
 import ./access { Viewer }
-import ./fingerprints
 import ./manifests { IndexEntry, Label, Manifest, Page, Scan, Withholding }
 import ./pages { HashedPage }
 import ./record
 import ./stamps { Range, Stamp }
 import ./state { database, Delivery, PageText, State }
+import ./upgrade
 
 const max_list_size = 10_000
 const max_case_deliveries = 1_000
@@ -147,7 +147,7 @@ fn save_manifest(
   scans.sort_by(scan => scan.page)
   manifest = Manifest { promised: sent.promised, withheld: sent.withheld, index: sent.index, scans }
   state.manifests.insert((viewer.case(), id), Private(viewer.case(), manifest))
-  state.refreshed.insert((viewer.case(), id, fingerprints.edition), Private(viewer.case(), Map()))
+  upgrade.mark_up_to_date(edit state, viewer, id)
   manifest
 }
 

@@ -4,11 +4,11 @@ import error
 import ./access { Viewer }
 import ./citations { Moves }
 import ./conflicts { Versions }
-import ./fingerprints
 import ./manifests { Manifest, Page, Version }
 import ./reissues { Move }
 import ./stamps { Stamp }
 import ./state { Decision, State }
+import ./upgrade
 
 pub spec fn revision_count(state: State, viewer: Viewer) -> Int {
   state.revisions.count_in(:under(viewer.case()))
@@ -22,9 +22,7 @@ pub fn latest_revision(state: State, viewer: Viewer) -> Int {
 
 pub spec fn saved_manifest(state: State, viewer: Viewer, delivery: Str) -> Manifest? {
   uploaded = try viewer.sees(state.manifests.row((viewer.case(), delivery)))
-  key = (viewer.case(), delivery, fingerprints.edition)
-  changed = viewer.sees(state.refreshed.row(key)) else return uploaded
-  uploaded.refreshed(changed)
+  upgrade.as_upgraded(state, viewer, delivery, uploaded)
 }
 
 // The delivery whose acceptance made this revision.
@@ -51,9 +49,7 @@ pub fn manifest(state: State, viewer: Viewer, delivery: Str) -> Manifest {
   claim if succeeds { saved_manifest(state, viewer, delivery) == result }
 
   stored = error.found(state.manifests.get((viewer.case(), delivery)))
-  key = (viewer.case(), delivery, fingerprints.edition)
-  changed = state.refreshed.get(key) else return viewer.open(stored)
-  viewer.open(stored).refreshed(viewer.open(changed))
+  upgrade.apply(state, viewer, delivery, viewer.open(stored))
 }
 
 // The deliveries that make up this revision, in the order they were accepted.

@@ -73,8 +73,7 @@ pub type State {
   pub decisions: store.Table<(Text, Text), Private<Decision>> = store.Table(),
 
   // The fingerprints that take the place of a manifest's own, by the delivery's id and their
-  // edition. Only today's edition is read. An upload has none, and upgrade.stet adds the row for a
-  // delivery that an older build saved.
+  // edition. upgrade.stet keeps these.
   pub refreshed: store.Table<(Text, Text, Int), Private<Fingerprints>, store.OnDisk> =
     store.Table(),
 
