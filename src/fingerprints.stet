@@ -11,36 +11,25 @@ pub const edition = 2
 
 // It leaves out case, spacing and the page's own stamp, which is often in text that was scanned.
 pub fn of_page(stamp: Stamp, text: Str) -> Fingerprint {
-  series = stamp.series.replace("-", "").lower_ascii()
+  own = OwnStamp.of(stamp)
   lowered = unicode.lower(text)
-  var kept = Wording {}, has_lone_marks = false
-  for word in unicode.words(lowered) {
-    var rest = word, starts_word = true
-    while not rest.is_empty() {
-      (marks, from_run) = unicode.split_prefix_where(rest, c => not is_letter_or_digit(c))
-      (run, after) = unicode.split_prefix_where(from_run, is_letter_or_digit)
-      if marks.size == word.size { has_lone_marks = true }
-      kept.add(marks, run, starts_word)
-      rest = after
-      starts_word = false
+  var kept = Wording {}
+  for word in unicode.words(lowered) { kept.add_word(word, own) }
+  if kept.is_blank() { :blank } else { :words(sha256.sha256(kept.text)) }
+}
 
-      (_, digits) = stamps.cut_number(run)
-      if digits.to_int() != stamp.number { continue }
-      first = kept.first_run_of(series, digits.size) else continue
-      ends_word = is_punctuation(rest)
-      is_whole_word = kept.runs[first].opens_word and ends_word
-      if series.is_empty() and is_ordinary_number(digits, is_whole_word) { continue }
+// The series is spelled as it would be in a Wording's `letters`.
+data OwnStamp { series: Text, number: Int }
 
-      kept.remove_from(first)
-      if ends_word { break }
-      starts_word = true
-    }
-  }
+fn OwnStamp.of(stamp: Stamp) -> OwnStamp {
+  OwnStamp { series: stamp.series.replace("-", "").lower_ascii(), number: stamp.number }
+}
 
-  // A photograph may have nothing but its stamp and the marks that touch it.
-  if kept.text.is_empty() or (kept.runs.is_empty() and not has_lone_marks) { return :blank }
-
-  :words(sha256.sha256(kept.text))
+// Returns the marks that the text begins with, the letters and digits after them, and the rest.
+fn split_run(text: Str) -> (Str, Str, Str) {
+  (marks, from_run) = unicode.split_prefix_where(text, c => not is_letter_or_digit(c))
+  (run, rest) = unicode.split_prefix_where(from_run, is_letter_or_digit)
+  (marks, run, rest)
 }
 
 fn is_letter_or_digit(c: Char) -> Bool { unicode.is_letter(c) or unicode.is_digit(c) }
@@ -61,7 +50,45 @@ data Run { text_start: Int, letters_start: Int, opens_word: Bool }
 // `text` is the words so far, with single spaces. `letters` is the same with no spaces or
 // punctuation. A stamp may take several runs, as in "DA - 000123", and this finds it without
 // reading earlier ones again.
-data Wording { text: Text = "", letters: List<u8> = [], runs: List<Run> = [] }
+data Wording {
+  text: Text = "",
+  letters: List<u8> = [],
+  runs: List<Run> = [],
+  has_lone_marks: Bool = false,  // a word with no letter or digit
+}
+
+// A photograph may have nothing but its stamp and the marks that touch it.
+fn Wording.is_blank(self) -> Bool {
+  @text.is_empty() or (@runs.is_empty() and not @has_lone_marks)
+}
+
+// Adds the word a run at a time, and takes the stamp out again wherever a run completes it.
+fn Wording.add_word(edit self, word: Str, own: OwnStamp) {
+  var rest = word, starts_word = true
+  while not rest.is_empty() {
+    (marks, run, after) = split_run(rest)
+    if marks.size == word.size { @has_lone_marks = true }
+    @add(marks, run, starts_word)
+    rest = after
+    starts_word = false
+
+    first = @find_stamp(own, run, after) else continue
+    @remove_from(first)
+    if is_punctuation(after) { return }
+    starts_word = true
+  }
+}
+
+// If the run that was just added ends the page's own stamp, returns the run that begins it.
+// `after` is the rest of its word.
+fn Wording.find_stamp(self, own: OwnStamp, run: Str, after: Str) -> Int? {
+  (_, digits) = stamps.cut_number(run)
+  if digits.to_int() != own.number { return none }
+
+  first = try @first_run_of(own.series, digits.size)
+  is_whole_word = @runs[first].opens_word and is_punctuation(after)
+  if own.series.is_empty() and is_ordinary_number(digits, is_whole_word) { none } else { first }
+}
 
 fn Wording.add(edit self, marks: Str, run: Str, starts_word: Bool) {
   word_start = @text.size
