@@ -11,7 +11,7 @@ import ./manifests { Manifest, Page, Version, Withholding }
 import ./pages
 import ./record
 import ./reissues { Reissue }
-import ./requests { Wanted }
+import ./wanted { Wanted }
 import ./stamps { Stamp }
 import ./starts { saved_starts, Starts }
 import ./state { database, State }
@@ -160,7 +160,7 @@ fn CaseLedger.of(state: State, viewer: Viewer) -> CaseLedger {
       record.is_record(state, viewer, result.revision, accepted) and any coverage: Coverage {
         manifests.is_gathered(coverage, accepted)
           and result.ledger.accounts_for(coverage)
-          and requests.is_list_for(result.to_request, coverage, saved_starts(state, viewer))
+          and wanted.is_list_for(result.to_request, coverage, saved_starts(state, viewer))
       }
     }
   }
@@ -174,6 +174,6 @@ fn CaseLedger.of(state: State, viewer: Viewer) -> CaseLedger {
     ledger: LedgerView.of(coverage),
     withholdings: accepted.flat_map(manifest => manifest.withheld),
     starts: starts.stamps(),
-    to_request: requests.to_request(coverage, starts),
+    to_request: wanted.to_request(coverage, starts),
   }
 }

@@ -16,7 +16,7 @@ import ./notes { NoteView }
 import ./record
 import ./reissues { Move }
 import ./renumbering { Marks }
-import ./requests { Wanted }
+import ./wanted { Wanted }
 import ./stamps { Stamp }
 import ./starts { saved_starts, Starts }
 import ./state { database, Decision, State, Verdict }
@@ -62,7 +62,7 @@ fn look_ahead(state: State, viewer: Viewer, id: Str) -> Outlook {
     record.saved_manifest(state, viewer, id) is some(saved) and any earlier: List<Manifest> {
       record.is_record(state, viewer, result.revision, earlier) and any coverage: Coverage {
         manifests.is_gathered(coverage, earlier + [saved])
-          and requests.is_list_for(result.to_request, coverage, saved_starts(state, viewer))
+          and wanted.is_list_for(result.to_request, coverage, saved_starts(state, viewer))
       }
     }
   }
@@ -80,7 +80,7 @@ fn look_ahead(state: State, viewer: Viewer, id: Str) -> Outlook {
   moves = found.flat_map(reissue => reissue.pages)
   has_room = moves.is_empty() or record.move_count(state, viewer) + moves.size <= max_case_moves
   starts = Starts.read(state, viewer)
-  Outlook { revision, starts, to_request: requests.to_request(coverage, starts), moves, has_room }
+  Outlook { revision, starts, to_request: wanted.to_request(coverage, starts), moves, has_room }
 }
 
 // What the acceptance would mean for the case's notes, and for its requests.
@@ -114,7 +114,7 @@ fn accept(
   id: Str,
   sent: Acceptance,
 ) -> Response {
-  starts.retry_if_moved(() => {
+  starts.retry_if_changed(() => {
     (outlook, (marks, forecast)) = database.read(request, state => {
       viewer = access.viewer_for(state, caller, case)
       ahead = look_ahead(state, viewer, id)
@@ -124,7 +124,7 @@ fn accept(
 
     database.write(request, caller, (state, tx) => {
       viewer = access.attorney_for(state, tx, case)
-      outlook.starts.check_unmoved(state, edit tx, viewer)
+      outlook.starts.check_unchanged(state, edit tx, viewer)
       chosen = save_acceptance(edit state, tx, viewer, id, sent, outlook)
       report = Report {
         delivery: deliveries.summary(state, viewer, id),

@@ -4,7 +4,7 @@
 // What must never happen (NOTES.md), and what stops it:
 // - A promised page is counted twice, or not at all: the claims in ledger.stet, which those in
 //   audits.stet tie to the saved deliveries.
-// - A page that's owed isn't requested: the claims in requests.stet, audits.stet and
+// - A page that's owed isn't requested: the claims in wanted.stet, audits.stet and
 //   decisions.stet.
 // - A replacement destroys the earlier text: `State.rules`.
 // - A note moves to another version, or isn't flagged: `State.rules`, and the claims in
@@ -34,7 +34,7 @@
 //   owed.stet.
 // - A request is lost, or its ranges or dates change: `State.rules`.
 // - A start hides a promised page or one that isn't below it, or leaves a trace once it's taken
-//   away: the claims in requests.stet and starts.stet.
+//   away: the claims in wanted.stet and starts.stet.
 
 import cores
 import settings

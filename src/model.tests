@@ -4,7 +4,7 @@ import json { Json }
 import server/scenarios { Reply }
 import ./manifests { IndexEntry, Withholding }
 import ./model_counts {
-  Series, Small, all_stamps, check_findings, check_ledger, check_requests, stamp_of,
+  Series, Small, all_stamps, check_findings, check_ledger, check_to_request, stamp_of,
 }
 import ./model_reissues { Moved }
 import ./model_requests { Letter, Record }
@@ -167,7 +167,7 @@ fn Model.check_audit(self, team: Team, upload: Upload) {
   _ = @check_reissues(audit, upload.parcel, record)
 }
 
-data History is Json { in_force: Int? }
+data VersionList is Json { in_force: Int? }
 
 fn Model.check_page(self, team: Team, stamp: Stamp) {
   (history, sheets) = (team.get("pages/{stamp}"), @sheets_under(stamp))
@@ -176,7 +176,7 @@ fn Model.check_page(self, team: Team, stamp: Stamp) {
     return
   }
 
-  expect json.decode<History>(history.body).in_force == @record.in_force.get(stamp)
+  expect json.decode<VersionList>(history.body).in_force == @record.in_force.get(stamp)
   expect history.int_at("versions.size") == sheets.size
   for at, sheet in sheets {
     expect team.get("pages/{stamp}/versions/{at + 1}").text_at("text") == sheet.text
@@ -253,7 +253,7 @@ fn Model.check_case(self, team: Team) {
   ledger = team.get("ledger")
   expect ledger.int_at("revision") == @record.sent.size
   check_ledger(ledger, @record.sent)
-  check_requests(ledger, @record.sent, @record.starts)
+  check_to_request(ledger, @record.sent, @record.starts)
   @check_starts(ledger)
   for upload in @uploads { @check_audit(team, upload) }
   for stamp in all_stamps() { @check_page(team, stamp) }
@@ -349,7 +349,7 @@ fn Model.accept(edit self, team: Team, at: Int, pick: Pick) {
   @record.sent.push(upload.parcel)
   @record.ids.push(upload.id)
   @moves += moves
-  check_requests(report, @record.sent, @record.starts)
+  check_to_request(report, @record.sent, @record.starts)
   expect scenes.affected_requests(report) == model_requests.affected(@letters, before, @record)
 
   // It's also about each page whose new stamp was ruled on, and is left with other wording.

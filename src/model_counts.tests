@@ -121,7 +121,7 @@ pub fn reason_to_ask(sent: [Parcel], starts: [Stamp], stamp: Stamp) -> Str? {
   if is_gap(sent, stamp) { "gap" } else { none }
 }
 
-pub fn check_requests(reply: Reply, sent: [Parcel], starts: [Stamp]) {
+pub fn check_to_request(reply: Reply, sent: [Parcel], starts: [Stamp]) {
   var expected = List<Asked>()
   for reason in ["withheld", "missing", "indexed", "gap"] {
     for range in join_neighbors(

@@ -12,7 +12,7 @@ import ./outcomes { History }
 import ./page_maps { PageMap }
 import ./page_sets { is_in, one_if }
 import ./record
-import ./requests { Reason, Wanted }
+import ./wanted { Reason, Wanted }
 import ./stamps { Range, Stamp }
 import ./starts { saved_starts, Starts }
 import ./state { database, State }
@@ -81,7 +81,7 @@ fn OwedList.read(
   accepted = record.accepted(state, viewer, record.latest_revision(state, viewer))
   coverage = manifests.joint_coverage(accepted)
   starts = Starts.read(state, viewer)
-  candidates = requests.may_request(coverage, starts)
+  candidates = wanted.may_request(coverage, starts)
   sources = Sources {
     descriptions: Descriptions.of(accepted, record.accepted_ids(state, viewer)),
     latest: latest_requests(state, viewer),
@@ -89,7 +89,7 @@ fn OwedList.read(
     now,
   }
 
-  proof requests.grounds_are_apart(candidates, coverage, starts)
+  proof wanted.grounds_are_apart(candidates, coverage, starts)
   page = OwedList.of(candidates, sources, status, from)
   prove if status is none { page.has_list_for(coverage, starts, from) }
   page
@@ -97,7 +97,7 @@ fn OwedList.read(
 
 spec fn OwedList.has_list_for(self, coverage: Coverage, starts: Starts, from: Stamp?) -> Bool {
   every stamp: Stamp {
-    if requests.reason_for(coverage, starts, stamp) is not none {
+    if wanted.reason_for(coverage, starts, stamp) is not none {
       times_listed(@owed, stamp) == one_if(is_between(from, stamp, @next))
     } else {
       times_listed(@owed, stamp) == 0 or is_in(coverage.delivered, stamp)
@@ -204,7 +204,7 @@ spec fn are_right(owed: [Item], candidates: [Wanted], sources: Sources) -> Bool 
 // It stops at the end of a page, since each item has its own copy of a title and a reason, and all
 // of a case's wouldn't fit in memory.
 fn OwedList.of(candidates: [Wanted], sources: Sources, status: Status?, from: Stamp?) -> OwedList {
-  proved require requests.are_apart(candidates)
+  proved require wanted.are_apart(candidates)
   claim result.next is none or result.owed.size == 100
   claim are_right(result.owed, candidates, sources)
   claim every stamp: Stamp {

@@ -13,7 +13,7 @@ import ./stamps { Stamp }
 import ./state { database, Digest, Origin, PageText, State }
 
 pub fn add_routes(edit router: http.Router<Text>) {
-  router.read("GET /cases/:case/pages/:stamp*", show_history)
+  router.read("GET /cases/:case/pages/:stamp*", list_versions)
   router.read("GET /cases/:case/pages/:stamp*/versions/:version", show_version)
 }
 
@@ -110,21 +110,21 @@ fn read_stamp(sent: WithSlashes) -> Stamp {
   stamps.parse(sent.text) else fail error.with_field(error.not_found(), "stamp")
 }
 
-data History is Json { stamp: Stamp, in_force: Version?, versions: List<VersionView> }
+data VersionList is Json { stamp: Stamp, in_force: Version?, versions: List<VersionView> }
 
-fn show_history(
+fn list_versions(
   caller: SignedIn<Text>,
   request: Request,
   case: Str,
   stamp: WithSlashes,
-) -> History {
+) -> VersionList {
   wanted = read_stamp(stamp)
   database.read(request, state => {
     viewer = access.viewer_for(state, caller, case)
     in_force = record.version_in_force(state, viewer, wanted, record.latest_revision(state, viewer))
-    history = History { stamp: wanted, in_force, versions: versions(state, viewer, wanted) }
-    if history.versions.is_empty() { fail error.not_found() }
-    history
+    listed = VersionList { stamp: wanted, in_force, versions: versions(state, viewer, wanted) }
+    if listed.versions.is_empty() { fail error.not_found() }
+    listed
   })
 }
 

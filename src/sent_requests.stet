@@ -12,7 +12,7 @@ import ./manifests { Label, Manifest }
 import ./outcomes { History, Outcome }
 import ./page_sets { is_in, PageSet }
 import ./record
-import ./requests
+import ./wanted
 import ./stamps { Range, Stamp }
 import ./starts { saved_starts, Starts }
 import ./state { database, SentRequest, State }
@@ -89,7 +89,7 @@ data NewRequest {
 NewRequest is Json
 
 fn create(caller: SignedIn<Text>, request: Request, case: Str, new: NewRequest) -> Response {
-  starts.retry_if_moved(() => {
+  starts.retry_if_changed(() => {
     // This reads the whole record, so it's done before the change. A page that may be requested
     // stays so, whatever is accepted in between.
     (is_owed, seen_starts) = database.read(request, state => {
@@ -99,7 +99,7 @@ fn create(caller: SignedIn<Text>, request: Request, case: Str, new: NewRequest) 
 
     database.write(request, caller, (state, tx) => {
       viewer = access.attorney_for(state, tx, case)
-      seen_starts.check_unmoved(state, edit tx, viewer)
+      seen_starts.check_unchanged(state, edit tx, viewer)
       if state.requests.count_under(case) >= max_case_requests {
         fail error.conflict("a case holds {max_case_requests} requests", code: "case_full")
       }
@@ -136,16 +136,16 @@ fn are_owed(state: State, viewer: Viewer, ranges: [Range]) -> Bool {
 
 spec fn have_grounds(ranges: [Range], coverage: Coverage, starts: Starts) -> Bool {
   every stamp: Stamp {
-    if is_in(ranges, stamp) { requests.ground_for(coverage, starts, stamp) is not none }
+    if is_in(ranges, stamp) { wanted.ground_for(coverage, starts, stamp) is not none }
   }
 }
 
 fn may_ask(ranges: [Range], coverage: Coverage, starts: Starts) -> Bool {
   claim result == have_grounds(ranges, coverage, starts)
 
-  allowed = requests.may_request(coverage, starts).map(wanted => wanted.range)
+  allowed = wanted.may_request(coverage, starts).map(item => item.range)
   prove every stamp: Stamp {
-    is_in(allowed, stamp) == (requests.ground_for(coverage, starts, stamp) is not none)
+    is_in(allowed, stamp) == (wanted.ground_for(coverage, starts, stamp) is not none)
   }
 
   PageSet.of(ranges).without(allowed).is_empty()

@@ -80,22 +80,22 @@ pub fn Starts.after_setting(self, start: Stamp) -> Starts {
 }
 
 // Some routes work out the list to request before their change, which would hold up other writers.
-// That change calls `check_unmoved`, and this runs the route again if a start was set in between.
-pub fn retry_if_moved(attempt: fn() -> Response fails error.Error) -> Response {
+// That change calls `check_unchanged`, and this runs the route again if a start was set in between.
+pub fn retry_if_changed(attempt: fn() -> Response fails error.Error) -> Response {
   loop {
     return attempt() catch failure {
-      if failure.code != "start_moved" { fail failure }
+      if failure.code != "starts_changed" { fail failure }
       continue
     }
   }
 }
 
-pub fn Starts.check_unmoved(self, state: State, edit tx: Tx, viewer: Viewer) {
+pub fn Starts.check_unchanged(self, state: State, edit tx: Tx, viewer: Viewer) {
   claim succeeds == (self == saved_starts(state, viewer))
 
   if Starts.read(state, viewer) == self { return }
   tx.rollback()  // Otherwise the request couldn't write again.
-  fail error.conflict("a start was set meanwhile", code: "start_moved")
+  fail error.conflict("a start was set meanwhile", code: "starts_changed")
 }
 
 type FirstStamp = Stamp where it.number >= 1, "must have a number of 1 or more"

@@ -1,4 +1,5 @@
-// Works out which pages the defense should ask for.
+// Works out the list to request: the pages that the defense should ask for. The requests that it
+// then sends are in sent_requests.stet.
 import json { Json }
 import ./ledger { Coverage }
 import ./page_sets { is_in, one_if, PageSet }
