@@ -5,16 +5,16 @@ import server/verbs { Verbs }
 import ./access { Viewer }
 import ./conflicts { Versions }
 import ./deliveries { Summary }
-import ./findings { Findings, LedgerView }
-import ./ledger { Coverage }
+import ./findings { Findings }
+import ./ledger { Coverage, LedgerView }
 import ./manifests { Manifest, Page, Version, Withholding }
 import ./pages
 import ./record
 import ./reissues { Reissue }
-import ./wanted { Wanted }
 import ./stamps { Stamp }
 import ./starts { saved_starts, Starts }
 import ./state { database, State }
+import ./wanted { Wanted }
 
 pub fn add_routes(edit router: http.Router<Text>) {
   router.with(http.Options { memory: 512 << 20, cpu: 5s }, group => {

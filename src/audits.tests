@@ -1,7 +1,7 @@
 import server/scenarios { Reply, kill, start }
-import ./findings { Tally }
 import ./samples { range }
 import ./scenes { Parcel, Sheet, Team, open_case, parcel, sheets, short_parcel, with_server }
+import ./tallies { Tally }
 
 with scenarios
 

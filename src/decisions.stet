@@ -16,10 +16,10 @@ import ./notes { NoteView }
 import ./record
 import ./reissues { Move }
 import ./renumbering { Marks }
-import ./wanted { Wanted }
 import ./stamps { Stamp }
 import ./starts { saved_starts, Starts }
 import ./state { database, Decision, State, Verdict }
+import ./wanted { Wanted }
 
 // A short delivery can reissue a long document, so the quota on uploads doesn't bound the moves
 // that are saved, or the time that a note takes to look through them.

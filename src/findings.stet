@@ -2,55 +2,9 @@
 import json { Json }
 import ./ledger { Coverage }
 import ./manifests { Manifest }
-import ./page_sets { is_in, times_in, PageSet }
+import ./page_sets { is_in, PageSet }
 import ./stamps { Range, Stamp }
-
-// A set of pages as it's reported.
-pub data Tally is Json { count: Int, ranges: List<Range> }
-
-pub spec fn Tally.has(self, stamp: Stamp) -> Bool { is_in(@ranges, stamp) }
-
-// No stamp is in two of the ranges, so the count is the number of stamps that it has.
-pub spec fn Tally.counts_each_once(self) -> Bool {
-  @count == @ranges.sum(range => range.size())
-    and every stamp: Stamp { times_in(@ranges, stamp) <= 1 }
-}
-
-pub fn Tally.of(set: PageSet) -> Tally {
-  claim every stamp: Stamp { result.has(stamp) == set.has(stamp) }
-  claim result.counts_each_once()
-
-  ranges = set.ranges()
-  Tally { count: ranges.sum(range => range.span().size()), ranges }
-}
-
-pub data LedgerView is Json { promised: Tally, received: Tally, withheld: Tally, missing: Tally }
-
-// Each promised page is counted once, in the right tally, and no other page is counted.
-pub spec fn LedgerView.accounts_for(self, coverage: Coverage) -> Bool {
-  [@promised, @received, @withheld, @missing].all(tally => tally.counts_each_once())
-    and every stamp: Stamp {
-      is_promised = is_in(coverage.promised, stamp)
-      came = is_in(coverage.delivered, stamp)
-      is_excused = is_in(coverage.withheld, stamp)
-      @promised.has(stamp) == is_promised
-        and @received.has(stamp) == (is_promised and came)
-        and @withheld.has(stamp) == (is_promised and not came and is_excused)
-        and @missing.has(stamp) == (is_promised and not came and not is_excused)
-    }
-}
-
-pub fn LedgerView.of(coverage: Coverage) -> LedgerView {
-  claim result.accounts_for(coverage)
-
-  ledger = coverage.ledger()
-  LedgerView {
-    promised: Tally.of(PageSet.of(coverage.promised)),
-    received: Tally.of(ledger.received),
-    withheld: Tally.of(ledger.withheld),
-    missing: Tally.of(ledger.missing),
-  }
-}
+import ./tallies { Tally }
 
 pub data Findings is Json {
   gaps: Tally,

@@ -1,7 +1,9 @@
 // Accounts for every promised page.
+import json { Json }
 import ./numbers { Span }
 import ./page_sets { is_in, one_if, PageSet }
 import ./stamps { Range, Stamp }
+import ./tallies { Tally }
 
 // What one delivery, or several together, said and brought. Ranges may overlap, in any order.
 pub data Coverage {
@@ -49,6 +51,35 @@ pub fn Coverage.ledger(self) -> Ledger {
   (received, absent) = PageSet.of(@promised).split(PageSet.of(@delivered))
   (withheld, missing) = absent.split(PageSet.of(@withheld))
   Ledger { received, withheld, missing }
+}
+
+// A ledger as it's reported.
+pub data LedgerView is Json { promised: Tally, received: Tally, withheld: Tally, missing: Tally }
+
+// Each promised page is counted once, in the right tally, and no other page is counted.
+pub spec fn LedgerView.accounts_for(self, coverage: Coverage) -> Bool {
+  [@promised, @received, @withheld, @missing].all(tally => tally.counts_each_once())
+    and every stamp: Stamp {
+      is_promised = is_in(coverage.promised, stamp)
+      came = is_in(coverage.delivered, stamp)
+      is_excused = is_in(coverage.withheld, stamp)
+      @promised.has(stamp) == is_promised
+        and @received.has(stamp) == (is_promised and came)
+        and @withheld.has(stamp) == (is_promised and not came and is_excused)
+        and @missing.has(stamp) == (is_promised and not came and not is_excused)
+    }
+}
+
+pub fn LedgerView.of(coverage: Coverage) -> LedgerView {
+  claim result.accounts_for(coverage)
+
+  ledger = coverage.ledger()
+  LedgerView {
+    promised: Tally.of(PageSet.of(coverage.promised)),
+    received: Tally.of(ledger.received),
+    withheld: Tally.of(ledger.withheld),
+    missing: Tally.of(ledger.missing),
+  }
 }
 
 pub spec fn Coverage.mentions(self, stamp: Stamp) -> Bool {

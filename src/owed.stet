@@ -12,10 +12,10 @@ import ./outcomes { History }
 import ./page_maps { PageMap }
 import ./page_sets { is_in, one_if }
 import ./record
-import ./wanted { Reason, Wanted }
 import ./stamps { Range, Stamp }
 import ./starts { saved_starts, Starts }
 import ./state { database, State }
+import ./wanted { Reason, Wanted }
 
 const page_size = 100
 

@@ -6,16 +6,16 @@ import server/http { Created, Reply, Request, Response, SignedIn }
 import server/private_rows { Private }
 import server/verbs { Verbs }
 import ./access { Viewer }
-import ./findings { Tally }
 import ./ledger { Coverage }
 import ./manifests { Label, Manifest }
 import ./outcomes { History, Outcome }
 import ./page_sets { is_in, PageSet }
 import ./record
-import ./wanted
 import ./stamps { Range, Stamp }
 import ./starts { saved_starts, Starts }
 import ./state { database, SentRequest, State }
+import ./tallies { Tally }
+import ./wanted
 
 const max_ranges = 1_000
 const max_case_requests = 200

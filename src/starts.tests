@@ -1,9 +1,9 @@
 import tasks
 import server/scenarios { Reply, power_loss, start }
 import ./manifests { IndexEntry, Withholding }
-import ./wanted { Wanted }
 import ./samples { range }
 import ./scenes { Parcel, Sheet, Team, loose_page, open_case, sheets, sign_up, with_server }
+import ./wanted { Wanted }
 
 with scenarios
 
