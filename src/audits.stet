@@ -76,11 +76,7 @@ fn Audit.of(state: State, viewer: Viewer, id: Str) -> Audit {
     findings: Findings.of(manifest, manifests.joint_coverage(earlier)),
     conflicts: list_conflicts(delivered, standing),
     other_versions: other_versions(state, viewer, delivered, standing),
-    reissues: reissues.find(
-      manifest,
-      earlier,
-      stamp => record.version_in_force(state, viewer, stamp, revision),
-    ),
+    reissues: record.find_reissues(state, viewer, revision, earlier, manifest),
   }
 }
 

@@ -72,11 +72,7 @@ fn look_ahead(state: State, viewer: Viewer, id: Str) -> Outlook {
   earlier = record.accepted(state, viewer, revision)
   var coverage = manifests.joint_coverage(earlier)
   coverage.add(manifest.coverage())
-  found = reissues.find(
-    manifest,
-    earlier,
-    stamp => record.version_in_force(state, viewer, stamp, revision),
-  )
+  found = record.find_reissues(state, viewer, revision, earlier, manifest)
   moves = found.flat_map(reissue => reissue.pages)
   has_room = moves.is_empty() or record.move_count(state, viewer) + moves.size <= max_case_moves
   starts = Starts.read(state, viewer)

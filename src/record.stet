@@ -5,7 +5,7 @@ import ./access { Viewer }
 import ./citations { Moves }
 import ./conflicts { Versions }
 import ./manifests { Manifest, Page, Version }
-import ./reissues { Move }
+import ./reissues { Move, Reissue }
 import ./stamps { Stamp }
 import ./state { Decision, State }
 import ./upgrade
@@ -163,6 +163,18 @@ pub fn standing(state: State, viewer: Viewer, pages: [Page], revision: Int) -> V
   }
 
   versions
+}
+
+// What a delivery reissues of the record at this revision, whose deliveries are `earlier`. An
+// acceptance has to save just what its audit showed, so both get it here.
+pub fn find_reissues(
+  state: State,
+  viewer: Viewer,
+  revision: Int,
+  earlier: [Manifest],
+  new: Manifest,
+) -> List<Reissue> {
+  reissues.find(new, earlier, stamp => version_in_force(state, viewer, stamp, revision))
 }
 
 spec fn was_moved_at(state: State, viewer: Viewer, move: Move, revision: Int) -> Bool {
