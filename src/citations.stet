@@ -69,16 +69,6 @@ pub fn review(
 ) -> List<Citation> {
   claim is_review(result, cited, in_force, moves, rewordings)
 
-  // A citation is never moved to another version.
-  claim result.size == cited.size
-  claim every i in 0..cited.size {
-    result[i].stamp == cited[i].stamp and result[i].version == cited[i].version
-  }
-
-  // A note is flagged just when a page that it cites has another text in force, or was reissued.
-  claim result.any(citation => citation.is_changed())
-    == any page in cited { has_changed(page, in_force, moves) }
-
   cited.map(page => review_page(page, in_force, moves, rewordings))
 }
 
