@@ -26,7 +26,7 @@ fn OwnStamp.of(stamp: Stamp) -> OwnStamp {
 }
 
 // Returns the marks that the text begins with, the letters and digits after them, and the rest.
-fn split_run(text: Str) -> (Str, Str, Str) {
+inline fn split_run(text: Str) -> (Str, Str, Str) {
   (marks, from_run) = unicode.split_prefix_where(text, c => not is_letter_or_digit(c))
   (run, rest) = unicode.split_prefix_where(from_run, is_letter_or_digit)
   (marks, run, rest)
@@ -63,7 +63,7 @@ fn Wording.is_blank(self) -> Bool {
 }
 
 // Adds the word a run at a time, and takes the stamp out again wherever a run completes it.
-fn Wording.add_word(edit self, word: Str, own: OwnStamp) {
+inline fn Wording.add_word(edit self, word: Str, own: OwnStamp) {
   var rest = word, starts_word = true
   while not rest.is_empty() {
     (marks, run, after) = split_run(rest)
@@ -81,7 +81,7 @@ fn Wording.add_word(edit self, word: Str, own: OwnStamp) {
 
 // If the run that was just added ends the page's own stamp, returns the run that begins it.
 // `after` is the rest of its word.
-fn Wording.find_stamp(self, own: OwnStamp, run: Str, after: Str) -> Int? {
+inline fn Wording.find_stamp(self, own: OwnStamp, run: Str, after: Str) -> Int? {
   (_, digits) = stamps.cut_number(run)
   if digits.to_int() != own.number { return none }
 
