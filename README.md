@@ -83,7 +83,7 @@ A *stamp* is a series and a number, as in DA-000012. Case, the number's leading 
 
 ### An audit
 
-An audit compares a delivery with the *record*, which is the deliveries that were accepted. `revision` counts those.
+An audit compares a delivery with the *record*, which is the deliveries that were accepted. `revision` counts those. An acceptance names its audit's `revision`, and is refused if another delivery has been accepted since.
 
 | Part | What it has |
 |-|-|
