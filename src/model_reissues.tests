@@ -1,4 +1,5 @@
-// The part of the plain model that finds reissued documents, by the rules in NOTES.md.
+// The part of the plain model that finds reissued documents, by the rules in README.md and
+// NOTES.md.
 import ./model_counts { all_stamps, times_in }
 import ./numbers { Number }
 import ./scenes { Parcel, Sheet }
